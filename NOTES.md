@@ -1,0 +1,22 @@
+# Notes
+
+## Open questions
+SPEC.md leaves these open. Each has the answer that the package gives today.
+
+- **Does a point count as its own neighbor?** Yes, as in the DBSCAN paper and scikit-learn.
+- **Is a point exactly one radius away a neighbor?** Yes. Distance is Euclidean, and the radius
+  means exactly the F64 that's given. So `3.0.sqrt()`, which is a little less than √3, doesn't
+  reach across a unit cube.
+- **Whose ID settles a tie?** The core points': the one with the lower ID wins.
+- **Which neighbor distance is "typical"?** Each point has a least radius at which it would be
+  core. The suggestion is the largest of those that's at most three median absolute deviations
+  above their median. It assumes that fewer than half of the points are strays.
+
+## Rules that must always hold
+1. On whole-number coordinates, my neighbor counts and roles are exactly a plain version's.
+2. Two core points share a group exactly when a chain of core neighbors joins them.
+3. An edge point joins its nearest core point's group, and the lower ID wins a tie.
+4. A stray is in no group, and every other point is in exactly one.
+5. Shuffling my input never changes who is grouped together, or the suggested radius.
+6. The whole distance table is never stored.
+7. Input that has no meaning is refused, and never given an answer.
