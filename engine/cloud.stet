@@ -1,0 +1,104 @@
+// The points' coordinates, and exact answers about the distances between them. An F64 estimate
+// settles nearly every question, and an exact sum settles the rest.
+
+import ./exact
+
+// Every coordinate is finite.
+pub type Cloud {
+  pub readonly size: Size,
+  pub readonly dimensions: Size,
+  pub readonly is_whole: Bool,
+  coordinates: List<F64>,
+} where dimensions >= 1
+
+// The distance between two of a cloud's points. `square` is only an estimate.
+pub type Distance { pub readonly from: Size, pub readonly to: Size, square: F64 }
+
+// Below 2^53, an F64 holds every whole number.
+const first_inexact_whole = 9_007_199_254_740_992.0
+
+pub fn Cloud.new(take coordinates: List<F64>, dimensions: Size) -> Cloud {
+  require dimensions >= 1, coordinates.size % dimensions == 0
+
+  is_whole = coordinates.all(x => x == x.floor())
+  Cloud { size: coordinates.size / dimensions, dimensions, is_whole, coordinates }
+}
+
+pub fn Cloud.point(self, index: Size) -> [F64] { @coordinates.chunk(index, @dimensions) }
+
+pub fn Cloud.distance(self, from: Size, to: Size) -> Distance {
+  Distance { from, to, square: estimate_square(@point(from), @point(to)) }
+}
+
+// Returns whether the distance is at most `radius`, which may be infinite.
+pub fn Cloud.is_within(self, distance: Distance, radius: F64) -> Bool {
+  @is_within_by_estimate(distance, radius) else is_at_most(@exact_square(distance), radius)
+}
+
+// Returns -1, 0 or 1, as `a` is shorter than `b`, as long, or longer.
+pub fn Cloud.compare(self, a: Distance, b: Distance) -> Int {
+  if @with_margin(a.square) < b.square { return -1 }
+  if @with_margin(b.square) < a.square { return 1 }
+  if @is_exact(a) and @is_exact(b) { return Int(a.square > b.square) - Int(a.square < b.square) }
+
+  // Copies of a point are the commonest tie, and needn't be added up.
+  if a.from == b.from and @point(a.to) == @point(b.to) { return 0 }
+
+  var difference = @exact_square(a)
+  difference.subtract_square(@point(b.from), @point(b.to))
+  difference.sign()
+}
+
+pub fn Cloud.is_zero(self, distance: Distance) -> Bool {
+  distance.square == 0.0 and @point(distance.from) == @point(distance.to)
+}
+
+// Returns none if the estimate is too close to tell.
+fn Cloud.is_within_by_estimate(self, distance: Distance, radius: F64) -> Bool? {
+  if @with_margin(distance.square) < radius * radius { return true }
+  if @with_margin(radius * radius) < distance.square { return false }
+  if radius == F64.infinity() or @is_zero(distance) { return true }
+
+  // A fused multiply-add rounds only once, so its sign is right.
+  if @is_exact(distance) { radius.mul_add(radius, -distance.square) >= 0.0 } else { none }
+}
+
+// Returns more than an estimated square, by enough to cover its error and that of another one.
+// Each rounding is off by at most half an epsilon, or by far less than a normal F64 if it
+// underflows, and no term is rounded more than `dimensions + 3` times.
+fn Cloud.with_margin(self, square: F64) -> F64 {
+  square * (1.0 + 2.0 * F64(@dimensions + 4) * F64.epsilon()) + F64.smallest_normal()
+}
+
+fn Cloud.is_exact(self, distance: Distance) -> Bool {
+  @is_whole and distance.square < first_inexact_whole
+}
+
+fn Cloud.exact_square(self, distance: Distance) -> exact.Sum {
+  var square = exact.Sum()
+  square.add_square(@point(distance.from), @point(distance.to))
+  square
+}
+
+fn is_at_most(take square: exact.Sum, radius: F64) -> Bool {
+  square.subtract_square([radius], [0.0])
+  square.sign() <= 0
+}
+
+simd fn estimate_square(a: [F64], b: [F64]) -> F64 {
+  require a.size == b.size
+
+  var sums = [0.0; 8], at: Size = 0
+  while at + 8 <= a.size {
+    for k in 0..8 {
+      gap = a[at + k] - b[at + k]
+      sums[k] += gap * gap
+    }
+
+    at += 8
+  }
+
+  var rest = 0.0
+  for i in at..a.size { rest += (a[i] - b[i]) * (a[i] - b[i]) }
+  ((sums[0] + sums[4]) + (sums[1] + sums[5])) + ((sums[2] + sums[6]) + (sums[3] + sums[7])) + rest
+}

@@ -1,0 +1,71 @@
+import big
+import random
+
+// Returns x * 2^1126, which is a whole number for any finite F64.
+fn scaled(x: F64) -> big.Integer {
+  (fraction, exponent) = x.abs().frexp()
+  mantissa = fraction.ldexp(53).to_int() else panic("a mantissa has 53 bits")
+  magnitude = big.Nat.from_u64(u64(mantissa)).shl(exponent + 1073)
+  big.Integer.from_sign_and_magnitude(x < 0.0, magnitude)
+}
+
+fn true_square(a: [F64], b: [F64]) -> big.Integer {
+  var total = big.Integer.from_int(0)
+  for i, x in a {
+    gap = scaled(x).sub(scaled(b[i]))
+    total = total.add(gap.mul(gap))
+  }
+
+  total
+}
+
+// Returns three points whose coordinates are small multiples of one or two units, so that their
+// distances often tie, or would if they were rounded.
+fn awkward_cloud(seed: u32) -> Cloud {
+  var rng = random.new(seed)
+  units = [1.0, 0.1, 94_906_267.0, 1e16, 1e-162, 5e-324, 6e153, F64.max_value() / 4.0]
+  chosen = [units[rng.below(units.size)], units[rng.below(units.size)]]
+  dimensions = [1, 2, 3, 9][rng.below(4)]
+  var coordinates = List<F64>()
+  for _ in 0..3 * dimensions {
+    coordinates.push(F64(rng.below(7) - 3) * chosen[rng.below(2)])
+  }
+
+  Cloud(coordinates, dimensions)
+}
+
+test "two distances compare as big integers do" (seed: u32) {
+  cloud = awkward_cloud(seed)
+  first = true_square(cloud.point(0), cloud.point(1))
+  second = true_square(cloud.point(0), cloud.point(2))
+  expect cloud.compare(cloud.distance(0, 1), cloud.distance(0, 2)) == first.compare(second)
+  expect cloud.compare(cloud.distance(0, 1), cloud.distance(1, 0)) == 0
+}
+
+test "a distance and a radius that's close to it compare as big integers do" (seed: u32) {
+  cloud = awkward_cloud(seed)
+  var length = 0.0
+  for i, x in cloud.point(0) { length = length.hypot(x - cloud.point(1)[i]) }
+  square = true_square(cloud.point(0), cloud.point(1))
+  for radius in [0.0, length.nextafter(0.0), length, length.nextafter(F64.infinity())] {
+    expected = not radius.is_finite() or square.compare(true_square([radius], [0.0])) <= 0
+    expect cloud.is_within(cloud.distance(0, 1), radius) == expected
+  }
+}
+
+fn reaches(point: [F64], radius: F64) -> Bool {
+  cloud = Cloud(List.filled(point.size, 0.0) + point, point.size)
+  cloud.is_within(cloud.distance(0, 1), radius)
+}
+
+test reaches {
+  [3.0, 4.0], 5.0               => true
+  [3.0, 4.0], 4.999999999999999 => false
+  [1.0, 1.0, 1.0], 3.0.sqrt()   => false
+  [3e9, 4e9, 0.0], 5e9          => true
+  [3e9, 4e9, 1.0], 5e9          => false
+  [5e-324], 0.0                 => false
+  [0.0], 0.0                    => true
+  [1.7e308, 1.7e308], 1.79e308  => false
+  [1.7e308, 1.7e308], 1.0 / 0.0 => true
+}
