@@ -30,6 +30,11 @@ pub fn Cloud.distance(self, from: Size, to: Size) -> Distance {
   Distance { from, to, square: estimate_square(@point(from), @point(to)) }
 }
 
+// Returns roughly how far a point is from any other place.
+pub fn Cloud.estimate_length(self, index: Size, place: [F64]) -> F64 {
+  estimate_square(@point(index), place).sqrt()
+}
+
 // Returns whether the distance is at most `radius`, which may be infinite.
 pub fn Cloud.is_within(self, distance: Distance, radius: F64) -> Bool {
   @is_within_by_estimate(distance, radius) else is_at_most(@exact_square(distance), radius)

@@ -1,0 +1,37 @@
+// Generated points for tests, in shapes that stress different parts of the package.
+
+import random
+
+pub type Shape =
+  // Few different values, so there are many copies and ties.
+  | lattice
+  // Winding clumps with strays between them.
+  | walks
+  // Clumps so far apart that the grid can't see inside them.
+  | islands
+  // Walks with a few points that are far off the grid.
+  | outliers
+  // A lattice so wide that floats round its squared distances, with each point nudged by 1 or 0.
+  | vast
+
+// Returns whole-number coordinates, a point at a time.
+pub fn coordinates(edit rng: random.Rng, shape: Shape, size: Size, dimensions: Size) -> List<Int> {
+  var all = List<Int>(), walker = List.filled(dimensions, 0)
+  for i in 0..size {
+    is_jump = rng.below(12) == 0
+    for d in 0..dimensions {
+      walker[d] = if is_jump { rng.below(60) } else { walker[d] + rng.below(5) - 2 }
+      all.push(match shape {
+        :lattice => rng.below(if dimensions <= 3 { 9 } else { 2 })
+        :walks => walker[d]
+        :islands => walker[d] + (i * 3 / size) * 1_000_003
+        :outliers => walker[d] + if i % 40 >= 38 { 1_000_000_000_000 } else { 0 }
+        :vast => rng.below(4) * 3_000_000_000 + Int(rng.below(2 * dimensions) == 0)
+      })
+    }
+  }
+
+  all
+}
+
+pub fn floats(numbers: [Int], unit: F64 = 1.0) -> List<F64> { numbers.map(n => F64(n) * unit) }
