@@ -6,7 +6,7 @@ import ./exact
 // Every coordinate is finite.
 pub type Cloud {
   pub readonly size: Size,
-  pub readonly dimensions: Size,
+  pub readonly dimensions: Int,
   pub readonly is_whole: Bool,
   coordinates: List<F64>,
 } where dimensions >= 1
@@ -17,7 +17,7 @@ pub type Distance { pub readonly from: Size, pub readonly to: Size, square: F64 
 // Below 2^53, an F64 holds every whole number.
 const first_inexact_whole = 9_007_199_254_740_992.0
 
-pub fn Cloud.new(take coordinates: List<F64>, dimensions: Size) -> Cloud {
+pub fn Cloud.new(take coordinates: List<F64>, dimensions: Int) -> Cloud {
   require dimensions >= 1, coordinates.size % dimensions == 0
 
   is_whole = coordinates.all(x => x == x.floor())

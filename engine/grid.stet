@@ -9,7 +9,7 @@ import ./cloud { Cloud }
 
 pub type Grid {
   pub readonly size: Size,
-  pub readonly dimensions: Size,
+  pub readonly dimensions: Int,
   cells: List<i16>,
   // A point that's too far out to fit is pulled in. That can shorten its distances by any amount,
   // but can't lengthen one, since it's a projection onto a convex shape.
@@ -32,7 +32,7 @@ pub fn Grid.new(cloud: Cloud) -> Grid {
 
   var cells = List.filled(cloud.size * cloud.dimensions, i16(0))
   var is_pulled_in = List<Bool>(), error = 0.0
-  var place = List.filled(cloud.dimensions, 0.0)
+  var place = List.filled(center.size, 0.0)
   for index in 0..cloud.size {
     for d, x in cloud.point(index) { place[d] = (x - center[d]) * scale }
     is_pulled_in.push(pull_in(edit place, reach))

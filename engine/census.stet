@@ -1,0 +1,61 @@
+// Counts each point's neighbors. Every pair of tiles is compared once, and counts for both.
+
+import parallel
+import ./space { Probe, Space }
+import ./tile { each_lane, lanes }
+
+pub type Census {
+  // For each point, how many points are within the radius, including itself.
+  pub readonly counts: List<Size>,
+}
+
+pub fn Census.new(space: Space, radius: F64) -> Census {
+  shares = parallel.filled_by(space.share_count(), first => count_share(space, radius, first))
+
+  var counts = List<Size>.filled(space.cloud.size, 0)
+  for share in shares {
+    for t, tile in space.tiles {
+      for lane, point in tile.points { counts[point] += share.counts[t][lane] }
+    }
+  }
+
+  Census { counts }
+}
+
+type Share { counts: List<[u32; lanes]> }
+
+// Later tiles have more work, so a share takes tiles from all along the list.
+fn count_share(space: Space, radius: F64, first: Size) -> Share {
+  var counts = List.filled(space.tiles.size, [u32(0); lanes])
+  var probe = Probe(space, radius)
+  for a in first..space.tiles.size by space.share_count() {
+    rows = space.tiles[a]
+    for b in 0..=a {
+      matched = probe.run(space.cloud, rows, rows.present, space.tiles[b])
+      if matched == 0 { continue }
+
+      count_rows(probe, matched, edit counts[a])
+
+      // A tile that's compared with itself has each pair in two rows already.
+      if b != a { count_columns(probe, matched, edit counts[b]) }
+    }
+  }
+
+  Share { counts }
+}
+
+simd fn count_rows(probe: Probe, matched: u64, edit counts: [u32; lanes]) {
+  each_lane(matched, row => { counts[row] += u32(probe.neighbors(row).count_ones()) })
+}
+
+simd fn count_columns(probe: Probe, matched: u64, edit counts: [u32; lanes]) {
+  var added = [u8(0); lanes]
+  each_lane(matched, row => {
+    neighbors = probe.neighbors(row)
+    for k in 0..lanes {
+      added[k] = added[k] +% if (neighbors >> k) & 1 != 0 { 1 } else { 0 }
+    }
+  })
+
+  for k in 0..lanes { counts[k] += u32(added[k]) }
+}

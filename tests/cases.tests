@@ -1,0 +1,32 @@
+// Generated inputs, in the forms that the package and the plain version take.
+
+import dbscan { Points }
+import random
+import ../engine/samples
+import ./plain { Point }
+
+pub data Case { points: List<Point>, dimensions: Size, quarters: Int }
+
+pub fn Case.new(seed: u32, shape: samples.Shape) -> Case {
+  var rng = random.new(seed)
+  dimensions = [1, 2, 2, 3, 3, 8, 35][rng.below(7)]
+  size = [2, 9, 63, 64, 65, 100, 128, 150][rng.below(8)]
+  coordinates = samples.coordinates(edit rng, shape, size, dimensions)
+
+  var ids = List.filled_by(size, i => 7 * i - 100)
+  rng.shuffle(edit ids)
+  points = List.filled_by(size, i => Point { id: ids[i], place: coordinates.chunk(i, dimensions) })
+
+  // The radius is about the distance from some point to one of its nearest. Half are whole.
+  center = points[rng.below(size)]
+  square = points.map(other => plain.square(center, other)).sorted()[rng.below(min(size, 10))]
+  length = F64(square).sqrt().round().to_int() else panic("the samples are far smaller than an Int")
+  Case { points, dimensions, quarters: 4 * length + max(rng.below(6) - 2, 0) }
+}
+
+pub fn Case.radius(self) -> F64 { F64(@quarters) / 4.0 }
+
+pub fn Case.prepared(self, unit: F64 = 1.0) -> Points {
+  coordinates = samples.floats(@points.flat_map(point => point.place), unit)
+  Points(@points.map(point => point.id), coordinates, @dimensions)
+}

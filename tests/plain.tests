@@ -1,0 +1,18 @@
+// DBSCAN as SPEC.md words it, in integers, a pair at a time. It uses nothing of the package's.
+
+pub data Point { id: Int, place: List<Int> }
+
+pub fn square(a: Point, b: Point) -> i128 {
+  var total: i128 = 0
+  for d, x in a.place { total += i128(x - b.place[d]) * (x - b.place[d]) }
+  total
+}
+
+// The radius is in quarters, so that it needn't be whole.
+pub fn are_neighbors(a: Point, b: Point, quarters: Int) -> Bool {
+  16 * square(a, b) <= i128(quarters) * quarters
+}
+
+pub fn neighbor_counts(points: [Point], quarters: Int) -> List<Size> {
+  points.map(a => points.count(b => are_neighbors(a, b, quarters)))
+}

@@ -1,0 +1,14 @@
+import dbscan { Points }
+
+test "points that have no meaning are refused" {
+  expect Points([1], [], each(0, -1)) fails :no_dimensions
+  expect Points([1, 2], [0.0, 0.0, 0.0], each(1, 2, Int.max_value())) fails :wrong_size(_)
+  expect Points([7, 8, 7], [1.0, 2.0, 3.0], 1) fails :repeated_id(7)
+  bad = each(F64.nan(), F64.infinity(), -F64.infinity())
+  expect Points([7, 8], [0.0, 0.0, bad, 0.0], 2) fails :not_finite(8)
+}
+
+test "a radius that's negative or not a number is refused" {
+  radius = each(-1.0, -5e-324, F64.nan())
+  expect Points([1], [0.0], 1).neighbor_counts(radius) fails :bad_radius
+}
