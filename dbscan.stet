@@ -4,6 +4,7 @@ pub module
 
 import ./engine/census { Census }
 import ./engine/cloud { Cloud }
+import ./engine/links
 import ./engine/space { Space }
 
 // Why an input was refused.
@@ -14,6 +15,7 @@ pub type Problem =
   | not_finite(Int)
   | repeated_id(Int)
   | bad_radius
+  | bad_min_points
 
 pub data SizeMismatch { ids: Size, dimensions: Int, coordinates: Size }
 
@@ -26,8 +28,32 @@ Problem is Shown {
       :not_finite(id) => "point {id} has a coordinate that's infinite or not a number"
       :repeated_id(id) => "two points have the ID {id}"
       :bad_radius => "the radius has to be a number that's zero or more"
+      :bad_min_points => "min_points has to be at least 1"
     }
   }
+}
+
+// A core point has at least `min_points` neighbors. An edge point has fewer, but one of them is a
+// core point. Any other point is a stray.
+pub type Role = core | edge | stray
+
+pub data Label {
+  id: Int,
+  role: Role,
+  // An index into the clustering's `groups`. It's none exactly when the point is a stray.
+  group: Size?,
+  // How many points are within the radius, including this one.
+  neighbor_count: Size,
+}
+
+pub data Clustering {
+  // One for each point, in the input's order.
+  labels: List<Label>,
+  // Each group's IDs, in rising order. The groups are in the order of their lowest IDs, so this
+  // doesn't depend on the input's order.
+  groups: List<List<Int>>,
+  // The strays' IDs, in rising order.
+  strays: List<Int>,
 }
 
 // Points that are ready to be clustered, as many times as you like.
@@ -63,6 +89,41 @@ pub fn Points.new(take ids: List<Int>, take coordinates: List<F64>, dimensions: 
 pub fn Points.neighbor_counts(self, radius: F64) -> List<Size> fails Problem {
   check_radius(radius)
   Census(@space, radius).counts
+}
+
+// Groups the points. Those that have at least `min_points` within `radius`, counting themselves,
+// are core points, and core points that are neighbors share a group.
+pub fn Points.cluster(self, radius: F64, min_points: Int) -> Clustering fails Problem {
+  check_radius(radius)
+  check_min_points(min_points)
+
+  census = Census(@space, radius)
+  is_core = census.counts.map(count => count >= min_points)
+  roots = links.roots(@space, census, is_core, radius)
+
+  var labels = List.filled_by(@ids.size, i => {
+    Label { id: @ids[i], role: :stray, group: none, neighbor_count: census.counts[i] }
+  })
+
+  var groups = List<List<Int>>(), strays = List<Int>(), group_of_root = Map<Size, Size>()
+  for i in List<Size>.filled_by(@ids.size, i => i).sorted_by(i => @ids[i]) {
+    if not is_core[i] {
+      strays.push(@ids[i])
+      continue
+    }
+
+    group = group_of_root.get_or_insert(roots[i], groups.size)
+    if group == groups.size { groups.push([]) }
+    groups[group].push(@ids[i])
+    labels[i].group = group
+    labels[i].role = :core
+  }
+
+  Clustering { labels, groups, strays }
+}
+
+fn check_min_points(min_points: Int) {
+  if min_points < 1 { fail Problem.bad_min_points }
 }
 
 fn check_radius(radius: F64) {

@@ -1,5 +1,6 @@
 // Counts each point's neighbors. Every pair of tiles is compared once, and counts for both.
 
+import bitset { BitSet }
 import parallel
 import ./space { Probe, Space }
 import ./tile { each_lane, lanes }
@@ -7,6 +8,9 @@ import ./tile { each_lane, lanes }
 pub type Census {
   // For each point, how many points are within the radius, including itself.
   pub readonly counts: List<Size>,
+  // For each tile, the tiles up to and including it that hold a neighbor of one of its points. This
+  // bit for every 4,096 pairs spares the later passes most of their work.
+  touching: List<BitSet>,
 }
 
 pub fn Census.new(space: Space, radius: F64) -> Census {
@@ -19,29 +23,40 @@ pub fn Census.new(space: Space, radius: F64) -> Census {
     }
   }
 
-  Census { counts }
+  touching =
+    List.filled_by(space.tiles.size, a => shares[a % shares.size].touching[a / shares.size])
+  Census { counts, touching }
 }
 
-type Share { counts: List<[u32; lanes]> }
+// Returns whether any point in one tile is a neighbor of any in the other.
+pub fn Census.do_tiles_touch(self, a: Size, b: Size) -> Bool { @touching[max(a, b)].has(min(a, b)) }
+
+// What a share adds to every tile's counts, and what each of its own tiles touches.
+type Share { counts: List<[u32; lanes]>, touching: List<BitSet> }
 
 // Later tiles have more work, so a share takes tiles from all along the list.
 fn count_share(space: Space, radius: F64, first: Size) -> Share {
   var counts = List.filled(space.tiles.size, [u32(0); lanes])
+  var touching = List<BitSet>()
   var probe = Probe(space, radius)
   for a in first..space.tiles.size by space.share_count() {
     rows = space.tiles[a]
+    var touched = BitSet()
     for b in 0..=a {
       matched = probe.run(space.cloud, rows, rows.present, space.tiles[b])
       if matched == 0 { continue }
 
+      touched.add(b)
       count_rows(probe, matched, edit counts[a])
 
       // A tile that's compared with itself has each pair in two rows already.
       if b != a { count_columns(probe, matched, edit counts[b]) }
     }
+
+    touching.push(touched)
   }
 
-  Share { counts }
+  Share { counts, touching }
 }
 
 simd fn count_rows(probe: Probe, matched: u64, edit counts: [u32; lanes]) {

@@ -5,7 +5,7 @@ import random
 import ../engine/samples
 import ./plain { Point }
 
-pub data Case { points: List<Point>, dimensions: Size, quarters: Int }
+pub data Case { points: List<Point>, dimensions: Size, quarters: Int, min_points: Int }
 
 pub fn Case.new(seed: u32, shape: samples.Shape) -> Case {
   var rng = random.new(seed)
@@ -21,7 +21,8 @@ pub fn Case.new(seed: u32, shape: samples.Shape) -> Case {
   center = points[rng.below(size)]
   square = points.map(other => plain.square(center, other)).sorted()[rng.below(min(size, 10))]
   length = F64(square).sqrt().round().to_int() else panic("the samples are far smaller than an Int")
-  Case { points, dimensions, quarters: 4 * length + max(rng.below(6) - 2, 0) }
+  quarters = 4 * length + max(rng.below(6) - 2, 0)
+  Case { points, dimensions, quarters, min_points: rng.between(1, 10) }
 }
 
 pub fn Case.radius(self) -> F64 { F64(@quarters) / 4.0 }

@@ -16,3 +16,21 @@ pub fn are_neighbors(a: Point, b: Point, quarters: Int) -> Bool {
 pub fn neighbor_counts(points: [Point], quarters: Int) -> List<Size> {
   points.map(a => points.count(b => are_neighbors(a, b, quarters)))
 }
+
+// Returns, for each core point, the lowest ID that a chain of core neighbors leads to.
+pub fn chains(points: [Point], quarters: Int, min_points: Int) -> List<Int?> {
+  counts = neighbor_counts(points, quarters)
+  var lowest = List<Int?>.filled(points.size, none)
+  for start in List.filled_by(points.size, i => i).sorted_by(i => points[i].id) {
+    var waiting: List<Int> = [start]
+    while waiting.pop() is some(i) {
+      if counts[i] < min_points or lowest[i] is not none { continue }
+      lowest[i] = points[start].id
+      for j, other in points {
+        if are_neighbors(points[i], other, quarters) { waiting.push(j) }
+      }
+    }
+  }
+
+  lowest
+}

@@ -11,4 +11,10 @@ test "points that have no meaning are refused" {
 test "a radius that's negative or not a number is refused" {
   radius = each(-1.0, -5e-324, F64.nan())
   expect Points([1], [0.0], 1).neighbor_counts(radius) fails :bad_radius
+  expect Points([1], [0.0], 1).cluster(radius, 1) fails :bad_radius
+}
+
+test "min_points below 1 is refused" {
+  min_points = each(0, Int.min_value())
+  expect Points([1], [0.0], 1).cluster(1.0, min_points) fails :bad_min_points
 }
