@@ -4,6 +4,7 @@ pub module
 
 import ./engine/census { Census }
 import ./engine/cloud { Cloud }
+import ./engine/edges
 import ./engine/links
 import ./engine/space { Space }
 
@@ -92,7 +93,8 @@ pub fn Points.neighbor_counts(self, radius: F64) -> List<Size> fails Problem {
 }
 
 // Groups the points. Those that have at least `min_points` within `radius`, counting themselves,
-// are core points, and core points that are neighbors share a group.
+// are core points, and core points that are neighbors share a group. An edge point joins the group
+// of its nearest core point, and if several are equally near, of the one with the lowest ID.
 pub fn Points.cluster(self, radius: F64, min_points: Int) -> Clustering fails Problem {
   check_radius(radius)
   check_min_points(min_points)
@@ -100,23 +102,25 @@ pub fn Points.cluster(self, radius: F64, min_points: Int) -> Clustering fails Pr
   census = Census(@space, radius)
   is_core = census.counts.map(count => count >= min_points)
   roots = links.roots(@space, census, is_core, radius)
+  nearest_cores = edges.nearest_cores(@space, @ids, census, is_core, radius)
 
   var labels = List.filled_by(@ids.size, i => {
-    Label { id: @ids[i], role: :stray, group: none, neighbor_count: census.counts[i] }
+    role: Role = if is_core[i] { :core } else if nearest_cores[i] is none { :stray } else { :edge }
+    Label { id: @ids[i], role, group: none, neighbor_count: census.counts[i] }
   })
 
+  // Going by ID numbers the groups in the same way for any order of the input.
   var groups = List<List<Int>>(), strays = List<Int>(), group_of_root = Map<Size, Size>()
   for i in List<Size>.filled_by(@ids.size, i => i).sorted_by(i => @ids[i]) {
-    if not is_core[i] {
+    core = (if is_core[i] { i } else { nearest_cores[i] }) else {
       strays.push(@ids[i])
       continue
     }
 
-    group = group_of_root.get_or_insert(roots[i], groups.size)
+    group = group_of_root.get_or_insert(roots[core], groups.size)
     if group == groups.size { groups.push([]) }
     groups[group].push(@ids[i])
     labels[i].group = group
-    labels[i].role = :core
   }
 
   Clustering { labels, groups, strays }

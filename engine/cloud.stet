@@ -54,6 +54,9 @@ pub fn Cloud.compare(self, a: Distance, b: Distance) -> Int {
   difference.sign()
 }
 
+// Returns a little more than the distance.
+pub fn Cloud.upper_bound(self, distance: Distance) -> F64 { @with_margin(distance.square).sqrt() }
+
 pub fn Cloud.is_zero(self, distance: Distance) -> Bool {
   distance.square == 0.0 and @point(distance.from) == @point(distance.to)
 }

@@ -34,3 +34,20 @@ pub fn chains(points: [Point], quarters: Int, min_points: Int) -> List<Int?> {
 
   lowest
 }
+
+// Returns each group's IDs, in rising order.
+pub fn groups(points: [Point], quarters: Int, min_points: Int) -> List<List<Int>> {
+  names = chains(points, quarters, min_points)
+  var members = Map<Int, List<Int>>()
+  for i, point in points {
+    cores = List.filled_by(points.size, j => j).filter(j => {
+      names[j] is not none and are_neighbors(point, points[j], quarters)
+    })
+
+    nearest = cores.min_by(j => (square(point, points[j]), points[j].id)) else continue
+    name = (names[i] else names[nearest]) else panic("a core point has a chain")
+    members.get_or_insert(name, []).push(point.id)
+  }
+
+  members.values().map(ids => ids.sorted()).sorted()
+}
