@@ -6,6 +6,7 @@ import ./engine/census { Census }
 import ./engine/cloud { Cloud }
 import ./engine/edges
 import ./engine/links
+import ./engine/radii
 import ./engine/space { Space }
 
 // Why an input was refused.
@@ -17,6 +18,7 @@ pub type Problem =
   | repeated_id(Int)
   | bad_radius
   | bad_min_points
+  | too_few_points
 
 pub data SizeMismatch { ids: Size, dimensions: Int, coordinates: Size }
 
@@ -30,6 +32,7 @@ Problem is Shown {
       :repeated_id(id) => "two points have the ID {id}"
       :bad_radius => "the radius has to be a number that's zero or more"
       :bad_min_points => "min_points has to be at least 1"
+      :too_few_points => "there are fewer than min_points points, so no radius makes one core"
     }
   }
 }
@@ -124,6 +127,21 @@ pub fn Points.cluster(self, radius: F64, min_points: Int) -> Clustering fails Pr
   }
 
   Clustering { labels, groups, strays }
+}
+
+// Returns the least radius at which each point is core, in the input's order. That's the distance
+// to its `min_points`th nearest point, counting itself. Sorted, these make the "k-distance" plot
+// that's often used to choose a radius by eye.
+pub fn Points.core_radii(self, min_points: Int) -> List<F64> fails Problem {
+  check_min_points(min_points)
+  if @ids.size < min_points { fail Problem.too_few_points }
+  radii.core_radii(@space, @ids, min_points)
+}
+
+// Suggests a radius for `cluster`: the largest of `core_radii` that's still typical. More than half
+// of the points are core at that radius, so it suits data in which fewer than half are strays.
+pub fn Points.suggest_radius(self, min_points: Int) -> F64 fails Problem {
+  radii.largest_typical(@core_radii(min_points))
 }
 
 fn check_min_points(min_points: Int) {

@@ -54,6 +54,24 @@ pub fn Cloud.compare(self, a: Distance, b: Distance) -> Int {
   difference.sign()
 }
 
+// Returns the least radius that the distance is within. That's infinite if no F64 is enough.
+pub fn Cloud.round_up(self, distance: Distance) -> F64 {
+  square = @exact_square(distance)
+
+  // The floats from zero up are in the same order as their bits.
+  var low: u64 = 0, high = F64.infinity().bits()
+  while low < high {
+    decreases high - low
+
+    middle = low + (high - low) / 2
+    radius = F64.from_bits(middle)
+    is_enough = @is_within_by_estimate(distance, radius) else is_at_most(square, radius)
+    if is_enough { high = middle } else { low = middle + 1 }
+  }
+
+  F64.from_bits(low)
+}
+
 // Returns a little more than the distance.
 pub fn Cloud.upper_bound(self, distance: Distance) -> F64 { @with_margin(distance.square).sqrt() }
 
@@ -88,9 +106,10 @@ fn Cloud.exact_square(self, distance: Distance) -> exact.Sum {
   square
 }
 
-fn is_at_most(take square: exact.Sum, radius: F64) -> Bool {
-  square.subtract_square([radius], [0.0])
-  square.sign() <= 0
+fn is_at_most(square: exact.Sum, radius: F64) -> Bool {
+  var excess = square
+  excess.subtract_square([radius], [0.0])
+  excess.sign() <= 0
 }
 
 simd fn estimate_square(a: [F64], b: [F64]) -> F64 {

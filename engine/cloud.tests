@@ -53,6 +53,14 @@ test "a distance and a radius that's close to it compare as big integers do" (se
   }
 }
 
+test "a distance is rounded up to the very next float" (seed: u32) {
+  cloud = awkward_cloud(seed)
+  square = true_square(cloud.point(0), cloud.point(1))
+  radius = cloud.round_up(cloud.distance(0, 1))
+  expect radius == F64.infinity() or true_square([radius], [0.0]).compare(square) >= 0
+  expect radius == 0.0 or true_square([radius.nextafter(0.0)], [0.0]).compare(square) < 0
+}
+
 fn reaches(point: [F64], radius: F64) -> Bool {
   cloud = Cloud(List.filled(point.size, 0.0) + point, point.size)
   cloud.is_within(cloud.distance(0, 1), radius)

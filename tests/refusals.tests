@@ -17,4 +17,10 @@ test "a radius that's negative or not a number is refused" {
 test "min_points below 1 is refused" {
   min_points = each(0, Int.min_value())
   expect Points([1], [0.0], 1).cluster(1.0, min_points) fails :bad_min_points
+  expect Points([1], [0.0], 1).suggest_radius(min_points) fails :bad_min_points
+}
+
+test "no radius is suggested if none could make a core point" {
+  expect Points([], [], 1).suggest_radius(1) fails :too_few_points
+  expect Points([1, 2], [0.0, 1.0], 1).suggest_radius(3) fails :too_few_points
 }
