@@ -4,6 +4,7 @@ import masks
 import parallel
 import ./cloud { Cloud }
 import ./grid { Grid }
+import ./order
 import ./tile { Comparison, Lane, Tile, bit, each_lane, lanes }
 
 pub type Space {
@@ -14,9 +15,9 @@ pub type Space {
 
 pub fn Space.new(take cloud: Cloud) -> Space {
   grid = Grid(cloud)
-  order = List<Size>.filled_by(cloud.size, i => i)
+  points = order.of_points(grid)
   tiles = parallel.filled_by(cloud.size.ceil_div(lanes), t => {
-    Tile(grid, order[t * lanes..min((t + 1) * lanes, order.size)])
+    Tile(grid, points[t * lanes..min((t + 1) * lanes, points.size)])
   })
 
   Space { cloud, grid, tiles }
