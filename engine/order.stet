@@ -1,13 +1,22 @@
-// Chooses an order for the points that puts near ones in the same tiles. Any order gives the same
-// answers, but in a good one most pairs of tiles have no neighbors, and the rest have many.
+// Chooses an order for the points and the dimensions. Any order gives the same answers, but in a
+// good one most pairs of tiles have no neighbors, and their first few dimensions show it.
 
 import ./grid { Grid }
 import ./tile { lanes }
 
+// Puts near points in the same tiles.
 pub fn of_points(grid: Grid) -> List<Size> {
   var order = List<Size>.filled_by(grid.size, i => i)
   halve(grid, edit order)
   order
+}
+
+// Puts the dimensions that vary most first.
+pub fn of_dimensions(grid: Grid) -> List<Size> {
+  if grid.size == 0 { return [] }
+
+  spread = spreads(grid, List<Size>.filled_by(grid.size, i => i))
+  List<Size>.filled_by(grid.dimensions, d => d).sorted_by(d => -spread[d])
 }
 
 // Splits the points between two tiles along the dimension that varies most, and then each half.

@@ -18,3 +18,7 @@ test "clumps that were mixed together get tiles of their own" {
     expect points.all(point => point % 4 == points[0] % 4)
   }
 }
+
+test "the dimensions that vary most come first" {
+  expect of_dimensions(Grid(Cloud([5.0, 0.0, 90.0, 5.0, 7.0, 92.0], 3))) == [1, 2, 0]
+}

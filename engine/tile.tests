@@ -8,6 +8,10 @@ fn plain_square(grid: Grid, a: Size, b: Size) -> Int {
   total
 }
 
+fn tile_of(grid: Grid, points: [Size]) -> Tile {
+  Tile(grid, points, List<Size>.filled_by(grid.dimensions, d => d).reversed())
+}
+
 fn check_comparison(grid: Grid, rows: Tile, wanted: u64, limits: [i32; lanes], columns: Tile) {
   // It starts full of stale answers.
   var found = Comparison { candidates: [u64.max_value(); lanes] }
@@ -38,8 +42,8 @@ test "tiles compare as a plain loop does" (seed: u32, shape: samples.Shape) {
   size = rng.between(65, 128)
   grid =
     Grid(Cloud(samples.floats(samples.coordinates(edit rng, shape, size, dimensions)), dimensions))
-  full = Tile(grid, List.filled_by(64, i => i))
-  rest = Tile(grid, List.filled_by(size - 64, i => 64 + i))
+  full = tile_of(grid, List.filled_by(64, i => i))
+  rest = tile_of(grid, List.filled_by(size - 64, i => 64 + i))
   (rows, columns) = [(full, rest), (rest, full), (full, full)][rng.below(3)]
 
   // Each limit is right on a square, or just under it.
@@ -55,9 +59,22 @@ test "tiles compare as a plain loop does" (seed: u32, shape: samples.Shape) {
 
 test "the longest distance on the grid doesn't wrap" {
   grid = Grid(Cloud(List.filled_by(30, i => F64(i) / 7.0) + [1e300, -1e300], 1))
-  tile = Tile(grid, List.filled_by(32, i => i))
+  tile = tile_of(grid, List.filled_by(32, i => i))
   expect tile.pulled_in == bit(30) | bit(31)
   for limit in [i32(-1), 0, 2_000_000_000, i32.max_value()] {
     check_comparison(grid, tile, tile.present, [limit; lanes], tile)
+  }
+}
+
+test "a pair isn't dropped early when its first stage alone reaches the limit" {
+  for gap in 1..8 {
+    var coordinates = List.filled(3 * 40, 0.0)
+    coordinates[40 + 39] = F64(gap)
+    coordinates[80 + 39] = 21_001.0
+    grid = Grid(Cloud(coordinates, 40))
+    for (a, b) in [(0, 1), (1, 0), (0, 2), (2, 0), (1, 2)] {
+      limit = i32(plain_square(grid, a, b))
+      check_comparison(grid, tile_of(grid, [a]), 1, [limit; lanes], tile_of(grid, [b]))
+    }
   }
 }
