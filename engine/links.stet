@@ -1,4 +1,8 @@
 // Joins core points that are neighbors.
+//
+// Inside a group, most pairs are already joined by way of others, and needn't be compared again. So
+// the work goes in rounds, from tiles that are close in the list to those that are far apart, and
+// each round starts from all that the earlier ones found.
 
 import graph { UnionFind }
 import parallel
@@ -10,51 +14,63 @@ import ./tile { Tile, each_lane }
 // neighbors joins them.
 pub fn roots(space: Space, census: Census, is_core: [Bool], radius: F64) -> List<Size> {
   cores = space.tiles.map(tile => tile.lanes_where(point => is_core[point]))
-  var shares = parallel.filled_by(space.share_count(), first => {
-    link_share(space, census, cores, radius, first)
-  })
+  var joined = UnionFind(), least_gap: Size = 0
+  while least_gap < space.tiles.size {
+    decreases space.tiles.size - least_gap
 
-  var joined = UnionFind()
-  for edit share in shares {
-    for point in 0..space.cloud.size {
-      root = share.find(point)
-      if root != point { _ = joined.union(root, point) }
-    }
-  }
-
-  List.filled_by(space.cloud.size, point => joined.find(point))
-}
-
-fn link_share(space: Space, census: Census, cores: [u64], radius: F64, first: Size) -> UnionFind {
-  var joined = UnionFind(), probe = Probe(space, radius)
-  for a in first..space.tiles.size by space.share_count() {
-    if cores[a] == 0 { continue }
-
-    rows = space.tiles[a]
-    for b in reverse 0..a + 1 {
-      if cores[b] == 0 or not census.do_tiles_touch(a, b) { continue }
-
-      // Inside a large group, nearly every pair of tiles is joined before its turn comes.
-      columns = space.tiles[b]
-      wanted = match common_root(edit joined, columns, cores[b]) {
-        some(root) => cores[a] & rows.lanes_where(point => joined.find(point) != root)
-        none => cores[a]
+    end_gap = 4 * least_gap + 2
+    shares = parallel.filled_by(space.share_count(), first => {
+      var linker = Linker { joined, links: [], probe: Probe(space, radius) }
+      for a in first..space.tiles.size by space.share_count() {
+        for gap in least_gap..min(end_gap, a + 1) {
+          if census.do_tiles_touch(a, a - gap) { linker.link_tiles(space, cores, a, a - gap) }
+        }
       }
 
-      if wanted == 0 { continue }
-      each_lane(probe.run(space.cloud, rows, wanted, columns), row => {
-        each_lane(probe.neighbors(row) & cores[b], column => {
-          _ = joined.union(rows.points[row], columns.points[column])
-        })
-      })
+      linker.links
+    })
+
+    for links in shares {
+      for (a, b) in links { _ = joined.union(a, b) }
     }
+
+    least_gap = end_gap
   }
 
-  joined
+  joined.labels(space.cloud.size)
 }
 
-// Returns the root of a tile's core points, if they all have the same one so far.
-fn common_root(edit joined: UnionFind, tile: Tile, cores: u64) -> Size? {
-  root = joined.find(tile.points[cores.trailing_zeros()])
-  if cores & tile.lanes_where(point => joined.find(point) != root) == 0 { root } else { none }
+// One share's work in a round. `links` only has the pairs that joined two sets, so there are fewer
+// of them than points.
+type Linker { joined: UnionFind, links: List<(u32, u32)>, probe: Probe }
+
+// With more points than this to join, it's quicker to compare two tiles whole.
+const few_outsiders = 8
+
+fn Linker.link_tiles(edit self, space: Space, cores: [u64], a: Size, b: Size) {
+  if cores[a] == 0 or cores[b] == 0 { return }
+
+  // A pair can only join two sets if one of its points is outside this one.
+  root = @joined.find(space.tiles[a].points[cores[a].trailing_zeros()])
+  outside_a = cores[a] & @lanes_outside(space.tiles[a], root)
+  outside_b = cores[b] & @lanes_outside(space.tiles[b], root)
+  if outside_a.count_ones() + outside_b.count_ones() <= few_outsiders {
+    @link_lanes(space, a, outside_a, b, cores[b])
+    @link_lanes(space, b, outside_b, a, cores[a])
+  } else {
+    @link_lanes(space, a, cores[a], b, cores[b])
+  }
+}
+
+fn Linker.lanes_outside(edit self, tile: Tile, root: Size) -> u64 {
+  tile.lanes_where(point => @joined.find(point) != root)
+}
+
+fn Linker.link_lanes(edit self, space: Space, a: Size, rows: u64, b: Size, columns: u64) {
+  each_lane(@probe.run(space.cloud, space.tiles[a], rows, space.tiles[b]), row => {
+    each_lane(@probe.neighbors(row) & columns, column => {
+      (from, to) = (space.tiles[a].points[row], space.tiles[b].points[column])
+      if @joined.union(from, to) { @links.push((u32(from), u32(to))) }
+    })
+  })
 }
