@@ -9,6 +9,8 @@ pub type Cloud {
   pub readonly dimensions: Int,
   pub readonly is_whole: Bool,
   coordinates: List<F64>,
+  // Two points have the same number here exactly when they're in the same place.
+  places: List<Size>,
 } where dimensions >= 1
 
 // The distance between two of a cloud's points. `square` is only an estimate.
@@ -21,13 +23,29 @@ pub fn Cloud.new(take coordinates: List<F64>, dimensions: Int) -> Cloud {
   require dimensions >= 1, coordinates.size % dimensions == 0
 
   is_whole = coordinates.all(x => x == x.floor())
-  Cloud { size: coordinates.size / dimensions, dimensions, is_whole, coordinates }
+  places = number_places(coordinates, dimensions)
+  Cloud { size: places.size, dimensions, is_whole, coordinates, places }
+}
+
+fn number_places(coordinates: [F64], dimensions: Int) -> List<Size> {
+  points = coordinates.chunks(dimensions).list()
+  var order = List<Size>.filled_by(points.size, i => i)
+  order.sort_with((a, b) => points[a] < points[b])
+
+  var places = List<Size>.filled(points.size, 0), place: Size = 0
+  for at in 1..order.size {
+    if points[order[at]] != points[order[at - 1]] { place += 1 }
+    places[order[at]] = place
+  }
+
+  places
 }
 
 pub fn Cloud.point(self, index: Size) -> [F64] { @coordinates.chunk(index, @dimensions) }
 
 pub fn Cloud.distance(self, from: Size, to: Size) -> Distance {
-  Distance { from, to, square: estimate_square(@point(from), @point(to)) }
+  square = if @are_copies(from, to) { 0.0 } else { estimate_square(@point(from), @point(to)) }
+  Distance { from, to, square }
 }
 
 // Returns roughly how far a point is from any other place.
@@ -47,7 +65,7 @@ pub fn Cloud.compare(self, a: Distance, b: Distance) -> Int {
   if @is_exact(a) and @is_exact(b) { return Int(a.square > b.square) - Int(a.square < b.square) }
 
   // Copies of a point are the commonest tie, and needn't be added up.
-  if a.from == b.from and @point(a.to) == @point(b.to) { return 0 }
+  if a.from == b.from and @are_copies(a.to, b.to) { return 0 }
 
   var difference = @exact_square(a)
   difference.subtract_square(@point(b.from), @point(b.to))
@@ -75,9 +93,9 @@ pub fn Cloud.round_up(self, distance: Distance) -> F64 {
 // Returns a little more than the distance.
 pub fn Cloud.upper_bound(self, distance: Distance) -> F64 { @with_margin(distance.square).sqrt() }
 
-pub fn Cloud.is_zero(self, distance: Distance) -> Bool {
-  distance.square == 0.0 and @point(distance.from) == @point(distance.to)
-}
+pub fn Cloud.is_zero(self, distance: Distance) -> Bool { @are_copies(distance.from, distance.to) }
+
+fn Cloud.are_copies(self, a: Size, b: Size) -> Bool { @places[a] == @places[b] }
 
 // Returns none if the estimate is too close to tell.
 fn Cloud.is_within_by_estimate(self, distance: Distance, radius: F64) -> Bool? {

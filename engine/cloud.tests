@@ -61,6 +61,11 @@ test "a distance is rounded up to the very next float" (seed: u32) {
   expect radius == 0.0 or true_square([radius.nextafter(0.0)], [0.0]).compare(square) < 0
 }
 
+test "only copies are no distance apart, whatever the sign of their zeros" {
+  cloud = Cloud([0.0, 1.0, -0.0, 2.0, -0.0, 1.0, 5e-324, 1.0], 2)
+  expect List.filled_by(4, i => cloud.is_zero(cloud.distance(0, i))) == [true, false, true, false]
+}
+
 fn reaches(point: [F64], radius: F64) -> Bool {
   cloud = Cloud(List.filled(point.size, 0.0) + point, point.size)
   cloud.is_within(cloud.distance(0, 1), radius)
