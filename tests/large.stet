@@ -7,6 +7,10 @@ import ./plain { Point }
 
 type Mismatch { what: Text }
 
+Mismatch is Shown {
+  fn text(self) -> Text { "wrong: {@what}" }
+}
+
 fn check(is_right: Bool, what: Str) {
   if not is_right { fail Mismatch { what } }
 }
