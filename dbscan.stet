@@ -67,6 +67,18 @@ pub type Points { ids: List<Int>, space: Space }
 // point needs an ID of its own.
 pub fn Points.new(take ids: List<Int>, take coordinates: List<F64>, dimensions: Int) -> Points
     fails Problem {
+  check_points(ids, coordinates, dimensions)
+  Points { ids, space: Space(Cloud(coordinates, dimensions)) }
+}
+
+fn check_points(ids: [Int], coordinates: [F64], dimensions: Int) {
+  // Nothing meaningless gets in, and nothing else is turned away.
+  claim succeeds
+    == (dimensions >= 1
+      and coordinates.size == ids.size * dimensions
+      and coordinates.all(x => x.is_finite())
+      and every i in 0..ids.size { not ids[..i].has(ids[i]) })
+
   if dimensions < 1 { fail Problem.no_dimensions }
   if i128(ids.size) * dimensions != coordinates.size {
     fail Problem.wrong_size(SizeMismatch {
@@ -81,11 +93,12 @@ pub fn Points.new(take ids: List<Int>, take coordinates: List<F64>, dimensions: 
   }
 
   var seen = Set<Int>()
-  for id in ids {
+  for at, id in ids {
+    invariant every other: Int { seen.has(other) == ids[..at].has(other) }
+    invariant every i in 0..at { not ids[..i].has(ids[i]) }
+
     if not seen.add(id) { fail Problem.repeated_id(id) }
   }
-
-  Points { ids, space: Space(Cloud(coordinates, dimensions)) }
 }
 
 // Returns how many points are within `radius` of each point, in the input's order. A point counts

@@ -1,4 +1,4 @@
-import dbscan { Points }
+import dbscan { Points, Problem }
 
 test "points that have no meaning are refused" {
   expect Points([1], [], each(0, -1)) fails :no_dimensions
@@ -23,4 +23,8 @@ test "min_points below 1 is refused" {
 test "no radius is suggested if none could make a core point" {
   expect Points([], [], 1).suggest_radius(1) fails :too_few_points
   expect Points([1, 2], [0.0, 1.0], 1).suggest_radius(3) fails :too_few_points
+}
+
+test "a refusal names the point at fault" {
+  expect "{Problem.repeated_id(7)}" == "two points have the ID 7"
 }
