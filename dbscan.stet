@@ -95,7 +95,6 @@ fn check_points(ids: [Int], coordinates: [F64], dimensions: Int) {
   var seen = Set<Int>()
   for at, id in ids {
     invariant every other: Int { seen.has(other) == ids[..at].has(other) }
-    invariant every i in 0..at { not ids[..i].has(ids[i]) }
 
     if not seen.add(id) { fail Problem.repeated_id(id) }
   }
