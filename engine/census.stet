@@ -43,6 +43,7 @@ fn count_share(space: Space, radius: F64, first: Size) -> Share {
     rows = space.tiles[a]
     var touched = BitSet()
     for b in 0..=a {
+      if b < a { space.tiles[b + 1].prefetch() }
       matched = probe.run(space.cloud, rows, rows.present, space.tiles[b])
       if matched == 0 { continue }
 

@@ -29,6 +29,7 @@ pub fn search(
     allowed = eligible(t)
     if allowed == 0 { continue }
 
+    space.tiles[outward(home, step + 1, space.tiles.size)].prefetch()
     columns = space.tiles[t]
     each_lane(tile.compare(rows, searching, limits, columns, edit found), row => {
       edit kept = nearest[row]

@@ -72,6 +72,13 @@ inline fn stage_end(start: Size, steps: Size) -> Size {
   min(max(2 * start, first_stage_steps), steps)
 }
 
+// Starts to load the first stage into the cache. Most comparisons read no more than that, which is
+// too little for the processor to see it coming.
+pub inline fn Tile.prefetch(self) {
+  for step in 0..first_stage_steps { @steps.prefetch(step) }
+  @lengths.prefetch(0)
+}
+
 // Returns the mask of the lanes whose points pass a test.
 pub fn Tile.lanes_where(self, test: fn(Size) -> Bool) -> u64 {
   var mask: u64 = 0
