@@ -20,3 +20,12 @@ SPEC.md leaves these open. Each has the answer that the package gives today.
 5. Shuffling my input never changes who is grouped together, or the suggested radius.
 6. The whole distance table is never stored.
 7. Input that has no meaning is refused, and never given an answer.
+
+## Other rules
+- Groups are numbered in the order of their lowest IDs, and lists of IDs are in rising order.
+- Fractions are taken as the F64s that they are. So (0.3, 0.4) is a hair more than 0.5 from (0, 0).
+- A radius may be zero, which makes only copies neighbors, or infinite.
+- The suggested radius is zero if most points have `min_points` copies, counting themselves.
+- No points make an empty clustering.
+- A group can have fewer than `min_points` members, if its edge points are nearer to other groups.
+- Clustering holds at most 2^32 points, and panics beyond that.
