@@ -2,6 +2,7 @@
 // settles nearly every question, and an exact sum settles the rest.
 
 import ./exact
+import ./precise
 
 // Every coordinate is finite.
 pub type Cloud {
@@ -74,6 +75,17 @@ pub fn Cloud.compare(self, a: Distance, b: Distance) -> Int {
 
 // Returns the least radius that the distance is within. That's infinite if no F64 is enough.
 pub fn Cloud.round_up(self, distance: Distance) -> F64 {
+  if @is_zero(distance) { return 0.0 }
+  if @is_exact(distance) {
+    root = distance.square.sqrt()
+    return if @is_within(distance, root) { root } else { root.nextafter(F64.infinity()) }
+  }
+
+  precise.square(@point(distance.from), @point(distance.to))?.root_rounded_up()
+    else @round_up_exactly(distance)
+}
+
+fn Cloud.round_up_exactly(self, distance: Distance) -> F64 {
   square = @exact_square(distance)
 
   // The floats from zero up are in the same order as their bits.

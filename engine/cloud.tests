@@ -61,6 +61,16 @@ test "a distance is rounded up to the very next float" (seed: u32) {
   expect radius == 0.0 or true_square([radius.nextafter(0.0)], [0.0]).compare(square) < 0
 }
 
+test "the quick way to round up agrees with the exact one" (seed: u32) {
+  var rng = random.new(seed)
+  dimensions = [1, 2, 8, 21, 130][rng.below(5)]
+  unit = [1.0, 1e-120, 1e120][rng.below(3)]
+  cloud =
+    Cloud(List.filled_by(2 * dimensions, _ => unit * rng.normal().ldexp(rng.below(40))), dimensions)
+  distance = cloud.distance(0, 1)
+  expect cloud.round_up(distance) == cloud.round_up_exactly(distance)
+}
+
 test "only copies are no distance apart, whatever the sign of their zeros" {
   cloud = Cloud([0.0, 1.0, -0.0, 2.0, -0.0, 1.0, 5e-324, 1.0], 2)
   expect List.filled_by(4, i => cloud.is_zero(cloud.distance(0, i))) == [true, false, true, false]
