@@ -9,6 +9,8 @@ pub type Cloud {
   pub readonly size: Size,
   pub readonly dimensions: Int,
   pub readonly is_whole: Bool,
+  // Multiplying by this brings a typical distance to about 1, where an F32 has room to square it.
+  pub readonly scale: F64,
   coordinates: List<F64>,
   // Two points have the same number here exactly when they're in the same place.
   places: List<Size>,
@@ -25,7 +27,18 @@ pub fn Cloud.new(take coordinates: List<F64>, dimensions: Int) -> Cloud {
 
   is_whole = coordinates.all(x => x == x.floor())
   places = number_places(coordinates, dimensions)
-  Cloud { size: places.size, dimensions, is_whole, coordinates, places }
+  scale = scale_for(coordinates, dimensions)
+  Cloud { size: places.size, dimensions, is_whole, scale, coordinates, places }
+}
+
+// Within these bounds, a square that overflows or underflows as an F64 does so as a scaled F32 too.
+fn scale_for(coordinates: [F64], dimensions: Int) -> F64 {
+  size = coordinates.size / dimensions
+  count = min(size, 16)
+  sample = List.filled_by(count, i => coordinates.chunk(i * size / count, dimensions))
+  squares = List.filled_by(count, i => estimate_square(sample[i], sample[(i + 1) % count]))
+  apart = squares.filter(square => square > 0.0).sorted()
+  (1.0 / (apart.get(apart.size / 2) else 1.0).sqrt()).clamp(1e-120, 1e120)
 }
 
 fn number_places(coordinates: [F64], dimensions: Int) -> List<Size> {

@@ -1,11 +1,12 @@
 import random
-import ./cloud { Cloud }
 import ./samples
 
 test "the order has each point once" (seed: u32, shape: samples.Shape, size: u8) {
   var rng = random.new(seed)
-  grid = Grid(Cloud(samples.floats(samples.coordinates(edit rng, shape, 2 * Int(size), 3)), 3))
-  expect of_points(grid).sorted() == List<Size>.filled_by(grid.size, i => i)
+  cloud = Cloud(samples.floats(samples.coordinates(edit rng, shape, 2 * Int(size), 3)), 3)
+  tiles = of_points(cloud)
+  expect tiles.flatten().sorted() == List<Size>.filled_by(cloud.size, i => i)
+  expect tiles.all(points => 1 <= points.size <= lanes)
 }
 
 test "clumps that were mixed together get tiles of their own" {
@@ -14,9 +15,25 @@ test "clumps that were mixed together get tiles of their own" {
     coordinates.extend([rng.float(), 50.0 * F64(i % 2), 90.0 * F64(i / 2 % 2)])
   }
 
-  for points in of_points(Grid(Cloud(coordinates, 3))).chunks(lanes) {
+  for points in of_points(Cloud(coordinates, 3)) {
     expect points.all(point => point % 4 == points[0] % 4)
   }
+}
+
+test "strays and rows with a missing reading are kept apart from the rest" {
+  var rng = random.new(1), coordinates = List<F64>()
+  kinds = List.filled_by(1200, _ => (rng.chance(0.05), rng.chance(0.15)))
+  for (is_stray, is_missing) in kinds {
+    for _ in 0..39 {
+      coordinates.push(rng.normal() * if is_stray { 15.0 } else { 1.0 })
+    }
+
+    coordinates.push(if is_missing { -999_999.0 } else { 0.0 })
+  }
+
+  tiles = of_points(Cloud(coordinates, 40))
+  expect tiles.all(points => points.all(point => kinds[point] == kinds[points[0]]))
+  expect tiles.size < 30
 }
 
 test "the dimensions that vary most come first" {

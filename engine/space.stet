@@ -15,12 +15,8 @@ pub type Space {
 
 pub fn Space.new(take cloud: Cloud) -> Space {
   grid = Grid(cloud)
-  points = order.of_points(grid)
   dimensions = order.of_dimensions(grid)
-  tiles = parallel.filled_by(cloud.size.ceil_div(lanes), t => {
-    Tile(grid, points[t * lanes..min((t + 1) * lanes, points.size)], dimensions)
-  })
-
+  tiles = parallel.map(order.of_points(cloud), points => Tile(grid, points, dimensions))
   Space { cloud, grid, tiles }
 }
 

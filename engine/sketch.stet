@@ -1,0 +1,127 @@
+// A short summary of each point, whose distances are roughly the real ones. Sketches only decide
+// which points share a tile, so they affect the time and never an answer.
+
+import parallel
+import ./cloud { Cloud }
+
+const width = 32
+
+// Each number is a sum of every 32nd coordinate, with random signs.
+pub type Sketch = [F32; width]
+
+// This keeps the square of any distance between sketches finite.
+const largest = 1e15
+
+pub fn of_points(cloud: Cloud) -> List<Sketch> {
+  weights = List.filled_by(cloud.dimensions, d => {
+    if ((u64(d) *% 0x9e37_79b9_7f4a_7c15).count_ones()) % 2 == 0 {
+      cloud.scale
+    } else {
+      -cloud.scale
+    }
+  })
+
+  // An F32 would lose the differences between points that are all far from the origin.
+  count = min(cloud.size, 31)
+  samples = List.filled_by(count, i => fold(cloud.point(i * cloud.size / count), weights))
+  var center = [0.0; width]
+  for k in 0..width {
+    center[k] = samples.map(sums => sums[k]).sorted().get(count / 2) else 0.0
+  }
+
+  parallel.filled_by(cloud.size, i => of_point(cloud.point(i), weights, center))
+}
+
+simd fn of_point(point: [F64], weights: [F64], center: [F64; width]) -> Sketch {
+  sums = fold(point, weights)
+  var sketch = [F32(0); width]
+  for k in 0..width {
+    // A sum that overflowed may be NaN, which this replaces too.
+    x = sums[k] - center[k]
+    above = if x > -largest { x } else { -largest }
+    sketch[k] = F32(if above < largest { above } else { largest })
+  }
+
+  sketch
+}
+
+inline fn fold(point: [F64], weights: [F64]) -> [F64; width] {
+  require point.size == weights.size
+
+  var sums = [0.0; width], at: Size = 0
+  while at + width <= point.size {
+    for k in 0..width { sums[k] = point[at + k].mul_add(weights[at + k], sums[k]) }
+    at += width
+  }
+
+  if at < point.size {
+    var rest = [0.0; width]
+    for k, x in point[at..] { rest[k] = x * weights[at + k] }
+    for k in 0..width { sums[k] += rest[k] }
+  }
+
+  sums
+}
+
+// Returns the squared distance between two sketches.
+pub inline fn square(a: Sketch, b: Sketch) -> F32 {
+  var sums = [F32(0); 16]
+  for at in 0..width by 16 {
+    for k in 0..16 {
+      sums[k] = (a[at + k] - b[at + k]).mul_add(a[at + k] - b[at + k], sums[k])
+    }
+  }
+
+  var eight = [F32(0); 8], four = [F32(0); 4]
+  for k in 0..8 { eight[k] = sums[k] + sums[k + 8] }
+  for k in 0..4 { four[k] = eight[k] + eight[k + 4] }
+  (four[0] + four[2]) + (four[1] + four[3])
+}
+
+// Returns the mean of the sketches of some points.
+pub inline fn mean(sketches: [Sketch], points: [Size]) -> Sketch {
+  var sums = [F32(0); width]
+  for point in points {
+    for k in 0..width { sums[k] += sketches[point][k] }
+  }
+
+  share = 1.0 / F32(points.size)
+  for k in 0..width { sums[k] *= share }
+  sums
+}
+
+pub const most_pivots = 64
+
+// A few sketches, laid out so that another can be compared with all of them at once.
+pub type Pivots { numbers: [[F32; most_pivots]; width] }
+
+// Spreads `count` pivots evenly through the list of points.
+pub fn Pivots.new(sketches: [Sketch], points: [Size], count: Size) -> Pivots {
+  require 1 <= count <= most_pivots
+
+  var numbers = [[F32.infinity(); most_pivots]; width]
+  for pivot in 0..count {
+    for k, x in sketches[points[pivot * points.size / count]] { numbers[k][pivot] = x }
+  }
+
+  Pivots { numbers }
+}
+
+// Returns the number of the pivot that's nearest, or very nearly so.
+pub simd fn Pivots.nearest(self, sketch: Sketch) -> u8 {
+  var squares = [F32(0); most_pivots]
+  for k in 0..width {
+    for pivot in 0..most_pivots {
+      gap = @numbers[k][pivot] - sketch[k]
+      squares[pivot] = gap.mul_add(gap, squares[pivot])
+    }
+  }
+
+  // Squares are in the same order as their bits, whose lowest few can carry the pivot's number.
+  var least = u32.max_value()
+  for pivot in 0..most_pivots {
+    least = min(least, (squares[pivot].bits() & ~u32(most_pivots - 1)) | u32(pivot))
+  }
+
+  u8(least % most_pivots)
+}
