@@ -38,12 +38,11 @@ type Share { counts: List<[u32; lanes]>, touching: List<BitSet> }
 fn count_share(space: Space, radius: F64, first: Size) -> Share {
   var counts = List.filled(space.tiles.size, [u32(0); lanes])
   var touching = List<BitSet>()
-  var probe = Probe(space, radius)
+  var probe = Probe(space.cloud, radius)
   for a in first..space.tiles.size by space.share_count() {
     rows = space.tiles[a]
     var touched = BitSet()
     for b in 0..=a {
-      if b < a { space.tiles[b + 1].prefetch() }
       matched = probe.run(space.cloud, rows, rows.present, space.tiles[b])
       if matched == 0 { continue }
 

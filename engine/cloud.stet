@@ -62,9 +62,12 @@ pub fn Cloud.distance(self, from: Size, to: Size) -> Distance {
   Distance { from, to, square }
 }
 
-// Returns roughly how far a point is from any other place.
-pub fn Cloud.estimate_length(self, index: Size, place: [F64]) -> F64 {
-  estimate_square(@point(index), place).sqrt()
+// Given an estimated square, these two return a little more and a little less than the real length.
+// The margin also covers a few additions of lengths.
+pub fn Cloud.root_at_most(self, square: F64) -> F64 { @with_margin(square).sqrt() }
+
+pub fn Cloud.root_at_least(self, square: F64) -> F64 {
+  max(min(square, F64.max_value()) * (1.0 - @margin()) - F64.smallest_normal(), 0.0).sqrt()
 }
 
 // Returns whether the distance is at most `radius`, which may be infinite.
@@ -116,7 +119,7 @@ fn Cloud.round_up_exactly(self, distance: Distance) -> F64 {
 }
 
 // Returns a little more than the distance.
-pub fn Cloud.upper_bound(self, distance: Distance) -> F64 { @with_margin(distance.square).sqrt() }
+pub fn Cloud.upper_bound(self, distance: Distance) -> F64 { @root_at_most(distance.square) }
 
 pub fn Cloud.is_zero(self, distance: Distance) -> Bool { @are_copies(distance.from, distance.to) }
 
@@ -136,8 +139,10 @@ fn Cloud.is_within_by_estimate(self, distance: Distance, radius: F64) -> Bool? {
 // Each rounding is off by at most half an epsilon, or by far less than a normal F64 if it
 // underflows, and no term is rounded more than `dimensions + 3` times.
 fn Cloud.with_margin(self, square: F64) -> F64 {
-  square * (1.0 + 2.0 * F64(@dimensions + 4) * F64.epsilon()) + F64.smallest_normal()
+  square * (1.0 + @margin()) + F64.smallest_normal()
 }
+
+fn Cloud.margin(self) -> F64 { 2.0 * F64(@dimensions + 8) * F64.epsilon() }
 
 fn Cloud.is_exact(self, distance: Distance) -> Bool {
   @is_whole and distance.square < first_inexact_whole
@@ -155,7 +160,7 @@ fn is_at_most(square: exact.Sum, radius: F64) -> Bool {
   excess.sign() <= 0
 }
 
-simd fn estimate_square(a: [F64], b: [F64]) -> F64 {
+pub simd fn estimate_square(a: [F64], b: [F64]) -> F64 {
   require a.size == b.size
 
   var sums = [0.0; 8], at: Size = 0

@@ -1,108 +1,105 @@
-// A copy of the points in 16-bit integers, which vectors compare quickly and without rounding.
-// Moving a point to the grid changes its distances by a known amount at most, so the grid can say
-// of most pairs that they're surely near or surely far. The cloud is asked about the rest.
-//
-// The center and the scale only affect how many pairs that leaves, and never an answer.
+// Rounds offsets to 16-bit integers, whose dot products vectors work out quickly and exactly. Each
+// grid is as fine as its own offsets allow, and the error that it makes is measured.
 
-import math
 import ./cloud { Cloud }
 
-pub type Grid {
-  pub readonly size: Size,
-  pub readonly dimensions: Int,
-  cells: List<i16>,
-  // A point that's too far out to fit is pulled in. That can shorten its distances by any amount,
-  // but can't lengthen one, since it's a projection onto a convex shape.
-  pub readonly is_pulled_in: List<Bool>,
-  // How many cells one of the caller's units spans.
-  scale: F64,
-  // The most that rounding moved any point, in cells.
-  error: F64,
+// How large some offsets are: the largest estimated square, and the largest coordinate.
+pub data Extent { square: F64 = 0.0, widest: F64 = 0.0 }
+
+// No rounded offset is longer than this many cells, so any dot product of two fits in an i32.
+const max_length = 46_340.0
+const max_coordinate = 32_767.0
+
+// Takes in the offset of a place from a center.
+pub inline fn Extent.include(edit self, place: [F64], center: [F64]) {
+  require place.size == center.size
+
+  var squares = [0.0; 16], widths = [0.0; 16], at: Size = 0
+  while at + 16 <= place.size {
+    for k in 0..16 {
+      offset = place[at + k] - center[at + k]
+      squares[k] = offset.mul_add(offset, squares[k])
+      widths[k] = larger(widths[k], offset.abs())
+    }
+
+    at += 16
+  }
+
+  var square = total(squares), widest = largest(widths)
+  for d in at..place.size {
+    offset = place[d] - center[d]
+    square = offset.mul_add(offset, square)
+    widest = larger(widest, offset.abs())
+  }
+
+  @square = larger(@square, square)
+  @widest = larger(@widest, widest)
 }
 
-// No point is farther from the center than this, so every squared distance fits in an i32.
-const max_length = 23_170.0
-
-pub fn Grid.new(cloud: Cloud) -> Grid {
-  center = center_of(cloud)
-
+// Returns the size of a cell, in the finest grid that has room for the offsets.
+pub inline fn Extent.cell(self, cloud: Cloud) -> F64 {
   // Rounding adds at most half a cell to a coordinate, and at most doubles it.
-  reach = max(max_length - 1.0 - F64(cloud.dimensions).sqrt() / 2.0, max_length / 2.0 - 1.0)
-  scale = scale_for(cloud, center, reach)
+  room = max(max_length - 1.0 - F64(cloud.dimensions).sqrt() / 2.0, max_length / 2.0 - 1.0)
+  max(cloud.root_at_most(@square) / room, @widest / max_coordinate)
+}
 
-  var cells = List.filled(cloud.size * cloud.dimensions, i16(0))
-  var is_pulled_in = List<Bool>(), error = 0.0
-  var place = List.filled(center.size, 0.0)
-  for index in 0..cloud.size {
-    for d, x in cloud.point(index) { place[d] = (x - center[d]) * scale }
-    is_pulled_in.push(pull_in(edit place, reach))
-    error = max(error, round_into(edit cells.chunk(index, cloud.dimensions), place))
+// Adding this rounds a small F64 to a whole number, which is then the low bits of the sum.
+const rounder = 6_755_399_441_055_744.0
+
+// Rounds a place's offset from a center to whole cells, and returns the square of how many cells
+// that moved it. The cell has to be finite, and from an extent that includes the offset.
+pub inline fn round_into(edit cells: [i16], place: [F64], center: [F64], cell: F64) -> F64 {
+  require place.size == center.size, place.size <= cells.size
+
+  per_unit = 1.0 / cell
+  var squares = [0.0; 16], at: Size = 0
+  while at + 16 <= place.size {
+    var rounded = [i16(0); 16]
+    for k in 0..16 {
+      (number, moved) = round((place[at + k] - center[at + k]) * per_unit)
+      rounded[k] = number
+      squares[k] = moved.mul_add(moved, squares[k])
+    }
+
+    for k in 0..16 { cells[at + k] = rounded[k] }
+    at += 16
   }
 
-  // This is far more than the floats here, and in the limits below, can be off by.
-  error += 1e-9 * F64(cloud.dimensions)
-  Grid { size: cloud.size, dimensions: cloud.dimensions, cells, is_pulled_in, scale, error }
-}
-
-pub fn Grid.point(self, index: Size) -> [i16] { @cells.chunk(index, @dimensions) }
-
-// Two points are more than `radius` apart if their squared distance on the grid is above this.
-pub fn Grid.far_limit(self, radius: F64) -> i32 { limit_of(radius * @scale + 2.0 * @error) }
-
-// Two points are within `radius` if their squared distance on the grid is at most this, and
-// neither was pulled in.
-pub fn Grid.near_limit(self, radius: F64) -> i32 { limit_of(radius * @scale - 2.0 * @error) }
-
-// Returns the largest square on the grid whose root is at most `length`.
-fn limit_of(length: F64) -> i32 {
-  if length < 0.0 { -1 } else { i32((length * length).to_int_clamped(0, i32.max_value())) }
-}
-
-// Returns each coordinate's median in a sample, which outliers can't drag away.
-fn center_of(cloud: Cloud) -> List<F64> {
-  if cloud.size == 0 { return [] }
-
-  count = min(cloud.size, 255)
-  List.filled_by(cloud.dimensions, d => {
-    List.filled_by(count, i => cloud.point(i * cloud.size / count)[d]).sorted()[count / 2]
-  })
-}
-
-// Fits the grid to the bulk of the points, so that a few wild ones can't make it coarse.
-fn scale_for(cloud: Cloud, center: [F64], reach: F64) -> F64 {
-  lengths = List.filled_by(cloud.size, i => cloud.estimate_length(i, center)).sorted()
-  longest = lengths.last() else return 1.0
-  usual = lengths[lengths.size * 9 / 10]
-  extent = if usual > 0.0 { min(longest, 4.0 * usual) } else { longest }
-
-  // Within these bounds, an offset from the center that overflows is really off the grid.
-  scale = ((reach - 1.0) / extent).clamp(1e-150, 1e150)
-
-  // A whole scale puts whole numbers exactly on cells.
-  if cloud.is_whole and scale >= 1.0 { scale.floor() } else { scale }
-}
-
-// Moves a place to within `reach` of the center, and returns whether it had to.
-fn pull_in(edit place: [F64], reach: F64) -> Bool {
-  if math.dot(place, place) <= reach * reach { return false }
-
-  // This comes first so that the length is finite.
-  for edit x in place { x = x.clamp(-reach, reach) }
-  factor = min(reach / math.dot(place, place).sqrt(), 1.0)
-  for edit x in place { x *= factor }
-  true
-}
-
-// Rounds a place to the nearest cell, and returns how far that moved it.
-fn round_into(edit cells: [i16], place: [F64]) -> F64 {
-  require cells.size == place.size
-
-  var moved = 0.0
-  for d, x in place {
-    nearest = x.round_half_even()
-    cells[d] = i16(nearest.to_int() else panic("a place is within reach"))
-    moved += (x - nearest) * (x - nearest)
+  var square = total(squares)
+  for d in at..place.size {
+    (number, moved) = round((place[d] - center[d]) * per_unit)
+    cells[d] = number
+    square = moved.mul_add(moved, square)
   }
 
-  moved.sqrt()
+  square
+}
+
+// Returns a length that's more than rounding moved an offset, given what `round_into` returned.
+pub inline fn error(cloud: Cloud, cell: F64, moved: F64) -> F64 {
+  // The last term is far more than the floats in `round_into` can be off by.
+  cell * (cloud.root_at_most(moved) + 1e-6)
+}
+
+inline fn round(x: F64) -> (i16, F64) {
+  shifted = x + rounder
+  (i16.wrap(shifted.bits()), x - (shifted - rounder))
+}
+
+inline fn larger(a: F64, b: F64) -> F64 {
+  if a > b { a } else { b }
+}
+
+inline fn total(row: [F64; 16]) -> F64 {
+  var eight = [0.0; 8], four = [0.0; 4]
+  for k in 0..8 { eight[k] = row[k] + row[k + 8] }
+  for k in 0..4 { four[k] = eight[k] + eight[k + 4] }
+  (four[0] + four[2]) + (four[1] + four[3])
+}
+
+inline fn largest(row: [F64; 16]) -> F64 {
+  var eight = [0.0; 8], four = [0.0; 4]
+  for k in 0..8 { eight[k] = larger(row[k], row[k + 8]) }
+  for k in 0..4 { four[k] = larger(eight[k], eight[k + 4]) }
+  larger(larger(four[0], four[2]), larger(four[1], four[3]))
 }

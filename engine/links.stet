@@ -20,7 +20,7 @@ pub fn roots(space: Space, census: Census, is_core: [Bool], radius: F64) -> List
 
     end_gap = 4 * least_gap + 2
     shares = parallel.filled_by(space.share_count(), first => {
-      var linker = Linker { joined, links: [], probe: Probe(space, radius) }
+      var linker = Linker { joined, links: [], probe: Probe(space.cloud, radius) }
       for a in first..space.tiles.size by space.share_count() {
         for gap in least_gap..min(end_gap, a + 1) {
           if census.do_tiles_touch(a, a - gap) { linker.link_tiles(space, cores, a, a - gap) }

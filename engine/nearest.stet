@@ -1,9 +1,10 @@
-// Finds the nearest points to those in a tile. The grid rules out most, and the rest are ranked by
+// Finds the nearest points to those in a tile. The tiles rule out most, and the rest are ranked by
 // their exact distances.
 
 import ./cloud { Distance }
+import ./compare { Comparison }
 import ./space { Space }
-import ./tile { Comparison, bit, each_lane, lanes }
+import ./tile { bit, each_lane, lanes }
 
 // For each wanted lane of the tile `home`, returns the distance to the point that's `rank`th
 // nearest, counting from 1, or none if that's beyond `radius`. `eligible` says which lanes of each
@@ -19,32 +20,37 @@ pub fn search(
 ) -> List<Distance?> {
   require rank >= 1
 
-  rows = space.tiles[home]
-  var nearest = List.filled(rows.points.size, Heap<Distance>())
-  var limits = [space.grid.far_limit(radius); lanes], searching = wanted, found = Comparison {}
+  columns = space.tiles[home]
+  var nearest = List.filled(columns.points.size, Heap<Distance>())
+  var reaches = List.filled(columns.points.size, radius), reach = radius
+  var limits = [compare.unwanted; lanes], searching = wanted, found = Comparison(space.cloud)
+  each_lane(wanted, column => { limits[column] = compare.limit_for(space.cloud, radius) })
   for step in 0..space.tiles.size {
     if searching == 0 { break }
 
     t = outward(home, step, space.tiles.size)
+    rows = space.tiles[t]
     allowed = eligible(t)
-    if allowed == 0 { continue }
+    if allowed == 0 or not rows.ball.may_reach(space.cloud, columns.ball, reach) { continue }
 
-    space.tiles[outward(home, step + 1, space.tiles.size)].prefetch()
-    columns = space.tiles[t]
-    each_lane(tile.compare(rows, searching, limits, columns, edit found), row => {
-      edit kept = nearest[row]
-      each_lane(found.candidates[row] & allowed, column => {
+    each_lane(found.run(space.cloud, rows, allowed, columns, limits, reach), row => {
+      each_lane(found.candidates(row) & searching, column => {
         // The limit may have shrunk since the tiles were compared.
-        if found.squares[row][column] > limits[row] { return }
+        if found.squares[row][column] > limits[column] * limits[column] + found.tolerance { return }
 
-        distance = space.cloud.distance(rows.points[row], columns.points[column])
+        edit kept = nearest[column]
+        distance = space.cloud.distance(columns.points[column], rows.points[row])
         if not offer(edit kept, rank, distance, (a, b) => is_farther(space, ids, a, b)) { return }
         if kept.size == rank and kept.peek() is some(farthest) {
-          limits[row] = min(limits[row], space.grid.far_limit(space.cloud.upper_bound(farthest)))
-          if space.cloud.is_zero(farthest) { searching &= ~bit(row) }
+          reaches[column] = min(reaches[column], space.cloud.upper_bound(farthest))
+          limits[column] = compare.limit_for(space.cloud, reaches[column])
+          if space.cloud.is_zero(farthest) { searching &= ~bit(column) }
         }
       })
     })
+
+    reach = 0.0
+    each_lane(wanted, column => { reach = max(reach, reaches[column]) })
   }
 
   nearest.map(kept => {

@@ -8,7 +8,6 @@
 import parallel
 import sorted/numbers
 import ./cloud { Cloud }
-import ./grid { Grid }
 import ./sketch { Pivots, Sketch }
 import ./tile { lanes }
 
@@ -43,30 +42,6 @@ pub fn of_points(cloud: Cloud) -> List<List<Size>> {
   }
 
   tiles
-}
-
-// Puts the dimensions that vary most first.
-pub fn of_dimensions(grid: Grid) -> List<Size> {
-  if grid.size == 0 { return [] }
-
-  spread = spreads(grid, List<Size>.filled_by(grid.size, i => i))
-  List<Size>.filled_by(grid.dimensions, d => d).sorted_by(d => -spread[d])
-}
-
-// Returns how much each dimension varies among the points.
-simd fn spreads(grid: Grid, points: [Size]) -> List<F64> {
-  var sums = List.filled(grid.dimensions, 0.0), squares = List.filled(grid.dimensions, 0.0)
-  for point in points { add_point(grid.point(point), edit sums, edit squares) }
-  List.filled_by(grid.dimensions, d => squares[d] - sums[d] * sums[d] / F64(points.size))
-}
-
-inline fn add_point(cells: [i16], edit sums: [F64], edit squares: [F64]) {
-  require sums.size == cells.size, squares.size == cells.size
-
-  for d, x in cells {
-    sums[d] += F64(x)
-    squares[d] += F64(x) * F64(x)
-  }
 }
 
 // Returns the points that are nearest to each pivot, the most numerous first.

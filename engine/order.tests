@@ -35,7 +35,3 @@ test "strays and rows with a missing reading are kept apart from the rest" {
   expect tiles.all(points => points.all(point => kinds[point] == kinds[points[0]]))
   expect tiles.size < 30
 }
-
-test "the dimensions that vary most come first" {
-  expect of_dimensions(Grid(Cloud([5.0, 0.0, 90.0, 5.0, 7.0, 92.0], 3))) == [1, 2, 0]
-}

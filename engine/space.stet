@@ -1,23 +1,17 @@
-// The points in all three of their forms: exact, on the grid, and in tiles.
+// The points in both of their forms: exact, and in tiles.
 
 import masks
 import parallel
 import ./cloud { Cloud }
-import ./grid { Grid }
+import ./compare { Comparison, Row }
 import ./order
-import ./tile { Comparison, Lane, Tile, bit, each_lane, lanes }
+import ./tile { Lane, Tile, bit, each_lane, lanes }
 
-pub type Space {
-  pub readonly cloud: Cloud,
-  pub readonly grid: Grid,
-  pub readonly tiles: List<Tile>,
-}
+pub type Space { pub readonly cloud: Cloud, pub readonly tiles: List<Tile> }
 
 pub fn Space.new(take cloud: Cloud) -> Space {
-  grid = Grid(cloud)
-  dimensions = order.of_dimensions(grid)
-  tiles = parallel.map(order.of_points(cloud), points => Tile(grid, points, dimensions))
-  Space { cloud, grid, tiles }
+  tiles = parallel.map(order.of_points(cloud), points => Tile(cloud, points))
+  Space { cloud, tiles }
 }
 
 // Work on pairs of tiles is dealt into this many shares. Each keeps a few bytes for every point, so
@@ -25,33 +19,59 @@ pub fn Space.new(take cloud: Cloud) -> Space {
 pub fn Space.share_count(self) -> Size { min(@tiles.size, 32) }
 
 // Finds the pairs that are within a radius, for two tiles at a time.
-pub type Probe { radius: F64, near_limit: i32, far_limits: [i32; lanes], found: Comparison }
+pub type Probe {
+  radius: F64,
+  limits: Row,
+  // A little less than the radius's square, in the comparison's units.
+  sure_square: F32,
+  found: Comparison,
+  masks: [u64; lanes],
+}
 
-pub fn Probe.new(space: Space, radius: F64) -> Probe {
+pub fn Probe.new(cloud: Cloud, radius: F64) -> Probe {
+  scaled = min(radius * cloud.scale, 1e19)
   Probe {
     radius,
-    near_limit: space.grid.near_limit(radius),
-    far_limits: [space.grid.far_limit(radius); lanes],
-    found: Comparison {},
+    limits: [compare.limit_for(cloud, radius); lanes],
+    sure_square: F32(0.999999 * scaled * scaled),
+    found: Comparison(cloud),
+    masks: [u64(0); lanes],
   }
 }
 
 // Returns those of the wanted rows that have a neighbor among the columns. Until the next call,
 // `neighbors` says which.
 pub simd fn Probe.run(edit self, cloud: Cloud, rows: Tile, wanted: u64, columns: Tile) -> u64 {
-  var matched = tile.compare(rows, wanted, @far_limits, columns, edit @found)
+  if wanted == 0 or not rows.ball.may_reach(cloud, columns.ball, @radius) { return 0 }
+  if @are_all_neighbors(cloud, rows, columns) {
+    @masks = [columns.present; lanes]
+    return wanted
+  }
+
+  var matched = @found.run(cloud, rows, wanted, columns, @limits, @radius)
+  sure_below = @sure_square - @found.tolerance
   each_lane(copy matched, row => {
-    near = masks.bitmask_x64(column => @found.squares[row][column] <= @near_limit)
-    sure = if rows.pulled_in & bit(row) == 0 { near & ~columns.pulled_in } else { 0 }
-    each_lane(@found.candidates[row] & ~sure, column => {
+    sure = masks.bitmask_x64(column => @found.squares[row][column] < sure_below)
+    var neighbors = @found.candidates(row)
+    each_lane(neighbors & ~sure, column => {
       distance = cloud.distance(rows.points[row], columns.points[column])
-      if not cloud.is_within(distance, @radius) { @found.candidates[row] &= ~bit(column) }
+      if not cloud.is_within(distance, @radius) { neighbors &= ~bit(column) }
     })
 
-    if @found.candidates[row] == 0 { matched &= ~bit(row) }
+    @masks[row] = neighbors
+    if neighbors == 0 { matched &= ~bit(row) }
   })
 
   matched
 }
 
-pub inline fn Probe.neighbors(self, row: Lane) -> u64 { @found.candidates[row] }
+fn Probe.are_all_neighbors(self, cloud: Cloud, rows: Tile, columns: Tile) -> Bool {
+  if rows.is_one_place and columns.is_one_place {
+    return cloud.is_within(cloud.distance(rows.points[0], columns.points[0]), @radius)
+  }
+
+  rows.ball.radius + columns.ball.radius <= @radius
+    and rows.ball.farthest(cloud, columns.ball) <= @radius
+}
+
+pub inline fn Probe.neighbors(self, row: Lane) -> u64 { @masks[row] }

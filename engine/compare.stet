@@ -1,0 +1,280 @@
+// Compares one tile's points, the rows, with another's, the columns. Most of the time goes here.
+//
+// If a and b are two points' offsets, and s is the shift between their centers, their squared
+// distance is |s + a|² + (|b|² - 2 s·b) - 2 a·b. Only the last term needs both points, and it takes
+// one instruction for two coordinates of 16 pairs with AVX-512. The dot products are exact. They
+// use wrapping operators because vectors do, and the grids make sure that they fit.
+//
+// Before that, s·a and s·b say where each point lies along the line between the centers, and a row
+// that's too far along it from all the columns is dropped.
+//
+// An F32 here is a length times the cloud's scale, or the square of one.
+
+import masks
+import ./cloud { Cloud }
+import ./grid { Extent }
+import ./tile { Lane, Step, Tile, lanes }
+
+// Columns are taken half a tile at a time, so that the sums for eight rows stay in registers.
+const half = 32
+
+// A number for each lane.
+pub type Row = [F32; lanes]
+
+// The limit of a column that isn't wanted.
+pub const unwanted = -F32.infinity()
+
+// Returns a limit that's a little more than a length.
+pub fn limit_for(cloud: Cloud, length: F64) -> F32 { F32(length * cloud.scale * 1.000001 + 1e-18) }
+
+// What `run` found, in space that's reused from one call to the next.
+pub type Comparison {
+  // Estimates of the squared distances. Only the candidates' are up to date.
+  pub readonly squares: [Row; lanes],
+  // An estimate is within this of the real square. For a pair that's beyond the largest limit, it
+  // may be lower than that, but only as far as this below the limit's square.
+  pub readonly tolerance: F32,
+  // For each half of the columns and each row, the columns that may be within their limits.
+  hits: [[u32; lanes]; 2],
+  shift: List<i16>,
+}
+
+pub fn Comparison.new(cloud: Cloud) -> Comparison {
+  Comparison {
+    squares: [[F32(0); lanes]; lanes],
+    tolerance: 0.0,
+    hits: [[u32(0); lanes]; 2],
+    shift: List.filled(cloud.dimensions.round_up(2), i16(0)),
+  }
+}
+
+// Returns the columns that may be within their limits of a row.
+pub inline fn Comparison.candidates(self, row: Lane) -> u64 {
+  u64(@hits[0][row]) | (u64(@hits[1][row]) << half)
+}
+
+// Compares the wanted rows with the columns, and returns the rows that have candidates. Each column
+// has a limit of its own, and the largest of them is for the length `reach`.
+pub fn Comparison.run(
+  edit self,
+  cloud: Cloud,
+  rows: Tile,
+  wanted: u64,
+  columns: Tile,
+  limits: Row,
+  reach: F64,
+) -> u64 {
+  var hopeful = wanted & rows.present
+  if telling_dimensions(cloud, rows, columns, reach) is some(dimensions) {
+    hopeful = @run_over(dimensions, cloud, rows, hopeful, columns, limits, reach)
+  }
+
+  if hopeful == 0 { return 0 }
+  @run_over(cloud.dimensions, cloud, rows, hopeful, columns, limits, reach)
+}
+
+// More dimensions can only add to a distance. So if both tiles are wide, as those of strays are, a
+// few dimensions may put every pair too far apart. Returns how many should, if it's worth a try.
+fn telling_dimensions(cloud: Cloud, rows: Tile, columns: Tile, reach: F64) -> Size? {
+  (a, b) = (rows.ball.radius, columns.ball.radius)
+  if not (min(a, b) > 1.5 * reach) { return none }
+
+  // The length of n normal numbers is seldom more than 3 below the root of n.
+  root = reach * (F64(cloud.dimensions) / (2.0 * a * b)).sqrt() + 3.0
+  dimensions = (root * root).to_int_clamped(1, cloud.dimensions).round_up(16)
+  if 2 * dimensions <= cloud.dimensions { dimensions } else { none }
+}
+
+// Does `run`'s work as if there were only so many dimensions.
+simd fn Comparison.run_over(
+  edit self,
+  dimensions: Size,
+  cloud: Cloud,
+  rows: Tile,
+  wanted: u64,
+  columns: Tile,
+  limits: Row,
+  reach: F64,
+) -> u64 {
+  shift =
+    Shift(cloud, rows.ball.center[..dimensions], columns.ball.center[..dimensions], edit @shift)
+  error = (rows.error + columns.error + shift.error) * cloud.scale
+  span = shift.length + (rows.ball.radius + columns.ball.radius) * cloud.scale + error
+  if not (span < longest_span) { return @give_up(wanted, columns, limits) }
+
+  float_error = float_share * span * span + least_square
+  @tolerance = F32(error * (2.0 * min(span, 1.001 * reach * cloud.scale) + error) + float_error)
+  slack = F32(2.0 * error + float_share * span + 1e-18)
+
+  steps = dimensions.ceil_div(2)
+  from = Side(cloud, rows, @shift[..2 * steps], shift, 1.0)
+  to = Side(cloud, columns, @shift[..2 * steps], shift, -1.0)
+  var lean = [F32(0); lanes], ceilings = [F32(0); lanes], own = [F32(0); lanes]
+  row_radius = F32(rows.ball.radius * cloud.scale) + slack
+  for k in 0..lanes {
+    // A column that can't reach the rows' ball is left out.
+    farthest = row_radius + limits[k]
+    is_near = to.squares[k] <= 1.00001 * farthest * farthest + F32(float_error)
+    is_wanted = is_near & (limits[k] >= 0.0) & ((columns.present >> k) & 1 != 0)
+    lean[k] = if is_wanted { limits[k] - to.along[k] } else { unwanted }
+    ceilings[k] = if is_wanted { limits[k] * limits[k] + @tolerance } else { unwanted }
+    own[k] = to.squares[k] - F32(shift.length * shift.length)
+  }
+
+  farthest = F32((columns.ball.radius + reach) * cloud.scale) + slack
+  near_square = 1.00001 * farthest * farthest + F32(float_error)
+  near = wanted & masks.bitmask_x64(k => from.squares[k] <= near_square)
+  factor = F32(-2.0 * (rows.cell * cloud.scale) * (columns.cell * cloud.scale))
+  terms = Terms { rows: from.squares, columns: own, factor, ceilings }
+
+  @hits = [[u32(0); lanes]; 2]
+  for side in 0..2 {
+    last = largest_of_half(lean, side) + slack - F32(shift.length)
+    var left = near & masks.bitmask_x64(k => from.along[k] <= last)
+    while left != 0 {
+      if left.count_ones() > 4 {
+        @run_block<8>(rows.steps[..steps], edit left, columns.steps[..steps], side, terms)
+      } else {
+        @run_block<4>(rows.steps[..steps], edit left, columns.steps[..steps], side, terms)
+      }
+    }
+  }
+
+  masks.bitmask_x64(row => (@hits[0][row] | @hits[1][row]) != 0)
+}
+
+// Up to here an F32 can hold every term. No term is rounded more than 16 times, each time by at
+// most 2^-24 of the span's square, or by far less than `least_square` if it underflows.
+const longest_span = 1e18
+const float_share = 1e-6
+const least_square = 1e-30
+
+// Makes every pair a candidate.
+fn Comparison.give_up(edit self, wanted: u64, columns: Tile, limits: Row) -> u64 {
+  all = columns.present & masks.bitmask_x64(k => limits[k] >= 0.0)
+  @squares = [[F32(0); lanes]; lanes]
+  @tolerance = F32.infinity()
+  @hits = [[u32.wrap(all); lanes], [u32(all >> half); lanes]]
+  if all == 0 { 0 } else { wanted }
+}
+
+// A pair's square is its row's term plus its column's, plus `factor` times their dot product.
+data Terms { rows: Row, columns: Row, factor: F32, ceilings: Row }
+
+// Takes up to `height` rows out of `left`, and compares them with one half of the columns.
+inline fn Comparison.run_block<height>(
+  edit self,
+  rows: [Step],
+  edit left: u64,
+  columns: [Step],
+  side: Int,
+  terms: Terms,
+) {
+  require rows.size == columns.size, left != 0, 0 <= side <= 1
+
+  // If there are too few rows, the last is repeated.
+  var chosen: [Lane; height] = [0; height], row: Lane = 0
+  for r in 0..height {
+    if left != 0 { row = masks.first_set_bit(left) }
+    left &= left -% 1
+    chosen[r] = row
+  }
+
+  start = half * side
+  var dots = [[i32(0); half]; height]
+  for step in 0..rows.size {
+    for r in 0..height {
+      x = i32(rows[step][2 * chosen[r]])
+      y = i32(rows[step][2 * chosen[r] + 1])
+      for k in 0..half {
+        first = x *% i32(columns[step][2 * (start + k)])
+        second = y *% i32(columns[step][2 * (start + k) + 1])
+        dots[r][k] = dots[r][k] +% (first +% second)
+      }
+    }
+  }
+
+  for r in 0..height {
+    at = chosen[r]
+    term = terms.rows[at]
+    var squares = [F32(0); half], hits: u32 = 0
+    for k in 0..half {
+      squares[k] = F32(dots[r][k]).mul_add(terms.factor, term + terms.columns[start + k])
+    }
+
+    for k in 0..half { @squares[at][start + k] = squares[k] }
+    for k in 0..half {
+      hits |= if squares[k] <= terms.ceilings[start + k] { u32(1) << k } else { 0 }
+    }
+
+    @hits[side][at] = hits
+  }
+}
+
+inline fn largest_of_half(row: Row, side: Int) -> F32 {
+  require 0 <= side <= 1
+
+  var sixteen = [F32(0); 16], eight = [F32(0); 8], four = [F32(0); 4]
+  for k in 0..16 {
+    sixteen[k] = larger(row[half * side + k], row[half * side + 16 + k])
+  }
+
+  for k in 0..8 { eight[k] = larger(sixteen[k], sixteen[k + 8]) }
+  for k in 0..4 { four[k] = larger(eight[k], eight[k + 4]) }
+  larger(larger(four[0], four[2]), larger(four[1], four[3]))
+}
+
+inline fn larger(a: F32, b: F32) -> F32 {
+  if a > b { a } else { b }
+}
+
+// One center's offset from another, rounded to a grid. The cell and the length are scaled.
+data Shift { cell: F64, length: F64, error: F64 }
+
+inline fn Shift.new(cloud: Cloud, to: [F64], from: [F64], edit cells: [i16]) -> Shift {
+  var extent = Extent {}
+  extent.include(to, from)
+  cell = extent.cell(cloud)
+  if not cell.is_finite() { return Shift { cell, length: cell, error: cell } }
+
+  moved = grid.round_into(edit cells, to, from, cell)
+  var square: i32 = 0
+  for x in cells[..to.size] { square = square +% i32(x) *% i32(x) }
+  Shift {
+    cell: cell * cloud.scale,
+    length: cell * cloud.scale * F64(square).sqrt(),
+    error: grid.error(cloud, cell, moved),
+  }
+}
+
+// For each of a tile's points, its squared distance from the other center, and how far it is from
+// its own in the direction away from that one.
+data Side { squares: Row, along: Row }
+
+// The sign is 1 if the shift points to this tile's center, and -1 if it points away.
+inline fn Side.new(cloud: Cloud, tile: Tile, cells: [i16], shift: Shift, sign: F64) -> Side {
+  steps = tile.steps[..cells.size / 2]
+  var dots = [i32(0); lanes], lengths = [i32(0); lanes]
+  for s, step in steps {
+    (x, y) = (i32(cells[2 * s]), i32(cells[2 * s + 1]))
+    for k in 0..lanes {
+      (a, b) = (i32(step[2 * k]), i32(step[2 * k + 1]))
+      dots[k] = dots[k] +% (x *% a +% y *% b)
+      lengths[k] = lengths[k] +% (a *% a +% b *% b)
+    }
+  }
+
+  cell = tile.cell * cloud.scale
+  per_length = F32(cell * cell)
+  per_dot = F32(2.0 * sign * shift.cell * cell)
+  along_per_dot =
+    F32(if shift.length > 0.0 { sign * cell * (shift.cell / shift.length) } else { 0.0 })
+  between = F32(shift.length * shift.length)
+  var side = Side { squares: [F32(0); lanes], along: [F32(0); lanes] }
+  for k in 0..lanes {
+    side.squares[k] = F32(dots[k]).mul_add(per_dot, F32(lengths[k]).mul_add(per_length, between))
+    side.along[k] = F32(dots[k]) * along_per_dot
+  }
+
+  side
+}
