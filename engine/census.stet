@@ -23,8 +23,11 @@ pub fn Census.new(space: Space, radius: F64) -> Census {
     }
   }
 
-  touching =
-    List.filled_by(space.tiles.size, a => shares[a % shares.size].touching[a / shares.size])
+  var touching = List.filled(space.tiles.size, BitSet())
+  for share in shares {
+    for (a, touched) in share.touching { touching[a] = touched }
+  }
+
   Census { counts, touching }
 }
 
@@ -32,28 +35,33 @@ pub fn Census.new(space: Space, radius: F64) -> Census {
 pub fn Census.do_tiles_touch(self, a: Size, b: Size) -> Bool { @touching[max(a, b)].has(min(a, b)) }
 
 // What a share adds to every tile's counts, and what each of its own tiles touches.
-type Share { counts: List<[u32; lanes]>, touching: List<BitSet> }
+type Share { counts: List<[u32; lanes]>, touching: List<(Size, BitSet)> }
 
-// Later tiles have more work, so a share takes tiles from all along the list.
+// Later patches have more work, so a share takes patches from all along the list.
 fn count_share(space: Space, radius: F64, first: Size) -> Share {
   var counts = List.filled(space.tiles.size, [u32(0); lanes])
-  var touching = List<BitSet>()
+  var touching = List<(Size, BitSet)>()
   var probe = Probe(space.cloud, radius)
-  for a in first..space.tiles.size by space.share_count() {
-    rows = space.tiles[a]
-    var touched = BitSet()
-    for b in 0..=a {
-      matched = probe.run(space.cloud, rows, rows.present, space.tiles[b])
-      if matched == 0 { continue }
+  for p in first..space.patches.size by space.share_count() {
+    home = space.patches[p]
+    for at, near in space.tiles_near(home, p + 1, radius) {
+      a = home.start + at
+      rows = space.tiles[a]
+      var touched = BitSet()
+      for b in near {
+        if b > a { break }
+        matched = probe.run(space.cloud, rows, rows.present, space.tiles[b])
+        if matched == 0 { continue }
 
-      touched.add(b)
-      count_rows(probe, matched, edit counts[a])
+        touched.add(b)
+        count_rows(probe, matched, edit counts[a])
 
-      // A tile that's compared with itself has each pair in two rows already.
-      if b != a { count_columns(probe, matched, edit counts[b]) }
+        // A tile that's compared with itself has each pair in two rows already.
+        if b != a { count_columns(probe, matched, edit counts[b]) }
+      }
+
+      touching.push((a, touched))
     }
-
-    touching.push(touched)
   }
 
   Share { counts, touching }

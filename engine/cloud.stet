@@ -38,7 +38,7 @@ fn scale_for(coordinates: [F64], dimensions: Int) -> F64 {
   sample = List.filled_by(count, i => coordinates.chunk(i * size / count, dimensions))
   squares = List.filled_by(count, i => estimate_square(sample[i], sample[(i + 1) % count]))
   apart = squares.filter(square => square > 0.0).sorted()
-  (1.0 / (apart.get(apart.size / 2) else 1.0).sqrt()).clamp(1e-120, 1e120)
+  (1.0 / (apart.get(apart.size / 4) else 1.0).sqrt()).clamp(1e-120, 1e120)
 }
 
 fn number_places(coordinates: [F64], dimensions: Int) -> List<Size> {

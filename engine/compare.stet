@@ -11,6 +11,7 @@
 // An F32 here is a length times the cloud's scale, or the square of one.
 
 import masks
+import ./ball { Ball }
 import ./cloud { Cloud }
 import ./grid { Extent }
 import ./tile { Lane, Step, Tile, lanes }
@@ -71,6 +72,30 @@ pub fn Comparison.run(
 
   if hopeful == 0 { return 0 }
   @run_over(cloud.dimensions, cloud, rows, hopeful, columns, limits, reach)
+}
+
+// Returns false only if all of a tile's points are farther than `reach` from a ball.
+pub simd fn Comparison.may_reach(
+  edit self,
+  cloud: Cloud,
+  tile: Tile,
+  ball: Ball,
+  reach: F64,
+) -> Bool {
+  if not tile.ball.may_reach(cloud, ball, reach) { return false }
+
+  // A wide tile is mostly empty, so it's worth looking at each point.
+  if tile.ball.radius <= ball.radius + reach { return true }
+
+  shift = Shift(cloud, tile.ball.center, ball.center, edit @shift)
+  error = (tile.error + shift.error) * cloud.scale
+  span = shift.length + tile.ball.radius * cloud.scale + error
+  if not (span < longest_span) { return true }
+
+  farthest = (ball.radius + reach) * cloud.scale + error
+  ceiling = F32(1.00001 * farthest * farthest + float_share * span * span + least_square)
+  squares = Side(cloud, tile, @shift, shift, 1.0).squares
+  masks.bitmask_x64(k => squares[k] <= ceiling) & tile.present != 0
 }
 
 // More dimensions can only add to a distance. So if both tiles are wide, as those of strays are, a

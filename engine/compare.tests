@@ -3,9 +3,7 @@ import ./samples
 import ./tile { bit }
 
 fn length_between(cloud: Cloud, a: Size, b: Size) -> F64 {
-  var length = 0.0
-  for d, x in cloud.point(a) { length = length.hypot(x - cloud.point(b)[d]) }
-  length
+  samples.length(cloud.point(a), cloud.point(b))
 }
 
 fn tile_of(cloud: Cloud, start: Size, end: Size) -> Tile {

@@ -35,3 +35,10 @@ pub fn coordinates(edit rng: random.Rng, shape: Shape, size: Size, dimensions: S
 }
 
 pub fn floats(numbers: [Int], unit: F64 = 1.0) -> List<F64> { numbers.map(n => F64(n) * unit) }
+
+// Returns the distance between two places, with a little rounding but no overflow on the way.
+pub fn length(a: [F64], b: [F64]) -> F64 {
+  var total = 0.0
+  for d, x in a { total = total.hypot(x - b[d]) }
+  total
+}

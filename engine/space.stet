@@ -5,18 +5,64 @@ import parallel
 import ./cloud { Cloud }
 import ./compare { Comparison, Row }
 import ./order
+import ./patch { Patch }
 import ./tile { Lane, Tile, bit, each_lane, lanes }
 
-pub type Space { pub readonly cloud: Cloud, pub readonly tiles: List<Tile> }
+pub type Space {
+  pub readonly cloud: Cloud,
+  pub readonly tiles: List<Tile>,
+  pub readonly patches: List<Patch>,
+}
 
 pub fn Space.new(take cloud: Cloud) -> Space {
   tiles = parallel.map(order.of_points(cloud), points => Tile(cloud, points))
-  Space { cloud, tiles }
+  patches = patch.of_tiles(cloud, tiles)
+  Space { cloud, tiles, patches }
+}
+
+// Returns, for each tile of a patch, the tiles that may hold a point within `reach` of one of its
+// own. It only looks in the first `count` patches. The tiles are in rising order.
+pub fn Space.tiles_near(self, home: Patch, count: Size, reach: F64) -> List<List<Size>> {
+  var near = List.filled(home.end - home.start, List<Size>()), found = Comparison(@cloud)
+  var ours = List<Size>(), theirs = List<Size>()
+  for other in @patches[..count] {
+    if not home.ball.may_reach(@cloud, other.ball, reach) { continue }
+
+    // The wider patch's tiles are the likelier to be ruled out, so they go first.
+    if home.ball.radius >= other.ball.radius {
+      if not @list_reaching(edit ours, edit found, home, other, reach) { continue }
+      _ = @list_reaching(edit theirs, edit found, other, home, reach)
+    } else {
+      if not @list_reaching(edit theirs, edit found, other, home, reach) { continue }
+      _ = @list_reaching(edit ours, edit found, home, other, reach)
+    }
+
+    for t in ours { near[t - home.start].extend(theirs) }
+  }
+
+  near
+}
+
+// Lists the tiles of one patch that may reach another, and returns whether there are any.
+fn Space.list_reaching(
+  self,
+  edit list: List<Size>,
+  edit found: Comparison,
+  from: Patch,
+  to: Patch,
+  reach: F64,
+) -> Bool {
+  list.clear()
+  for t in from.start..from.end {
+    if found.may_reach(@cloud, @tiles[t], to.ball, reach) { list.push(t) }
+  }
+
+  not list.is_empty()
 }
 
 // Work on pairs of tiles is dealt into this many shares. Each keeps a few bytes for every point, so
-// there can't be one for each tile.
-pub fn Space.share_count(self) -> Size { min(@tiles.size, 32) }
+// there can't be one for each patch.
+pub fn Space.share_count(self) -> Size { min(@patches.size, 32) }
 
 // Finds the pairs that are within a radius, for two tiles at a time.
 pub type Probe {

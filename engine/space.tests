@@ -1,0 +1,37 @@
+import random
+import ./samples
+
+test "no tile that holds a neighbor is left out of the near ones" (
+  seed: u32,
+  shape: samples.Shape,
+) {
+  var rng = random.new(seed)
+  dimensions = [1, 2, 5][rng.below(3)]
+  unit = [1.0, 1.0, 0.1, 1e-160, 1e150, 1e296][rng.below(6)]
+  coordinates = samples.floats(samples.coordinates(edit rng, shape, 300, dimensions), unit)
+  space = Space(Cloud(coordinates, dimensions))
+  expect space.patches.flat_map(home => List.filled_by(home.end - home.start, i => home.start + i))
+    == List.filled_by(space.tiles.size, t => t)
+
+  // The reach is right on the distance from a point to the nearest in some tile.
+  for home in space.patches {
+    a = rng.between(home.start, home.end - 1)
+    b = rng.below(space.tiles.size)
+    from = space.tiles[a].points[rng.below(space.tiles[a].points.size)]
+    lengths = space.tiles[b].points.map(
+      to => samples.length(space.cloud.point(from), space.cloud.point(to))
+    )
+    reach = (lengths.min() else panic("a tile has points")) * (1.0 + 1e-12)
+    expect space.tiles_near(home, space.patches.size, reach)[a - home.start].has(b)
+  }
+}
+
+test "a wide tile isn't near a clump that's only inside its ball" {
+  var rng = random.new(1)
+  coordinates = List.filled_by(80 * 20, i => rng.normal() * if i < 40 * 20 { 50.0 } else { 1.0 })
+  cloud = Cloud(coordinates, 20)
+  tiles = List.filled_by(2, t => Tile(cloud, List.filled_by(40, i => 40 * t + i)))
+  space = Space { patches: patch.of_tiles(cloud, tiles), cloud, tiles }
+  expect space.tiles[0].ball.may_reach(space.cloud, space.tiles[1].ball, 0.0)
+  expect space.patches.map(home => space.tiles_near(home, 2, 5.0)) == [[[0]], [[1]]]
+}
