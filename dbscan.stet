@@ -2,6 +2,7 @@
 
 pub module
 
+import parallel
 import ./engine/census { Census }
 import ./engine/cloud { Cloud }
 import ./engine/edges
@@ -61,14 +62,21 @@ pub data Clustering {
 }
 
 // Points that are ready to be clustered, as many times as you like.
-pub type Points { ids: List<Int>, space: Space }
+pub type Points {
+  ids: List<Int>,
+  // The points, in the order of their IDs.
+  by_id: List<Size>,
+  space: Space,
+}
 
 // `coordinates` has the first point's `dimensions` numbers, then the second's, and so on. Each
 // point needs an ID of its own.
 pub fn Points.new(take ids: List<Int>, take coordinates: List<F64>, dimensions: Int) -> Points
     fails Problem {
   check_points(ids, coordinates, dimensions)
-  Points { ids, space: Space(Cloud(coordinates, dimensions)) }
+  var by_id = List<Size>.filled_by(ids.size, point => point)
+  by_id.sort_by_int(point => ids[point])
+  Points { ids, by_id, space: Space(Cloud(coordinates, dimensions)) }
 }
 
 fn check_points(ids: [Int], coordinates: [F64], dimensions: Int) {
@@ -104,7 +112,11 @@ fn check_points(ids: [Int], coordinates: [F64], dimensions: Int) {
 // itself, and any that's exactly one radius away.
 pub fn Points.neighbor_counts(self, radius: F64) -> List<Size> fails Problem {
   check_radius(radius)
-  Census(@space, radius).counts
+  census = Census(@space, radius)
+  List<Size>.filled_by(@ids.size, point => {
+    (t, lane) = @space.locate(point)
+    census.counts[t][lane]
+  })
 }
 
 // Groups the points. Those that have at least `min_points` within `radius`, counting themselves,
@@ -115,28 +127,40 @@ pub fn Points.cluster(self, radius: F64, min_points: Int) -> Clustering fails Pr
   check_min_points(min_points)
 
   census = Census(@space, radius)
-  is_core = census.counts.map(count => count >= min_points)
-  roots = links.roots(@space, census, is_core, radius)
-  nearest_cores = edges.nearest_cores(@space, @ids, census, is_core, radius)
-
-  var labels = List.filled_by(@ids.size, i => {
-    role: Role = if is_core[i] { :core } else if nearest_cores[i] is none { :stray } else { :edge }
-    Label { id: @ids[i], role, group: none, neighbor_count: census.counts[i] }
-  })
+  cores = census.lanes_with_at_least(@space, min_points)
+  (pieces, chain_count) = links.join(@space, census, cores, radius)
+  chains = edges.attach(@space, @ids, census, cores, pieces, radius)
 
   // Going by ID numbers the groups in the same way for any order of the input.
-  var groups = List<List<Int>>(), strays = List<Int>(), group_of_root = Map<Size, Size>()
-  for i in List<Size>.filled_by(@ids.size, i => i).sorted_by(i => @ids[i]) {
-    core = (if is_core[i] { i } else { nearest_cores[i] }) else {
-      strays.push(@ids[i])
-      continue
+  var groups = List<List<Int>>(), strays = List<Int>()
+  var group_of_chain = List<Size?>.filled(chain_count, none)
+  for point in @by_id {
+    (t, lane) = @space.locate(point)
+    chain = chains[t][lane]
+    if chain == edges.no_chain {
+      strays.push(@ids[point])
+    } else if group_of_chain[chain] is some(group) {
+      groups[group].push(@ids[point])
+    } else {
+      group_of_chain[chain] = groups.size
+      groups.push([@ids[point]])
+    }
+  }
+
+  labels = parallel.filled_by(@ids.size, point => {
+    (t, lane) = @space.locate(point)
+    (chain, neighbor_count) = (chains[t][lane], census.counts[t][lane])
+    group = if chain == edges.no_chain { none } else { group_of_chain[chain] }
+    role: Role = if neighbor_count >= min_points {
+      :core
+    } else if group is none {
+      :stray
+    } else {
+      :edge
     }
 
-    group = group_of_root.get_or_insert(roots[core], groups.size)
-    if group == groups.size { groups.push([]) }
-    groups[group].push(@ids[i])
-    labels[i].group = group
-  }
+    Label { id: @ids[point], role, group, neighbor_count }
+  })
 
   Clustering { labels, groups, strays }
 }

@@ -1,84 +1,146 @@
-// Counts each point's neighbors. Every pair of tiles is compared once, and counts for both.
+// Counts each point's neighbors. Every pair of points is looked at once, and counts for both.
+//
+// Who neighbors whom is kept too, as far as a small allowance for each tile goes. Past that, only a
+// bit says which tiles touch, and a later pass that needs such a pair compares it again.
 
 import bitset { BitSet }
+import masks
 import parallel
 import ./space { Probe, Space }
-import ./tile { each_lane, lanes }
+import ./tile { Lane, bit, each_lane, lanes }
 
 pub type Census {
-  // For each point, how many points are within the radius, including itself.
-  pub readonly counts: List<Size>,
-  // For each tile, the tiles up to and including it that hold a neighbor of one of its points. This
-  // bit for every 4,096 pairs spares the later passes most of their work.
-  touching: List<BitSet>,
+  // For each tile's lanes, how many points are within the radius, including the point itself.
+  pub readonly counts: List<Counts>,
+  pub readonly records: List<Record>,
 }
+
+pub type Counts = [u32; lanes]
+
+// The neighbors that a tile has in itself, and in earlier tiles.
+pub type Record {
+  // The tile's own block is first, if it has one.
+  pub readonly blocks: List<Block>,
+  // The earlier tiles that hold neighbors, but didn't get a block.
+  pub readonly dropped: BitSet,
+  masks: List<u64>,
+}
+
+// The `rows` that have neighbors in the `other` tile have one mask each, from `start` on. In a
+// tile's own block, a row only has the columns before it.
+pub data Block { other: Size, rows: u64, start: Size }
 
 pub fn Census.new(space: Space, radius: F64) -> Census {
-  shares = parallel.filled_by(space.share_count(), first => count_share(space, radius, first))
-
-  var counts = List<Size>.filled(space.cloud.size, 0)
-  for share in shares {
-    for t, tile in space.tiles {
-      for lane, point in tile.points { counts[point] += share.counts[t][lane] }
-    }
-  }
-
-  var touching = List.filled(space.tiles.size, BitSet())
-  for share in shares {
-    for (a, touched) in share.touching { touching[a] = touched }
-  }
-
-  Census { counts, touching }
+  // The allowance comes to a byte for each coordinate, or 32 bytes for each point if that's more.
+  steps = space.tiles.first()?.steps.size else 0
+  Census.with_allowance(space, radius, max(16 * steps, 4 * lanes))
 }
 
-// Returns whether any point in one tile is a neighbor of any in the other.
-pub fn Census.do_tiles_touch(self, a: Size, b: Size) -> Bool { @touching[max(a, b)].has(min(a, b)) }
+// `allowance` is how many 8-byte words a tile may keep, apart from its own block.
+pub fn Census.with_allowance(space: Space, radius: F64, allowance: Size) -> Census {
+  shares = parallel.filled_by(space.share_count(), first => Share(space, radius, allowance, first))
 
-// What a share adds to every tile's counts, and what each of its own tiles touches.
-type Share { counts: List<[u32; lanes]>, touching: List<(Size, BitSet)> }
+  var counts = List.filled(space.tiles.size, [u32(1); lanes])
+  var records = List.filled(space.tiles.size, Record())
+  for share in take shares {
+    for (t, added) in share.counts { add(edit counts[t], added) }
+    for (t, record) in take share.records { records[t] = record }
+  }
+
+  Census { counts, records }
+}
+
+// Returns, for each tile, the lanes whose points have at least so many neighbors.
+pub simd fn Census.lanes_with_at_least(self, space: Space, least: Int) -> List<u64> {
+  count = u32.of(least) else return List.filled(@counts.size, u64(0))
+  List.filled_by(
+    @counts.size,
+    t => space.tiles[t].present & masks.bitmask_x64(lane => @counts[t][lane] >= count),
+  )
+}
+
+fn Record.new() -> Record { Record { blocks: [], dropped: BitSet(), masks: [] } }
+
+// Visits the wanted rows of a block, each with its neighbors among the other tile's lanes.
+pub inline fn Record.each_row(self, block: Block, wanted: u64, visit: fn(Lane, u64)) {
+  each_lane(block.rows & wanted, row => {
+    visit(row, @masks[block.start + (block.rows & (bit(row) - 1)).count_ones()])
+  })
+}
+
+// What some of the patches add to the counts of the tiles that they touch, and their records.
+type Share {
+  counts: List<(Size, Counts)>,
+  // Where each tile is in `counts`.
+  places: Map<Size, Size>,
+  records: List<(Size, Record)>,
+}
 
 // Later patches have more work, so a share takes patches from all along the list.
-fn count_share(space: Space, radius: F64, first: Size) -> Share {
-  var counts = List.filled(space.tiles.size, [u32(0); lanes])
-  var touching = List<(Size, BitSet)>()
-  var probe = Probe(space.cloud, radius)
+fn Share.new(space: Space, radius: F64, allowance: Size, first: Size) -> Share {
+  var share = Share { counts: [], places: Map(), records: [] }, probe = Probe(space.cloud, radius)
   for p in first..space.patches.size by space.share_count() {
     home = space.patches[p]
     for at, near in space.tiles_near(home, p + 1, radius) {
-      a = home.start + at
-      rows = space.tiles[a]
-      var touched = BitSet()
-      for b in near {
-        if b > a { break }
-        matched = probe.run(space.cloud, rows, rows.present, space.tiles[b])
-        if matched == 0 { continue }
-
-        touched.add(b)
-        count_rows(probe, matched, edit counts[a])
-
-        // A tile that's compared with itself has each pair in two rows already.
-        if b != a { count_columns(probe, matched, edit counts[b]) }
-      }
-
-      touching.push((a, touched))
+      share.count_tile(space, edit probe, home.start + at, near, allowance)
     }
   }
 
-  Share { counts, touching }
+  share
 }
 
-simd fn count_rows(probe: Probe, matched: u64, edit counts: [u32; lanes]) {
-  each_lane(matched, row => { counts[row] += u32(probe.neighbors(row).count_ones()) })
-}
+simd fn Share.count_tile(
+  edit self,
+  space: Space,
+  edit probe: Probe,
+  a: Size,
+  near: [Size],
+  allowance: Size,
+) {
+  rows = space.tiles[a]
+  var record = Record(), own = [u32(0); lanes], spent: Size = 0
+  for b in reverse near {
+    if b > a { continue }
 
-simd fn count_columns(probe: Probe, matched: u64, edit counts: [u32; lanes]) {
-  var added = [u8(0); lanes]
-  each_lane(matched, row => {
-    neighbors = probe.neighbors(row)
-    for k in 0..lanes {
-      added[k] = added[k] +% if (neighbors >> k) & 1 != 0 { 1 } else { 0 }
+    matched = if b == a {
+      probe.run_within(space.cloud, rows)
+    } else {
+      probe.run(space.cloud, rows, rows.present, space.tiles[b])
     }
-  })
 
-  for k in 0..lanes { counts[k] += u32(added[k]) }
+    if matched == 0 { continue }
+
+    var columns = [u8(0); lanes]
+    each_lane(matched, row => {
+      neighbors = probe.neighbors(row)
+      own[row] += u32(neighbors.count_ones())
+      for k in 0..lanes {
+        columns[k] = columns[k] +% if (neighbors >> k) & 1 != 0 { 1 } else { 0 }
+      }
+    })
+
+    var widened = [u32(0); lanes]
+    for k in 0..lanes { widened[k] = u32(columns[k]) }
+    @add_counts(b, widened)
+
+    if b != a { spent += 3 + matched.count_ones() }
+    if spent <= allowance {
+      record.blocks.push(Block { other: b, rows: matched, start: record.masks.size })
+      each_lane(matched, row => record.masks.push(probe.neighbors(row)))
+    } else {
+      record.dropped.add(b)
+    }
+  }
+
+  @add_counts(a, own)
+  @records.push((a, record))
+}
+
+inline fn Share.add_counts(edit self, t: Size, added: Counts) {
+  place = @places.get_or_insert(t, @counts.size)
+  if place == @counts.size { @counts.push((t, added)) } else { add(edit @counts[place].1, added) }
+}
+
+inline fn add(edit counts: Counts, added: Counts) {
+  for k in 0..lanes { counts[k] += added[k] }
 }

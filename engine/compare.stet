@@ -54,6 +54,11 @@ pub inline fn Comparison.candidates(self, row: Lane) -> u64 {
   u64(@hits[0][row]) | (u64(@hits[1][row]) << half)
 }
 
+// Returns the columns whose estimates are below a square. That's stale for all but the candidates.
+pub inline fn Comparison.columns_below(self, row: Lane, square: F32) -> u64 {
+  masks.bitmask_x64(column => @squares[row][column] < square)
+}
+
 // Compares the wanted rows with the columns, and returns the rows that have candidates. Each column
 // has a limit of its own, and the largest of them is for the length `reach`.
 pub fn Comparison.run(
@@ -67,11 +72,11 @@ pub fn Comparison.run(
 ) -> u64 {
   var hopeful = wanted & rows.present
   if telling_dimensions(cloud, rows, columns, reach) is some(dimensions) {
-    hopeful = @run_over(dimensions, cloud, rows, hopeful, columns, limits, reach)
+    hopeful = @run_over(dimensions, cloud, rows, [hopeful; 2], columns, limits, reach)
   }
 
   if hopeful == 0 { return 0 }
-  @run_over(cloud.dimensions, cloud, rows, hopeful, columns, limits, reach)
+  @run_over(cloud.dimensions, cloud, rows, [hopeful; 2], columns, limits, reach)
 }
 
 // Returns false only if all of a tile's points are farther than `reach` from a ball.
@@ -98,6 +103,19 @@ pub simd fn Comparison.may_reach(
   masks.bitmask_x64(k => squares[k] <= ceiling) & tile.present != 0
 }
 
+// Compares a tile with itself. A row may lack the candidates that come after it, which have it.
+pub fn Comparison.run_within(edit self, cloud: Cloud, tile: Tile, limits: Row, reach: F64) -> u64 {
+  @run_over(
+    cloud.dimensions,
+    cloud,
+    tile,
+    [tile.present, (tile.present >> half) << half],
+    tile,
+    limits,
+    reach,
+  )
+}
+
 // More dimensions can only add to a distance. So if both tiles are wide, as those of strays are, a
 // few dimensions may put every pair too far apart. Returns how many should, if it's worth a try.
 fn telling_dimensions(cloud: Cloud, rows: Tile, columns: Tile, reach: F64) -> Size? {
@@ -110,13 +128,14 @@ fn telling_dimensions(cloud: Cloud, rows: Tile, columns: Tile, reach: F64) -> Si
   if 2 * dimensions <= cloud.dimensions { dimensions } else { none }
 }
 
-// Does `run`'s work as if there were only so many dimensions.
+// Does `run`'s work as if there were only so many dimensions. Each half of the columns has its own
+// wanted rows.
 simd fn Comparison.run_over(
   edit self,
   dimensions: Size,
   cloud: Cloud,
   rows: Tile,
-  wanted: u64,
+  wanted: [u64; 2],
   columns: Tile,
   limits: Row,
   reach: F64,
@@ -125,7 +144,7 @@ simd fn Comparison.run_over(
     Shift(cloud, rows.ball.center[..dimensions], columns.ball.center[..dimensions], edit @shift)
   error = (rows.error + columns.error + shift.error) * cloud.scale
   span = shift.length + (rows.ball.radius + columns.ball.radius) * cloud.scale + error
-  if not (span < longest_span) { return @give_up(wanted, columns, limits) }
+  if not (span < longest_span) { return @give_up(wanted[0] | wanted[1], columns, limits) }
 
   float_error = float_share * span * span + least_square
   @tolerance = F32(error * (2.0 * min(span, 1.001 * reach * cloud.scale) + error) + float_error)
@@ -148,14 +167,14 @@ simd fn Comparison.run_over(
 
   farthest = F32((columns.ball.radius + reach) * cloud.scale) + slack
   near_square = 1.00001 * farthest * farthest + F32(float_error)
-  near = wanted & masks.bitmask_x64(k => from.squares[k] <= near_square)
+  near = masks.bitmask_x64(k => from.squares[k] <= near_square)
   factor = F32(-2.0 * (rows.cell * cloud.scale) * (columns.cell * cloud.scale))
   terms = Terms { rows: from.squares, columns: own, factor, ceilings }
 
   @hits = [[u32(0); lanes]; 2]
   for side in 0..2 {
     last = largest_of_half(lean, side) + slack - F32(shift.length)
-    var left = near & masks.bitmask_x64(k => from.along[k] <= last)
+    var left = wanted[side] & near & masks.bitmask_x64(k => from.along[k] <= last)
     while left != 0 {
       if left.count_ones() > 4 {
         @run_block<8>(rows.steps[..steps], edit left, columns.steps[..steps], side, terms)

@@ -1,33 +1,148 @@
-// Finds the core point that each edge point goes with.
+// Gives each edge point the chain of its nearest core point. Nearly always, all of its core
+// neighbors are in one chain, and no distance has to be measured.
 
+import masks
 import parallel
-import ./census { Census }
-import ./nearest
-import ./space { Space }
+import ./census { Block, Census }
+import ./cloud { Distance }
+import ./links { Piece }
+import ./space { Probe, Space }
+import ./tile { Lane, bit, each_lane, lanes }
 
-// For each point that isn't core, returns the nearest core point within the radius, if there is
-// one. The lower ID wins a tie. A copy of a core point is core too, so no distance here is zero.
-pub fn nearest_cores(
+// Each lane's chain, or `no_chain` for a stray.
+pub type Chains = [u32; lanes]
+pub const no_chain = u32.max_value()
+
+// Returns the chains of each tile's points, core or not. The lower ID wins a tie.
+pub fn attach(
   space: Space,
   ids: [Int],
   census: Census,
-  is_core: [Bool],
+  cores: [u64],
+  pieces: [List<Piece>],
   radius: F64,
-) -> List<Size?> {
-  cores = space.tiles.map(tile => tile.lanes_where(point => is_core[point]))
-  by_tile = parallel.filled_by(space.tiles.size, home => {
-    wanted = space.tiles[home].lanes_where(point => not is_core[point] and census.counts[point] > 1)
-    nearest.search(space, ids, home, wanted, 1, radius, t => {
-      if census.do_tiles_touch(home, t) { cores[t] } else { 0 }
-    })
-  })
+) -> List<Chains> {
+  // A pair of tiles is in the later one's record.
+  var later_blocks = List.filled(cores.size, List<(Size, Block)>()), droppers = List<Size>()
+  for t, record in census.records {
+    if cores[t] == 0 { continue }
+    if not record.dropped.is_empty() { droppers.push(t) }
+    for block in record.blocks { later_blocks[block.other].push((t, block)) }
+  }
 
-  var found = List<Size?>.filled(space.cloud.size, none)
-  for distances in by_tile {
-    for entry in distances {
-      if entry is some(distance) { found[distance.from] = distance.to }
+  parallel.filled_by(cores.size, home => {
+    wanted = ~cores[home] & masks.bitmask_x64(lane => census.counts[home][lane] > 1)
+    var contacts = List<Contact>()
+    if wanted != 0 {
+      add_kept(edit contacts, census, cores, home, wanted, later_blocks[home])
+      var dropped = census.records[home].dropped.list().filter(t => cores[t] != 0)
+      dropped.append(droppers.filter(t => census.records[t].dropped.has(home)))
+      if not dropped.is_empty() {
+        add_dropped(edit contacts, space, cores, home, wanted, dropped, radius)
+      }
+    }
+
+    settle(space, ids, pieces, home, contacts)
+  })
+}
+
+// A lane that isn't core has these core neighbors in a tile. It has fewer than `min_points` in all.
+data Contact { lane: Lane, tile: Size, cores: u64 }
+
+simd fn add_kept(
+  edit contacts: List<Contact>,
+  census: Census,
+  cores: [u64],
+  home: Size,
+  wanted: u64,
+  later_blocks: [(Size, Block)],
+) {
+  record = census.records[home]
+  for block in record.blocks {
+    record.each_row(block, wanted, (lane, neighbors) => {
+      near = neighbors & cores[block.other]
+      if near != 0 {
+        contacts.push(Contact { lane, tile: block.other, cores: near })
+      }
+    })
+  }
+
+  for (t, block) in later_blocks {
+    census.records[t].each_row(block, cores[t], (row, neighbors) => {
+      each_lane(neighbors & wanted, lane => contacts.push(Contact {
+        lane,
+        tile: t,
+        cores: bit(row),
+      }))
+    })
+  }
+}
+
+fn add_dropped(
+  edit contacts: List<Contact>,
+  space: Space,
+  cores: [u64],
+  home: Size,
+  wanted: u64,
+  dropped: [Size],
+  radius: F64,
+) {
+  var probe = Probe(space.cloud, radius)
+  for t in dropped {
+    each_lane(probe.run(space.cloud, space.tiles[home], wanted, space.tiles[t]), lane => {
+      near = probe.neighbors(lane) & cores[t]
+      if near != 0 { contacts.push(Contact { lane, tile: t, cores: near }) }
+    })
+  }
+}
+
+fn settle(
+  space: Space,
+  ids: [Int],
+  pieces: [List<Piece>],
+  home: Size,
+  contacts: [Contact],
+) -> Chains {
+  var chains = [no_chain; lanes], contested: u64 = 0
+  for piece in pieces[home] {
+    each_lane(piece.lanes, lane => { chains[lane] = u32(piece.chain) })
+  }
+
+  for contact in contacts {
+    for piece in pieces[contact.tile] {
+      if piece.lanes & contact.cores == 0 { continue }
+      if chains[contact.lane] != no_chain and chains[contact.lane] != piece.chain {
+        contested |= bit(contact.lane)
+      }
+
+      chains[contact.lane] = u32(piece.chain)
     }
   }
 
-  found
+  if contested == 0 { return chains }
+
+  var nearest = List<Distance?>.filled(lanes, none)
+  for contact in contacts {
+    if contested & bit(contact.lane) == 0 { continue }
+
+    from = space.tiles[home].points[contact.lane]
+    for piece in pieces[contact.tile] {
+      each_lane(piece.lanes & contact.cores, core => {
+        distance = space.cloud.distance(from, space.tiles[contact.tile].points[core])
+        if nearest[contact.lane] is some(best) and not is_nearer(space, ids, distance, best) {
+          return
+        }
+
+        nearest[contact.lane] = distance
+        chains[contact.lane] = u32(piece.chain)
+      })
+    }
+  }
+
+  chains
+}
+
+fn is_nearer(space: Space, ids: [Int], a: Distance, b: Distance) -> Bool {
+  order = space.cloud.compare(a, b)
+  order < 0 or order == 0 and ids[a.to] < ids[b.to]
 }

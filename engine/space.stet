@@ -1,6 +1,5 @@
 // The points in both of their forms: exact, and in tiles.
 
-import masks
 import parallel
 import ./cloud { Cloud }
 import ./compare { Comparison, Row }
@@ -12,12 +11,24 @@ pub type Space {
   pub readonly cloud: Cloud,
   pub readonly tiles: List<Tile>,
   pub readonly patches: List<Patch>,
+  // Each point's tile times 64, plus its lane.
+  slots: List<Size>,
 }
 
 pub fn Space.new(take cloud: Cloud) -> Space {
   tiles = parallel.map(order.of_points(cloud), points => Tile(cloud, points))
   patches = patch.of_tiles(cloud, tiles)
-  Space { cloud, tiles, patches }
+  var slots = List<Size>.filled(cloud.size, 0)
+  for t, tile in tiles {
+    for lane, point in tile.points { slots[point] = t * lanes + lane }
+  }
+
+  Space { cloud, tiles, patches, slots }
+}
+
+// Returns the tile and the lane that a point is in.
+pub inline fn Space.locate(self, point: Size) -> (Size, Lane) {
+  (@slots[point] / lanes, @slots[point] % lanes)
 }
 
 // Returns, for each tile of a patch, the tiles that may hold a point within `reach` of one of its
@@ -87,25 +98,47 @@ pub fn Probe.new(cloud: Cloud, radius: F64) -> Probe {
 
 // Returns those of the wanted rows that have a neighbor among the columns. Until the next call,
 // `neighbors` says which.
-pub simd fn Probe.run(edit self, cloud: Cloud, rows: Tile, wanted: u64, columns: Tile) -> u64 {
-  if wanted == 0 or not rows.ball.may_reach(cloud, columns.ball, @radius) { return 0 }
+pub fn Probe.run(edit self, cloud: Cloud, rows: Tile, wanted: u64, columns: Tile) -> u64 {
+  if not rows.ball.may_reach(cloud, columns.ball, @radius) { return 0 }
   if @are_all_neighbors(cloud, rows, columns) {
     @masks = [columns.present; lanes]
-    return wanted
+    return wanted & rows.present
   }
 
-  var matched = @found.run(cloud, rows, wanted, columns, @limits, @radius)
+  matched = @found.run(cloud, rows, wanted, columns, @limits, @radius)
+  @confirm(cloud, rows, matched, columns, u64.max_value())
+}
+
+// Does the same for the pairs in one tile. A row only gets the neighbors that come before it.
+pub fn Probe.run_within(edit self, cloud: Cloud, tile: Tile) -> u64 {
+  if @are_all_neighbors(cloud, tile, tile) {
+    for row in 0..lanes { @masks[row] = bit(row) - 1 }
+    return tile.present & ~bit(0)
+  }
+
+  @confirm(cloud, tile, @found.run_within(cloud, tile, @limits, @radius), tile, 0)
+}
+
+// Measures the candidates that are too close to call. `later` masks each row's later columns.
+simd fn Probe.confirm(
+  edit self,
+  cloud: Cloud,
+  rows: Tile,
+  hopeful: u64,
+  columns: Tile,
+  later: u64,
+) -> u64 {
   sure_below = @sure_square - @found.tolerance
-  each_lane(copy matched, row => {
-    sure = masks.bitmask_x64(column => @found.squares[row][column] < sure_below)
-    var neighbors = @found.candidates(row)
-    each_lane(neighbors & ~sure, column => {
+  var matched: u64 = 0
+  each_lane(hopeful, row => {
+    var neighbors = @found.candidates(row) & (later | (bit(row) - 1))
+    each_lane(neighbors & ~@found.columns_below(row, sure_below), column => {
       distance = cloud.distance(rows.points[row], columns.points[column])
       if not cloud.is_within(distance, @radius) { neighbors &= ~bit(column) }
     })
 
     @masks[row] = neighbors
-    if neighbors == 0 { matched &= ~bit(row) }
+    matched |= u64(neighbors != 0) << row
   })
 
   matched

@@ -63,13 +63,6 @@ inline fn put_lane(edit steps: [Step], lane: Lane, cells: [i16]) {
   }
 }
 
-// Returns the mask of the lanes whose points pass a test.
-pub fn Tile.lanes_where(self, test: fn(Size) -> Bool) -> u64 {
-  var mask: u64 = 0
-  for lane, point in @points { mask |= u64(test(point)) << lane }
-  mask
-}
-
 pub inline fn bit(lane: Lane) -> u64 { u64(1) << lane }
 
 pub inline fn each_lane(mask: u64, visit: fn(Lane)) {
