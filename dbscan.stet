@@ -171,7 +171,7 @@ pub fn Points.cluster(self, radius: F64, min_points: Int) -> Clustering fails Pr
 pub fn Points.core_radii(self, min_points: Int) -> List<F64> fails Problem {
   check_min_points(min_points)
   if @ids.size < min_points { fail Problem.too_few_points }
-  radii.core_radii(@space, @ids, min_points)
+  radii.core_radii(@space, min_points)
 }
 
 // Suggests a radius for `cluster`: the largest of `core_radii` that's still typical. More than half

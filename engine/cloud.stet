@@ -118,12 +118,9 @@ fn Cloud.round_up_exactly(self, distance: Distance) -> F64 {
   F64.from_bits(low)
 }
 
-// Returns a little more than the distance.
-pub fn Cloud.upper_bound(self, distance: Distance) -> F64 { @root_at_most(distance.square) }
-
 pub fn Cloud.is_zero(self, distance: Distance) -> Bool { @are_copies(distance.from, distance.to) }
 
-fn Cloud.are_copies(self, a: Size, b: Size) -> Bool { @places[a] == @places[b] }
+pub fn Cloud.are_copies(self, a: Size, b: Size) -> Bool { @places[a] == @places[b] }
 
 // Returns none if the estimate is too close to tell.
 fn Cloud.is_within_by_estimate(self, distance: Distance, radius: F64) -> Bool? {

@@ -14,10 +14,10 @@ import masks
 import ./ball { Ball }
 import ./cloud { Cloud }
 import ./grid { Extent }
-import ./tile { Lane, Step, Tile, lanes }
+import ./tile { Lane, Step, Tile, each_lane, lanes }
 
 // Columns are taken half a tile at a time, so that the sums for eight rows stay in registers.
-const half = 32
+pub const half = 32
 
 // A number for each lane.
 pub type Row = [F32; lanes]
@@ -52,6 +52,13 @@ pub fn Comparison.new(cloud: Cloud) -> Comparison {
 // Returns the columns that may be within their limits of a row.
 pub inline fn Comparison.candidates(self, row: Lane) -> u64 {
   u64(@hits[0][row]) | (u64(@hits[1][row]) << half)
+}
+
+// Returns the rows that have candidates in one half of the columns.
+pub inline fn Comparison.rows_with_candidates(self, side: Int) -> u64 {
+  require 0 <= side <= 1
+
+  masks.bitmask_x64(row => @hits[side][row] != 0)
 }
 
 // Returns the columns whose estimates are below a square. That's stale for all but the candidates.
@@ -187,10 +194,10 @@ simd fn Comparison.run_over(
   masks.bitmask_x64(row => (@hits[0][row] | @hits[1][row]) != 0)
 }
 
-// Up to here an F32 can hold every term. No term is rounded more than 16 times, each time by at
+// Up to here an F32 can hold every term. No term is rounded more than 32 times, each time by at
 // most 2^-24 of the span's square, or by far less than `least_square` if it underflows.
 const longest_span = 1e18
-const float_share = 1e-6
+const float_share = 2e-6
 const least_square = 1e-30
 
 // Makes every pair a candidate.
@@ -198,7 +205,11 @@ fn Comparison.give_up(edit self, wanted: u64, columns: Tile, limits: Row) -> u64
   all = columns.present & masks.bitmask_x64(k => limits[k] >= 0.0)
   @squares = [[F32(0); lanes]; lanes]
   @tolerance = F32.infinity()
-  @hits = [[u32.wrap(all); lanes], [u32(all >> half); lanes]]
+  @hits = [[u32(0); lanes]; 2]
+  each_lane(wanted, row => {
+    (@hits[0][row], @hits[1][row]) = (u32.wrap(all), u32(all >> half))
+  })
+
   if all == 0 { 0 } else { wanted }
 }
 
@@ -255,7 +266,7 @@ inline fn Comparison.run_block<height>(
   }
 }
 
-inline fn largest_of_half(row: Row, side: Int) -> F32 {
+pub inline fn largest_of_half(row: Row, side: Int) -> F32 {
   require 0 <= side <= 1
 
   var sixteen = [F32(0); 16], eight = [F32(0); 8], four = [F32(0); 4]

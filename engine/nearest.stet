@@ -1,89 +1,318 @@
-// Finds the nearest points to those in a tile. The tiles rule out most, and the rest are ranked by
-// their exact distances.
+// Finds how far each of a tile's points is from its `rank`th nearest, counting itself.
+//
+// The estimates put that distance between two close bounds, and leave a short list of the points
+// that it may be the distance to. Those are only measured if the caller asks.
 
-import ./cloud { Distance }
-import ./compare { Comparison }
+import masks
+import ./cloud { Cloud, Distance, estimate_square }
+import ./compare { Comparison, half }
 import ./space { Space }
-import ./tile { bit, each_lane, lanes }
+import ./tile { Lane, Tile, bit, each_lane, lanes }
 
-// For each wanted lane of the tile `home`, returns the distance to the point that's `rank`th
-// nearest, counting from 1, or none if that's beyond `radius`. `eligible` says which lanes of each
-// tile count. The lower ID wins a tie, except at a distance of zero, where the search stops early.
-pub fn search(
-  space: Space,
-  ids: [Int],
-  home: Size,
-  wanted: u64,
-  rank: Int,
-  radius: F64,
-  eligible: fn(Size) -> u64,
-) -> List<Distance?> {
+// A number for each lane in one half of a tile.
+type HalfRow = [F32; half]
+
+// What a search found for each lane of a tile.
+pub type Findings {
+  // The least radius that has `rank` points within it is from `lows` to `highs`. Both are infinite
+  // for a spare lane, and may be for one whose radius is beyond the search's cap.
+  pub readonly lows: [F64; lanes],
+  pub readonly highs: [F64; lanes],
+  // The rank of the wanted point among those on the lane's short list.
+  ranks: [Int; lanes],
+  listed: List<Listing>,
+}
+
+// A point, and the lanes whose short lists it's on.
+data Listing { point: Size, lanes: u64 }
+
+// Returns the radius for a lane of the tile that was searched for.
+pub fn Findings.measure(self, cloud: Cloud, home: Tile, lane: Lane) -> F64 {
+  if @lows[lane] == @highs[lane] { return @lows[lane] }
+
+  // This keeps the nearest few, with the farthest of them on top.
+  var kept = Heap<Distance>()
+  for listing in @listed {
+    if listing.lanes & bit(lane) == 0 { continue }
+
+    distance = cloud.distance(home.points[lane], listing.point)
+    if kept.size < @ranks[lane] {
+      kept.push(distance, (a, b) => cloud.compare(a, b) > 0)
+    } else if kept.peek() is some(farthest) and cloud.compare(farthest, distance) > 0 {
+      kept.replace_first(distance, (a, b) => cloud.compare(a, b) > 0)
+    }
+  }
+
+  if kept.size == @ranks[lane] and kept.peek() is some(farthest) {
+    cloud.round_up(farthest)
+  } else {
+    F64.infinity()
+  }
+}
+
+// Space that's reused from one search to the next. No search looks farther than `cap`.
+pub type Searcher { rank: Size, cap: F64, found: Comparison, halves: [Tally; 2] }
+
+pub fn Searcher.new(cloud: Cloud, rank: Size, cap: F64) -> Searcher {
   require rank >= 1
 
-  columns = space.tiles[home]
-  var nearest = List.filled(columns.points.size, Heap<Distance>())
-  var reaches = List.filled(columns.points.size, radius), reach = radius
-  var limits = [compare.unwanted; lanes], searching = wanted, found = Comparison(space.cloud)
-  each_lane(wanted, column => { limits[column] = compare.limit_for(space.cloud, radius) })
-  for step in 0..space.tiles.size {
-    if searching == 0 { break }
+  Searcher { rank, cap, found: Comparison(cloud), halves: [Tally(), Tally()] }
+}
 
-    t = outward(home, step, space.tiles.size)
+// Short lists that are longer than this in all, as ties can make them, aren't kept for later.
+const most_listed = 8 * lanes
+
+// Searches among the `near` tiles for the points of the tile `home`.
+pub simd fn Searcher.run(edit self, space: Space, home: Tile, near: [Size]) -> Findings {
+  cloud = space.cloud
+  limit = compare.limit_for(cloud, @cap)
+  var lows = [F64.infinity(); lanes]
+  if home.is_one_place and home.points.size >= @rank {
+    each_lane(home.present, lane => { lows[lane] = 0.0 })
+    return Findings { lows, highs: lows, ranks: [0; lanes], listed: [] }
+  }
+
+  for side in 0..2 {
+    @halves[side].start(@rank, limit * limit, u32.wrap(home.present >> (half * side)))
+  }
+
+  // Finding near points early makes the limits tight.
+  var queue = near.map(t => (estimate_square(home.ball.center, space.tiles[t].ball.center), t))
+  queue.sort_by(((square, _)) => square)
+  var limits = [F32(0); lanes], reach = @set_limits(cloud, edit limits)
+  for (square, t) in queue {
     rows = space.tiles[t]
-    allowed = eligible(t)
-    if allowed == 0 or not rows.ball.may_reach(space.cloud, columns.ball, reach) { continue }
+    if cloud.root_at_least(square) > home.ball.radius + rows.ball.radius + reach { continue }
+    if @found.run(cloud, rows, rows.present, home, limits, reach) == 0 { continue }
 
-    each_lane(found.run(space.cloud, rows, allowed, columns, limits, reach), row => {
-      each_lane(found.candidates(row) & searching, column => {
-        // The limit may have shrunk since the tiles were compared.
-        if found.squares[row][column] > limits[column] * limits[column] + found.tolerance { return }
+    for side in 0..2 {
+      @halves[side].take_in(cloud, home, side, @found, rows, @rank)
+    }
 
-        edit kept = nearest[column]
-        distance = space.cloud.distance(columns.points[column], rows.points[row])
-        if not offer(edit kept, rank, distance, (a, b) => is_farther(space, ids, a, b)) { return }
-        if kept.size == rank and kept.peek() is some(farthest) {
-          reaches[column] = min(reaches[column], space.cloud.upper_bound(farthest))
-          limits[column] = compare.limit_for(space.cloud, reaches[column])
-          if space.cloud.is_zero(farthest) { searching &= ~bit(column) }
-        }
-      })
-    })
-
-    reach = 0.0
-    each_lane(wanted, column => { reach = max(reach, reaches[column]) })
+    reach = @set_limits(cloud, edit limits)
+    if reach < 0.0 { break }
   }
 
-  nearest.map(kept => {
-    farthest = try kept.peek()
-    if kept.size == rank and space.cloud.is_within(farthest, radius) { farthest } else { none }
+  var findings = Findings { lows, highs: lows, ranks: [0; lanes], listed: [] }
+  for side in 0..2 { @halves[side].report(cloud, side, @rank, edit findings) }
+
+  // A lane that found too few points to pull in its limit has no upper bound, until it's measured.
+  for lane in 0..lanes {
+    is_open = findings.highs[lane] >= @cap
+    if findings.lows[lane] != findings.highs[lane]
+        and (is_open or findings.listed.size > most_listed) {
+      radius = findings.measure(cloud, home, lane)
+      findings.lows[lane] = if radius <= @cap { radius } else { F64.infinity() }
+      findings.highs[lane] = findings.lows[lane]
+    }
+  }
+
+  if findings.listed.size > most_listed { findings.listed = [] }
+  findings
+}
+
+// Returns the length that the largest limit is for. It's negative if no lane is still searching.
+inline fn Searcher.set_limits(self, cloud: Cloud, edit limits: compare.Row) -> F64 {
+  var lengths = [F32(0); lanes]
+  for side in 0..2 {
+    for k in 0..half {
+      square = @halves[side].ceilings[k]
+      lengths[half * side + k] = if square >= 0.0 {
+        1.000001 * square.sqrt()
+      } else {
+        compare.unwanted
+      }
+    }
+  }
+
+  limits = lengths
+  1.000001 * F64(max(compare.largest_of_half(lengths, 0), compare.largest_of_half(lengths, 1)))
+    / cloud.scale
+}
+
+// The search so far, for half of a tile's lanes.
+type Tally {
+  // Each lane has `rank` points whose squares are at most this, unless it's still the cap's. It's
+  // negative for a lane that's spare, or that has `rank` copies.
+  ceilings: HalfRow,
+  // Each lane's lowest upper bounds, in rising order. It's empty if the rank is large.
+  lowest: List<HalfRow>,
+  // The points that were within some lane's ceiling when they were met.
+  met: List<Meeting>,
+  next_review: Size,
+  has_copies: u32,
+}
+
+// A point's squared distance from each lane is at most `highs`, and at least `width` less.
+data Meeting { highs: HalfRow, width: F32, point: Size }
+
+// An infinite width makes a NaN, which this also turns into zero.
+inline fn Meeting.low(self, k: Int) -> F32 {
+  require 0 <= k < half
+
+  low = @highs[k] - @width
+  if low > 0.0 { low } else { 0.0 }
+}
+
+// Up to this rank, ceilings are kept up to date by insertion. Above it, they're found in reviews.
+const largest_sorted_rank = 64
+
+fn Tally.new() -> Tally {
+  Tally { ceilings: [F32(0); half], lowest: [], met: [], next_review: 0, has_copies: 0 }
+}
+
+inline fn Tally.start(edit self, rank: Size, ceiling: F32, present: u32) {
+  for k in 0..half {
+    @ceilings[k] = if (present >> k) & 1 != 0 { ceiling } else { -1.0 }
+  }
+
+  @lowest.clear()
+  if rank <= largest_sorted_rank { @lowest.grow_by(rank, @ceilings) }
+  @met.clear()
+  @next_review = if rank <= largest_sorted_rank { 1024 } else { rank }
+  @has_copies = 0
+}
+
+// Takes in the rows that a comparison found for this half of the tile `home`.
+inline fn Tally.take_in(
+  edit self,
+  cloud: Cloud,
+  home: Tile,
+  side: Int,
+  found: Comparison,
+  rows: Tile,
+  rank: Size,
+) {
+  require 0 <= side <= 1
+
+  each_lane(found.rows_with_candidates(side), row => {
+    var highs = [F32(0); half]
+    for k in 0..half {
+      highs[k] = found.squares[row][half * side + k] + found.tolerance
+    }
+
+    @met.push(Meeting { highs, width: 2.0 * found.tolerance, point: rows.points[row] })
+    insert(edit @lowest, highs)
   })
-}
 
-// Visits home, home + 1, home - 1, home + 2 and so on, around the ends. Tiles that are close in the
-// list are likely to be close in space, and finding near points early makes the limits tight.
-fn outward(home: Size, step: Size, count: Size) -> Size {
-  (if step % 2 == 1 { home + (step + 1) / 2 } else { home - step / 2 }).floor_mod(count)
-}
-
-// Keeps the `rank` nearest, with the farthest of them on top. Returns whether this is one.
-fn offer(
-  edit kept: Heap<Distance>,
-  rank: Int,
-  distance: Distance,
-  is_farther: fn(Distance, Distance) -> Bool,
-) -> Bool {
-  if kept.size < rank {
-    kept.push(distance, is_farther)
-  } else if kept.peek() is some(farthest) and is_farther(farthest, distance) {
-    kept.replace_first(distance, is_farther)
-  } else {
-    return false
+  if @lowest.last() is some(last) {
+    for k in 0..half { @ceilings[k] = smaller(@ceilings[k], last[k]) }
   }
 
-  true
+  if @met.size >= @next_review { @review(cloud, home, side, rank) }
 }
 
-fn is_farther(space: Space, ids: [Int], a: Distance, b: Distance) -> Bool {
-  order = space.cloud.compare(a, b)
-  order > 0 or order == 0 and ids[a.to] > ids[b.to]
+inline fn insert(edit lowest: [HalfRow], highs: HalfRow) {
+  var carried = highs
+  for edit row in lowest {
+    held = copy row
+    for k in 0..half { row[k] = smaller(held[k], carried[k]) }
+    for k in 0..half { carried[k] = larger(held[k], carried[k]) }
+  }
+}
+
+// Stops the lanes that have enough copies, and forgets the points that no lane needs.
+simd fn Tally.review(edit self, cloud: Cloud, home: Tile, side: Int, rank: Size) {
+  require 0 <= side <= 1
+
+  if @lowest.is_empty() { @lower_ceilings(rank) }
+
+  var touching = [u32(0); half]
+  for meeting in @met {
+    for k in 0..half { touching[k] += u32(meeting.low(k) == 0.0) }
+  }
+
+  for k in 0..half {
+    if touching[k] < rank or @ceilings[k] < 0.0 { continue }
+
+    point = home.points[half * side + k]
+    if @met.count(meeting => meeting.low(k) == 0.0 and cloud.are_copies(point, meeting.point))
+        >= rank {
+      @ceilings[k] = -1.0
+      @has_copies |= u32(1) << k
+    }
+  }
+
+  ceilings = @ceilings
+  @met.retain(meeting => masks.bitmask_x32(k => meeting.low(k) <= ceilings[k]) != 0)
+  @next_review = max(@next_review, 2 * @met.size)
+}
+
+// Finds each lane's `rank`th lowest upper bound, a bit at a time from the top.
+simd fn Tally.lower_ceilings(edit self, rank: Size) {
+  var bits = [u32(0); half]
+  for place in reverse 0..31 {
+    var trials = [F32(0); half], below = [u32(0); half]
+    for k in 0..half {
+      trials[k] = F32.from_bits(min(bits[k] | (u32(1) << place), infinite_bits))
+    }
+
+    for meeting in @met {
+      for k in 0..half { below[k] = below[k] +% u32(meeting.highs[k] < trials[k]) }
+    }
+
+    for k in 0..half {
+      bits[k] = if below[k] < rank { trials[k].bits() } else { bits[k] }
+    }
+  }
+
+  for k in 0..half { @ceilings[k] = smaller(@ceilings[k], F32.from_bits(bits[k])) }
+}
+
+const infinite_bits = u32(0x7f80_0000)
+
+// Writes this half's bounds and short lists.
+inline fn Tally.report(edit self, cloud: Cloud, side: Int, rank: Size, edit findings: Findings) {
+  require 0 <= side <= 1
+
+  if @lowest.is_empty() { @lower_ceilings(rank) }
+
+  // Fewer than `rank` points are surely under the ceiling, so one of the others sets a floor.
+  ceilings = @ceilings
+  var floors = copy ceilings
+  for meeting in @met {
+    for k in 0..half {
+      floors[k] =
+        smaller(floors[k], if meeting.highs[k] >= ceilings[k] { meeting.low(k) } else { floors[k] })
+    }
+  }
+
+  var nearer = [u32(0); half], listed: u32 = 0
+  for meeting in @met {
+    for k in 0..half { nearer[k] = nearer[k] +% u32(meeting.highs[k] < floors[k]) }
+    open = masks.bitmask_x32(k => (meeting.highs[k] >= floors[k]) & (meeting.low(k) <= ceilings[k]))
+    if open != 0 {
+      findings.listed.push(Listing { point: meeting.point, lanes: u64(open) << (half * side) })
+    }
+
+    listed |= open
+  }
+
+  per_unit = 1.0 / cloud.scale
+  for k in 0..half {
+    lane = half * side + k
+    unlisted = if (@has_copies >> k) & 1 != 0 { 0.0 } else { F64.infinity() }
+    is_listed = (listed >> k) & 1 != 0
+    findings.lows[lane] = if is_listed {
+      F64(0.999999 * floors[k].sqrt()) * per_unit
+    } else {
+      unlisted
+    }
+
+    findings.highs[lane] = if is_listed {
+      F64(1.000001 * ceilings[k].sqrt()) * per_unit
+    } else {
+      unlisted
+    }
+
+    findings.ranks[lane] = rank - nearer[k]
+  }
+}
+
+inline fn smaller(a: F32, b: F32) -> F32 {
+  if a < b { a } else { b }
+}
+
+inline fn larger(a: F32, b: F32) -> F32 {
+  if a > b { a } else { b }
 }

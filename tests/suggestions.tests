@@ -4,15 +4,33 @@ import ../engine/samples { Shape }
 import ./cases { Case }
 import ./plain
 
-test "core radii are the plain version's distances" (seed: u32, shape: Shape) {
-  case = Case(seed, shape)
-  min_points = min(case.min_points, case.points.size)
+fn expect_plain_radii(case: Case, min_points: Int) {
   radii = case.prepared().core_radii(min_points)
   for i, point in case.points {
     square = case.points.map(other => plain.square(point, other)).sorted()[min_points - 1]
     nearest = F64(square).sqrt()
     expect nearest.nextafter(0.0) <= radii[i] <= nearest.nextafter(1e99).nextafter(1e99)
   }
+}
+
+test "core radii are the plain version's distances" (seed: u32, shape: Shape) {
+  case = Case(seed, shape)
+  expect_plain_radii(case, min(case.min_points, case.points.size))
+}
+
+test "a large min_points has the plain version's distances too" (seed: u32, shape: Shape) {
+  case = Case(seed, shape)
+  min_points = case.points.size - Int(seed) % case.points.size.ceil_div(2)
+  expect_plain_radii(case, min_points)
+}
+
+test "points with many copies have a core radius of zero" {
+  set_time_limit(120s)
+  coordinates = List.filled(1200, 0.5) + List.filled_by(40, i => F64(i + 1))
+  points = Points(List.filled_by(1240, i => i), coordinates, 1)
+  radii = points.core_radii(each(41, 100, 1200))
+  expect radii[..1200].all(radius => radius == 0.0)
+  expect radii[1200..] == List.filled_by(40, i => F64(i) + 0.5)
 }
 
 test "a point becomes core exactly at its core radius" (seed: u32, shape: Shape, is_whole: Bool) {
