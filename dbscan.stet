@@ -169,15 +169,20 @@ pub fn Points.cluster(self, radius: F64, min_points: Int) -> Clustering fails Pr
 // to its `min_points`th nearest point, counting itself. Sorted, these make the "k-distance" plot
 // that's often used to choose a radius by eye.
 pub fn Points.core_radii(self, min_points: Int) -> List<F64> fails Problem {
-  check_min_points(min_points)
-  if @ids.size < min_points { fail Problem.too_few_points }
+  @check_can_be_core(min_points)
   radii.core_radii(@space, min_points)
 }
 
 // Suggests a radius for `cluster`: the largest of `core_radii` that's still typical. More than half
 // of the points are core at that radius, so it suits data in which fewer than half are strays.
 pub fn Points.suggest_radius(self, min_points: Int) -> F64 fails Problem {
-  radii.largest_typical(@core_radii(min_points))
+  @check_can_be_core(min_points)
+  radii.suggest(@space, min_points)
+}
+
+fn Points.check_can_be_core(self, min_points: Int) {
+  check_min_points(min_points)
+  if @ids.size < min_points { fail Problem.too_few_points }
 }
 
 fn check_min_points(min_points: Int) {

@@ -4,6 +4,7 @@ import parallel
 import ./nearest { Findings, Searcher }
 import ./patch { Patch }
 import ./space { Space }
+import ./typical { Bounds }
 
 // Returns, for each point, the least radius at which it has `min_points` neighbors.
 pub fn core_radii(space: Space, min_points: Size) -> List<F64> {
@@ -23,6 +24,57 @@ pub fn core_radii(space: Space, min_points: Size) -> List<F64> {
   })
 }
 
+// Returns the largest of the core radii that's still typical.
+pub fn suggest(space: Space, min_points: Size) -> F64 {
+  require 1 <= min_points <= space.cloud.size
+
+  suggest_from(space, min_points, guess_fence(space, min_points))
+}
+
+// A stray's nearest points are slow to find, and how far past the fence it is makes no difference.
+// So the search stops at a cap. If that proves to be short of the fence, it's done again.
+fn suggest_from(space: Space, min_points: Size, cap: F64) -> F64 {
+  first = typical_within(space, min_points, cap)
+  if first.fence <= cap { return first.radius }
+
+  // Raising the cap can only lower the fence.
+  typical_within(space, min_points, first.fence).radius
+}
+
+// Returns what's typical if radii that are beyond the cap may be taken as infinite.
+fn typical_within(space: Space, min_points: Size, cap: F64) -> typical.Typical {
+  findings = search(space, min_points, cap)
+  bounds = parallel.filled_by(space.cloud.size, point => {
+    (t, lane) = space.locate(point)
+    Bounds { low: findings[t].lows[lane], high: findings[t].highs[lane] }
+  })
+
+  typical.largest(bounds, point => {
+    (t, lane) = space.locate(point)
+    findings[t].measure(space.cloud, space.tiles[t], lane)
+  })
+}
+
+const sampled_tiles = 24
+
+// Returns a length that's likely to be a little past the fence. It searches for the points of a few
+// tiles, each in just its own patch.
+fn guess_fence(space: Space, min_points: Size) -> F64 {
+  if space.tiles.size < 2 * sampled_tiles { return F64.infinity() }
+
+  highs = parallel
+    .filled_by(sampled_tiles, i => {
+      t = (2 * i + 1) * space.tiles.size / (2 * sampled_tiles)
+      home = space.patches[space.patches.partition_point(patch => patch.end <= t)]
+      var searcher = Searcher(space.cloud, min_points, F64.infinity())
+      near = List<Size>.filled_by(home.end - home.start, at => home.start + at)
+      searcher.run(space, space.tiles[t], near).highs[..space.tiles[t].points.size].list()
+    })
+    .flatten()
+
+  1.15 * typical.largest(highs.map(high => Bounds { low: high, high }), i => highs[i]).fence
+}
+
 // Returns what's found for each tile.
 fn search(space: Space, rank: Size, cap: F64) -> List<Findings> {
   var findings = List<Findings>()
@@ -40,24 +92,3 @@ fn search_patch(space: Space, home: Patch, rank: Size, cap: F64) -> List<Finding
   var searcher = Searcher(space.cloud, rank, cap)
   List.filled_by(near.size, at => searcher.run(space, space.tiles[home.start + at], near[at]))
 }
-
-// Returns the largest radius that's still typical, which is one that's at most three median
-// absolute deviations above the median. The median itself would leave half of every clump short of
-// neighbors, and a mean or a high percentile would be dragged out by the strays.
-pub fn largest_typical(radii: [F64]) -> F64 {
-  require not radii.is_empty()
-
-  middle = median(radii)
-  if middle == F64.infinity() { return middle }
-
-  fence = middle + 3.0 * median(radii.map(radius => (radius - middle).abs()))
-  var largest = middle
-  for radius in radii {
-    if largest < radius <= fence { largest = radius }
-  }
-
-  largest
-}
-
-// Of two middle values, this is the higher.
-fn median(values: [F64]) -> F64 { values.sorted()[values.size / 2] }

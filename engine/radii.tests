@@ -1,9 +1,23 @@
-const infinity = F64.infinity()
+import random
+import ../tests/plain
+import ./cloud { Cloud }
+import ./samples
 
-expect largest_typical([4.0]) == 4.0
-expect largest_typical([1.0, 9.0]) == 9.0
-expect largest_typical([900.0, 10.0, 11.0, 12.0, 18.0]) == 18.0
-expect largest_typical([900.0, 10.0, 11.0, 12.0, 18.5]) == 12.0
-expect largest_typical([0.0, 0.0, 0.0, 1.0]) == 0.0
-expect largest_typical([1.0, 2.0, infinity]) == 2.0
-expect largest_typical([1.0, infinity, infinity]) == infinity
+test "the suggestion is the plain one, wherever the search is capped" (
+  seed: u32,
+  shape: samples.Shape,
+) {
+  var rng = random.new(seed)
+  (size, dimensions) = (rng.between(20, 150), rng.between(1, 4))
+  unit = [1.0, 0.1][rng.below(2)]
+  space = Space(
+    Cloud(samples.floats(samples.coordinates(edit rng, shape, size, dimensions), unit), dimensions)
+  )
+  min_points = rng.between(1, 10)
+  radii = core_radii(space, min_points)
+  expected = plain.largest_typical(radii)
+  cap = [0.0, radii[rng.below(size)], expected, expected.nextafter(0.0), 2.0 * expected][rng.below(
+    5
+  )]
+  expect suggest_from(space, min_points, cap) == expected
+}

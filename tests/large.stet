@@ -44,6 +44,7 @@ fn check_full_size() {
   var points = whole_points(sample.coordinates, 64)
   prepared = prepare(points)
   radius = prepared.suggest_radius(10)
+  check(radius == plain.largest_typical(prepared.core_radii(10)), "the suggested radius")
   found = prepared.cluster(radius, 10)
 
   // The suggested radius finds the clumps that the points were made from.

@@ -51,3 +51,22 @@ pub fn groups(points: [Point], quarters: Int, min_points: Int) -> List<List<Int>
 
   members.values().map(ids => ids.sorted()).sorted()
 }
+
+// Returns the largest radius that's at most three median absolute deviations above the median.
+pub fn largest_typical(radii: [F64]) -> F64 {
+  require not radii.is_empty()
+
+  middle = median(radii)
+  if middle == F64.infinity() { return middle }
+
+  fence = middle + 3.0 * median(radii.map(radius => (radius - middle).abs()))
+  var largest = middle
+  for radius in radii {
+    if largest < radius <= fence { largest = radius }
+  }
+
+  largest
+}
+
+// Of two middle values, this is the higher.
+fn median(values: [F64]) -> F64 { values.sorted()[values.size / 2] }
