@@ -8,6 +8,7 @@ import ./engine/cloud { Cloud }
 import ./engine/edges
 import ./engine/links
 import ./engine/radii
+import ./engine/sketch { Sketch }
 import ./engine/space { Space }
 
 // Why an input was refused.
@@ -73,15 +74,16 @@ pub type Points {
 // point needs an ID of its own.
 pub fn Points.new(take ids: List<Int>, take coordinates: List<F64>, dimensions: Int) -> Points
     fails Problem {
-  check_points(ids, coordinates, dimensions)
-  var by_id = List<Size>.filled_by(ids.size, point => point)
-  by_id.sort_by_int(point => ids[point])
-  Points { ids, by_id, space: Space(Cloud(coordinates, dimensions)) }
+  Checked { by_id, sketches } = check_points(ids, coordinates, dimensions)
+  Points { ids, by_id, space: Space(Cloud(coordinates, dimensions), sketches) }
 }
 
-fn check_points(ids: [Int], coordinates: [F64], dimensions: Int) {
+// What checking the points works out along the way, so that they're read one time fewer.
+data Checked { by_id: List<Size>, sketches: List<Sketch> }
+
+fn check_points(ids: [Int], coordinates: [F64], dimensions: Int) -> Checked {
   // Nothing meaningless gets in, and nothing else is turned away.
-  claim succeeds
+  tested claim succeeds
     == (dimensions >= 1
       and coordinates.size == ids.size * dimensions
       and coordinates.all(x => x.is_finite())
@@ -96,16 +98,35 @@ fn check_points(ids: [Int], coordinates: [F64], dimensions: Int) {
     })
   }
 
-  if coordinates.find_where(x => not x.is_finite()) is some(at) {
+  (sketched, ordered) =
+    parallel.both_complete(() => sketch.of_points(coordinates, dimensions), () => order_by_id(ids))
+  sketches = sketched else {
+    at = coordinates.find_where(x => not x.is_finite()) else panic("one isn't finite")
     fail Problem.not_finite(ids[at / dimensions])
   }
 
-  var seen = Set<Int>()
-  for at, id in ids {
-    invariant every other: Int { seen.has(other) == ids[..at].has(other) }
+  by_id = ordered else fail Problem.repeated_id(first_repeat(ids))
+  Checked { by_id, sketches }
+}
 
-    if not seen.add(id) { fail Problem.repeated_id(id) }
+// Returns the points in the order of their IDs, or none if an ID is repeated.
+fn order_by_id(ids: [Int]) -> List<Size>? {
+  var points = List<Size>.filled_by(ids.size, point => point)
+  points.sort_by_int(point => ids[point])
+  for at in 1..points.size {
+    if ids[points[at - 1]] == ids[points[at]] { return none }
   }
+
+  points
+}
+
+fn first_repeat(ids: [Int]) -> Int {
+  var seen = Set<Int>()
+  for id in ids {
+    if not seen.add(id) { return id }
+  }
+
+  panic("an ID is repeated")
 }
 
 // Returns how many points are within `radius` of each point, in the input's order. A point counts

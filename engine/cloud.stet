@@ -8,16 +8,13 @@ import ./precise
 pub type Cloud {
   pub readonly size: Size,
   pub readonly dimensions: Int,
-  pub readonly is_whole: Bool,
   // Multiplying by this brings a typical distance to about 1, where an F32 has room to square it.
   pub readonly scale: F64,
   coordinates: List<F64>,
-  // Two points have the same number here exactly when they're in the same place.
-  places: List<Size>,
 } where dimensions >= 1
 
-// The distance between two of a cloud's points. `square` is only an estimate.
-pub type Distance { pub readonly from: Size, pub readonly to: Size, square: F64 }
+// The distance between two of a cloud's points. `square` is an estimate, unless it `is_exact`.
+pub type Distance { pub readonly from: Size, pub readonly to: Size, square: F64, is_exact: Bool }
 
 // Below 2^53, an F64 holds every whole number.
 const first_inexact_whole = 9_007_199_254_740_992.0
@@ -25,14 +22,12 @@ const first_inexact_whole = 9_007_199_254_740_992.0
 pub fn Cloud.new(take coordinates: List<F64>, dimensions: Int) -> Cloud {
   require dimensions >= 1, coordinates.size % dimensions == 0
 
-  is_whole = coordinates.all(x => x == x.floor())
-  places = number_places(coordinates, dimensions)
   scale = scale_for(coordinates, dimensions)
-  Cloud { size: places.size, dimensions, is_whole, scale, coordinates, places }
+  Cloud { size: coordinates.size / dimensions, dimensions, scale, coordinates }
 }
 
 // Within these bounds, a square that overflows or underflows as an F64 does so as a scaled F32 too.
-fn scale_for(coordinates: [F64], dimensions: Int) -> F64 {
+pub fn scale_for(coordinates: [F64], dimensions: Int) -> F64 {
   size = coordinates.size / dimensions
   count = min(size, 16)
   sample = List.filled_by(count, i => coordinates.chunk(i * size / count, dimensions))
@@ -41,25 +36,14 @@ fn scale_for(coordinates: [F64], dimensions: Int) -> F64 {
   (1.0 / (apart.get(apart.size / 4) else 1.0).sqrt()).clamp(1e-120, 1e120)
 }
 
-fn number_places(coordinates: [F64], dimensions: Int) -> List<Size> {
-  points = coordinates.chunks(dimensions).list()
-  var order = List<Size>.filled_by(points.size, i => i)
-  order.sort_with((a, b) => points[a] < points[b])
-
-  var places = List<Size>.filled(points.size, 0), place: Size = 0
-  for at in 1..order.size {
-    if points[order[at]] != points[order[at - 1]] { place += 1 }
-    places[order[at]] = place
-  }
-
-  places
-}
-
 pub fn Cloud.point(self, index: Size) -> [F64] { @coordinates.chunk(index, @dimensions) }
 
 pub fn Cloud.distance(self, from: Size, to: Size) -> Distance {
-  square = if @are_copies(from, to) { 0.0 } else { estimate_square(@point(from), @point(to)) }
-  Distance { from, to, square }
+  square = estimate_square(@point(from), @point(to))
+  is_exact = square < first_inexact_whole
+    and square == square.floor()
+    and are_whole(@point(from), @point(to))
+  Distance { from, to, square, is_exact }
 }
 
 // Given an estimated square, these two return a little more and a little less than the real length.
@@ -79,7 +63,7 @@ pub fn Cloud.is_within(self, distance: Distance, radius: F64) -> Bool {
 pub fn Cloud.compare(self, a: Distance, b: Distance) -> Int {
   if @with_margin(a.square) < b.square { return -1 }
   if @with_margin(b.square) < a.square { return 1 }
-  if @is_exact(a) and @is_exact(b) { return Int(a.square > b.square) - Int(a.square < b.square) }
+  if a.is_exact and b.is_exact { return Int(a.square > b.square) - Int(a.square < b.square) }
 
   // Copies of a point are the commonest tie, and needn't be added up.
   if a.from == b.from and @are_copies(a.to, b.to) { return 0 }
@@ -92,7 +76,7 @@ pub fn Cloud.compare(self, a: Distance, b: Distance) -> Int {
 // Returns the least radius that the distance is within. That's infinite if no F64 is enough.
 pub fn Cloud.round_up(self, distance: Distance) -> F64 {
   if @is_zero(distance) { return 0.0 }
-  if @is_exact(distance) {
+  if distance.is_exact {
     root = distance.square.sqrt()
     return if @is_within(distance, root) { root } else { root.nextafter(F64.infinity()) }
   }
@@ -118,9 +102,11 @@ fn Cloud.round_up_exactly(self, distance: Distance) -> F64 {
   F64.from_bits(low)
 }
 
-pub fn Cloud.is_zero(self, distance: Distance) -> Bool { @are_copies(distance.from, distance.to) }
+pub fn Cloud.is_zero(self, distance: Distance) -> Bool {
+  distance.square == 0.0 and @are_copies(distance.from, distance.to)
+}
 
-pub fn Cloud.are_copies(self, a: Size, b: Size) -> Bool { @places[a] == @places[b] }
+pub fn Cloud.are_copies(self, a: Size, b: Size) -> Bool { @point(a) == @point(b) }
 
 // Returns none if the estimate is too close to tell.
 fn Cloud.is_within_by_estimate(self, distance: Distance, radius: F64) -> Bool? {
@@ -129,7 +115,7 @@ fn Cloud.is_within_by_estimate(self, distance: Distance, radius: F64) -> Bool? {
   if radius == F64.infinity() or @is_zero(distance) { return true }
 
   // A fused multiply-add rounds only once, so its sign is right.
-  if @is_exact(distance) { radius.mul_add(radius, -distance.square) >= 0.0 } else { none }
+  if distance.is_exact { radius.mul_add(radius, -distance.square) >= 0.0 } else { none }
 }
 
 // Returns more than an estimated square, by enough to cover its error and that of another one.
@@ -141,10 +127,6 @@ fn Cloud.with_margin(self, square: F64) -> F64 {
 
 fn Cloud.margin(self) -> F64 { 2.0 * F64(@dimensions + 8) * F64.epsilon() }
 
-fn Cloud.is_exact(self, distance: Distance) -> Bool {
-  @is_whole and distance.square < first_inexact_whole
-}
-
 fn Cloud.exact_square(self, distance: Distance) -> exact.Sum {
   var square = exact.Sum()
   square.add_square(@point(distance.from), @point(distance.to))
@@ -155,6 +137,17 @@ fn is_at_most(square: exact.Sum, radius: F64) -> Bool {
   var excess = square
   excess.subtract_square([radius], [0.0])
   excess.sign() <= 0
+}
+
+simd fn are_whole(a: [F64], b: [F64]) -> Bool {
+  require a.size == b.size
+
+  var fractions = 0
+  for d in 0..a.size {
+    fractions +%= Int((a[d] != a[d].floor()) | (b[d] != b[d].floor()))
+  }
+
+  fractions == 0
 }
 
 pub simd fn estimate_square(a: [F64], b: [F64]) -> F64 {

@@ -1,5 +1,4 @@
 import random
-import ./cloud { Cloud }
 import ./links
 import ./samples
 
@@ -25,7 +24,7 @@ test "it makes no difference how many blocks the census keeps" (seed: u32, shape
   var rng = random.new(seed)
   dimensions = rng.between(1, 4)
   space =
-    Space(Cloud(samples.floats(samples.coordinates(edit rng, shape, 300, dimensions)), dimensions))
+    samples.space(samples.floats(samples.coordinates(edit rng, shape, 300, dimensions)), dimensions)
   center = space.cloud.point(rng.below(300))
   lengths = List.filled_by(300, i => samples.length(center, space.cloud.point(i))).sorted()
   min_points = rng.between(1, 12)

@@ -7,7 +7,6 @@
 
 import parallel
 import sorted/numbers
-import ./cloud { Cloud }
 import ./sketch { Pivots, Sketch }
 import ./tile { lanes }
 
@@ -23,13 +22,12 @@ const outlying = F32(6)
 const separate = F32(64)
 
 // Returns each tile's points. Tiles that are close in the list tend to be close in space.
-pub fn of_points(cloud: Cloud) -> List<List<Size>> {
-  var waiting = List<Size>.filled_by(cloud.size, i => i), tiles = List<List<Size>>()
-  if cloud.size <= lanes {
-    return if cloud.size == 0 { [] } else { [waiting] }
+pub fn of_points(sketches: [Sketch]) -> List<List<Size>> {
+  var waiting = List<Size>.filled_by(sketches.size, i => i), tiles = List<List<Size>>()
+  if sketches.size <= lanes {
+    return if sketches.size == 0 { [] } else { [waiting] }
   }
 
-  sketches = sketch.of_points(cloud)
   for round in 1..=rounds {
     if waiting.is_empty() { break }
 

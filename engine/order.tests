@@ -3,9 +3,10 @@ import ./samples
 
 test "the order has each point once" (seed: u32, shape: samples.Shape, size: u8) {
   var rng = random.new(seed)
-  cloud = Cloud(samples.floats(samples.coordinates(edit rng, shape, 2 * Int(size), 3)), 3)
-  tiles = of_points(cloud)
-  expect tiles.flatten().sorted() == List<Size>.filled_by(cloud.size, i => i)
+  sketches =
+    samples.sketches(samples.floats(samples.coordinates(edit rng, shape, 2 * Int(size), 3)), 3)
+  tiles = of_points(sketches)
+  expect tiles.flatten().sorted() == List<Size>.filled_by(sketches.size, i => i)
   expect tiles.all(points => 1 <= points.size <= lanes)
 }
 
@@ -15,7 +16,7 @@ test "clumps that were mixed together get tiles of their own" {
     coordinates.extend([rng.float(), 50.0 * F64(i % 2), 90.0 * F64(i / 2 % 2)])
   }
 
-  for points in of_points(Cloud(coordinates, 3)) {
+  for points in of_points(samples.sketches(coordinates, 3)) {
     expect points.all(point => point % 4 == points[0] % 4)
   }
 }
@@ -31,7 +32,7 @@ test "strays and rows with a missing reading are kept apart from the rest" {
     coordinates.push(if is_missing { -999_999.0 } else { 0.0 })
   }
 
-  tiles = of_points(Cloud(coordinates, 40))
+  tiles = of_points(samples.sketches(coordinates, 40))
   expect tiles.all(points => points.all(point => kinds[point] == kinds[points[0]]))
   expect tiles.size < 30
 }

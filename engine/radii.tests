@@ -1,6 +1,5 @@
 import random
 import ../tests/plain
-import ./cloud { Cloud }
 import ./samples
 
 test "the suggestion is the plain one, wherever the search is capped" (
@@ -10,8 +9,9 @@ test "the suggestion is the plain one, wherever the search is capped" (
   var rng = random.new(seed)
   (size, dimensions) = (rng.between(20, 150), rng.between(1, 4))
   unit = [1.0, 0.1][rng.below(2)]
-  space = Space(
-    Cloud(samples.floats(samples.coordinates(edit rng, shape, size, dimensions), unit), dimensions)
+  space = samples.space(
+    samples.floats(samples.coordinates(edit rng, shape, size, dimensions), unit),
+    dimensions,
   )
   min_points = rng.between(1, 10)
   radii = core_radii(space, min_points)

@@ -1,6 +1,9 @@
 // Generated points for tests, in shapes that stress different parts of the package.
 
 import random
+import ./cloud { Cloud }
+import ./sketch { Sketch }
+import ./space { Space }
 
 pub type Shape =
   // Few different values, so there are many copies and ties.
@@ -35,6 +38,14 @@ pub fn coordinates(edit rng: random.Rng, shape: Shape, size: Size, dimensions: S
 }
 
 pub fn floats(numbers: [Int], unit: F64 = 1.0) -> List<F64> { numbers.map(n => F64(n) * unit) }
+
+pub fn sketches(numbers: [F64], dimensions: Size) -> List<Sketch> {
+  sketch.of_points(numbers, dimensions) else panic("samples are finite")
+}
+
+pub fn space(numbers: [F64], dimensions: Size) -> Space {
+  Space(Cloud(numbers, dimensions), sketches(numbers, dimensions))
+}
 
 // Returns the distance between two places, with a little rounding but no overflow on the way.
 pub fn length(a: [F64], b: [F64]) -> F64 {

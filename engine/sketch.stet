@@ -2,7 +2,7 @@
 // which points share a tile, so they affect the time and never an answer.
 
 import parallel
-import ./cloud { Cloud }
+import ./cloud
 
 const width = 32
 
@@ -12,37 +12,67 @@ pub type Sketch = [F32; width]
 // This keeps the square of any distance between sketches finite.
 const largest = 1e15
 
-pub fn of_points(cloud: Cloud) -> List<Sketch> {
-  weights = List.filled_by(cloud.dimensions, d => {
-    if ((u64(d) *% 0x9e37_79b9_7f4a_7c15).count_ones()) % 2 == 0 {
-      cloud.scale
-    } else {
-      -cloud.scale
-    }
+const points_per_pass = 256
+
+// Returns none if a coordinate isn't finite.
+pub fn of_points(coordinates: [F64], dimensions: Int) -> List<Sketch>? {
+  require dimensions >= 1, coordinates.size % dimensions == 0
+
+  size = coordinates.size / dimensions
+  if size == 0 { return [] }
+
+  scale = cloud.scale_for(coordinates, dimensions)
+  weights = List.filled_by(dimensions, d => {
+    if (u64(d) *% 0x9e37_79b9_7f4a_7c15).count_ones() % 2 == 0 { scale } else { -scale }
   })
 
-  // An F32 would lose the differences between points that are all far from the origin.
-  count = min(cloud.size, 31)
-  samples = List.filled_by(count, i => fold(cloud.point(i * cloud.size / count), weights))
-  var center = [0.0; width]
-  for k in 0..width {
-    center[k] = samples.map(sums => sums[k]).sorted().get(count / 2) else 0.0
-  }
+  center = center_of(coordinates, weights)
+  var sketches = List.filled(size, [F32(0); width])
+  var are_finite = List.filled(size.ceil_div(points_per_pass), false)
+  parallel.each_index(are_finite.size, pass => {
+    points = coordinates.chunk_up_to(pass, points_per_pass * dimensions)
+    are_finite[pass] =
+      draw(edit sketches.chunk_up_to(pass, points_per_pass), points, weights, center)
+  })
 
-  parallel.filled_by(cloud.size, i => of_point(cloud.point(i), weights, center))
+  if are_finite.has(false) { none } else { sketches }
 }
 
-simd fn of_point(point: [F64], weights: [F64], center: [F64; width]) -> Sketch {
-  sums = fold(point, weights)
-  var sketch = [F32(0); width]
-  for k in 0..width {
-    // A sum that overflowed may be NaN, which this replaces too.
-    x = sums[k] - center[k]
-    above = if x > -largest { x } else { -largest }
-    sketch[k] = F32(if above < largest { above } else { largest })
+// Returns the median sums of a sample. Without taking those away, an F32 would lose the differences
+// between points that are all far from the origin.
+simd fn center_of(coordinates: [F64], weights: [F64]) -> [F64; width] {
+  size = coordinates.size / weights.size
+  count = min(size, 15)
+  samples =
+    List.filled_by(count, i => fold(coordinates.chunk(i * size / count, weights.size), weights))
+  var center = [0.0; width]
+  for k in 0..min(width, weights.size) {
+    sums = samples.map(sample => sample[k]).into_filtered(sum => sum.is_finite()).sorted()
+    center[k] = sums.get(sums.size / 2) else 0.0
   }
 
-  sketch
+  center
+}
+
+// Writes some points' sketches, and returns whether all of their coordinates are finite.
+simd fn draw(edit sketches: [Sketch], points: [F64], weights: [F64], center: [F64; width]) -> Bool {
+  // A sum is only finite if all of its terms are. If it isn't, it adds a NaN here.
+  var doubts = [0.0; width]
+  for i in 0..sketches.size {
+    sums = fold(points.chunk(i, weights.size), weights)
+    var sketch = [F32(0); width]
+    for k in 0..width {
+      doubts[k] = sums[k].mul_add(0.0, doubts[k])
+      x = sums[k] - center[k]
+      above = if x > -largest { x } else { -largest }
+      sketch[k] = F32(if above < largest { above } else { largest })
+    }
+
+    sketches[i] = sketch
+  }
+
+  // Finite terms can overflow too.
+  doubts.all(doubt => doubt == 0.0) or points.all(x => x.is_finite())
 }
 
 inline fn fold(point: [F64], weights: [F64]) -> [F64; width] {

@@ -5,6 +5,7 @@ import ./cloud { Cloud }
 import ./compare { Comparison, Row }
 import ./order
 import ./patch { Patch }
+import ./sketch { Sketch }
 import ./tile { Lane, Tile, bit, each_lane, lanes }
 
 pub type Space {
@@ -15,8 +16,8 @@ pub type Space {
   slots: List<Size>,
 }
 
-pub fn Space.new(take cloud: Cloud) -> Space {
-  tiles = parallel.map(order.of_points(cloud), points => Tile(cloud, points))
+pub fn Space.new(take cloud: Cloud, take sketches: List<Sketch>) -> Space {
+  tiles = parallel.map(members_of_tiles(sketches), points => Tile(cloud, points))
   patches = patch.of_tiles(cloud, tiles)
   var slots = List<Size>.filled(cloud.size, 0)
   for t, tile in tiles {
@@ -25,6 +26,9 @@ pub fn Space.new(take cloud: Cloud) -> Space {
 
   Space { cloud, tiles, patches, slots }
 }
+
+// This frees the sketches before the tiles are made.
+fn members_of_tiles(take sketches: List<Sketch>) -> List<List<Size>> { order.of_points(sketches) }
 
 // Returns the tile and the lane that a point is in.
 pub inline fn Space.locate(self, point: Size) -> (Size, Lane) {

@@ -8,6 +8,19 @@ test "points that have no meaning are refused" {
   expect Points([7, 8], [0.0, 0.0, bad, 0.0], 2) fails :not_finite(8)
 }
 
+test "a bad coordinate is found anywhere in a large table, and the first is named" {
+  unit = each(1.0, 1e307)
+  var coordinates = List.filled_by(600 * 35, i => F64(i % 11) * unit)
+  at = each(0, 31, 34, 256 * 35 - 1, 256 * 35, 600 * 35 - 2)
+  coordinates[at] = each(F64.nan(), -F64.infinity())
+  if each(false, true) { coordinates[600 * 35 - 1] = F64.infinity() }
+  expect Points(List.filled_by(600, i => i - at / 35), coordinates, 35) fails :not_finite(0)
+}
+
+test "the first ID to be repeated is named" {
+  expect Points([9, 3, 9, 3], [1.0, 2.0, 3.0, 4.0], 1) fails :repeated_id(9)
+}
+
 test "a radius that's negative or not a number is refused" {
   radius = each(-1.0, -5e-324, F64.nan())
   expect Points([1], [0.0], 1).neighbor_counts(radius) fails :bad_radius
