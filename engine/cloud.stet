@@ -153,17 +153,29 @@ simd fn are_whole(a: [F64], b: [F64]) -> Bool {
 pub simd fn estimate_square(a: [F64], b: [F64]) -> F64 {
   require a.size == b.size
 
-  var sums = [0.0; 8], at: Size = 0
+  var sums = [0.0; 32], at: Size = 0
+  while at + 32 <= a.size {
+    for k in 0..32 {
+      sums[k] = (a[at + k] - b[at + k]).mul_add(a[at + k] - b[at + k], sums[k])
+    }
+
+    at += 32
+  }
+
+  var eight = [0.0; 8], four = [0.0; 4], rest = 0.0
+  for k in 0..8 {
+    eight[k] = (sums[k] + sums[k + 8]) + (sums[k + 16] + sums[k + 24])
+  }
+
   while at + 8 <= a.size {
     for k in 0..8 {
-      gap = a[at + k] - b[at + k]
-      sums[k] += gap * gap
+      eight[k] = (a[at + k] - b[at + k]).mul_add(a[at + k] - b[at + k], eight[k])
     }
 
     at += 8
   }
 
-  var rest = 0.0
-  for i in at..a.size { rest += (a[i] - b[i]) * (a[i] - b[i]) }
-  ((sums[0] + sums[4]) + (sums[1] + sums[5])) + ((sums[2] + sums[6]) + (sums[3] + sums[7])) + rest
+  for i in at..a.size { rest = (a[i] - b[i]).mul_add(a[i] - b[i], rest) }
+  for k in 0..4 { four[k] = eight[k] + eight[k + 4] }
+  (four[0] + four[2]) + (four[1] + four[3]) + rest
 }

@@ -12,9 +12,9 @@
 
 import masks
 import ./ball { Ball }
-import ./cloud { Cloud }
+import ./cloud { Cloud, estimate_square }
 import ./grid { Extent }
-import ./tile { Lane, Step, Tile, each_lane, lanes }
+import ./tile { Lane, Step, Tile, dots_with, each_lane, lanes, lengths_of }
 
 // Columns are taken half a tile at a time, so that the sums for eight rows stay in registers.
 pub const half = 32
@@ -78,7 +78,8 @@ pub fn Comparison.run(
   reach: F64,
 ) -> u64 {
   var hopeful = wanted & rows.present
-  if telling_dimensions(cloud, rows, columns, reach) is some(dimensions) {
+  (a, b) = (rows.ball.radius, columns.ball.radius)
+  if min(a, b) > 1.5 * reach and telling_dimensions(cloud, 2.0 * a * b, reach) is some(dimensions) {
     hopeful = @run_over(dimensions, cloud, rows, [hopeful; 2], columns, limits, reach)
   }
 
@@ -87,26 +88,40 @@ pub fn Comparison.run(
 }
 
 // Returns false only if all of a tile's points are farther than `reach` from a ball.
-pub simd fn Comparison.may_reach(
-  edit self,
-  cloud: Cloud,
-  tile: Tile,
-  ball: Ball,
-  reach: F64,
-) -> Bool {
-  if not tile.ball.may_reach(cloud, ball, reach) { return false }
+pub fn Comparison.may_reach(edit self, cloud: Cloud, tile: Tile, ball: Ball, reach: F64) -> Bool {
+  apart = cloud.root_at_least(estimate_square(tile.ball.center, ball.center))
+  farthest = ball.radius + reach
+  if apart > tile.ball.radius + farthest { return false }
 
   // A wide tile is mostly empty, so it's worth looking at each point.
-  if tile.ball.radius <= ball.radius + reach { return true }
+  if tile.ball.radius <= farthest { return true }
 
-  shift = Shift(cloud, tile.ball.center, ball.center, edit @shift)
+  usual_square = apart * apart + 0.7 * tile.ball.radius * tile.ball.radius
+  if telling_dimensions(cloud, usual_square, farthest) is some(dimensions)
+      and not @has_point_near(dimensions, cloud, tile, ball.center, farthest) {
+    return false
+  }
+
+  @has_point_near(cloud.dimensions, cloud, tile, ball.center, farthest)
+}
+
+// Returns false only if the first dimensions put all of a tile's points beyond `reach` of a place.
+simd fn Comparison.has_point_near(
+  edit self,
+  dimensions: Size,
+  cloud: Cloud,
+  tile: Tile,
+  place: [F64],
+  reach: F64,
+) -> Bool {
+  shift = Shift(cloud, tile.ball.center[..dimensions], place[..dimensions], edit @shift)
   error = (tile.error + shift.error) * cloud.scale
   span = shift.length + tile.ball.radius * cloud.scale + error
   if not (span < longest_span) { return true }
 
-  farthest = (ball.radius + reach) * cloud.scale + error
+  farthest = reach * cloud.scale + error
   ceiling = F32(1.00001 * farthest * farthest + float_share * span * span + least_square)
-  squares = Side(cloud, tile, @shift, shift, 1.0).squares
+  squares = Side(cloud, tile, @shift[..dimensions.round_up(2)], shift, 1.0).squares
   masks.bitmask_x64(k => squares[k] <= ceiling) & tile.present != 0
 }
 
@@ -123,14 +138,11 @@ pub fn Comparison.run_within(edit self, cloud: Cloud, tile: Tile, limits: Row, r
   )
 }
 
-// More dimensions can only add to a distance. So if both tiles are wide, as those of strays are, a
-// few dimensions may put every pair too far apart. Returns how many should, if it's worth a try.
-fn telling_dimensions(cloud: Cloud, rows: Tile, columns: Tile, reach: F64) -> Size? {
-  (a, b) = (rows.ball.radius, columns.ball.radius)
-  if not (min(a, b) > 1.5 * reach) { return none }
-
+// More dimensions can only add to a distance. So if points are usually far beyond reach, as strays
+// are, a few dimensions may show that they all are. Returns how many should, if it's worth a try.
+fn telling_dimensions(cloud: Cloud, usual_square: F64, reach: F64) -> Size? {
   // The length of n normal numbers is seldom more than 3 below the root of n.
-  root = reach * (F64(cloud.dimensions) / (2.0 * a * b)).sqrt() + 3.0
+  root = reach * (F64(cloud.dimensions) / usual_square).sqrt() + 3.0
   dimensions = (root * root).to_int_clamped(1, cloud.dimensions).round_up(16)
   if 2 * dimensions <= cloud.dimensions { dimensions } else { none }
 }
@@ -309,15 +321,8 @@ data Side { squares: Row, along: Row }
 // The sign is 1 if the shift points to this tile's center, and -1 if it points away.
 inline fn Side.new(cloud: Cloud, tile: Tile, cells: [i16], shift: Shift, sign: F64) -> Side {
   steps = tile.steps[..cells.size / 2]
-  var dots = [i32(0); lanes], lengths = [i32(0); lanes]
-  for s, step in steps {
-    (x, y) = (i32(cells[2 * s]), i32(cells[2 * s + 1]))
-    for k in 0..lanes {
-      (a, b) = (i32(step[2 * k]), i32(step[2 * k + 1]))
-      dots[k] = dots[k] +% (x *% a +% y *% b)
-      lengths[k] = lengths[k] +% (a *% a +% b *% b)
-    }
-  }
+  dots = dots_with(steps, cells)
+  lengths = if steps.size == tile.steps.size { tile.lengths } else { lengths_of(steps) }
 
   cell = tile.cell * cloud.scale
   per_length = F32(cell * cell)

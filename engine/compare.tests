@@ -111,7 +111,24 @@ test "a pair isn't dropped early when its first dimensions alone reach the limit
     (coordinates[40 + 3], coordinates[80], coordinates[120 + 5]) = (21_001.0, F64(gap), 21_001.0)
     cloud = Cloud(coordinates, 40)
     (first, second) = (tile_of(cloud, 0, 2), tile_of(cloud, 2, 4))
-    expect telling_dimensions(cloud, first, second, F64(gap)) == 16
+    expect telling_dimensions(cloud, 2.0 * first.ball.radius * second.ball.radius, F64(gap)) == 16
     expect candidates_within(cloud, first, second, F64(gap)) == 1
   }
+}
+
+test "a tile reaches a ball exactly as far off as its nearest point" (seed: u32) {
+  var rng = random.new(seed)
+  dimensions = [3, 33, 70][rng.below(3)]
+  var coordinates = List.filled_by(20 * dimensions, _ => 100.0 * rng.normal())
+
+  // The ball is off to one side of a point, in the first dimension.
+  var center = coordinates.chunk(rng.below(20), dimensions).list()
+  center[0] += 3.0
+  cloud = Cloud(coordinates, dimensions)
+  tile = tile_of(cloud, 0, 20)
+  nearest = tile.points.map(point => samples.length(cloud.point(point), center)).sorted()[0]
+  ball = Ball { center, radius: nearest / 2.0 }
+  var found = Comparison(cloud)
+  expect found.may_reach(cloud, tile, ball, nearest / 2.0 * (1.0 + 1e-12))
+  expect not found.may_reach(cloud, tile, ball, max(nearest / 2.0 - 1.0, 0.0)) or nearest < 2.0
 }

@@ -13,6 +13,10 @@ pub type Lane = Int where 0 <= it < lanes
 // Two coordinates of every lane, side by side.
 pub type Step = [i16; 2 * lanes]
 
+// A dot product for each lane. The grids make sure that they fit, so they can be added up with the
+// wrapping operators that vectors have.
+pub type Sums = [i32; lanes]
+
 pub type Tile {
   // Each lane's point, as an index into the cloud. There may be lanes to spare.
   pub readonly points: List<Size>,
@@ -25,6 +29,8 @@ pub type Tile {
   pub readonly error: F64,
   // If the ball's radius is infinite, these are all zero.
   pub readonly steps: List<Step>,
+  // Each lane's squared length, in cells.
+  pub readonly lengths: Sums,
 }
 
 pub simd fn Tile.new(cloud: Cloud, take points: List<Size>) -> Tile {
@@ -51,8 +57,36 @@ pub simd fn Tile.new(cloud: Cloud, take points: List<Size>) -> Tile {
     is_one_place: extent.widest == 0.0,
     cell,
     error: grid.error(cloud, cell, moved),
+    lengths: lengths_of(steps),
     steps,
   }
+}
+
+pub inline fn lengths_of(steps: [Step]) -> Sums {
+  var lengths = [i32(0); lanes]
+  for step in steps {
+    for k in 0..lanes {
+      (a, b) = (i32(step[2 * k]), i32(step[2 * k + 1]))
+      lengths[k] = lengths[k] +% (a *% a +% b *% b)
+    }
+  }
+
+  lengths
+}
+
+// Returns each lane's dot product with one other offset.
+pub inline fn dots_with(steps: [Step], cells: [i16]) -> Sums {
+  require cells.size == 2 * steps.size
+
+  var dots = [i32(0); lanes]
+  for s, step in steps {
+    (x, y) = (i32(cells[2 * s]), i32(cells[2 * s + 1]))
+    for k in 0..lanes {
+      dots[k] = dots[k] +% (x *% i32(step[2 * k]) +% y *% i32(step[2 * k + 1]))
+    }
+  }
+
+  dots
 }
 
 inline fn put_lane(edit steps: [Step], lane: Lane, cells: [i16]) {
