@@ -7,6 +7,7 @@ import ./engine/census { Census }
 import ./engine/cloud { Cloud }
 import ./engine/edges
 import ./engine/links
+import ./engine/numbering { Numbering }
 import ./engine/radii
 import ./engine/sketch { Sketch }
 import ./engine/space { Space }
@@ -65,8 +66,9 @@ pub data Clustering {
 // Points that are ready to be clustered, as many times as you like.
 pub type Points {
   ids: List<Int>,
-  // The points, in the order of their IDs.
+  // The points in the order of their IDs, and those IDs.
   by_id: List<Size>,
+  sorted_ids: List<Int>,
   space: Space,
 }
 
@@ -75,7 +77,8 @@ pub type Points {
 pub fn Points.new(take ids: List<Int>, take coordinates: List<F64>, dimensions: Int) -> Points
     fails Problem {
   Checked { by_id, sketches } = check_points(ids, coordinates, dimensions)
-  Points { ids, by_id, space: Space(Cloud(coordinates, dimensions), sketches) }
+  sorted_ids = parallel.map(by_id, point => ids[point])
+  Points { ids, by_id, sorted_ids, space: Space(Cloud(coordinates, dimensions), sketches) }
 }
 
 // What checking the points works out along the way, so that they're read one time fewer.
@@ -153,35 +156,28 @@ pub fn Points.cluster(self, radius: F64, min_points: Int) -> Clustering fails Pr
   chains = edges.attach(@space, @ids, census, cores, pieces, radius)
 
   // Going by ID numbers the groups in the same way for any order of the input.
-  var groups = List<List<Int>>(), strays = List<Int>()
-  var group_of_chain = List<Size?>.filled(chain_count, none)
-  for point in @by_id {
+  chains_by_id = parallel.map(@by_id, point => {
     (t, lane) = @space.locate(point)
-    chain = chains[t][lane]
-    if chain == edges.no_chain {
-      strays.push(@ids[point])
-    } else if group_of_chain[chain] is some(group) {
-      groups[group].push(@ids[point])
-    } else {
-      group_of_chain[chain] = groups.size
-      groups.push([@ids[point]])
-    }
-  }
-
-  labels = parallel.filled_by(@ids.size, point => {
-    (t, lane) = @space.locate(point)
-    (chain, neighbor_count) = (chains[t][lane], census.counts[t][lane])
-    group = if chain == edges.no_chain { none } else { group_of_chain[chain] }
-    role: Role = if neighbor_count >= min_points {
-      :core
-    } else if group is none {
-      :stray
-    } else {
-      :edge
-    }
-
-    Label { id: @ids[point], role, group, neighbor_count }
+    chains[t][lane]
   })
+
+  numbering = Numbering(chains_by_id, chain_count)
+  ((groups, strays), labels) = parallel.both_complete(
+    () => numbering.members(chains_by_id, @sorted_ids),
+    () => parallel.filled_by(@ids.size, point => {
+      (t, lane) = @space.locate(point)
+      (group, neighbor_count) = (numbering.group(chains[t][lane]), census.counts[t][lane])
+      role: Role = if neighbor_count >= min_points {
+        :core
+      } else if group is none {
+        :stray
+      } else {
+        :edge
+      }
+
+      Label { id: @ids[point], role, group, neighbor_count }
+    }),
+  )
 
   Clustering { labels, groups, strays }
 }

@@ -76,10 +76,12 @@ type Share {
   records: List<(Size, Record)>,
 }
 
-// Later patches have more work, so a share takes patches from all along the list.
+// Later patches have more work, so a share takes patches from all along the list, and the first
+// shares take the last ones.
 fn Share.new(space: Space, radius: F64, allowance: Size, first: Size) -> Share {
   var share = Share { counts: [], places: Map(), records: [] }, probe = Probe(space.cloud, radius)
-  for p in first..space.patches.size by space.share_count() {
+  for from_end in first..space.patches.size by space.share_count() {
+    p = space.patches.size - 1 - from_end
     home = space.patches[p]
     for at, near in space.tiles_near(home, p + 1, radius) {
       share.count_tile(space, edit probe, home.start + at, near, allowance)

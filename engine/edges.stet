@@ -9,9 +9,9 @@ import ./links { Piece }
 import ./space { Probe, Space }
 import ./tile { Lane, bit, each_lane, lanes }
 
-// Each lane's chain, or `no_chain` for a stray.
+// Each lane's chain, counting from 1, or `no_chain` for a stray.
 pub type Chains = [u32; lanes]
-pub const no_chain = u32.max_value()
+pub const no_chain = u32(0)
 
 // Returns the chains of each tile's points, core or not. The lower ID wins a tie.
 pub fn attach(
@@ -105,17 +105,17 @@ fn settle(
 ) -> Chains {
   var chains = [no_chain; lanes], contested: u64 = 0
   for piece in pieces[home] {
-    each_lane(piece.lanes, lane => { chains[lane] = u32(piece.chain) })
+    each_lane(piece.lanes, lane => { chains[lane] = u32(piece.chain + 1) })
   }
 
   for contact in contacts {
     for piece in pieces[contact.tile] {
       if piece.lanes & contact.cores == 0 { continue }
-      if chains[contact.lane] != no_chain and chains[contact.lane] != piece.chain {
+      if chains[contact.lane] != no_chain and chains[contact.lane] != piece.chain + 1 {
         contested |= bit(contact.lane)
       }
 
-      chains[contact.lane] = u32(piece.chain)
+      chains[contact.lane] = u32(piece.chain + 1)
     }
   }
 
@@ -134,7 +134,7 @@ fn settle(
         }
 
         nearest[contact.lane] = distance
-        chains[contact.lane] = u32(piece.chain)
+        chains[contact.lane] = u32(piece.chain + 1)
       })
     }
   }

@@ -77,11 +77,13 @@ fn guess_fence(space: Space, min_points: Size) -> F64 {
 
 // Returns what's found for each tile.
 fn search(space: Space, rank: Size, cap: F64) -> List<Findings> {
+  // The strays' patches are last in the list and take longest, so they start first.
+  last = space.patches.size - 1
+  var found =
+    parallel.filled_by(last + 1, i => search_patch(space, space.patches[last - i], rank, cap))
   var findings = List<Findings>()
-  for found in take parallel.map(space.patches, home => search_patch(space, home, rank, cap)) {
-    findings.append(found)
-  }
-
+  findings.reserve_exact(space.tiles.size)
+  while found.pop() is some(more) { findings.append(more) }
   findings
 }
 

@@ -75,9 +75,9 @@ fn Space.list_reaching(
   not list.is_empty()
 }
 
-// Work on pairs of tiles is dealt into this many shares. Each keeps a few bytes for every point, so
-// there can't be one for each patch.
-pub fn Space.share_count(self) -> Size { min(@patches.size, 32) }
+// Work on pairs of tiles is dealt into this many shares. Each may keep four bytes for every point,
+// so there can only be more of them if the points are large anyway.
+pub fn Space.share_count(self) -> Size { min(@patches.size, max(@cloud.dimensions / 2, 32)) }
 
 // Finds the pairs that are within a radius, for two tiles at a time.
 pub type Probe {
