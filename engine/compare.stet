@@ -261,14 +261,24 @@ inline fn Comparison.run_block<height>(
     }
   }
 
+  // Many blocks have no candidate at all, which each column's least square shows.
+  var partial = [[F32(0); half]; height], least = [F32.infinity(); half]
+  for r in 0..height {
+    term = terms.rows[chosen[r]]
+    for k in 0..half {
+      partial[r][k] = F32(dots[r][k]).mul_add(terms.factor, term)
+      least[k] = smaller(least[k], partial[r][k])
+    }
+  }
+
+  if masks.bitmask_x32(k => least[k] + terms.columns[start + k] <= terms.ceilings[start + k]) == 0 {
+    return
+  }
+
   for r in 0..height {
     at = chosen[r]
-    term = terms.rows[at]
     var squares = [F32(0); half], hits: u32 = 0
-    for k in 0..half {
-      squares[k] = F32(dots[r][k]).mul_add(terms.factor, term + terms.columns[start + k])
-    }
-
+    for k in 0..half { squares[k] = partial[r][k] + terms.columns[start + k] }
     for k in 0..half { @squares[at][start + k] = squares[k] }
     for k in 0..half {
       hits |= if squares[k] <= terms.ceilings[start + k] { u32(1) << k } else { 0 }
@@ -291,7 +301,11 @@ pub inline fn largest_of_half(row: Row, side: Int) -> F32 {
   larger(larger(four[0], four[2]), larger(four[1], four[3]))
 }
 
-inline fn larger(a: F32, b: F32) -> F32 {
+pub inline fn smaller(a: F32, b: F32) -> F32 {
+  if a < b { a } else { b }
+}
+
+pub inline fn larger(a: F32, b: F32) -> F32 {
   if a > b { a } else { b }
 }
 

@@ -5,7 +5,7 @@
 
 import masks
 import ./cloud { Cloud, Distance, estimate_square }
-import ./compare { Comparison, half }
+import ./compare { Comparison, half, larger, smaller }
 import ./space { Space }
 import ./tile { Lane, Tile, bit, each_lane, lanes }
 
@@ -307,12 +307,4 @@ inline fn Tally.report(edit self, cloud: Cloud, side: Int, rank: Size, edit find
 
     findings.ranks[lane] = rank - nearer[k]
   }
-}
-
-inline fn smaller(a: F32, b: F32) -> F32 {
-  if a < b { a } else { b }
-}
-
-inline fn larger(a: F32, b: F32) -> F32 {
-  if a > b { a } else { b }
 }
