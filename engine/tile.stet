@@ -18,7 +18,8 @@ pub type Step = [i16; 2 * lanes]
 pub type Sums = [i32; lanes]
 
 pub type Tile {
-  // Each lane's point, as an index into the cloud. There may be lanes to spare.
+  // Each lane's point, as an index into the cloud. There may be spare lanes, which repeat others or
+  // hold zeros.
   pub readonly points: List<Size>,
   pub readonly present: u64,
   pub readonly ball: Ball,
@@ -42,11 +43,17 @@ pub simd fn Tile.new(cloud: Cloud, take points: List<Size>) -> Tile {
 
   cell = extent.cell(cloud)
   var steps = List.filled(cloud.dimensions.ceil_div(2), [i16(0); 2 * lanes])
-  var cells = List.filled(2 * steps.size, i16(0)), moved = 0.0
+  var moved = 0.0
   if cell.is_finite() {
-    for lane, point in points {
-      moved = max(moved, grid.round_into(edit cells, cloud.point(point), center, cell))
-      put_lane(edit steps, lane, cells)
+    // Lanes are written a cache line's worth at a time.
+    var cells = List.filled(band * 2 * steps.size, i16(0))
+    for first in 0..points.size by band {
+      for k, point in points[first..].first_items(band) {
+        edit rounded = cells.chunk(k, 2 * steps.size)
+        moved = max(moved, grid.round_into(edit rounded, cloud.point(point), center, cell))
+      }
+
+      put_lanes(edit steps, first, cells)
     }
   }
 
@@ -89,11 +96,18 @@ pub inline fn dots_with(steps: [Step], cells: [i16]) -> Sums {
   dots
 }
 
-inline fn put_lane(edit steps: [Step], lane: Lane, cells: [i16]) {
-  require cells.size == 2 * steps.size
+const band = 16
 
+// `cells` has one lane's coordinates after another's.
+inline fn put_lanes(edit steps: [Step], first: Size, cells: [i16]) {
+  require first + band <= lanes, cells.size == band * 2 * steps.size
+
+  stride = 2 * steps.size
   for s in 0..steps.size {
-    (steps[s][2 * lane], steps[s][2 * lane + 1]) = (cells[2 * s], cells[2 * s + 1])
+    for k in 0..band {
+      (steps[s][2 * (first + k)], steps[s][2 * (first + k) + 1]) =
+        (cells[k * stride + 2 * s], cells[k * stride + 2 * s + 1])
+    }
   }
 }
 
