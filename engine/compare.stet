@@ -1,9 +1,7 @@
 // Compares one tile's points, the rows, with another's, the columns. Most of the time goes here.
 //
 // If a and b are two points' offsets, and s is the shift between their centers, their squared
-// distance is |s + a|² + (|b|² - 2 s·b) - 2 a·b. Only the last term needs both points, and it takes
-// one instruction for two coordinates of 16 pairs with AVX-512. The dot products are exact. They
-// use wrapping operators because vectors do, and the grids make sure that they fit.
+// distance is |s + a|² + (|b|² - 2 s·b) - 2 a·b. Only the last term needs both points.
 //
 // Before that, s·a and s·b say where each point lies along the line between the centers, and a row
 // that's too far along it from all the columns is dropped.
@@ -14,10 +12,8 @@ import masks
 import ./ball { Ball }
 import ./cloud { Cloud, estimate_square }
 import ./grid { Extent }
-import ./tile { Lane, Step, Tile, dots_with, each_lane, lanes, lengths_of }
-
-// Columns are taken half a tile at a time, so that the sums for eight rows stay in registers.
-pub const half = 32
+import ./tile { Lane, Sums, Tile, each_lane, half, lanes }
+import ./words
 
 // A number for each lane.
 pub type Row = [F32; lanes]
@@ -121,7 +117,8 @@ simd fn Comparison.has_point_near(
 
   farthest = reach * cloud.scale + error
   ceiling = F32(1.00001 * farthest * farthest + float_share * span * span + least_square)
-  squares = Side(cloud, tile, @shift[..dimensions.round_up(2)], shift, 1.0).squares
+  squares =
+    Side.of_words(cloud, tile, tile.steps[..dimensions.ceil_div(2)], @shift, shift, 1.0).squares
   masks.bitmask_x64(k => squares[k] <= ceiling) & tile.present != 0
 }
 
@@ -161,17 +158,53 @@ simd fn Comparison.run_over(
 ) -> u64 {
   shift =
     Shift(cloud, rows.ball.center[..dimensions], columns.ball.center[..dimensions], edit @shift)
+  row_steps = rows.steps[..dimensions.ceil_div(2)]
+  column_steps = columns.steps[..dimensions.ceil_div(2)]
+  from = Side.of_words(cloud, rows, row_steps, @shift, shift, 1.0)
+  to = Side.of_words(cloud, columns, column_steps, @shift, shift, -1.0)
+  plan = Plan.of(cloud, rows, from, columns, to, shift, limits, reach)
+    else return @give_up(wanted[0] | wanted[1], columns, limits)
+
+  @carry_out(
+    plan,
+    wanted,
+    (chosen, side) => words.block(row_steps, chosen, column_steps, side),
+    (chosen, side) => words.block(row_steps, chosen, column_steps, side),
+  )
+}
+
+// What's known of two tiles before any two of their points are compared.
+data Plan {
+  // For each half of the columns, the rows that may be near.
+  hopeful: [u64; 2],
+  // A pair's square is its row's term plus its column's, plus `factor` times their dot product.
+  rows: Row,
+  columns: Row,
+  factor: F32,
+  tolerance: F32,
+  // The highest estimate that's a candidate, for each column.
+  ceilings: Row,
+}
+
+// Returns none if the distances are too long for an F32.
+inline fn Plan.of(
+  cloud: Cloud,
+  rows: Tile,
+  from: Side,
+  columns: Tile,
+  to: Side,
+  shift: Shift,
+  limits: Row,
+  reach: F64,
+) -> Plan? {
   error = (rows.error + columns.error + shift.error) * cloud.scale
   span = shift.length + (rows.ball.radius + columns.ball.radius) * cloud.scale + error
-  if not (span < longest_span) { return @give_up(wanted[0] | wanted[1], columns, limits) }
+  if not (span < longest_span) { return none }
 
   float_error = float_share * span * span + least_square
-  @tolerance = F32(error * (2.0 * min(span, 1.001 * reach * cloud.scale) + error) + float_error)
+  tolerance = F32(error * (2.0 * min(span, 1.001 * reach * cloud.scale) + error) + float_error)
   slack = F32(2.0 * error + float_share * span + 1e-18)
 
-  steps = dimensions.ceil_div(2)
-  from = Side(cloud, rows, @shift[..2 * steps], shift, 1.0)
-  to = Side(cloud, columns, @shift[..2 * steps], shift, -1.0)
   var lean = [F32(0); lanes], ceilings = [F32(0); lanes], own = [F32(0); lanes]
   row_radius = F32(rows.ball.radius * cloud.scale) + slack
   for k in 0..lanes {
@@ -180,30 +213,21 @@ simd fn Comparison.run_over(
     is_near = to.squares[k] <= 1.00001 * farthest * farthest + F32(float_error)
     is_wanted = is_near & (limits[k] >= 0.0) & ((columns.present >> k) & 1 != 0)
     lean[k] = if is_wanted { limits[k] - to.along[k] } else { unwanted }
-    ceilings[k] = if is_wanted { limits[k] * limits[k] + @tolerance } else { unwanted }
+    ceilings[k] = if is_wanted { limits[k] * limits[k] + tolerance } else { unwanted }
     own[k] = to.squares[k] - F32(shift.length * shift.length)
   }
 
   farthest = F32((columns.ball.radius + reach) * cloud.scale) + slack
   near_square = 1.00001 * farthest * farthest + F32(float_error)
   near = masks.bitmask_x64(k => from.squares[k] <= near_square)
-  factor = F32(-2.0 * (rows.cell * cloud.scale) * (columns.cell * cloud.scale))
-  terms = Terms { rows: from.squares, columns: own, factor, ceilings }
-
-  @hits = [[u32(0); lanes]; 2]
+  var hopeful = [u64(0); 2]
   for side in 0..2 {
     last = largest_of_half(lean, side) + slack - F32(shift.length)
-    var left = wanted[side] & near & masks.bitmask_x64(k => from.along[k] <= last)
-    while left != 0 {
-      if left.count_ones() > 4 {
-        @run_block<8>(rows.steps[..steps], edit left, columns.steps[..steps], side, terms)
-      } else {
-        @run_block<4>(rows.steps[..steps], edit left, columns.steps[..steps], side, terms)
-      }
-    }
+    hopeful[side] = near & masks.bitmask_x64(k => from.along[k] <= last)
   }
 
-  masks.bitmask_x64(row => (@hits[0][row] | @hits[1][row]) != 0)
+  factor = F32(-2.0 * (rows.cell * cloud.scale) * (columns.cell * cloud.scale))
+  Plan { hopeful, rows: from.squares, columns: own, factor, tolerance, ceilings }
 }
 
 // Up to here an F32 can hold every term. No term is rounded more than 32 times, each time by at
@@ -225,21 +249,34 @@ fn Comparison.give_up(edit self, wanted: u64, columns: Tile, limits: Row) -> u64
   if all == 0 { 0 } else { wanted }
 }
 
-// A pair's square is its row's term plus its column's, plus `factor` times their dot product.
-data Terms { rows: Row, columns: Row, factor: F32, ceilings: Row }
-
-// Takes up to `height` rows out of `left`, and compares them with one half of the columns.
-inline fn Comparison.run_block<height>(
+// `eight` and `four` return the dot products of so many rows with one half of the columns.
+inline fn Comparison.carry_out(
   edit self,
-  rows: [Step],
-  edit left: u64,
-  columns: [Step],
-  side: Int,
-  terms: Terms,
-) {
-  require rows.size == columns.size, left != 0, 0 <= side <= 1
+  plan: Plan,
+  wanted: [u64; 2],
+  eight: fn([Lane; 8], Int) -> [[i32; half]; 8],
+  four: fn([Lane; 4], Int) -> [[i32; half]; 4],
+) -> u64 {
+  @tolerance = plan.tolerance
+  @hits = [[u32(0); lanes]; 2]
+  for side in 0..2 {
+    var left = wanted[side] & plan.hopeful[side]
+    while left.count_ones() > 4 {
+      chosen = take_rows<8>(edit left)
+      @record(plan, chosen, side, eight(chosen, side))
+    }
 
-  // If there are too few rows, the last is repeated.
+    if left != 0 {
+      chosen = take_rows<4>(edit left)
+      @record(plan, chosen, side, four(chosen, side))
+    }
+  }
+
+  masks.bitmask_x64(row => (@hits[0][row] | @hits[1][row]) != 0)
+}
+
+// If there are too few rows left, the last is repeated.
+inline fn take_rows<height>(edit left: u64) -> [Lane; height] {
   var chosen: [Lane; height] = [0; height], row: Lane = 0
   for r in 0..height {
     if left != 0 { row = masks.first_set_bit(left) }
@@ -247,41 +284,42 @@ inline fn Comparison.run_block<height>(
     chosen[r] = row
   }
 
+  chosen
+}
+
+// Turns a block of dot products into estimates and candidates.
+inline fn Comparison.record<height>(
+  edit self,
+  plan: Plan,
+  chosen: [Lane; height],
+  side: Int,
+  dots: [[i32; half]; height],
+) {
+  require 0 <= side <= 1
+
   start = half * side
-  var dots = [[i32(0); half]; height]
-  for step in 0..rows.size {
-    for r in 0..height {
-      x = i32(rows[step][2 * chosen[r]])
-      y = i32(rows[step][2 * chosen[r] + 1])
-      for k in 0..half {
-        first = x *% i32(columns[step][2 * (start + k)])
-        second = y *% i32(columns[step][2 * (start + k) + 1])
-        dots[r][k] = dots[r][k] +% (first +% second)
-      }
-    }
-  }
 
   // Many blocks have no candidate at all, which each column's least square shows.
   var partial = [[F32(0); half]; height], least = [F32.infinity(); half]
   for r in 0..height {
-    term = terms.rows[chosen[r]]
+    term = plan.rows[chosen[r]]
     for k in 0..half {
-      partial[r][k] = F32(dots[r][k]).mul_add(terms.factor, term)
+      partial[r][k] = F32(dots[r][k]).mul_add(plan.factor, term)
       least[k] = smaller(least[k], partial[r][k])
     }
   }
 
-  if masks.bitmask_x32(k => least[k] + terms.columns[start + k] <= terms.ceilings[start + k]) == 0 {
+  if masks.bitmask_x32(k => least[k] + plan.columns[start + k] <= plan.ceilings[start + k]) == 0 {
     return
   }
 
   for r in 0..height {
     at = chosen[r]
     var squares = [F32(0); half], hits: u32 = 0
-    for k in 0..half { squares[k] = partial[r][k] + terms.columns[start + k] }
+    for k in 0..half { squares[k] = partial[r][k] + plan.columns[start + k] }
     for k in 0..half { @squares[at][start + k] = squares[k] }
     for k in 0..half {
-      hits |= if squares[k] <= terms.ceilings[start + k] { u32(1) << k } else { 0 }
+      hits |= if squares[k] <= plan.ceilings[start + k] { u32(1) << k } else { 0 }
     }
 
     @hits[side][at] = hits
@@ -332,12 +370,29 @@ inline fn Shift.new(cloud: Cloud, to: [F64], from: [F64], edit cells: [i16]) -> 
 // its own in the direction away from that one.
 data Side { squares: Row, along: Row }
 
-// The sign is 1 if the shift points to this tile's center, and -1 if it points away.
-inline fn Side.new(cloud: Cloud, tile: Tile, cells: [i16], shift: Shift, sign: F64) -> Side {
-  steps = tile.steps[..cells.size / 2]
-  dots = dots_with(steps, cells)
-  lengths = if steps.size == tile.steps.size { tile.lengths } else { lengths_of(steps) }
+// `steps` are the tile's first few, or all of them, and `cells` are the shift's.
+inline fn Side.of_words(
+  cloud: Cloud,
+  tile: Tile,
+  steps: [words.Step],
+  cells: [i16],
+  shift: Shift,
+  sign: F64,
+) -> Side {
+  lengths = if 2 * steps.size >= cloud.dimensions { tile.lengths } else { words.lengths(steps) }
+  Side(cloud, tile, lengths, words.dots_with(steps, cells), shift, sign)
+}
 
+// `dots` are with the shift. The sign is 1 if that points to this tile's center, and -1 if it
+// points away.
+inline fn Side.new(
+  cloud: Cloud,
+  tile: Tile,
+  lengths: Sums,
+  dots: Sums,
+  shift: Shift,
+  sign: F64,
+) -> Side {
   cell = tile.cell * cloud.scale
   per_length = F32(cell * cell)
   per_dot = F32(2.0 * sign * shift.cell * cell)

@@ -5,9 +5,9 @@
 
 import masks
 import ./cloud { Cloud, Distance, estimate_square }
-import ./compare { Comparison, half, larger, smaller }
+import ./compare { Comparison, larger, smaller }
 import ./space { Space }
-import ./tile { Lane, Tile, bit, each_lane, lanes }
+import ./tile { Lane, Tile, bit, each_lane, half, lanes }
 
 // A number for each lane in one half of a tile.
 type HalfRow = [F32; half]

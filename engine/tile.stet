@@ -5,16 +5,19 @@ import masks
 import ./ball { Ball }
 import ./cloud { Cloud }
 import ./grid { Extent }
+import ./words
 
 // In a mask, bit k stands for the point in a tile's lane k.
 pub const lanes = 64
 pub type Lane = Int where 0 <= it < lanes
 
-// Two coordinates of every lane, side by side.
-pub type Step = [i16; 2 * lanes]
+// Columns are compared half a tile at a time, so that the sums for eight rows stay in registers.
+pub const half = 32
 
-// A dot product for each lane. The grids make sure that they fit, so they can be added up with the
-// wrapping operators that vectors have.
+// Lanes are filled this many at a time, which is a cache line's worth.
+pub const band = 16
+
+// A dot product for each lane.
 pub type Sums = [i32; lanes]
 
 pub type Tile {
@@ -29,7 +32,7 @@ pub type Tile {
   pub readonly cell: F64,
   pub readonly error: F64,
   // If the ball's radius is infinite, these are all zero.
-  pub readonly steps: List<Step>,
+  pub readonly steps: List<words.Step>,
   // Each lane's squared length, in cells.
   pub readonly lengths: Sums,
 }
@@ -45,7 +48,6 @@ pub simd fn Tile.new(cloud: Cloud, take points: List<Size>) -> Tile {
   var steps = List.filled(cloud.dimensions.ceil_div(2), [i16(0); 2 * lanes])
   var moved = 0.0
   if cell.is_finite() {
-    // Lanes are written a cache line's worth at a time.
     var cells = List.filled(band * 2 * steps.size, i16(0))
     for first in 0..points.size by band {
       for k, point in points[first..].first_items(band) {
@@ -53,7 +55,7 @@ pub simd fn Tile.new(cloud: Cloud, take points: List<Size>) -> Tile {
         moved = max(moved, grid.round_into(edit rounded, cloud.point(point), center, cell))
       }
 
-      put_lanes(edit steps, first, cells)
+      words.put_band(edit steps, first, cells)
     }
   }
 
@@ -64,50 +66,8 @@ pub simd fn Tile.new(cloud: Cloud, take points: List<Size>) -> Tile {
     is_one_place: extent.widest == 0.0,
     cell,
     error: grid.error(cloud, cell, moved),
-    lengths: lengths_of(steps),
+    lengths: words.lengths(steps),
     steps,
-  }
-}
-
-pub inline fn lengths_of(steps: [Step]) -> Sums {
-  var lengths = [i32(0); lanes]
-  for step in steps {
-    for k in 0..lanes {
-      (a, b) = (i32(step[2 * k]), i32(step[2 * k + 1]))
-      lengths[k] = lengths[k] +% (a *% a +% b *% b)
-    }
-  }
-
-  lengths
-}
-
-// Returns each lane's dot product with one other offset.
-pub inline fn dots_with(steps: [Step], cells: [i16]) -> Sums {
-  require cells.size == 2 * steps.size
-
-  var dots = [i32(0); lanes]
-  for s, step in steps {
-    (x, y) = (i32(cells[2 * s]), i32(cells[2 * s + 1]))
-    for k in 0..lanes {
-      dots[k] = dots[k] +% (x *% i32(step[2 * k]) +% y *% i32(step[2 * k + 1]))
-    }
-  }
-
-  dots
-}
-
-const band = 16
-
-// `cells` has one lane's coordinates after another's.
-inline fn put_lanes(edit steps: [Step], first: Size, cells: [i16]) {
-  require first + band <= lanes, cells.size == band * 2 * steps.size
-
-  stride = 2 * steps.size
-  for s in 0..steps.size {
-    for k in 0..band {
-      (steps[s][2 * (first + k)], steps[s][2 * (first + k) + 1]) =
-        (cells[k * stride + 2 * s], cells[k * stride + 2 * s + 1])
-    }
   }
 }
 
