@@ -32,8 +32,8 @@ pub data Block { other: Size, rows: u64, start: Size }
 
 pub fn Census.new(space: Space, radius: F64) -> Census {
   // The allowance comes to a byte for each coordinate, or 32 bytes for each point if that's more.
-  steps = space.tiles.first()?.steps.size else 0
-  Census.with_allowance(space, radius, max(16 * steps, 4 * lanes))
+  dimensions = if space.tiles.is_empty() { 0 } else { space.cloud.dimensions }
+  Census.with_allowance(space, radius, max(8 * dimensions, 4 * lanes))
 }
 
 // `allowance` is how many 8-byte words a tile may keep, apart from its own block.

@@ -42,7 +42,8 @@ pub fn Cloud.distance(self, from: Size, to: Size) -> Distance {
   square = estimate_square(@point(from), @point(to))
   is_exact = square < first_inexact_whole
     and square == square.floor()
-    and are_whole(@point(from), @point(to))
+    and is_whole(@point(from))
+    and is_whole(@point(to))
   Distance { from, to, square, is_exact }
 }
 
@@ -139,14 +140,9 @@ fn is_at_most(square: exact.Sum, radius: F64) -> Bool {
   excess.sign() <= 0
 }
 
-simd fn are_whole(a: [F64], b: [F64]) -> Bool {
-  require a.size == b.size
-
+pub simd fn is_whole(place: [F64]) -> Bool {
   var fractions = 0
-  for d in 0..a.size {
-    fractions +%= Int((a[d] != a[d].floor()) | (b[d] != b[d].floor()))
-  }
-
+  for x in place { fractions +%= Int(x != x.floor()) }
   fractions == 0
 }
 

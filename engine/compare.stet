@@ -10,6 +10,7 @@
 
 import masks
 import ./ball { Ball }
+import ./bytes
 import ./cloud { Cloud, estimate_square }
 import ./grid { Extent }
 import ./tile { Lane, Sums, Tile, each_lane, half, lanes }
@@ -34,6 +35,7 @@ pub type Comparison {
   // For each half of the columns and each row, the columns that may be within their limits.
   hits: [[u32; lanes]; 2],
   shift: List<i16>,
+  byte_shift: List<i8>,
 }
 
 pub fn Comparison.new(cloud: Cloud) -> Comparison {
@@ -42,6 +44,7 @@ pub fn Comparison.new(cloud: Cloud) -> Comparison {
     tolerance: 0.0,
     hits: [[u32(0); lanes]; 2],
     shift: List.filled(cloud.dimensions.round_up(2), i16(0)),
+    byte_shift: List.filled(cloud.dimensions.round_up(4), i8(0)),
   }
 }
 
@@ -117,8 +120,10 @@ simd fn Comparison.has_point_near(
 
   farthest = reach * cloud.scale + error
   ceiling = F32(1.00001 * farthest * farthest + float_share * span * span + least_square)
-  squares =
-    Side.of_words(cloud, tile, tile.steps[..dimensions.ceil_div(2)], @shift, shift, 1.0).squares
+  squares = tile.with_words(
+    dimensions,
+    steps => Side.of_words(cloud, tile, steps, @shift, shift, 1.0),
+  ).squares
   masks.bitmask_x64(k => squares[k] <= ceiling) & tile.present != 0
 }
 
@@ -146,7 +151,25 @@ fn telling_dimensions(cloud: Cloud, usual_square: F64, reach: F64) -> Size? {
 
 // Does `run`'s work as if there were only so many dimensions. Each half of the columns has its own
 // wanted rows.
-simd fn Comparison.run_over(
+fn Comparison.run_over(
+  edit self,
+  dimensions: Size,
+  cloud: Cloud,
+  rows: Tile,
+  wanted: [u64; 2],
+  columns: Tile,
+  limits: Row,
+  reach: F64,
+) -> u64 {
+  if dimensions == cloud.dimensions
+      and @run_on_bytes(cloud, rows, wanted, columns, limits, reach) is some(matched) {
+    return matched
+  }
+
+  @run_on_words(dimensions, cloud, rows, wanted, columns, limits, reach)
+}
+
+simd fn Comparison.run_on_words(
   edit self,
   dimensions: Size,
   cloud: Cloud,
@@ -158,18 +181,42 @@ simd fn Comparison.run_over(
 ) -> u64 {
   shift =
     Shift(cloud, rows.ball.center[..dimensions], columns.ball.center[..dimensions], edit @shift)
-  row_steps = rows.steps[..dimensions.ceil_div(2)]
-  column_steps = columns.steps[..dimensions.ceil_div(2)]
-  from = Side.of_words(cloud, rows, row_steps, @shift, shift, 1.0)
-  to = Side.of_words(cloud, columns, column_steps, @shift, shift, -1.0)
-  plan = Plan.of(cloud, rows, from, columns, to, shift, limits, reach)
-    else return @give_up(wanted[0] | wanted[1], columns, limits)
+  rows.with_words(dimensions, row_steps => columns.with_words(dimensions, column_steps => {
+    from = Side.of_words(cloud, rows, row_steps, @shift, shift, 1.0)
+    to = Side.of_words(cloud, columns, column_steps, @shift, shift, -1.0)
+    plan = Plan.of(cloud, rows, from, columns, to, shift, limits, reach)
+      else return @give_up(wanted[0] | wanted[1], columns, limits)
 
+    @carry_out(
+      plan,
+      wanted,
+      (chosen, side) => words.block(row_steps, chosen, column_steps, side),
+      (chosen, side) => words.block(row_steps, chosen, column_steps, side),
+    )
+  }))
+}
+
+// Returns none unless both tiles are in bytes, and the shift between them fits in bytes too.
+simd fn Comparison.run_on_bytes(
+  edit self,
+  cloud: Cloud,
+  rows: Tile,
+  wanted: [u64; 2],
+  columns: Tile,
+  limits: Row,
+  reach: F64,
+) -> u64? {
+  :bytes(a) = rows.offsets else return none
+  :bytes(b) = columns.offsets else return none
+  shift =
+    try Shift.in_bytes(cloud, rows.ball.center, columns.ball.center, edit @shift, edit @byte_shift)
+  from = Side(cloud, rows, rows.lengths, bytes.dots_with(a.steps, @byte_shift), shift, 1.0)
+  to = Side(cloud, columns, columns.lengths, bytes.dots_with(b.steps, @byte_shift), shift, -1.0)
   @carry_out(
-    plan,
+    try Plan.of(cloud, rows, from, columns, to, shift, limits, reach),
     wanted,
-    (chosen, side) => words.block(row_steps, chosen, column_steps, side),
-    (chosen, side) => words.block(row_steps, chosen, column_steps, side),
+    (chosen, side) => bytes.block(a.steps, chosen, b.steps, b.corrections, side),
+    (chosen, side) => bytes.block(a.steps, chosen, b.steps, b.corrections, side),
   )
 }
 
@@ -356,6 +403,33 @@ inline fn Shift.new(cloud: Cloud, to: [F64], from: [F64], edit cells: [i16]) -> 
   cell = extent.cell(cloud)
   if not cell.is_finite() { return Shift { cell, length: cell, error: cell } }
 
+  Shift.on_grid(cloud, to, from, cell, edit cells)
+}
+
+// Returns none if a coordinate of the offset is too large for a byte.
+inline fn Shift.in_bytes(
+  cloud: Cloud,
+  to: [F64],
+  from: [F64],
+  edit cells: [i16],
+  edit narrow: [i8],
+) -> Shift? {
+  var extent = Extent {}
+  extent.include(to, from)
+  if not (extent.widest <= bytes.widest and extent.cell(cloud) <= 1.0) { return none }
+
+  shift = Shift.on_grid(cloud, to, from, 1.0, edit cells)
+  for d, x in cells[..to.size] { narrow[d] = i8(x) }
+  shift
+}
+
+inline fn Shift.on_grid(
+  cloud: Cloud,
+  to: [F64],
+  from: [F64],
+  cell: F64,
+  edit cells: [i16],
+) -> Shift {
   moved = grid.round_into(edit cells, to, from, cell)
   var square: i32 = 0
   for x in cells[..to.size] { square = square +% i32(x) *% i32(x) }

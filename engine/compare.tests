@@ -95,13 +95,29 @@ test "a tile sees inside its clump, however far off that is" {
 
 test "the longest offsets on a grid don't wrap" {
   for dimensions in [1, 2, 3, 1000] {
-    coordinates = [1.0, -1.0, 3.0, 5.0].flat_map(x => List.filled(dimensions, x))
+    coordinates = [1.5, -0.5, 3.5, 5.5].flat_map(x => List.filled(dimensions, x))
     cloud = Cloud(coordinates, dimensions)
     (first, second) = (tile_of(cloud, 0, 2), tile_of(cloud, 2, 4))
     side = F64(dimensions).sqrt()
     expect candidates_within(cloud, first, first, 1.99 * side) == 2
     expect candidates_within(cloud, first, second, 5.99 * side) == 3
     expect candidates_within(cloud, first, second, 6.0 * side) == 4
+  }
+}
+
+test "offsets and shifts at the edge of a byte don't wrap" {
+  (width, shift, dimensions) = (each(127.0, 128.0), each(127.0, 128.0), each(1, 5, 70))
+  cloud = Cloud(
+    [width, -width, shift + 127.0, shift - 127.0].flat_map(x => List.filled(dimensions, x)),
+    dimensions,
+  )
+  (first, second) = (tile_of(cloud, 0, 2), tile_of(cloud, 2, 4))
+  expect (first.offsets is :bytes(_)) == (width == 127.0) and second.offsets is :bytes(_)
+
+  longest = (width + shift + 127.0) * F64(dimensions).sqrt()
+  for (rows, columns) in [(first, second), (second, first)] {
+    expect candidates_within(cloud, rows, columns, 0.999 * longest) == 3
+    expect candidates_within(cloud, rows, columns, longest) == 4
   }
 }
 

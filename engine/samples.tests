@@ -10,9 +10,11 @@ pub type Shape =
   | lattice
   // Winding clumps with strays between them.
   | walks
-  // Clumps so far apart that the grid can't see inside them.
+  // The same, but too wide for bytes in some tiles or in all of them.
+  | strides
+  // Clumps so far apart that no one grid could see inside them all.
   | islands
-  // Walks with a few points that are far off the grid.
+  // Walks with a few points that are very far off.
   | outliers
   // A lattice so wide that floats round its squared distances, with each point nudged by 1 or 0.
   | vast
@@ -20,6 +22,7 @@ pub type Shape =
 // Returns whole-number coordinates, a point at a time.
 pub fn coordinates(edit rng: random.Rng, shape: Shape, size: Size, dimensions: Size) -> List<Int> {
   var all = List<Int>(), walker = List.filled(dimensions, 0)
+  stride = if shape is :strides { [3, 4, 5, 1009][rng.below(4)] } else { 1 }
   for i in 0..size {
     is_jump = rng.below(12) == 0
     for d in 0..dimensions {
@@ -27,6 +30,7 @@ pub fn coordinates(edit rng: random.Rng, shape: Shape, size: Size, dimensions: S
       all.push(match shape {
         :lattice => rng.below(if dimensions <= 3 { 9 } else { 2 })
         :walks => walker[d]
+        :strides => walker[d] * stride
         :islands => walker[d] + (i * 3 / size) * 1_000_003
         :outliers => walker[d] + if i % 40 >= 38 { 1_000_000_000_000 } else { 0 }
         :vast => rng.below(4) * 3_000_000_000 + Int(rng.below(2 * dimensions) == 0)

@@ -3,7 +3,8 @@
 
 import masks
 import ./ball { Ball }
-import ./cloud { Cloud }
+import ./bytes { Bytes }
+import ./cloud { Cloud, is_whole }
 import ./grid { Extent }
 import ./words
 
@@ -20,6 +21,8 @@ pub const band = 16
 // A dot product for each lane.
 pub type Sums = [i32; lanes]
 
+pub type Offsets = words(List<words.Step>) | bytes(Bytes)
+
 pub type Tile {
   // Each lane's point, as an index into the cloud. There may be spare lanes, which repeat others or
   // hold zeros.
@@ -32,7 +35,7 @@ pub type Tile {
   pub readonly cell: F64,
   pub readonly error: F64,
   // If the ball's radius is infinite, these are all zero.
-  pub readonly steps: List<words.Step>,
+  pub readonly offsets: Offsets,
   // Each lane's squared length, in cells.
   pub readonly lengths: Sums,
 }
@@ -40,23 +43,22 @@ pub type Tile {
 pub simd fn Tile.new(cloud: Cloud, take points: List<Size>) -> Tile {
   require 1 <= points.size <= lanes
 
-  center = ball.middle(points.size, lane => cloud.point(points[lane]))
+  var center = ball.middle(points.size, lane => cloud.point(points[lane]))
+  are_whole = points.all(point => is_whole(cloud.point(point)))
+  if are_whole {
+    for edit x in center { x = x.round_half_even() }
+  }
+
   var extent = Extent {}
   for point in points { extent.include(cloud.point(point), center) }
 
-  cell = extent.cell(cloud)
-  var steps = List.filled(cloud.dimensions.ceil_div(2), [i16(0); 2 * lanes])
-  var moved = 0.0
-  if cell.is_finite() {
-    var cells = List.filled(band * 2 * steps.size, i16(0))
-    for first in 0..points.size by band {
-      for k, point in points[first..].first_items(band) {
-        edit rounded = cells.chunk(k, 2 * steps.size)
-        moved = max(moved, grid.round_into(edit rounded, cloud.point(point), center, cell))
-      }
-
-      words.put_band(edit steps, first, cells)
-    }
+  finest = extent.cell(cloud)
+  fits_bytes = are_whole and extent.widest <= bytes.widest and finest <= 1.0
+  cell = if fits_bytes { 1.0 } else { finest }
+  (offsets, lengths, moved) = if fits_bytes {
+    pack_bytes(cloud, points, center)
+  } else {
+    pack_words(cloud, points, center, cell)
   }
 
   Tile {
@@ -66,9 +68,77 @@ pub simd fn Tile.new(cloud: Cloud, take points: List<Size>) -> Tile {
     is_one_place: extent.widest == 0.0,
     cell,
     error: grid.error(cloud, cell, moved),
-    lengths: words.lengths(steps),
-    steps,
+    offsets,
+    lengths,
   }
+}
+
+// These two return the offsets, their squared lengths, and the most that `round_into` returned.
+inline fn pack_words(
+  cloud: Cloud,
+  points: [Size],
+  center: [F64],
+  cell: F64,
+) -> (Offsets, Sums, F64) {
+  var steps = List.filled(cloud.dimensions.ceil_div(2), [i16(0); 2 * lanes]), moved = 0.0
+  if cell.is_finite() {
+    moved = round_bands(
+      cloud,
+      points,
+      center,
+      cell,
+      2 * steps.size,
+      (first, cells) => words.put_band(edit steps, first, cells),
+    )
+  }
+
+  lengths = words.lengths(steps)
+  (:words(steps), lengths, moved)
+}
+
+inline fn pack_bytes(cloud: Cloud, points: [Size], center: [F64]) -> (Offsets, Sums, F64) {
+  var steps = List.filled(cloud.dimensions.ceil_div(4), [u8(128); 4 * lanes])
+  moved = round_bands(
+    cloud,
+    points,
+    center,
+    1.0,
+    4 * steps.size,
+    (first, cells) => bytes.put_band(edit steps, first, cells),
+  )
+  packed = Bytes(steps)
+  lengths = packed.lengths()
+  (:bytes(packed), lengths, moved)
+}
+
+// Rounds a band of points at a time, each padded to `stride` cells, and passes `put` their first
+// lane.
+inline fn round_bands(
+  cloud: Cloud,
+  points: [Size],
+  center: [F64],
+  cell: F64,
+  stride: Size,
+  put: fn(Size, [i16]),
+) -> F64 {
+  var cells = List.filled(band * stride, i16(0)), moved = 0.0
+  for first in 0..points.size by band {
+    for k, point in points[first..].first_items(band) {
+      moved =
+        max(moved, grid.round_into(edit cells.chunk(k, stride), cloud.point(point), center, cell))
+    }
+
+    put(first, cells)
+  }
+
+  moved
+}
+
+// Passes on the words for the first dimensions, which for a tile of bytes have to be made.
+pub inline fn Tile.with_words<T: Owned>(self, dimensions: Size, use: fn([words.Step]) -> T) -> T {
+  count = dimensions.ceil_div(2)
+  made = if @offsets is :bytes(packed) { packed.to_words(count) } else { [] }
+  use(if @offsets is :words(steps) { steps[..count] } else { made[..] })
 }
 
 pub inline fn bit(lane: Lane) -> u64 { u64(1) << lane }
