@@ -79,7 +79,7 @@ type Share {
 // Later patches have more work, so a share takes patches from all along the list, and the first
 // shares take the last ones.
 fn Share.new(space: Space, radius: F64, allowance: Size, first: Size) -> Share {
-  var share = Share { counts: [], places: Map(), records: [] }, probe = Probe(space.cloud, radius)
+  var share = Share { counts: [], places: Map(), records: [] }, probe = Probe(space, radius)
   for from_end in first..space.patches.size by space.share_count() {
     p = space.patches.size - 1 - from_end
     home = space.patches[p]

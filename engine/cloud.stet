@@ -26,14 +26,15 @@ pub fn Cloud.new(take coordinates: List<F64>, dimensions: Int) -> Cloud {
   Cloud { size: coordinates.size / dimensions, dimensions, scale, coordinates }
 }
 
-// Within these bounds, a square that overflows or underflows as an F64 does so as a scaled F32 too.
+// The scale only affects how many pairs are too close to call. Beyond these bounds they all are,
+// since their squares overflow or underflow.
 pub fn scale_for(coordinates: [F64], dimensions: Int) -> F64 {
   size = coordinates.size / dimensions
   count = min(size, 16)
   sample = List.filled_by(count, i => coordinates.chunk(i * size / count, dimensions))
   squares = List.filled_by(count, i => estimate_square(sample[i], sample[(i + 1) % count]))
   apart = squares.filter(square => square > 0.0).sorted()
-  (1.0 / (apart.get(apart.size / 4) else 1.0).sqrt()).clamp(1e-120, 1e120)
+  (1.0 / (apart.get(apart.size / 4) else 1.0).sqrt()).clamp(1e-150, 1e150)
 }
 
 pub fn Cloud.point(self, index: Size) -> [F64] { @coordinates.chunk(index, @dimensions) }

@@ -87,7 +87,7 @@ fn add_dropped(
   dropped: [Size],
   radius: F64,
 ) {
-  var probe = Probe(space.cloud, radius)
+  var probe = Probe(space, radius)
   for t in dropped {
     each_lane(probe.run(space.cloud, space.tiles[home], wanted, space.tiles[t]), lane => {
       near = probe.neighbors(lane) & cores[t]

@@ -28,7 +28,7 @@ pub fn join(space: Space, census: Census, cores: [u64], radius: F64) -> (List<Li
   chains = merge(edit pieces, chains, kept)
   if chains > 1 and census.records.any(record => not record.dropped.is_empty()) {
     dropped = parallel.filled_by(space.share_count(), first => {
-      var linker = Linker { joined: UnionFind(), links: [], probe: Probe(space.cloud, radius) }
+      var linker = Linker { joined: UnionFind(), links: [], probe: Probe(space, radius) }
       for a in first..cores.size by space.share_count() {
         if cores[a] == 0 { continue }
         for b in census.records[a].dropped.iter() { linker.link_tiles(space, pieces, a, b) }

@@ -4,6 +4,7 @@
 // that it may be the distance to. Those are only measured if the caller asks.
 
 import masks
+import parallel
 import ./cloud { Cloud, Distance, estimate_square }
 import ./compare { Comparison, larger, smaller }
 import ./space { Space }
@@ -28,14 +29,23 @@ data Listing { point: Size, lanes: u64 }
 
 // Returns the radius for a lane of the tile that was searched for.
 pub fn Findings.measure(self, cloud: Cloud, home: Tile, lane: Lane) -> F64 {
-  if @lows[lane] == @highs[lane] { return @lows[lane] }
+  if @lows[lane] == @highs[lane] {
+    @lows[lane]
+  } else {
+    @measure_within(cloud, home, lane, F64.infinity())
+  }
+}
 
+// Returns infinity if the radius is beyond the cap.
+fn Findings.measure_within(self, cloud: Cloud, home: Tile, lane: Lane, cap: F64) -> F64 {
   // This keeps the nearest few, with the farthest of them on top.
   var kept = Heap<Distance>()
   for listing in @listed {
     if listing.lanes & bit(lane) == 0 { continue }
 
     distance = cloud.distance(home.points[lane], listing.point)
+    if not cloud.is_within(distance, cap) { continue }
+
     if kept.size < @ranks[lane] {
       kept.push(distance, (a, b) => cloud.compare(a, b) > 0)
     } else if kept.peek() is some(farthest) and cloud.compare(farthest, distance) > 0 {
@@ -96,19 +106,32 @@ pub simd fn Searcher.run(edit self, space: Space, home: Tile, near: [Size]) -> F
   var findings = Findings { lows, highs: lows, ranks: [0; lanes], listed: [] }
   for side in 0..2 { @halves[side].report(cloud, side, @rank, edit findings) }
 
-  // A lane that found too few points to pull in its limit has no upper bound, until it's measured.
-  for lane in 0..lanes {
-    is_open = findings.highs[lane] >= @cap
-    if findings.lows[lane] != findings.highs[lane]
-        and (is_open or findings.listed.size > most_listed) {
-      radius = findings.measure(cloud, home, lane)
-      findings.lows[lane] = if radius <= @cap { radius } else { F64.infinity() }
-      findings.highs[lane] = findings.lows[lane]
-    }
+  findings.close(cloud, home, @cap)
+  findings
+}
+
+// Measures the lanes that can't wait. One that found too few points to pull in its limit has no
+// upper bound, and long lists aren't kept.
+fn Findings.close(edit self, cloud: Cloud, home: Tile, cap: F64) {
+  if @listed.size > most_listed {
+    radii = parallel.filled_by(lanes, lane => {
+      if @lows[lane] == @highs[lane] {
+        @lows[lane]
+      } else {
+        @measure_within(cloud, home, lane, cap)
+      }
+    })
+
+    for lane in 0..lanes { (@lows[lane], @highs[lane]) = (radii[lane], radii[lane]) }
+    @listed = []
   }
 
-  if findings.listed.size > most_listed { findings.listed = [] }
-  findings
+  for lane in 0..lanes {
+    if @lows[lane] != @highs[lane] and @highs[lane] >= cap {
+      radius = @measure_within(cloud, home, lane, cap)
+      (@lows[lane], @highs[lane]) = (radius, radius)
+    }
+  }
 }
 
 // Returns the length that the largest limit is for. It's negative if no lane is still searching.

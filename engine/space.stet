@@ -12,6 +12,7 @@ pub type Space {
   pub readonly cloud: Cloud,
   pub readonly tiles: List<Tile>,
   pub readonly patches: List<Patch>,
+  is_whole: Bool,
   // Each point's tile times 64, plus its lane.
   slots: List<Size>,
 }
@@ -24,7 +25,7 @@ pub fn Space.new(take cloud: Cloud, take sketches: List<Sketch>) -> Space {
     for lane, point in tile.points { slots[point] = t * lanes + lane }
   }
 
-  Space { cloud, tiles, patches, slots }
+  Space { cloud, is_whole: tiles.all(tile => tile.is_whole), tiles, patches, slots }
 }
 
 // This frees the sketches before the tiles are made.
@@ -89,7 +90,9 @@ pub type Probe {
   masks: [u64; lanes],
 }
 
-pub fn Probe.new(cloud: Cloud, radius: F64) -> Probe {
+pub fn Probe.new(space: Space, asked: F64) -> Probe {
+  cloud = space.cloud
+  radius = if space.is_whole { clear_of_ties(asked) } else { asked }
   scaled = min(radius * cloud.scale, 1e19)
   Probe {
     radius,
@@ -98,6 +101,16 @@ pub fn Probe.new(cloud: Cloud, radius: F64) -> Probe {
     found: Comparison(cloud),
     masks: [u64(0); lanes],
   }
+}
+
+// Whole points are a whole square apart, and many pairs may be right on the radius. This returns a
+// radius with the same neighbors, whose square is halfway between two whole numbers.
+fn clear_of_ties(radius: F64) -> F64 {
+  if radius > 1e7 { return radius }
+
+  // A fused multiply-add rounds only once, so its sign is right.
+  square = (radius * radius).floor()
+  (if radius.mul_add(radius, -square) >= 0.0 { square + 0.5 } else { square - 0.5 }).sqrt()
 }
 
 // Returns those of the wanted rows that have a neighbor among the columns. Until the next call,

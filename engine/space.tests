@@ -31,7 +31,16 @@ test "a wide tile isn't near a clump that's only inside its ball" {
   coordinates = List.filled_by(80 * 20, i => rng.normal() * if i < 40 * 20 { 50.0 } else { 1.0 })
   cloud = Cloud(coordinates, 20)
   tiles = List.filled_by(2, t => Tile(cloud, List.filled_by(40, i => 40 * t + i)))
-  space = Space { patches: patch.of_tiles(cloud, tiles), cloud, tiles, slots: [] }
+  space = Space { patches: patch.of_tiles(cloud, tiles), cloud, tiles, is_whole: false, slots: [] }
   expect space.tiles[0].ball.may_reach(space.cloud, space.tiles[1].ball, 0.0)
   expect space.patches.map(home => space.tiles_near(home, 2, 5.0)) == [[[0]], [[1]]]
+}
+
+test "a radius that's cleared of ties takes in the same whole squares" (n: u32) {
+  root = F64(n).sqrt()
+  for radius in [root, root.nextafter(0.0), root.nextafter(1e9)] {
+    for square in [F64(n) - 1.0, F64(n), F64(n) + 1.0] {
+      expect (clear_of_ties(radius).powi(2) >= square) == (radius.mul_add(radius, -square) >= 0.0)
+    }
+  }
 }

@@ -31,6 +31,8 @@ pub type Tile {
   pub readonly ball: Ball,
   // Whether the points are all copies of one another.
   pub readonly is_one_place: Bool,
+  // Whether all of their coordinates are whole numbers.
+  pub readonly is_whole: Bool,
   // The size of a cell, and the most that rounding to one moved any point.
   pub readonly cell: F64,
   pub readonly error: F64,
@@ -66,6 +68,7 @@ pub simd fn Tile.new(cloud: Cloud, take points: List<Size>) -> Tile {
     points,
     ball: Ball { center, radius: cloud.root_at_most(extent.square) },
     is_one_place: extent.widest == 0.0,
+    is_whole: are_whole,
     cell,
     error: grid.error(cloud, cell, moved),
     offsets,
