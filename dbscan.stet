@@ -92,6 +92,18 @@ fn check_points(ids: [Int], coordinates: [F64], dimensions: Int) -> Checked {
       and coordinates.all(x => x.is_finite())
       and every i in 0..ids.size { not ids[..i].has(ids[i]) })
 
+  // This much of that is proved: the sizes fit if the points get in, and a refusal has a reason.
+  claim if succeeds {
+    dimensions >= 1 and coordinates.size == ids.size * dimensions
+  }
+
+  claim if fails {
+    dimensions < 1
+      or coordinates.size != ids.size * dimensions
+      or coordinates.any(x => not x.is_finite())
+      or any i in 0..ids.size { ids[..i].has(ids[i]) }
+  }
+
   if dimensions < 1 { fail Problem.no_dimensions }
   if i128(ids.size) * dimensions != coordinates.size {
     fail Problem.wrong_size(SizeMismatch {
@@ -124,8 +136,12 @@ fn order_by_id(ids: [Int]) -> List<Size>? {
 }
 
 fn first_repeat(ids: [Int]) -> Int {
+  claim any i in 0..ids.size { ids[i] == result and ids[..i].has(result) }
+
   var seen = Set<Int>()
-  for id in ids {
+  for at, id in ids {
+    invariant every other: Int { seen.has(other) == ids[..at].has(other) }
+
     if not seen.add(id) { return id }
   }
 

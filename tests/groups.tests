@@ -17,7 +17,7 @@ test "core points share a group exactly when a chain joins them" (seed: u32, sha
   }
 }
 
-test "a chain through more tiles than there are shares is broken only at its gap" {
+test "a chain through many tiles and patches is broken only at its gap" {
   set_time_limit(120s)
   ids = List.filled_by(2200, i => i * 13 % 2200)
   points = Points(ids, ids.map(id => F64(if id < 1500 { id } else { id + 1 })), 1)
