@@ -139,12 +139,16 @@ test "a tile reaches a ball exactly as far off as its nearest point" (seed: u32)
 
   // The ball is off to one side of a point, in the first dimension.
   var center = coordinates.chunk(rng.below(20), dimensions).list()
-  center[0] += 3.0
+  center[0] += [3.0, 10.0][rng.below(2)]
   cloud = Cloud(coordinates, dimensions)
   tile = tile_of(cloud, 0, 20)
   nearest = tile.points.map(point => samples.length(cloud.point(point), center)).sorted()[0]
   ball = Ball { center, radius: nearest / 2.0 }
   var found = Comparison(cloud)
   expect found.may_reach(cloud, tile, ball, nearest / 2.0 * (1.0 + 1e-12))
-  expect not found.may_reach(cloud, tile, ball, max(nearest / 2.0 - 1.0, 0.0)) or nearest < 2.0
+
+  // In a tile this wide, the margin for F32s can add 10 to a square, which hides 3 from 2.
+  if nearest > 9.0 {
+    expect not found.may_reach(cloud, tile, ball, nearest / 2.0 - 1.0)
+  }
 }
