@@ -11,7 +11,7 @@ pub type Scene =
   | gaps
   // Clumps that are nearly as wide as they're long, so that every pair in one has to be compared.
   | thick
-  // Two clumps that are millions of radii apart, which is too coarse for 16 bits.
+  // Two clumps that are millions of radii apart, which no one 16-bit grid could see inside.
   | islands
   // One featureless cloud, in which no comparison can be cut short.
   | haze
