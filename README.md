@@ -75,10 +75,10 @@ scene:
     tmp/bench thick 100000 128
 
 ## What's proved, and what's tested
-**Proved:** `Points` refuses its input only if there are no dimensions, the sizes don't fit, a
-coordinate isn't finite or an ID is repeated. It never accepts the first two of those.
+**Proved:** `Points` refuses its input exactly when there are no dimensions, the sizes don't fit, a
+coordinate isn't finite or an ID is repeated.
 
-**Only tested:** that it always refuses the other two, and everything about the clustering itself.
+**Only tested:** everything about the clustering itself.
 - Counts, roles, groups, ties and core radii match a plain integer version (tests/plain.stet), on
   generated whole-number points with copies, ties, outliers and squares too large for an F64. The
   optimized build is compared with it on 3,000 points, with and without fractions, and spot-checked

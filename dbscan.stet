@@ -76,33 +76,26 @@ pub type Points {
 // point needs an ID of its own.
 pub fn Points.new(take ids: List<Int>, take coordinates: List<F64>, dimensions: Int) -> Points
     fails Problem {
+  // Nothing meaningless gets in, and nothing else is turned away.
+  claim succeeds == are_meaningful(ids, coordinates, dimensions)
+
   Checked { by_id, sketches } = check_points(ids, coordinates, dimensions)
   sorted_ids = parallel.map(by_id, point => ids[point])
   Points { ids, by_id, sorted_ids, space: Space(Cloud(coordinates, dimensions), sketches) }
+}
+
+spec fn are_meaningful(ids: [Int], coordinates: [F64], dimensions: Int) -> Bool {
+  dimensions >= 1
+    and coordinates.size == ids.size * dimensions
+    and coordinates.all(x => x.is_finite())
+    and every i in 0..ids.size { not ids[..i].has(ids[i]) }
 }
 
 // What checking the points works out along the way, so that they're read one time fewer.
 data Checked { by_id: List<Size>, sketches: List<Sketch> }
 
 fn check_points(ids: [Int], coordinates: [F64], dimensions: Int) -> Checked {
-  // Nothing meaningless gets in, and nothing else is turned away.
-  tested claim succeeds
-    == (dimensions >= 1
-      and coordinates.size == ids.size * dimensions
-      and coordinates.all(x => x.is_finite())
-      and every i in 0..ids.size { not ids[..i].has(ids[i]) })
-
-  // This much of that is proved: the sizes fit if the points get in, and a refusal has a reason.
-  claim if succeeds {
-    dimensions >= 1 and coordinates.size == ids.size * dimensions
-  }
-
-  claim if fails {
-    dimensions < 1
-      or coordinates.size != ids.size * dimensions
-      or coordinates.any(x => not x.is_finite())
-      or any i in 0..ids.size { ids[..i].has(ids[i]) }
-  }
+  claim succeeds == are_meaningful(ids, coordinates, dimensions)
 
   if dimensions < 1 { fail Problem.no_dimensions }
   if i128(ids.size) * dimensions != coordinates.size {
@@ -126,9 +119,15 @@ fn check_points(ids: [Int], coordinates: [F64], dimensions: Int) -> Checked {
 
 // Returns the points in the order of their IDs, or none if an ID is repeated.
 fn order_by_id(ids: [Int]) -> List<Size>? {
+  claim (result is not none) == every i in 0..ids.size { not ids[..i].has(ids[i]) }
+
   var points = List<Size>.filled_by(ids.size, point => point)
   points.sort_by_int(point => ids[point])
   for at in 1..points.size {
+    invariant every j in 0..min(at, points.size) {
+      every i in 0..j { ids[points[i]] < ids[points[j]] }
+    }
+
     if ids[points[at - 1]] == ids[points[at]] { return none }
   }
 

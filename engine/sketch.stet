@@ -17,6 +17,7 @@ const points_per_pass = 256
 // Returns none if a coordinate isn't finite.
 pub fn of_points(coordinates: [F64], dimensions: Int) -> List<Sketch>? {
   require dimensions >= 1, coordinates.size % dimensions == 0
+  claim (result is not none) == coordinates.all(x => x.is_finite())
 
   size = coordinates.size / dimensions
   if size == 0 { return [] }
@@ -30,10 +31,19 @@ pub fn of_points(coordinates: [F64], dimensions: Int) -> List<Sketch>? {
   var sketches = List.filled(size, [F32(0); width])
   var are_finite = List.filled(size.ceil_div(points_per_pass), false)
   parallel.each_index(are_finite.size, pass => {
+    invariant every done in 0..pass {
+      are_finite[done]
+        == coordinates.chunk_up_to(done, points_per_pass * dimensions).all(x => x.is_finite())
+    }
+
     points = coordinates.chunk_up_to(pass, points_per_pass * dimensions)
     are_finite[pass] =
       draw(edit sketches.chunk_up_to(pass, points_per_pass), points, weights, center)
   })
+
+  prove every at in 0..coordinates.size {
+    if are_finite[at / (points_per_pass * dimensions)] { coordinates[at].is_finite() }
+  }
 
   if are_finite.has(false) { none } else { sketches }
 }
@@ -56,13 +66,28 @@ simd fn center_of(coordinates: [F64], weights: [F64]) -> [F64; width] {
 
 // Writes some points' sketches, and returns whether all of their coordinates are finite.
 simd fn draw(edit sketches: [Sketch], points: [F64], weights: [F64], center: [F64; width]) -> Bool {
-  // A sum is only finite if all of its terms are. If it isn't, it adds a NaN here.
-  var doubts = [0.0; width]
+  proved require points.size == sketches.size * weights.size
+  claim result == points.all(x => x.is_finite())
+
+  // A sum is only finite if all of its terms are.
+  var totals = [0.0; width]
   for i in 0..sketches.size {
+    invariant if every k in 0..width { totals[k].is_finite() } {
+      every at in 0..i * weights.size { points[at].is_finite() }
+    }
+
     sums = fold(points.chunk(i, weights.size), weights)
+    spec before = totals
+    for k in 0..width {
+      invariant every j in 0..width {
+        identical(totals[j], if j < k { before[j] + sums[j] } else { before[j] })
+      }
+
+      totals[k] += sums[k]
+    }
+
     var sketch = [F32(0); width]
     for k in 0..width {
-      doubts[k] = sums[k].mul_add(0.0, doubts[k])
       x = sums[k] - center[k]
       above = if x > -largest { x } else { -largest }
       sketch[k] = F32(if above < largest { above } else { largest })
@@ -72,22 +97,48 @@ simd fn draw(edit sketches: [Sketch], points: [F64], weights: [F64], center: [F6
   }
 
   // Finite terms can overflow too.
-  doubts.all(doubt => doubt == 0.0) or points.all(x => x.is_finite())
+  totals.all(total => total.is_finite()) or points.all(x => x.is_finite())
 }
 
 inline fn fold(point: [F64], weights: [F64]) -> [F64; width] {
   require point.size == weights.size
+  claim if result.all(sum => sum.is_finite()) { point.all(x => x.is_finite()) }
 
   var sums = [0.0; width], at: Size = 0
   while at + width <= point.size {
-    for k in 0..width { sums[k] = point[at + k].mul_add(weights[at + k], sums[k]) }
+    invariant at % width == 0
+    invariant every i in 0..at {
+      if sums[i % width].is_finite() { point[i].is_finite() }
+    }
+
+    for k in 0..width {
+      invariant every i in 0..at + k {
+        if sums[i % width].is_finite() { point[i].is_finite() }
+      }
+
+      sums[k] += point[at + k] * weights[at + k]
+    }
+
     at += width
   }
 
   if at < point.size {
     var rest = [0.0; width]
-    for k, x in point[at..] { rest[k] = x * weights[at + k] }
-    for k in 0..width { sums[k] += rest[k] }
+    for k, x in point[at..] {
+      invariant every i in at..at + k {
+        if rest[i % width].is_finite() { point[i].is_finite() }
+      }
+
+      rest[k] = x * weights[at + k]
+    }
+
+    for k in 0..width {
+      invariant every i in 0..min(at + k, point.size) {
+        if sums[i % width].is_finite() { point[i].is_finite() }
+      }
+
+      sums[k] += rest[k]
+    }
   }
 
   sums
