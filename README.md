@@ -76,7 +76,8 @@ scene:
 
 ## What's proved, and what's tested
 **Proved:** `Points` refuses its input exactly when there are no dimensions, the sizes don't fit, a
-coordinate isn't finite or an ID is repeated.
+coordinate isn't finite or an ID is repeated. The other calls refuse exactly a negative or NaN radius,
+`min_points` below 1 and, for the two that work out radii, too few points.
 
 **Only tested:** everything about the clustering itself.
 - Counts, roles, groups, ties and core radii match a plain integer version (tests/plain.stet), on

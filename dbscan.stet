@@ -150,6 +150,8 @@ fn first_repeat(ids: [Int]) -> Int {
 // Returns how many points are within `radius` of each point, in the input's order. A point counts
 // itself, and any that's exactly one radius away.
 pub fn Points.neighbor_counts(self, radius: F64) -> List<Size> fails Problem {
+  claim if radius >= 0.0 { succeeds } else { fails :bad_radius }
+
   check_radius(radius)
   census = Census(@space, radius)
   List<Size>.filled_by(@ids.size, point => {
@@ -162,6 +164,11 @@ pub fn Points.neighbor_counts(self, radius: F64) -> List<Size> fails Problem {
 // are core points, and core points that are neighbors share a group. An edge point joins the group
 // of its nearest core point, and if several are equally near, of the one with the lowest ID.
 pub fn Points.cluster(self, radius: F64, min_points: Int) -> Clustering fails Problem {
+  claim succeeds == (radius >= 0.0 and min_points >= 1)
+  claim if fails {
+    if radius >= 0.0 { fails :bad_min_points } else { fails :bad_radius }
+  }
+
   check_radius(radius)
   check_min_points(min_points)
 
@@ -201,6 +208,11 @@ pub fn Points.cluster(self, radius: F64, min_points: Int) -> Clustering fails Pr
 // to its `min_points`th nearest point, counting itself. Sorted, these make the "k-distance" plot
 // that's often used to choose a radius by eye.
 pub fn Points.core_radii(self, min_points: Int) -> List<F64> fails Problem {
+  claim succeeds == (1 <= min_points <= @ids.size)
+  claim if fails {
+    if min_points < 1 { fails :bad_min_points } else { fails :too_few_points }
+  }
+
   @check_can_be_core(min_points)
   radii.core_radii(@space, min_points)
 }
@@ -208,6 +220,11 @@ pub fn Points.core_radii(self, min_points: Int) -> List<F64> fails Problem {
 // Suggests a radius for `cluster`: the largest of `core_radii` that's still typical. More than half
 // of the points are core at that radius, so it suits data in which fewer than half are strays.
 pub fn Points.suggest_radius(self, min_points: Int) -> F64 fails Problem {
+  claim succeeds == (1 <= min_points <= @ids.size)
+  claim if fails {
+    if min_points < 1 { fails :bad_min_points } else { fails :too_few_points }
+  }
+
   @check_can_be_core(min_points)
   radii.suggest(@space, min_points)
 }
