@@ -3,17 +3,8 @@
 import dbscan { Points }
 import random
 import ../bench/scenes { Scene }
+import ./checks { check }
 import ./plain { Point }
-
-type Mismatch { what: Text }
-
-Mismatch is Shown {
-  fn text(self) -> Text { "wrong: {@what}" }
-}
-
-fn check(is_right: Bool, what: Str) {
-  if not is_right { fail Mismatch { what } }
-}
 
 // The plain version counts in units, of which `per_unit` make 1. It's a power of two, so the
 // package gets the very same points.
