@@ -8,10 +8,24 @@ const most_tiles = 16
 
 pub data Patch { start: Size, end: Size, ball: Ball }
 
+// Each patch's tiles exist, and come after all those of the patches before it.
+pub spec fn are_in_order(patches: [Patch], tile_count: Int) -> Bool {
+  every p, later in patches {
+    later.start <= later.end <= tile_count and every q in 0..p { patches[q].end <= later.start }
+  }
+}
+
 // Returns patches that hold each tile once, in order.
 pub fn of_tiles(cloud: Cloud, tiles: [Tile]) -> List<Patch> {
+  claim are_in_order(result, tiles.size)
+
   var runs = List<(Size, Size)>(), start: Size = 0
   for end in 1..=tiles.size {
+    invariant start < end
+    invariant every p, run in runs {
+      run.0 <= run.1 <= start and every q in 0..p { runs[q].1 <= run.0 }
+    }
+
     if end == tiles.size
         or end - start == most_tiles
         or not are_alike(tiles[end - 1].ball, tiles[end].ball) {

@@ -14,18 +14,73 @@ pub type Space {
   pub readonly patches: List<Patch>,
   is_whole: Bool,
   // Each point's tile times 64, plus its lane.
-  slots: List<Size>,
+  pub readonly slots: List<Size>,
+}
+  claim are_slots(@tiles, @slots) and @slots.size == @cloud.size
+  claim patch.are_in_order(@patches, @tiles.size)
+
+// Every point is in exactly one lane, and no lane holds anything else.
+pub spec fn are_slots(tiles: [Tile], slots: [Size]) -> Bool {
+  (every point, slot in slots {
+    slot / lanes < tiles.size and tiles[slot / lanes].points.get(slot % lanes) == point
+  })
+    and every t, tile in tiles {
+      every lane, point in tile.points { slots.get(point) == t * lanes + lane }
+    }
 }
 
 pub fn Space.new(take cloud: Cloud, take sketches: List<Sketch>) -> Space {
+  claim identical(result.cloud, cloud)
+
   tiles = parallel.map(members_of_tiles(sketches), points => Tile(cloud, points))
+  Space.of_tiles(cloud, tiles)
+}
+
+fn Space.of_tiles(take cloud: Cloud, take tiles: List<Tile>) -> Space {
+  claim identical(result.cloud, cloud)
+
   patches = patch.of_tiles(cloud, tiles)
-  var slots = List<Size>.filled(cloud.size, 0)
+  slots = slots_of(tiles, cloud.size)
+  Space { cloud, is_whole: tiles.all(tile => tile.is_whole), tiles, patches, slots }
+}
+
+// Nothing is proved of how the points are dealt into tiles, so this checks that each is in just
+// one.
+fn slots_of(tiles: [Tile], size: Size) -> List<Size> {
+  claim are_slots(tiles, result) and result.size == size
+
+  nowhere = tiles.size * lanes
+  var slots = List<Size>.filled(size, nowhere)
   for t, tile in tiles {
-    for lane, point in tile.points { slots[point] = t * lanes + lane }
+    invariant slots.size == size
+    invariant every point, slot in slots {
+      slot == nowhere or slot / lanes < t and tiles[slot / lanes].points.get(slot % lanes) == point
+    }
+
+    invariant every done in 0..t {
+      every lane, point in tiles[done].points { slots.get(point) == done * lanes + lane }
+    }
+
+    for lane, point in tile.points {
+      invariant slots.size == size
+      invariant every other, slot in slots {
+        slot == nowhere
+          or slot / lanes <= t and tiles[slot / lanes].points.get(slot % lanes) == other
+      }
+
+      invariant every done in 0..t {
+        every k, other in tiles[done].points { slots.get(other) == done * lanes + k }
+      }
+
+      invariant every k in 0..lane { slots.get(tile.points[k]) == t * lanes + k }
+
+      if slots[point] != nowhere { panic("a point is in two lanes") }
+      slots[point] = t * lanes + lane
+    }
   }
 
-  Space { cloud, is_whole: tiles.all(tile => tile.is_whole), tiles, patches, slots }
+  if slots.has(nowhere) { panic("a point is in no tile") }
+  slots
 }
 
 // This frees the sketches before the tiles are made.

@@ -31,7 +31,7 @@ test "a wide tile isn't near a clump that's only inside its ball" {
   coordinates = List.filled_by(80 * 20, i => rng.normal() * if i < 40 * 20 { 50.0 } else { 1.0 })
   cloud = Cloud(coordinates, 20)
   tiles = List.filled_by(2, t => Tile(cloud, List.filled_by(40, i => 40 * t + i)))
-  space = Space { patches: patch.of_tiles(cloud, tiles), cloud, tiles, is_whole: false, slots: [] }
+  space = Space.of_tiles(cloud, tiles)
   expect space.tiles[0].ball.may_reach(space.cloud, space.tiles[1].ball, 0.0)
   expect space.patches.map(home => space.tiles_near(home, 2, 5.0)) == [[[0]], [[1]]]
 }

@@ -41,6 +41,8 @@ pub type Tile {
   // Each lane's squared length, in cells.
   pub readonly lengths: Sums,
 }
+  claim 1 <= @points.size <= lanes
+  claim every lane in 0..lanes { has_bit(@present, lane) == (lane < @points.size) }
 
 pub simd fn Tile.new(cloud: Cloud, take points: List<Size>) -> Tile {
   require 1 <= points.size <= lanes
@@ -149,6 +151,11 @@ pub inline fn bit(lane: Lane) -> u64 { u64(1) << lane }
 pub inline fn each_lane(mask: u64, visit: fn(Lane)) {
   var left = mask
   while left != 0 {
+    // So an invariant in `visit` can tell which lanes are done, by the one that's next.
+    invariant every lane in 0..lanes {
+      has_bit(left, lane) == (has_bit(mask, lane) and lane >= masks.first_set_bit(left))
+    }
+
     visit(masks.first_set_bit(left))
     left = masks.clear_first_set_bit(left)
   }
