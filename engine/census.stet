@@ -6,7 +6,8 @@
 import bitset { BitSet }
 import masks
 import parallel
-import ./space { Probe, Space }
+import ./probe { Probe }
+import ./space { Space }
 import ./tile { Lane, bit, each_lane, lanes }
 
 pub type Census {
@@ -99,15 +100,14 @@ simd fn Share.count_tile(
   near: [Size],
   allowance: Size,
 ) {
-  rows = space.tiles[a]
   var record = Record(), own = [u32(0); lanes], spent: Size = 0
   for b in reverse near {
     if b > a { continue }
 
     matched = if b == a {
-      probe.run_within(space.cloud, rows)
+      probe.run_within(space, a)
     } else {
-      probe.run(space.cloud, rows, rows.present, space.tiles[b])
+      probe.run(space, a, u64.max_value(), b)
     }
 
     if matched == 0 { continue }

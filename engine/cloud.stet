@@ -10,7 +10,7 @@ pub type Cloud {
   pub readonly dimensions: Int,
   // Multiplying by this brings a typical distance to about 1, where an F32 has room to square it.
   pub readonly scale: F64,
-  coordinates: List<F64>,
+  pub readonly coordinates: List<F64>,
 } where dimensions >= 1
 
 // The distance between two of a cloud's points. `square` is an estimate, unless it `is_exact`.

@@ -6,7 +6,8 @@ import parallel
 import ./census { Block, Census }
 import ./cloud { Distance }
 import ./links { Piece }
-import ./space { Probe, Space }
+import ./probe { Probe }
+import ./space { Space }
 import ./tile { Lane, bit, each_lane, lanes }
 
 // Each lane's chain, counting from 1, or `no_chain` for a stray.
@@ -89,7 +90,7 @@ fn add_dropped(
 ) {
   var probe = Probe(space, radius)
   for t in dropped {
-    each_lane(probe.run(space.cloud, space.tiles[home], wanted, space.tiles[t]), lane => {
+    each_lane(probe.run(space, home, wanted, t), lane => {
       near = probe.neighbors(lane) & cores[t]
       if near != 0 { contacts.push(Contact { lane, tile: t, cores: near }) }
     })

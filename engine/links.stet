@@ -7,7 +7,8 @@
 import graph { UnionFind }
 import parallel
 import ./census { Census, Record }
-import ./space { Probe, Space }
+import ./probe { Probe }
+import ./space { Space }
 import ./tile { bit, each_lane }
 
 // Some of a tile's core points. Two have the same `chain` exactly when core neighbors join them.
@@ -155,7 +156,7 @@ fn Linker.lanes_outside(edit self, pieces: [Piece], root: Size) -> u64 {
 fn Linker.link_lanes(edit self, space: Space, pieces: [List<Piece>], a: Size, rows: u64, b: Size) {
   if rows == 0 { return }
 
-  matched = @probe.run(space.cloud, space.tiles[a], rows, space.tiles[b])
+  matched = @probe.run(space, a, rows, b)
   for piece in pieces[a] {
     var reached: u64 = 0
     each_lane(matched & piece.lanes, row => { reached |= @probe.neighbors(row) })

@@ -2,17 +2,18 @@
 
 import parallel
 import ./cloud { Cloud }
-import ./compare { Comparison, Row }
+import ./compare { Comparison }
 import ./order
 import ./patch { Patch }
+import ./rules
 import ./sketch { Sketch }
-import ./tile { Lane, Tile, bit, each_lane, lanes }
+import ./tile { Lane, Tile, lanes }
 
 pub type Space {
   pub readonly cloud: Cloud,
   pub readonly tiles: List<Tile>,
   pub readonly patches: List<Patch>,
-  is_whole: Bool,
+  pub readonly is_whole: Bool,
   // Each point's tile times 64, plus its lane.
   pub readonly slots: List<Size>,
 }
@@ -91,12 +92,80 @@ pub inline fn Space.locate(self, point: Size) -> (Size, Lane) {
   (@slots[point] / lanes, @slots[point] % lanes)
 }
 
+// The point in a tile's lane, or -1 if there's none.
+pub spec fn Space.point(self, t: Int, lane: Int) -> Int {
+  if 0 <= t < @tiles.size and 0 <= lane < @tiles[t].points.size {
+    @tiles[t].points[lane]
+  } else {
+    -1
+  }
+}
+
+// Lane i of tile a and lane j of tile b hold points that are neighbors.
+pub spec fn Space.are_near(self, radius: F64, a: Int, i: Int, b: Int, j: Int) -> Bool {
+  opaque
+
+  claim if result {
+    0 <= a < @tiles.size and 0 <= b < @tiles.size and 0 <= i < lanes and 0 <= j < lanes
+  }
+
+  @point(a, i) >= 0
+    and @point(b, j) >= 0
+    and rules.are_neighbors(@cloud, radius, @point(a, i), @point(b, j))
+}
+
+pub proof fn nearness_is_mutual(space: Space, radius: F64, a: Int, b: Int) {
+  claim every i in 0..lanes {
+    every j in 0..lanes {
+      space.are_near(radius, a, i, b, j) == space.are_near(radius, b, j, a, i)
+    }
+  } by {
+    rules.neighbors_are_mutual(space.cloud, radius, space.point(a, i), space.point(b, j))
+  }
+}
+
+pub spec fn Space.are_apart(self, radius: F64, a: Int, b: Int) -> Bool {
+  every i in 0..lanes {
+    every j in 0..lanes { not @are_near(radius, a, i, b, j) }
+  }
+}
+
+// The list has every tile up to `a` that holds a neighbor of one of a's points.
+pub spec fn Space.are_all_near(self, radius: F64, a: Int, near: [Size]) -> Bool {
+  every b in 0..a + 1 { near.has(b) or @are_apart(radius, a, b) }
+}
+
+// This is part of `probe.is_exact`.
+pub spec fn Space.keeps_near_tiles(self, radius: F64) -> Bool {
+  opaque
+
+  every p, home in @patches {
+    if @tiles_near(home, p + 1, radius) returns lists {
+      every at, near in lists { @are_all_near(radius, home.start + at, near) }
+    }
+  }
+}
+
+pub spec fn is_rising(tiles: [Size]) -> Bool {
+  every j in 0..tiles.size {
+    every i in 0..j { tiles[i] < tiles[j] }
+  }
+}
+
 // Returns, for each tile of a patch, the tiles that may hold a point within `reach` of one of its
 // own. It only looks in the first `count` patches. The tiles are in rising order.
 pub fn Space.tiles_near(self, home: Patch, count: Size, reach: F64) -> List<List<Size>> {
+  claim result.size == home.end - home.start
+  claim every list in result { is_rising(list) }
+
   var near = List.filled(home.end - home.start, List<Size>()), found = Comparison(@cloud)
   var ours = List<Size>(), theirs = List<Size>()
-  for other in @patches[..count] {
+  for p, other in @patches[..count] {
+    invariant near.size == home.end - home.start
+    invariant every list in near {
+      is_rising(list) and every t in list { p > 0 and t < @patches[p - 1].end }
+    }
+
     if not home.ball.may_reach(@cloud, other.ball, reach) { continue }
 
     // The wider patch's tiles are the likelier to be ruled out, so they go first.
@@ -108,7 +177,16 @@ pub fn Space.tiles_near(self, home: Patch, count: Size, reach: F64) -> List<List
       _ = @list_reaching(edit ours, edit found, home, other, reach)
     }
 
-    for t in ours { near[t - home.start].extend(theirs) }
+    spec before = near
+    for done, t in ours {
+      invariant near.size == before.size
+      invariant every at, list in near {
+        list == before[at]
+          or list == before[at] + theirs and done > 0 and home.start + at <= ours[done - 1]
+      }
+
+      near[t - home.start].extend(theirs)
+    }
   }
 
   near
@@ -123,8 +201,12 @@ fn Space.list_reaching(
   to: Patch,
   reach: F64,
 ) -> Bool {
+  claim is_rising(list) and every t in list { from.start <= t < from.end }
+
   list.clear()
   for t in from.start..from.end {
+    invariant is_rising(list) and every listed in list { from.start <= listed < min(t, from.end) }
+
     if found.may_reach(@cloud, @tiles[t], to.ball, reach) { list.push(t) }
   }
 
@@ -134,95 +216,3 @@ fn Space.list_reaching(
 // Work on pairs of tiles is dealt into this many shares. Each may keep four bytes for every point,
 // so there can only be more of them if the points are large anyway.
 pub fn Space.share_count(self) -> Size { min(@patches.size, max(@cloud.dimensions / 2, 32)) }
-
-// Finds the pairs that are within a radius, for two tiles at a time.
-pub type Probe {
-  radius: F64,
-  limits: Row,
-  // A little less than the radius's square, in the comparison's units.
-  sure_square: F32,
-  found: Comparison,
-  masks: [u64; lanes],
-}
-
-pub fn Probe.new(space: Space, asked: F64) -> Probe {
-  cloud = space.cloud
-  radius = if space.is_whole { clear_of_ties(asked) } else { asked }
-  scaled = min(radius * cloud.scale, 1e19)
-  Probe {
-    radius,
-    limits: [compare.limit_for(cloud, radius); lanes],
-    sure_square: F32(0.999999 * scaled * scaled),
-    found: Comparison(cloud),
-    masks: [u64(0); lanes],
-  }
-}
-
-// Whole points are a whole square apart, and many pairs may be right on the radius. This returns a
-// radius with the same neighbors, whose square is halfway between two whole numbers.
-fn clear_of_ties(radius: F64) -> F64 {
-  if radius > 1e7 { return radius }
-
-  // A fused multiply-add rounds only once, so its sign is right.
-  square = (radius * radius).floor()
-  (if radius.mul_add(radius, -square) >= 0.0 { square + 0.5 } else { square - 0.5 }).sqrt()
-}
-
-// Returns those of the wanted rows that have a neighbor among the columns. Until the next call,
-// `neighbors` says which.
-pub fn Probe.run(edit self, cloud: Cloud, rows: Tile, wanted: u64, columns: Tile) -> u64 {
-  if not rows.ball.may_reach(cloud, columns.ball, @radius) { return 0 }
-  if @are_all_neighbors(cloud, rows, columns) {
-    @masks = [columns.present; lanes]
-    return wanted & rows.present
-  }
-
-  matched = @found.run(cloud, rows, wanted, columns, @limits, @radius)
-  @confirm(cloud, rows, matched, columns, u64.max_value())
-}
-
-// Does the same for the pairs in one tile. A row only gets the neighbors that come before it.
-pub fn Probe.run_within(edit self, cloud: Cloud, tile: Tile) -> u64 {
-  if @are_all_neighbors(cloud, tile, tile) {
-    for row in 0..lanes { @masks[row] = bit(row) - 1 }
-    return tile.present & ~bit(0)
-  }
-
-  @confirm(cloud, tile, @found.run_within(cloud, tile, @limits, @radius), tile, 0)
-}
-
-// Measures the candidates that are too close to call. `later` masks each row's later columns.
-simd fn Probe.confirm(
-  edit self,
-  cloud: Cloud,
-  rows: Tile,
-  hopeful: u64,
-  columns: Tile,
-  later: u64,
-) -> u64 {
-  sure_below = @sure_square - @found.tolerance
-  var matched: u64 = 0
-  each_lane(hopeful, row => {
-    var neighbors = @found.candidates(row) & (later | (bit(row) - 1))
-    each_lane(neighbors & ~@found.columns_below(row, sure_below), column => {
-      distance = cloud.distance(rows.points[row], columns.points[column])
-      if not cloud.is_within(distance, @radius) { neighbors &= ~bit(column) }
-    })
-
-    @masks[row] = neighbors
-    matched |= u64(neighbors != 0) << row
-  })
-
-  matched
-}
-
-fn Probe.are_all_neighbors(self, cloud: Cloud, rows: Tile, columns: Tile) -> Bool {
-  if rows.is_one_place and columns.is_one_place {
-    return cloud.is_within(cloud.distance(rows.points[0], columns.points[0]), @radius)
-  }
-
-  rows.ball.radius + columns.ball.radius <= @radius
-    and rows.ball.farthest(cloud, columns.ball) <= @radius
-}
-
-pub inline fn Probe.neighbors(self, row: Lane) -> u64 { @masks[row] }

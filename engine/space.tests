@@ -35,12 +35,3 @@ test "a wide tile isn't near a clump that's only inside its ball" {
   expect space.tiles[0].ball.may_reach(space.cloud, space.tiles[1].ball, 0.0)
   expect space.patches.map(home => space.tiles_near(home, 2, 5.0)) == [[[0]], [[1]]]
 }
-
-test "a radius that's cleared of ties takes in the same whole squares" (n: u32) {
-  root = F64(n).sqrt()
-  for radius in [root, root.nextafter(0.0), root.nextafter(1e9)] {
-    for square in [F64(n) - 1.0, F64(n), F64(n) + 1.0] {
-      expect (clear_of_ties(radius).powi(2) >= square) == (radius.mul_add(radius, -square) >= 0.0)
-    }
-  }
-}

@@ -148,7 +148,7 @@ pub inline fn Tile.with_words<T: Owned>(self, dimensions: Size, use: fn([words.S
 
 pub inline fn bit(lane: Lane) -> u64 { u64(1) << lane }
 
-pub inline fn each_lane(mask: u64, visit: fn(Lane)) {
+pub inline fn each_lane(mask: u64, visit: fn(Int)) {
   var left = mask
   while left != 0 {
     // So an invariant in `visit` can tell which lanes are done, by the one that's next.

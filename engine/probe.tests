@@ -1,0 +1,67 @@
+import random
+import ./samples
+
+fn expect_neighbors(
+  space: Space,
+  radius: F64,
+  a: Size,
+  row: Lane,
+  b: Size,
+  found: u64,
+  wanted: u64,
+) {
+  var neighbors: u64 = 0
+  if space.tiles[a].points.get(row) is some(from) {
+    for column, to in space.tiles[b].points {
+      if space.cloud.is_within(space.cloud.distance(from, to), radius) { neighbors |= bit(column) }
+    }
+  }
+
+  expect found == neighbors & wanted
+}
+
+// This is what the proofs suppose. The radius is right on a distance, or one float short of it.
+test "a probe that's used over and over finds exactly the neighbors" (
+  seed: u32,
+  shape: samples.Shape,
+) {
+  var rng = random.new(seed)
+  dimensions = [1, 2, 3, 7, 33][rng.below(5)]
+  unit = [1.0, 1.0, 0.1, 1e-20, 1e100][rng.below(5)]
+  size = rng.between(65, 200)
+  space = samples.space(
+    samples.floats(samples.coordinates(edit rng, shape, size, dimensions), unit),
+    dimensions,
+  )
+  length = space.cloud.round_up(space.cloud.distance(rng.below(size), rng.below(size)))
+  radius = if rng.chance(0.5) { length } else { length.nextafter(0.0) }
+
+  var probe = Probe(space, radius)
+  for _ in 0..3 {
+    (a, b) = (rng.below(space.tiles.size), rng.below(space.tiles.size))
+    is_within = rng.chance(0.3)
+    wanted = if is_within or rng.chance(0.5) { u64.max_value() } else { rng.next() }
+    matched = if is_within { probe.run_within(space, a) } else { probe.run(space, a, wanted, b) }
+    for row in 0..lanes {
+      found = if matched & bit(row) == 0 { 0 } else { probe.neighbors(row) }
+      columns = if is_within {
+        bit(row) - 1
+      } else if wanted & bit(row) == 0 {
+        0
+      } else {
+        u64.max_value()
+      }
+
+      expect_neighbors(space, radius, a, row, if is_within { a } else { b }, found, columns)
+    }
+  }
+}
+
+test "a radius that's cleared of ties takes in the same whole squares" (n: u32) {
+  root = F64(n).sqrt()
+  for radius in [root, root.nextafter(0.0), root.nextafter(1e9)] {
+    for square in [F64(n) - 1.0, F64(n), F64(n) + 1.0] {
+      expect (clear_of_ties(radius).powi(2) >= square) == (radius.mul_add(radius, -square) >= 0.0)
+    }
+  }
+}
