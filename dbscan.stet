@@ -8,7 +8,9 @@ import ./engine/cloud { Cloud }
 import ./engine/edges
 import ./engine/links
 import ./engine/numbering { Numbering }
+import ./engine/probe
 import ./engine/radii
+import ./engine/rules
 import ./engine/sketch { Sketch }
 import ./engine/space { Space }
 
@@ -71,6 +73,7 @@ pub type Points {
   sorted_ids: List<Int>,
   space: Space,
 }
+  claim @ids.size == @space.cloud.size
 
 // `coordinates` has the first point's `dimensions` numbers, then the second's, and so on. Each
 // point needs an ID of its own.
@@ -78,6 +81,11 @@ pub fn Points.new(take ids: List<Int>, take coordinates: List<F64>, dimensions: 
     fails Problem {
   // Nothing meaningless gets in, and nothing else is turned away.
   claim succeeds == are_meaningful(ids, coordinates, dimensions)
+  claim if succeeds {
+    result.ids == ids
+      and identical(result.space.cloud.coordinates, coordinates)
+      and result.space.cloud.dimensions == dimensions
+  }
 
   Checked { by_id, sketches } = check_points(ids, coordinates, dimensions)
   sorted_ids = parallel.map(by_id, point => ids[point])
@@ -151,6 +159,10 @@ fn first_repeat(ids: [Int]) -> Int {
 // itself, and any that's exactly one radius away.
 pub fn Points.neighbor_counts(self, radius: F64) -> List<Size> fails Problem {
   claim if radius >= 0.0 { succeeds } else { fails :bad_radius }
+  claim if succeeds { result.size == @ids.size }
+  claim if succeeds and probe.is_exact(@space, radius) {
+    every point, count in result { count == rules.neighbor_count(@space.cloud, radius, point) }
+  }
 
   check_radius(radius)
   census = Census(@space, radius)

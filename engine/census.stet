@@ -6,9 +6,12 @@
 import bitset { BitSet }
 import masks
 import parallel
-import ./probe { Probe }
-import ./space { Space }
+import ./probe { Probe, is_exact, no_tile_is_missed }
+import ./rules
+import ./space { Space, is_near_itself, is_rising, nearness_is_mutual }
 import ./tile { Lane, bit, each_lane, lanes }
+
+part proofs/census
 
 pub type Census {
   // For each tile's lanes, how many points are within the radius, including the point itself.
@@ -31,7 +34,23 @@ pub type Record {
 // tile's own block, a row only has the columns before it.
 pub data Block { other: Size, rows: u64, start: Size }
 
+// Each pair of neighbors is seen once, from the later of its two lanes.
+pub spec fn sees(space: Space, radius: F64, a: Int, i: Int, b: Int, j: Int) -> Bool {
+  space.are_near(radius, a, i, b, j) and (b < a or b == a and j < i)
+}
+
+pub spec fn Census.has_counts(self, space: Space, radius: F64) -> Bool {
+  @counts.size == space.tiles.size and every t, tile in space.tiles {
+    every lane, point in tile.points {
+      @counts[t][lane] == rules.neighbor_count(space.cloud, radius, point)
+    }
+  }
+}
+
 pub fn Census.new(space: Space, radius: F64) -> Census {
+  claim result.counts.size == space.tiles.size and result.records.size == space.tiles.size
+  claim if is_exact(space, radius) { result.has_counts(space, radius) }
+
   // The allowance comes to a byte for each coordinate, or 32 bytes for each point if that's more.
   dimensions = if space.tiles.is_empty() { 0 } else { space.cloud.dimensions }
   Census.with_allowance(space, radius, max(8 * dimensions, 4 * lanes))
@@ -39,16 +58,95 @@ pub fn Census.new(space: Space, radius: F64) -> Census {
 
 // `allowance` is how many 8-byte words a tile may keep, apart from its own block.
 pub fn Census.with_allowance(space: Space, radius: F64, allowance: Size) -> Census {
+  claim result.counts.size == space.tiles.size and result.records.size == space.tiles.size
+  claim if is_exact(space, radius) { result.has_counts(space, radius) }
+
   shares = parallel.filled_by(space.share_count(), first => Share(space, radius, allowance, first))
 
   var counts = List.filled(space.tiles.size, [u32(1); lanes])
   var records = List.filled(space.tiles.size, Record())
+  var has_record = List.filled(space.tiles.size, false)
+  prove every t in 0..space.tiles.size {
+    every lane in 0..lanes { added_so_far(space, radius, has_record, t, lane) == 0 }
+  } by {
+    unfold added_so_far(space, radius, has_record, t, lane)
+  }
+
   for share in take shares {
-    for (t, added) in share.counts { add(edit counts[t], added) }
-    for (t, record) in take share.records { records[t] = record }
+    invariant counts.size == space.tiles.size
+      and records.size == counts.size
+      and has_record.size == counts.size
+    invariant if is_exact(space, radius) {
+      every t in 0..counts.size {
+        every lane in 0..lanes {
+          counts[t][lane] == 1 + added_so_far(space, radius, has_record, t, lane)
+        }
+      }
+    }
+
+    prove if is_exact(space, radius) { share.is_right(space, radius) }
+    share.tally.add_to(edit counts)
+    move_records(space, radius, take share.records, edit records, edit has_record)
+  }
+
+  if has_record.has(false) { panic("a tile wasn't counted") }
+  prove if is_exact(space, radius) {
+    every t, tile in space.tiles {
+      every lane, point in tile.points {
+        counts[t][lane] == rules.neighbor_count(space.cloud, radius, point)
+      }
+    }
+  } by {
+    prove every t in 0..space.tiles.size {
+      every lane in 0..space.tiles[t].points.size {
+        counts[t][lane] == rules.neighbor_count(space.cloud, radius, space.point(t, lane))
+      }
+    } by {
+      all_records_add_up(space, radius, has_record, t, lane)
+    }
   }
 
   Census { counts, records }
+}
+
+// Nothing is proved of how the tiles are dealt into shares, so this checks that none is in two.
+fn move_records(
+  _space: Space,
+  _radius: F64,
+  take found: List<(Size, Record)>,
+  edit records: [Record],
+  edit has_record: [Bool],
+) {
+  claim every t in 0.._space.tiles.size {
+    every lane in 0..lanes {
+      added_so_far(_space, _radius, has_record, t, lane)
+        == added_so_far(_space, _radius, old has_record, t, lane)
+          + owed(_space, _radius, found, t, lane)
+    }
+  }
+
+  for done, (a, record) in take found {
+    invariant every t in 0.._space.tiles.size {
+      every lane in 0..lanes {
+        added_so_far(_space, _radius, has_record, t, lane)
+          == added_so_far(_space, _radius, old has_record, t, lane)
+            + owed(_space, _radius, (old found)[..done], t, lane)
+      }
+    }
+
+    if has_record[a] { panic("a tile was counted twice") }
+    spec before = has_record
+    has_record[a] = true
+    records[a] = record
+    prove every t in 0.._space.tiles.size {
+      every lane in 0..lanes {
+        added_so_far(_space, _radius, has_record, t, lane)
+          == added_so_far(_space, _radius, before, t, lane) + added_by(_space, _radius, a, t, lane)
+      }
+    } by {
+      one_more_record(_space, _radius, before, a, t, lane)
+    }
+  }
 }
 
 // Returns, for each tile, the lanes whose points have at least so many neighbors.
@@ -70,60 +168,112 @@ pub inline fn Record.each_row(self, block: Block, wanted: u64, visit: fn(Lane, u
 }
 
 // What some of the patches add to the counts of the tiles that they touch, and their records.
-type Share {
-  counts: List<(Size, Counts)>,
-  // Where each tile is in `counts`.
-  places: Map<Size, Size>,
-  records: List<(Size, Record)>,
-}
+type Share { tally: Tally, records: List<(Size, Record)> }
 
 // Later patches have more work, so a share takes patches from all along the list, and the first
 // shares take the last ones.
 fn Share.new(space: Space, radius: F64, allowance: Size, first: Size) -> Share {
-  var share = Share { counts: [], places: Map(), records: [] }, probe = Probe(space, radius)
+  claim if is_exact(space, radius) { result.is_right(space, radius) }
+
+  var share = Share { tally: Tally { counts: [], places: Map() }, records: [] }
+  var probe = Probe(space, radius)
+  proof no_tile_is_missed(space, radius)
   for from_end in first..space.patches.size by space.share_count() {
+    invariant probe.is_for(space, radius)
+    invariant if is_exact(space, radius) { share.is_right(space, radius) }
+
     p = space.patches.size - 1 - from_end
     home = space.patches[p]
-    for at, near in space.tiles_near(home, p + 1, radius) {
-      share.count_tile(space, edit probe, home.start + at, near, allowance)
+    lists = space.tiles_near(home, p + 1, radius)
+    prove if is_exact(space, radius) {
+      every at, near in lists { space.are_all_near(radius, home.start + at, near) }
+    } by {
+      unfold space.keeps_near_tiles(radius)
+    }
+
+    for at, near in lists {
+      invariant probe.is_for(space, radius)
+      invariant if is_exact(space, radius) { share.is_right(space, radius) }
+
+      record =
+        count_tile(space, radius, edit probe, edit share.tally, home.start + at, near, allowance)
+      share.records.push((home.start + at, record))
     }
   }
 
   share
 }
 
-simd fn Share.count_tile(
-  edit self,
+simd fn count_tile(
   space: Space,
+  _radius: F64,
   edit probe: Probe,
+  edit tally: Tally,
   a: Size,
   near: [Size],
   allowance: Size,
-) {
+) -> Record {
+  spec is_sound = is_exact(space, _radius) and space.are_all_near(_radius, a, near)
+  proved require probe.is_for(space, _radius), is_rising(near), a < space.tiles.size
+  claim probe.is_for(space, _radius)
+  claim if is_sound {
+    every t in 0..space.tiles.size {
+      every lane in 0..lanes {
+        total(tally.counts, t, lane)
+          == total(old tally.counts, t, lane) + added_by(space, _radius, a, t, lane)
+      }
+    }
+  }
+
   var record = Record(), own = [u32(0); lanes], spent: Size = 0
-  for b in reverse near {
+  spec var end = a + 1
+  proof later_add_nothing(space, _radius, a)
+  for at, b in reverse near {
+    invariant probe.is_for(space, _radius)
+    invariant end == min(near.get(at) else a + 1, a + 1)
+    invariant if is_sound {
+      every lane in 0..lanes {
+        own[lane] + in_rows(space, _radius, a, lane, end) == in_rows(space, _radius, a, lane, a + 1)
+      }
+    }
+
+    invariant if is_sound {
+      every t in 0..space.tiles.size {
+        every lane in 0..lanes {
+          total(tally.counts, t, lane)
+            == total(old tally.counts, t, lane)
+              + if t >= end { in_column(space, _radius, a, t, lane) } else { 0 }
+        }
+      }
+    }
+
     if b > a { continue }
 
+    proof if is_sound {
+      prove every t in b + 1..end { not near.has(t) }
+      skipped_add_nothing(space, _radius, a, b + 1, end)
+    }
+
+    spec end = b
     matched = if b == a {
       probe.run_within(space, a)
     } else {
       probe.run(space, a, u64.max_value(), b)
     }
 
-    if matched == 0 { continue }
+    prove if is_sound { has_block(probe.masks, matched, space, _radius, a, b) }
+    prove every lane in 0..lanes {
+      in_rows(space, _radius, a, lane, b + 1)
+        == in_rows(space, _radius, a, lane, b) + in_row(space, _radius, a, lane, b)
+    }
 
-    var columns = [u8(0); lanes]
-    each_lane(matched, row => {
-      neighbors = probe.neighbors(row)
-      own[row] += u32(neighbors.count_ones())
-      for k in 0..lanes {
-        columns[k] = columns[k] +% if (neighbors >> k) & 1 != 0 { 1 } else { 0 }
-      }
-    })
+    if matched == 0 {
+      proof if is_sound { unseen_adds_nothing(space, _radius, a, b) }
+      continue
+    }
 
-    var widened = [u32(0); lanes]
-    for k in 0..lanes { widened[k] = u32(columns[k]) }
-    @add_counts(b, widened)
+    proof if is_sound { block_is_counted(probe.masks, matched, space, _radius, a, b) }
+    tally.add(b, count_block(probe.masks, matched, edit own))
 
     if b != a { spent += 3 + matched.count_ones() }
     if spent <= allowance {
@@ -134,15 +284,108 @@ simd fn Share.count_tile(
     }
   }
 
-  @add_counts(a, own)
-  @records.push((a, record))
+  proof if is_sound {
+    prove every t in 0..end { not near.has(t) }
+    skipped_add_nothing(space, _radius, a, 0, end)
+  }
+
+  tally.add(a, own)
+  prove every t in 0..space.tiles.size {
+    every lane in 0..lanes {
+      added_by(space, _radius, a, t, lane)
+        == in_column(space, _radius, a, t, lane)
+          + if t == a { in_rows(space, _radius, a, lane, a + 1) } else { 0 }
+    }
+  } by {
+    unfold added_by(space, _radius, a, t, lane)
+  }
+
+  record
 }
 
-inline fn Share.add_counts(edit self, t: Size, added: Counts) {
-  place = @places.get_or_insert(t, @counts.size)
-  if place == @counts.size { @counts.push((t, added)) } else { add(edit @counts[place].1, added) }
+// Adds the matched rows' numbers of neighbors to `rows`, and returns the columns'.
+inline fn count_block(neighbors: [u64; lanes], matched: u64, edit rows: Counts) -> Counts {
+  claim every i in 0..lanes {
+    rows[i] == (old rows)[i] + if has_bit(matched, i) { neighbors[i].count_ones() } else { 0 }
+  }
+
+  claim every j in 0..lanes { result[j] == ones_in_column(neighbors, matched, j, lanes) }
+
+  var columns = [u8(0); lanes]
+  proof no_rows_between(neighbors, matched, 0, masks.first_set_bit(matched))
+  each_lane(matched, row => {
+    invariant every i in 0..lanes {
+      rows[i]
+        == (old rows)[i]
+          + if i < row and has_bit(matched, i) { neighbors[i].count_ones() } else { 0 }
+    }
+
+    invariant every j in 0..lanes { columns[j] == ones_in_column(neighbors, matched, j, row) }
+
+    mask = neighbors[row]
+    rows[row] += u32(mask.count_ones())
+    spec before = columns
+    for k in 0..lanes {
+      invariant every j in 0..lanes { columns[j] == before[j] + Int(j < k and has_bit(mask, j)) }
+
+      columns[k] = columns[k] +% if (mask >> k) & 1 != 0 { 1 } else { 0 }
+    }
+
+    prove every j in 0..lanes { columns[j] == ones_in_column(neighbors, matched, j, row + 1) }
+    prove every next in row + 1..lanes + 1 {
+      if every i in row + 1..next { not has_bit(matched, i) } {
+        every j in 0..lanes { columns[j] == ones_in_column(neighbors, matched, j, next) }
+      }
+    } by {
+      no_rows_between(neighbors, matched, row + 1, next)
+    }
+  })
+
+  var widened = [u32(0); lanes]
+  for k in 0..lanes { widened[k] = u32(columns[k]) }
+  widened
+}
+
+// Counts for just the tiles that a share has touched.
+type Tally {
+  counts: List<(Size, Counts)>,
+  // Where each tile is in `counts`.
+  places: Map<Size, Size>,
+}
+  claim every t, place in @places { place < @counts.size and @counts[place].0 == t }
+
+inline fn Tally.add(edit self, to: Size, added: Counts) {
+  claim every t: Int {
+    every lane in 0..lanes {
+      total(@counts, t, lane)
+        == total(old @counts, t, lane) + if t == to { Int(added[lane]) } else { 0 }
+    }
+  }
+
+  place = @places.get_or_insert(to, @counts.size)
+  if place == @counts.size { @counts.push((to, added)) } else { add(edit @counts[place].1, added) }
+}
+
+fn Tally.add_to(self, edit counts: [Counts]) {
+  claim every t in 0..counts.size {
+    every lane in 0..lanes {
+      counts[t][lane] == (old counts)[t][lane] + total(@counts, t, lane)
+    }
+  }
+
+  for done, (to, added) in @counts {
+    invariant every t in 0..counts.size {
+      every lane in 0..lanes {
+        counts[t][lane] == (old counts)[t][lane] + total(@counts[..done], t, lane)
+      }
+    }
+
+    add(edit counts[to], added)
+  }
 }
 
 inline fn add(edit counts: Counts, added: Counts) {
+  claim every k in 0..lanes { counts[k] == (old counts)[k] + added[k] }
+
   for k in 0..lanes { counts[k] += added[k] }
 }

@@ -18,6 +18,10 @@ pub spec fn is_exact(space: Space, radius: F64) -> Bool {
     and space.keeps_near_tiles(radius)
 }
 
+pub proof fn no_tile_is_missed(space: Space, radius: F64) {
+  claim if is_exact(space, radius) { space.keeps_near_tiles(radius) }
+}
+
 spec fn runs_exactly(space: Space, radius: F64) -> Bool {
   opaque
 

@@ -124,6 +124,13 @@ pub proof fn nearness_is_mutual(space: Space, radius: F64, a: Int, b: Int) {
   }
 }
 
+pub proof fn is_near_itself(space: Space, radius: F64, t: Int, lane: Int) {
+  require space.point(t, lane) >= 0
+  claim space.are_near(radius, t, lane, t, lane)
+
+  rules.is_its_own_neighbor(space.cloud, radius, space.point(t, lane))
+}
+
 pub spec fn Space.are_apart(self, radius: F64, a: Int, b: Int) -> Bool {
   every i in 0..lanes {
     every j in 0..lanes { not @are_near(radius, a, i, b, j) }
