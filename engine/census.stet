@@ -27,8 +27,9 @@ pub type Record {
   pub readonly blocks: List<Block>,
   // The earlier tiles that hold neighbors, but didn't get a block.
   pub readonly dropped: BitSet,
-  masks: List<u64>,
+  pub readonly masks: List<u64>,
 }
+  claim every block in @blocks { block.start + rows_before(block.rows, lanes) <= @masks.size }
 
 // The `rows` that have neighbors in the `other` tile have one mask each, from `start` on. In a
 // tile's own block, a row only has the columns before it.
@@ -37,6 +38,54 @@ pub data Block { other: Size, rows: u64, start: Size }
 // Each pair of neighbors is seen once, from the later of its two lanes.
 pub spec fn sees(space: Space, radius: F64, a: Int, i: Int, b: Int, j: Int) -> Bool {
   space.are_near(radius, a, i, b, j) and (b < a or b == a and j < i)
+}
+
+pub spec fn is_unseen(space: Space, radius: F64, a: Int, b: Int) -> Bool {
+  every i in 0..lanes {
+    every j in 0..lanes { not sees(space, radius, a, i, b, j) }
+  }
+}
+
+// A row's neighbors in one of the record's blocks.
+pub spec fn Record.mask(self, block: Block, row: Int) -> u64 {
+  opaque
+
+  if has_bit(block.rows, row) {
+    @masks.get(block.start + rows_before(block.rows, row)) else 0
+  } else {
+    0
+  }
+}
+
+pub spec fn Record.has_true_blocks(self, space: Space, radius: F64, a: Int) -> Bool {
+  every block in @blocks {
+    block.other <= a and every i in 0..lanes {
+      every j in 0..lanes {
+        has_bit(@mask(block, i), j) == sees(space, radius, a, i, block.other, j)
+      }
+    }
+  }
+}
+
+pub spec fn Record.covers(self, space: Space, radius: F64, a: Int, b: Int) -> Bool {
+  is_unseen(space, radius, a, b)
+    or if b == a {
+      @blocks.size > 0 and @blocks[0].other == a
+    } else {
+      @dropped.has(b) or any block in @blocks { block.other == b }
+    }
+}
+
+// The blocks have exactly the pairs that tile a sees, apart from those in the dropped tiles.
+pub spec fn Record.is_right(self, space: Space, radius: F64, a: Int) -> Bool {
+  @has_true_blocks(space, radius, a) and every b in 0..a + 1 { @covers(space, radius, a, b) }
+}
+
+// The 8-byte words that the blocks and their masks take.
+pub spec fn Record.words(self) -> Int { 3 * @blocks.size + @masks.size }
+
+pub spec fn Census.has_records(self, space: Space, radius: F64) -> Bool {
+  every t, record in @records { record.is_right(space, radius, t) }
 }
 
 pub spec fn Census.has_counts(self, space: Space, radius: F64) -> Bool {
@@ -49,7 +98,12 @@ pub spec fn Census.has_counts(self, space: Space, radius: F64) -> Bool {
 
 pub fn Census.new(space: Space, radius: F64) -> Census {
   claim result.counts.size == space.tiles.size and result.records.size == space.tiles.size
-  claim if is_exact(space, radius) { result.has_counts(space, radius) }
+  claim if is_exact(space, radius) {
+    result.has_counts(space, radius) and result.has_records(space, radius)
+  }
+
+  // However many neighbors there are, what's kept of them only grows with the input.
+  claim every record in result.records { record.words() <= 8 * space.cloud.dimensions + 323 }
 
   // The allowance comes to a byte for each coordinate, or 32 bytes for each point if that's more.
   dimensions = if space.tiles.is_empty() { 0 } else { space.cloud.dimensions }
@@ -59,7 +113,11 @@ pub fn Census.new(space: Space, radius: F64) -> Census {
 // `allowance` is how many 8-byte words a tile may keep, apart from its own block.
 pub fn Census.with_allowance(space: Space, radius: F64, allowance: Size) -> Census {
   claim result.counts.size == space.tiles.size and result.records.size == space.tiles.size
-  claim if is_exact(space, radius) { result.has_counts(space, radius) }
+  claim if is_exact(space, radius) {
+    result.has_counts(space, radius) and result.has_records(space, radius)
+  }
+
+  claim every record in result.records { record.is_within(allowance) }
 
   shares = parallel.filled_by(space.share_count(), first => Share(space, radius, allowance, first))
 
@@ -73,6 +131,8 @@ pub fn Census.with_allowance(space: Space, radius: F64, allowance: Size) -> Cens
   }
 
   for share in take shares {
+    invariant every record in records { record.is_within(allowance) }
+    invariant if is_exact(space, radius) { are_right(space, radius, records, has_record) }
     invariant counts.size == space.tiles.size
       and records.size == counts.size
       and has_record.size == counts.size
@@ -86,7 +146,7 @@ pub fn Census.with_allowance(space: Space, radius: F64, allowance: Size) -> Cens
 
     prove if is_exact(space, radius) { share.is_right(space, radius) }
     share.tally.add_to(edit counts)
-    move_records(space, radius, take share.records, edit records, edit has_record)
+    move_records(space, radius, allowance, take share.records, edit records, edit has_record)
   }
 
   if has_record.has(false) { panic("a tile wasn't counted") }
@@ -113,10 +173,17 @@ pub fn Census.with_allowance(space: Space, radius: F64, allowance: Size) -> Cens
 fn move_records(
   _space: Space,
   _radius: F64,
+  _allowance: Size,
   take found: List<(Size, Record)>,
   edit records: [Record],
   edit has_record: [Bool],
 ) {
+  spec were_right = are_right(_space, _radius, old records, old has_record)
+    and every (a, record) in (old found) { record.is_right(_space, _radius, a) }
+  proved require every record in records { record.is_within(_allowance) }
+  proved require every (_, record) in found { record.is_within(_allowance) }
+  claim every record in records { record.is_within(_allowance) }
+  claim if were_right { are_right(_space, _radius, records, has_record) }
   claim every t in 0.._space.tiles.size {
     every lane in 0..lanes {
       added_so_far(_space, _radius, has_record, t, lane)
@@ -126,6 +193,8 @@ fn move_records(
   }
 
   for done, (a, record) in take found {
+    invariant every kept in records { kept.is_within(_allowance) }
+    invariant if were_right { are_right(_space, _radius, records, has_record) }
     invariant every t in 0.._space.tiles.size {
       every lane in 0..lanes {
         added_so_far(_space, _radius, has_record, t, lane)
@@ -160,11 +229,70 @@ pub simd fn Census.lanes_with_at_least(self, space: Space, least: Int) -> List<u
 
 fn Record.new() -> Record { Record { blocks: [], dropped: BitSet(), masks: [] } }
 
-// Visits the wanted rows of a block, each with its neighbors among the other tile's lanes.
-pub inline fn Record.each_row(self, block: Block, wanted: u64, visit: fn(Lane, u64)) {
-  each_lane(block.rows & wanted, row => {
-    visit(row, @masks[block.start + (block.rows & (bit(row) - 1)).count_ones()])
+// Adds a block for the matched rows.
+inline fn Record.keep(edit self, other: Size, matched: u64, neighbors: [u64; lanes]) {
+  spec added = Block { other, rows: matched, start: old @masks.size }
+  claim @blocks == old @blocks + [added] and identical(@dropped, old @dropped)
+  claim @masks.size == old @masks.size + matched.count_ones()
+  claim every i in 0..lanes {
+    @mask(added, i) == if has_bit(matched, i) { neighbors[i] } else { 0 }
+  }
+
+  claim every block in old @blocks {
+    every i in 0..lanes { @mask(block, i) == (old self).mask(block, i) }
+  }
+
+  spec before = self
+  start = @masks.size
+  push_rows(edit @masks, matched, neighbors)
+  @blocks.push(Block { other, rows: matched, start })
+  proof rows_are_ones(matched)
+  prove every block in before.blocks {
+    every i in 0..lanes { @mask(block, i) == before.mask(block, i) }
+  } by {
+    rows_grow(block.rows, i + 1, lanes)
+  }
+}
+
+inline fn push_rows(edit kept: List<u64>, matched: u64, neighbors: [u64; lanes]) {
+  claim kept.size == old kept.size + rows_before(matched, lanes) and (old kept).is_prefix_of(kept)
+  claim every i in 0..lanes {
+    if has_bit(matched, i) {
+      kept.get(old kept.size + rows_before(matched, i)) == neighbors[i]
+    }
+  }
+
+  proof rows_stay(matched, 0, masks.first_set_bit(matched))
+  each_lane(matched, row => {
+    invariant kept.size == old kept.size + rows_before(matched, row)
+      and (old kept).is_prefix_of(kept)
+    invariant every i in 0..row {
+      if has_bit(matched, i) {
+        kept.get(old kept.size + rows_before(matched, i)) == neighbors[i]
+      }
+    }
+
+    kept.push(neighbors[row])
+    prove every next in row + 1..lanes + 1 {
+      if every i in row + 1..next { not has_bit(matched, i) } {
+        rows_before(matched, next) == rows_before(matched, row) + 1
+      }
+    } by {
+      rows_stay(matched, row + 1, next)
+    }
   })
+}
+
+// Returns the neighbors that one of a block's rows has among the other tile's lanes.
+pub inline fn Record.neighbors(self, block: Block, row: Lane) -> u64 {
+  claim if has_bit(block.rows, row) { result == @mask(block, row) }
+
+  proof lower_rows_are_ones(block.rows, row)
+  @masks[block.start + (block.rows & (bit(row) - 1)).count_ones()]
+}
+
+pub proof fn other_rows_are_empty(record: Record, block: Block) {
+  claim every row in 0..lanes { has_bit(block.rows, row) or record.mask(block, row) == 0 }
 }
 
 // What some of the patches add to the counts of the tiles that they touch, and their records.
@@ -174,6 +302,7 @@ type Share { tally: Tally, records: List<(Size, Record)> }
 // shares take the last ones.
 fn Share.new(space: Space, radius: F64, allowance: Size, first: Size) -> Share {
   claim if is_exact(space, radius) { result.is_right(space, radius) }
+  claim every (_, record) in result.records { record.is_within(allowance) }
 
   var share = Share { tally: Tally { counts: [], places: Map() }, records: [] }
   var probe = Probe(space, radius)
@@ -181,6 +310,7 @@ fn Share.new(space: Space, radius: F64, allowance: Size, first: Size) -> Share {
   for from_end in first..space.patches.size by space.share_count() {
     invariant probe.is_for(space, radius)
     invariant if is_exact(space, radius) { share.is_right(space, radius) }
+    invariant every (_, kept) in share.records { kept.is_within(allowance) }
 
     p = space.patches.size - 1 - from_end
     home = space.patches[p]
@@ -194,6 +324,7 @@ fn Share.new(space: Space, radius: F64, allowance: Size, first: Size) -> Share {
     for at, near in lists {
       invariant probe.is_for(space, radius)
       invariant if is_exact(space, radius) { share.is_right(space, radius) }
+      invariant every (_, kept) in share.records { kept.is_within(allowance) }
 
       record =
         count_tile(space, radius, edit probe, edit share.tally, home.start + at, near, allowance)
@@ -216,6 +347,8 @@ simd fn count_tile(
   spec is_sound = is_exact(space, _radius) and space.are_all_near(_radius, a, near)
   proved require probe.is_for(space, _radius), is_rising(near), a < space.tiles.size
   claim probe.is_for(space, _radius)
+  claim result.is_within(allowance)
+  claim if is_sound { result.is_right(space, _radius, a) }
   claim if is_sound {
     every t in 0..space.tiles.size {
       every lane in 0..lanes {
@@ -231,6 +364,16 @@ simd fn count_tile(
   for at, b in reverse near {
     invariant probe.is_for(space, _radius)
     invariant end == min(near.get(at) else a + 1, a + 1)
+    invariant if end > a {
+      spent == 0 and record.blocks.size == 0 and record.masks.size == 0
+    }
+
+    invariant record.is_within(min(spent, allowance))
+    invariant if is_sound { record.has_true_blocks(space, _radius, a) }
+    invariant if is_sound {
+      every t in end..a + 1 { record.covers(space, _radius, a, t) }
+    }
+
     invariant if is_sound {
       every lane in 0..lanes {
         own[lane] + in_rows(space, _radius, a, lane, end) == in_rows(space, _radius, a, lane, a + 1)
@@ -276,12 +419,7 @@ simd fn count_tile(
     tally.add(b, count_block(probe.masks, matched, edit own))
 
     if b != a { spent += 3 + matched.count_ones() }
-    if spent <= allowance {
-      record.blocks.push(Block { other: b, rows: matched, start: record.masks.size })
-      each_lane(matched, row => record.masks.push(probe.neighbors(row)))
-    } else {
-      record.dropped.add(b)
-    }
+    if spent <= allowance { record.keep(b, matched, probe.masks) } else { record.dropped.add(b) }
   }
 
   proof if is_sound {

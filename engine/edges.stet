@@ -60,8 +60,8 @@ simd fn add_kept(
 ) {
   record = census.records[home]
   for block in record.blocks {
-    record.each_row(block, wanted, (lane, neighbors) => {
-      near = neighbors & cores[block.other]
+    each_lane(block.rows & wanted, lane => {
+      near = record.neighbors(block, lane) & cores[block.other]
       if near != 0 {
         contacts.push(Contact { lane, tile: block.other, cores: near })
       }
@@ -69,7 +69,8 @@ simd fn add_kept(
   }
 
   for (t, block) in later_blocks {
-    census.records[t].each_row(block, cores[t], (row, neighbors) => {
+    each_lane(block.rows & cores[t], row => {
+      neighbors = census.records[t].neighbors(block, row)
       each_lane(neighbors & wanted, lane => contacts.push(Contact {
         lane,
         tile: t,

@@ -86,7 +86,8 @@ fn merge(edit pieces: [List<Piece>], chains: Size, links: [List<Link>]) -> Size 
 simd fn own_pieces(record: Record, t: Size, cores: u64) -> List<Piece> {
   var pieces = List<Piece>(), alone = cores
   if record.blocks.first() is some(block) and block.other == t {
-    record.each_row(block, cores, (row, neighbors) => {
+    each_lane(block.rows & cores, row => {
+      neighbors = record.neighbors(block, row)
       if neighbors & cores == 0 { return }
 
       var joined = (neighbors & cores) | bit(row)
@@ -112,7 +113,7 @@ simd fn kept_links(record: Record, t: Size, pieces: [List<Piece>]) -> List<Link>
       if piece.lanes & block.rows == 0 { continue }
 
       var reached: u64 = 0
-      record.each_row(block, piece.lanes, (_, neighbors) => { reached |= neighbors })
+      each_lane(block.rows & piece.lanes, row => { reached |= record.neighbors(block, row) })
       for other in pieces[block.other] {
         if other.lanes & reached != 0 { links.push((piece.chain, other.chain)) }
       }

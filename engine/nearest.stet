@@ -74,6 +74,9 @@ const most_listed = 8 * lanes
 
 // Searches among the `near` tiles for the points of the tile `home`.
 pub simd fn Searcher.run(edit self, space: Space, home: Tile, near: [Size]) -> Findings {
+  // However many points tie, a tile keeps at most eight of them for each lane.
+  claim result.listed.size <= 8 * lanes
+
   cloud = space.cloud
   limit = compare.limit_for(cloud, @cap)
   var lows = [F64.infinity(); lanes]
@@ -113,6 +116,8 @@ pub simd fn Searcher.run(edit self, space: Space, home: Tile, near: [Size]) -> F
 // Measures the lanes that can't wait. One that found too few points to pull in its limit has no
 // upper bound, and long lists aren't kept.
 fn Findings.close(edit self, cloud: Cloud, home: Tile, cap: F64) {
+  claim @listed.size <= most_listed
+
   if @listed.size > most_listed {
     radii = parallel.filled_by(lanes, lane => {
       if @lows[lane] == @highs[lane] {

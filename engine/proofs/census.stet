@@ -32,12 +32,6 @@ spec fn added_by(space: Space, radius: F64, a: Int, t: Int, lane: Int) -> Int {
     + if t == a { in_rows(space, radius, a, lane, a + 1) } else { 0 }
 }
 
-spec fn is_unseen(space: Space, radius: F64, a: Int, b: Int) -> Bool {
-  every i in 0..lanes {
-    every j in 0..lanes { not sees(space, radius, a, i, b, j) }
-  }
-}
-
 proof fn unseen_adds_nothing(space: Space, radius: F64, a: Int, b: Int) {
   require is_unseen(space, radius, a, b)
   claim every i in 0..lanes { in_row(space, radius, a, i, b) == 0 } by {
@@ -272,11 +266,12 @@ spec fn owed(space: Space, radius: F64, records: [(Size, Record)], t: Int, lane:
 }
 
 spec fn Share.is_right(self, space: Space, radius: F64) -> Bool {
-  every t in 0..space.tiles.size {
-    every lane in 0..lanes {
-      total(@tally.counts, t, lane) == owed(space, radius, @records, t, lane)
+  (every (a, record) in @records { record.is_right(space, radius, a) })
+    and every t in 0..space.tiles.size {
+      every lane in 0..lanes {
+        total(@tally.counts, t, lane) == owed(space, radius, @records, t, lane)
+      }
     }
-  }
 }
 
 // What the tiles that have a record so far add to a lane.
@@ -316,4 +311,61 @@ proof fn all_records_add_up(space: Space, radius: F64, has_record: [Bool], t: In
     a => if has_record.get(a) == true { added_by(space, radius, a, t, lane) } else { 0 },
     a => added_by(space, radius, a, t, lane),
   )
+}
+
+// A tile's own block doesn't come out of the allowance.
+spec fn Record.is_within(self, allowance: Int) -> Bool { @words() <= allowance + 3 + lanes }
+
+spec fn are_right(space: Space, radius: F64, records: [Record], has_record: [Bool]) -> Bool {
+  every t, record in records {
+    if has_record.get(t) == true { record.is_right(space, radius, t) }
+  }
+}
+
+spec fn rows_before(rows: u64, end: Int) -> Int {
+  claim result >= 0
+
+  if end <= 0 { 0 } else { rows_before(rows, end - 1) + Int(has_bit(rows, end - 1)) }
+}
+
+proof fn rows_grow(rows: u64, start: Int, end: Int) {
+  require 0 <= start <= end
+  decreases end - start
+  claim rows_before(rows, start) <= rows_before(rows, end)
+
+  if start < end { rows_grow(rows, start, end - 1) }
+}
+
+proof fn rows_stay(rows: u64, start: Int, end: Int) {
+  require 0 <= start <= end, every i in start..end { not has_bit(rows, i) }
+  decreases end - start
+  claim rows_before(rows, start) == rows_before(rows, end)
+
+  if start < end { rows_stay(rows, start, end - 1) }
+}
+
+proof fn rows_are_counted(rows: u64, kept: u64, end: Int) {
+  require 0 <= end, every k in 0..end { has_bit(kept, k) == has_bit(rows, k) }
+  decreases end
+  claim rows_before(rows, end) == range_list(0, end).count(k => has_bit(kept, k))
+
+  if end > 0 { rows_are_counted(rows, kept, end - 1) }
+}
+
+proof fn rows_are_ones(rows: u64) {
+  claim rows_before(rows, lanes) == rows.count_ones()
+
+  ones_are_bits(rows)
+  rows_are_counted(rows, rows, lanes)
+}
+
+proof fn lower_rows_are_ones(rows: u64, row: Lane) {
+  claim rows_before(rows, row) == (rows & (bit(row) - 1)).count_ones()
+
+  lower = rows & (bit(row) - 1)
+  prove every k in 0..lanes { has_bit(lower, k) == (k < row and has_bit(rows, k)) }
+  rows_are_ones(lower)
+  rows_stay(lower, row, lanes)
+  rows_are_counted(rows, lower, row)
+  rows_are_counted(lower, lower, row)
 }
