@@ -186,7 +186,13 @@ pub fn Points.cluster(self, radius: F64, min_points: Int) -> Clustering fails Pr
 
   census = Census(@space, radius)
   cores = census.lanes_with_at_least(@space, min_points)
-  (pieces, chain_count) = links.join(@space, census, cores, radius)
+  (pieces, chain_count) = links.join(
+    @space,
+    census,
+    cores,
+    radius,
+    proof_only(links.Truth { space: @space, radius, cores, colors: [] }),
+  )
   chains = edges.attach(@space, @ids, census, cores, pieces, radius)
 
   // Going by ID numbers the groups in the same way for any order of the input.

@@ -220,6 +220,15 @@ fn move_records(
 
 // Returns, for each tile, the lanes whose points have at least so many neighbors.
 pub simd fn Census.lanes_with_at_least(self, space: Space, least: Int) -> List<u64> {
+  claim result.size == @counts.size
+  claim if least >= 0 and @counts.size == space.tiles.size {
+    every t, mask in result {
+      every lane in 0..lanes {
+        has_bit(mask, lane) == (lane < space.tiles[t].points.size and @counts[t][lane] >= least)
+      }
+    }
+  }
+
   count = u32.of(least) else return List.filled(@counts.size, u64(0))
   List.filled_by(
     @counts.size,

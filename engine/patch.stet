@@ -18,6 +18,7 @@ pub spec fn are_in_order(patches: [Patch], tile_count: Int) -> Bool {
 // Returns patches that hold each tile once, in order.
 pub fn of_tiles(cloud: Cloud, tiles: [Tile]) -> List<Patch> {
   claim are_in_order(result, tiles.size)
+  claim result.size > 0 or tiles.size == 0
 
   var runs = List<(Size, Size)>(), start: Size = 0
   for end in 1..=tiles.size {

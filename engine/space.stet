@@ -19,6 +19,7 @@ pub type Space {
 }
   claim are_slots(@tiles, @slots) and @slots.size == @cloud.size
   claim patch.are_in_order(@patches, @tiles.size)
+  claim @patches.size > 0 or @tiles.size == 0
 
 // Every point is in exactly one lane, and no lane holds anything else.
 pub spec fn are_slots(tiles: [Tile], slots: [Size]) -> Bool {
