@@ -186,14 +186,10 @@ pub fn Points.cluster(self, radius: F64, min_points: Int) -> Clustering fails Pr
 
   census = Census(@space, radius)
   cores = census.lanes_with_at_least(@space, min_points)
-  (pieces, chain_count) = links.join(
-    @space,
-    census,
-    cores,
-    radius,
-    proof_only(links.Truth { space: @space, radius, cores, colors: [] }),
-  )
-  chains = edges.attach(@space, @ids, census, cores, pieces, radius)
+  truth: ProofOnly<links.Truth> =
+    proof_only(links.Truth { space: @space, radius, cores, colors: [] })
+  (pieces, chain_count) = links.join(@space, census, cores, radius, truth)
+  chains = edges.attach(@space, @ids, census, cores, pieces, radius, truth)
 
   // Going by ID numbers the groups in the same way for any order of the input.
   chains_by_id = parallel.map(@by_id, point => {

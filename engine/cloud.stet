@@ -3,6 +3,7 @@
 
 import ./exact
 import ./precise
+import ./rules
 
 // Every coordinate is finite.
 pub type Cloud {
@@ -40,6 +41,8 @@ pub fn scale_for(coordinates: [F64], dimensions: Int) -> F64 {
 pub fn Cloud.point(self, index: Size) -> [F64] { @coordinates.chunk(index, @dimensions) }
 
 pub fn Cloud.distance(self, from: Size, to: Size) -> Distance {
+  claim result.from == from and result.to == to
+
   square = estimate_square(@point(from), @point(to))
   is_exact = square < first_inexact_whole
     and square == square.floor()
@@ -73,6 +76,30 @@ pub fn Cloud.compare(self, a: Distance, b: Distance) -> Int {
   var difference = @exact_square(a)
   difference.subtract_square(@point(b.from), @point(b.to))
   difference.sign()
+}
+
+// `compare` is right about any two distances from one point. This is part of `probe.is_exact`.
+pub spec fn Cloud.compares_exactly(self) -> Bool {
+  opaque
+
+  every a: Distance {
+    every b: Distance {
+      if a.from == b.from
+          and @has_measured(a)
+          and @has_measured(b)
+          and @compare(a, b) returns order {
+        (order < 0) == (rules.square(self, a.from, a.to) < rules.square(self, a.from, b.to))
+          and (order == 0) == (rules.square(self, a.from, a.to) == rules.square(self, a.from, b.to))
+      }
+    }
+  }
+}
+
+pub spec fn Cloud.has_measured(self, distance: Distance) -> Bool {
+  opaque
+
+  @distance(distance.from, distance.to) returns _
+    and identical(@distance(distance.from, distance.to), distance)
 }
 
 // Returns the least radius that the distance is within. That's infinite if no F64 is enough.

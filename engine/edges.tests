@@ -7,14 +7,9 @@ fn outcome(space: Space, radius: F64, min_points: Int, allowance: Size) -> List<
   ids = List.filled_by(space.cloud.size, i => i)
   census = Census.with_allowance(space, radius, allowance)
   cores = census.lanes_with_at_least(space, min_points)
-  (pieces, _) = links.join(
-    space,
-    census,
-    cores,
-    radius,
-    proof_only(links.Truth { space, radius, cores, colors: [] }),
-  )
-  chains = attach(space, ids, census, cores, pieces, radius)
+  truth: ProofOnly<Truth> = proof_only(Truth { space, radius, cores, colors: [] })
+  (pieces, _) = links.join(space, census, cores, radius, truth)
+  chains = attach(space, ids, census, cores, pieces, radius, truth)
   var firsts = Map<u32, Size>()
   List<(u32, Size?)>.filled_by(ids.size, point => {
     (t, lane) = space.locate(point)

@@ -9,17 +9,22 @@ import ./space { Space }
 import ./tile { Lane, Tile, bit, each_lane, lanes }
 
 // The pairs that a probe finds are exactly the neighbors, whatever it was used for before, and
-// `tiles_near` rules out no tile that has one.
+// `tiles_near` rules out no tile that has one. Two distances are put in the right order.
 pub spec fn is_exact(space: Space, radius: F64) -> Bool {
   opaque
 
   runs_exactly(space, radius)
     and runs_within_exactly(space, radius)
     and space.keeps_near_tiles(radius)
+    and space.cloud.compares_exactly()
 }
 
 pub proof fn no_tile_is_missed(space: Space, radius: F64) {
   claim if is_exact(space, radius) { space.keeps_near_tiles(radius) }
+}
+
+pub proof fn order_is_exact(space: Space, radius: F64) {
+  claim if is_exact(space, radius) { space.cloud.compares_exactly() }
 }
 
 spec fn runs_exactly(space: Space, radius: F64) -> Bool {

@@ -39,6 +39,13 @@ pub spec fn neighbor_count(cloud: Cloud, radius: F64, p: Int) -> Int {
   range_list(0, cloud.size).count(q => are_neighbors(cloud, radius, p, q))
 }
 
+// p is nearer than q to the point `from`, or as near and has the lower ID.
+pub spec fn is_nearer(cloud: Cloud, ids: [Int], from: Int, p: Int, q: Int) -> Bool {
+  square(cloud, from, p) < square(cloud, from, q)
+    or square(cloud, from, p) == square(cloud, from, q)
+      and (ids.get(p) else 0) < (ids.get(q) else 0)
+}
+
 pub proof fn neighbors_are_mutual(cloud: Cloud, radius: F64, p: Int, q: Int) {
   claim are_neighbors(cloud, radius, p, q) == are_neighbors(cloud, radius, q, p)
 
@@ -52,4 +59,20 @@ pub proof fn is_its_own_neighbor(cloud: Cloud, radius: F64, p: Int) {
   claim are_neighbors(cloud, radius, p, p)
 
   prove square(cloud, p, p) == 0 by { unfold square(cloud, p, p) }
+}
+
+pub proof fn two_neighbors(cloud: Cloud, radius: F64, p: Int, q: Int) {
+  require 0 <= p < cloud.size, 0 <= q < cloud.size, p != q, are_neighbors(cloud, radius, p, q)
+  claim neighbor_count(cloud, radius, p) >= 2
+
+  is_its_own_neighbor(cloud, radius, p)
+  unfold neighbor_count(cloud, radius, p)
+  count_differs_at(
+    range_list(0, cloud.size),
+    p,
+    r => are_neighbors(cloud, radius, p, r),
+    r => r != p and are_neighbors(cloud, radius, p, r),
+  )
+  prove range_list(0, cloud.size)[q] == q
+  prove range_list(0, cloud.size).count(r => r != p and are_neighbors(cloud, radius, p, r)) >= 1
 }
