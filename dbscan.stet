@@ -4,9 +4,8 @@ pub module
 
 import parallel
 import ./engine/census { Census }
+import ./engine/chains
 import ./engine/cloud { Cloud }
-import ./engine/edges
-import ./engine/links
 import ./engine/numbering { Numbering }
 import ./engine/probe
 import ./engine/radii
@@ -184,25 +183,20 @@ pub fn Points.cluster(self, radius: F64, min_points: Int) -> Clustering fails Pr
   check_radius(radius)
   check_min_points(min_points)
 
-  census = Census(@space, radius)
-  cores = census.lanes_with_at_least(@space, min_points)
-  truth: ProofOnly<links.Truth> =
-    proof_only(links.Truth { space: @space, radius, cores, colors: [] })
-  (pieces, chain_count) = links.join(@space, census, cores, radius, truth)
-  chains = edges.attach(@space, @ids, census, cores, pieces, radius, truth)
+  found = chains.find(@space, @ids, radius, min_points)
 
   // Going by ID numbers the groups in the same way for any order of the input.
   chains_by_id = parallel.map(@by_id, point => {
     (t, lane) = @space.locate(point)
-    chains[t][lane]
+    found.chains[t][lane]
   })
 
-  numbering = Numbering(chains_by_id, chain_count)
+  numbering = Numbering(chains_by_id, found.chain_count)
   ((groups, strays), labels) = parallel.both_complete(
     () => numbering.members(chains_by_id, @sorted_ids),
     () => parallel.filled_by(@ids.size, point => {
       (t, lane) = @space.locate(point)
-      (group, neighbor_count) = (numbering.group(chains[t][lane]), census.counts[t][lane])
+      (group, neighbor_count) = (numbering.group(found.chains[t][lane]), found.counts[t][lane])
       role: Role = if neighbor_count >= min_points {
         :core
       } else if group is none {

@@ -218,6 +218,8 @@ fn move_records(
   }
 }
 
+pub fn Census.into_counts(take self) -> List<Counts> { @counts }
+
 // Returns, for each tile, the lanes whose points have at least so many neighbors.
 pub simd fn Census.lanes_with_at_least(self, space: Space, least: Int) -> List<u64> {
   claim result.size == @counts.size

@@ -3,6 +3,8 @@
 
 import ./cloud { Cloud }
 
+part proofs/rules
+
 // Returns x * 2^1074, which is a whole number for any finite F64.
 pub spec fn units(x: F64) -> Int {
   opaque
@@ -46,33 +48,47 @@ pub spec fn is_nearer(cloud: Cloud, ids: [Int], from: Int, p: Int, q: Int) -> Bo
       and (ids.get(p) else 0) < (ids.get(q) else 0)
 }
 
-pub proof fn neighbors_are_mutual(cloud: Cloud, radius: F64, p: Int, q: Int) {
-  claim are_neighbors(cloud, radius, p, q) == are_neighbors(cloud, radius, q, p)
+// What a clustering is asked for.
+pub spec data Question { cloud: Cloud, ids: List<Int>, radius: F64, min_points: Int }
 
-  prove square(cloud, p, q) == square(cloud, q, p) by {
-    unfold square(cloud, p, q)
-    unfold square(cloud, q, p)
+pub spec fn Question.is_core(self, p: Int) -> Bool {
+  0 <= p < @cloud.size and neighbor_count(@cloud, @radius, p) >= @min_points
+}
+
+// q is a core point, and a neighbor of p.
+pub spec fn Question.is_core_neighbor(self, p: Int, q: Int) -> Bool {
+  @is_core(q) and are_neighbors(@cloud, @radius, p, q)
+}
+
+pub spec fn Question.has_core_neighbor(self, p: Int) -> Bool {
+  any q in 0..@cloud.size { @is_core_neighbor(p, q) }
+}
+
+// Of p's core neighbors, q is the nearest, and has the lowest ID of any that are as near.
+pub spec fn Question.is_nearest_core(self, p: Int, q: Int) -> Bool {
+  @is_core_neighbor(p, q) and every other in 0..@cloud.size {
+    if other != q and @is_core_neighbor(p, other) { is_nearer(@cloud, @ids, p, q, other) }
   }
 }
 
-pub proof fn is_its_own_neighbor(cloud: Cloud, radius: F64, p: Int) {
-  claim are_neighbors(cloud, radius, p, p)
-
-  prove square(cloud, p, p) == 0 by { unfold square(cloud, p, p) }
+pub spec fn Question.are_linked(self, p: Int, q: Int) -> Bool {
+  @is_core(p) and @is_core_neighbor(p, q)
 }
 
-pub proof fn two_neighbors(cloud: Cloud, radius: F64, p: Int, q: Int) {
-  require 0 <= p < cloud.size, 0 <= q < cloud.size, p != q, are_neighbors(cloud, radius, p, q)
-  claim neighbor_count(cloud, radius, p) >= 2
+// So many steps between core neighbors lead from p to q.
+spec fn Question.reaches(self, p: Int, q: Int, steps: Int) -> Bool {
+  decreases steps
 
-  is_its_own_neighbor(cloud, radius, p)
-  unfold neighbor_count(cloud, radius, p)
-  count_differs_at(
-    range_list(0, cloud.size),
-    p,
-    r => are_neighbors(cloud, radius, p, r),
-    r => r != p and are_neighbors(cloud, radius, p, r),
-  )
-  prove range_list(0, cloud.size)[q] == q
-  prove range_list(0, cloud.size).count(r => r != p and are_neighbors(cloud, radius, p, r)) >= 1
+  if steps <= 0 { return p == q }
+  any last in 0..@cloud.size { @reaches(p, last, steps - 1) and @are_linked(last, q) }
+}
+
+// A number with no limit.
+spec data Steps { count: Int }
+
+// A chain of core neighbors leads from p to q.
+pub spec fn Question.are_joined(self, p: Int, q: Int) -> Bool {
+  opaque
+
+  any steps: Steps { steps.count >= 0 and @reaches(p, q, steps.count) }
 }
