@@ -6,12 +6,14 @@ import parallel
 import ./engine/census { Census }
 import ./engine/chains
 import ./engine/cloud { Cloud }
-import ./engine/numbering { Numbering }
+import ./engine/numbering { Numbering, is_rising }
 import ./engine/probe
 import ./engine/radii
-import ./engine/rules
+import ./engine/rules { Question }
 import ./engine/sketch { Sketch }
 import ./engine/space { Space }
+
+part proofs/dbscan
 
 // Why an input was refused.
 pub type Problem =
@@ -73,6 +75,9 @@ pub type Points {
   space: Space,
 }
   claim @ids.size == @space.cloud.size
+  claim is_order(@ids, @by_id)
+    and @sorted_ids.size == @by_id.size
+    and every at, point in @by_id { @sorted_ids[at] == @ids[point] }
 
 // `coordinates` has the first point's `dimensions` numbers, then the second's, and so on. Each
 // point needs an ID of its own.
@@ -102,6 +107,7 @@ spec fn are_meaningful(ids: [Int], coordinates: [F64], dimensions: Int) -> Bool 
 data Checked { by_id: List<Size>, sketches: List<Sketch> }
 
 fn check_points(ids: [Int], coordinates: [F64], dimensions: Int) -> Checked {
+  claim if succeeds { is_order(ids, result.by_id) }
   claim succeeds == are_meaningful(ids, coordinates, dimensions)
 
   if dimensions < 1 { fail Problem.no_dimensions }
@@ -126,6 +132,7 @@ fn check_points(ids: [Int], coordinates: [F64], dimensions: Int) -> Checked {
 
 // Returns the points in the order of their IDs, or none if an ID is repeated.
 fn order_by_id(ids: [Int]) -> List<Size>? {
+  claim if result is some(order) { is_order(ids, order) }
   claim (result is not none) == every i in 0..ids.size { not ids[..i].has(ids[i]) }
 
   var points = List<Size>.filled_by(ids.size, point => point)
@@ -180,10 +187,17 @@ pub fn Points.cluster(self, radius: F64, min_points: Int) -> Clustering fails Pr
     if radius >= 0.0 { fails :bad_min_points } else { fails :bad_radius }
   }
 
+  claim if succeeds { result.is_partition_of(@ids) }
+  claim if succeeds and probe.is_exact(@space, radius) {
+    are_dbscan(result.labels, Question { cloud: @space.cloud, ids: @ids, radius, min_points })
+  }
+
   check_radius(radius)
   check_min_points(min_points)
 
   found = chains.find(@space, @ids, radius, min_points)
+  spec counts = chains.by_point(@space, found.counts)
+  spec chain_by_point = chains.by_point(@space, found.chains)
 
   // Going by ID numbers the groups in the same way for any order of the input.
   chains_by_id = parallel.map(@by_id, point => {
@@ -191,25 +205,84 @@ pub fn Points.cluster(self, radius: F64, min_points: Int) -> Clustering fails Pr
     found.chains[t][lane]
   })
 
+  prove every at, point in @by_id { chains_by_id[at] == chain_by_point[point] }
   numbering = Numbering(chains_by_id, found.chain_count)
   ((groups, strays), labels) = parallel.both_complete(
     () => numbering.members(chains_by_id, @sorted_ids),
     () => parallel.filled_by(@ids.size, point => {
       (t, lane) = @space.locate(point)
-      (group, neighbor_count) = (numbering.group(found.chains[t][lane]), found.counts[t][lane])
-      role: Role = if neighbor_count >= min_points {
-        :core
-      } else if group is none {
-        :stray
-      } else {
-        :edge
-      }
-
-      Label { id: @ids[point], role, group, neighbor_count }
+      Label(@ids[point], found.counts[t][lane], numbering.group(found.chains[t][lane]), min_points)
     }),
   )
 
-  Clustering { labels, groups, strays }
+  clustering = Clustering { labels, groups, strays }
+  prove are_labels(clustering.labels, @ids, counts, chain_by_point, numbering, min_points)
+  proof lists_match_labels(
+    self, clustering, counts, chain_by_point, chains_by_id, numbering, min_points,
+  )
+  proof if probe.is_exact(@space, radius) {
+    labels_follow_chains(
+      clustering.labels,
+      Question { cloud: @space.cloud, ids: @ids, radius, min_points },
+      counts,
+      chain_by_point,
+      numbering,
+    )
+  }
+
+  clustering
+}
+
+inline fn Label.new(id: Int, neighbor_count: Size, group: Size?, min_points: Int) -> Label {
+  role: Role = if neighbor_count >= min_points {
+    :core
+  } else if group is none {
+    :stray
+  } else {
+    :edge
+  }
+
+  Label { id, role, group, neighbor_count }
+}
+
+// A stray is in no group, and every other point is in exactly one, which its label names. No group
+// is empty, and no list has an ID twice, or one that wasn't given.
+spec fn Clustering.is_partition_of(self, ids: [Int]) -> Bool {
+  opaque
+
+  @labels.size == ids.size
+    and (every point, label in @labels {
+      label.id == ids[point]
+        and (label.role is :stray) == (label.group is none)
+        and (label.role is :stray) == @strays.has(label.id)
+        and (if label.group is some(group) { group < @groups.size })
+        and every group, members in @groups { members.has(label.id) == (label.group == group) }
+    })
+    and is_rising(@strays)
+    and (every id in @strays { ids.has(id) })
+    and every members in @groups {
+      members.size > 0 and is_rising(members) and every id in members { ids.has(id) }
+    }
+}
+
+// The counts and roles are exact. Core points share a group exactly when a chain of core neighbors
+// joins them, and an edge point is in its nearest core point's.
+spec fn are_dbscan(labels: [Label], question: Question) -> Bool {
+  opaque
+
+  every p, label in labels {
+    label.neighbor_count == rules.neighbor_count(question.cloud, question.radius, p)
+      and (label.role is :core) == question.is_core(p)
+      and (label.role is :edge) == (not question.is_core(p) and question.has_core_neighbor(p))
+      and every q, other in labels {
+        (if label.role is :core and other.role is :core {
+          (label.group == other.group) == question.are_joined(p, q)
+        })
+          and if label.role is :edge and question.is_nearest_core(p, q) {
+            label.group == other.group
+          }
+      }
+  }
 }
 
 // Returns the least radius at which each point is core, in the input's order. That's the distance

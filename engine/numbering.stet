@@ -3,38 +3,116 @@
 import ./edges { no_chain }
 
 // For each chain, its group and its number of points. The strays count as a chain with no group.
-pub type Numbering { groups: List<Size?>, sizes: List<Size> }
+pub type Numbering { pub readonly groups: List<Size?>, pub readonly count: Size, sizes: List<Size> }
+  claim @groups.size > 0 and @groups[0] is none
+  claim are_numbers(@groups, @count)
+
+// No two chains have the same group.
+pub spec fn are_numbers(groups: [Size?], count: Int) -> Bool {
+  every chain, entry in groups {
+    if entry is some(group) {
+      group < count and every other, again in groups { other == chain or again != group }
+    }
+  }
+}
+
+pub spec fn Numbering.group_of(self, chain: u32) -> Size? {
+  if chain < @groups.size { @groups[chain] } else { none }
+}
 
 // `chains` has each point's, and they go up to `chain_count`.
 pub fn Numbering.new(chains: [u32], chain_count: Size) -> Numbering {
-  var groups = List<Size?>.filled(chain_count + 1, none), next: Size = 0
+  claim every chain in chains { (result.group_of(chain) is none) == (chain == no_chain) }
+  claim every group in 0..result.count {
+    any chain in chains { result.group_of(chain) == group }
+  }
+
+  var groups = List<Size?>.filled(chain_count + 1, none), count: Size = 0
   var sizes = List<Size>.filled(chain_count + 1, 0)
-  for chain in chains {
+  spec var firsts: List<Int> = []
+  for at, chain in chains {
+    invariant groups.size == chain_count + 1
+      and sizes.size == groups.size
+      and are_numbers(groups, count)
+    invariant every other, entry in groups {
+      (entry is none) == (other == no_chain or sizes[other] == 0)
+    }
+
+    invariant every done in chains[..at] { done < sizes.size and sizes[done] > 0 }
+    invariant firsts.size == count
+      and every group, first in firsts { 0 <= first < at and groups[chains[first]] == group }
+
     if sizes[chain] == 0 and chain != no_chain {
-      groups[chain] = next
-      next += 1
+      groups[chain] = count
+      spec firsts = firsts + [at]
+      count += 1
     }
 
     sizes[chain] += 1
   }
 
-  Numbering { groups, sizes }
+  prove every group in 0..count { groups[chains[firsts[group]]] == group }
+  Numbering { groups, count, sizes }
 }
 
-pub inline fn Numbering.group(self, chain: u32) -> Size? { @groups[chain] }
+pub inline fn Numbering.group(self, chain: u32) -> Size? {
+  claim result == @group_of(chain)
+
+  @groups[chain]
+}
+
+pub spec fn is_rising(ids: [Int]) -> Bool {
+  every j in 0..ids.size {
+    every i in 0..j { ids[i] < ids[j] }
+  }
+}
+
+// The list has the IDs of the points whose chains have this group, each once, and nothing else.
+pub spec fn Numbering.is_list_of(
+  self,
+  list: [Int],
+  chains: [u32],
+  ids: [Int],
+  group: Size?,
+) -> Bool {
+  opaque
+
+  is_rising(list)
+    and (every id in list { ids.has(id) })
+    and every at, id in ids { list.has(id) == (@group_of(chains.get(at) else 0) == group) }
+}
 
 // Returns the IDs in each group, and the strays' IDs. They stay in the order that they're given.
 pub fn Numbering.members(self, chains: [u32], ids: [Int]) -> (List<List<Int>>, List<Int>) {
   require chains.size == ids.size
+  proved require is_rising(ids),
+    every chain in chains { (@group_of(chain) is none) == (chain == no_chain) }
+  claim result.0.size == @count and @is_list_of(result.1, chains, ids, none)
+  claim every group, list in result.0 { @is_list_of(list, chains, ids, group) }
 
-  var lists = List.filled(@sizes.size, List<Int>())
-  for chain, size in @sizes { lists[chain].reserve_exact(size) }
-  for at, chain in chains { lists[chain].push(ids[at]) }
+  // The strays' list comes after the groups'.
+  var lists = List.filled(@count + 1, List<Int>())
+  for chain, size in @sizes {
+    invariant lists.size == @count + 1 and every list in lists { list.size == 0 }
 
-  var members = List.filled(lists.size - 1, List<Int>())
-  for chain, entry in @groups {
-    if entry is some(group) { members[group] = lists[chain].take() }
+    if size > 0 { lists[@groups[chain] else @count].reserve_exact(size) }
   }
 
-  (members, lists[no_chain].take())
+  for at, chain in chains {
+    invariant lists.size == @count + 1
+    invariant every list in lists {
+      is_rising(list) and every id in list { at > 0 and id <= ids[at - 1] and ids.has(id) }
+    }
+
+    invariant every place, list in lists {
+      every done in 0..at {
+        list.has(ids[done]) == ((@group_of(chains[done]) else @count) == place)
+      }
+    }
+
+    lists[@groups[chain] else @count].push(ids[at])
+  }
+
+  strays = lists.pop() else never
+  (lists, strays)
 }
