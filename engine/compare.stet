@@ -12,6 +12,7 @@ import masks
 import ./ball { Ball }
 import ./bytes
 import ./cloud { Cloud, estimate_square }
+import ./dots
 import ./grid { Extent }
 import ./tile { Lane, Sums, Tile, each_lane, half, lanes }
 import ./words
@@ -210,13 +211,13 @@ simd fn Comparison.run_on_bytes(
   :bytes(b) = columns.offsets else return none
   shift =
     try Shift.in_bytes(cloud, rows.ball.center, columns.ball.center, edit @shift, edit @byte_shift)
-  from = Side(cloud, rows, rows.lengths, bytes.dots_with(a.steps, @byte_shift), shift, 1.0)
-  to = Side(cloud, columns, columns.lengths, bytes.dots_with(b.steps, @byte_shift), shift, -1.0)
+  from = Side(cloud, rows, rows.lengths, a.dots_with(@byte_shift), shift, 1.0)
+  to = Side(cloud, columns, columns.lengths, b.dots_with(@byte_shift), shift, -1.0)
   @carry_out(
     try Plan.of(cloud, rows, from, columns, to, shift, limits, reach),
     wanted,
-    (chosen, side) => bytes.block(a.steps, chosen, b.steps, b.corrections, side),
-    (chosen, side) => bytes.block(a.steps, chosen, b.steps, b.corrections, side),
+    (chosen, side) => bytes.block(a, chosen, b, side),
+    (chosen, side) => bytes.block(a, chosen, b, side),
   )
 }
 
@@ -340,7 +341,7 @@ inline fn Comparison.record<height>(
   plan: Plan,
   chosen: [Lane; height],
   side: Int,
-  dots: [[i32; half]; height],
+  products: [[i32; half]; height],
 ) {
   require 0 <= side <= 1
 
@@ -351,7 +352,7 @@ inline fn Comparison.record<height>(
   for r in 0..height {
     term = plan.rows[chosen[r]]
     for k in 0..half {
-      partial[r][k] = F32(dots[r][k]).mul_add(plan.factor, term)
+      partial[r][k] = F32(products[r][k]).mul_add(plan.factor, term)
       least[k] = smaller(least[k], partial[r][k])
     }
   }
@@ -398,10 +399,16 @@ pub inline fn larger(a: F32, b: F32) -> F32 {
 data Shift { cell: F64, length: F64, error: F64 }
 
 inline fn Shift.new(cloud: Cloud, to: [F64], from: [F64], edit cells: [i16]) -> Shift {
+  claim dots.is_short(dots.of_words(cells), to.size.round_up(2))
+
   var extent = Extent {}
   extent.include(to, from)
   cell = extent.cell(cloud)
-  if not cell.is_finite() { return Shift { cell, length: cell, error: cell } }
+  if not cell.is_finite() {
+    cells.fill(0)
+    _ = words.checked_length(cells, to.size.round_up(2))
+    return Shift { cell, length: cell, error: cell }
+  }
 
   Shift.on_grid(cloud, to, from, cell, edit cells)
 }
@@ -430,9 +437,11 @@ inline fn Shift.on_grid(
   cell: F64,
   edit cells: [i16],
 ) -> Shift {
+  claim dots.is_short(dots.of_words(cells), to.size.round_up(2))
+
   moved = grid.round_into(edit cells, to, from, cell)
-  var square: i32 = 0
-  for x in cells[..to.size] { square = square +% i32(x) *% i32(x) }
+  if to.size % 2 == 1 { cells[to.size] = 0 }
+  square = words.checked_length(cells, to.size.round_up(2))
   Shift {
     cell: cell * cloud.scale,
     length: cell * cloud.scale * F64(square).sqrt(),
@@ -457,13 +466,13 @@ inline fn Side.of_words(
   Side(cloud, tile, lengths, words.dots_with(steps, cells), shift, sign)
 }
 
-// `dots` are with the shift. The sign is 1 if that points to this tile's center, and -1 if it
-// points away.
+// `products` are the dot products with the shift. The sign is 1 if that points to this tile's
+// center, and -1 if it points away.
 inline fn Side.new(
   cloud: Cloud,
   tile: Tile,
   lengths: Sums,
-  dots: Sums,
+  products: Sums,
   shift: Shift,
   sign: F64,
 ) -> Side {
@@ -475,8 +484,9 @@ inline fn Side.new(
   between = F32(shift.length * shift.length)
   var side = Side { squares: [F32(0); lanes], along: [F32(0); lanes] }
   for k in 0..lanes {
-    side.squares[k] = F32(dots[k]).mul_add(per_dot, F32(lengths[k]).mul_add(per_length, between))
-    side.along[k] = F32(dots[k]) * along_per_dot
+    side.squares[k] =
+      F32(products[k]).mul_add(per_dot, F32(lengths[k]).mul_add(per_length, between))
+    side.along[k] = F32(products[k]) * along_per_dot
   }
 
   side

@@ -42,6 +42,7 @@ pub type Tile {
   pub readonly lengths: Sums,
 }
   claim 1 <= @points.size <= lanes
+  claim if @offsets is :words(steps) { words.are_short(steps) }
   claim every lane in 0..lanes { has_bit(@present, lane) == (lane < @points.size) }
 
 pub simd fn Tile.new(cloud: Cloud, take points: List<Size>) -> Tile {
@@ -57,7 +58,10 @@ pub simd fn Tile.new(cloud: Cloud, take points: List<Size>) -> Tile {
   for point in points { extent.include(cloud.point(point), center) }
 
   finest = extent.cell(cloud)
-  fits_bytes = are_whole and extent.widest <= bytes.widest and finest <= 1.0
+  fits_bytes = are_whole
+    and extent.widest <= bytes.widest
+    and finest <= 1.0
+    and cloud.dimensions <= 4 * bytes.most_steps
   cell = if fits_bytes { 1.0 } else { finest }
   (offsets, lengths, moved) = if fits_bytes {
     pack_bytes(cloud, points, center)
@@ -85,6 +89,8 @@ inline fn pack_words(
   center: [F64],
   cell: F64,
 ) -> (Offsets, Sums, F64) {
+  claim result.0 is :words(packed) and words.are_short(packed)
+
   var steps = List.filled(cloud.dimensions.ceil_div(2), [i16(0); 2 * lanes]), moved = 0.0
   if cell.is_finite() {
     moved = round_bands(
@@ -97,7 +103,7 @@ inline fn pack_words(
     )
   }
 
-  lengths = words.lengths(steps)
+  lengths = words.checked_lengths(steps)
   (:words(steps), lengths, moved)
 }
 
@@ -143,7 +149,7 @@ inline fn round_bands(
 pub inline fn Tile.with_words<T: Owned>(self, dimensions: Size, use: fn([words.Step]) -> T) -> T {
   count = dimensions.ceil_div(2)
   made = if @offsets is :bytes(packed) { packed.to_words(count) } else { [] }
-  use(if @offsets is :words(steps) { steps[..count] } else { made[..] })
+  use(if @offsets is :words(steps) { words.first_steps(steps, count) } else { made[..] })
 }
 
 pub inline fn bit(lane: Lane) -> u64 { u64(1) << lane }
