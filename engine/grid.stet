@@ -81,9 +81,13 @@ pub inline fn error(cloud: Cloud, cell: F64, moved: F64) -> F64 {
   cell * (cloud.root_at_most(moved) + 1e-6)
 }
 
+// How far it moved is measured from the number that's stored. So if that ever wrapped, the error
+// would show it, and the pairs would be measured one at a time.
 inline fn round(x: F64) -> (i16, F64) {
-  shifted = x + rounder
-  (i16.wrap(shifted.bits()), x - (shifted - rounder))
+  claim identical(result.1, x - F64(result.0))
+
+  number = i16.wrap((x + rounder).bits())
+  (number, x - F64(number))
 }
 
 inline fn larger(a: F64, b: F64) -> F64 {

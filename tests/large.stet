@@ -116,7 +116,21 @@ fn check_full_size() {
   check(prepare(points).cluster(radius, 10).groups == found.groups, "groups after a shuffle")
 }
 
+// Bytes are used up to 131,068 dimensions, where their sums come nearest to wrapping.
+fn check_widest(dimensions: Size) {
+  points = List.filled_by(3, id => Point { id, place: List.filled(dimensions, 127 * (id - 1)) })
+  prepared = prepare(points)
+  for radius in [45_978, 45_979, 45_980, 91_957, 91_958, 91_959] {
+    check(
+      prepared.neighbor_counts(F64(radius)) == plain.neighbor_counts(points, 4 * radius),
+      "counts in {dimensions} dimensions",
+    )
+  }
+}
+
 fn main() {
+  check_widest(131_068)
+  check_widest(131_072)
   check_against_plain(:whole, 40, 32, 6)
   check_against_plain(:islands, 7, 7, 5)
   check_against_plain(:haze, 2, 3, 4)
