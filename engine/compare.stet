@@ -117,7 +117,7 @@ simd fn Comparison.has_point_near(
   shift = Shift(cloud, tile.ball.center[..dimensions], place[..dimensions], edit @shift)
   error = (tile.error + shift.error) * cloud.scale
   span = shift.length + tile.ball.radius * cloud.scale + error
-  if not (span < longest_span) { return true }
+  if not fits_f32(span, tile.cell * cloud.scale) { return true }
 
   farthest = reach * cloud.scale + error
   ceiling = F32(1.00001 * farthest * farthest + float_share * span * span + least_square)
@@ -247,7 +247,7 @@ inline fn Plan.of(
 ) -> Plan? {
   error = (rows.error + columns.error + shift.error) * cloud.scale
   span = shift.length + (rows.ball.radius + columns.ball.radius) * cloud.scale + error
-  if not (span < longest_span) { return none }
+  if not fits_f32(span, max(rows.cell, columns.cell) * cloud.scale) { return none }
 
   float_error = float_share * span * span + least_square
   tolerance = F32(error * (2.0 * min(span, 1.001 * reach * cloud.scale) + error) + float_error)
@@ -283,6 +283,10 @@ inline fn Plan.of(
 const longest_span = 1e18
 const float_share = 2e-6
 const least_square = 1e-30
+
+// A tile of bytes has cells of 1 even if its points are all copies, so a cell can be far longer
+// than the span. Its square would then be infinite, and that times a sum of zero is a NaN.
+inline fn fits_f32(span: F64, cell: F64) -> Bool { span < longest_span and cell < longest_span }
 
 // Makes every pair a candidate.
 fn Comparison.give_up(edit self, wanted: u64, columns: Tile, limits: Row) -> u64 {

@@ -28,3 +28,12 @@ test "the largest and smallest floats are told apart" {
 test "no points have no counts" {
   expect Points([], [], each(3, Int.max_value())).neighbor_counts(1.0) == []
 }
+
+// The origin is whole, so its copies' tile has cells of 1, however small everything else is.
+test "copies of the origin have their neighbors among very small points" {
+  unit = 1.0.ldexp(each(-50, -66, -70, -76, -90))
+  places = List.filled_by(200, i => if i % 3 == 0 { 0 } else { 1000 + i })
+  ids = List.filled_by(200, i => i)
+  expect Points(ids, places.map(x => F64(x) * unit), 1).neighbor_counts(1100.0 * unit)
+    == places.map(x => places.count(y => (x - y).abs() <= 1100))
+}
