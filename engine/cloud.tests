@@ -92,3 +92,30 @@ test reaches {
   [1.7e308, 1.7e308], 1.79e308  => false
   [1.7e308, 1.7e308], 1.0 / 0.0 => true
 }
+
+// Each of 99 small terms is about half of the sum's last place, so all of them round the same way.
+test "the margin covers a long sum whose roundings all lean one way" {
+  for small in [1.4, 1.42] {
+    point = List.filled_by(3200, d => if d == 0 {
+      1.0
+    } else if d % 32 == 0 {
+      small.ldexp(-27)
+    } else {
+      0.0
+    })
+
+    for places in [2, 24, 25, 45] {
+      expect reaches(point, 1.0 + F64(places) * F64.epsilon()) == (places >= 25)
+    }
+  }
+}
+
+// Three of each half, quarter and so on, and one more of the last, have squares that add up to 1.
+test "a distance that's exactly a float isn't rounded up past it" (seed: u32) {
+  var rng = random.new(seed)
+  (length, halvings) = (1.0 + rng.float(), rng.between(1, 40))
+  var point = List.filled_by(3 * halvings + 1, d => length.ldexp(-min(d / 3 + 1, halvings)))
+  rng.shuffle(edit point)
+  cloud = Cloud(List.filled(point.size, 0.0) + point, point.size)
+  expect cloud.round_up(cloud.distance(0, 1)) == length
+}

@@ -24,7 +24,12 @@ pub type Row = [F32; lanes]
 pub const unwanted = -F32.infinity()
 
 // Returns a limit that's a little more than a length.
-pub fn limit_for(cloud: Cloud, length: F64) -> F32 { F32(length * cloud.scale * 1.000001 + 1e-18) }
+pub fn limit_for(cloud: Cloud, length: F64) -> F32 {
+  spec scaled = length * cloud.scale
+  claim if 0.0 <= scaled <= 1e37 { F64(result) >= 1.0000009 * scaled + 9e-19 }
+
+  F32(length * cloud.scale * 1.000001 + 1e-18)
+}
 
 // What `run` found, in space that's reused from one call to the next.
 pub type Comparison {

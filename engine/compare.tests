@@ -152,3 +152,28 @@ test "a tile reaches a ball exactly as far off as its nearest point" (seed: u32)
     expect not found.may_reach(cloud, tile, ball, nearest / 2.0 - 1.0)
   }
 }
+
+// On a diagonal, every coordinate rounds the same way, so the errors are as large as they can be.
+fn diagonal(places: [F64], dimensions: Size) -> Cloud {
+  Cloud(places.flat_map(x => List.filled(dimensions, x)), dimensions)
+}
+
+test "the margins cover a tile's and a shift's worst rounding" (seed: u32, is_whole: Bool) {
+  var rng = random.new(seed)
+  dimensions = [1, 30, 70][rng.below(3)]
+  inner = if is_whole { 100.0 } else { 40.0 + 50.0 * rng.float() }
+  cloud = diagonal([-100.0, 100.0, -inner, inner], dimensions)
+  place = if is_whole { 20.0 + 60.0 * rng.float() } else { 0.0 }
+  ball = Ball { center: List.filled(dimensions, place), radius: 0.0 }
+  reach = samples.length(cloud.point(3), ball.center) * (1.0 + 1e-12)
+  var found = Comparison(cloud)
+  expect found.may_reach(cloud, tile_of(cloud, 0, 4), ball, reach)
+}
+
+test "two long tiles that meet end to end have their one pair" (seed: u32) {
+  var rng = random.new(seed)
+  dimensions = rng.between(2, 70)
+  (left, right) = (F64(2 * rng.between(30, 63)), F64(2 * rng.between(30, 63)))
+  cloud = diagonal([-left, 0.0, 0.0, right], dimensions)
+  expect candidates_within(cloud, tile_of(cloud, 0, 2), tile_of(cloud, 2, 4), 0.0) == 1
+}

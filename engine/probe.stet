@@ -90,13 +90,19 @@ pub fn Probe.new(space: Space, radius: F64) -> Probe {
 fn Reach.new(space: Space, asked: F64) -> Reach {
   cloud = space.cloud
   radius = if space.is_whole { clear_of_ties(asked) } else { asked }
-  scaled = min(radius * cloud.scale, 1e19)
   Reach {
     asked,
     radius,
     limit: compare.limit_for(cloud, radius),
-    sure_square: F32(0.999999 * scaled * scaled),
+    sure_square: square_at_most(min(radius * cloud.scale, 1e19)),
   }
+}
+
+// The 1e-44 is for squares that underflow. Every comparison's tolerance is far more than that.
+inline fn square_at_most(length: F64) -> F32 {
+  claim if 0.0 <= length <= 1e19 { F64(result) <= 0.9999991 * (length * length) + 1e-44 }
+
+  F32(0.999999 * length * length)
 }
 
 pub spec fn Probe.is_for(self, space: Space, radius: F64) -> Bool {
