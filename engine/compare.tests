@@ -160,7 +160,7 @@ fn diagonal(places: [F64], dimensions: Size) -> Cloud {
 
 test "the margins cover a tile's and a shift's worst rounding" (seed: u32, is_whole: Bool) {
   var rng = random.new(seed)
-  dimensions = [1, 30, 70][rng.below(3)]
+  dimensions = if rng.chance(0.3) { 1 } else { rng.between(2, 70) }
   inner = if is_whole { 100.0 } else { 40.0 + 50.0 * rng.float() }
   cloud = diagonal([-100.0, 100.0, -inner, inner], dimensions)
   place = if is_whole { 20.0 + 60.0 * rng.float() } else { 0.0 }
