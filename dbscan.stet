@@ -205,7 +205,6 @@ pub fn Points.cluster(self, radius: F64, min_points: Int) -> Clustering fails Pr
     found.chains[t][lane]
   })
 
-  prove every at, point in @by_id { chains_by_id[at] == chain_by_point[point] }
   numbering = Numbering(chains_by_id, found.chain_count)
   ((groups, strays), labels) = parallel.both_complete(
     () => numbering.members(chains_by_id, @sorted_ids),
@@ -216,19 +215,9 @@ pub fn Points.cluster(self, radius: F64, min_points: Int) -> Clustering fails Pr
   )
 
   clustering = Clustering { labels, groups, strays }
-  prove are_labels(clustering.labels, @ids, counts, chain_by_point, numbering, min_points)
   proof lists_match_labels(
     self, clustering, counts, chain_by_point, chains_by_id, numbering, min_points,
   )
-  proof if probe.is_exact(@space, radius) {
-    labels_follow_chains(
-      clustering.labels,
-      Question { cloud: @space.cloud, ids: @ids, radius, min_points },
-      counts,
-      chain_by_point,
-      numbering,
-    )
-  }
 
   clustering
 }

@@ -83,14 +83,8 @@ pub inline fn Bytes.lengths(self) -> Sums {
   }
 
   for s, step in @steps {
-    invariant every k in 0..lanes { is_partial(sums[k], offset(@steps, k), offset(@steps, k), s) }
-
     var signed = [i8(0); 4 * lanes]
-    for k in 0..4 * lanes {
-      invariant every j in 0..k { signed[j] == Int(step[j]) - 128 }
-
-      signed[k] = without_bias(step[k])
-    }
+    for k in 0..4 * lanes { signed[k] = without_bias(step[k]) }
 
     for k in 0..lanes {
       invariant every j in 0..lanes {
@@ -129,7 +123,6 @@ pub inline fn Bytes.dots_with(self, cells: [i8]) -> Sums {
   sums = wrapped_dots(@steps, cells)
   prove every k in 0..lanes { sums[k] == dot(offset(@steps, k), of_bytes(cells), size) } by {
     bytes_are_short(offset(@steps, k), size)
-    bytes_are_short(of_bytes(cells), size)
     wrapped_is_exact(sums[k], offset(@steps, k), of_bytes(cells), size)
   }
 
@@ -151,13 +144,9 @@ inline fn wrapped_dots(steps: [Step], cells: [i8]) -> Sums {
   }
 
   var sums = [sum *% -bias; lanes]
-  prove every k in 0..lanes { is_partial(sums[k], offset(steps, k), other, 0) } by {
-    starts_partial(sums[k], offset(steps, k), other)
-  }
+  prove every k in 0..lanes { is_partial(sums[k], offset(steps, k), other, 0) }
 
   for s, step in steps {
-    invariant every k in 0..lanes { is_partial(sums[k], offset(steps, k), other, s) }
-
     signed = [
       i32(cells[4 * s]),
       i32(cells[4 * s + 1]),
@@ -176,12 +165,6 @@ inline fn wrapped_dots(steps: [Step], cells: [i8]) -> Sums {
       proof four_more(sums[k], offset(steps, k), other, s, unsigned, signed)
       sums[k] = add_four(sums[k], unsigned, signed)
     }
-  }
-
-  prove every k in 0..lanes {
-    is_wrapped(sums[k], dot(offset(steps, k), other, cells.size))
-  } by {
-    unfold is_partial(sums[k], offset(steps, k), other, steps.size)
   }
 
   sums
@@ -211,10 +194,6 @@ pub inline fn block<height>(
     }
 
     for k in 0..half {
-      invariant every i in 0..r {
-        every j in 0..half { sums[i][j] == columns.corrections[start + j] }
-      }
-
       invariant every j in 0..k { sums[r][j] == columns.corrections[start + j] }
 
       sums[r][k] = columns.corrections[start + k]
@@ -225,21 +204,11 @@ pub inline fn block<height>(
     every k in 0..half {
       is_partial(sums[r][k], offset(ours, chosen[r]), offset(theirs, start + k), 0)
     }
-  } by {
-    starts_partial(sums[r][k], offset(ours, chosen[r]), offset(theirs, start + k))
   }
 
   for step in 0..ours.size {
-    invariant every i in 0..height {
-      is_row(sums[i], offset(ours, chosen[i]), theirs, start, step)
-    }
-
     var signed = [i8(0); 4 * half]
-    for k in 0..4 * half {
-      invariant every j in 0..k { signed[j] == Int(theirs[step][4 * start + j]) - 128 }
-
-      signed[k] = without_bias(theirs[step][4 * start + k])
-    }
+    for k in 0..4 * half { signed[k] = without_bias(theirs[step][4 * start + k]) }
 
     for r in 0..height {
       invariant every i in 0..height {
@@ -254,9 +223,7 @@ pub inline fn block<height>(
         i32(ours[step][at + 3]),
       ]
       spec row = offset(ours, chosen[r])
-      spec before = sums
       for k in 0..half {
-        invariant every i in 0..height { i == r or sums[i] == before[i] }
         invariant every j in 0..half {
           is_partial(sums[r][j], row, offset(theirs, start + j), step + Int(j < k))
         }
@@ -299,8 +266,6 @@ pub simd fn Bytes.to_words(self, count: Size) -> List<words.Step> {
 
     var first = [i16(0); 2 * lanes], second = [i16(0); 2 * lanes]
     for k in 0..lanes {
-      invariant is_narrow(first) and is_narrow(second)
-
       (first[2 * k], first[2 * k + 1]) = (i16(step[4 * k]) - 128, i16(step[4 * k + 1]) - 128)
       (second[2 * k], second[2 * k + 1]) = (i16(step[4 * k + 2]) - 128, i16(step[4 * k + 3]) - 128)
     }

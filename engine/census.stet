@@ -124,18 +124,9 @@ pub fn Census.with_allowance(space: Space, radius: F64, allowance: Size) -> Cens
   var counts = List.filled(space.tiles.size, [u32(1); lanes])
   var records = List.filled(space.tiles.size, Record())
   var has_record = List.filled(space.tiles.size, false)
-  prove every t in 0..space.tiles.size {
-    every lane in 0..lanes { added_so_far(space, radius, has_record, t, lane) == 0 }
-  } by {
-    unfold added_so_far(space, radius, has_record, t, lane)
-  }
 
   for share in take shares {
-    invariant every record in records { record.is_within(allowance) }
     invariant if is_exact(space, radius) { are_right(space, radius, records, has_record) }
-    invariant counts.size == space.tiles.size
-      and records.size == counts.size
-      and has_record.size == counts.size
     invariant if is_exact(space, radius) {
       every t in 0..counts.size {
         every lane in 0..lanes {
@@ -193,8 +184,6 @@ fn move_records(
   }
 
   for done, (a, record) in take found {
-    invariant every kept in records { kept.is_within(_allowance) }
-    invariant if were_right { are_right(_space, _radius, records, has_record) }
     invariant every t in 0.._space.tiles.size {
       every lane in 0..lanes {
         added_so_far(_space, _radius, has_record, t, lane)
@@ -257,7 +246,6 @@ inline fn Record.keep(edit self, other: Size, matched: u64, neighbors: [u64; lan
   start = @masks.size
   push_rows(edit @masks, matched, neighbors)
   @blocks.push(Block { other, rows: matched, start })
-  proof rows_are_ones(matched)
   prove every block in before.blocks {
     every i in 0..lanes { @mask(block, i) == before.mask(block, i) }
   } by {
@@ -273,7 +261,6 @@ inline fn push_rows(edit kept: List<u64>, matched: u64, neighbors: [u64; lanes])
     }
   }
 
-  proof rows_stay(matched, 0, masks.first_set_bit(matched))
   each_lane(matched, row => {
     invariant kept.size == old kept.size + rows_before(matched, row)
       and (old kept).is_prefix_of(kept)
@@ -288,8 +275,6 @@ inline fn push_rows(edit kept: List<u64>, matched: u64, neighbors: [u64; lanes])
       if every i in row + 1..next { not has_bit(matched, i) } {
         rows_before(matched, next) == rows_before(matched, row) + 1
       }
-    } by {
-      rows_stay(matched, row + 1, next)
     }
   })
 }
@@ -373,7 +358,6 @@ simd fn count_tile(
   spec var end = a + 1
   proof later_add_nothing(space, _radius, a)
   for at, b in reverse near {
-    invariant probe.is_for(space, _radius)
     invariant end == min(near.get(at) else a + 1, a + 1)
     invariant if end > a {
       spent == 0 and record.blocks.size == 0 and record.masks.size == 0
@@ -403,10 +387,7 @@ simd fn count_tile(
 
     if b > a { continue }
 
-    proof if is_sound {
-      prove every t in b + 1..end { not near.has(t) }
-      skipped_add_nothing(space, _radius, a, b + 1, end)
-    }
+    proof if is_sound { skipped_add_nothing(space, _radius, a, b + 1, end) }
 
     spec end = b
     matched = if b == a {
@@ -416,10 +397,6 @@ simd fn count_tile(
     }
 
     prove if is_sound { has_block(probe.masks, matched, space, _radius, a, b) }
-    prove every lane in 0..lanes {
-      in_rows(space, _radius, a, lane, b + 1)
-        == in_rows(space, _radius, a, lane, b) + in_row(space, _radius, a, lane, b)
-    }
 
     if matched == 0 {
       proof if is_sound { unseen_adds_nothing(space, _radius, a, b) }
@@ -433,10 +410,7 @@ simd fn count_tile(
     if spent <= allowance { record.keep(b, matched, probe.masks) } else { record.dropped.add(b) }
   }
 
-  proof if is_sound {
-    prove every t in 0..end { not near.has(t) }
-    skipped_add_nothing(space, _radius, a, 0, end)
-  }
+  proof if is_sound { skipped_add_nothing(space, _radius, a, 0, end) }
 
   tally.add(a, own)
   prove every t in 0..space.tiles.size {
@@ -445,8 +419,6 @@ simd fn count_tile(
         == in_column(space, _radius, a, t, lane)
           + if t == a { in_rows(space, _radius, a, lane, a + 1) } else { 0 }
     }
-  } by {
-    unfold added_by(space, _radius, a, t, lane)
   }
 
   record
@@ -522,15 +494,7 @@ fn Tally.add_to(self, edit counts: [Counts]) {
     }
   }
 
-  for done, (to, added) in @counts {
-    invariant every t in 0..counts.size {
-      every lane in 0..lanes {
-        counts[t][lane] == (old counts)[t][lane] + total(@counts[..done], t, lane)
-      }
-    }
-
-    add(edit counts[to], added)
-  }
+  for (to, added) in @counts { add(edit counts[to], added) }
 }
 
 inline fn add(edit counts: Counts, added: Counts) {

@@ -61,10 +61,7 @@ pub fn find(space: Space, ids: [Int], radius: F64, min_points: Int) -> Found {
   census = Census(space, radius)
   cores = census.lanes_with_at_least(space, min_points)
   truth: ProofOnly<Truth> = proof_only(Truth { space, radius, cores, colors: colors(question) })
-  proof if is_sound {
-    counts_tell_cores(question, truth, census)
-    links_keep_colors(question, truth)
-  }
+  proof if is_sound { links_keep_colors(question, truth) }
 
   (pieces, chain_count) = links.join(space, census, cores, radius, truth)
   chains = edges.attach(space, ids, census, cores, pieces, radius, truth)

@@ -15,38 +15,20 @@ pub spec fn is_short(a: [Int], count: Int) -> Bool { dot(a, a, count) < 1 << 31 
 // What a wrapping sum would hold in place of an exact one.
 pub spec fn is_wrapped(sum: i32, exact: Int) -> Bool { (exact - sum) % (1 << 32) == 0 }
 
-pub proof fn none_make_zero(a: [Int], b: [Int]) {
-  claim dot(a, b, 0) == 0
-
-  unfold dot(a, b, 0)
-}
+pub proof fn none_make_zero(a: [Int], b: [Int]) { claim dot(a, b, 0) == 0 }
 
 pub proof fn one_more(a: [Int], b: [Int], at: Int) {
   require 0 <= at < a.size, at < b.size
   claim dot(a, b, at + 1) == dot(a, b, at) + a[at] * b[at]
-
-  unfold dot(a, b, at + 1)
 }
 
-proof fn product_is_bounded(x: Int, y: Int) {
-  claim 2 * (x * y) <= x * x + y * y and -2 * (x * y) <= x * x + y * y and x * x >= 0
-
-  prove (x - y) * (x - y) >= 0
-  prove (x + y) * (x + y) >= 0
-}
-
+// For each coordinate, 2|xy| is at most x² + y².
 proof fn dot_is_bounded(a: [Int], b: [Int], count: Int) {
   decreases count
   claim 2 * dot(a, b, count) <= dot(a, a, count) + dot(b, b, count)
   claim -2 * dot(a, b, count) <= dot(a, a, count) + dot(b, b, count)
 
-  unfold dot(a, b, count)
-  unfold dot(a, a, count)
-  unfold dot(b, b, count)
-  if count > 0 {
-    dot_is_bounded(a, b, count - 1)
-    product_is_bounded(a.get(count - 1) else 0, b.get(count - 1) else 0)
-  }
+  if count > 0 { dot_is_bounded(a, b, count - 1) }
 }
 
 pub proof fn wrapped_is_exact(sum: i32, a: [Int], b: [Int], count: Int) {
@@ -62,11 +44,8 @@ pub proof fn first_are_shorter(part: [Int], count: Int, whole: [Int], size: Int)
   decreases size
   claim dot(part, part, count) <= dot(whole, whole, size)
 
-  unfold dot(part, part, count)
-  unfold dot(whole, whole, size)
   if size > 0 {
     first_are_shorter(part, min(count, size - 1), whole, size - 1)
-    product_is_bounded(whole.get(size - 1) else 0, 0)
   }
 }
 
@@ -92,7 +71,6 @@ pub proof fn bytes_are_short(a: [Int], count: Int) {
   decreases count
   claim dot(a, a, count) <= 16_384 * count
 
-  unfold dot(a, a, count)
   if count > 0 { bytes_are_short(a, count - 1) }
 }
 

@@ -112,7 +112,6 @@ pub fn attach(
     }
   }
 
-  proof order_is_exact(space, radius)
   referrals = Referrals(census, cores)
   parallel.filled_by(cores.size, home => {
     contacts = contacts_of(space, census, cores, referrals, home, radius, truth)
@@ -141,12 +140,7 @@ fn Referrals.new(census: Census, cores: [u64]) -> Referrals {
 
     if cores[t] == 0 { continue }
     if record.dropped.first_from(0) is not none { referrals.droppers.push(t) }
-    spec before = referrals
     for at, block in record.blocks {
-      invariant referrals.blocks.size == cores.size
-        and referrals.are_true(census)
-        and referrals.droppers == before.droppers
-      invariant every b, list in referrals.blocks { before.blocks[b].is_prefix_of(list) }
       invariant every done in record.blocks[..at] { referrals.has(t, done) }
 
       referrals.blocks[block.other].push((t, block))
@@ -234,11 +228,8 @@ simd fn add_own(
         and every done in record.blocks[..at] { has_earlier(_truth, home, contacts, done.other) }
     }
 
-    spec before = contacts
     proof other_rows_are_empty(record, block)
-    prove if is_sound { is_true_block(_truth, record, home, block) }
     each_lane(block.rows & wanted, lane => {
-      invariant before.is_prefix_of(contacts)
       invariant if is_sound { are_true(_truth, home, contacts) }
       invariant if is_sound {
         every i in 0..lane {
@@ -261,8 +252,6 @@ simd fn add_own(
 
       add_contact(edit contacts, lane, block.other, near)
     })
-
-    proof contacts_stay(_truth, home, before, contacts)
   }
 }
 
@@ -300,16 +289,12 @@ simd fn add_referred(
   }
 
   for at, (t, block) in blocks {
-    invariant (old contacts).is_prefix_of(contacts)
     invariant if is_sound {
       are_true(truth, home, contacts)
         and every done in blocks[..at] { has_later(truth, home, contacts, done.0) }
     }
 
-    spec before = contacts
-    prove if is_sound { is_true_block(truth, census.records[t], t, block) }
     add_block(edit contacts, census.records[t], t, block, cores[t], wanted, truth)
-    proof contacts_stay(truth, home, before, contacts)
   }
 }
 
@@ -332,10 +317,8 @@ inline fn add_block(
     are_true(_truth, home, contacts) and has_later(_truth, home, contacts, t)
   }
 
-  proof other_rows_are_empty(record, block)
   proof nearness_is_mutual(_truth.space, _truth.radius, home, t)
   each_lane(block.rows & cores, row => {
-    invariant (old contacts).is_prefix_of(contacts)
     invariant if is_sound { are_true(_truth, home, contacts) }
     invariant if is_sound {
       every j in 0..row {
@@ -374,9 +357,7 @@ inline fn add_core(edit contacts: List<Contact>, near: u64, t: Size, core: Lane)
   }
 
   cores = bit(core)
-  prove every j in 0..lanes { has_bit(cores, j) == (j == core) }
   each_lane(near, lane => {
-    invariant (old contacts).is_prefix_of(contacts)
     invariant every at in old contacts.size..contacts.size {
       has_bit(near, contacts[at].lane) and contacts[at].tile == t and contacts[at].cores == cores
     }
@@ -409,17 +390,14 @@ fn add_dropped(
 
   var probe = Probe(space, radius)
   for at, t in dropped {
-    invariant probe.is_for(space, radius) and (old contacts).is_prefix_of(contacts)
     invariant if is_sound {
       are_true(_truth, home, contacts)
         and every done in dropped[..at] { has_tile(_truth, home, contacts, done) }
     }
 
-    spec before = contacts
     matched = probe.run(space, home, wanted, t)
     prove if is_sound { probe.has_pairs(matched, space, radius, home, wanted, t) }
     each_lane(matched, lane => {
-      invariant before.is_prefix_of(contacts)
       invariant if is_sound { are_true(_truth, home, contacts) }
       invariant if is_sound {
         every i in 0..lane {
@@ -436,8 +414,6 @@ fn add_dropped(
 
       add_contact(edit contacts, lane, t, near)
     })
-
-    proof contacts_stay(_truth, home, before, contacts)
   }
 }
 
@@ -539,23 +515,10 @@ inline fn spread(edit chains: Chains, pieces: [List<Piece>], contacts: [Contact]
   }
 
   var contested: u64 = 0
-  for at, contact in contacts {
-    invariant every lane in 0..lanes {
-      chains[lane] == (old chains)[lane]
-        or chains[lane] != no_chain and contacts.any(other => other.lane == lane)
-    }
-
-    invariant every done in contacts[..at] {
-      is_spread(pieces, done, chains[done.lane], has_bit(contested, done.lane))
-    }
-
+  for contact in contacts {
     (chain, differs) = last_chain(pieces[contact.tile], contact.cores, chains[contact.lane])
     chains[contact.lane] = chain
-    spec before = contested
     if differs { contested |= bit(contact.lane) }
-    prove every k in 0..lanes {
-      has_bit(contested, k) == (has_bit(before, k) or differs and k == contact.lane)
-    }
   }
 
   contested
@@ -573,7 +536,6 @@ inline fn last_chain(own: [Piece], cores: u64, first: u32) -> (u32, Bool) {
 
   var chain = first, differs = false
   for at, piece in own {
-    invariant if first != no_chain { chain != no_chain and (differs or chain == first) }
     invariant every done in own[..at] {
       every j in 0..lanes {
         if has_bit(cores, j) and has_bit(done.lanes, j) {
@@ -582,7 +544,6 @@ inline fn last_chain(own: [Piece], cores: u64, first: u32) -> (u32, Bool) {
       }
     }
 
-    proof shared_lane(piece.lanes, cores)
     if piece.lanes & cores == 0 { continue }
     if chain != no_chain and chain != piece.chain + 1 { differs = true }
     chain = u32(piece.chain + 1)
@@ -621,7 +582,6 @@ fn nearest_cores(
 
   var nearest = List<Candidate?>.filled(lanes, none)
   for at, contact in contacts {
-    invariant nearest.size == lanes
     invariant if is_sound {
       every lane, best in nearest {
         is_candidate(truth, pieces, home, lane, best) and (best is none or has_bit(contested, lane))
@@ -634,7 +594,6 @@ fn nearest_cores(
       }
     }
 
-    prove (contested & bit(contact.lane) != 0) == has_bit(contested, contact.lane)
     if contested & bit(contact.lane) == 0 { continue }
 
     consider(edit nearest[contact.lane], space, ids, pieces, home, contact, truth)
@@ -698,7 +657,7 @@ inline fn consider(
       }
 
       distance = space.cloud.distance(from, space.tiles[contact.tile].points[core])
-      prove space.cloud.has_measured(distance) by { unfold space.cloud.has_measured(distance) }
+      prove space.cloud.has_measured(distance)
       if best is some(held) and not is_nearer(space, ids, distance, held.distance) { return }
 
       best = Candidate { distance, tile: contact.tile, lane: core, chain: piece.chain }

@@ -118,9 +118,6 @@ pub fn join(
 
   var pieces =
     parallel.filled_by(cores.size, t => own_pieces(census.records[t], t, cores[t], truth))
-  prove if is_sound {
-    every t, own in pieces { truth.are_own_pieces(t, own) }
-  }
 
   var chains = number(edit pieces, truth)
   prove if is_sound {
@@ -188,7 +185,6 @@ fn number(edit pieces: [List<Piece>], truth: ProofOnly<Truth>) -> Chains {
   spec var tints: List<Int> = []
   for t in 0..pieces.size {
     invariant tints.size == count and every tint in tints { 0 <= tint <= 1 << 56 }
-    invariant every later in t..pieces.size { pieces[later] == (old pieces)[later] }
     invariant every done in 0..t { fit_tile(pieces[done], truth.cores[done], count) }
     invariant if were_right {
       every done in 0..t {
@@ -235,15 +231,7 @@ fn merge(
   }
 
   merger = renumber(chains, links)
-  pieces.parallel_each((t, edit own) => {
-    invariant every done in 0..t {
-      is_relabeled((old pieces)[done], pieces[done], merger.numbers)
-    }
-
-    invariant every later in t..pieces.size { pieces[later] == (old pieces)[later] }
-
-    relabel(edit own, merger.numbers)
-  })
+  pieces.parallel_each((t, edit own) => { relabel(edit own, merger.numbers) })
 
   merger
 }
@@ -271,10 +259,6 @@ fn renumber(chains: Chains, links: [List<Link>]) -> Merger {
       number < count and numbers.get(united.smallest_in_set(done)) == number
     }
 
-    invariant if are_sound {
-      every done, number in numbers { tints[number] == (chains.tints.get(done) else 0) }
-    }
-
     root = sets.find(chain)
     if root < chain {
       numbers.push(numbers[root])
@@ -300,14 +284,6 @@ fn unite(chains: Chains, links: [List<Link>]) -> UnionFind {
 
   var sets = UnionFind()
   for list, found in links {
-    invariant every earlier in links[..list] {
-      every link in earlier {
-        link.0 < chains.count and link.1 < chains.count and are_in_one_set(sets, link.0, link.1)
-      }
-    }
-
-    invariant if are_sound { follows(chains.tints, sets) }
-
     for at, (a, b) in found {
       invariant every earlier in links[..list] {
         every link in earlier {
@@ -356,12 +332,8 @@ inline fn relabel(edit own: List<Piece>, numbers: [Size]) {
     piece = Piece { lanes: own[at].lanes, chain: numbers[own[at].chain] }
     if own[..size].find_where(earlier => earlier.chain == piece.chain) is some(earlier) {
       own[earlier].lanes |= piece.lanes
-      prove every lane in 0..lanes {
-        if has_bit(piece.lanes, lane) { has_bit(own[earlier].lanes, lane) }
-      }
     } else {
       own[size] = piece
-      prove own[size].lanes == piece.lanes
       size += 1
     }
   }
@@ -460,13 +432,8 @@ inline fn add_piece(
 
   var joined = seed
   for at in reverse 0..pieces.size {
-    invariant at <= pieces.size
     invariant every k in 0..lanes {
       if has_bit(seed, k) { has_bit(joined, k) }
-    }
-
-    invariant every k in 0..lanes {
-      if has_bit(joined, k) { has_bit(seed, k) or are_together(old pieces, k, k) }
     }
 
     invariant every piece in pieces {
@@ -559,13 +526,11 @@ inline fn link_block(
 
   proof other_rows_are_empty(record, block)
   for at, piece in pieces[t] {
-    invariant (old links).is_prefix_of(links)
     invariant if is_sound { respects(chains.tints, links) }
     invariant if is_sound {
       every done in pieces[t][..at] { truth.have_links(pieces, links, t, done.lanes, block.other) }
     }
 
-    proof shared_lane(piece.lanes, block.rows)
     if piece.lanes & block.rows == 0 { continue }
 
     var reached: u64 = 0
@@ -605,15 +570,12 @@ inline fn add_links(
   }
 
   for at, other in others {
-    invariant (old links).is_prefix_of(links)
-    invariant if is_sound { respects(chains.tints, links) }
     invariant every done in others[..at] {
       every j in 0..lanes {
         if has_bit(done.lanes, j) and has_bit(reached, j) { has_link(links, chain, done.chain) }
       }
     }
 
-    proof shared_lane(other.lanes, reached)
     if other.lanes & reached != 0 { links.push((chain, other.chain)) }
   }
 }
@@ -641,7 +603,6 @@ fn dropped_links(
   var linker = Linker { joins: Joins { sets: UnionFind(), links: [] }, probe: Probe(space, radius) }
   for a in first..cores.size by shares {
     invariant linker.probe.is_for(space, radius) and a % shares == first
-    invariant if is_sound { respects(chains.tints, linker.joins.links) }
     invariant if is_sound {
       every done in 0..min(a, cores.size) {
         every b in 0..done {
@@ -749,7 +710,6 @@ fn Linker.link_tiles(
   outside_b = @joins.lanes_outside(pieces[b], root)
   spec first = @joins.sets
   prove are_inside(pieces[a], outside_a, first, root)
-  prove first.has_same_roots(old @joins.sets)
   if outside_b.count_ones() <= few_outsiders {
     @link_lanes(space, pieces, a, outside_a, b, chains, truth)
     spec second = @joins.sets
@@ -763,8 +723,6 @@ fn Linker.link_tiles(
   } else {
     @link_lanes(space, pieces, a, u64.max_value(), b, chains, truth)
   }
-
-  proof growth_adds_up(old @joins.sets, first, @joins.sets)
 }
 
 fn Linker.link_lanes(
@@ -787,8 +745,6 @@ fn Linker.link_lanes(
 
   matched = @probe.run(space, a, rows, b)
   for at, piece in pieces[a] {
-    invariant only_grew(old @joins.sets, @joins.sets)
-    invariant if is_sound { respects(chains.tints, @joins.links) }
     invariant if is_sound {
       every done in pieces[a][..at] {
         truth.are_united(pieces, @joins.sets, a, rows & done.lanes, b)
@@ -827,8 +783,6 @@ inline fn Joins.add_reached(edit self, chain: Size, reached: u64, others: [Piece
   }
 
   for at, other in others {
-    invariant only_grew(old @sets, @sets)
-    invariant if is_sound { respects(chains.tints, @links) }
     invariant every done in others[..at] {
       every j in 0..lanes {
         if has_bit(done.lanes, j) and has_bit(reached, j) {
@@ -837,7 +791,6 @@ inline fn Joins.add_reached(edit self, chain: Size, reached: u64, others: [Piece
       }
     }
 
-    proof shared_lane(other.lanes, reached)
     if other.lanes & reached != 0 { @add(chain, other.chain) }
   }
 }

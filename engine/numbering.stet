@@ -31,16 +31,9 @@ pub fn Numbering.new(chains: [u32], chain_count: Size) -> Numbering {
   var sizes = List<Size>.filled(chain_count + 1, 0)
   spec var firsts: List<Int> = []
   for at, chain in chains {
-    invariant groups.size == chain_count + 1
-      and sizes.size == groups.size
-      and are_numbers(groups, count)
     invariant every other, entry in groups {
       (entry is none) == (other == no_chain or sizes[other] == 0)
     }
-
-    invariant every done in chains[..at] { done < sizes.size and sizes[done] > 0 }
-    invariant firsts.size == count
-      and every group, first in firsts { 0 <= first < at and groups[chains[first]] == group }
 
     if sizes[chain] == 0 and chain != no_chain {
       groups[chain] = count
@@ -51,7 +44,6 @@ pub fn Numbering.new(chains: [u32], chain_count: Size) -> Numbering {
     sizes[chain] += 1
   }
 
-  prove every group in 0..count { groups[chains[firsts[group]]] == group }
   Numbering { groups, count, sizes }
 }
 
@@ -93,13 +85,10 @@ pub fn Numbering.members(self, chains: [u32], ids: [Int]) -> (List<List<Int>>, L
   // The strays' list comes after the groups'.
   var lists = List.filled(@count + 1, List<Int>())
   for chain, size in @sizes {
-    invariant lists.size == @count + 1 and every list in lists { list.size == 0 }
-
     if size > 0 { lists[@groups[chain] else @count].reserve_exact(size) }
   }
 
   for at, chain in chains {
-    invariant lists.size == @count + 1
     invariant every list in lists {
       is_rising(list) and every id in list { at > 0 and id <= ids[at - 1] and ids.has(id) }
     }

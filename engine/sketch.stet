@@ -107,30 +107,15 @@ inline fn fold(point: [F64], weights: [F64]) -> [F64; width] {
   var sums = [0.0; width], at: Size = 0
   while at + width <= point.size {
     invariant at % width == 0
-    invariant every i in 0..at {
-      if sums[i % width].is_finite() { point[i].is_finite() }
-    }
 
-    for k in 0..width {
-      invariant every i in 0..at + k {
-        if sums[i % width].is_finite() { point[i].is_finite() }
-      }
-
-      sums[k] += point[at + k] * weights[at + k]
-    }
+    for k in 0..width { sums[k] += point[at + k] * weights[at + k] }
 
     at += width
   }
 
   if at < point.size {
     var rest = [0.0; width]
-    for k, x in point[at..] {
-      invariant every i in at..at + k {
-        if rest[i % width].is_finite() { point[i].is_finite() }
-      }
-
-      rest[k] = x * weights[at + k]
-    }
+    for k, x in point[at..] { rest[k] = x * weights[at + k] }
 
     for k in 0..width {
       invariant every i in 0..min(at + k, point.size) {

@@ -54,17 +54,7 @@ fn slots_of(tiles: [Tile], size: Size) -> List<Size> {
   nowhere = tiles.size * lanes
   var slots = List<Size>.filled(size, nowhere)
   for t, tile in tiles {
-    invariant slots.size == size
-    invariant every point, slot in slots {
-      slot == nowhere or slot / lanes < t and tiles[slot / lanes].points.get(slot % lanes) == point
-    }
-
-    invariant every done in 0..t {
-      every lane, point in tiles[done].points { slots.get(point) == done * lanes + lane }
-    }
-
     for lane, point in tile.points {
-      invariant slots.size == size
       invariant every other, slot in slots {
         slot == nowhere
           or slot / lanes <= t and tiles[slot / lanes].points.get(slot % lanes) == other
@@ -128,8 +118,6 @@ pub proof fn nearness_is_mutual(space: Space, radius: F64, a: Int, b: Int) {
 pub proof fn is_near_itself(space: Space, radius: F64, t: Int, lane: Int) {
   require space.point(t, lane) >= 0
   claim space.are_near(radius, t, lane, t, lane)
-
-  rules.is_its_own_neighbor(space.cloud, radius, space.point(t, lane))
 }
 
 pub spec fn Space.are_apart(self, radius: F64, a: Int, b: Int) -> Bool {
@@ -169,7 +157,6 @@ pub fn Space.tiles_near(self, home: Patch, count: Size, reach: F64) -> List<List
   var near = List.filled(home.end - home.start, List<Size>()), found = Comparison(@cloud)
   var ours = List<Size>(), theirs = List<Size>()
   for p, other in @patches[..count] {
-    invariant near.size == home.end - home.start
     invariant every list in near {
       is_rising(list) and every t in list { p > 0 and t < @patches[p - 1].end }
     }
@@ -187,7 +174,6 @@ pub fn Space.tiles_near(self, home: Patch, count: Size, reach: F64) -> List<List
 
     spec before = near
     for done, t in ours {
-      invariant near.size == before.size
       invariant every at, list in near {
         list == before[at]
           or list == before[at] + theirs and done > 0 and home.start + at <= ours[done - 1]

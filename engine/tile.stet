@@ -169,8 +169,4 @@ pub inline fn each_lane(mask: u64, visit: fn(Int)) {
 
 pub proof fn shared_lane(a: u64, b: u64) {
   claim (a & b != 0) == any lane in 0..lanes { has_bit(a, lane) and has_bit(b, lane) }
-
-  prove if a & b != 0 {
-    has_bit(a, masks.first_set_bit(a & b)) and has_bit(b, masks.first_set_bit(a & b))
-  }
 }

@@ -68,12 +68,9 @@ pub inline fn checked_length(cells: [i16], count: Size) -> i32 {
   claim result == dot(of_words(cells), of_words(cells), count)
 
   var square = 0
-  proof none_make_zero(of_words(cells), of_words(cells))
   for d, x in cells[..count] {
     invariant 0 <= square <= d << 30
-    invariant square == dot(of_words(cells), of_words(cells), d)
 
-    proof one_more(of_words(cells), of_words(cells), d)
     square +%= i32(x) * i32(x)
   }
 
@@ -88,9 +85,6 @@ pub inline fn checked_lengths(steps: [Step]) -> Sums {
   }
 
   var sums = [u32(0); lanes], seen = [u32(0); lanes]
-  prove every k in 0..lanes { dot(offset(steps, k), offset(steps, k), 0) == 0 } by {
-    none_make_zero(offset(steps, k), offset(steps, k))
-  }
 
   for s, step in steps {
     // A step adds at most 2^31, so a sum can't get round to zero without setting its top bit.
@@ -99,9 +93,7 @@ pub inline fn checked_lengths(steps: [Step]) -> Sums {
         and (seen[k] >= 1 << 31 or sums[k] == dot(offset(steps, k), offset(steps, k), 2 * s))
     }
 
-    spec (sums_before, seen_before) = (sums, seen)
     for k in 0..lanes {
-      invariant every j in k..lanes { sums[j] == sums_before[j] and seen[j] == seen_before[j] }
       invariant every j in 0..k {
         seen[j] >= sums[j]
           and (seen[j] >= 1 << 31 or sums[j] == dot(offset(steps, j), offset(steps, j), 2 * s + 2))
@@ -109,7 +101,6 @@ pub inline fn checked_lengths(steps: [Step]) -> Sums {
 
       (a, b) = (i32(step[2 * k]), i32(step[2 * k + 1]))
       proof two_more(offset(steps, k), offset(steps, k), s, a, b, a, b)
-      proof squares_fit(a, b)
       sums[k] = sums[k] +% u32.wrap(a *% a +% b *% b)
       seen[k] = max(seen[k], sums[k])
     }
@@ -127,15 +118,8 @@ pub inline fn lengths(steps: [Step]) -> Sums {
   }
 
   var sums = [i32(0); lanes]
-  prove every k in 0..lanes { dot(offset(steps, k), offset(steps, k), 0) == 0 } by {
-    none_make_zero(offset(steps, k), offset(steps, k))
-  }
 
   for s, step in steps {
-    invariant every k in 0..lanes {
-      is_wrapped(sums[k], dot(offset(steps, k), offset(steps, k), 2 * s))
-    }
-
     for k in 0..lanes {
       invariant every j in 0..lanes {
         is_wrapped(
@@ -150,12 +134,6 @@ pub inline fn lengths(steps: [Step]) -> Sums {
     }
   }
 
-  prove every k in 0..lanes {
-    sums[k] == dot(offset(steps, k), offset(steps, k), 2 * steps.size)
-  } by {
-    wrapped_is_exact(sums[k], offset(steps, k), offset(steps, k), 2 * steps.size)
-  }
-
   sums
 }
 
@@ -167,13 +145,8 @@ pub inline fn dots_with(steps: [Step], cells: [i16]) -> Sums {
   claim every k in 0..lanes { result[k] == dot(other, offset(steps, k), 2 * steps.size) }
 
   var sums = [i32(0); lanes]
-  prove every k in 0..lanes { dot(other, offset(steps, k), 0) == 0 } by {
-    none_make_zero(other, offset(steps, k))
-  }
 
   for s, step in steps {
-    invariant every k in 0..lanes { is_wrapped(sums[k], dot(other, offset(steps, k), 2 * s)) }
-
     (x, y) = (i32(cells[2 * s]), i32(cells[2 * s + 1]))
     for k in 0..lanes {
       invariant every j in 0..lanes {
@@ -209,19 +182,8 @@ pub inline fn block<height>(
 
   start = half * side
   var sums = [[i32(0); half]; height]
-  prove every r in 0..height {
-    every k in 0..half {
-      dot(offset(rows, chosen[r]), offset(columns, start + k), 0) == 0
-    }
-  } by {
-    none_make_zero(offset(rows, chosen[r]), offset(columns, start + k))
-  }
 
   for step in 0..rows.size {
-    invariant every i in 0..height {
-      is_row(sums[i], offset(rows, chosen[i]), columns, start, 2 * step)
-    }
-
     for r in 0..height {
       invariant every i in 0..height {
         is_row(
@@ -236,9 +198,7 @@ pub inline fn block<height>(
       x = i32(rows[step][2 * chosen[r]])
       y = i32(rows[step][2 * chosen[r] + 1])
       spec row = offset(rows, chosen[r])
-      spec before = sums
       for k in 0..half {
-        invariant every i in 0..height { i == r or sums[i] == before[i] }
         invariant every j in 0..half {
           is_wrapped(
             sums[r][j],

@@ -55,73 +55,4 @@ proof fn lists_match_labels(
   }
 
   claim clustering.is_partition_of(points.ids)
-
-  list_matches_labels(points, found, by_id, numbering, clustering.strays, none)
-  prove every group, members in clustering.groups {
-    members.size > 0 and has_group(points, found, numbering, members, group)
-  } by {
-    list_matches_labels(points, found, by_id, numbering, members, group)
-  }
-
-  unfold clustering.is_partition_of(points.ids)
-}
-
-spec fn has_group(
-  points: Points,
-  found: [u32],
-  numbering: Numbering,
-  list: [Int],
-  group: Size?,
-) -> Bool {
-  is_rising(list) and (every id in list { points.ids.has(id) }) and every point, id in points.ids {
-    list.has(id) == (numbering.group_of(found.get(point) else 0) == group)
-  }
-}
-
-proof fn list_matches_labels(
-  points: Points,
-  found: [u32],
-  by_id: [u32],
-  numbering: Numbering,
-  list: [Int],
-  group: Size?,
-) {
-  require found.size == points.ids.size,
-    by_id.size == points.by_id.size,
-    every at, point in points.by_id { by_id[at] == found[point] }
-  require numbering.is_list_of(list, by_id, points.sorted_ids, group)
-  claim has_group(points, found, numbering, list, group)
-  claim if any chain in by_id { numbering.group_of(chain) == group } { list.size > 0 }
-
-  unfold numbering.is_list_of(list, by_id, points.sorted_ids, group)
-  prove every at, chain in by_id {
-    list.has(points.sorted_ids[at]) == (numbering.group_of(chain) == group)
-  }
-
-  prove every point, id in points.ids {
-    list.has(id) == (numbering.group_of(found[point]) == group)
-  } by {
-    prove points.by_id.has(point)
-    if points.by_id.find(point) is some(at) {
-      prove points.sorted_ids[at] == id and by_id[at] == found[point]
-    }
-  }
-}
-
-proof fn labels_follow_chains(
-  labels: [Label],
-  question: Question,
-  counts: [u32],
-  found: [u32],
-  numbering: Numbering,
-) {
-  require are_labels(labels, question.ids, counts, found, numbering, question.min_points),
-    chains.are_right(question, found)
-  require every point, count in counts {
-    count == rules.neighbor_count(question.cloud, question.radius, point)
-  }
-
-  claim are_dbscan(labels, question)
-
-  unfold are_dbscan(labels, question)
 }

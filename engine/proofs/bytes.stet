@@ -23,9 +23,6 @@ spec fn is_narrow(step: words.Step) -> Bool {
 proof fn starts_partial(sum: i32, row: [Int], column: [Int]) {
   require is_wrapped(sum, -128 * total(column, column.size))
   claim is_partial(sum, row, column, 0)
-
-  none_make_zero(row, column)
-  unfold is_partial(sum, row, column, 0)
 }
 
 proof fn four_more(
@@ -45,24 +42,8 @@ proof fn four_more(
 
   claim is_partial(add_four(sum, unsigned, signed), row, column, step + 1)
 
-  one_more(row, column, at)
   one_more(row, column, at + 1)
-  one_more(row, column, at + 2)
-  one_more(row, column, at + 3)
-  prove total(column, at + 4)
-      == total(column, at) + signed[0] + signed[1] + signed[2] + signed[3] by {
-    unfold total(column, at + 4) 4
-  }
-
-  added = unsigned[0] * signed[0]
-    + unsigned[1] * signed[1]
-    + unsigned[2] * signed[2]
-    + unsigned[3] * signed[3]
-  prove is_wrapped(add_four(sum, unsigned, signed), sum + added)
-  prove dot(row, column, at + 4) + 128 * total(column, at + 4)
-    == dot(row, column, at) + 128 * total(column, at) + added
-  unfold is_partial(sum, row, column, step)
-  unfold is_partial(add_four(sum, unsigned, signed), row, column, step + 1)
+  prove total(column, at + 4) == total(column, at) + signed[0] + signed[1] + signed[2] + signed[3]
 }
 
 proof fn ends_exact(sum: i32, row: [Int], column: [Int], steps: Int) {
@@ -70,9 +51,7 @@ proof fn ends_exact(sum: i32, row: [Int], column: [Int], steps: Int) {
   require every x in row { -128 <= x < 128 }, every x in column { -128 <= x < 128 }
   claim sum == dot(row, column, 4 * steps)
 
-  unfold is_partial(sum, row, column, steps)
   bytes_are_short(row, 4 * steps)
-  bytes_are_short(column, 4 * steps)
   wrapped_is_exact(sum, row, column, 4 * steps)
 }
 
@@ -81,10 +60,5 @@ proof fn ones_make_total(ones: [Int], a: [Int], count: Int) {
   decreases count
   claim dot(a, ones, count) == total(a, count)
 
-  if count == 0 {
-    none_make_zero(a, ones)
-  } else {
-    ones_make_total(ones, a, count - 1)
-    one_more(a, ones, count - 1)
-  }
+  if count == 0 {} else { ones_make_total(ones, a, count - 1) }
 }

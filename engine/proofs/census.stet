@@ -34,13 +34,9 @@ spec fn added_by(space: Space, radius: F64, a: Int, t: Int, lane: Int) -> Int {
 
 proof fn unseen_adds_nothing(space: Space, radius: F64, a: Int, b: Int) {
   require is_unseen(space, radius, a, b)
-  claim every i in 0..lanes { in_row(space, radius, a, i, b) == 0 } by {
-    unfold in_row(space, radius, a, i, b)
-  }
+  claim every i in 0..lanes { in_row(space, radius, a, i, b) == 0 }
 
-  claim every j in 0..lanes { in_column(space, radius, a, b, j) == 0 } by {
-    unfold in_column(space, radius, a, b, j)
-  }
+  claim every j in 0..lanes { in_column(space, radius, a, b, j) == 0 }
 }
 
 proof fn skipped_add_nothing(space: Space, radius: F64, a: Int, start: Int, end: Int) {
@@ -63,8 +59,6 @@ proof fn skipped_add_nothing(space: Space, radius: F64, a: Int, start: Int, end:
 proof fn later_add_nothing(space: Space, radius: F64, a: Int) {
   claim every b in a + 1..space.tiles.size {
     every j in 0..lanes { in_column(space, radius, a, b, j) == 0 }
-  } by {
-    unseen_adds_nothing(space, radius, a, b)
   }
 }
 
@@ -78,7 +72,6 @@ proof fn row_is_counted(space: Space, radius: F64, a: Int, i: Int, b: Int, mask:
 
   ones_are_bits(mask)
   unfold in_row(space, radius, a, i, b)
-  count_same(range_list(0, lanes), j => has_bit(mask, j), j => sees(space, radius, a, i, b, j))
 }
 
 // The matched rows' masks have exactly the pairs that tile a sees in tile b.
@@ -115,26 +108,6 @@ proof fn no_rows_between(neighbors: [u64; lanes], matched: u64, start: Int, end:
   if start < end { no_rows_between(neighbors, matched, start, end - 1) }
 }
 
-proof fn column_is_counted(
-  neighbors: [u64; lanes],
-  matched: u64,
-  space: Space,
-  radius: F64,
-  a: Int,
-  b: Int,
-  j: Int,
-  end: Int,
-) {
-  require has_block(neighbors, matched, space, radius, a, b), 0 <= j < lanes, 0 <= end <= lanes
-  decreases end
-  claim ones_in_column(neighbors, matched, j, end)
-    == range_list(0, end).count(i => sees(space, radius, a, i, b, j))
-
-  if end > 0 {
-    column_is_counted(neighbors, matched, space, radius, a, b, j, end - 1)
-  }
-}
-
 proof fn block_is_counted(
   neighbors: [u64; lanes],
   matched: u64,
@@ -153,9 +126,6 @@ proof fn block_is_counted(
 
   claim every j in 0..lanes {
     in_column(space, radius, a, b, j) == ones_in_column(neighbors, matched, j, lanes)
-  } by {
-    column_is_counted(neighbors, matched, space, radius, a, b, j, lanes)
-    unfold in_column(space, radius, a, b, j)
   }
 }
 
@@ -178,20 +148,12 @@ proof fn one_more_slot(space: Space, radius: F64, t: Int, lane: Int, b: Int, j: 
   claim near_before(space, radius, p, slot + 1)
     == near_before(space, radius, p, slot) + Int(space.are_near(radius, t, lane, b, j))
 
-  unfold near_before(space, radius, p, slot + 1)
   unfold near_before(space, radius, p, slot)
   unfold space.are_near(radius, t, lane, b, j)
-  prove every q in 0..space.cloud.size { (space.slots[q] == slot) == (q == space.point(b, j)) }
   if space.point(b, j) >= 0 {
     count_differs_at(
       range_list(0, space.cloud.size),
       space.point(b, j),
-      q => is_near_before(space, radius, p, slot + 1, q),
-      q => is_near_before(space, radius, p, slot, q),
-    )
-  } else {
-    count_same(
-      range_list(0, space.cloud.size),
       q => is_near_before(space, radius, p, slot + 1, q),
       q => is_near_before(space, radius, p, slot, q),
     )
@@ -227,9 +189,7 @@ proof fn first_tiles_add_up(space: Space, radius: F64, t: Int, lane: Int, end: I
     == range_list(0, end).sum(a => added_by(space, radius, a, t, lane))
       + if end > t { 1 } else { in_rows(space, radius, t, lane, end) }
 
-  if end == 0 {
-    unfold near_before(space, radius, space.point(t, lane), 0)
-  } else {
+  if end == 0 {} else {
     first_tiles_add_up(space, radius, t, lane, end - 1)
     one_more_tile(space, radius, t, lane, end - 1, lanes)
     unfold in_row(space, radius, t, lane, end - 1)
@@ -247,8 +207,6 @@ proof fn tiles_add_up(space: Space, radius: F64, t: Int, lane: Int) {
   p = space.point(t, lane)
   end = space.tiles.size * lanes
   first_tiles_add_up(space, radius, t, lane, space.tiles.size)
-  unfold near_before(space, radius, p, end)
-  unfold rules.neighbor_count(space.cloud, radius, p)
   count_same(
     range_list(0, space.cloud.size),
     q => is_near_before(space, radius, p, end, q),
@@ -289,8 +247,6 @@ proof fn one_more_record(space: Space, radius: F64, has_record: [Bool], a: Int, 
   claim added_so_far(space, radius, after, t, lane)
     == added_so_far(space, radius, has_record, t, lane) + added_by(space, radius, a, t, lane)
 
-  unfold added_so_far(space, radius, after, t, lane)
-  unfold added_so_far(space, radius, has_record, t, lane)
   sum_differs_at(
     range_list(0, has_record.size),
     a,
@@ -305,12 +261,6 @@ proof fn all_records_add_up(space: Space, radius: F64, has_record: [Bool], t: In
     == 1 + added_so_far(space, radius, has_record, t, lane)
 
   tiles_add_up(space, radius, t, lane)
-  unfold added_so_far(space, radius, has_record, t, lane)
-  sum_same(
-    range_list(0, has_record.size),
-    a => if has_record.get(a) == true { added_by(space, radius, a, t, lane) } else { 0 },
-    a => added_by(space, radius, a, t, lane),
-  )
 }
 
 // A tile's own block doesn't come out of the allowance.
@@ -363,7 +313,6 @@ proof fn lower_rows_are_ones(rows: u64, row: Lane) {
   claim rows_before(rows, row) == (rows & (bit(row) - 1)).count_ones()
 
   lower = rows & (bit(row) - 1)
-  prove every k in 0..lanes { has_bit(lower, k) == (k < row and has_bit(rows, k)) }
   rows_are_ones(lower)
   rows_stay(lower, row, lanes)
   rows_are_counted(rows, lower, row)

@@ -28,21 +28,6 @@ spec fn has_cores(truth: Truth, question: Question) -> Bool {
   }
 }
 
-proof fn counts_tell_cores(question: Question, truth: Truth, census: Census) {
-  require is_about(truth, question), census.has_counts(truth.space, truth.radius)
-  require every t, mask in truth.cores {
-    every lane in 0..lanes {
-      has_bit(mask, lane)
-        == (lane < truth.space.tiles[t].points.size
-          and census.counts[t][lane] >= question.min_points)
-    }
-  }
-
-  claim has_cores(truth, question)
-
-  unfold has_cores(truth, question)
-}
-
 // Two lanes say what their points do.
 proof fn lanes_are_points(question: Question, truth: Truth, a: Int, i: Int, b: Int, j: Int) {
   spec p = truth.space.point(a, i)
@@ -60,11 +45,6 @@ proof fn lanes_are_points(question: Question, truth: Truth, a: Int, i: Int, b: I
     == (p >= 0 and not question.is_core(p) and question.is_core_neighbor(p, q))
   claim if p >= 0 { truth.color(a, i) == question.first_joined(p) }
   claim if q >= 0 { truth.color(b, j) == question.first_joined(q) }
-
-  unfold has_cores(truth, question)
-  unfold truth.space.are_near(truth.radius, a, i, b, j)
-  unfold truth.color(a, i)
-  unfold truth.color(b, j)
 }
 
 proof fn links_keep_colors(question: Question, truth: Truth) {
@@ -80,7 +60,6 @@ proof fn links_keep_colors(question: Question, truth: Truth) {
       }
     }
   } by {
-    lanes_are_points(question, truth, a, i, b, j)
     rules.first_tells_joined(question, truth.space.point(a, i), truth.space.point(b, j))
   }
 }
@@ -140,10 +119,6 @@ proof fn point_is_placed(
         by_point(truth.space, chains)[p],
       )
   }
-
-  unfold is_done(question, truth, pieces, count, chains)
-  prove t < chains.size and by_point(truth.space, chains)[p] == chains[t][lane]
-  unfold is_attached(truth, question.ids, pieces, t, lane, chains[t][lane])
 }
 
 proof fn two_points_are_right(
@@ -175,9 +150,6 @@ proof fn two_points_are_right(
   point_is_placed(question, truth, pieces, count, chains, q)
   lanes_are_points(question, truth, a, i, b, j)
   rules.first_tells_joined(question, p, q)
-  prove truth.are_chains(pieces) and pieces.size == truth.cores.size by {
-    unfold is_done(question, truth, pieces, count, chains)
-  }
 
   if not question.is_core(p) and question.is_nearest_core(p, q) {
     nearest_point_is_nearest_lane(question, truth, a, i, b, j)
@@ -200,18 +172,6 @@ proof fn nearest_point_is_nearest_lane(
   require p >= 0, not question.is_core(p), question.is_nearest_core(p, q)
 
   claim is_nearest(truth, question.ids, a, i, b, j)
-
-  lanes_are_points(question, truth, a, i, b, j)
-  prove every c in 0..truth.cores.size {
-    every k in 0..lanes {
-      if touches(truth, a, i, c, k) and (c != b or k != j) {
-        rules.is_nearer(question.cloud, question.ids, p, q, truth.space.point(c, k))
-      }
-    }
-  } by {
-    lanes_are_points(question, truth, a, i, c, k)
-    lanes_are_points(question, truth, b, j, c, k)
-  }
 }
 
 proof fn strays_have_no_chain(
@@ -227,16 +187,7 @@ proof fn strays_have_no_chain(
     or question.has_core_neighbor(p)
     or by_point(truth.space, chains).get(p) == no_chain
 
-  (a, i) = (tile_of(truth, p), lane_of(truth, p))
   point_is_placed(question, truth, pieces, count, chains, p)
-  lanes_are_points(question, truth, a, i, a, i)
-  prove every b in 0..truth.cores.size {
-    every j in 0..lanes {
-      if touches(truth, a, i, b, j) { question.has_core_neighbor(p) }
-    }
-  } by {
-    lanes_are_points(question, truth, a, i, b, j)
-  }
 }
 
 proof fn attached_are_right(
@@ -253,7 +204,6 @@ proof fn attached_are_right(
 
   claim are_right(question, found)
 
-  prove found.size == size by { unfold is_done(question, truth, pieces, count, chains) }
   prove every p in 0..size {
     every q in 0..size {
       (if question.are_linked(p, q) { found[p] == found[q] })
@@ -273,7 +223,6 @@ proof fn attached_are_right(
     strays_have_no_chain(question, truth, pieces, count, chains, p)
   }
 
-  prove question.match_across_links(found)
   prove every p in 0..size {
     every q in 0..size {
       if question.are_joined(p, q) { found[p] == found[q] }

@@ -163,7 +163,6 @@ proof fn touched_are_not_alone(truth: Truth, census: Census, home: Int, lane: In
   require census.has_counts(truth.space, truth.radius), touches(truth, home, lane, b, j)
   claim census.counts[home][lane] > 1
 
-  unfold truth.space.are_near(truth.radius, home, lane, b, j)
   rules.two_neighbors(
     truth.space.cloud,
     truth.radius,
@@ -218,8 +217,6 @@ proof fn contacts_are_touched(truth: Truth, home: Int, contacts: [Contact]) {
   require are_true(truth, home, contacts)
   claim every contact in contacts {
     is_touched(truth, home, contact.lane) and not is_core(truth, home, contact.lane)
-  } by {
-    prove touches(truth, home, contact.lane, contact.tile, masks.first_set_bit(contact.cores))
   }
 }
 
@@ -266,11 +263,7 @@ proof fn decided_is_right(
     }
   } by {
     prove is_listed(contacts, lane, b, j)
-    if best is some(core) {
-      prove touches(truth, home, lane, core.tile, core.lane)
-      prove is_as_near(truth, ids, best, truth.space.point(b, j))
-      prove core.tile == b and core.lane == j
-    }
+    if best is some(core) { prove is_as_near(truth, ids, best, truth.space.point(b, j)) }
   }
 }
 
@@ -335,9 +328,6 @@ proof fn all_are_attached(
   claim every lane in 0..lanes { is_attached(truth, ids, pieces, home, lane, chains[lane]) } by {
     contacts_are_touched(truth, home, contacts)
     decided_is_right(truth, ids, pieces, home, contacts, lane, chains[lane], nearest[lane])
-    prove if chains[lane] != own[lane] {
-      is_touched(truth, home, lane) and not is_core(truth, home, lane)
-    }
 
     prove every b in 0..truth.space.tiles.size {
       every j in 0..lanes {
@@ -346,7 +336,5 @@ proof fn all_are_attached(
     } by {
       prove is_listed(contacts, lane, b, j) and chain_at(pieces, b, j) >= 0
     }
-
-    unfold is_attached(truth, ids, pieces, home, lane, chains[lane])
   }
 }

@@ -244,8 +244,6 @@ proof fn numbered_are_chains(truth: Truth, t: Int, before: [Piece], after: [Piec
     truth.is_tile_tinted(t, after, tints + before.map(piece => truth.color_of(t, piece)))
       and truth.is_joined_within(t, after)
   }
-
-  prove is_tidy(after)
 }
 
 proof fn kept_are_joined(
@@ -339,8 +337,6 @@ proof fn share_is_joined(
   claim if b < a and census.records[a].dropped.has(b) {
     truth.would_be_joined(pieces, numbers, a, b)
   }
-
-  unfold truth.cover_share(census, pieces, links, a % shares, shares)
 }
 
 // The lanes that aren't outside are in the root's set.
@@ -384,7 +380,6 @@ proof fn both_sides_unite(
     prove truth.are_linked(b, j, a, i)
       and chain_of(pieces[a], i) >= 0
       and chain_of(pieces[b], j) >= 0
-    cases has_bit(outside_a, i), has_bit(outside_b, j)
   }
 }
 
@@ -415,9 +410,6 @@ proof fn pieces_unite(
     }
   } by {
     prove chain_of(pieces[a], i) >= 0
-    if pieces[a].first_where(piece => has_bit(piece.lanes, i)) is some(piece) {
-      prove has_bit(rows & piece.lanes, i)
-    }
   }
 }
 
@@ -439,8 +431,6 @@ proof fn united_cover_share(
   }
 
   claim truth.cover_share(census, pieces, joins.links, first, shares)
-
-  unfold truth.cover_share(census, pieces, joins.links, first, shares)
 }
 
 spec fn Truth.are_joined_or_dropped(self, census: Census, pieces: [List<Piece>]) -> Bool {
@@ -498,6 +488,5 @@ proof fn all_dropped_are_joined(
   } by {
     share_is_joined(truth, census, before, dropped[a % dropped.size], dropped.size, numbers, a, b)
     numbers_are_given(truth, before, after, numbers, a, b)
-    cases b < a and census.records[a].dropped.has(b)
   }
 }

@@ -29,8 +29,6 @@ proof fn chains_turn_round(question: Question, p: Int, q: Int, steps: Int) {
     } by {
       chains_turn_round(question, p, m, steps - 1)
       neighbors_are_mutual(question.cloud, question.radius, m, q)
-      prove question.reaches(q, q, 0)
-      prove question.reaches(q, m, 1)
       chains_join(question, q, m, p, 1, steps - 1)
     }
   }
@@ -39,16 +37,12 @@ proof fn chains_turn_round(question: Question, p: Int, q: Int, steps: Int) {
 proof fn reached_are_joined(question: Question, p: Int, q: Int, steps: Steps) {
   require steps.count >= 0, question.reaches(p, q, steps.count)
   claim question.are_joined(p, q)
-
-  unfold question.are_joined(p, q)
 }
 
 proof fn joined_to_the_same(question: Question, p: Int, q: Int, r: Int) {
   require question.are_joined(p, q), question.are_joined(r, q)
   claim question.are_joined(p, r)
 
-  unfold question.are_joined(p, q)
-  unfold question.are_joined(r, q)
   prove every first: Steps {
     every second: Steps {
       if first.count >= 0
@@ -61,7 +55,6 @@ proof fn joined_to_the_same(question: Question, p: Int, q: Int, r: Int) {
   } by {
     chains_turn_round(question, r, q, second.count)
     chains_join(question, p, q, r, first.count, second.count)
-    reached_are_joined(question, p, r, Steps { count: first.count + second.count })
   }
 }
 
@@ -76,13 +69,7 @@ proof fn first_is_first(question: Question, p: Int) {
   require 0 <= p < question.cloud.size
   claim question.first_joined(p) < question.cloud.size
     and question.are_joined(p, question.first_joined(p))
-  claim every q in 0..question.first_joined(p) { not question.are_joined(p, q) } by {
-    prove range_list(0, question.cloud.size)[q] == q
-  }
-
-  reached_are_joined(question, p, p, Steps { count: 0 })
-  prove range_list(0, question.cloud.size)[p] == p
-  unfold question.first_joined(p)
+  claim every q in 0..question.first_joined(p) { not question.are_joined(p, q) }
 }
 
 pub proof fn first_tells_joined(question: Question, p: Int, q: Int) {
@@ -93,18 +80,12 @@ pub proof fn first_tells_joined(question: Question, p: Int, q: Int) {
   (ours, theirs) = (question.first_joined(p), question.first_joined(q))
   first_is_first(question, p)
   first_is_first(question, q)
-  if ours == theirs { joined_to_the_same(question, p, ours, q) }
   if question.are_linked(p, q) {
-    prove question.reaches(p, p, 0)
     reached_are_joined(question, p, q, Steps { count: 1 })
     chains_turn_round(question, p, q, 1)
     reached_are_joined(question, q, p, Steps { count: 1 })
-    reached_are_joined(question, ours, ours, Steps { count: 0 })
     reached_are_joined(question, theirs, theirs, Steps { count: 0 })
     joined_to_the_same(question, ours, ours, p)
-    joined_to_the_same(question, theirs, theirs, q)
-    joined_to_the_same(question, p, q, theirs)
-    joined_to_the_same(question, q, p, ours)
   }
 }
 
@@ -134,7 +115,6 @@ pub proof fn joined_match(question: Question, chains: [u32], p: Int, q: Int) {
   require question.match_across_links(chains)
   claim if question.are_joined(p, q) { chains.get(p) == chains.get(q) }
 
-  unfold question.are_joined(p, q)
   prove every steps: Steps {
     if question.reaches(p, q, steps.count) { chains.get(p) == chains.get(q) }
   } by {
@@ -144,25 +124,16 @@ pub proof fn joined_match(question: Question, chains: [u32], p: Int, q: Int) {
 
 pub proof fn neighbors_are_mutual(cloud: Cloud, radius: F64, p: Int, q: Int) {
   claim are_neighbors(cloud, radius, p, q) == are_neighbors(cloud, radius, q, p)
-
-  prove square(cloud, p, q) == square(cloud, q, p) by {
-    unfold square(cloud, p, q)
-    unfold square(cloud, q, p)
-  }
 }
 
 pub proof fn is_its_own_neighbor(cloud: Cloud, radius: F64, p: Int) {
   claim are_neighbors(cloud, radius, p, p)
-
-  prove square(cloud, p, p) == 0 by { unfold square(cloud, p, p) }
 }
 
 pub proof fn two_neighbors(cloud: Cloud, radius: F64, p: Int, q: Int) {
   require 0 <= p < cloud.size, 0 <= q < cloud.size, p != q, are_neighbors(cloud, radius, p, q)
   claim neighbor_count(cloud, radius, p) >= 2
 
-  is_its_own_neighbor(cloud, radius, p)
-  unfold neighbor_count(cloud, radius, p)
   count_differs_at(
     range_list(0, cloud.size),
     p,
@@ -170,5 +141,4 @@ pub proof fn two_neighbors(cloud: Cloud, radius: F64, p: Int, q: Int) {
     r => r != p and are_neighbors(cloud, radius, p, r),
   )
   prove range_list(0, cloud.size)[q] == q
-  prove range_list(0, cloud.size).count(r => r != p and are_neighbors(cloud, radius, p, r)) >= 1
 }

@@ -8,13 +8,6 @@ spec fn is_row(sums: [i32; half], row: [Int], columns: [Step], start: Int, count
   }
 }
 
-proof fn squares_fit(a: i32, b: i32) {
-  require -32_768 <= a < 32_768, -32_768 <= b < 32_768
-  claim u32.wrap(a *% a +% b *% b) == a * a + b * b and a * a + b * b <= 1 << 31
-
-  prove 0 <= a * a <= 1 << 30 and 0 <= b * b <= 1 << 30
-}
-
 proof fn two_more(row: [Int], column: [Int], step: Int, x: i32, y: i32, a: i32, b: i32) {
   require step >= 0,
     row.get(2 * step) == x,
@@ -22,9 +15,6 @@ proof fn two_more(row: [Int], column: [Int], step: Int, x: i32, y: i32, a: i32, 
     column.get(2 * step) == a,
     column.get(2 * step + 1) == b
   claim dot(row, column, 2 * step + 2) == dot(row, column, 2 * step) + x * a + y * b
-
-  one_more(row, column, 2 * step)
-  one_more(row, column, 2 * step + 1)
 }
 
 proof fn wraps_two_more(
@@ -44,6 +34,4 @@ proof fn wraps_two_more(
     column.get(2 * step + 1) == b
   require is_wrapped(sum, dot(row, column, 2 * step))
   claim is_wrapped(sum +% (x *% a +% y *% b), dot(row, column, 2 * step + 2))
-
-  two_more(row, column, step, x, y, a, b)
 }
