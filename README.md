@@ -75,20 +75,48 @@ scene:
     tmp/bench thick 100000 128
 
 ## What's proved, and what's tested
-**Proved:** `Points` refuses its input exactly when there are no dimensions, the sizes don't fit, a
-coordinate isn't finite or an ID is repeated. The other calls refuse exactly a negative or NaN radius,
-`min_points` below 1 and, for the two that work out radii, too few points.
+The proofs are about calls that return. That a call doesn't panic is only tested.
 
-**Only tested:** everything about the clustering itself.
-- Counts, roles, groups, ties and core radii match a plain integer version (tests/plain.stet), on
-  generated whole-number points with copies, ties, outliers and squares too large for an F64. The
-  optimized build is compared with it on 3,000 points, with and without fractions, and spot-checked
-  on up to 100,000.
-- Shuffling changes no label, no group's number and no suggestion, with or without fractions.
-- Comparisons of distances match big integers, from the smallest F64s to the largest.
-- No tile or pair is ruled out that's within reach.
+**Proved for every input:**
+- `Points` refuses its input exactly when there are no dimensions, the sizes don't fit, a coordinate
+  isn't finite or an ID is repeated. The other calls refuse exactly a negative or NaN radius,
+  `min_points` below 1 and, for the two that work out radii, too few points.
+- A stray is in no group, and every other point is in exactly one, which its label names. No group
+  is empty, and each list of IDs is in rising order and has only IDs that were given.
+- The vector loops give the exact dot products of the offsets that are stored, in 16 bits or in
+  bytes, however their sums wrap on the way.
+- Counting keeps at most 8 × dimensions + 323 words of neighbors for a tile, and the search for
+  nearest points keeps a short list of at most 512 points for one. Working memory, and the bits for
+  pairs of tiles, are only tested.
+
+**Proved, supposing that distances are judged rightly:**
+- Each neighbor count and role is what exact arithmetic gives, with or without fractions.
+- Two core points share a group exactly when a chain of core neighbors joins them.
+- An edge point is in its nearest core point's group, and the lower ID wins a tie.
+
+The rules are written out in engine/rules.stet, and the supposition is `is_exact` in
+engine/probe.stet. It says that comparing two tiles finds exactly their neighbors, that no tile with
+a neighbor is ruled out, and that two distances are put in the right order. **It's only tested,** so
+a slip in that code could make a count wrong and leave every proof standing. That code has the error
+margins for floats. Just two of them are proved: a limit is rounded up, and the square below which a
+pair is sure is rounded down.
+
+**Checked on every call,** with a panic if it fails: each point is in exactly one tile, each tile is
+counted once, and a 16-bit offset's squared length fits in 32 bits. The proofs above rest on these.
+Indexes and ordinary sums that the compiler can't prove safe are checked too. A coordinate that
+wrapped as it was rounded to 16 bits would count as error, and that none does is only tested.
+
+**Only tested:**
+- The supposition. Comparisons of distances match big integers, from the smallest F64s to the
+  largest. Comparisons of tiles match measuring each pair, with radii that are right on a distance,
+  on inputs that round as badly as they can, and on 1,000 tables of wildly mixed scales.
+- The whole package matches a plain integer version (tests/plain.stet), on generated whole-number
+  points with copies, ties, outliers and squares too large for an F64. The optimized build is
+  compared with it on 3,000 points, with and without fractions, and spot-checked on up to 100,000.
 - A point becomes core exactly at its core radius, and the suggestion is what the plain rule makes
   of those radii.
-
-Indexes and sums that the compiler can't prove safe are checked at run time, apart from the vector
-loops' sums and roundings, which are only tested not to wrap. Memory was measured by hand.
+- Groups are numbered by their lowest IDs, and a refusal names the right point.
+- Shuffling changes no label, group, core radius or suggestion. test/shuffles.sh tries that on the
+  optimized build, at sizes where the suggestion works from samples.
+- The peak memory for 40,000 points on two cores is under 1,000 bytes a point, on five tables with
+  thousands of neighbors or ties for each (test/memory.sh). One bit for each pair would take 2,500.
