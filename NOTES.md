@@ -28,4 +28,4 @@ SPEC.md leaves these open. Each has the answer that the package gives today.
 - The suggested radius is zero if most points have `min_points` copies, counting themselves.
 - No points make an empty clustering.
 - A group can have fewer than `min_points` members, if its edge points are nearer to other groups.
-- Clustering holds fewer than 2^32 points, and panics beyond that.
+- Clustering holds fewer than 2^32 points, in fewer than 2^32 - 1 dimensions, and panics beyond that.

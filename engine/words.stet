@@ -3,7 +3,6 @@
 //
 // The sums use wrapping operators because vectors do, and dots.stet says why they're still exact.
 
-import arrays
 import ./dots { dot, is_short, is_wrapped, none_make_zero, of_words, one_more, wrapped_is_exact }
 import ./tile { Lane, Sums, band, half, lanes }
 
@@ -107,7 +106,9 @@ pub inline fn checked_lengths(steps: [Step]) -> Sums {
   }
 
   if seen.any(most => most >= 1 << 31) { panic("an offset is too long for its grid") }
-  arrays.map(sums, sum => i32(sum))
+  var signed = [i32(0); lanes]
+  for k in 0..lanes { signed[k] = i32(sums[k]) }
+  signed
 }
 
 // Returns each lane's dot product with itself.
