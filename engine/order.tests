@@ -36,3 +36,16 @@ test "strays and rows with a missing reading are kept apart from the rest" {
   expect tiles.all(points => points.all(point => kinds[point] == kinds[points[0]]))
   expect tiles.size < 30
 }
+
+// The marker is the lowest F32, which many files of measurements use.
+test "clumps get tiles of their own although every other row has a huge marker" {
+  var rng = random.new(1), coordinates = List<F64>()
+  for i in 0..272 {
+    reading = if i % 2 == 1 { -3.4028235e38 } else { rng.float() }
+    coordinates.extend([rng.float(), reading, 90.0 * F64(i / 2 % 2)])
+  }
+
+  for points in of_points(samples.sketches(coordinates, 3)) {
+    expect points[0] % 2 == 1 or points.all(point => point % 4 == points[0] % 4)
+  }
+}
