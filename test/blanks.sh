@@ -1,0 +1,5 @@
+#!/bin/sh
+set -e
+
+stet build tests/blanks.stet -o tmp/blanks
+tmp/blanks
