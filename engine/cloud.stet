@@ -23,19 +23,43 @@ const first_inexact_whole = 9_007_199_254_740_992.0
 pub fn Cloud.new(take coordinates: List<F64>, dimensions: Int) -> Cloud {
   require dimensions >= 1, coordinates.size % dimensions == 0
 
-  scale = scale_for(coordinates, dimensions)
+  scale = scale_for(sample_of(coordinates, dimensions))
   Cloud { size: coordinates.size / dimensions, dimensions, scale, coordinates }
+}
+
+const sample_size = 32
+
+// Returns a few points from all along the input. No two are copies, so rows that were all filled in
+// with the same marker can't outvote the others.
+pub fn sample_of(coordinates: [F64], dimensions: Int) -> List<[F64]> {
+  size = coordinates.size / dimensions
+  count = min(size, sample_size)
+  var sample = List<[F64]>()
+  for i in 0..count {
+    sample.push_unique(coordinates.chunk(i * size / count, dimensions))
+  }
+
+  sample
 }
 
 // The scale only affects how many pairs are too close to call. Beyond these bounds they all are,
 // since their squares overflow or underflow.
-pub fn scale_for(coordinates: [F64], dimensions: Int) -> F64 {
-  size = coordinates.size / dimensions
-  count = min(size, 16)
-  sample = List.filled_by(count, i => coordinates.chunk(i * size / count, dimensions))
-  squares = List.filled_by(count, i => estimate_square(sample[i], sample[(i + 1) % count]))
-  apart = squares.filter(square => square > 0.0).sorted()
-  (1.0 / (apart.get(apart.size / 4) else 1.0).sqrt()).clamp(1e-150, 1e150)
+pub fn scale_for(sample: [[F64]]) -> F64 {
+  rows = List.filled_by(sample.size, at => squares_to_next_few(sample, at))
+  apart = rows.flatten().sorted()
+  if apart.is_empty() { return 1.0 }
+
+  // A marker for missing readings can put most pairs so far apart that an F32 would lose the near
+  // ones, which are the ones that matter. So the unit is at most a million times their distance.
+  nearest = rows.filter_map(row => row.min()).sorted()
+  square = min(apart[apart.size / 4], 1e12 * nearest[nearest.size / 2])
+  (1.0 / square.sqrt()).clamp(1e-150, 1e150)
+}
+
+// Leaves out any that underflows, or that isn't a number because the input hasn't been checked yet.
+fn squares_to_next_few(sample: [[F64]], at: Size) -> List<F64> {
+  next = List.filled_by(min(sample.size - 1, 6), k => sample[(at + 1 + k) % sample.size])
+  next.map(other => estimate_square(sample[at], other)).filter(square => square > 0.0)
 }
 
 pub fn Cloud.point(self, index: Size) -> [F64] { @coordinates.chunk(index, @dimensions) }

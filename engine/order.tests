@@ -45,7 +45,8 @@ test "clumps get tiles of their own although every other row has a huge marker" 
     coordinates.extend([rng.float(), reading, 90.0 * F64(i / 2 % 2)])
   }
 
-  for points in of_points(samples.sketches(coordinates, 3)) {
-    expect points[0] % 2 == 1 or points.all(point => point % 4 == points[0] % 4)
-  }
+  // Only the 16 rows that are left over from four full tiles may be mixed.
+  tiles = of_points(samples.sketches(coordinates, 3))
+  mixed = tiles.filter(points => points.any(point => point % 4 != points[0] % 4))
+  expect mixed.flatten().size <= 16
 }

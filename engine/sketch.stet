@@ -22,12 +22,13 @@ pub fn of_points(coordinates: [F64], dimensions: Int) -> List<Sketch>? {
   size = coordinates.size / dimensions
   if size == 0 { return [] }
 
-  scale = cloud.scale_for(coordinates, dimensions)
+  sample = cloud.sample_of(coordinates, dimensions)
+  scale = cloud.scale_for(sample)
   weights = List.filled_by(dimensions, d => {
     if (u64(d) *% 0x9e37_79b9_7f4a_7c15).count_ones() % 2 == 0 { scale } else { -scale }
   })
 
-  center = center_of(coordinates, weights)
+  center = center_of(sample, weights)
   var sketches = List.filled(size, [F32(0); width])
   var are_finite = List.filled(size.ceil_div(points_per_pass), false)
   parallel.each_index(are_finite.size, pass => {
@@ -50,14 +51,11 @@ pub fn of_points(coordinates: [F64], dimensions: Int) -> List<Sketch>? {
 
 // Returns the median sums of a sample. Without taking those away, an F32 would lose the differences
 // between points that are all far from the origin.
-simd fn center_of(coordinates: [F64], weights: [F64]) -> [F64; width] {
-  size = coordinates.size / weights.size
-  count = min(size, 15)
-  samples =
-    List.filled_by(count, i => fold(coordinates.chunk(i * size / count, weights.size), weights))
+simd fn center_of(sample: [[F64]], weights: [F64]) -> [F64; width] {
+  folded = sample.map(point => fold(point, weights))
   var center = [0.0; width]
   for k in 0..min(width, weights.size) {
-    sums = samples.map(sample => sample[k]).into_filtered(sum => sum.is_finite()).sorted()
+    sums = folded.map(point => point[k]).into_filtered(sum => sum.is_finite()).sorted()
     center[k] = sums.get(sums.size / 2) else 0.0
   }
 
@@ -144,15 +142,17 @@ pub inline fn square(a: Sketch, b: Sketch) -> F32 {
   (four[0] + four[2]) + (four[1] + four[3])
 }
 
-// Returns the mean of the sketches of some points.
+// Returns the mean of the sketches of some points. A number that they all share comes out exactly,
+// since the error in a huge one would drown the others.
 pub inline fn mean(sketches: [Sketch], points: [Size]) -> Sketch {
+  first = sketches[points[0]]
   var sums = [F32(0); width]
   for point in points {
-    for k in 0..width { sums[k] += sketches[point][k] }
+    for k in 0..width { sums[k] += sketches[point][k] - first[k] }
   }
 
   share = 1.0 / F32(points.size)
-  for k in 0..width { sums[k] *= share }
+  for k in 0..width { sums[k] = sums[k].mul_add(share, first[k]) }
   sums
 }
 
