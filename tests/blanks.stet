@@ -13,7 +13,11 @@ const size = 16 * 751
 const dimensions = 64
 const min_points = 10
 
-const markers = [-999_999.0, 1e20, 9.96921e36, -3.4028235e38, F64.max_value()]
+// The slowest tables are barely changed from the cloud, so they take about 100%.
+const most_percent = 400
+
+// The first two are amid the other readings, as a mean would be.
+const markers = [0.0, 0.1, -999_999.0, 1e20, 9.96921e36, -3.4028235e38, F64.max_value()]
 
 type Gap = one_reading | whole_row
 
@@ -48,28 +52,32 @@ fn micros_used() -> Int {
   user + system
 }
 
-fn micros_to_cluster(take coordinates: List<F64>) -> Int {
+fn micros_for_all_calls(take coordinates: List<F64>) -> Int {
   before = micros_used()
   points = Points(List.filled_by(size, id => id), coordinates, dimensions)
-  found = points.cluster(points.suggest_radius(min_points), min_points)
-  check(not found.groups.is_empty(), "the groups")
+  radius = points.suggest_radius(min_points)
+  check(points.core_radii(min_points).has(radius), "the suggestion")
+  check(not points.cluster(radius, min_points).groups.is_empty(), "the groups")
   micros_used() - before
 }
 
-fn main() {
-  limit = micros_to_cluster(Scene.haze.sample(size, dimensions).coordinates)
-  clumps = Scene.clumps.sample(size, dimensions).coordinates
-  var slow = List<Text>()
+fn check_scene(scene: Scene, cloud_micros: Int) {
+  complete = scene.sample(size, dimensions).coordinates
   for marker in markers {
     for gap in Gap.all {
       for rows in Rows.all {
-        micros = micros_to_cluster(with_gaps(clumps, marker, gap, rows))
-        if micros > limit {
-          slow.push("{marker} {gap.name} {rows.name}: {100 * micros / limit}%")
-        }
+        percent = 100 * micros_for_all_calls(with_gaps(complete, marker, gap, rows)) / cloud_micros
+        check(
+          percent <= most_percent,
+          "{scene.name}, {marker}, {gap.name}, {rows.name}: {percent}% of a cloud's time",
+        )
       }
     }
   }
+}
 
-  check(slow.is_empty(), "slower than a featureless cloud: {slow.join(", ")}")
+fn main() {
+  cloud_micros = micros_for_all_calls(Scene.haze.sample(size, dimensions).coordinates)
+  check_scene(:haze, cloud_micros)
+  check_scene(:clumps, cloud_micros)
 }
