@@ -92,10 +92,11 @@ pub simd fn Searcher.run(edit self, space: Space, home: Tile, near: [Size]) -> F
   // Finding near points early makes the limits tight.
   var queue = near.map(t => (estimate_square(home.ball.center, space.tiles[t].ball.center), t))
   queue.sort_by(((square, _)) => square)
-  var limits = [F32(0); lanes], reach = @set_limits(cloud, edit limits)
+  var limits = [F32(0); lanes], reach = @set_limits(cloud, edit limits), copies = Copies {}
   for (square, t) in queue {
     rows = space.tiles[t]
     if cloud.root_at_least(square) > home.ball.radius + rows.ball.radius + reach { continue }
+    if rows.is_one_place and not copies.admit(cloud, rows, @rank) { continue }
     if @found.run(cloud, rows, rows.present, home, limits, reach) == 0 { continue }
 
     for side in 0..2 {
@@ -111,6 +112,17 @@ pub simd fn Searcher.run(edit self, space: Space, home: Tile, near: [Size]) -> F
 
   findings.close(cloud, home, @cap)
   findings
+}
+
+// The latest point that a search met a whole tile of, and how many copies of it there have been.
+type Copies { point: Size = 0, count: Size = 0 }
+
+// Counts a tile that's all one place, and returns false if there were `rank` points there already.
+// More can't change how far anything is from its `rank`th nearest.
+fn Copies.admit(edit self, cloud: Cloud, tile: Tile, rank: Size) -> Bool {
+  earlier = if cloud.are_copies(@point, tile.points[0]) { @count } else { 0 }
+  (@point, @count) = (tile.points[0], earlier + tile.points.size)
+  earlier < rank
 }
 
 // Measures the lanes that can't wait. One that found too few points to pull in its limit has no

@@ -9,3 +9,15 @@ test "a search doesn't keep every copy of the nearest point" {
   expect findings.measure(space.cloud, stray, 0) == 6.75
   expect searcher.halves[0].met.size <= rank + 2 * lanes
 }
+
+test "copies count toward a core radius until they run out" {
+  space = samples.space(List.filled(2 * lanes, 0.5) + List.filled(2 * lanes, 9.5), 1)
+  expect space.tiles.map(tile => tile.is_one_place) == [true, true, true, true]
+
+  home = Tile(space.cloud, [0, 2 * lanes])
+  rank = each(1..4) * lanes + each(0, 1)
+  var searcher = Searcher(space.cloud, rank, F64.infinity())
+  findings = searcher.run(space, home, [0, 1, 2, 3])
+  expect findings.measure(space.cloud, home, each(0, 1))
+    == if rank <= 2 * lanes { 0.0 } else { 9.0 }
+}
