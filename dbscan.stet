@@ -85,6 +85,7 @@ pub fn Points.new(take ids: List<Int>, take coordinates: List<F64>, dimensions: 
     fails Problem {
   // Nothing meaningless gets in, and nothing else is turned away.
   claim succeeds == are_meaningful(ids, coordinates, dimensions)
+  claim if fails Problem(problem) { problem.is_true_of(ids, coordinates, dimensions) }
   claim if succeeds {
     result.ids == ids
       and identical(result.space.cloud.coordinates, coordinates)
@@ -103,12 +104,26 @@ spec fn are_meaningful(ids: [Int], coordinates: [F64], dimensions: Int) -> Bool 
     and every i in 0..ids.size { not ids[..i].has(ids[i]) }
 }
 
+// A refusal never blames something that's in order.
+spec fn Problem.is_true_of(self, ids: [Int], coordinates: [F64], dimensions: Int) -> Bool {
+  match self {
+    :no_dimensions => dimensions < 1
+    :wrong_size(got) => coordinates.size != ids.size * dimensions
+      and got == SizeMismatch { ids: ids.size, dimensions, coordinates: coordinates.size }
+    :not_finite(id) => dimensions >= 1
+      and any at, x in coordinates { not x.is_finite() and ids.get(at / dimensions) == id }
+    :repeated_id(id) => any at in 0..ids.size { ids[at] == id and ids[..at].has(id) }
+    :bad_radius | :bad_min_points | :too_few_points => false
+  }
+}
+
 // What checking the points works out along the way, so that they're read one time fewer.
 data Checked { by_id: List<Size>, sketches: List<Sketch> }
 
 fn check_points(ids: [Int], coordinates: [F64], dimensions: Int) -> Checked {
   claim if succeeds { is_order(ids, result.by_id) }
   claim succeeds == are_meaningful(ids, coordinates, dimensions)
+  claim if fails Problem(problem) { problem.is_true_of(ids, coordinates, dimensions) }
 
   if dimensions < 1 { fail Problem.no_dimensions }
   if i128(ids.size) * dimensions != coordinates.size {
