@@ -203,6 +203,7 @@ pub fn Points.cluster(self, radius: F64, min_points: Int) -> Clustering fails Pr
   }
 
   claim if succeeds { result.is_partition_of(@ids) }
+  claim if succeeds { are_numbered_by_id(result.labels) }
   claim if succeeds and probe.is_exact(@space, radius) {
     are_dbscan(result.labels, Question { cloud: @space.cloud, ids: @ids, radius, min_points })
   }
@@ -234,6 +235,9 @@ pub fn Points.cluster(self, radius: F64, min_points: Int) -> Clustering fails Pr
     self, clustering, counts, chain_by_point, chains_by_id, numbering, min_points,
   )
 
+  proof numbers_follow_ids(
+    self, clustering.labels, counts, chain_by_point, chains_by_id, numbering, min_points,
+  )
   clustering
 }
 
@@ -267,6 +271,17 @@ spec fn Clustering.is_partition_of(self, ids: [Int]) -> Bool {
     and every members in @groups {
       members.size > 0 and is_rising(members) and every id in members { ids.has(id) }
     }
+}
+
+// The groups are in the order of their lowest IDs.
+spec fn are_numbered_by_id(labels: [Label]) -> Bool {
+  opaque
+
+  every label in labels {
+    if label.group is some(group) and group > 0 {
+      any other in labels { other.group == group - 1 and other.id < label.id }
+    }
+  }
 }
 
 // The counts and roles are exact. Core points share a group exactly when a chain of core neighbors

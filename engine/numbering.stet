@@ -20,9 +20,19 @@ pub spec fn Numbering.group_of(self, chain: u32) -> Size? {
   if chain < @groups.size { @groups[chain] } else { none }
 }
 
+// Each point of a group comes after some point of the group before it.
+pub spec fn Numbering.is_in_order_of(self, chains: [u32]) -> Bool {
+  every at, chain in chains {
+    if @group_of(chain) is some(group) and group > 0 {
+      any earlier in 0..at { @group_of(chains[earlier]) == group - 1 }
+    }
+  }
+}
+
 // `chains` has each point's, and they go up to `chain_count`.
 pub fn Numbering.new(chains: [u32], chain_count: Size) -> Numbering {
   claim every chain in chains { (result.group_of(chain) is none) == (chain == no_chain) }
+  claim result.is_in_order_of(chains)
   claim every group in 0..result.count {
     any chain in chains { result.group_of(chain) == group }
   }
@@ -33,6 +43,14 @@ pub fn Numbering.new(chains: [u32], chain_count: Size) -> Numbering {
   for at, chain in chains {
     invariant every other, entry in groups {
       (entry is none) == (other == no_chain or sizes[other] == 0)
+    }
+
+    invariant firsts.size == count
+      and every group, first in firsts { 0 <= first < at and groups[chains[first]] == group }
+
+    invariant every done in 0..at {
+      sizes[chains[done]] > 0
+        and if groups[chains[done]] is some(group) and group > 0 { firsts[group - 1] < done }
     }
 
     if sizes[chain] == 0 and chain != no_chain {

@@ -56,3 +56,19 @@ proof fn lists_match_labels(
 
   claim clustering.is_partition_of(points.ids)
 }
+
+proof fn numbers_follow_ids(
+  points: Points,
+  labels: [Label],
+  counts: [u32],
+  found: [u32],
+  by_id: [u32],
+  numbering: Numbering,
+  min_points: Int,
+) {
+  require are_labels(labels, points.ids, counts, found, numbering, min_points)
+  require by_id.size == points.by_id.size,
+    every at, point in points.by_id { by_id[at] == found[point] }
+  require numbering.is_in_order_of(by_id)
+  claim are_numbered_by_id(labels)
+}
