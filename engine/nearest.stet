@@ -157,17 +157,27 @@ inline fn Searcher.set_limits(self, cloud: Cloud, edit limits: compare.Row) -> F
   for side in 0..2 {
     for k in 0..half {
       square = @halves[side].ceilings[k]
-      lengths[half * side + k] = if square >= 0.0 {
-        1.000001 * square.sqrt()
-      } else {
-        compare.unwanted
-      }
+      lengths[half * side + k] = if square >= 0.0 { root_at_most(square) } else { compare.unwanted }
     }
   }
 
   limits = lengths
   1.000001 * F64(max(compare.largest_of_half(lengths, 0), compare.largest_of_half(lengths, 1)))
     / cloud.scale
+}
+
+// These two return a little more and a little less than a root. An F64 holds an F32's square
+// exactly. The 1e-44 is for squares that underflow, and every tolerance is far more than that.
+inline fn root_at_most(square: F32) -> F32 {
+  claim if 0.0 <= square <= F32.max_value() { F64(result) * F64(result) >= F64(square) - 1e-44 }
+
+  1.000001 * square.sqrt()
+}
+
+inline fn root_at_least(square: F32) -> F32 {
+  claim if 0.0 <= square <= F32.max_value() { F64(result) * F64(result) <= F64(square) + 1e-44 }
+
+  0.999999 * square.sqrt()
 }
 
 // The search so far, for half of a tile's lanes.
@@ -334,13 +344,13 @@ inline fn Tally.report(edit self, cloud: Cloud, side: Int, rank: Size, edit find
     unlisted = if (@has_copies >> k) & 1 != 0 { 0.0 } else { F64.infinity() }
     is_listed = (listed >> k) & 1 != 0
     findings.lows[lane] = if is_listed {
-      F64(0.999999 * floors[k].sqrt()) * per_unit
+      F64(root_at_least(floors[k])) * per_unit
     } else {
       unlisted
     }
 
     findings.highs[lane] = if is_listed {
-      F64(1.000001 * ceilings[k].sqrt()) * per_unit
+      F64(root_at_most(ceilings[k])) * per_unit
     } else {
       unlisted
     }
