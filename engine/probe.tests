@@ -57,11 +57,18 @@ test "a probe that's used over and over finds exactly the neighbors" (
   }
 }
 
-test "a radius that's cleared of ties takes in the same whole squares" (n: u32) {
+test "a radius that's cleared of ties takes in the same whole squares" (seed: u32) {
+  var rng = random.new(seed)
+  expect_same_whole_squares(seed)
+  for bits in 33..=53 { expect_same_whole_squares(rng.below(1 << bits)) }
+}
+
+fn expect_same_whole_squares(n: Int) {
   root = F64(n).sqrt()
   for radius in [root, root.nextafter(0.0), root.nextafter(1e9)] {
+    cleared = clear_of_ties(radius)
     for square in [F64(n) - 1.0, F64(n), F64(n) + 1.0] {
-      expect (clear_of_ties(radius).powi(2) >= square) == (radius.mul_add(radius, -square) >= 0.0)
+      expect (cleared.mul_add(cleared, -square) >= 0.0) == (radius.mul_add(radius, -square) >= 0.0)
     }
   }
 }
