@@ -50,3 +50,14 @@ test "clumps get tiles of their own although every other row has a huge marker" 
   mixed = tiles.filter(points => points.any(point => point % 4 != points[0] % 4))
   expect mixed.flatten().size <= 16
 }
+
+// Such a table falls into two far clumps, and so does each half, all the way down to single points.
+test "every combination of flags on very different scales still fills its tiles" {
+  flags = 10
+  coordinates = List.filled_by(flags << flags, at => {
+    (row, flag) = (at / flags, at % flags)
+    F64((row >> flag) & 1) * 8.0.powi(flag)
+  })
+
+  expect of_points(samples.sketches(coordinates, flags)).size <= (1 << flags) / 16
+}
