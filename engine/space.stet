@@ -32,7 +32,11 @@ pub spec fn are_slots(tiles: [Tile], slots: [Size]) -> Bool {
 }
 
 pub fn Space.new(take cloud: Cloud, take sketches: List<Sketch>) -> Space {
+  require sketches.size == cloud.size
   claim identical(result.cloud, cloud)
+
+  // A tile costs as much memory and time however few points it has, so no input makes many of them.
+  claim result.tiles.size <= cloud.size.ceil_div(16)
 
   tiles = parallel.map(members_of_tiles(sketches), points => Tile(cloud, points))
   Space.of_tiles(cloud, tiles)

@@ -4,6 +4,6 @@ set -e
 stet build tests/memory.stet -o tmp/memory
 
 # Each core has lists of its own, so the limit is for a fixed number of them.
-for strain in crowd halves fringes ties islands; do
+for strain in crowd halves fringes ties islands nested; do
   STET_CORES=2 tmp/memory $strain
 done

@@ -24,13 +24,16 @@ table Strain | dimensions: Size | radius: F64 | min_points: Int | rank: Int {
   ties       | 6                | 1.0         | 700             | 700
   // Each point has far more neighbors than its tile may keep, and there are several groups.
   islands    | 8                | 4.0         | 10              | 10
+  // Each column is a flag on eight times the last one's scale, so each clump is two smaller ones.
+  nested     | 16               | 4e10        | 10              | 10
 }
 
-fn Strain.coordinate(self, edit rng: random.Rng, point: Size) -> F64 {
+fn Strain.coordinate(self, edit rng: random.Rng, point: Size, d: Size) -> F64 {
   match self {
     :crowd | :halves | :fringes => rng.normal()
     :ties => F64(rng.below(2))
     :islands => rng.normal() + 1e6 * F64(point % 8)
+    :nested => F64((point >> d) & 1) * 8.0.powi(d)
   }
 }
 
@@ -46,7 +49,7 @@ fn main() -> u8 {
   var rng = random.new(1)
   coordinates = List.filled_by(
     size * strain.dimensions,
-    at => strain.coordinate(edit rng, at / strain.dimensions),
+    at => strain.coordinate(edit rng, at / strain.dimensions, at % strain.dimensions),
   )
   before = peak_bytes()
   points = Points(List.filled_by(size, id => id), coordinates, strain.dimensions)
