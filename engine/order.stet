@@ -21,19 +21,54 @@ const outlying = F32(6)
 // many times, they're in two clumps.
 const separate = F32(64)
 
+// A tile with fewer points than this is mostly waste.
+const few = lanes / 4
+
 // Returns each tile's points. Tiles that are close in the list tend to be close in space.
 pub fn of_points(sketches: [Sketch]) -> List<List<Size>> {
+  claim result.size <= sketches.size.ceil_div(few)
+
+  // A far outlier is best left alone in its tile, since it would coarsen the grid for any others.
+  // But clumps that are made of clumps can be halved until every point is alone.
+  tiles = deal_and_split(sketches)
+  if tiles.size <= sketches.size.ceil_div(few) { tiles } else { gather_small(tiles) }
+}
+
+// Moves the points of the tiles that have few into full ones, at the end.
+fn gather_small(take tiles: List<List<Size>>) -> List<List<Size>> {
+  claim result.size <= point_count(tiles).ceil_div(few)
+
+  var gathered = List<List<Size>>(), loose = List<Size>()
+  for done, points in take tiles {
+    invariant few * gathered.size + loose.size <= point_count((old tiles)[..done])
+
+    if points.size < few { loose.extend(points) } else { gathered.push(points) }
+  }
+
+  gathered + List.filled_by(loose.size.ceil_div(lanes), t => loose.chunk_up_to(t, lanes).list())
+}
+
+spec fn point_count(lists: [List<Size>]) -> Int { lists.sum(points => points.size) }
+
+fn deal_and_split(sketches: [Sketch]) -> List<List<Size>> {
+  claim point_count(result) <= sketches.size
+
   var waiting = List<Size>.filled_by(sketches.size, i => i), tiles = List<List<Size>>()
   if sketches.size <= lanes {
     return if sketches.size == 0 { [] } else { [waiting] }
   }
 
   for round in 1..=rounds {
+    invariant point_count(tiles) + waiting.size <= sketches.size
+
     if waiting.is_empty() { break }
 
     hands = deal(sketches, waiting)
     waiting.clear()
-    for split in take parallel.map(hands, hand => split_up(sketches, hand, round < rounds)) {
+    splits = parallel.map(hands, hand => split_up(sketches, hand, round < rounds))
+    for done, split in take splits {
+      invariant point_count(tiles) + waiting.size + point_count(hands[done..]) <= sketches.size
+
       tiles.append(split.tiles)
       waiting.extend(split.set_aside)
     }
@@ -44,22 +79,34 @@ pub fn of_points(sketches: [Sketch]) -> List<List<Size>> {
 
 // Returns the points that are nearest to each pivot, the most numerous first.
 fn deal(sketches: [Sketch], points: [Size]) -> List<List<Size>> {
+  claim point_count(result) == points.size
+
   count = (points.size / points_per_pivot).clamp(1, sketch.most_pivots)
   if count == 1 { return [points.list()] }
 
   pivots = Pivots(sketches, points, count)
   nearest = parallel.map(points, point => pivots.nearest(sketches[point]))
   var hands = List.filled(count, List<Size>())
-  for at, point in points { hands[nearest[at]].push(point) }
+  for at, point in points {
+    invariant point_count(hands) == at
+
+    hands[nearest[at]].push(point)
+  }
+
   hands.sorted_by(hand => -hand.size)
 }
 
 data Split { tiles: List<List<Size>> = [], set_aside: List<Size> = [] }
 
 fn split_up(sketches: [Sketch], hand: [Size], may_set_aside: Bool) -> Split {
+  claim point_count(result.tiles) + result.set_aside.size == hand.size
+
   var split = Split {}, points = hand.list(), keys = List.filled(hand.size, u64(0))
   var parts: List<(Size, Size)> = [(0, hand.size)]
   while parts.pop() is some((start, end)) {
+    invariant point_count(split.tiles) + split.set_aside.size + parts.sum(((from, to)) => to - from)
+      == hand.size
+
     if start == end { continue }
 
     line = line_up(sketches, edit points[start..end], edit keys[start..end])
@@ -72,7 +119,7 @@ fn split_up(sketches: [Sketch], hand: [Size], may_set_aside: Bool) -> Split {
 
     if line.cut is some(cut) {
       parts.extend([(start + cut, kept_end), (start, start + cut)])
-    } else if may_set_aside and line.kept < lanes / 4 {
+    } else if may_set_aside and line.kept < few {
       split.set_aside.extend(points[start..kept_end])
     } else {
       split.tiles.push(points[start..kept_end].list())

@@ -59,5 +59,13 @@ test "every combination of flags on very different scales still fills its tiles"
     F64((row >> flag) & 1) * 8.0.powi(flag)
   })
 
-  expect of_points(samples.sketches(coordinates, flags)).size <= (1 << flags) / 16
+  tiles = of_points(samples.sketches(coordinates, flags))
+  expect tiles.size <= (1 << flags) / 16
+  expect tiles.flatten().sorted() == List<Size>.filled_by(1 << flags, i => i)
+}
+
+test "a far outlier has a tile to itself" {
+  var rng = random.new(1)
+  coordinates = List.filled_by(2 * 300, _ => rng.normal()) + [1e12, 0.0]
+  expect of_points(samples.sketches(coordinates, 2)).has([300])
 }
