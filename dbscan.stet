@@ -313,6 +313,8 @@ pub fn Points.core_radii(self, min_points: Int) -> List<F64> fails Problem {
     if min_points < 1 { fails :bad_min_points } else { fails :too_few_points }
   }
 
+  claim if succeeds { result.size == @ids.size }
+
   @check_can_be_core(min_points)
   radii.core_radii(@space, min_points)
 }
