@@ -48,6 +48,7 @@ pub fn Numbering.new(chains: [u32], chain_count: Size) -> Numbering {
     invariant firsts.size == count
       and every group, first in firsts { 0 <= first < at and groups[chains[first]] == group }
 
+    // A group only gets its number once the one before it has a point.
     invariant every done in 0..at {
       sizes[chains[done]] > 0
         and if groups[chains[done]] is some(group) and group > 0 { firsts[group - 1] < done }

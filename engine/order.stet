@@ -87,12 +87,7 @@ fn deal(sketches: [Sketch], points: [Size]) -> List<List<Size>> {
   pivots = Pivots(sketches, points, count)
   nearest = parallel.map(points, point => pivots.nearest(sketches[point]))
   var hands = List.filled(count, List<Size>())
-  for at, point in points {
-    invariant point_count(hands) == at
-
-    hands[nearest[at]].push(point)
-  }
-
+  for at, point in points { hands[nearest[at]].push(point) }
   hands.sorted_by(hand => -hand.size)
 }
 

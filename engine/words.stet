@@ -99,7 +99,6 @@ pub inline fn checked_lengths(steps: [Step]) -> Sums {
       }
 
       (a, b) = (i32(step[2 * k]), i32(step[2 * k + 1]))
-      proof two_more(offset(steps, k), offset(steps, k), s, a, b, a, b)
       sums[k] = sums[k] +% u32.wrap(a *% a +% b *% b)
       seen[k] = max(seen[k], sums[k])
     }

@@ -97,12 +97,6 @@ inline fn add_piece(
       if has_bit(seed, k) { has_bit(joined, k) }
     }
 
-    invariant every piece in pieces {
-      every k in 0..lanes {
-        if has_bit(piece.lanes, k) { are_together(old pieces, k, k) }
-      }
-    }
-
     invariant if are_apart(old pieces) { are_apart(pieces) }
     invariant if are_apart(old pieces) {
       every x, piece in pieces {
@@ -124,7 +118,6 @@ inline fn add_piece(
       truth.have_one_color_each(_t, pieces) and truth.is_one_color(_t, joined, color)
     }
 
-    proof shared_lane(pieces[at].lanes, joined)
     if pieces[at].lanes & joined != 0 { joined |= pieces.swap_remove(at).lanes }
   }
 

@@ -149,7 +149,6 @@ proof fn one_more_slot(space: Space, radius: F64, t: Int, lane: Int, b: Int, j: 
     == near_before(space, radius, p, slot) + Int(space.are_near(radius, t, lane, b, j))
 
   unfold near_before(space, radius, p, slot)
-  unfold space.are_near(radius, t, lane, b, j)
   if space.point(b, j) >= 0 {
     count_differs_at(
       range_list(0, space.cloud.size),

@@ -263,7 +263,6 @@ proof fn decided_is_right(
     }
   } by {
     prove is_listed(contacts, lane, b, j)
-    if best is some(core) { prove is_as_near(truth, ids, best, truth.space.point(b, j)) }
   }
 }
 

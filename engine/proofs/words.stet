@@ -8,15 +8,6 @@ spec fn is_row(sums: [i32; half], row: [Int], columns: [Step], start: Int, count
   }
 }
 
-proof fn two_more(row: [Int], column: [Int], step: Int, x: i32, y: i32, a: i32, b: i32) {
-  require step >= 0,
-    row.get(2 * step) == x,
-    row.get(2 * step + 1) == y,
-    column.get(2 * step) == a,
-    column.get(2 * step + 1) == b
-  claim dot(row, column, 2 * step + 2) == dot(row, column, 2 * step) + x * a + y * b
-}
-
 proof fn wraps_two_more(
   sum: i32,
   row: [Int],
