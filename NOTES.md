@@ -11,6 +11,12 @@ SPEC.md leaves these open. Each has the answer that the package gives today.
 - **Which neighbor distance is "typical"?** Each point has a least radius at which it would be
   core. The suggestion is the largest of those that's at most three median absolute deviations
   above their median. It assumes that fewer than half of the points are strays.
+- **Should the suggestion ignore copies?** It doesn't. So if most rows are repeated `min_points`
+  times, it's zero, and each repeated row is a group of its own.
+- **Can a reading be missing?** No. NaN is refused, and a marker such as -3.4e38 is taken as a real
+  coordinate. If such markers are scattered over many columns, calls can be thousands of times slower.
+- **Do distances beyond 1e150, or below 1e-150, have to be fast?** No. They're exact but slow, and
+  the package doesn't rescale or refuse them.
 
 ## Rules that must always hold
 1. On whole-number coordinates, my neighbor counts and roles are exactly a plain version's.
@@ -25,7 +31,6 @@ SPEC.md leaves these open. Each has the answer that the package gives today.
 - Groups are numbered in the order of their lowest IDs, and lists of IDs are in rising order.
 - Fractions are taken as the F64s that they are. So (0.3, 0.4) is a hair more than 0.5 from (0, 0).
 - A radius may be zero, which makes only copies neighbors, or infinite.
-- The suggested radius is zero if most points have `min_points` copies, counting themselves.
 - No points make an empty clustering.
 - A group can have fewer than `min_points` members, if its edge points are nearer to other groups.
 - Clustering holds fewer than 2^32 points, in fewer than 2^32 - 1 dimensions, and panics beyond that.

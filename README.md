@@ -64,12 +64,20 @@ keeps.
 
 Time grows with the number of pairs that can't be ruled out. In a featureless cloud that's all of
 them, so it grows with the square of the number of points. `core_radii` takes longer than
-`suggest_radius`, since it has to find the strays' far neighbors too. Distances beyond about 1e150,
-or below 1e-150, are measured one at a time.
+`suggest_radius`, since it has to find the strays' far neighbors too.
+
+Some tables get exact answers, but far more slowly, since their pairs are measured one at a time:
+- **A huge marker for missing readings, scattered over many columns.** With -3.4e38 in one cell in a
+  thousand, 12,000 points in 64 dimensions take 1.3 s of processor time for `suggest_radius` and
+  58 s for `core_radii`, and not 12 and 30 ms. With -999999 they take 0.3 s each. So fill in such
+  cells first. A marker in just one column, or in whole rows, costs little.
+- **Distances beyond about 1e150, or below 1e-150,** or that span dozens of powers of ten in one
+  table. Near 1e160, 4,000 points take 12 s. Rescale them first.
+- **Thousands of fractional points that tie as a point's nearest,** without being copies.
 
 Memory grows with the input. Where points have very many neighbors, `cluster` also keeps up to one
-bit for each 4,096 pairs, which is 15 MB at a million points. To time the first four rows, or one
-scene:
+bit for each pair of tiles. At a million points that's 15 MB if the tiles are full, as they nearly
+are for most tables, and 250 MB at worst. To time the first four rows, or one scene:
 
     stet build bench/main.stet -o tmp/bench && tmp/bench
     tmp/bench thick 100000 128
@@ -79,15 +87,18 @@ The proofs are about calls that return. That a call doesn't panic is only tested
 
 **Proved for every input:**
 - `Points` refuses its input exactly when there are no dimensions, the sizes don't fit, a coordinate
-  isn't finite or an ID is repeated. The other calls refuse exactly a negative or NaN radius,
-  `min_points` below 1 and, for the two that work out radii, too few points.
+  isn't finite or an ID is repeated. The `Problem` is one that the input has, and any ID in it is
+  at fault. The other calls refuse exactly a negative or NaN radius, `min_points` below 1 and, for
+  the two that work out radii, too few points.
 - A stray is in no group, and every other point is in exactly one, which its label names. No group
-  is empty, and each list of IDs is in rising order and has only IDs that were given.
+  is empty, and each list of IDs is in rising order and has only IDs that were given. Groups are
+  numbered in the order of their lowest IDs.
 - The vector loops give the exact dot products of the offsets that are stored, in 16 bits or in
   bytes, however their sums wrap on the way.
-- Counting keeps at most 8 × dimensions + 323 words of neighbors for a tile, and the search for
-  nearest points keeps a short list of at most 512 points for one. Working memory, and the bits for
-  pairs of tiles, are only tested.
+- There's at most one tile for each 16 points, rounding up. Counting keeps at most
+  8 × dimensions + 323 words of neighbors for a tile, and the search for nearest points keeps a
+  short list of at most 512 points for one. Working memory, and the bits for pairs of tiles, are
+  only tested.
 
 **Proved, supposing that distances are judged rightly:**
 - Each neighbor count and role is what exact arithmetic gives, with or without fractions.
@@ -99,7 +110,8 @@ engine/probe.stet. It says that comparing two tiles finds exactly their neighbor
 a neighbor is ruled out, and that two distances are put in the right order. **It's only tested,** so
 a slip in that code could make a count wrong and leave every proof standing. That code has the error
 margins for floats. Just two of them are proved: a limit is rounded up, and the square below which a
-pair is sure is rounded down.
+pair is sure is rounded down. Of the search for core radii, it's only proved that its square roots
+are rounded outward, and that it returns one radius for each point.
 
 **Checked on every call,** with a panic if it fails: each point is in exactly one tile, each tile is
 counted once, and a 16-bit offset's squared length fits in 32 bits. The proofs above rest on these.
@@ -115,8 +127,10 @@ wrapped as it was rounded to 16 bits would count as error, and that none does is
   compared with it on 3,000 points, with and without fractions, and spot-checked on up to 100,000.
 - A point becomes core exactly at its core radius, and the suggestion is what the plain rule makes
   of those radii.
-- Groups are numbered by their lowest IDs, and a refusal names the right point.
+- If several points are at fault, a refusal names the first.
 - Shuffling changes no label, group, core radius or suggestion. test/shuffles.sh tries that on the
   optimized build, at sizes where the suggestion works from samples.
-- The peak memory for 40,000 points on two cores is under 1,000 bytes a point, on five tables with
+- The peak memory for 40,000 points on two cores is under 1,000 bytes a point, on six tables with
   thousands of neighbors or ties for each (test/memory.sh). One bit for each pair would take 2,500.
+- A marker for missing readings in one column, or in whole rows, leaves a table at most four times
+  as slow as a featureless cloud (test/blanks.sh).

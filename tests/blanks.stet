@@ -1,6 +1,7 @@
-// Checks that missing readings don't make a table slow, however they're marked and wherever their
-// rows are. Times are the processor's, and are held against that for a featureless cloud of the
-// same size, in which every pair has to be compared. So the machine's speed and load hardly matter.
+// Checks that readings that are missing from one column, or from whole rows, don't make a table
+// slow, however they're marked and wherever their rows are. Times are the processor's, and are held
+// against that for a featureless cloud of the same size, in which every pair has to be compared. So
+// the machine's speed and load hardly matter.
 
 import dbscan { Points }
 import random
