@@ -8,15 +8,9 @@ SPEC.md leaves these open. Each has the answer that the package gives today.
   means exactly the F64 that's given. So `3.0.sqrt()`, which is a little less than √3, doesn't
   reach across a unit cube.
 - **Whose ID settles a tie?** The core points': the one with the lower ID wins.
-- **Which neighbor distance is "typical"?** Each point has a least radius at which it would be
-  core. The suggestion is the largest of those that's at most three median absolute deviations
-  above their median. It assumes that fewer than half of the points are strays.
-- **Should the suggestion ignore copies?** It doesn't. So if most rows are repeated `min_points`
-  times, it's zero, and each repeated row is a group of its own.
-- **Can a reading be missing?** No. NaN is refused, and a marker such as -3.4e38 is taken as a real
-  coordinate. If such markers are scattered over many columns, calls can be thousands of times slower.
-- **Do distances beyond 1e150, or below 1e-150, have to be fast?** No. They're exact but slow, and
-  the package doesn't rescale or refuse them.
+- **Which neighbor distance is "typical"?** Each point has a core radius, the least at which it
+  would be core. Leaving out those that are zero, the suggestion is the largest that's at most three
+  median absolute deviations above their median. Of two middle values, the median is the higher.
 
 ## Rules that must always hold
 1. On whole-number coordinates, my neighbor counts and roles are exactly a plain version's.
@@ -26,11 +20,22 @@ SPEC.md leaves these open. Each has the answer that the package gives today.
 5. Shuffling my input never changes who is grouped together, or the suggested radius.
 6. The whole distance table is never stored.
 7. Input that has no meaning is refused, and never given an answer.
+8. The suggestion is zero only when every point's core radius is zero.
+9. More than half of all my points are core at the suggested radius.
 
 ## Other rules
 - Groups are numbered in the order of their lowest IDs, and lists of IDs are in rising order.
 - Fractions are taken as the F64s that they are. So (0.3, 0.4) is a hair more than 0.5 from (0, 0).
 - A radius may be zero, which makes only copies neighbors, or infinite.
+- A core radius of exactly zero is left out of the suggestion, however many or few there are. One
+  that's tiny remains. If none remains, as when `min_points` is 1, the suggestion is zero.
+- Copies count as neighbors everywhere, even of the points whose radii remain.
+- The suggestion doesn't guess whether the points that remain are loose members or strays. It
+  assumes that fewer than half of them are strays.
+- A reading can't be missing. NaN is refused, and a marker such as -3.4e38 is a real coordinate. A
+  table with huge markers scattered over many columns may be slow.
+- Distances beyond 1e150 or below 1e-150, and masses of fractional ties, have to be exact but needn't
+  be fast. They're neither rescaled nor refused.
 - No points make an empty clustering.
 - A group can have fewer than `min_points` members, if its edge points are nearer to other groups.
 - Clustering holds fewer than 2^32 points, in fewer than 2^32 - 1 dimensions, and panics beyond that.
