@@ -319,8 +319,9 @@ pub fn Points.core_radii(self, min_points: Int) -> List<F64> fails Problem {
   radii.core_radii(@space, min_points)
 }
 
-// Suggests a radius for `cluster`: the largest of `core_radii` that's still typical. More than half
-// of the points are core at that radius, so it suits data in which fewer than half are strays.
+// Suggests a radius for `cluster`: the largest of `core_radii` that's still typical, leaving out
+// those that copies make zero. It's zero only if they all are, and more than half of all the points
+// are core at it. It suits data in which fewer than half of the points that remain are strays.
 pub fn Points.suggest_radius(self, min_points: Int) -> F64 fails Problem {
   claim succeeds == (1 <= min_points <= @ids.size)
   claim if fails {

@@ -36,6 +36,19 @@ pub fn Findings.measure(self, cloud: Cloud, home: Tile, lane: Lane) -> F64 {
   }
 }
 
+// Returns whether `measure` would return zero. Bounds can't tell that from a tiny radius, and
+// counting copies is far quicker than measuring one.
+pub fn Findings.is_zero(self, cloud: Cloud, home: Tile, lane: Lane) -> Bool {
+  if @lows[lane] > 0.0 { return false }
+  if @highs[lane] == 0.0 { return true }
+
+  copies = @listed.count(listing => {
+    listing.lanes & bit(lane) != 0 and cloud.are_copies(home.points[lane], listing.point)
+  })
+
+  copies >= @ranks[lane]
+}
+
 // Returns infinity if the radius is beyond the cap.
 fn Findings.measure_within(self, cloud: Cloud, home: Tile, lane: Lane, cap: F64) -> F64 {
   // This keeps the nearest few, with the farthest of them on top.

@@ -24,7 +24,8 @@ pub fn core_radii(space: Space, min_points: Size) -> List<F64> {
   })
 }
 
-// Returns the largest of the core radii that's still typical.
+// Returns the largest of the core radii that's still typical, leaving out those that are zero. If
+// they all are, so is the result.
 pub fn suggest(space: Space, min_points: Size) -> F64 {
   require 1 <= min_points <= space.cloud.size
 
@@ -44,13 +45,20 @@ fn suggest_from(space: Space, min_points: Size, cap: F64) -> F64 {
 // Returns what's typical if radii that are beyond the cap may be taken as infinite.
 fn typical_within(space: Space, min_points: Size, cap: F64) -> typical.Typical {
   findings = search(space, min_points, cap)
-  bounds = parallel.filled_by(space.cloud.size, point => {
+  remaining = parallel.filter(List<Size>.filled_by(space.cloud.size, point => point), point => {
+    (t, lane) = space.locate(point)
+    not findings[t].is_zero(space.cloud, space.tiles[t], lane)
+  })
+
+  if remaining.is_empty() { return typical.Typical { radius: 0.0, fence: 0.0 } }
+
+  bounds = parallel.map(remaining, point => {
     (t, lane) = space.locate(point)
     Bounds { low: findings[t].lows[lane], high: findings[t].highs[lane] }
   })
 
-  typical.largest(bounds, point => {
-    (t, lane) = space.locate(point)
+  typical.largest(bounds, i => {
+    (t, lane) = space.locate(remaining[i])
     findings[t].measure(space.cloud, space.tiles[t], lane)
   })
 }

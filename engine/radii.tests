@@ -15,7 +15,7 @@ test "the suggestion is the plain one, wherever the search is capped" (
   )
   min_points = rng.between(1, 10)
   radii = core_radii(space, min_points)
-  expected = plain.largest_typical(radii)
+  expected = plain.suggestion(radii)
   cap = [0.0, radii[rng.below(size)], expected, expected.nextafter(0.0), 2.0 * expected][rng.below(
     5
   )]

@@ -55,7 +55,7 @@ fn check_radii(points: [Point], prepared: Points, min_points: Int, per_unit: Int
     )
   }
 
-  check(prepared.suggest_radius(min_points) == plain.largest_typical(radii), "the suggested radius")
+  check(prepared.suggest_radius(min_points) == plain.suggestion(radii), "the suggested radius")
 }
 
 // These have the shapes of the benchmark's tables, with fractions. A thick clump has more neighbors
@@ -93,7 +93,7 @@ fn check_full_size() {
   var points = whole_points(sample.coordinates, 64)
   prepared = prepare(points)
   radius = prepared.suggest_radius(10)
-  check(radius == plain.largest_typical(prepared.core_radii(10)), "the suggested radius")
+  check(radius == plain.suggestion(prepared.core_radii(10)), "the suggested radius")
   found = prepared.cluster(radius, 10)
 
   // The suggested radius finds the clumps that the points were made from.

@@ -52,6 +52,12 @@ pub fn groups(points: [Point], quarters: Int, min_points: Int) -> List<List<Int>
   members.values().map(ids => ids.sorted()).sorted()
 }
 
+// Returns the radius to suggest for these core radii.
+pub fn suggestion(radii: [F64]) -> F64 {
+  remaining = radii.filter(radius => radius != 0.0)
+  if remaining.is_empty() { 0.0 } else { largest_typical(remaining) }
+}
+
 // Returns the largest radius that's at most three median absolute deviations above the median.
 pub fn largest_typical(radii: [F64]) -> F64 {
   require not radii.is_empty()

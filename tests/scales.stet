@@ -68,7 +68,7 @@ fn check_table(seed: Int) {
   }
 
   check(
-    points.suggest_radius(min_points) == plain.largest_typical(radii),
+    points.suggest_radius(min_points) == plain.suggestion(radii),
     "table {seed}: the suggestion",
   )
 

@@ -32,7 +32,7 @@ fn check_shuffles(scene: Scene, size: Size, dimensions: Size, min_points: Int = 
   in_order = List.filled_by(size, id => id)
   first = answers(coordinates, dimensions, min_points, in_order)
   check(
-    first.suggestion == plain.largest_typical(first.radii.map(pair => pair.1)),
+    first.suggestion == plain.suggestion(first.radii.map(pair => pair.1)),
     "the suggestion for {scene.name}",
   )
 

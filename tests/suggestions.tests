@@ -56,6 +56,30 @@ test "the suggestion makes most points core, in any order" (seed: u32, shape: Sh
   expect 2 * cores > case.points.size
 }
 
+test "repeated rows make the suggestion zero only if every core radius is" (
+  seed: u32,
+  shape: Shape,
+) {
+  var case = Case(seed, shape), rng = random.new(seed)
+  share = [0.1, 0.5, 0.9, 1.0][rng.below(4)]
+  var rows = List<List<Int>>()
+  for point in case.points.first_items(30) {
+    times = if rng.chance(share) { case.min_points + rng.below(2) } else { rng.between(1, 3) }
+    rows.grow_by(times, point.place)
+  }
+
+  case.points = List.filled_by(rows.size, id => plain.Point { id, place: rows[id] })
+  (min_points, unit) = (min(case.min_points, rows.size), [1.0, 0.1][rng.below(2)])
+  points = case.prepared(unit)
+  radius = points.suggest_radius(min_points)
+  expect radius == plain.suggestion(points.core_radii(min_points))
+  expect (radius == 0.0) == rows.all(row => rows.count(other => other == row) >= min_points)
+  expect 2 * points.neighbor_counts(radius).count(count => count >= min_points) > rows.size
+
+  rng.shuffle(edit case.points)
+  expect case.prepared(unit).suggest_radius(min_points) == radius
+}
+
 test "the suggestion keeps two uneven rows whole, and leaves out the strays" {
   row: List<F64> = [0.0, 1.0, 3.0, 4.0, 7.0, 9.0, 10.0, 12.0]
   coordinates = row + row.map(x => x + 100.0) + [50.0, -70.0, 1e9]
@@ -65,4 +89,84 @@ test "the suggestion keeps two uneven rows whole, and leaves out the strays" {
   found = points.cluster(3.0, 3)
   expect found.groups == [[0, 1, 2, 3, 4, 5, 6, 7], [8, 9, 10, 11, 12, 13, 14, 15]]
   expect found.strays == [16, 17, 18]
+}
+
+// The IDs count from 1.
+fn on_a_line(places: [F64]) -> Points {
+  Points(List.filled_by(places.size, i => i + 1), places.list(), 1)
+}
+
+test "six copies don't drag the suggestion to zero" {
+  points = on_a_line([0.0, 0.0, 0.0, 0.0, 0.0, 0.0, 10.0, 11.0, 12.0, 13.0, 50.0])
+  expect points.core_radii(2) == [0.0, 0.0, 0.0, 0.0, 0.0, 0.0, 1.0, 1.0, 1.0, 1.0, 37.0]
+  expect points.suggest_radius(2) == 1.0
+
+  found = points.cluster(1.0, 2)
+  expect found.groups == [[1, 2, 3, 4, 5, 6], [7, 8, 9, 10]]
+  expect found.strays == [11]
+}
+
+test "copies that are left out are still the others' neighbors" {
+  points = on_a_line([0.0, 0.0, 0.0, 1.0, 2.0, 2.0, 2.0, 10.0, 10.0, 10.0, 11.0, 30.0])
+  expect points.core_radii(3).filter(radius => radius > 0.0) == [1.0, 1.0, 20.0]
+  expect points.suggest_radius(3) == 1.0
+
+  found = points.cluster(1.0, 3)
+  expect found.groups == [[1, 2, 3, 4, 5, 6, 7], [8, 9, 10, 11]]
+  expect found.strays == [12]
+}
+
+test "copies are left out even if they're fewer than half" {
+  points = on_a_line([0.0, 0.0, 0.0, 0.0, 20.0, 22.0, 24.0, 26.0, 33.0])
+  expect points.suggest_radius(2) == 2.0
+
+  found = points.cluster(2.0, 2)
+  expect found.groups == [[1, 2, 3, 4], [5, 6, 7, 8]]
+  expect found.strays == [9]
+}
+
+test "the suggestion is zero if no radius remains" {
+  expect on_a_line([5.0, 5.0, 9.0, 9.0]).suggest_radius(2) == 0.0
+  expect on_a_line([1.0, 2.0, 4.0]).suggest_radius(1) == 0.0
+  expect on_a_line([0.0, -0.0, 9.0, 9.0]).suggest_radius(2) == 0.0
+}
+
+test "copies that are too few to be core remain" {
+  points = on_a_line([0.0, 0.0, 4.0, 4.0, 9.0])
+  expect points.core_radii(3) == [4.0, 4.0, 4.0, 4.0, 5.0]
+  expect points.suggest_radius(3) == 4.0
+}
+
+test "a point that remains alone sets the suggestion, however far off it is" {
+  points = on_a_line([0.0, 0.0, 0.0, 7.0])
+  expect points.suggest_radius(3) == 7.0
+  expect points.cluster(7.0, 3).groups == [[1, 2, 3, 4]]
+  expect on_a_line([-1e308, -1e308, 1e308]).suggest_radius(2) == F64.infinity()
+}
+
+test "a radius that's tiny but not zero remains" {
+  points = on_a_line([0.0, 5e-324, 1e-323, 5.0, 6.0])
+  expect points.core_radii(2) == [5e-324, 5e-324, 5e-324, 1.0, 1.0]
+  expect points.suggest_radius(2) == 5e-324
+}
+
+test "the corners of two grids of copies set the suggestion, in any order" {
+  set_time_limit(120s)
+  var rows: List<List<F64>> = [[50.0, 50.0]], rng = random.new(1)
+  for left in [0, 100] {
+    for x in 0..10 {
+      for y in 0..10 {
+        is_corner = x % 9 == 0 and y % 9 == 0
+        rows.grow_by(if is_corner { 1 } else { 50 }, [F64(left + x), F64(y)])
+      }
+    }
+  }
+
+  if each(false, true) { rng.shuffle(edit rows) }
+  points = Points(List.filled_by(9609, i => i + 1), rows.flatten(), 2)
+  expect points.suggest_radius(10) == 1.0
+
+  found = points.cluster(1.0, 10)
+  expect found.groups.map(ids => ids.size) == [4804, 4804]
+  expect found.strays.map(id => rows[id - 1]) == [[50.0, 50.0]]
 }
