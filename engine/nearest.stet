@@ -16,7 +16,7 @@ type HalfRow = [F32; half]
 // What a search found for each lane of a tile.
 pub type Findings {
   // The least radius that has `rank` points within it is from `lows` to `highs`. Both are infinite
-  // for a spare lane, and may be for one whose radius is beyond the search's cap.
+  // for an unwanted lane, and may be for one whose radius is beyond the search's cap.
   pub readonly lows: [F64; lanes],
   pub readonly highs: [F64; lanes],
   // The rank of the wanted point among those on the lane's short list.
@@ -85,21 +85,27 @@ pub fn Searcher.new(cloud: Cloud, rank: Size, cap: F64) -> Searcher {
 // Short lists that are longer than this in all, as ties can make them, aren't kept for later.
 const most_listed = 8 * lanes
 
-// Searches among the `near` tiles for the points of the tile `home`.
-pub simd fn Searcher.run(edit self, space: Space, home: Tile, near: [Size]) -> Findings {
+// Searches among the `near` tiles for the points in the `wanted` lanes of the tile `home`.
+pub simd fn Searcher.run(
+  edit self,
+  space: Space,
+  home: Tile,
+  wanted: u64,
+  near: [Size],
+) -> Findings {
   // However many points tie, a tile keeps at most eight of them for each lane.
   claim result.listed.size <= 8 * lanes
 
   cloud = space.cloud
   limit = compare.limit_for(cloud, @cap)
   var lows = [F64.infinity(); lanes]
-  if home.is_one_place and home.points.size >= @rank {
-    each_lane(home.present, lane => { lows[lane] = 0.0 })
+  if wanted == 0 or home.is_one_place and home.points.size >= @rank {
+    each_lane(wanted, lane => { lows[lane] = 0.0 })
     return Findings { lows, highs: lows, ranks: [0; lanes], listed: [] }
   }
 
   for side in 0..2 {
-    @halves[side].start(@rank, limit * limit, u32.wrap(home.present >> (half * side)))
+    @halves[side].start(@rank, limit * limit, u32.wrap(wanted >> (half * side)))
   }
 
   // Finding near points early makes the limits tight.
@@ -196,7 +202,7 @@ inline fn root_at_least(square: F32) -> F32 {
 // The search so far, for half of a tile's lanes.
 type Tally {
   // Each lane has `rank` points whose squares are at most this, unless it's still the cap's. It's
-  // negative for a lane that's spare, or that has `rank` copies.
+  // negative for a lane that's unwanted, or that has `rank` copies.
   ceilings: HalfRow,
   // Each lane's lowest upper bounds, in rising order. It's empty if the rank is large.
   lowest: List<HalfRow>,
@@ -224,9 +230,9 @@ fn Tally.new() -> Tally {
   Tally { ceilings: [F32(0); half], lowest: [], met: [], next_review: 0, has_copies: 0 }
 }
 
-inline fn Tally.start(edit self, rank: Size, ceiling: F32, present: u32) {
+inline fn Tally.start(edit self, rank: Size, ceiling: F32, wanted: u32) {
   for k in 0..half {
-    @ceilings[k] = if (present >> k) & 1 != 0 { ceiling } else { -1.0 }
+    @ceilings[k] = if (wanted >> k) & 1 != 0 { ceiling } else { -1.0 }
   }
 
   @lowest.clear()

@@ -5,7 +5,8 @@ test "a search doesn't keep every copy of the nearest point" {
   stray = Tile(space.cloud, [20 * lanes])
   rank = each(2, 65, 200)
   var searcher = Searcher(space.cloud, rank, F64.infinity())
-  findings = searcher.run(space, stray, List<Size>.filled_by(space.tiles.size, t => t))
+  findings =
+    searcher.run(space, stray, stray.present, List<Size>.filled_by(space.tiles.size, t => t))
   expect findings.measure(space.cloud, stray, 0) == 6.75
   expect searcher.halves[0].met.size <= rank + 2 * lanes
 }
@@ -17,7 +18,7 @@ test "copies count toward a core radius until they run out" {
   home = Tile(space.cloud, [0, 2 * lanes])
   rank = each(1..4) * lanes + each(0, 1)
   var searcher = Searcher(space.cloud, rank, F64.infinity())
-  findings = searcher.run(space, home, [0, 1, 2, 3])
+  findings = searcher.run(space, home, home.present, [0, 1, 2, 3])
   expect findings.measure(space.cloud, home, each(0, 1))
     == if rank <= 2 * lanes { 0.0 } else { 9.0 }
 }

@@ -1,16 +1,18 @@
 // Works out what radius each point needs to be core, and which of those to suggest.
 
 import parallel
+import ./copies
 import ./nearest { Findings, Searcher }
 import ./patch { Patch }
 import ./space { Space }
+import ./tile { bit, each_lane }
 import ./typical { Bounds }
 
 // Returns, for each point, the least radius at which it has `min_points` neighbors.
 pub fn core_radii(space: Space, min_points: Size) -> List<F64> {
   require 1 <= min_points <= space.cloud.size
 
-  findings = search(space, min_points, F64.infinity())
+  findings = search(space, space.tiles.map(tile => tile.present), min_points, F64.infinity())
   by_tile = parallel.filled_by(findings.size, t => {
     List.filled_by(
       space.tiles[t].points.size,
@@ -29,27 +31,34 @@ pub fn core_radii(space: Space, min_points: Size) -> List<F64> {
 pub fn suggest(space: Space, min_points: Size) -> F64 {
   require 1 <= min_points <= space.cloud.size
 
-  suggest_from(space, min_points, guess_fence(space, min_points))
+  var wanted = space.tiles.map(tile => tile.present)
+  var sample = sample_radii(space, wanted, min_points)
+
+  // Repeated rows would take most of the search's time, and drag its cap down to zero. Finding them
+  // first is another pass over the table, so it's only done if the sample has some.
+  if sample.has(0.0) {
+    wanted = copies.lanes_without(space, min_points)
+    sample = sample_radii(space, wanted, min_points)
+  }
+
+  suggest_from(space, wanted, min_points, guess_fence(sample))
 }
 
 // A stray's nearest points are slow to find, and how far past the fence it is makes no difference.
 // So the search stops at a cap. If that proves to be short of the fence, it's done again.
-fn suggest_from(space: Space, min_points: Size, cap: F64) -> F64 {
-  first = typical_within(space, min_points, cap)
+fn suggest_from(space: Space, wanted: [u64], min_points: Size, cap: F64) -> F64 {
+  first = typical_within(space, wanted, min_points, cap)
   if first.fence <= cap { return first.radius }
 
   // Raising the cap can only lower the fence.
-  typical_within(space, min_points, first.fence).radius
+  typical_within(space, wanted, min_points, first.fence).radius
 }
 
-// Returns what's typical if radii that are beyond the cap may be taken as infinite.
-fn typical_within(space: Space, min_points: Size, cap: F64) -> typical.Typical {
-  findings = search(space, min_points, cap)
-  remaining = parallel.filter(List<Size>.filled_by(space.cloud.size, point => point), point => {
-    (t, lane) = space.locate(point)
-    not findings[t].is_zero(space.cloud, space.tiles[t], lane)
-  })
-
+// Returns what's typical if radii that are beyond the cap may be taken as infinite. `wanted` has a
+// mask for each tile, and only lacks lanes whose radii are zero.
+fn typical_within(space: Space, wanted: [u64], min_points: Size, cap: F64) -> typical.Typical {
+  findings = search(space, wanted, min_points, cap)
+  remaining = remaining_points(space, wanted, findings)
   if remaining.is_empty() { return typical.Typical { radius: 0.0, fence: 0.0 } }
 
   bounds = parallel.map(remaining, point => {
@@ -63,42 +72,78 @@ fn typical_within(space: Space, min_points: Size, cap: F64) -> typical.Typical {
   })
 }
 
-const sampled_tiles = 24
-
-// Returns a length that's likely to be a little past the fence. It searches for the points of a few
-// tiles, each in just its own patch.
-fn guess_fence(space: Space, min_points: Size) -> F64 {
-  if space.tiles.size < 2 * sampled_tiles { return F64.infinity() }
-
-  highs = parallel
-    .filled_by(sampled_tiles, i => {
-      t = (2 * i + 1) * space.tiles.size / (2 * sampled_tiles)
-      home = space.patches[space.patches.partition_point(patch => patch.end <= t)]
-      var searcher = Searcher(space.cloud, min_points, F64.infinity())
-      near = List<Size>.filled_by(home.end - home.start, at => home.start + at)
-      searcher.run(space, space.tiles[t], near).highs[..space.tiles[t].points.size].list()
+// Returns the wanted points whose radii aren't zero, in the input's order.
+fn remaining_points(space: Space, wanted: [u64], findings: [Findings]) -> List<Size> {
+  left = parallel.filled_by(wanted.size, t => {
+    var mask = wanted[t]
+    each_lane(wanted[t], lane => {
+      if findings[t].is_zero(space.cloud, space.tiles[t], lane) { mask &= ~bit(lane) }
     })
-    .flatten()
 
-  1.15 * typical.largest(highs.map(high => Bounds { low: high, high }), i => highs[i]).fence
+    mask
+  })
+
+  List<Size>.filled_by(space.cloud.size, point => point).into_filtered(point => {
+    (t, lane) = space.locate(point)
+    left[t] & bit(lane) != 0
+  })
 }
 
-// Returns what's found for each tile.
-fn search(space: Space, rank: Size, cap: F64) -> List<Findings> {
+const sampled_tiles = 24
+
+// Returns upper bounds on the radii in a few tiles' wanted lanes, or nothing for a small table.
+// Each is searched for in just its own patch, and a radius that's zero there is given as zero.
+fn sample_radii(space: Space, wanted: [u64], min_points: Size) -> List<F64> {
+  if space.tiles.size < 2 * sampled_tiles { return [] }
+
+  tiles = List<Size>.filled_by(wanted.size, t => t).into_filtered(t => wanted[t] != 0)
+  count = min(tiles.size, sampled_tiles)
+  parallel
+    .filled_by(count, i => {
+      t = tiles[(2 * i + 1) * tiles.size / (2 * count)]
+      home = space.patches[space.patches.partition_point(patch => patch.end <= t)]
+      var searcher = Searcher(space.cloud, min_points, F64.infinity()), highs = List<F64>()
+      near = List<Size>.filled_by(home.end - home.start, at => home.start + at)
+      findings = searcher.run(space, space.tiles[t], wanted[t], near)
+      each_lane(wanted[t], lane => {
+        is_zero = findings.is_zero(space.cloud, space.tiles[t], lane)
+        highs.push(if is_zero { 0.0 } else { findings.highs[lane] })
+      })
+
+      highs
+    })
+    .flatten()
+}
+
+// Returns a length that's likely to be a little past the fence.
+fn guess_fence(sample: [F64]) -> F64 {
+  if sample.is_empty() { return F64.infinity() }
+
+  1.15 * typical.largest(sample.map(high => Bounds { low: high, high }), i => sample[i]).fence
+}
+
+// Returns what's found for each tile's wanted lanes.
+fn search(space: Space, wanted: [u64], rank: Size, cap: F64) -> List<Findings> {
   // The strays' patches are last in the list and take longest, so they start first.
   last = space.patches.size - 1
-  var found =
-    parallel.filled_by(last + 1, i => search_patch(space, space.patches[last - i], rank, cap))
+  var found = parallel.filled_by(
+    last + 1,
+    i => search_patch(space, space.patches[last - i], wanted, rank, cap),
+  )
   var findings = List<Findings>()
   findings.reserve_exact(space.tiles.size)
   while found.pop() is some(more) { findings.append(more) }
   findings
 }
 
-fn search_patch(space: Space, home: Patch, rank: Size, cap: F64) -> List<Findings> {
+fn search_patch(space: Space, home: Patch, wanted: [u64], rank: Size, cap: F64) -> List<Findings> {
   has_enough = space.tiles[home.start..home.end].sum(tile => tile.points.size) >= rank
   reach = if has_enough { min(cap, 2.0 * home.ball.radius) } else { cap }
-  near = space.tiles_near(home, space.patches.size, reach)
+  is_wanted = wanted[home.start..home.end].any(mask => mask != 0)
+  near = space.tiles_near(home, if is_wanted { space.patches.size } else { 0 }, reach)
   var searcher = Searcher(space.cloud, rank, cap)
-  List.filled_by(near.size, at => searcher.run(space, space.tiles[home.start + at], near[at]))
+  List.filled_by(near.size, at => {
+    t = home.start + at
+    searcher.run(space, space.tiles[t], wanted[t], near[at])
+  })
 }

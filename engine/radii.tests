@@ -19,5 +19,14 @@ test "the suggestion is the plain one, wherever the search is capped" (
   cap = [0.0, radii[rng.below(size)], expected, expected.nextafter(0.0), 2.0 * expected][rng.below(
     5
   )]
-  expect suggest_from(space, min_points, cap) == expected
+  expect suggest_from(space, space.tiles.map(tile => tile.present), min_points, cap) == expected
+
+  // Any of the radii that are zero may have been found beforehand.
+  var wanted = space.tiles.map(tile => tile.present)
+  for point, radius in radii {
+    (t, lane) = space.locate(point)
+    if radius == 0.0 and rng.chance(0.7) { wanted[t] &= ~bit(lane) }
+  }
+
+  expect suggest_from(space, wanted, min_points, cap) == expected
 }

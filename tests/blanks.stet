@@ -5,9 +5,8 @@
 
 import dbscan { Points }
 import random
-import unix { Process }
 import ../bench/scenes { Scene }
-import ./checks { check }
+import ./checks { check, micros_used }
 
 // At this size, an evenly spaced sample meets odd rows as often as even ones.
 const size = 16 * 751
@@ -46,11 +45,6 @@ fn with_gaps(take coordinates: List<F64>, marker: F64, gap: Gap, rows: Rows) -> 
   }
 
   coordinates
-}
-
-fn micros_used() -> Int {
-  :ok(user, system, _) = Process.resource_usage() else panic("the time used can't be read")
-  user + system
 }
 
 fn micros_for_all_calls(take coordinates: List<F64>) -> Int {

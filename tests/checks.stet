@@ -1,4 +1,6 @@
-// How the programs that the scripts build report a wrong answer.
+// How the programs that the scripts build report a wrong answer, and time a call.
+
+import unix { Process }
 
 pub type Mismatch { what: Text }
 
@@ -8,4 +10,9 @@ Mismatch is Shown {
 
 pub fn check(is_right: Bool, what: Str) {
   if not is_right { fail Mismatch { what } }
+}
+
+pub fn micros_used() -> Int {
+  :ok(user, system, _) = Process.resource_usage() else panic("the time used can't be read")
+  user + system
 }
