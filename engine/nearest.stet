@@ -52,9 +52,12 @@ pub fn Findings.is_zero(self, cloud: Cloud, home: Tile, lane: Lane) -> Bool {
 // Returns infinity if the radius is beyond the cap.
 fn Findings.measure_within(self, cloud: Cloud, home: Tile, lane: Lane, cap: F64) -> F64 {
   // This keeps the nearest few, with the farthest of them on top.
-  var kept = Heap<Distance>()
+  var kept = Heap<Distance>(), too_far: Size? = none
   for listing in @listed {
     if listing.lanes & bit(lane) == 0 { continue }
+
+    // Copies tend to be listed together, and if one wasn't near enough to keep, the next isn't.
+    if too_far is some(point) and cloud.are_copies(point, listing.point) { continue }
 
     distance = cloud.distance(home.points[lane], listing.point)
     if not cloud.is_within(distance, cap) { continue }
@@ -63,6 +66,8 @@ fn Findings.measure_within(self, cloud: Cloud, home: Tile, lane: Lane, cap: F64)
       kept.push(distance, (a, b) => cloud.compare(a, b) > 0)
     } else if kept.peek() is some(farthest) and cloud.compare(farthest, distance) > 0 {
       kept.replace_first(distance, (a, b) => cloud.compare(a, b) > 0)
+    } else {
+      too_far = listing.point
     }
   }
 

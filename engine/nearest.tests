@@ -1,3 +1,4 @@
+import random
 import ./samples
 
 test "a search doesn't keep every copy of the nearest point" {
@@ -21,4 +22,15 @@ test "copies count toward a core radius until they run out" {
   findings = searcher.run(space, home, home.present, [0, 1, 2, 3])
   expect findings.measure(space.cloud, home, each(0, 1))
     == if rank <= 2 * lanes { 0.0 } else { 9.0 }
+}
+
+test "copies that are a hair apart are each counted, in any order" (seed: u32) {
+  var rng = random.new(seed)
+  lengths = List.filled_by(40, _ => 1.0 + F64(rng.below(4)) * F64.epsilon())
+  space = samples.space([0.0] + lengths, 1)
+  home = Tile(space.cloud, [0])
+  rank = rng.between(2, 41)
+  var searcher = Searcher(space.cloud, rank, F64.infinity())
+  findings = searcher.run(space, home, home.present, [0])
+  expect findings.measure(space.cloud, home, 0) == lengths.sorted()[rank - 2]
 }
