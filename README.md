@@ -22,15 +22,21 @@ fn main() {
 |-|-|
 | `Points(ids, coordinates, dimensions)` | The points, ready for any number of the calls below |
 | `cluster(radius, min_points)` | The IDs in each group, the strays' IDs, and a label for each point with its role, group and neighbor count |
-| `suggest_radius(min_points)` | The largest of the core radii that's still typical. More than half of the points are core at it |
+| `suggest_radius(min_points)` | The largest of the core radii that's still typical, leaving out those that are zero. More than half of all the points are core at it |
 | `core_radii(min_points)` | The least radius at which each point is core, for choosing one yourself |
 | `neighbor_counts(radius)` | How many neighbors each point has |
 
 A point's *neighbors* are the points within the radius, including itself. A *core* point has at least
 `min_points`, and core points that are neighbors share a group. An *edge* point has fewer, but one of
 them is core. It joins its nearest core point's group, and the lower ID wins a tie. The rest are
-*strays*. Distances are Euclidean, so put your measurements on comparable scales first. The
-suggestion suits groups of similar density, with fewer than half of the points strays.
+*strays*. Distances are Euclidean, so put your measurements on comparable scales first.
+
+A point's core radius is zero if it shares its place with enough copies to make `min_points`, as
+rounded readings, flags and blank rows often do. The suggestion leaves those points out, so it's zero
+only if that leaves none, as when `min_points` is 1. It suits groups of similar density, and **assumes
+that fewer than half of the points that remain are strays.** For 0, 0, 0 and 7 with `min_points` 3,
+only the 7 remains, so the suggestion is 7 and all four are one group. If your groups are nothing but
+exact copies, cluster at a radius of zero.
 
 Distances are compared exactly, for any finite F64s. A call fails with a `Problem` for sizes that
 don't fit, a repeated ID, a coordinate that isn't finite, a negative or NaN radius, or `min_points`
@@ -64,7 +70,8 @@ keeps.
 
 Time grows with the number of pairs that can't be ruled out. In a featureless cloud that's all of
 them, so it grows with the square of the number of points. `core_radii` takes longer than
-`suggest_radius`, since it has to find the strays' far neighbors too.
+`suggest_radius`, since it has to find the strays' far neighbors too. If a sample shows repeated
+rows, `suggest_radius` sets them aside first, and only searches for the points that remain.
 
 Some tables get exact answers, but far more slowly, since their pairs are measured one at a time:
 - **A huge marker for missing readings, scattered over many columns.** With -3.4e38 in one cell in a
@@ -73,7 +80,9 @@ Some tables get exact answers, but far more slowly, since their pairs are measur
   cells first. A marker in just one column, or in whole rows, costs little.
 - **Distances beyond about 1e150, or below 1e-150,** or that span dozens of powers of ten in one
   table. Near 1e160, 4,000 points take 12 s. Rescale them first.
-- **Thousands of fractional points that tie as a point's nearest,** without being copies.
+- **Thousands of fractional points that tie as a point's nearest,** without being copies. Readings
+  that are rounded to tenths tie in a milder way, and take about twice as long for `suggest_radius`
+  as the same table in whole numbers.
 
 Memory grows with the input. Where points have very many neighbors, `cluster` also keeps up to one
 bit for each pair of tiles. At a million points that's 15 MB if the tiles are full, as they nearly
@@ -126,7 +135,8 @@ wrapped as it was rounded to 16 bits would count as error, and that none does is
   points with copies, ties, outliers and squares too large for an F64. The optimized build is
   compared with it on 3,000 points, with and without fractions, and spot-checked on up to 100,000.
 - A point becomes core exactly at its core radius, and the suggestion is what the plain rule makes
-  of those radii.
+  of the radii that aren't zero. It's zero only if they all are, and more than half of all the points
+  are core at it.
 - If several points are at fault, a refusal names the first.
 - Shuffling changes no label, group, core radius or suggestion. test/shuffles.sh tries that on the
   optimized build, at sizes where the suggestion works from samples.
@@ -134,3 +144,5 @@ wrapped as it was rounded to 16 bits would count as error, and that none does is
   thousands of neighbors or ties for each (test/memory.sh). One bit for each pair would take 2,500.
 - A marker for missing readings in one column, or in whole rows, leaves a table at most four times
   as slow as a featureless cloud (test/blanks.sh).
+- On five tables of 100,000 points that are mostly copies, the suggestion takes at most 3.5 times as
+  long as with no copies (test/repeats.sh). It usually takes from half as long to 1.5 times.
