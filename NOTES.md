@@ -11,22 +11,28 @@ SPEC.md leaves these open. Each has the answer that the package gives today.
 - **Which neighbor distance is "typical"?** Each point has a core radius, the least at which it
   would be core. Leaving out those that are zero, the suggestion is the largest that's at most three
   median absolute deviations above their median. Of two middle values, the median is the higher.
+- **Over a ladder, whose edge is a point that's within reach of a chosen group?** Whichever group
+  `cluster` puts it in at that radius. If its nearest core point there is in a group that doesn't
+  count, or isn't chosen at that radius, then it's no chosen group's edge at that radius.
 
 ## Rules that must always hold
 1. On whole-number coordinates, my neighbor counts and roles are exactly a plain version's.
 2. Two core points share a group exactly when a chain of core neighbors joins them.
 3. An edge point joins its nearest core point's group, and the lower ID wins a tie.
 4. A stray is in no group, and every other point is in exactly one.
-5. Shuffling my input never changes who is grouped together, or the suggested radius.
-6. The whole distance table is never stored.
+5. Shuffling my points or my ladder never changes who is grouped together, the groups' radii, the
+   suggested radius or the suggested ladder.
+6. The whole distance table is never stored, however long a ladder is.
 7. Input that has no meaning is refused, and never given an answer.
 8. The suggestion is zero only when every point's core radius is zero.
 9. More than half of all my points are core at the suggested radius.
+10. Over a ladder, rules 1 to 3 hold at each radius, and each group's core points are exactly those
+    of one group that `cluster` gives at that group's radius.
 
 ## Other rules
 - Groups are numbered in the order of their lowest IDs, and lists of IDs are in rising order.
 - Fractions are taken as the F64s that they are. So (0.3, 0.4) is a hair more than 0.5 from (0, 0).
-- A radius may be zero, which makes only copies neighbors, or infinite.
+- A radius may be zero, which makes only copies neighbors, or infinite, but not in a ladder.
 - A core radius of exactly zero is left out of the suggestion, however many or few there are. One
   that's tiny remains. If none remains, as when `min_points` is 1, the suggestion is zero.
 - Copies count as neighbors everywhere, even of the points whose radii remain.
@@ -39,3 +45,28 @@ SPEC.md leaves these open. Each has the answer that the package gives today.
 - No points make an empty clustering.
 - A group can have fewer than `min_points` members, if its edge points are nearer to other groups.
 - Clustering holds fewer than 2^32 points, in fewer than 2^32 - 1 dimensions, and panics beyond that.
+
+### Clustering over a ladder
+- The ladder's order and repeats don't matter. A group *counts* at a radius if it has at least
+  `min_size` core points.
+- A *branch* is a counted group followed up the ladder. A counted group that holds the core points of
+  exactly one from the radius below continues its branch. Any other begins a branch, and those that
+  it holds end at the radius below. They lie *beneath* it, as do all beneath them.
+- A branch's *score* is the sum, over its radii, of its core points divided by the radius. Scores
+  are compared exactly.
+- Working upward, a branch replaces those chosen beneath it, unless their scores total more than its
+  own. But if only one group counts at the largest radius, its branch is chosen only if none lies
+  beneath it.
+- A chosen branch gives its core and edge points at the middle one of its radii, or the higher of
+  two. An edge of several joins the one with its nearest core point, and the lower ID wins a tie.
+- A member's role and neighbor count are those at its group's radius. A stray's count is at the
+  smallest radius, and may be `min_points` or more.
+- A refusal gives the first of these: an empty ladder, a radius that isn't finite and above zero (by
+  its place in the ladder), `min_points` below 1, `min_size` below 1. That's so even with no points.
+
+### Suggesting a ladder
+- Core radii that are zero or infinite are left out, and then the lowest and the highest hundredth of
+  the rest, rounding that count down. If none remains, as when `min_points` is 1, it's refused.
+- The ladder has 20 radii, from exactly the lowest that remains to exactly twice the highest, or the
+  largest F64 if that overflows. Each is the same multiple of the one before, but for rounding, and
+  repeats are dropped.
