@@ -9,6 +9,7 @@ import ./engine/cloud { Cloud }
 import ./engine/numbering { Numbering, is_rising }
 import ./engine/probe
 import ./engine/radii
+import ./engine/rungs
 import ./engine/rules { Question }
 import ./engine/sketch { Sketch }
 import ./engine/space { Space }
@@ -25,6 +26,7 @@ pub type Problem =
   | bad_radius
   | bad_min_points
   | too_few_points
+  | no_core_radius
 
 pub data SizeMismatch { ids: Size, dimensions: Int, coordinates: Size }
 
@@ -39,6 +41,7 @@ Problem is Shown {
       :bad_radius => "the radius has to be a number that's zero or more"
       :bad_min_points => "min_points has to be at least 1"
       :too_few_points => "there are fewer than min_points points, so no radius makes one core"
+      :no_core_radius => "every core radius is zero or infinite, so none can start a ladder"
     }
   }
 }
@@ -113,7 +116,7 @@ spec fn Problem.is_true_of(self, ids: [Int], coordinates: [F64], dimensions: Int
     :not_finite(id) => dimensions >= 1
       and any at, x in coordinates { not x.is_finite() and ids.get(at / dimensions) == id }
     :repeated_id(id) => any at in 0..ids.size { ids[at] == id and ids[..at].has(id) }
-    :bad_radius | :bad_min_points | :too_few_points => false
+    :bad_radius | :bad_min_points | :too_few_points | :no_core_radius => false
   }
 }
 
@@ -330,6 +333,23 @@ pub fn Points.suggest_radius(self, min_points: Int) -> F64 fails Problem {
 
   @check_can_be_core(min_points)
   radii.suggest(@space, min_points)
+}
+
+// Suggests a ladder for `cluster_ladder`: 20 rising radii, each the same multiple of the one
+// before, from the lowest of `core_radii` to twice the highest. It leaves out those that are zero
+// or infinite, and then a hundredth of the rest at each end.
+pub fn Points.suggest_ladder(self, min_points: Int) -> List<F64> fails Problem {
+  claim if min_points < 1 {
+    fails :bad_min_points
+  } else if min_points > @ids.size {
+    fails :too_few_points
+  } else {
+    succeeds or fails :no_core_radius
+  }
+
+  claim if succeeds { rungs.is_ladder(result) and result.size <= 20 }
+
+  rungs.suggest(@core_radii(min_points)) else fail Problem.no_core_radius
 }
 
 fn Points.check_can_be_core(self, min_points: Int) {

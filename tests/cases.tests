@@ -31,3 +31,13 @@ pub fn Case.prepared(self, unit: F64 = 1.0) -> Points {
   coordinates = samples.floats(@points.flat_map(point => point.place), unit)
   Points(@points.map(point => point.id), coordinates, @dimensions)
 }
+
+// The IDs count from 1.
+pub fn on_a_line(places: [F64]) -> Points {
+  Points(List.filled_by(places.size, i => i + 1), places.list(), 1)
+}
+
+// Two tight clumps that are close together, a loose one, and a stray.
+pub fn tight_and_loose() -> Points {
+  on_a_line([0.0, 1.0, 2.0, 5.0, 6.0, 7.0, 100.0, 110.0, 120.0, 130.0, 500.0])
+}

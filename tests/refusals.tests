@@ -1,4 +1,5 @@
 import dbscan { Points, Problem }
+import ./cases { on_a_line, tight_and_loose }
 
 test "points that have no meaning are refused" {
   expect Points([1], [], each(0, -1)) fails :no_dimensions
@@ -40,4 +41,13 @@ test "no radius is suggested if none could make a core point" {
 
 test "a refusal names the point at fault" {
   expect "{Problem.repeated_id(7)}" == "two points have the ID 7"
+}
+
+test "no ladder is suggested where no radius is, or if no core radius remains" {
+  expect tight_and_loose().suggest_ladder(0) fails :bad_min_points
+  expect tight_and_loose().suggest_ladder(12) fails :too_few_points
+  expect on_a_line([]).suggest_ladder(1) fails :too_few_points
+  expect tight_and_loose().suggest_ladder(1) fails :no_core_radius
+  expect on_a_line([5.0, 5.0, 9.0, 9.0]).suggest_ladder(2) fails :no_core_radius
+  expect on_a_line([-1e308, -1e308, 1e308]).suggest_ladder(2) fails :no_core_radius
 }

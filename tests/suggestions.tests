@@ -1,7 +1,7 @@
 import dbscan { Points }
 import random
 import ../engine/samples { Shape }
-import ./cases { Case }
+import ./cases { Case, on_a_line }
 import ./plain
 
 fn expect_plain_radii(case: Case, min_points: Int) {
@@ -91,11 +91,6 @@ test "the suggestion keeps two uneven rows whole, and leaves out the strays" {
   expect found.strays == [16, 17, 18]
 }
 
-// The IDs count from 1.
-fn on_a_line(places: [F64]) -> Points {
-  Points(List.filled_by(places.size, i => i + 1), places.list(), 1)
-}
-
 test "six copies don't drag the suggestion to zero" {
   points = on_a_line([0.0, 0.0, 0.0, 0.0, 0.0, 0.0, 10.0, 11.0, 12.0, 13.0, 50.0])
   expect points.core_radii(2) == [0.0, 0.0, 0.0, 0.0, 0.0, 0.0, 1.0, 1.0, 1.0, 1.0, 37.0]
@@ -169,4 +164,32 @@ test "the corners of two grids of copies set the suggestion, in any order" {
   found = points.cluster(1.0, 10)
   expect found.groups.map(ids => ids.size) == [4804, 4804]
   expect found.strays.map(id => rows[id - 1]) == [[50.0, 50.0]]
+}
+
+test "the suggested ladder runs from the lowest core radius that isn't zero to twice the highest" {
+  points = on_a_line([0.0, 0.0, 10.0, 11.0, 262_155.0])
+  expect points.core_radii(2) == [0.0, 0.0, 1.0, 1.0, 262_144.0]
+  expect points.suggest_ladder(2) == List.filled_by(20, rung => F64(1 << rung))
+}
+
+test "one far point in a hundred doesn't stretch the suggested ladder" {
+  ladder = on_a_line(List.filled_by(99, i => F64(4 * i)) + [1e6]).suggest_ladder(2)
+  expect ladder.size == 20 and ladder[0] == 4.0 and ladder[19] == 8.0
+}
+
+test "a core radius that overflows is left out of the ladder" {
+  ladder = on_a_line([-1.5e308, 1e308, 1.25e308]).suggest_ladder(2)
+  expect ladder[0] == 1.25e308 - 1e308 and ladder[19] == 2.0 * ladder[0]
+}
+
+test "shuffling doesn't change the suggested ladder" (seed: u32, shape: Shape) {
+  var case = Case(seed, shape), rng = random.new(seed)
+  min_points = min(case.min_points, case.points.size)
+  before = case.prepared(0.1)
+  rng.shuffle(edit case.points)
+  if before.core_radii(min_points).all(radius => radius == 0.0) {
+    expect case.prepared(0.1).suggest_ladder(min_points) fails :no_core_radius
+  } else {
+    expect case.prepared(0.1).suggest_ladder(min_points) == before.suggest_ladder(min_points)
+  }
 }

@@ -1,0 +1,54 @@
+// Chooses the radii of a ladder. A rung is a radius's place in one, counting from the smallest.
+
+import sorted/numbers
+
+// It has at least one radius, they're all finite and above zero, and they rise.
+pub spec fn is_ladder(radii: [F64]) -> Bool {
+  radii.size > 0
+    and (every radius in radii { 0.0 < radius < F64.infinity() })
+    and every rung in 1..radii.size { radii[rung - 1] < radii[rung] }
+}
+
+const suggested_steps = 19
+
+// Returns a ladder that spans nearly all of the core radii, or none if each is zero or infinite.
+pub fn suggest(core_radii: [F64]) -> List<F64>? {
+  claim (result is not none) == any radius in core_radii { 0.0 < radius < F64.infinity() }
+  claim if result is some(ladder) { is_ladder(ladder) and ladder.size <= 20 }
+
+  var remaining = core_radii.filter(radius => 0.0 < radius < F64.infinity())
+  if remaining.is_empty() { return none }
+
+  numbers.sort_floats(edit remaining)
+  hundredth = remaining.size / 100
+  highest = remaining[remaining.size - 1 - hundredth]
+  spanning(remaining[hundredth], min(2.0 * highest, F64.max_value()))
+}
+
+// Near either end of the F64s, rounding can make a radius repeat another or pass the last.
+fn spanning(first: F64, last: F64) -> List<F64> {
+  require 0.0 < first <= last < F64.infinity()
+  claim is_ladder(result) and result.size <= 20
+  claim result[0] == first and result[result.size - 1] == last
+
+  var ladder: List<F64> = [first]
+  for step in 1..suggested_steps {
+    radius = part_way(first, last, step)
+    if ladder[ladder.size - 1] < radius < last { ladder.push(radius) }
+  }
+
+  if first < last { ladder.push(last) }
+  ladder
+}
+
+// Returns first * (last / first)^(step / 19). That ratio can overflow, so the whole powers of two
+// are kept apart from the rest.
+fn part_way(first: F64, last: F64, step: Int) -> F64 {
+  (first_fraction, first_exponent) = first.frexp()
+  (last_fraction, last_exponent) = last.frexp()
+  doublings = step * (last_exponent - first_exponent)
+  rest = F64(doublings % suggested_steps) + F64(step) * (last_fraction / first_fraction).log2()
+  (first_fraction * (rest / F64(suggested_steps)).exp2()).ldexp(
+    first_exponent + doublings / suggested_steps
+  )
+}
