@@ -49,7 +49,7 @@ fn Sum.add_shifted(edit self, amount: Int, shift: Size) {
 }
 
 // Returns the mantissa and shift for which x is mantissa * 2^(shift - 1074).
-fn split(x: F64) -> (Int, Size) {
+pub fn split(x: F64) -> (Int, Size) {
   bits = x.bits()
   exponent = Int((bits >> 52) & 0x7ff)
   fraction = Int(bits & ((1 << 52) - 1))
