@@ -4,7 +4,7 @@ pub module
 
 import parallel
 import ./engine/census { Census }
-import ./engine/chains
+import ./engine/chains { Found }
 import ./engine/cloud { Cloud }
 import ./engine/numbering { Numbering, is_rising }
 import ./engine/probe
@@ -214,9 +214,16 @@ pub fn Points.cluster(self, radius: F64, min_points: Int) -> Clustering fails Pr
   check_radius(radius)
   check_min_points(min_points)
 
-  found = chains.find(@space, @ids, radius, min_points)
+  @label(chains.find(@space, @ids, radius, min_points), min_points).0
+}
+
+// Turns each point's chain into its label, and lists the groups. Also returns each chain's group.
+fn Points.label(self, found: Found, min_points: Int) -> (Clustering, Numbering) {
   spec counts = chains.by_point(@space, found.counts)
   spec chain_by_point = chains.by_point(@space, found.chains)
+  claim result.0.is_partition_of(@ids) and are_numbered_by_id(result.0.labels)
+  claim are_labels(result.0.labels, @ids, counts, chain_by_point, result.1, min_points)
+  claim result.0.groups.size == result.1.count
 
   // Going by ID numbers the groups in the same way for any order of the input.
   chains_by_id = parallel.map(@by_id, point => {
@@ -241,14 +248,14 @@ pub fn Points.cluster(self, radius: F64, min_points: Int) -> Clustering fails Pr
   proof numbers_follow_ids(
     self, clustering.labels, counts, chain_by_point, chains_by_id, numbering, min_points,
   )
-  clustering
+  (clustering, numbering)
 }
 
 inline fn Label.new(id: Int, neighbor_count: Size, group: Size?, min_points: Int) -> Label {
-  role: Role = if neighbor_count >= min_points {
-    :core
-  } else if group is none {
+  role: Role = if group is none {
     :stray
+  } else if neighbor_count >= min_points {
+    :core
   } else {
     :edge
   }

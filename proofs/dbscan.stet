@@ -27,7 +27,7 @@ spec fn are_labels(
         and label.neighbor_count == counts[point]
         and label.group == numbering.group_of(found[point])
         and (label.group is none) == (found[point] == 0)
-        and (label.role is :core) == (counts[point] >= min_points)
+        and (label.role is :core) == (found[point] != 0 and counts[point] >= min_points)
         and (label.role is :stray) == (label.group is none)
     }
 }
