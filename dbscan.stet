@@ -5,6 +5,7 @@ pub module
 import parallel
 import ./engine/census { Census }
 import ./engine/chains { Found }
+import ./engine/climb
 import ./engine/cloud { Cloud }
 import ./engine/numbering { Numbering, is_rising }
 import ./engine/probe
@@ -27,6 +28,10 @@ pub type Problem =
   | bad_min_points
   | too_few_points
   | no_core_radius
+  | empty_ladder
+  // This holds the radius's index in the ladder that was given.
+  | bad_ladder_radius(Size)
+  | bad_min_size
 
 pub data SizeMismatch { ids: Size, dimensions: Int, coordinates: Size }
 
@@ -42,12 +47,15 @@ Problem is Shown {
       :bad_min_points => "min_points has to be at least 1"
       :too_few_points => "there are fewer than min_points points, so no radius makes one core"
       :no_core_radius => "every core radius is zero or infinite, so none can start a ladder"
+      :empty_ladder => "the ladder needs at least one radius"
+      :bad_ladder_radius(at) => "the ladder's radius at index {at} has to be finite and above zero"
+      :bad_min_size => "min_size has to be at least 1"
     }
   }
 }
 
 // A core point has at least `min_points` neighbors. An edge point has fewer, but one of them is a
-// core point. Any other point is a stray.
+// core point. Any other point is a stray. Over a ladder, so is any point that's in no chosen group.
 pub type Role = core | edge | stray
 
 pub data Label {
@@ -55,7 +63,8 @@ pub data Label {
   role: Role,
   // An index into the clustering's `groups`. It's none exactly when the point is a stray.
   group: Size?,
-  // How many points are within the radius, including this one.
+  // How many points are within the radius, including this one. Over a ladder, that's its
+  // group's radius, or the smallest for a stray.
   neighbor_count: Size,
 }
 
@@ -67,6 +76,15 @@ pub data Clustering {
   groups: List<List<Int>>,
   // The strays' IDs, in rising order.
   strays: List<Int>,
+}
+
+// The first three are as in a `Clustering`.
+pub data LadderClustering {
+  labels: List<Label>,
+  groups: List<List<Int>>,
+  strays: List<Int>,
+  // Each group's radius, in the order of `groups`.
+  radii: List<F64>,
 }
 
 // Points that are ready to be clustered, as many times as you like.
@@ -117,6 +135,7 @@ spec fn Problem.is_true_of(self, ids: [Int], coordinates: [F64], dimensions: Int
       and any at, x in coordinates { not x.is_finite() and ids.get(at / dimensions) == id }
     :repeated_id(id) => any at in 0..ids.size { ids[at] == id and ids[..at].has(id) }
     :bad_radius | :bad_min_points | :too_few_points | :no_core_radius => false
+    :empty_ladder | :bad_ladder_radius(_) | :bad_min_size => false
   }
 }
 
@@ -215,6 +234,27 @@ pub fn Points.cluster(self, radius: F64, min_points: Int) -> Clustering fails Pr
   check_min_points(min_points)
 
   @label(chains.find(@space, @ids, radius, min_points), min_points).0
+}
+
+// Groups the points so that each group has its own radius, from a ladder of radii in any order.
+// Each group that has at least `min_size` core points is followed up the ladder, and scores its
+// core points divided by the radius at each. Where groups merge, their union replaces them unless
+// they score more, or it's the only group at the top. A group that's chosen is given as `cluster`
+// finds it at the middle one of its radii, and an edge of several joins its nearest core point's.
+pub fn Points.cluster_ladder(
+  self,
+  ladder: [F64],
+  min_points: Int,
+  min_size: Int,
+) -> LadderClustering fails Problem {
+  check_ladder(ladder)
+  check_min_points(min_points)
+  if min_size < 1 { fail Problem.bad_min_size }
+
+  (found, chain_radii) = climb.find(@space, @ids, rungs.in_order(ladder), min_points, min_size)
+  (clustering, numbering) = @label(found, min_points)
+  Clustering { labels, groups, strays } = take clustering
+  LadderClustering { labels, groups, strays, radii: numbering.by_group(chain_radii) }
 }
 
 // Turns each point's chain into its label, and lists the groups. Also returns each chain's group.
@@ -370,4 +410,11 @@ fn check_min_points(min_points: Int) {
 
 fn check_radius(radius: F64) {
   if radius.is_nan() or radius < 0.0 { fail Problem.bad_radius }
+}
+
+fn check_ladder(ladder: [F64]) {
+  if ladder.is_empty() { fail Problem.empty_ladder }
+  if ladder.find_where(radius => not (0.0 < radius < F64.infinity())) is some(at) {
+    fail Problem.bad_ladder_radius(at)
+  }
 }

@@ -72,6 +72,16 @@ pub inline fn Numbering.group(self, chain: u32) -> Size? {
   @groups[chain]
 }
 
+// Given a number for each chain, returns one for each group.
+pub fn Numbering.by_group(self, by_chain: [F64]) -> List<F64> {
+  var numbers = List.filled(@count, 0.0)
+  for chain, entry in @groups {
+    if entry is some(group) { numbers[group] = by_chain[chain] }
+  }
+
+  numbers
+}
+
 pub spec fn is_rising(ids: [Int]) -> Bool {
   every j in 0..ids.size {
     every i in 0..j { ids[i] < ids[j] }

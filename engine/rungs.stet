@@ -9,6 +9,13 @@ pub spec fn is_ladder(radii: [F64]) -> Bool {
     and every rung in 1..radii.size { radii[rung - 1] < radii[rung] }
 }
 
+// Returns the radii in rising order, with no repeats.
+pub fn in_order(radii: [F64]) -> List<F64> {
+  var ladder = radii.sorted()
+  ladder.dedup()
+  ladder
+}
+
 const suggested_steps = 19
 
 // Returns a ladder that spans nearly all of the core radii, or none if each is zero or infinite.

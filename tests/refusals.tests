@@ -51,3 +51,13 @@ test "no ladder is suggested where no radius is, or if no core radius remains" {
   expect on_a_line([5.0, 5.0, 9.0, 9.0]).suggest_ladder(2) fails :no_core_radius
   expect on_a_line([-1e308, -1e308, 1e308]).suggest_ladder(2) fails :no_core_radius
 }
+
+test "a ladder, min_points or min_size that has no meaning is refused, even with no points" {
+  points = each(tight_and_loose(), on_a_line([]))
+  bad = each(0.0, -0.0, -1.0, F64.infinity(), F64.nan())
+  expect points.cluster_ladder([], 2, 3) fails :empty_ladder
+  expect points.cluster_ladder([bad, 1.0], 2, 3) fails :bad_ladder_radius(0)
+  expect points.cluster_ladder([2.0, 1.0, bad, bad], 2, 3) fails :bad_ladder_radius(2)
+  expect points.cluster_ladder([1.0], 0, 3) fails :bad_min_points
+  expect points.cluster_ladder([1.0], 2, 0) fails :bad_min_size
+}
