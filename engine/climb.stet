@@ -1,6 +1,7 @@
 // Clusters at each radius of a ladder, and gathers the groups that are chosen into one answer.
 
 import ./branches { Branches, Choice, Group }
+import ./census { Counts }
 import ./chains { Found }
 import ./edges { no_chain }
 import ./space { Space }
@@ -15,24 +16,41 @@ pub fn find(
   min_points: Int,
   min_size: Int,
 ) -> (Found, List<F64>) {
+  // A rung takes 8 bytes for each lane. So this comes to as much as the coordinates, or to 256
+  // bytes for each if that's more, and it's enough for all of a suggested ladder.
+  find_keeping(space, ids, ladder, min_points, min_size, max(space.cloud.dimensions, 32))
+}
+
+// Which rungs give groups isn't known until the top, and keeping them all could take as much memory
+// as the distance table. So this keeps the `allowance` highest, which tend to be the slowest, and
+// clusters again at any other that's needed.
+fn find_keeping(
+  space: Space,
+  ids: [Int],
+  ladder: [F64],
+  min_points: Int,
+  min_size: Int,
+  allowance: Size,
+) -> (Found, List<F64>) {
   require min_points >= 1, min_size >= 1
 
-  var tree = Branches(), kept = List<Found>()
-  for radius in ladder {
+  var tree = Branches(), kept = List<Found?>.filled(ladder.size, none), lowest = List<Counts>()
+  for rung, radius in ladder {
     found = chains.find(space, ids, radius, min_points)
     (groups, places) = counted_groups(space, found, min_points, min_size)
     tree.climb(ladder, groups, seed => {
       places[chain_of(space, found, seed)] else panic("a group that counts only grows")
     })
 
-    kept.push(found)
+    if rung == 0 { lowest = found.counts }
+    if ladder.size - rung <= allowance { kept[rung] = found }
   }
 
   var seeds_by_rung = List.filled(ladder.size, List<Size>())
   for choice in tree.finish(ladder) { seeds_by_rung[choice.rung].push(choice.seed) }
 
   var answer = Found {
-    counts: kept[0].counts,
+    counts: lowest,
     chains: List.filled(space.tiles.size, [no_chain; lanes]),
     chain_count: 0,
   }
@@ -41,7 +59,8 @@ pub fn find(
   for rung, seeds in seeds_by_rung {
     if seeds.is_empty() { continue }
 
-    add_groups(edit answer, space, kept[rung], seeds)
+    found = kept[rung].take() else chains.find(space, ids, ladder[rung], min_points)
+    add_groups(edit answer, space, found, seeds)
     radii.grow_by(seeds.size, ladder[rung])
   }
 

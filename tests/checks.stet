@@ -1,4 +1,4 @@
-// How the programs that the scripts build report a wrong answer, and time a call.
+// How the programs that the scripts build report a wrong answer, and measure a call.
 
 import unix { Process }
 
@@ -15,4 +15,9 @@ pub fn check(is_right: Bool, what: Str) {
 pub fn micros_used() -> Int {
   :ok(user, system, _) = Process.resource_usage() else panic("the time used can't be read")
   user + system
+}
+
+pub fn peak_bytes() -> Int {
+  :ok(_, _, peak) = Process.resource_usage() else panic("the peak memory can't be read")
+  peak
 }

@@ -3,8 +3,7 @@
 
 import dbscan { Points }
 import random
-import unix { Process }
-import ./checks { check }
+import ./checks { check, peak_bytes }
 
 const size = 40_000
 
@@ -35,11 +34,6 @@ fn Strain.coordinate(self, edit rng: random.Rng, point: Size, d: Size) -> F64 {
     :islands => rng.normal() + 1e6 * F64(point % 8)
     :nested => F64((point >> d) & 1) * 8.0.powi(d)
   }
-}
-
-fn peak_bytes() -> Int {
-  :ok(_, _, peak) = Process.resource_usage() else panic("the peak memory can't be read")
-  peak
 }
 
 fn main() -> u8 {
