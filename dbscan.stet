@@ -247,6 +247,30 @@ pub fn Points.cluster_ladder(
   min_points: Int,
   min_size: Int,
 ) -> LadderClustering fails Problem {
+  spec are_good = every radius in ladder { 0.0 < radius < F64.infinity() }
+  claim succeeds == (ladder.size > 0 and are_good and min_points >= 1 and min_size >= 1)
+  claim if fails Problem(problem) {
+    match problem {
+      :empty_ladder => ladder.size == 0
+      :bad_ladder_radius(at) => at < ladder.size and not (0.0 < ladder[at] < F64.infinity())
+      :bad_min_points => min_points < 1
+      :bad_min_size => min_size < 1
+      else => false
+    }
+  }
+
+  claim if succeeds {
+    Clustering {
+      labels: result.labels,
+      groups: result.groups,
+      strays: result.strays,
+    }.is_partition_of(@ids)
+  }
+
+  claim if succeeds {
+    are_numbered_by_id(result.labels) and result.radii.size == result.groups.size
+  }
+
   check_ladder(ladder)
   check_min_points(min_points)
   if min_size < 1 { fail Problem.bad_min_size }

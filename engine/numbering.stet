@@ -74,8 +74,21 @@ pub inline fn Numbering.group(self, chain: u32) -> Size? {
 
 // Given a number for each chain, returns one for each group.
 pub fn Numbering.by_group(self, by_chain: [F64]) -> List<F64> {
+  claim result.size == @count
+  claim every chain, entry in @groups {
+    if entry is some(group) {
+      chain < by_chain.size and identical(result[group], by_chain[chain])
+    }
+  }
+
   var numbers = List.filled(@count, 0.0)
   for chain, entry in @groups {
+    invariant every done in 0..chain {
+      if @groups[done] is some(group) {
+        done < by_chain.size and identical(numbers[group], by_chain[done])
+      }
+    }
+
     if entry is some(group) { numbers[group] = by_chain[chain] }
   }
 

@@ -11,6 +11,17 @@ pub spec fn is_ladder(radii: [F64]) -> Bool {
 
 // Returns the radii in rising order, with no repeats.
 pub fn in_order(radii: [F64]) -> List<F64> {
+  spec are_good = radii.size > 0 and every radius in radii { 0.0 < radius < F64.infinity() }
+  claim if are_good {
+    is_ladder(result) and every radius in radii { result[0] <= radius }
+  }
+
+  claim if are_good {
+    every radius in result {
+      any given in radii { identical(given, radius) }
+    }
+  }
+
   var ladder = radii.sorted()
   ladder.dedup()
   ladder
