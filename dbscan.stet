@@ -271,6 +271,24 @@ pub fn Points.cluster_ladder(
     are_numbered_by_id(result.labels) and result.radii.size == result.groups.size
   }
 
+  claim if succeeds {
+    every radius in result.radii {
+      any given in ladder { identical(given, radius) }
+    }
+  }
+
+  claim if succeeds and every radius in ladder { probe.is_exact(@space, radius) } {
+    any smallest in ladder {
+      (every radius in ladder { smallest <= radius })
+        and are_dbscan_groups(result.labels, result.radii, Question {
+          cloud: @space.cloud,
+          ids: @ids,
+          radius: smallest,
+          min_points,
+        })
+    }
+  }
+
   check_ladder(ladder)
   check_min_points(min_points)
   if min_size < 1 { fail Problem.bad_min_size }
@@ -278,7 +296,21 @@ pub fn Points.cluster_ladder(
   (found, chain_radii) = climb.find(@space, @ids, rungs.in_order(ladder), min_points, min_size)
   (clustering, numbering) = @label(found, min_points)
   Clustering { labels, groups, strays } = take clustering
-  LadderClustering { labels, groups, strays, radii: numbering.by_group(chain_radii) }
+  group_radii = numbering.by_group(chain_radii)
+  proof if every radius in ladder { probe.is_exact(@space, radius) } {
+    radii_match_labels(
+      self,
+      labels,
+      group_radii,
+      chains.by_point(@space, found.counts),
+      chains.by_point(@space, found.chains),
+      chain_radii,
+      numbering,
+      min_points,
+    )
+  }
+
+  LadderClustering { labels, groups, strays, radii: group_radii }
 }
 
 // Turns each point's chain into its label, and lists the groups. Also returns each chain's group.
@@ -287,7 +319,9 @@ fn Points.label(self, found: Found, min_points: Int) -> (Clustering, Numbering) 
   spec chain_by_point = chains.by_point(@space, found.chains)
   claim result.0.is_partition_of(@ids) and are_numbered_by_id(result.0.labels)
   claim are_labels(result.0.labels, @ids, counts, chain_by_point, result.1, min_points)
-  claim result.0.groups.size == result.1.count
+  claim result.0.groups.size == result.1.count and every group in 0..result.1.count {
+    any entry in result.1.groups { entry == group }
+  }
 
   // Going by ID numbers the groups in the same way for any order of the input.
   chains_by_id = parallel.map(@by_id, point => {
@@ -376,6 +410,33 @@ spec fn are_dbscan(labels: [Label], question: Question) -> Bool {
           }
       }
   }
+}
+
+// A member's count and role are exact at its group's radius, and a stray's count at the question's.
+// Each group has a core point, and its core points are those of that one's group at its radius.
+spec fn are_dbscan_groups(labels: [Label], group_radii: [F64], question: Question) -> Bool {
+  opaque
+
+  every p, label in labels {
+    if label.group is some(group) {
+      group < group_radii.size
+        and is_member(labels, p, Question { ..question, radius: group_radii[group] })
+    } else {
+      label.neighbor_count == rules.neighbor_count(question.cloud, question.radius, p)
+    }
+  }
+}
+
+spec fn is_member(labels: [Label], p: Int, question: Question) -> Bool {
+  0 <= p < labels.size
+    and labels[p].neighbor_count == rules.neighbor_count(question.cloud, question.radius, p)
+    and (labels[p].role is :core) == question.is_core(p)
+    and (any other in labels { other.group == labels[p].group and other.role is :core })
+    and every q, other in labels {
+      if labels[p].role is :core {
+        (other.group == labels[p].group and other.role is :core) == question.are_core_together(p, q)
+      }
+    }
 }
 
 // Returns the least radius at which each point is core, in the input's order. That's the distance

@@ -92,3 +92,8 @@ pub spec fn Question.are_joined(self, p: Int, q: Int) -> Bool {
 
   any steps: Steps { steps.count >= 0 and @reaches(p, q, steps.count) }
 }
+
+// p and q are core points of one group.
+pub spec fn Question.are_core_together(self, p: Int, q: Int) -> Bool {
+  @is_core(p) and @is_core(q) and @are_joined(p, q)
+}

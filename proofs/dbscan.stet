@@ -72,3 +72,30 @@ proof fn numbers_follow_ids(
   require numbering.is_in_order_of(by_id)
   claim are_numbered_by_id(labels)
 }
+
+proof fn radii_match_labels(
+  points: Points,
+  labels: [Label],
+  group_radii: [F64],
+  counts: [u32],
+  found: [u32],
+  chain_radii: [F64],
+  numbering: Numbering,
+  min_points: Int,
+) {
+  require are_labels(labels, points.ids, counts, found, numbering, min_points)
+  require climb.are_right(points.space, points.ids, min_points, counts, found, chain_radii)
+  require chain_radii.size > 0, group_radii.size == numbering.count
+  require every chain, entry in numbering.groups {
+    if entry is some(group) {
+      chain < chain_radii.size and identical(group_radii[group], chain_radii[chain])
+    }
+  }
+
+  claim are_dbscan_groups(labels, group_radii, Question {
+    cloud: points.space.cloud,
+    ids: points.ids,
+    radius: chain_radii[0],
+    min_points,
+  })
+}
