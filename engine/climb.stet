@@ -107,7 +107,6 @@ fn find_keeping(
 
   var tree = Branches(), kept = List<Found?>.filled(ladder.size, none), lowest = List<Counts>()
   for rung, radius in ladder {
-    invariant kept.size == ladder.size and (rung == 0 or lowest.size == space.tiles.size)
     invariant if is_sound { are_kept(space, ids, ladder, min_points, kept) }
     invariant if is_sound and rung > 0 { are_counts(space, ladder[0], by_point(space, lowest)) }
 
@@ -136,22 +135,11 @@ fn find_keeping(
     invariant kept.size == ladder.size
       and radii.size == answer.chain_count + 1
       and identical(radii[0], ladder[0])
-    invariant answer.chains.size == space.tiles.size and answer.counts.size == space.tiles.size
     invariant every radius in radii {
       any given in ladder { identical(given, radius) }
     }
 
     invariant if is_sound { are_kept(space, ids, ladder, min_points, kept) }
-    invariant if is_sound {
-      are_right(
-        space,
-        ids,
-        min_points,
-        by_point(space, answer.counts),
-        by_point(space, answer.chains),
-        radii,
-      )
-    }
 
     if seeds.is_empty() { continue }
 

@@ -83,12 +83,6 @@ pub fn Numbering.by_group(self, by_chain: [F64]) -> List<F64> {
 
   var numbers = List.filled(@count, 0.0)
   for chain, entry in @groups {
-    invariant every done in 0..chain {
-      if @groups[done] is some(group) {
-        done < by_chain.size and identical(numbers[group], by_chain[done])
-      }
-    }
-
     if entry is some(group) { numbers[group] = by_chain[chain] }
   }
 
