@@ -1,7 +1,7 @@
 # dbscan
 Density clustering (DBSCAN) for points with many measurements. It finds groups of any shape, leaves
-strays unassigned, and suggests a radius. Add it with `stet add DIR local/dbscan`, where DIR is this
-folder.
+strays unassigned, and suggests a radius, or gives each group its own. Add it with
+`stet add DIR local/dbscan`, where DIR is this folder.
 
 ```stet
 import local/dbscan
@@ -23,6 +23,8 @@ fn main() {
 | `Points(ids, coordinates, dimensions)` | The points, ready for any number of the calls below |
 | `cluster(radius, min_points)` | The IDs in each group, the strays' IDs, and a label for each point with its role, group and neighbor count |
 | `suggest_radius(min_points)` | The largest of the core radii that's still typical, leaving out those that are zero. More than half of all the points are core at it |
+| `cluster_ladder(ladder, min_points, min_size)` | The same as `cluster`, but each group has its own radius from the ladder, which is in `radii` |
+| `suggest_ladder(min_points)` | Up to 20 rising radii that span nearly all of the core radii |
 | `core_radii(min_points)` | The least radius at which each point is core, for choosing one yourself |
 | `neighbor_counts(radius)` | How many neighbors each point has |
 
@@ -40,11 +42,46 @@ exact copies, cluster at a radius of zero.
 
 Distances are compared exactly, for any finite F64s. A call fails with a `Problem` for sizes that
 don't fit, a repeated ID, a coordinate that isn't finite, a negative or NaN radius, or `min_points`
-below 1. The two calls that work out radii also fail if there are fewer than `min_points` points.
+below 1. The three calls that work out radii also fail if there are fewer than `min_points` points.
 
 The demo finds two spirals in 32 dimensions, and draws them:
 
     stet build demo/main.stet -o tmp/demo && tmp/demo
+
+## Tight and loose groups in one table
+One radius can't serve groups of different density. A *ladder* of radii can:
+
+```stet
+import local/dbscan
+
+fn main() {
+  places: List<F64> = [0, 1, 2, 5, 6, 7, 100, 110, 120, 130, 500]
+  points = dbscan.Points([1, 2, 3, 4, 5, 6, 7, 8, 9, 10, 11], places, 1)
+
+  ladder = points.suggest_ladder(2)
+  found = points.cluster_ladder(ladder, 2, 3)  // min_points is 2, and min_size is 3.
+  Console.print("{found.groups} {found.strays}")  // [[1, 2, 3], [4, 5, 6], [7, 8, 9, 10]] [11]
+  Console.print("{found.radii.map(radius => radius.round())}")  // [2, 2, 32]
+}
+```
+
+Each group with at least `min_size` core points is followed up the ladder, and scores its core points
+divided by the radius at each. Where groups merge, their union replaces them unless they score more
+in all, or it's the only group left at the top. A group that's chosen is given at the middle one of
+its radii, and its members' roles and counts are for that radius. Points in no chosen group are
+strays, however many neighbors they have, and their counts are for the smallest radius. NOTES.md has
+the exact rules.
+
+**Choose `min_size`** somewhat below the size of the smallest group that you care about, since only
+its core points count, and well above `min_points`. Five times `min_points` is a fair start. If chance
+knots in a clump come back as groups, raise it. If small groups are lost or swallowed, lower it.
+
+**A table with just one true group may come back in pieces,** since a group that's alone at the top
+gives way to any that merged into it. Such a table is better clustered at one radius.
+
+`cluster_ladder` fails for an empty ladder, a radius that isn't finite and above zero, or
+`min_points` or `min_size` below 1. `suggest_ladder` also fails if every core radius is zero or
+infinite, as when `min_points` is 1.
 
 ## Speed
 Near points are gathered into tiles of 64, and strays into tiles of their own. A tile keeps its
@@ -73,6 +110,14 @@ them, so it grows with the square of the number of points. `core_radii` takes lo
 `suggest_radius`, since it has to find the strays' far neighbors too. If a sample shows repeated
 rows, `suggest_radius` sets them aside first, and only searches for the points that remain.
 
+`suggest_ladder` takes about as long as `core_radii`, and `cluster_ladder` about as long as `cluster`
+at each radius in turn. Most of that can go to the few radii at which clumps merge: over its
+suggested ladder, the first table above takes 20 s. It keeps 8 bytes a point for each of the highest
+32 radii, or for as many as there are dimensions if that's more. On a longer ladder it clusters again
+at each lower radius that gives a group, which took 1.5 times as long with groups at 180 of 200
+radii. Scores that tie take about a microsecond each, which only shows if there's a tie for every few
+points.
+
 Some tables get exact answers, but far more slowly, since their pairs are measured one at a time:
 - **A huge marker for missing readings, scattered over many columns.** With -3.4e38 in one cell in a
   thousand, 12,000 points in 64 dimensions take 1.3 s of processor time for `suggest_radius` and
@@ -98,10 +143,13 @@ The proofs are about calls that return. That a call doesn't panic is only tested
 - `Points` refuses its input exactly when there are no dimensions, the sizes don't fit, a coordinate
   isn't finite or an ID is repeated. The `Problem` is one that the input has, and any ID in it is
   at fault. The other calls refuse exactly a negative or NaN radius, `min_points` below 1 and, for
-  the two that work out radii, too few points.
+  the three that work out radii, too few points. `cluster_ladder` refuses exactly what's listed for
+  it above, with a reason that's true. `suggest_ladder` may also refuse for want of a core radius.
+- A suggested ladder has from 1 to 20 radii, which are finite, above zero and rising. Over any
+  ladder, each group has a radius, which is one of the ladder's.
 - A stray is in no group, and every other point is in exactly one, which its label names. No group
   is empty, and each list of IDs is in rising order and has only IDs that were given. Groups are
-  numbered in the order of their lowest IDs.
+  numbered in the order of their lowest IDs. All of that holds over a ladder too.
 - The vector loops give the exact dot products of the offsets that are stored, in 16 bits or in
   bytes, however their sums wrap on the way.
 - There's at most one tile for each 16 points, rounding up. Counting keeps at most
@@ -110,9 +158,12 @@ The proofs are about calls that return. That a call doesn't panic is only tested
   only tested.
 
 **Proved, supposing that distances are judged rightly:**
-- Each neighbor count and role is what exact arithmetic gives, with or without fractions.
-- Two core points share a group exactly when a chain of core neighbors joins them.
-- An edge point is in its nearest core point's group, and the lower ID wins a tie.
+- At one radius, each neighbor count and role is what exact arithmetic gives, with or without
+  fractions. Two core points share a group exactly when a chain of core neighbors joins them. An edge
+  point is in its nearest core point's group, and the lower ID wins a tie.
+- Over a ladder, each group's core points are exactly those of one ordinary group at its radius. A
+  member's count, and whether it's core, are exact at that radius, and a stray's count at the
+  smallest. Which groups are chosen, at which radii and with which edge points, is only tested.
 
 The rules are written out in engine/rules.stet, and the supposition is `is_exact` in
 engine/probe.stet. It says that comparing two tiles finds exactly their neighbors, that no tile with
@@ -123,7 +174,8 @@ pair is sure is rounded down. Of the search for core radii, it's only proved tha
 are rounded outward, and that it returns one radius for each point.
 
 **Checked on every call,** with a panic if it fails: each point is in exactly one tile, each tile is
-counted once, and a 16-bit offset's squared length fits in 32 bits. The proofs above rest on these.
+counted once, and a 16-bit offset's squared length fits in 32 bits. Over a ladder, each chosen group
+has a core point, and no core point is in two. The proofs above rest on these.
 Indexes and ordinary sums that the compiler can't prove safe are checked too. A coordinate that
 wrapped as it was rounded to 16 bits would count as error, and that none does is only tested.
 
@@ -137,6 +189,12 @@ wrapped as it was rounded to 16 bits would count as error, and that none does is
 - A point becomes core exactly at its core radius, and the suggestion is what the plain rule makes
   of the radii that aren't zero. It's zero only if they all are, and more than half of all the points
   are core at it.
+- Clustering over a ladder matches a plain version (tests/plain_ladder.stet), with tied scores and
+  contested edge points. Shuffling the points or the ladder changes nothing, not even the suggested
+  ladder, whose ends and spacing are tested from the smallest F64s to the largest.
+- On five tables of six tight clumps and four loose ones, the suggested ladder finds all ten. On two
+  tables, a ladder takes at most 1.5 times as long as each radius in turn (test/densities.sh). A
+  ladder of 4,000 radii adds at most 1,500 bytes a point to the peak memory (test/memory.sh).
 - If several points are at fault, a refusal names the first.
 - Shuffling changes no label, group, core radius or suggestion. test/shuffles.sh tries that on the
   optimized build, at sizes where the suggestion works from samples.
