@@ -1,8 +1,11 @@
 # Notes
 
 ## Open questions
-SPEC.md leaves these open. Each has the answer that the package gives today.
+SPEC.md and the tickets leave these open. Each has the answer that the package gives today.
 
+- **What if the nearest rounded radius leaves no more than half of the points core?** Then it's
+  rounded up instead, to the same number of digits, since rule 9 must always hold. For 0 and 2.4 with
+  `min_points` 2, the suggestion to 1 digit is 3, because at 2 both would be strays.
 - **Does a point count as its own neighbor?** Yes, as in the DBSCAN paper and scikit-learn.
 - **Is a point exactly one radius away a neighbor?** Yes. Distance is Euclidean, and the radius
   means exactly the F64 that's given. So `3.0.sqrt()`, which is a little less than √3, doesn't
@@ -11,9 +14,6 @@ SPEC.md leaves these open. Each has the answer that the package gives today.
 - **Which neighbor distance is "typical"?** Each point has a core radius, the least at which it
   would be core. Leaving out those that are zero, the suggestion is the largest that's at most three
   median absolute deviations above their median. Of two middle values, the median is the higher.
-- **Over a ladder, whose edge is a point that's within reach of a chosen group?** Whichever group
-  `cluster` puts it in at that radius. If its nearest core point there is in a group that doesn't
-  count, or isn't chosen at that radius, then it's no chosen group's edge at that radius.
 
 ## Rules that must always hold
 1. On whole-number coordinates, my neighbor counts and roles are exactly a plain version's.
@@ -25,9 +25,11 @@ SPEC.md leaves these open. Each has the answer that the package gives today.
 6. The whole distance table is never stored, however long a ladder is.
 7. Input that has no meaning is refused, and never given an answer.
 8. The suggestion is zero only when every point's core radius is zero.
-9. More than half of all my points are core at the suggested radius.
+9. More than half of all my points are core at the suggested radius, rounded or not.
 10. Over a ladder, rules 1 to 3 hold at each radius, and each group's core points are exactly those
     of one group that `cluster` gives at that group's radius.
+11. A finite radius that's suggested to N digits can be written with N significant digits, and reads
+    back as exactly the same number.
 
 ## Other rules
 - Groups are numbered in the order of their lowest IDs, and lists of IDs are in rising order.
@@ -46,6 +48,14 @@ SPEC.md leaves these open. Each has the answer that the package gives today.
 - A group can have fewer than `min_points` members, if its edge points are nearer to other groups.
 - Clustering holds fewer than 2^32 points, in fewer than 2^32 - 1 dimensions, and panics beyond that.
 
+### Rounding the suggestion
+- The suggestion's exact value, and not its printed form, is rounded to the nearest decimal with that
+  many significant digits, except as rule 9 needs. An exact half rounds up.
+- The answer is the F64 that the decimal reads as, or infinity if it's too large for one.
+- Zero and infinity stay as they are, and so does any suggestion with 17 digits or more.
+- A refusal gives the first of these: `min_points` below 1, too few points, fewer than 1 digit.
+- The suggested ladder isn't rounded.
+
 ### Clustering over a ladder
 - The ladder's order and repeats don't matter. A group *counts* at a radius if it has at least
   `min_size` core points.
@@ -59,6 +69,8 @@ SPEC.md leaves these open. Each has the answer that the package gives today.
   beneath it.
 - A chosen branch gives its core and edge points at the middle one of its radii, or the higher of
   two. An edge of several joins the one with its nearest core point, and the lower ID wins a tie.
+- At each radius, a point is an edge only of the group that `cluster` puts it in. If that group
+  doesn't count, or isn't chosen at that radius, then it's no chosen group's edge there.
 - A member's role and neighbor count are those at its group's radius. A stray's count is at the
   smallest radius, and may be `min_points` or more.
 - A refusal gives the first of these: an empty ladder, a radius that isn't finite and above zero (by
