@@ -464,7 +464,7 @@ pub fn Points.suggest_radius(self, min_points: Int) -> F64 fails Problem {
   }
 
   @check_can_be_core(min_points)
-  radii.suggest(@space, min_points)
+  radii.suggest(@space, min_points).radius
 }
 
 // Suggests a ladder for `cluster_ladder`: 20 rising radii, each the same multiple of the one

@@ -49,6 +49,11 @@ pub fn Findings.is_zero(self, cloud: Cloud, home: Tile, lane: Lane) -> Bool {
   copies >= @ranks[lane]
 }
 
+// Returns whether `measure` would return more than `radius`, and only calls it if it has to.
+pub fn Findings.is_beyond(self, cloud: Cloud, home: Tile, lane: Lane, radius: F64) -> Bool {
+  @lows[lane] > radius or @highs[lane] > radius and @measure(cloud, home, lane) > radius
+}
+
 // Returns infinity if the radius is beyond the cap.
 fn Findings.measure_within(self, cloud: Cloud, home: Tile, lane: Lane, cap: F64) -> F64 {
   // This keeps the nearest few, with the farthest of them on top.

@@ -26,9 +26,17 @@ pub fn core_radii(space: Space, min_points: Size) -> List<F64> {
   })
 }
 
-// Returns the largest of the core radii that's still typical, leaving out those that are zero. If
-// they all are, so is the result.
-pub fn suggest(space: Space, min_points: Size) -> F64 {
+// The largest of the core radii that's still typical, leaving out those that are zero, and the
+// search that found it. If they're all zero, so is `radius`.
+pub type Suggestion {
+  pub readonly radius: F64,
+  fence: F64,
+  findings: List<Findings>,
+  // The points whose radii aren't zero.
+  remaining: List<Size>,
+}
+
+pub fn suggest(space: Space, min_points: Size) -> Suggestion {
   require 1 <= min_points <= space.cloud.size
 
   var wanted = space.tiles.map(tile => tile.present)
@@ -46,30 +54,51 @@ pub fn suggest(space: Space, min_points: Size) -> F64 {
 
 // A stray's nearest points are slow to find, and how far past the fence it is makes no difference.
 // So the search stops at a cap. If that proves to be short of the fence, it's done again.
-fn suggest_from(space: Space, wanted: [u64], min_points: Size, cap: F64) -> F64 {
-  first = typical_within(space, wanted, min_points, cap)
-  if first.fence <= cap { return first.radius }
+fn suggest_from(space: Space, wanted: [u64], min_points: Size, cap: F64) -> Suggestion {
+  // This ends before the second search, so that just one's findings are held at a time.
+  fence = {
+    first = typical_within(space, wanted, min_points, cap)
+    if first.fence <= cap { return first }
+    first.fence
+  }
 
   // Raising the cap can only lower the fence.
-  typical_within(space, wanted, min_points, first.fence).radius
+  typical_within(space, wanted, min_points, fence)
 }
 
 // Returns what's typical if radii that are beyond the cap may be taken as infinite. `wanted` has a
 // mask for each tile, and only lacks lanes whose radii are zero.
-fn typical_within(space: Space, wanted: [u64], min_points: Size, cap: F64) -> typical.Typical {
+fn typical_within(space: Space, wanted: [u64], min_points: Size, cap: F64) -> Suggestion {
   findings = search(space, wanted, min_points, cap)
   remaining = remaining_points(space, wanted, findings)
-  if remaining.is_empty() { return typical.Typical { radius: 0.0, fence: 0.0 } }
+  if remaining.is_empty() {
+    return Suggestion { radius: 0.0, fence: 0.0, findings, remaining }
+  }
 
   bounds = parallel.map(remaining, point => {
     (t, lane) = space.locate(point)
     Bounds { low: findings[t].lows[lane], high: findings[t].highs[lane] }
   })
 
-  typical.largest(bounds, i => {
+  typical.Typical { radius, fence } = typical.largest(bounds, i => {
     (t, lane) = space.locate(remaining[i])
     findings[t].measure(space.cloud, space.tiles[t], lane)
   })
+
+  Suggestion { radius, fence, findings, remaining }
+}
+
+// Returns how many points aren't core at a radius. The search may have stopped at the suggested
+// one, so it can't be more than that.
+fn Suggestion.count_not_core(self, space: Space, radius: F64) -> Size {
+  require 0.0 <= radius <= @radius
+
+  parallel
+    .map(@remaining, point => {
+      (t, lane) = space.locate(point)
+      @findings[t].is_beyond(space.cloud, space.tiles[t], lane, radius)
+    })
+    .count(is_beyond => is_beyond)
 }
 
 // Returns the wanted points whose radii aren't zero, in the input's order.

@@ -2,6 +2,17 @@ import random
 import ../tests/plain
 import ./samples
 
+fn expect_plain(suggestion: Suggestion, space: Space, radii: [F64]) {
+  expect suggestion.radius == plain.suggestion(radii)
+
+  // A point's own radius and the one just below it are those that its bounds can't settle.
+  for own in radii.filter(radius => radius <= suggestion.radius).first_items(5) {
+    for radius in [own, own.nextafter(0.0), 0.9 * own] {
+      expect suggestion.count_not_core(space, radius) == radii.count(needed => needed > radius)
+    }
+  }
+}
+
 test "the suggestion is the plain one, wherever the search is capped" (
   seed: u32,
   shape: samples.Shape,
@@ -19,7 +30,11 @@ test "the suggestion is the plain one, wherever the search is capped" (
   cap = [0.0, radii[rng.below(size)], expected, expected.nextafter(0.0), 2.0 * expected][rng.below(
     5
   )]
-  expect suggest_from(space, space.tiles.map(tile => tile.present), min_points, cap) == expected
+  expect_plain(
+    suggest_from(space, space.tiles.map(tile => tile.present), min_points, cap),
+    space,
+    radii,
+  )
 
   // Any of the radii that are zero may have been found beforehand.
   var wanted = space.tiles.map(tile => tile.present)
@@ -28,5 +43,5 @@ test "the suggestion is the plain one, wherever the search is capped" (
     if radius == 0.0 and rng.chance(0.7) { wanted[t] &= ~bit(lane) }
   }
 
-  expect suggest_from(space, wanted, min_points, cap) == expected
+  expect_plain(suggest_from(space, wanted, min_points, cap), space, radii)
 }
