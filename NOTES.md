@@ -54,6 +54,7 @@ SPEC.md and the tickets leave these open. Each has the answer that the package g
 - The answer is the F64 that the decimal reads as, or infinity if it's too large for one.
 - Zero and infinity stay as they are, and so does any suggestion with 17 digits or more.
 - A refusal gives the first of these: `min_points` below 1, too few points, fewer than 1 digit.
+  The last isn't a `Problem`, so that a program that gives no digits needs no change.
 - The suggested ladder isn't rounded.
 
 ### Clustering over a ladder

@@ -54,6 +54,14 @@ Problem is Shown {
   }
 }
 
+// Why a number of digits was refused. It isn't a `Problem`, so that a program that gives no digits
+// needs no arm for it in a `match`.
+pub data BadDigits {}
+
+BadDigits is Shown {
+  fn text(self) -> Text { "the number of digits has to be at least 1" }
+}
+
 // A core point has at least `min_points` neighbors. An edge point has fewer, but one of them is a
 // core point. Any other point is a stray. Over a ladder, so is any point that's in no chosen group.
 pub type Role = core | edge | stray
@@ -465,6 +473,28 @@ pub fn Points.suggest_radius(self, min_points: Int) -> F64 fails Problem {
 
   @check_can_be_core(min_points)
   radii.suggest(@space, min_points).radius
+}
+
+// Suggests a radius that's short enough to write down: `suggest_radius`'s exact value, rounded to
+// the nearest decimal with so many significant digits. A half rounds up, and so does a suggestion
+// whose nearest would leave no more than half of the points core. It's the very number that you'd
+// get by typing that decimal, or infinity if that's too large. 17 digits or more change nothing.
+pub fn Points.suggest_rounded_radius(self, min_points: Int, digits: Int) -> F64
+    fails Problem | BadDigits {
+  claim if min_points < 1 {
+    fails :bad_min_points
+  } else if min_points > @ids.size {
+    fails :too_few_points
+  } else if digits < 1 {
+    fails BadDigits
+  } else {
+    succeeds
+  }
+
+  @check_can_be_core(min_points)
+  if digits < 1 { fail BadDigits {} }
+
+  radii.suggest(@space, min_points).rounded(@space, digits)
 }
 
 // Suggests a ladder for `cluster_ladder`: 20 rising radii, each the same multiple of the one

@@ -4,6 +4,7 @@ import parallel
 import ./copies
 import ./nearest { Findings, Searcher }
 import ./patch { Patch }
+import ./rounding
 import ./space { Space }
 import ./tile { bit, each_lane }
 import ./typical { Bounds }
@@ -86,6 +87,17 @@ fn typical_within(space: Space, wanted: [u64], min_points: Size, cap: F64) -> Su
   })
 
   Suggestion { radius, fence, findings, remaining }
+}
+
+// Returns the nearest radius with so many significant digits. If that would leave no more than half
+// of the points core, it's rounded up instead, since more are core at the unrounded one.
+pub fn Suggestion.rounded(self, space: Space, digits: Int) -> F64 {
+  require digits >= 1
+
+  closest = rounding.to_digits(@radius, digits, :half_up)
+  if closest >= @radius or 2 * @count_not_core(space, closest) < space.cloud.size { return closest }
+
+  rounding.to_digits(@radius, digits, :up)
 }
 
 // Returns how many points aren't core at a radius. The search may have stopped at the suggested

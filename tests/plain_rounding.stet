@@ -3,6 +3,15 @@
 // The digits are lowest first, and the lowest is worth 10^exponent.
 data Written { digits: List<Int>, exponent: Int }
 
+// Returns what to suggest to `count` digits, given the unrounded suggestion and every core radius.
+pub fn suggestion(unrounded: F64, radii: [F64], count: Int) -> F64 {
+  if count >= 17 { return unrounded }
+
+  radius = nearest(unrounded, count)
+  cores = radii.count(needed => needed <= radius)
+  if 2 * cores > radii.size { radius } else { upward(unrounded, count) }
+}
+
 // Returns the nearest decimal with `count` significant digits, as a program would read it.
 pub fn nearest(x: F64, count: Int) -> F64 { rounded(x, count, rest => rest[rest.size - 1] >= 5) }
 

@@ -1,4 +1,4 @@
-import dbscan { Points, Problem }
+import dbscan { BadDigits, Points, Problem }
 import ./cases { on_a_line, tight_and_loose }
 
 test "points that have no meaning are refused" {
@@ -37,6 +37,16 @@ test "min_points below 1 is refused" {
 test "no radius is suggested if none could make a core point" {
   expect Points([], [], 1).suggest_radius(1) fails :too_few_points
   expect Points([1, 2], [0.0, 1.0], 1).suggest_radius(3) fails :too_few_points
+}
+
+test "fewer than 1 digit is refused, after what any suggestion refuses" {
+  points = on_a_line([0.0, 1.0, 3.0, 6.0, 10.4375])
+  digits = each(0, -1, Int.min_value())
+  expect points.suggest_rounded_radius(2, digits) fails BadDigits {}
+  expect on_a_line([5.0, 5.0]).suggest_rounded_radius(2, digits) fails BadDigits {}
+  expect points.suggest_rounded_radius(0, digits) fails :bad_min_points
+  expect points.suggest_rounded_radius(6, each(3, 0)) fails :too_few_points
+  expect "{BadDigits {}}" == "the number of digits has to be at least 1"
 }
 
 test "a refusal names the point at fault" {
