@@ -23,6 +23,7 @@ fn main() {
 | `Points(ids, coordinates, dimensions)` | The points, ready for any number of the calls below |
 | `cluster(radius, min_points)` | The IDs in each group, the strays' IDs, and a label for each point with its role, group and neighbor count |
 | `suggest_radius(min_points)` | The largest of the core radii that's still typical, leaving out those that are zero. More than half of all the points are core at it |
+| `suggest_rounded_radius(min_points, digits)` | That radius, rounded to so many significant digits. More than half of all the points are still core at it |
 | `cluster_ladder(ladder, min_points, min_size)` | The same as `cluster`, but each group has its own radius from the ladder, which is in `radii` |
 | `suggest_ladder(min_points)` | Up to 20 rising radii that span nearly all of the core radii |
 | `core_radii(min_points)` | The least radius at which each point is core, for choosing one yourself |
@@ -42,11 +43,36 @@ exact copies, cluster at a radius of zero.
 
 Distances are compared exactly, for any finite F64s. A call fails with a `Problem` for sizes that
 don't fit, a repeated ID, a coordinate that isn't finite, a negative or NaN radius, or `min_points`
-below 1. The three calls that work out radii also fail if there are fewer than `min_points` points.
+below 1. The four calls that work out radii also fail if there are fewer than `min_points` points.
 
 The demo finds two spirals in 32 dimensions, and draws them:
 
     stet build demo/main.stet -o tmp/demo && tmp/demo
+
+## A radius that's short enough to write down
+Say how many significant digits you want. The answer is the very number that you'd get by typing that
+decimal, so the radius that you write down is the one that you cluster at.
+
+```stet
+import local/dbscan
+
+fn main() {
+  points = dbscan.Points([1, 2, 3, 4, 5], [0, 1, 3, 6, 10.4375], 1)
+  Console.print("{points.suggest_radius(2)}")  // 4.4375
+
+  radius = points.suggest_rounded_radius(2, 3)  // min_points is 2, and there are 3 digits.
+  Console.print("{radius} {points.cluster(radius, 2).groups}")  // 4.44 [[1, 2, 3, 4, 5]]
+}
+```
+
+The suggestion's exact value goes to the nearest such decimal, and a half rounds up. **But if the
+nearest would leave no more than half of the points core, it's rounded up instead.** For the points 0
+and 2.4 with `min_points` 2, one digit gives 3, since at 2 both would be strays. Rounding can still
+change the groups: above, two digits give 4.4, at which point 5 is a stray.
+
+Zero and infinity stay as they are, a decimal that's too large for an F64 gives infinity, and 17
+digits or more give the unrounded suggestion. The call fails as `suggest_radius` does, and after that
+with `BadDigits` for fewer than 1 digit. The suggested ladder isn't rounded.
 
 ## Tight and loose groups in one table
 One radius can't serve groups of different density. A *ladder* of radii can:
@@ -109,6 +135,7 @@ Time grows with the number of pairs that can't be ruled out. In a featureless cl
 them, so it grows with the square of the number of points. `core_radii` takes longer than
 `suggest_radius`, since it has to find the strays' far neighbors too. If a sample shows repeated
 rows, `suggest_radius` sets them aside first, and only searches for the points that remain.
+`suggest_rounded_radius` takes about as long as `suggest_radius`.
 
 `suggest_ladder` takes about as long as `core_radii`, and `cluster_ladder` about as long as `cluster`
 at each radius in turn. Most of that can go to the few radii at which clumps merge: over its
@@ -143,8 +170,9 @@ The proofs are about calls that return. That a call doesn't panic is only tested
 - `Points` refuses its input exactly when there are no dimensions, the sizes don't fit, a coordinate
   isn't finite or an ID is repeated. The `Problem` is one that the input has, and any ID in it is
   at fault. The other calls refuse exactly a negative or NaN radius, `min_points` below 1 and, for
-  the three that work out radii, too few points. `cluster_ladder` refuses exactly what's listed for
-  it above, with a reason that's true. `suggest_ladder` may also refuse for want of a core radius.
+  the four that work out radii, too few points. After those, `suggest_rounded_radius` refuses exactly
+  fewer than 1 digit. `cluster_ladder` refuses exactly what's listed for it above, with a reason
+  that's true. `suggest_ladder` may also refuse for want of a core radius.
 - A suggested ladder has from 1 to 20 radii, which are finite, above zero and rising. Over any
   ladder, each group has a radius, which is one of the ladder's.
 - A stray is in no group, and every other point is in exactly one, which its label names. No group
@@ -189,6 +217,11 @@ wrapped as it was rounded to 16 bits would count as error, and that none does is
 - A point becomes core exactly at its core radius, and the suggestion is what the plain rule makes
   of the radii that aren't zero. It's zero only if they all are, and more than half of all the points
   are core at it.
+- A rounded suggestion matches a plain version (tests/plain_rounding.stet), whose rounding is compared
+  from the smallest F64s to the largest, and on and beside halves. It prints with no more digits than
+  were asked for and reads back the same, more than half of all the points are core at it, and
+  shuffling doesn't change it. On six large tables it takes at most 1.5 times as long as the unrounded
+  one (test/rounded.sh).
 - Clustering over a ladder matches a plain version (tests/plain_ladder.stet), with tied scores and
   contested edge points. Shuffling the points or the ladder changes nothing, not even the suggested
   ladder, whose ends and spacing are tested from the smallest F64s to the largest.
