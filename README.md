@@ -164,26 +164,27 @@ are for most tables, and 250 MB at worst. To time the first four rows, or one sc
     tmp/bench thick 100000 128
 
 ## What's proved, and what's tested
-The proofs are about calls that return. That a call doesn't panic is only tested.
+The proofs are about calls that return. That a call doesn't panic is only tested. So are all times,
+the total memory, and **the values of core radii, suggested radii and suggested ladders.**
 
 **Proved for every input:**
 - `Points` refuses its input exactly when there are no dimensions, the sizes don't fit, a coordinate
   isn't finite or an ID is repeated. The `Problem` is one that the input has, and any ID in it is
-  at fault. The other calls refuse exactly a negative or NaN radius, `min_points` below 1 and, for
-  the four that work out radii, too few points. After those, `suggest_rounded_radius` refuses exactly
-  fewer than 1 digit. `cluster_ladder` refuses exactly what's listed for it above, with a reason
-  that's true. `suggest_ladder` may also refuse for want of a core radius.
+  at fault.
+- The other calls refuse all that this page says they do, with a reason that's true, and nothing
+  else. There's one gap: it's only tested that `suggest_ladder` gives `no_core_radius` exactly when
+  every core radius is zero or infinite.
 - A suggested ladder has from 1 to 20 radii, which are finite, above zero and rising. Over any
   ladder, each group has a radius, which is one of the ladder's.
 - A stray is in no group, and every other point is in exactly one, which its label names. No group
   is empty, and each list of IDs is in rising order and has only IDs that were given. Groups are
   numbered in the order of their lowest IDs. All of that holds over a ladder too.
-- The vector loops give the exact dot products of the offsets that are stored, in 16 bits or in
-  bytes, however their sums wrap on the way.
-- There's at most one tile for each 16 points, rounding up. Counting keeps at most
-  8 × dimensions + 323 words of neighbors for a tile, and the search for nearest points keeps a
-  short list of at most 512 points for one. Working memory, and the bits for pairs of tiles, are
-  only tested.
+- The vector instructions' dot products of the stored offsets are exact, even if a sum overflows on
+  the way.
+- The lists of neighbors that are kept grow only in step with the input. There's at most one tile for
+  each 16 points, rounding up, and a tile keeps at most 8 × dimensions + 323 eight-byte words for
+  clustering, and 512 points for core radii. That leaves out working memory and the bits for pairs of
+  tiles. So it's only tested that the whole distance table is never stored.
 
 **Proved, supposing that distances are judged rightly:**
 - At one radius, each neighbor count and role is what exact arithmetic gives, with or without
@@ -197,20 +198,18 @@ The rules are written out in engine/rules.stet, and the supposition is `is_exact
 engine/probe.stet. It says that comparing two tiles finds exactly their neighbors, that no tile with
 a neighbor is ruled out, and that two distances are put in the right order. **It's only tested,** so
 a slip in that code could make a count wrong and leave every proof standing. That code has the error
-margins for floats. Just two of them are proved: a limit is rounded up, and the square below which a
-pair is sure is rounded down. Of the search for core radii, it's only proved that its square roots
-are rounded outward, and that it returns one radius for each point.
+margins for floats, of which only a few single roundings are proved to go the safe way.
 
 **Checked on every call,** with a panic if it fails: each point is in exactly one tile, each tile is
 counted once, and a 16-bit offset's squared length fits in 32 bits. Over a ladder, each chosen group
 has a core point, and no core point is in two. The proofs above rest on these.
-Indexes and ordinary sums that the compiler can't prove safe are checked too. A coordinate that
-wrapped as it was rounded to 16 bits would count as error, and that none does is only tested.
+Indexes and ordinary sums that the compiler can't prove safe are checked too.
 
 **Only tested:**
 - The supposition. Comparisons of distances match big integers, from the smallest F64s to the
   largest. Comparisons of tiles match measuring each pair, with radii that are right on a distance,
   on inputs that round as badly as they can, and on 1,000 tables of wildly mixed scales.
+- No offset overflows as it's rounded to 16 bits.
 - The whole package matches a plain integer version (tests/plain.stet), on generated whole-number
   points with copies, ties, outliers and squares too large for an F64. The optimized build is
   compared with it on 3,000 points, with and without fractions, and spot-checked on up to 100,000.
@@ -234,6 +233,7 @@ wrapped as it was rounded to 16 bits would count as error, and that none does is
 - The peak memory for 40,000 points on two cores is under 1,000 bytes a point, on six tables with
   thousands of neighbors or ties for each (test/memory.sh). One bit for each pair would take 2,500.
 - A marker for missing readings in one column, or in whole rows, leaves a table at most four times
-  as slow as a featureless cloud (test/blanks.sh).
+  as slow as a featureless cloud, when about half of the rows have it (test/blanks.sh). A huge one in
+  fewer than `min_points` rows can make `core_radii` and `suggest_ladder` far slower (REVIEWS.md).
 - On five tables of 100,000 points that are mostly copies, the suggestion takes at most 3.5 times as
   long as with no copies (test/repeats.sh). It usually takes from half as long to 1.5 times.
