@@ -3,9 +3,6 @@
 ## Open questions
 SPEC.md and the tickets leave these open. Each has the answer that the package gives today.
 
-- **What if the nearest rounded radius leaves no more than half of the points core?** Then it's
-  rounded up instead, to the same number of digits, since rule 9 must always hold. For 0 and 2.4 with
-  `min_points` 2, the suggestion to 1 digit is 3, because at 2 both would be strays.
 - **Does a point count as its own neighbor?** Yes, as in the DBSCAN paper and scikit-learn.
 - **Is a point exactly one radius away a neighbor?** Yes. Distance is Euclidean, and the radius
   means exactly the F64 that's given. So `3.0.sqrt()`, which is a little less than √3, doesn't
@@ -50,7 +47,10 @@ SPEC.md and the tickets leave these open. Each has the answer that the package g
 
 ### Rounding the suggestion
 - The suggestion's exact value, and not its printed form, is rounded to the nearest decimal with that
-  many significant digits, except as rule 9 needs. An exact half rounds up.
+  many significant digits. An exact half rounds up.
+- Where the nearest would leave no more than half of the points core, it's rounded up instead, to the
+  same number of digits, even if that merges groups or gives infinity. For 0 and 2.4 with
+  `min_points` 2, the suggestion to 1 digit is 3, because at 2 both would be strays.
 - The answer is the F64 that the decimal reads as, or infinity if it's too large for one.
 - Zero and infinity stay as they are, and so does any suggestion with 17 digits or more.
 - A refusal gives the first of these: `min_points` below 1, too few points, fewer than 1 digit.

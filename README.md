@@ -66,9 +66,10 @@ fn main() {
 ```
 
 The suggestion's exact value goes to the nearest such decimal, and a half rounds up. **But if the
-nearest would leave no more than half of the points core, it's rounded up instead.** For the points 0
-and 2.4 with `min_points` 2, one digit gives 3, since at 2 both would be strays. Rounding can still
-change the groups: above, two digits give 4.4, at which point 5 is a stray.
+nearest would leave no more than half of the points core, it's rounded up instead,** even if that
+merges groups or gives infinity. For the points 0 and 2.4 with `min_points` 2, one digit gives 3,
+since at 2 both would be strays. Rounding down can change the groups too: above, two digits give 4.4,
+at which point 5 is a stray.
 
 Zero and infinity stay as they are, a decimal that's too large for an F64 gives infinity, and 17
 digits or more give the unrounded suggestion. The call fails as `suggest_radius` does, and after that

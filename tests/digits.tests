@@ -67,6 +67,13 @@ test "the suggestion is rounded up if the nearest would leave no more than half 
   expect rounded([0.0, 2.0, 3.5, 5.0, 7.25, 20.0, 22.25], 1) == 2.0
 }
 
+test "the suggestion is rounded up even if that merges groups" {
+  points = on_a_line([0.0, 1.1, 3.0, 4.1])
+  expect points.cluster(points.suggest_radius(2), 2).groups == [[1, 2], [3, 4]]
+  expect points.suggest_rounded_radius(2, 1) == 2.0
+  expect points.cluster(2.0, 2).groups == [[1, 2, 3, 4]]
+}
+
 test "copies and far strays both count in whether most points are core" {
   expect rounded([0.0, 0.0, 0.0, 10.0, 12.25], 1) == 2.0
   expect rounded([0.0, 0.0, 0.0, 10.0, 12.25, 1000.0], 1) == 3.0
