@@ -33,6 +33,9 @@ const suggested_steps = 19
 pub fn suggest(core_radii: [F64]) -> List<F64>? {
   claim (result is not none) == any radius in core_radii { 0.0 < radius < F64.infinity() }
   claim if result is some(ladder) { is_ladder(ladder) and ladder.size <= 20 }
+  claim if result is some(ladder) {
+    every radius in ladder { not is_in_cut(radius, trimmed(core_radii)) }
+  }
 
   var remaining = core_radii.filter(radius => 0.0 < radius < F64.infinity())
   if remaining.is_empty() { return none }
@@ -41,6 +44,19 @@ pub fn suggest(core_radii: [F64]) -> List<F64>? {
   hundredth = remaining.size / 100
   highest = remaining[remaining.size - 1 - hundredth]
   spanning(remaining[hundredth], min(2.0 * highest, F64.max_value()))
+}
+
+// The core radii that a suggested ladder has to span, in rising order.
+spec fn trimmed(core_radii: [F64]) -> [F64] {
+  rising = core_radii.filter(radius => 0.0 < radius < F64.infinity()).sorted()
+  rising[rising.size / 100..rising.size - rising.size / 100]
+}
+
+// A fused multiply-add rounds only once, so its sign says if one is over 1,000 times the other.
+spec fn is_in_cut(radius: F64, rising: [F64]) -> Bool {
+  any i in 1..rising.size {
+    rising[i - 1].mul_add(1000.0, -rising[i]) < 0.0 and 2.0 * rising[i - 1] < radius < rising[i]
+  }
 }
 
 // Near either end of the F64s, rounding can make a radius repeat another or pass the last.

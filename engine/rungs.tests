@@ -36,3 +36,36 @@ test "radii that round to the same F64 are only given once" {
   expect suggest([largest]) == [largest]
   expect suggest([largest.nextafter(0.0)]) == [largest.nextafter(0.0), largest]
 }
+
+// Returns the powers of two from the lowest radius up to a place, less those that are cut out. The
+// radii are in order, and none is within rounding of 1,000 times the one before.
+fn doublings_to(place: F64, radii: [F64]) -> F64 {
+  var doublings = place.log2() - radii[0].log2()
+  for i in 1..radii.size {
+    if radii[i] / radii[i - 1] > 1000.0 and radii[i] <= place {
+      doublings -= radii[i].log2() - (2.0 * radii[i - 1]).log2()
+    }
+  }
+
+  doublings
+}
+
+test "the radii are evenly spaced over what the cuts leave" (seed: u32) {
+  var rng = random.new(seed)
+  var radii: List<F64> = [(1.0 + rng.float()).ldexp(rng.between(-1022, 900))]
+  for _ in 0..rng.below(40) {
+    factor = [1.0, 2.0, 999.0, 1001.0, 1024.0, 1.0 + 2000.0 * rng.float(), 1e30][rng.below(7)]
+    next = radii[radii.size - 1] * factor
+    if next < 1e307 { radii.push(next) }
+  }
+
+  ladder = suggest(radii.reversed()) else panic("all remain")
+  last = 2.0 * radii[radii.size - 1]
+  expect ladder.size == 20 and ladder[0] == radii[0] and ladder[19] == last
+  for rung, radius in ladder {
+    expect (doublings_to(radius, radii) - F64(rung) / 19.0 * doublings_to(last, radii)).abs() < 1e-9
+    for i in 1..radii.size {
+      expect not (radii[i] / radii[i - 1] > 1000.0 and 2.0 * radii[i - 1] < radius < radii[i])
+    }
+  }
+}

@@ -1,3 +1,4 @@
+import random
 import ./cases { on_a_line }
 import ./plain_rounding
 
@@ -37,4 +38,14 @@ test "a ladder can have two cuts" {
   ladder = on_a_line([0.0, 1.0, 10_001.0, 100_010_001.0]).suggest_ladder(2)
   expect ladder.size == 20 and ladder[0] == 1.0 and ladder[19] == 2e8
   expect to_four_digits(ladder[6..8] + ladder[12..14]) == [1.928, 1.076e4, 1.859e4, 1.037e8]
+}
+
+test "far outliers don't change the groups, however far off they are" (seed: u32) {
+  var rng = random.new(seed)
+  var places: List<F64> = [0.0, 1.0, 2.0, 5.0, 6.0, 7.0, 100.0, 110.0, 120.0, 130.0]
+  far = (1.0 + rng.float()).ldexp(rng.between(15, 1020))
+  places.extend(if rng.chance(0.5) { [far][..] } else { [far, -1.5 * far][..] })
+  points = on_a_line(places)
+  found = points.cluster_ladder(points.suggest_ladder(2), 2, 3)
+  expect found.groups == [[1, 2, 3], [4, 5, 6], [7, 8, 9, 10]]
 }
