@@ -27,6 +27,7 @@ SPEC.md and the tickets leave these open. Each has the answer that the package g
     of one group that `cluster` gives at that group's radius.
 11. A finite radius that's suggested to N digits can be written with N significant digits, and reads
     back as exactly the same number.
+12. No radius of a suggested ladder lies strictly inside a cut.
 
 ## Other rules
 - Groups are numbered in the order of their lowest IDs, and lists of IDs are in rising order.
@@ -81,5 +82,9 @@ SPEC.md and the tickets leave these open. Each has the answer that the package g
 - Core radii that are zero or infinite are left out, and then the lowest and the highest hundredth of
   the rest, rounding that count down. If none remains, as when `min_points` is 1, it's refused.
 - The ladder has 20 radii, from exactly the lowest that remains to exactly twice the highest, or the
-  largest F64 if that overflows. Each is the same multiple of the one before, but for rounding, and
-  repeats are dropped.
+  largest F64 if that overflows.
+- Wherever a core radius that remains is more than 1,000 times the one before, the stretch between
+  twice the lower and the higher is *cut* out. That goes by their exact values, so there's a cut from
+  0.3, which is a hair less than three tenths, to 300.
+- With each cut's ends joined, each radius is the same multiple of the one before, but for rounding.
+  One that falls right on a cut may be at either end of it. Repeats are dropped.

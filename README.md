@@ -25,7 +25,7 @@ fn main() {
 | `suggest_radius(min_points)` | The largest of the core radii that's still typical, leaving out those that are zero. More than half of all the points are core at it |
 | `suggest_rounded_radius(min_points, digits)` | That radius, rounded to so many significant digits. More than half of all the points are still core at it |
 | `cluster_ladder(ladder, min_points, min_size)` | The same as `cluster`, but each group has its own radius from the ladder, which is in `radii` |
-| `suggest_ladder(min_points)` | Up to 20 rising radii that span nearly all of the core radii |
+| `suggest_ladder(min_points)` | Up to 20 rising radii that span nearly all of the core radii, and step over any wide jump between them |
 | `core_radii(min_points)` | The least radius at which each point is core, for choosing one yourself |
 | `neighbor_counts(radius)` | How many neighbors each point has |
 
@@ -103,6 +103,14 @@ the exact rules.
 its core points count, and well above `min_points`. Five times `min_points` is a fair start. If chance
 knots in a clump come back as groups, raise it. If small groups are lost or swallowed, lower it.
 
+**A few far outliers don't stretch the suggested ladder.** It runs from the lowest core radius to
+twice the highest, leaving out a hundredth of them at each end. Wherever one is more than 1,000 times
+the one before, the stretch between twice the lower and the higher is *cut* out, and the 20 radii are
+spaced by one multiple over what's left. So with 1e38 in place of the 500 above, 16 radii are below 20,
+and the groups are the same. **But outliers of every size, which leave no such jump, can still spread
+the ladder too thin,** and then groups are lost or merged. Leave such rows out, or give a ladder of
+your own.
+
 **A table with just one true group may come back in pieces,** since a group that's alone at the top
 gives way to any that merged into it. Such a table is better clustered at one radius.
 
@@ -175,8 +183,9 @@ the total memory, and **the values of core radii, suggested radii and suggested 
 - The other calls refuse all that this page says they do, with a reason that's true, and nothing
   else. There's one gap: it's only tested that `suggest_ladder` gives `no_core_radius` exactly when
   every core radius is zero or infinite.
-- A suggested ladder has from 1 to 20 radii, which are finite, above zero and rising. Over any
-  ladder, each group has a radius, which is one of the ladder's.
+- A suggested ladder has from 1 to 20 radii, which are finite, above zero and rising. None lies
+  strictly inside a cut between the core radii that it's made from. Finding those is only tested.
+- Over any ladder, each group has a radius, which is one of the ladder's.
 - A stray is in no group, and every other point is in exactly one, which its label names. No group
   is empty, and each list of IDs is in rising order and has only IDs that were given. Groups are
   numbered in the order of their lowest IDs. All of that holds over a ladder too.
@@ -224,7 +233,8 @@ Indexes and ordinary sums that the compiler can't prove safe are checked too.
   one (test/rounded.sh).
 - Clustering over a ladder matches a plain version (tests/plain_ladder.stet), with tied scores and
   contested edge points. Shuffling the points or the ladder changes nothing, not even the suggested
-  ladder, whose ends and spacing are tested from the smallest F64s to the largest.
+  ladder, whose ends and spacing are tested from the smallest F64s to the largest, with and without
+  cuts.
 - On five tables of six tight clumps and four loose ones, the suggested ladder finds all ten. On two
   tables, a ladder takes at most 1.5 times as long as each radius in turn (test/densities.sh). A
   ladder of 4,000 radii adds at most 1,500 bytes a point to the peak memory (test/memory.sh).

@@ -499,7 +499,8 @@ pub fn Points.suggest_rounded_radius(self, min_points: Int, digits: Int) -> F64
 
 // Suggests a ladder for `cluster_ladder`: 20 rising radii, each the same multiple of the one
 // before, from the lowest of `core_radii` to twice the highest. It leaves out those that are zero
-// or infinite, and then a hundredth of the rest at each end.
+// or infinite, and then a hundredth of the rest at each end. Where one that remains is more than
+// 1,000 times the one before, the ladder steps from twice the lower straight to the higher.
 pub fn Points.suggest_ladder(self, min_points: Int) -> List<F64> fails Problem {
   claim if min_points < 1 {
     fails :bad_min_points

@@ -167,8 +167,8 @@ test "the corners of two grids of copies set the suggestion, in any order" {
 }
 
 test "the suggested ladder runs from the lowest core radius that isn't zero to twice the highest" {
-  points = on_a_line([0.0, 0.0, 10.0, 11.0, 262_155.0])
-  expect points.core_radii(2) == [0.0, 0.0, 1.0, 1.0, 262_144.0]
+  points = on_a_line([0.0, 0.0, 10.0, 11.0, 523.0, 262_667.0])
+  expect points.core_radii(2) == [0.0, 0.0, 1.0, 1.0, 512.0, 262_144.0]
   expect points.suggest_ladder(2) == List.filled_by(20, rung => F64(1 << rung))
 }
 
