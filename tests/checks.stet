@@ -21,3 +21,21 @@ pub fn peak_bytes() -> Int {
   :ok(_, _, peak) = Process.resource_usage() else panic("the peak memory can't be read")
   peak
 }
+
+// Checks that one call takes at most four times the processor time of another. A busy machine can
+// hold up either, so a near miss is tried again.
+pub fn check_as_fast<E>(what: Str, call: fn() fails E, model: fn() fails E) {
+  var percent = 0
+  for _ in 0..3 {
+    percent = 100 * micros_for(call) / micros_for(model)
+    if percent <= 400 or percent > 2000 { break }
+  }
+
+  check(percent <= 400, "{what} takes {percent}% of the usual time")
+}
+
+fn micros_for<E>(call: fn() fails E) -> Int {
+  before = micros_used()
+  call()
+  micros_used() - before
+}

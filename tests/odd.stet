@@ -1,0 +1,79 @@
+// Checks large tables with a few odd readings, which once took minutes. Each is timed against a
+// table that's barely different, and that was always fast.
+
+import dbscan { Points }
+import ../bench/scenes { Scene }
+import ./checks { check, check_as_fast }
+
+const lowest_f32 = -3.4e38
+
+// `reading` is given a row, a column and what the winding clumps have there.
+fn clumps_with(size: Size, dimensions: Size, reading: fn(Int, Int, F64) -> F64) -> Points {
+  var coordinates = Scene.clumps.sample(size, dimensions, is_uneven: true).coordinates
+  for at in 0..coordinates.size {
+    coordinates[at] = reading(at / dimensions, at % dimensions, coordinates[at])
+  }
+
+  Points(List.filled_by(size, row => row + 1), coordinates, dimensions)
+}
+
+data Outcome { radius: F64, groups: Size, strays: Size }
+
+fn outcome_of(points: Points) -> Outcome {
+  radius = points.suggest_radius(10)
+  found = points.cluster(radius, 10)
+  Outcome { radius, groups: found.groups.size, strays: found.strays.size }
+}
+
+fn check_times(name: Str, odd: Points, usual: Points) {
+  check_as_fast(
+    "the suggestion for {name}",
+    () => { _ = odd.suggest_radius(10) },
+    () => { _ = usual.suggest_radius(10) },
+  )
+
+  (odd_radius, usual_radius) = (odd.suggest_radius(10), usual.suggest_radius(10))
+  check_as_fast(
+    "clustering {name}",
+    () => { _ = odd.cluster(odd_radius, 10) },
+    () => { _ = usual.cluster(usual_radius, 10) },
+  )
+}
+
+fn every_thousandth_row(first: Int) -> Points {
+  clumps_with(64_000, 128, (row, _, x) => if row >= first and (row - first) % 1000 == 0 {
+    lowest_f32
+  } else {
+    x
+  })
+}
+
+fn check_regular_rows() {
+  odd = every_thousandth_row(1000)
+  check_times("every 1,000th row", odd, every_thousandth_row(1001))
+  check(
+    outcome_of(odd) == Outcome { radius: 49.53012546281163, groups: 29, strays: 3177 },
+    "every 1,000th row",
+  )
+}
+
+fn picture(border: F64) -> Points {
+  clumps_with(
+    512 * 512,
+    64,
+    (row, _, x) => if (row % 512 - 256).abs() + (row / 512 - 256).abs() > 256 { border } else { x },
+  )
+}
+
+fn check_picture() {
+  (odd, usual) = (picture(lowest_f32), picture(-9999.0))
+  check_times("a picture with a border", odd, usual)
+
+  expected = Outcome { radius: 33.778558631135006, groups: 21, strays: 6631 }
+  check(outcome_of(odd) == expected and outcome_of(usual) == expected, "a picture with a border")
+}
+
+fn main() {
+  check_regular_rows()
+  check_picture()
+}
