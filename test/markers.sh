@@ -1,0 +1,5 @@
+#!/bin/sh
+set -e
+
+stet build tests/markers.stet -o tmp/markers
+tmp/markers

@@ -1,0 +1,93 @@
+// Checks that odd readings cost little wherever they fall, on tables that are drawn at random. Each
+// is timed against the same table with ordinary readings.
+
+import dbscan { Points }
+import parallel
+import random
+import ../bench/scenes { Scene }
+import ../engine/cloud { Cloud }
+import ./checks { check, check_as_fast }
+
+// Evenly spaced samples of 16 to 1,024 rows all fall on multiples of a power of two.
+const size = 32_768
+const dimensions = 64
+const tables = 12
+
+const markers = [-9999.0, -999_999.0, 1e12, 1e20, 9.96921e36, -3.4e38, -3.4e38, -F64.max_value()]
+
+// Which rows have a marker.
+type Rows = regular | scattered | in_a_block | around_a_picture
+
+fn Rows.drawn(self, edit rng: random.Rng) -> List<Bool> {
+  step = [2, 5, 7, 32, 256, 512, 1024][rng.below(7)]
+  share = [0.001, 0.02, 0.3, 0.6][rng.below(4)]
+  List.filled_by(size, row => match self {
+    :regular => row % step == 0
+    :scattered => rng.chance(share)
+    :in_a_block => F64(row) < share * F64(size)
+    :around_a_picture => (row % 256 - 128).abs() + 2 * (row / 256 - 64).abs() > 128
+  })
+}
+
+fn any_rows(edit rng: random.Rng) -> List<Bool> {
+  Rows.all[rng.below(Rows.all.size)].drawn(edit rng)
+}
+
+fn any_marker(edit rng: random.Rng) -> F64 { markers[rng.below(markers.size)] }
+
+// With no column, it fills whole rows.
+fn mark(edit coordinates: [F64], rows: [Bool], column: Size?, marker: F64) {
+  for row, is_marked in rows {
+    if not is_marked { continue }
+
+    edit place = coordinates.chunk(row, dimensions)
+    if column is some(d) { place[d] = marker } else { place.fill(marker) }
+  }
+}
+
+fn prepare(coordinates: [F64]) -> Points {
+  Points(List.filled_by(size, id => id), coordinates.list(), dimensions)
+}
+
+fn call_all(points: Points, min_points: Size) {
+  _ = points.cluster(points.suggest_radius(min_points), min_points)
+  _ = points.core_radii(min_points)
+}
+
+// Checks the time, and the core radius of the first row that has a marker.
+fn check_marked(name: Str, coordinates: [F64], complete: Points, rows: [Bool], min_points: Size) {
+  points = prepare(coordinates)
+  check_as_fast(name, () => call_all(points, min_points), () => call_all(complete, min_points))
+
+  row = rows.find(true) else panic("some row has a marker")
+  radius = points.core_radii(min_points)[row]
+  cloud = Cloud(coordinates.list(), dimensions)
+  check(count_within(cloud, row, radius) >= min_points, "{name}: a core radius is too short")
+  check(
+    radius == 0.0 or count_within(cloud, row, radius.nextafter(0.0)) < min_points,
+    "{name}: a core radius is too long",
+  )
+}
+
+fn count_within(cloud: Cloud, point: Size, radius: F64) -> Size {
+  parallel
+    .filled_by(size, other => cloud.is_within(cloud.distance(point, other), radius))
+    .count(is_near => is_near)
+}
+
+fn check_whole_rows(seed: Int, take coordinates: List<F64>, complete: Points) {
+  var rng = random.new(seed)
+  rows = any_rows(edit rng)
+  mark(edit coordinates, rows, none, any_marker(edit rng))
+  check_marked("table {seed} with whole rows marked", coordinates, complete, rows, 10)
+}
+
+fn main() {
+  for scene in [Scene.clumps, Scene.whole] {
+    coordinates = scene.sample(size, dimensions, is_uneven: true).coordinates
+    complete = prepare(coordinates)
+    for seed in Int(scene) * tables..(Int(scene) + 1) * tables {
+      check_whole_rows(seed, coordinates, complete)
+    }
+  }
+}
