@@ -28,15 +28,20 @@ pub fn Cloud.new(take coordinates: List<F64>, dimensions: Int) -> Cloud {
 }
 
 const sample_size = 32
+const most_tries = 1024
 
-// Returns a few points from all along the input. No two are copies, so rows that were all filled in
-// with the same marker can't outvote the others.
+// Steps of the golden ratio spread evenly over the input, but fall in with no regular pattern.
+const stride = 0.6180339887498949
+
+// Returns a few points from all over the input. No two are copies, and a copy doesn't use up a
+// place, so rows that were all filled in with the same marker can't outvote the others.
 pub fn sample_of(coordinates: [F64], dimensions: Int) -> List<[F64]> {
   size = coordinates.size / dimensions
-  count = min(size, sample_size)
   var sample = List<[F64]>()
-  for i in 0..count {
-    sample.push_unique(coordinates.chunk(i * size / count, dimensions))
+  for i in 0..min(size, most_tries) {
+    point = (F64(i) * stride % 1.0 * F64(size)).to_int_clamped(0, size - 1)
+    sample.push_unique(coordinates.chunk(point, dimensions))
+    if sample.size == sample_size { break }
   }
 
   sample

@@ -119,3 +119,11 @@ test "a distance that's exactly a float isn't rounded up past it" (seed: u32) {
   cloud = Cloud(List.filled(point.size, 0.0) + point, point.size)
   expect cloud.round_up(cloud.distance(0, 1)) == length
 }
+
+test "a sample has just one of the rows that a marker fills, wherever they are" {
+  (step, is_rare) = (each(2, 3, 32, 125), each(true, false))
+  coordinates =
+    List.filled_by(8000, row => if (row % step == 0) == is_rare { -3.4e38 } else { F64(row) })
+  sample = sample_of(coordinates, 1)
+  expect sample.size >= 8 and sample.count(point => point[0] < 0.0) <= 1
+}
