@@ -73,7 +73,21 @@ fn check_picture() {
   check(outcome_of(odd) == expected and outcome_of(usual) == expected, "a picture with a border")
 }
 
+fn two_columns(second: Int) -> Points {
+  clumps_with(200_000, 128, (row, column, x) => {
+    if column == 3 and row % 5 == 0 or column == second and row % 7 == 0 { -999_999.0 } else { x }
+  })
+}
+
+fn check_two_columns() {
+  (name, odd, usual) = ("markers in columns 3 and 35", two_columns(35), two_columns(34))
+  check_times(name, odd, usual)
+  check_as_fast("finding the core radii of {name}", () => { _ = odd.core_radii(10) }, () => { _ = usual.core_radii(10) })
+  check(outcome_of(odd) == Outcome { radius: 49.787714861123796, groups: 316, strays: 13_482 }, name)
+}
+
 fn main() {
   check_regular_rows()
   check_picture()
+  check_two_columns()
 }
