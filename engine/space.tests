@@ -35,3 +35,24 @@ test "a wide tile isn't near a clump that's only inside its ball" {
   expect space.tiles[0].ball.may_reach(space.cloud, space.tiles[1].ball, 0.0)
   expect space.patches.map(home => space.tiles_near(home, 2, 5.0)) == [[[0]], [[1]]]
 }
+
+test "rows with a marker in either or both of any two columns get tiles of their own" {
+  (dimensions, first) = (70, 3)
+  second = (first + each(1..70)) % dimensions
+  markers = each((-999_999.0, -999_999.0), (-3.4e38, -999_999.0))
+  var rng = random.new(1)
+  kinds = List.filled_by(600, _ => (rng.chance(0.3), rng.chance(0.3)))
+  coordinates = kinds.flat_map(kind => List.filled_by(dimensions, d => {
+    if d == first and kind.0 {
+      markers.0
+    } else if d == second and kind.1 {
+      markers.1
+    } else {
+      rng.float()
+    }
+  }))
+
+  // What's left over from the full tiles may be mixed.
+  tiles = samples.space(coordinates, dimensions).tiles
+  expect tiles.count(tile => tile.points.any(point => kinds[point] != kinds[tile.points[0]])) <= 1
+}

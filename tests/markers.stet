@@ -82,12 +82,24 @@ fn check_whole_rows(seed: Int, take coordinates: List<F64>, complete: Points) {
   check_marked("table {seed} with whole rows marked", coordinates, complete, rows, 10)
 }
 
+// The two markers are the same in most tables.
+fn check_two_columns(seed: Int, take coordinates: List<F64>, complete: Points) {
+  var rng = random.new(seed)
+  first = rng.below(dimensions)
+  second = (first + [1, 16, 32, 32, rng.between(1, dimensions - 1)][rng.below(5)]) % dimensions
+  (rows, marker) = (any_rows(edit rng), any_marker(edit rng))
+  mark(edit coordinates, rows, first, marker)
+  mark(edit coordinates, any_rows(edit rng), second, if rng.chance(0.7) { marker } else { any_marker(edit rng) })
+  check_marked("table {seed} with two columns marked", coordinates, complete, rows, 10)
+}
+
 fn main() {
   for scene in [Scene.clumps, Scene.whole] {
     coordinates = scene.sample(size, dimensions, is_uneven: true).coordinates
     complete = prepare(coordinates)
     for seed in Int(scene) * tables..(Int(scene) + 1) * tables {
       check_whole_rows(seed, coordinates, complete)
+      check_two_columns(seed, coordinates, complete)
     }
   }
 }
