@@ -12,7 +12,7 @@ import ./engine/probe
 import ./engine/radii
 import ./engine/rungs
 import ./engine/rules { Question }
-import ./engine/sketch { Sketch }
+import ./engine/sketch { Drawing }
 import ./engine/space { Space }
 
 part proofs/dbscan
@@ -121,9 +121,9 @@ pub fn Points.new(take ids: List<Int>, take coordinates: List<F64>, dimensions: 
       and result.space.cloud.dimensions == dimensions
   }
 
-  Checked { by_id, sketches } = check_points(ids, coordinates, dimensions)
+  Checked { by_id, drawing } = check_points(ids, coordinates, dimensions)
   sorted_ids = parallel.map(by_id, point => ids[point])
-  Points { ids, by_id, sorted_ids, space: Space(Cloud(coordinates, dimensions), sketches) }
+  Points { ids, by_id, sorted_ids, space: Space(Cloud(coordinates, dimensions), drawing) }
 }
 
 spec fn are_meaningful(ids: [Int], coordinates: [F64], dimensions: Int) -> Bool {
@@ -148,7 +148,7 @@ spec fn Problem.is_true_of(self, ids: [Int], coordinates: [F64], dimensions: Int
 }
 
 // What checking the points works out along the way, so that they're read one time fewer.
-data Checked { by_id: List<Size>, sketches: List<Sketch> }
+data Checked { by_id: List<Size>, drawing: Drawing }
 
 fn check_points(ids: [Int], coordinates: [F64], dimensions: Int) -> Checked {
   claim if succeeds { is_order(ids, result.by_id) }
@@ -166,13 +166,13 @@ fn check_points(ids: [Int], coordinates: [F64], dimensions: Int) -> Checked {
 
   (sketched, ordered) =
     parallel.both_complete(() => sketch.of_points(coordinates, dimensions), () => order_by_id(ids))
-  sketches = sketched else {
+  drawing = sketched else {
     at = coordinates.find_where(x => not x.is_finite()) else panic("one isn't finite")
     fail Problem.not_finite(ids[at / dimensions])
   }
 
   by_id = ordered else fail Problem.repeated_id(first_repeat(ids))
-  Checked { by_id, sketches }
+  Checked { by_id, drawing }
 }
 
 // Returns the points in the order of their IDs, or none if an ID is repeated.

@@ -23,8 +23,9 @@ const first_inexact_whole = 9_007_199_254_740_992.0
 pub fn Cloud.new(take coordinates: List<F64>, dimensions: Int) -> Cloud {
   require dimensions >= 1, coordinates.size % dimensions == 0
 
-  scale = scale_for(sample_of(coordinates, dimensions))
-  Cloud { size: coordinates.size / dimensions, dimensions, scale, coordinates }
+  size = coordinates.size / dimensions
+  scale = scale_for(sample_of(size, point => coordinates.chunk(point, dimensions).list()))
+  Cloud { size, dimensions, scale, coordinates }
 }
 
 const sample_size = 32
@@ -35,12 +36,10 @@ const stride = 0.6180339887498949
 
 // Returns a few points from all over the input. No two are copies, and a copy doesn't use up a
 // place, so rows that were all filled in with the same marker can't outvote the others.
-pub fn sample_of(coordinates: [F64], dimensions: Int) -> List<[F64]> {
-  size = coordinates.size / dimensions
-  var sample = List<[F64]>()
+pub fn sample_of(size: Size, place: fn(Size) -> List<F64>) -> List<List<F64>> {
+  var sample = List<List<F64>>()
   for i in 0..min(size, most_tries) {
-    point = (F64(i) * stride % 1.0 * F64(size)).to_int_clamped(0, size - 1)
-    sample.push_unique(coordinates.chunk(point, dimensions))
+    sample.push_unique(place((F64(i) * stride % 1.0 * F64(size)).to_int_clamped(0, size - 1)))
     if sample.size == sample_size { break }
   }
 
@@ -49,7 +48,7 @@ pub fn sample_of(coordinates: [F64], dimensions: Int) -> List<[F64]> {
 
 // The scale only affects how many pairs are too close to call. Beyond these bounds they all are,
 // since their squares overflow or underflow.
-pub fn scale_for(sample: [[F64]]) -> F64 {
+pub fn scale_for(sample: [List<F64>]) -> F64 {
   rows = List.filled_by(sample.size, at => squares_to_next_few(sample, at))
   apart = rows.flatten().sorted()
   if apart.is_empty() { return 1.0 }
@@ -62,7 +61,7 @@ pub fn scale_for(sample: [[F64]]) -> F64 {
 }
 
 // Leaves out any that underflows, or that isn't a number because the input hasn't been checked yet.
-fn squares_to_next_few(sample: [[F64]], at: Size) -> List<F64> {
+fn squares_to_next_few(sample: [List<F64>], at: Size) -> List<F64> {
   next = List.filled_by(min(sample.size - 1, 6), k => sample[(at + 1 + k) % sample.size])
   next.map(other => estimate_square(sample[at], other)).filter(square => square > 0.0)
 }

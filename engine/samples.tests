@@ -2,7 +2,7 @@
 
 import random
 import ./cloud { Cloud }
-import ./sketch { Sketch }
+import ./sketch { Drawing, Sketch }
 import ./space { Space }
 
 pub type Shape =
@@ -44,11 +44,15 @@ pub fn coordinates(edit rng: random.Rng, shape: Shape, size: Size, dimensions: S
 pub fn floats(numbers: [Int], unit: F64 = 1.0) -> List<F64> { numbers.map(n => F64(n) * unit) }
 
 pub fn sketches(numbers: [F64], dimensions: Size) -> List<Sketch> {
+  drawing(numbers, dimensions).sketches
+}
+
+pub fn drawing(numbers: [F64], dimensions: Size) -> Drawing {
   sketch.of_points(numbers, dimensions) else panic("samples are finite")
 }
 
 pub fn space(numbers: [F64], dimensions: Size) -> Space {
-  Space(Cloud(numbers, dimensions), sketches(numbers, dimensions))
+  Space(Cloud(numbers, dimensions), drawing(numbers, dimensions))
 }
 
 // Returns the distance between two places, with a little rounding but no overflow on the way.

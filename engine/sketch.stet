@@ -2,12 +2,15 @@
 // which points share a tile, so they affect the time and never an answer.
 
 import parallel
-import ./cloud
+import ./cloud { Cloud }
 
 const width = 32
 
 // Each number is a sum of every 32nd coordinate, with random signs.
 pub type Sketch = [F32; width]
+
+// A distance between two of the sketches is roughly the real one times `scale`.
+pub data Drawing { sketches: List<Sketch>, scale: F64 }
 
 // This keeps the square of any distance between sketches finite.
 const largest = 1e15
@@ -15,19 +18,16 @@ const largest = 1e15
 const points_per_pass = 256
 
 // Returns none if a coordinate isn't finite.
-pub fn of_points(coordinates: [F64], dimensions: Int) -> List<Sketch>? {
+pub fn of_points(coordinates: [F64], dimensions: Int) -> Drawing? {
   require dimensions >= 1, coordinates.size % dimensions == 0
   claim (result is not none) == coordinates.all(x => x.is_finite())
 
   size = coordinates.size / dimensions
-  if size == 0 { return [] }
+  if size == 0 { return Drawing { sketches: [], scale: 1.0 } }
 
-  sample = cloud.sample_of(coordinates, dimensions)
+  sample = cloud.sample_of(size, point => coordinates.chunk(point, dimensions).list())
   scale = cloud.scale_for(sample)
-  weights = List.filled_by(dimensions, d => {
-    if (u64(d) *% 0x9e37_79b9_7f4a_7c15).count_ones() % 2 == 0 { scale } else { -scale }
-  })
-
+  weights = weights_for(dimensions, scale)
   center = center_of(sample, weights)
   var sketches = List.filled(size, [F32(0); width])
   var are_finite = List.filled(size.ceil_div(points_per_pass), false)
@@ -46,12 +46,44 @@ pub fn of_points(coordinates: [F64], dimensions: Int) -> List<Sketch>? {
     if are_finite[at / (points_per_pass * dimensions)] { coordinates[at].is_finite() }
   }
 
-  if are_finite.has(false) { none } else { sketches }
+  if are_finite.has(false) { none } else { Drawing { sketches, scale } }
+}
+
+// Sketches some of the points afresh, with a center and a scale of their own. In each round,
+// different columns share a sum.
+pub fn of_some(all: Cloud, points: [Size], round: Size) -> Drawing {
+  claim result.sketches.size == points.size
+
+  columns = List.filled_by(all.dimensions, at => column_at(at, all.dimensions, round))
+  sample = cloud.sample_of(points.size, at => rearranged(all.point(points[at]), columns))
+  scale = cloud.scale_for(sample)
+  weights = weights_for(all.dimensions, scale)
+  center = center_of(sample, weights)
+  sketches = parallel.map(points, point => {
+    centered(fold(rearranged(all.point(point), columns), weights), center)
+  })
+
+  Drawing { sketches, scale }
+}
+
+// Returns the column that takes another's place. Each run of 32 is turned by an amount of its own.
+fn column_at(at: Size, dimensions: Size, round: Size) -> Size {
+  run = at / width
+  turn = round * (run + round * (run / width))
+  run * width + (at + turn) % min(width, dimensions - run * width)
+}
+
+fn rearranged(point: [F64], columns: [Size]) -> List<F64> { columns.map(d => point[d]) }
+
+fn weights_for(dimensions: Size, scale: F64) -> List<F64> {
+  List.filled_by(dimensions, d => {
+    if (u64(d) *% 0x9e37_79b9_7f4a_7c15).count_ones() % 2 == 0 { scale } else { -scale }
+  })
 }
 
 // Returns the median sums of a sample. Without taking those away, an F32 would lose the differences
 // between points that are all far from the origin.
-simd fn center_of(sample: [[F64]], weights: [F64]) -> [F64; width] {
+simd fn center_of(sample: [List<F64>], weights: [F64]) -> [F64; width] {
   folded = sample.map(point => fold(point, weights))
   var center = [0.0; width]
   for k in 0..min(width, weights.size) {
@@ -84,18 +116,22 @@ simd fn draw(edit sketches: [Sketch], points: [F64], weights: [F64], center: [F6
       totals[k] += sums[k]
     }
 
-    var sketch = [F32(0); width]
-    for k in 0..width {
-      x = sums[k] - center[k]
-      above = if x > -largest { x } else { -largest }
-      sketch[k] = F32(if above < largest { above } else { largest })
-    }
-
-    sketches[i] = sketch
+    sketches[i] = centered(sums, center)
   }
 
   // Finite terms can overflow too.
   totals.all(total => total.is_finite()) or points.all(x => x.is_finite())
+}
+
+inline fn centered(sums: [F64; width], center: [F64; width]) -> Sketch {
+  var sketch = [F32(0); width]
+  for k in 0..width {
+    x = sums[k] - center[k]
+    above = if x > -largest { x } else { -largest }
+    sketch[k] = F32(if above < largest { above } else { largest })
+  }
+
+  sketch
 }
 
 inline fn fold(point: [F64], weights: [F64]) -> [F64; width] {
@@ -154,6 +190,14 @@ pub inline fn mean(sketches: [Sketch], points: [Size]) -> Sketch {
   share = 1.0 / F32(points.size)
   for k in 0..width { sums[k] = sums[k].mul_add(share, first[k]) }
   sums
+}
+
+// Returns how far the farthest of some points is from their middle, going by their sketches.
+pub simd fn Drawing.radius_of(self, points: [Size]) -> F64 {
+  middle = mean(@sketches, points)
+  var farthest = F32(0)
+  for point in points { farthest = max(farthest, square(@sketches[point], middle)) }
+  F64(farthest).sqrt() / @scale
 }
 
 pub const most_pivots = 64

@@ -1,13 +1,12 @@
 // The points in both of their forms: exact, and in tiles.
 
-import parallel
 import ./cloud { Cloud }
 import ./compare { Comparison }
-import ./order
 import ./patch { Patch }
 import ./rules
-import ./sketch { Sketch }
+import ./sketch { Drawing }
 import ./tile { Lane, Tile, lanes }
+import ./tiling
 
 pub type Space {
   pub readonly cloud: Cloud,
@@ -31,14 +30,14 @@ pub spec fn are_slots(tiles: [Tile], slots: [Size]) -> Bool {
     }
 }
 
-pub fn Space.new(take cloud: Cloud, take sketches: List<Sketch>) -> Space {
-  require sketches.size == cloud.size
+pub fn Space.new(take cloud: Cloud, take drawing: Drawing) -> Space {
+  require drawing.sketches.size == cloud.size
   claim identical(result.cloud, cloud)
 
   // A tile costs as much memory and time however few points it has, so no input makes many of them.
   claim result.tiles.size <= cloud.size.ceil_div(16)
 
-  tiles = parallel.map(members_of_tiles(sketches), points => Tile(cloud, points))
+  tiles = tiling.of_cloud(cloud, drawing)
   Space.of_tiles(cloud, tiles)
 }
 
@@ -78,9 +77,6 @@ fn slots_of(tiles: [Tile], size: Size) -> List<Size> {
   if slots.has(nowhere) { panic("a point is in no tile") }
   slots
 }
-
-// This frees the sketches before the tiles are made.
-fn members_of_tiles(take sketches: List<Sketch>) -> List<List<Size>> { order.of_points(sketches) }
 
 // Returns the tile and the lane that a point is in.
 pub inline fn Space.locate(self, point: Size) -> (Size, Lane) {

@@ -56,3 +56,15 @@ test "rows with a marker in either or both of any two columns get tiles of their
   tiles = samples.space(coordinates, dimensions).tiles
   expect tiles.count(tile => tile.points.any(point => kinds[point] != kinds[tile.points[0]])) <= 1
 }
+
+test "a clump that's too fine for the first sketches still gets narrow tiles" {
+  var rng = random.new(1)
+  coordinates = List.filled_by(2000, point => if point % 4 == 0 {
+    90.0 + 1e-9 * rng.float()
+  } else {
+    rng.float()
+  })
+
+  fine = samples.space(coordinates, 1).tiles.filter(tile => tile.points[0] % 4 == 0)
+  expect fine.size >= 8 and fine.all(tile => tile.ball.radius < 2e-10)
+}

@@ -89,7 +89,12 @@ fn check_two_columns(seed: Int, take coordinates: List<F64>, complete: Points) {
   second = (first + [1, 16, 32, 32, rng.between(1, dimensions - 1)][rng.below(5)]) % dimensions
   (rows, marker) = (any_rows(edit rng), any_marker(edit rng))
   mark(edit coordinates, rows, first, marker)
-  mark(edit coordinates, any_rows(edit rng), second, if rng.chance(0.7) { marker } else { any_marker(edit rng) })
+  mark(
+    edit coordinates,
+    any_rows(edit rng),
+    second,
+    if rng.chance(0.7) { marker } else { any_marker(edit rng) },
+  )
   check_marked("table {seed} with two columns marked", coordinates, complete, rows, 10)
 }
 

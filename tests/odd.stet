@@ -82,8 +82,15 @@ fn two_columns(second: Int) -> Points {
 fn check_two_columns() {
   (name, odd, usual) = ("markers in columns 3 and 35", two_columns(35), two_columns(34))
   check_times(name, odd, usual)
-  check_as_fast("finding the core radii of {name}", () => { _ = odd.core_radii(10) }, () => { _ = usual.core_radii(10) })
-  check(outcome_of(odd) == Outcome { radius: 49.787714861123796, groups: 316, strays: 13_482 }, name)
+  check_as_fast(
+    "finding the core radii of {name}",
+    () => { _ = odd.core_radii(10) },
+    () => { _ = usual.core_radii(10) },
+  )
+  check(
+    outcome_of(odd) == Outcome { radius: 49.787714861123796, groups: 316, strays: 13_482 },
+    name,
+  )
 }
 
 fn main() {

@@ -1,0 +1,18 @@
+test "every round has each column once" {
+  (dimensions, round) = (each(1, 31, 32, 33, 70, 1100), each(1..4))
+  columns = List.filled_by(dimensions, at => column_at(at, dimensions, round))
+  expect columns.sorted() == List<Size>.filled_by(dimensions, d => d)
+}
+
+test "no two of 8,192 columns share a sum in every round" {
+  dimensions = 8192
+  var sums = List.filled_by(dimensions, d => d % width)
+  for round in 1..=3 {
+    for at in 0..dimensions {
+      edit history = sums[column_at(at, dimensions, round)]
+      history = history * width + at % width
+    }
+  }
+
+  expect Set.of(sums).size == dimensions
+}
