@@ -93,8 +93,35 @@ fn check_two_columns() {
   )
 }
 
+fn few_rows(count: Int) -> Points {
+  clumps_with(200_000, 128, (row, column, x) => {
+    if column == 0 and row % 1000 == 0 and row / 1000 < count { lowest_f32 } else { x }
+  })
+}
+
+fn check_few_rows() {
+  (name, odd, usual) = ("a marker in 99 rows", few_rows(99), few_rows(100))
+  check_as_fast(
+    "finding the core radii of {name}",
+    () => { _ = odd.core_radii(100) },
+    () => { _ = usual.core_radii(100) },
+  )
+
+  var ladder = List<F64>()
+  check_as_fast(
+    "the ladder for {name}",
+    () => { ladder = odd.suggest_ladder(100) },
+    () => { _ = usual.suggest_ladder(100) },
+  )
+  check(
+    ladder.size == 20 and ladder[0] == 43.881624569238866 and ladder[19] == 1113.7002063291459,
+    "the ladder for {name}",
+  )
+}
+
 fn main() {
   check_regular_rows()
   check_picture()
   check_two_columns()
+  check_few_rows()
 }
