@@ -98,6 +98,42 @@ fn check_two_columns(seed: Int, take coordinates: List<F64>, complete: Points) {
   check_marked("table {seed} with two columns marked", coordinates, complete, rows, 10)
 }
 
+// Each marker is in fewer than `min_points` rows, so their nearest are all about as far off.
+fn check_few_rows(seed: Int, take coordinates: List<F64>, complete: Points) {
+  var rng = random.new(seed), rows = List<Bool>()
+  (min_points, marker) = ([10, 50, 80][rng.below(3)], any_marker(edit rng))
+  columns: List<Size?> = match rng.below(3) {
+    0 => [none]
+    1 => [rng.below(dimensions)]
+    else => [rng.below(dimensions), rng.below(dimensions)]
+  }
+
+  for column in columns {
+    rows = List.filled(size, false)
+    for _ in 0..[1, min_points / 2, min_points - 1][rng.below(3)] { rows[rng.below(size)] = true }
+    mark(edit coordinates, rows, column, marker)
+  }
+
+  check_marked("table {seed} with a few rows marked", coordinates, complete, rows, min_points)
+}
+
+// The few rows with both markers are as far from those with the one as from those with the other.
+fn check_few_with_both(seed: Int, take coordinates: List<F64>, complete: Points) {
+  var rng = random.new(seed)
+  (min_points, marker) = (50, any_marker(edit rng))
+  both = List.filled_by(size, row => row % 1000 == 7)
+  for side in 0..2 {
+    mark(
+      edit coordinates,
+      List.filled_by(size, row => both[row] or row % 4 == side),
+      3 + side,
+      marker,
+    )
+  }
+
+  check_marked("table {seed} with a few rows marked twice", coordinates, complete, both, min_points)
+}
+
 fn main() {
   for scene in [Scene.clumps, Scene.whole] {
     coordinates = scene.sample(size, dimensions, is_uneven: true).coordinates
@@ -105,6 +141,8 @@ fn main() {
     for seed in Int(scene) * tables..(Int(scene) + 1) * tables {
       check_whole_rows(seed, coordinates, complete)
       check_two_columns(seed, coordinates, complete)
+      check_few_rows(seed, coordinates, complete)
+      check_few_with_both(seed, coordinates, complete)
     }
   }
 }
