@@ -101,9 +101,24 @@ pub fn Cloud.compare(self, a: Distance, b: Distance) -> Int {
   // Copies of a point are the commonest tie, and needn't be added up.
   if a.from == b.from and @are_copies(a.to, b.to) { return 0 }
 
+  if a.from == b.from {
+    (excess, error) = @excess(b, @point(a.to))
+    if excess.abs() > error {
+      return if excess < 0.0 { -1 } else { 1 }
+    }
+  }
+
   var difference = @exact_square(a)
   difference.subtract_square(@point(b.from), @point(b.to))
   difference.sign()
+}
+
+// Returns an estimate of how much the distance's square would grow if it ended at `place`, and the
+// most that it's off by. Both are times `shrink`. No term is rounded more than
+// `dimensions + 4` times, and if anything overflows, the error isn't finite.
+fn Cloud.excess(self, distance: Distance, place: [F64]) -> (F64, F64) {
+  (excess, size) = estimate_excess(@point(distance.from), place, @point(distance.to))
+  (excess, size * @margin() + F64.smallest_normal())
 }
 
 // `compare` is right about any two distances from one point. This is part of `probe.is_exact`.
@@ -230,4 +245,32 @@ pub simd fn estimate_square(a: [F64], b: [F64]) -> F64 {
   for i in at..a.size { rest = (a[i] - b[i]).mul_add(a[i] - b[i], rest) }
   for k in 0..4 { four[k] = eight[k] + eight[k + 4] }
   (four[0] + four[2]) + (four[1] + four[3]) + rest
+}
+
+// This power of two leaves room to multiply the largest F64 by an ordinary length.
+const shrink = 1.0.ldexp(-100)
+
+// Estimates |a - from|² - |b - from|², and adds up the sizes of its terms. Each has a - b as a
+// factor. So it tells apart two points that are near each other, however far off `from` is.
+simd fn estimate_excess(from: [F64], a: [F64], b: [F64]) -> (F64, F64) {
+  require a.size == from.size, b.size == from.size
+
+  var sums = [0.0; 8], sizes = [0.0; 8], at: Size = 0
+  while at + 8 <= from.size {
+    for k in 0..8 {
+      (sums[k], sizes[k]) = add_excess(sums[k], sizes[k], from[at + k], a[at + k], b[at + k])
+    }
+
+    at += 8
+  }
+
+  var sum = 0.0, size = 0.0
+  for i in at..from.size { (sum, size) = add_excess(sum, size, from[i], a[i], b[i]) }
+  for k in 0..8 { (sum, size) = (sum + sums[k], size + sizes[k]) }
+  (sum, size)
+}
+
+inline fn add_excess(sum: F64, size: F64, from: F64, a: F64, b: F64) -> (F64, F64) {
+  (to_a, to_b) = (shrink * (a - from), shrink * (b - from))
+  ((a - b).mul_add(to_a + to_b, sum), (a - b).abs().mul_add(to_a.abs() + to_b.abs(), size))
 }

@@ -127,3 +127,43 @@ test "a sample has just one of the rows that a marker fills, wherever they are" 
   sample = sample_of(coordinates.size, row => [coordinates[row]])
   expect sample.size >= 8 and sample.count(point => point[0] < 0.0) <= 1
 }
+
+// Returns a point with a marker in one column, two or all, and then some that are close together.
+fn far_cloud(edit rng: random.Rng, size: Size) -> Cloud {
+  dimensions = [1, 2, 8, 21][rng.below(4)]
+  marker = [-999_999.0, 1e15, 1e20, -3.4e38, 1e160, -F64.max_value()][rng.below(6)]
+  unit = [1.0, 1.0, 0.1, 1e-17, 1e-300][rng.below(5)]
+  is_on_grid = rng.chance(0.5)
+  var coordinates = List.filled_by(size * dimensions, _ => {
+    unit * if is_on_grid { F64(rng.between(-2, 2)) } else { rng.normal() }
+  })
+
+  for d in 0..min([1, 2, dimensions][rng.below(3)], dimensions) { coordinates[d] = marker }
+  Cloud(coordinates, dimensions)
+}
+
+test "distances from a far point compare as big integers do" (seed: u32) {
+  var rng = random.new(seed)
+  cloud = far_cloud(edit rng, 3)
+  first = true_square(cloud.point(0), cloud.point(1))
+  second = true_square(cloud.point(0), cloud.point(2))
+  expect cloud.compare(cloud.distance(0, 1), cloud.distance(0, 2)) == first.compare(second)
+}
+
+// Every term is rounded, and in an order of its own, but they add up to nothing.
+test "a far point is equally far from a point and its columns shuffled" (seed: u32) {
+  var rng = random.new(seed)
+  dimensions = rng.between(2, 40)
+  place = List.filled_by(dimensions, _ => rng.normal().ldexp(rng.below(20)))
+  var shuffled = copy place
+  rng.shuffle(edit shuffled)
+  marker = [-999_999.0, 1e20, F64.max_value()][rng.below(3)]
+  cloud = Cloud(List.filled(dimensions, marker) + place + shuffled, dimensions)
+  expect cloud.compare(cloud.distance(0, 1), cloud.distance(0, 2)) == 0
+}
+
+test "the excess tells apart two points that are equally far in an F64" {
+  cloud = Cloud([each(1e20, -3.4e38, -F64.max_value()), 0.0, 0.5, 3.0, each(0.5, 0.75), 4.0], 2)
+  (excess, error) = cloud.excess(cloud.distance(0, 1), cloud.point(2))
+  expect excess.abs() > 1e6 * error
+}
