@@ -167,3 +167,24 @@ test "the excess tells apart two points that are equally far in an F64" {
   (excess, error) = cloud.excess(cloud.distance(0, 1), cloud.point(2))
   expect excess.abs() > 1e6 * error
 }
+
+test "a distance only falls short of a ball whose points are all farther" (seed: u32) {
+  var rng = random.new(seed)
+  cloud = far_cloud(edit rng, 6)
+  squares = List.filled_by(6, point => true_square(cloud.point(0), cloud.point(point)))
+
+  // The ball is around point 2, and just holds point 3.
+  radius = if rng.chance(0.2) { 0.0 } else { cloud.round_up(cloud.distance(2, 3)) }
+  for end in 1..6 {
+    if cloud.falls_short(cloud.distance(0, end), cloud.point(2), radius) {
+      expect squares[end].compare(squares[2]) < 0
+      expect radius == 0.0 or squares[end].compare(squares[3]) < 0
+    }
+  }
+}
+
+test "a distance falls short of a ball that's just behind its end, however far that is" {
+  cloud = Cloud([each(-5.0, -999_999.0, -3.4e38), 1.0, 3.0], 1)
+  expect cloud.falls_short(cloud.distance(0, 1), cloud.point(2), 1.99)
+  expect not cloud.falls_short(cloud.distance(0, 1), cloud.point(2), 2.0)
+}

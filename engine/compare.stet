@@ -23,6 +23,9 @@ pub type Row = [F32; lanes]
 // The limit of a column that isn't wanted.
 pub const unwanted = -F32.infinity()
 
+// Estimates can't tell apart lengths that are under this share of the span of two tiles.
+pub const finest_share = 1e-3
+
 // Returns a limit that's a little more than a length.
 pub fn limit_for(cloud: Cloud, length: F64) -> F32 {
   spec scaled = length * cloud.scale

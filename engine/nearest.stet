@@ -1,12 +1,14 @@
 // Finds how far each of a tile's points is from its `rank`th nearest, counting itself.
 //
 // The estimates put that distance between two close bounds, and leave a short list of the points
-// that it may be the distance to. Those are only measured if the caller asks.
+// that it may be the distance to. Those are only measured if the caller asks. But if the estimates
+// can't tell thousands of far points apart, the search starts again and measures as it goes.
 
 import masks
 import parallel
-import ./cloud { Cloud, Distance, estimate_square }
+import ./cloud { Cloud, estimate_square }
 import ./compare { Comparison, larger, smaller }
+import ./ranking { Ranking }
 import ./space { Space }
 import ./tile { Lane, Tile, bit, each_lane, half, lanes }
 
@@ -26,6 +28,10 @@ pub type Findings {
 
 // A point, and the lanes whose short lists it's on.
 data Listing { point: Size, lanes: u64 }
+
+fn Findings.of_radii(radii: [F64; lanes]) -> Findings {
+  Findings { lows: radii, highs: radii, ranks: [0; lanes], listed: [] }
+}
 
 // Returns the radius for a lane of the tile that was searched for.
 pub fn Findings.measure(self, cloud: Cloud, home: Tile, lane: Lane) -> F64 {
@@ -56,31 +62,12 @@ pub fn Findings.is_beyond(self, cloud: Cloud, home: Tile, lane: Lane, radius: F6
 
 // Returns infinity if the radius is beyond the cap.
 fn Findings.measure_within(self, cloud: Cloud, home: Tile, lane: Lane, cap: F64) -> F64 {
-  // This keeps the nearest few, with the farthest of them on top.
-  var kept = Heap<Distance>(), too_far: Size? = none
+  var ranking = Ranking(home.points[lane], @ranks[lane], cap)
   for listing in @listed {
-    if listing.lanes & bit(lane) == 0 { continue }
-
-    // Copies tend to be listed together, and if one wasn't near enough to keep, the next isn't.
-    if too_far is some(point) and cloud.are_copies(point, listing.point) { continue }
-
-    distance = cloud.distance(home.points[lane], listing.point)
-    if not cloud.is_within(distance, cap) { continue }
-
-    if kept.size < @ranks[lane] {
-      kept.push(distance, (a, b) => cloud.compare(a, b) > 0)
-    } else if kept.peek() is some(farthest) and cloud.compare(farthest, distance) > 0 {
-      kept.replace_first(distance, (a, b) => cloud.compare(a, b) > 0)
-    } else {
-      too_far = listing.point
-    }
+    if listing.lanes & bit(lane) != 0 { ranking.offer(cloud, listing.point) }
   }
 
-  if kept.size == @ranks[lane] and kept.peek() is some(farthest) {
-    cloud.round_up(farthest)
-  } else {
-    F64.infinity()
-  }
+  ranking.radius(cloud)
 }
 
 // Space that's reused from one search to the next. No search looks farther than `cap`.
@@ -111,7 +98,7 @@ pub simd fn Searcher.run(
   var lows = [F64.infinity(); lanes]
   if wanted == 0 or home.is_one_place and home.points.size >= @rank {
     each_lane(wanted, lane => { lows[lane] = 0.0 })
-    return Findings { lows, highs: lows, ranks: [0; lanes], listed: [] }
+    return Findings.of_radii(lows)
   }
 
   for side in 0..2 {
@@ -132,15 +119,49 @@ pub simd fn Searcher.run(
       @halves[side].take_in(cloud, home, side, @found, rows, @rank)
     }
 
+    is_speck = rows.ball.radius < compare.finest_share * (square.sqrt() + home.ball.radius)
+    if is_speck and @halves.any(tally => tally.is_swamped(@rank)) {
+      return @run_by_measuring(space, home, wanted, queue)
+    }
+
     reach = @set_limits(cloud, edit limits)
     if reach < 0.0 { break }
   }
 
-  var findings = Findings { lows, highs: lows, ranks: [0; lanes], listed: [] }
+  var findings = Findings.of_radii(lows)
   for side in 0..2 { @halves[side].report(cloud, side, @rank, edit findings) }
 
   findings.close(cloud, home, @cap)
   findings
+}
+
+// Searches for each wanted lane by itself, for points that are too far off for estimates to tell
+// their nearest from the rest, as a few rows with a huge marker are.
+fn Searcher.run_by_measuring(
+  self,
+  space: Space,
+  home: Tile,
+  wanted: u64,
+  queue: [(F64, Size)],
+) -> Findings {
+  claim result.listed.is_empty()
+
+  var chosen = List<Lane>()
+  each_lane(wanted, lane => chosen.push(lane))
+
+  // A few lanes go through the tiles together, so that each point is fetched just once for them.
+  measured = parallel.filled_by(chosen.size.ceil_div(8), part => {
+    var rankings = chosen.chunk_up_to(part, 8).map(lane => Ranking(home.points[lane], @rank, @cap))
+    for (_, t) in queue {
+      for edit ranking in rankings { ranking.offer_tile(space.cloud, space.tiles[t]) }
+    }
+
+    rankings.map(ranking => ranking.radius(space.cloud))
+  })
+
+  var radii = [F64.infinity(); lanes]
+  for at, radius in measured.flatten() { radii[chosen[at]] = radius }
+  Findings.of_radii(radii)
 }
 
 // The latest point that a search met a whole tile of, and how many copies of it there have been.
@@ -280,6 +301,10 @@ inline fn Tally.take_in(
 
   if @met.size >= @next_review { @review(cloud, home, side, rank) }
 }
+
+// Returns whether it holds far more points than its lanes would need, if their estimates were
+// sharp.
+inline fn Tally.is_swamped(self, rank: Size) -> Bool { @met.size > 2 * half * rank + 4096 }
 
 inline fn insert(edit lowest: [HalfRow], highs: HalfRow) {
   var carried = highs
