@@ -2,6 +2,7 @@
 // table that's barely different, and that was always fast.
 
 import dbscan { Points }
+import random
 import ../bench/scenes { Scene }
 import ./checks { check, check_as_fast }
 
@@ -119,9 +120,25 @@ fn check_few_rows() {
   )
 }
 
+fn noisy_zeros(noise: F64) -> Points {
+  var rng = random.new(5)
+  clumps_with(200_000, 128, (row, column, x) => {
+    if row % 5 >= 3 { x } else if column < 2 { noise * rng.normal() } else { 0.0 }
+  })
+}
+
+fn check_noise() {
+  (name, odd, usual) = ("noise in place of zeros", noisy_zeros(1e-17), noisy_zeros(1e-12))
+  check_times(name, odd, usual)
+
+  (found, expected) = (outcome_of(odd), outcome_of(usual))
+  check(found.groups == expected.groups and found.strays == expected.strays, name)
+}
+
 fn main() {
   check_regular_rows()
   check_picture()
   check_two_columns()
   check_few_rows()
+  check_noise()
 }
