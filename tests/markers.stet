@@ -49,8 +49,12 @@ fn prepare(coordinates: [F64]) -> Points {
   Points(List.filled_by(size, id => id), coordinates.list(), dimensions)
 }
 
-fn call_all(points: Points, min_points: Size) {
+fn cluster_as_suggested(points: Points, min_points: Size) {
   _ = points.cluster(points.suggest_radius(min_points), min_points)
+}
+
+fn call_all(points: Points, min_points: Size) {
+  cluster_as_suggested(points, min_points)
   _ = points.core_radii(min_points)
 }
 
@@ -134,6 +138,29 @@ fn check_few_with_both(seed: Int, take coordinates: List<F64>, complete: Points)
   check_marked("table {seed} with a few rows marked twice", coordinates, complete, both, min_points)
 }
 
+// Some rows are zero, but for noise of any size in a few columns. The table that it's held against
+// has the same draws at a size that's close to the other readings'.
+fn check_noise(seed: Int, coordinates: [F64]) {
+  var rng = random.new(seed)
+  (rows, columns) = (any_rows(edit rng), rng.between(1, 3))
+  [odd, usual] = [10.0.powi(-rng.between(8, 60)), 0.1].map(noise => {
+    var noisy = coordinates.list(), draws = random.new(seed)
+    mark(edit noisy, rows, none, 0.0)
+    for row, is_noisy in rows {
+      if not is_noisy { continue }
+      for d in 0..columns { noisy[row * dimensions + d] = noise * draws.normal() }
+    }
+
+    prepare(noisy)
+  }) else panic("there are two")
+
+  check_as_fast(
+    "table {seed} with noise",
+    () => cluster_as_suggested(odd, 10),
+    () => cluster_as_suggested(usual, 10),
+  )
+}
+
 fn main() {
   for scene in [Scene.clumps, Scene.whole] {
     coordinates = scene.sample(size, dimensions, is_uneven: true).coordinates
@@ -143,6 +170,7 @@ fn main() {
       check_two_columns(seed, coordinates, complete)
       check_few_rows(seed, coordinates, complete)
       check_few_with_both(seed, coordinates, complete)
+      check_noise(seed, coordinates)
     }
   }
 }
