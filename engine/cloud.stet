@@ -9,8 +9,6 @@ import ./rules
 pub type Cloud {
   pub readonly size: Size,
   pub readonly dimensions: Int,
-  // Multiplying by this brings a typical distance to about 1, where an F32 has room to square it.
-  pub readonly scale: F64,
   pub readonly coordinates: List<F64>,
 } where dimensions >= 1
 
@@ -23,47 +21,7 @@ const first_inexact_whole = 9_007_199_254_740_992.0
 pub fn Cloud.new(take coordinates: List<F64>, dimensions: Int) -> Cloud {
   require dimensions >= 1, coordinates.size % dimensions == 0
 
-  size = coordinates.size / dimensions
-  scale = scale_for(sample_of(size, point => coordinates.chunk(point, dimensions).list()))
-  Cloud { size, dimensions, scale, coordinates }
-}
-
-const sample_size = 32
-const most_tries = 1024
-
-// Steps of the golden ratio spread evenly over the input, but fall in with no regular pattern.
-const stride = 0.6180339887498949
-
-// Returns a few points from all over the input. No two are copies, and a copy doesn't use up a
-// place, so rows that were all filled in with the same marker can't outvote the others.
-pub fn sample_of(size: Size, place: fn(Size) -> List<F64>) -> List<List<F64>> {
-  var sample = List<List<F64>>()
-  for i in 0..min(size, most_tries) {
-    sample.push_unique(place((F64(i) * stride % 1.0 * F64(size)).to_int_clamped(0, size - 1)))
-    if sample.size == sample_size { break }
-  }
-
-  sample
-}
-
-// The scale only affects how many pairs are too close to call. Beyond these bounds they all are,
-// since their squares overflow or underflow.
-pub fn scale_for(sample: [List<F64>]) -> F64 {
-  rows = List.filled_by(sample.size, at => squares_to_next_few(sample, at))
-  apart = rows.flatten().sorted()
-  if apart.is_empty() { return 1.0 }
-
-  // A marker for missing readings can put most pairs so far apart that an F32 would lose the near
-  // ones, which are the ones that matter. So the unit is at most a million times their distance.
-  nearest = rows.filter_map(row => row.min()).sorted()
-  square = min(apart[apart.size / 4], 1e12 * nearest[nearest.size / 2])
-  (1.0 / square.sqrt()).clamp(1e-150, 1e150)
-}
-
-// Leaves out any that underflows, or that isn't a number because the input hasn't been checked yet.
-fn squares_to_next_few(sample: [List<F64>], at: Size) -> List<F64> {
-  next = List.filled_by(min(sample.size - 1, 6), k => sample[(at + 1 + k) % sample.size])
-  next.map(other => estimate_square(sample[at], other)).filter(square => square > 0.0)
+  Cloud { size: coordinates.size / dimensions, dimensions, coordinates }
 }
 
 pub fn Cloud.point(self, index: Size) -> [F64] { @coordinates.chunk(index, @dimensions) }

@@ -120,14 +120,6 @@ test "a distance that's exactly a float isn't rounded up past it" (seed: u32) {
   expect cloud.round_up(cloud.distance(0, 1)) == length
 }
 
-test "a sample has just one of the rows that a marker fills, wherever they are" {
-  (step, is_rare) = (each(2, 3, 32, 125), each(true, false))
-  coordinates =
-    List.filled_by(8000, row => if (row % step == 0) == is_rare { -3.4e38 } else { F64(row) })
-  sample = sample_of(coordinates.size, row => [coordinates[row]])
-  expect sample.size >= 8 and sample.count(point => point[0] < 0.0) <= 1
-}
-
 // Returns a point with a marker in one column, two or all, and then some that are close together.
 fn far_cloud(edit rng: random.Rng, size: Size) -> Cloud {
   dimensions = [1, 2, 8, 21][rng.below(4)]

@@ -6,7 +6,8 @@
 // Before that, s·a and s·b say where each point lies along the line between the centers, and a row
 // that's too far along it from all the columns is dropped.
 //
-// An F32 here is a length times the cloud's scale, or the square of one.
+// An F32 here is a length times a scale, or the square of one. No one scale suits a table whose
+// parts are of very different sizes, so each comparison is given its own.
 
 import masks
 import ./ball { Ball }
@@ -26,12 +27,17 @@ pub const unwanted = -F32.infinity()
 // Estimates can't tell apart lengths that are under this share of the span of two tiles.
 pub const finest_share = 1e-3
 
+// Returns a scale for lengths of about this one, and up to 1e18 times as much. It only affects how
+// many pairs are too close to call. Beyond these bounds they all are, since their squares overflow
+// or underflow.
+pub fn scale_for(length: F64) -> F64 { (1.0 / length).clamp(1e-150, 1e150) }
+
 // Returns a limit that's a little more than a length.
-pub fn limit_for(cloud: Cloud, length: F64) -> F32 {
-  spec scaled = length * cloud.scale
+pub fn limit_for(scale: F64, length: F64) -> F32 {
+  spec scaled = length * scale
   claim if 0.0 <= scaled <= 1e37 { F64(result) >= 1.0000009 * scaled + 9e-19 }
 
-  F32(length * cloud.scale * 1.000001 + 1e-18)
+  F32(length * scale * 1.000001 + 1e-18)
 }
 
 // What `run` found, in space that's reused from one call to the next.
@@ -79,6 +85,7 @@ pub inline fn Comparison.columns_below(self, row: Lane, square: F32) -> u64 {
 pub fn Comparison.run(
   edit self,
   cloud: Cloud,
+  scale: F64,
   rows: Tile,
   wanted: u64,
   columns: Tile,
@@ -88,11 +95,11 @@ pub fn Comparison.run(
   var hopeful = wanted & rows.present
   (a, b) = (rows.ball.radius, columns.ball.radius)
   if min(a, b) > 1.5 * reach and telling_dimensions(cloud, 2.0 * a * b, reach) is some(dimensions) {
-    hopeful = @run_over(dimensions, cloud, rows, [hopeful; 2], columns, limits, reach)
+    hopeful = @run_over(dimensions, cloud, scale, rows, [hopeful; 2], columns, limits, reach)
   }
 
   if hopeful == 0 { return 0 }
-  @run_over(cloud.dimensions, cloud, rows, [hopeful; 2], columns, limits, reach)
+  @run_over(cloud.dimensions, cloud, scale, rows, [hopeful; 2], columns, limits, reach)
 }
 
 // Returns false only if all of a tile's points are farther than `reach` from a ball.
@@ -122,25 +129,34 @@ simd fn Comparison.has_point_near(
   place: [F64],
   reach: F64,
 ) -> Bool {
-  shift = Shift(cloud, tile.ball.center[..dimensions], place[..dimensions], edit @shift)
-  error = (tile.error + shift.error) * cloud.scale
-  span = shift.length + tile.ball.radius * cloud.scale + error
-  if not fits_f32(span, tile.cell * cloud.scale) { return true }
+  scale = scale_for(tile.ball.radius)
+  shift = Shift(cloud, scale, tile.ball.center[..dimensions], place[..dimensions], edit @shift)
+  error = (tile.error + shift.error) * scale
+  span = shift.length + tile.ball.radius * scale + error
+  if not fits_f32(span, tile.cell * scale) { return true }
 
-  farthest = reach * cloud.scale + error
+  farthest = reach * scale + error
   ceiling = F32(1.00001 * farthest * farthest + float_share * span * span + least_square)
   squares = tile.with_words(
     dimensions,
-    steps => Side.of_words(cloud, tile, steps, @shift, shift, 1.0),
+    steps => Side.of_words(cloud, scale, tile, steps, @shift, shift, 1.0),
   ).squares
   masks.bitmask_x64(k => squares[k] <= ceiling) & tile.present != 0
 }
 
 // Compares a tile with itself. A row may lack the candidates that come after it, which have it.
-pub fn Comparison.run_within(edit self, cloud: Cloud, tile: Tile, limits: Row, reach: F64) -> u64 {
+pub fn Comparison.run_within(
+  edit self,
+  cloud: Cloud,
+  scale: F64,
+  tile: Tile,
+  limits: Row,
+  reach: F64,
+) -> u64 {
   @run_over(
     cloud.dimensions,
     cloud,
+    scale,
     tile,
     [tile.present, (tile.present >> half) << half],
     tile,
@@ -164,6 +180,7 @@ fn Comparison.run_over(
   edit self,
   dimensions: Size,
   cloud: Cloud,
+  scale: F64,
   rows: Tile,
   wanted: [u64; 2],
   columns: Tile,
@@ -171,29 +188,35 @@ fn Comparison.run_over(
   reach: F64,
 ) -> u64 {
   if dimensions == cloud.dimensions
-      and @run_on_bytes(cloud, rows, wanted, columns, limits, reach) is some(matched) {
+      and @run_on_bytes(cloud, scale, rows, wanted, columns, limits, reach) is some(matched) {
     return matched
   }
 
-  @run_on_words(dimensions, cloud, rows, wanted, columns, limits, reach)
+  @run_on_words(dimensions, cloud, scale, rows, wanted, columns, limits, reach)
 }
 
 simd fn Comparison.run_on_words(
   edit self,
   dimensions: Size,
   cloud: Cloud,
+  scale: F64,
   rows: Tile,
   wanted: [u64; 2],
   columns: Tile,
   limits: Row,
   reach: F64,
 ) -> u64 {
-  shift =
-    Shift(cloud, rows.ball.center[..dimensions], columns.ball.center[..dimensions], edit @shift)
+  shift = Shift(
+    cloud,
+    scale,
+    rows.ball.center[..dimensions],
+    columns.ball.center[..dimensions],
+    edit @shift,
+  )
   rows.with_words(dimensions, row_steps => columns.with_words(dimensions, column_steps => {
-    from = Side.of_words(cloud, rows, row_steps, @shift, shift, 1.0)
-    to = Side.of_words(cloud, columns, column_steps, @shift, shift, -1.0)
-    plan = Plan.of(cloud, rows, from, columns, to, shift, limits, reach)
+    from = Side.of_words(cloud, scale, rows, row_steps, @shift, shift, 1.0)
+    to = Side.of_words(cloud, scale, columns, column_steps, @shift, shift, -1.0)
+    plan = Plan.of(scale, rows, from, columns, to, shift, limits, reach)
       else return @give_up(wanted[0] | wanted[1], columns, limits)
 
     @carry_out(
@@ -209,6 +232,7 @@ simd fn Comparison.run_on_words(
 simd fn Comparison.run_on_bytes(
   edit self,
   cloud: Cloud,
+  scale: F64,
   rows: Tile,
   wanted: [u64; 2],
   columns: Tile,
@@ -217,12 +241,18 @@ simd fn Comparison.run_on_bytes(
 ) -> u64? {
   :bytes(a) = rows.offsets else return none
   :bytes(b) = columns.offsets else return none
-  shift =
-    try Shift.in_bytes(cloud, rows.ball.center, columns.ball.center, edit @shift, edit @byte_shift)
-  from = Side(cloud, rows, rows.lengths, a.dots_with(@byte_shift), shift, 1.0)
-  to = Side(cloud, columns, columns.lengths, b.dots_with(@byte_shift), shift, -1.0)
+  shift = try Shift.in_bytes(
+    cloud,
+    scale,
+    rows.ball.center,
+    columns.ball.center,
+    edit @shift,
+    edit @byte_shift,
+  )
+  from = Side(scale, rows, rows.lengths, a.dots_with(@byte_shift), shift, 1.0)
+  to = Side(scale, columns, columns.lengths, b.dots_with(@byte_shift), shift, -1.0)
   @carry_out(
-    try Plan.of(cloud, rows, from, columns, to, shift, limits, reach),
+    try Plan.of(scale, rows, from, columns, to, shift, limits, reach),
     wanted,
     (chosen, side) => bytes.block(a, chosen, b, side),
     (chosen, side) => bytes.block(a, chosen, b, side),
@@ -244,7 +274,7 @@ data Plan {
 
 // Returns none if the distances are too long for an F32.
 inline fn Plan.of(
-  cloud: Cloud,
+  scale: F64,
   rows: Tile,
   from: Side,
   columns: Tile,
@@ -253,16 +283,16 @@ inline fn Plan.of(
   limits: Row,
   reach: F64,
 ) -> Plan? {
-  error = (rows.error + columns.error + shift.error) * cloud.scale
-  span = shift.length + (rows.ball.radius + columns.ball.radius) * cloud.scale + error
-  if not fits_f32(span, max(rows.cell, columns.cell) * cloud.scale) { return none }
+  error = (rows.error + columns.error + shift.error) * scale
+  span = shift.length + (rows.ball.radius + columns.ball.radius) * scale + error
+  if not fits_f32(span, max(rows.cell, columns.cell) * scale) { return none }
 
   float_error = float_share * span * span + least_square
-  tolerance = F32(error * (2.0 * min(span, 1.001 * reach * cloud.scale) + error) + float_error)
+  tolerance = F32(error * (2.0 * min(span, 1.001 * reach * scale) + error) + float_error)
   slack = F32(2.0 * error + float_share * span + 1e-18)
 
   var lean = [F32(0); lanes], ceilings = [F32(0); lanes], own = [F32(0); lanes]
-  row_radius = F32(rows.ball.radius * cloud.scale) + slack
+  row_radius = F32(rows.ball.radius * scale) + slack
   for k in 0..lanes {
     // A column that can't reach the rows' ball is left out.
     farthest = row_radius + limits[k]
@@ -273,7 +303,7 @@ inline fn Plan.of(
     own[k] = to.squares[k] - F32(shift.length * shift.length)
   }
 
-  farthest = F32((columns.ball.radius + reach) * cloud.scale) + slack
+  farthest = F32((columns.ball.radius + reach) * scale) + slack
   near_square = 1.00001 * farthest * farthest + F32(float_error)
   near = masks.bitmask_x64(k => from.squares[k] <= near_square)
   var hopeful = [u64(0); 2]
@@ -282,7 +312,7 @@ inline fn Plan.of(
     hopeful[side] = near & masks.bitmask_x64(k => from.along[k] <= last)
   }
 
-  factor = F32(-2.0 * (rows.cell * cloud.scale) * (columns.cell * cloud.scale))
+  factor = F32(-2.0 * (rows.cell * scale) * (columns.cell * scale))
   Plan { hopeful, rows: from.squares, columns: own, factor, tolerance, ceilings }
 }
 
@@ -410,7 +440,7 @@ pub inline fn larger(a: F32, b: F32) -> F32 {
 // One center's offset from another, rounded to a grid. The cell and the length are scaled.
 data Shift { cell: F64, length: F64, error: F64 }
 
-inline fn Shift.new(cloud: Cloud, to: [F64], from: [F64], edit cells: [i16]) -> Shift {
+inline fn Shift.new(cloud: Cloud, scale: F64, to: [F64], from: [F64], edit cells: [i16]) -> Shift {
   claim dots.is_short(dots.of_words(cells), to.size.round_up(2))
 
   var extent = Extent {}
@@ -422,12 +452,13 @@ inline fn Shift.new(cloud: Cloud, to: [F64], from: [F64], edit cells: [i16]) -> 
     return Shift { cell, length: cell, error: cell }
   }
 
-  Shift.on_grid(cloud, to, from, cell, edit cells)
+  Shift.on_grid(cloud, scale, to, from, cell, edit cells)
 }
 
 // Returns none if a coordinate of the offset is too large for a byte.
 inline fn Shift.in_bytes(
   cloud: Cloud,
+  scale: F64,
   to: [F64],
   from: [F64],
   edit cells: [i16],
@@ -437,13 +468,14 @@ inline fn Shift.in_bytes(
   extent.include(to, from)
   if not (extent.widest <= bytes.widest and extent.cell(cloud) <= 1.0) { return none }
 
-  shift = Shift.on_grid(cloud, to, from, 1.0, edit cells)
+  shift = Shift.on_grid(cloud, scale, to, from, 1.0, edit cells)
   for d, x in cells[..to.size] { narrow[d] = i8(x) }
   shift
 }
 
 inline fn Shift.on_grid(
   cloud: Cloud,
+  scale: F64,
   to: [F64],
   from: [F64],
   cell: F64,
@@ -455,8 +487,8 @@ inline fn Shift.on_grid(
   if to.size % 2 == 1 { cells[to.size] = 0 }
   square = words.checked_length(cells, to.size.round_up(2))
   Shift {
-    cell: cell * cloud.scale,
-    length: cell * cloud.scale * F64(square).sqrt(),
+    cell: cell * scale,
+    length: cell * scale * F64(square).sqrt(),
     error: grid.error(cloud, cell, moved),
   }
 }
@@ -468,6 +500,7 @@ data Side { squares: Row, along: Row }
 // `steps` are the tile's first few, or all of them, and `cells` are the shift's.
 inline fn Side.of_words(
   cloud: Cloud,
+  scale: F64,
   tile: Tile,
   steps: [words.Step],
   cells: [i16],
@@ -475,20 +508,20 @@ inline fn Side.of_words(
   sign: F64,
 ) -> Side {
   lengths = if 2 * steps.size >= cloud.dimensions { tile.lengths } else { words.lengths(steps) }
-  Side(cloud, tile, lengths, words.dots_with(steps, cells), shift, sign)
+  Side(scale, tile, lengths, words.dots_with(steps, cells), shift, sign)
 }
 
 // `products` are the dot products with the shift. The sign is 1 if that points to this tile's
 // center, and -1 if it points away.
 inline fn Side.new(
-  cloud: Cloud,
+  scale: F64,
   tile: Tile,
   lengths: Sums,
   products: Sums,
   shift: Shift,
   sign: F64,
 ) -> Side {
-  cell = tile.cell * cloud.scale
+  cell = tile.cell * scale
   per_length = F32(cell * cell)
   per_dot = F32(2.0 * sign * shift.cell * cell)
   along_per_dot =

@@ -10,18 +10,27 @@ fn tile_of(cloud: Cloud, start: Size, end: Size) -> Tile {
   Tile(cloud, List.filled_by(end - start, i => start + i))
 }
 
-// Each column has a radius, or none if it isn't wanted. Returns how many candidates there were.
-fn check_comparison(cloud: Cloud, rows: Tile, wanted: u64, columns: Tile, radii: [F64?]) -> Int {
+// Each column has a radius, or none if it isn't wanted. The scale is for `stretch` times the length
+// across both tiles. Returns how many candidates there were.
+fn check_comparison(
+  cloud: Cloud,
+  rows: Tile,
+  wanted: u64,
+  columns: Tile,
+  radii: [F64?],
+  stretch: F64 = 1.0,
+) -> Int {
+  scale = scale_for(stretch * rows.ball.farthest(cloud, columns.ball))
   var limits = [unwanted; lanes], reach = 0.0
   for column, entry in radii {
     radius = entry else continue
-    limits[column] = limit_for(cloud, radius)
+    limits[column] = limit_for(scale, radius)
     reach = max(reach, radius)
   }
 
   // It starts full of stale answers.
   var found = Comparison { ..Comparison(cloud), hits: [[u32.max_value(); lanes]; 2] }
-  matched = found.run(cloud, rows, wanted, columns, limits, reach)
+  matched = found.run(cloud, scale, rows, wanted, columns, limits, reach)
   expect matched & ~(wanted & rows.present) == 0
 
   var count = 0
@@ -45,8 +54,8 @@ fn check_comparison(cloud: Cloud, rows: Tile, wanted: u64, columns: Tile, radii:
       expect length * (1.0 - 1e-12) <= rows.ball.farthest(cloud, columns.ball)
       if is_candidate and found.tolerance.is_finite() {
         estimate = F64(found.squares[row][column])
-        expect estimate + F64(found.tolerance) >= (min(length, reach) * cloud.scale).powi(2)
-        expect length > reach or estimate - F64(found.tolerance) <= (length * cloud.scale).powi(2)
+        expect estimate + F64(found.tolerance) >= (min(length, reach) * scale).powi(2)
+        expect length > reach or estimate - F64(found.tolerance) <= (length * scale).powi(2)
       }
     }
   }
@@ -72,7 +81,8 @@ test "a comparison is never sure of something false" (seed: u32, shape: samples.
   })
 
   wanted = if rng.chance(0.5) { u64.max_value() } else { rng.next() & rng.next() }
-  _ = check_comparison(cloud, rows, wanted, columns, radii)
+  stretch = if rng.chance(0.5) { 1.0 } else { 10.0.powi(rng.between(-25, 25)) }
+  _ = check_comparison(cloud, rows, wanted, columns, radii, stretch)
 }
 
 fn candidates_within(cloud: Cloud, rows: Tile, columns: Tile, radius: F64) -> Int {

@@ -94,26 +94,28 @@ pub simd fn Searcher.run(
   claim result.listed.size <= 8 * lanes
 
   cloud = space.cloud
-  limit = compare.limit_for(cloud, @cap)
   var lows = [F64.infinity(); lanes]
   if wanted == 0 or home.is_one_place and home.points.size >= @rank {
     each_lane(wanted, lane => { lows[lane] = 0.0 })
     return Findings.of_radii(lows)
   }
 
+  // Finding near points early makes the limits tight.
+  var queue = near.map(t => (estimate_square(home.ball.center, space.tiles[t].ball.center), t))
+  queue.sort_by(((square, _)) => square)
+
+  scale = compare.scale_for(length_to_enough(space, home, queue, @rank))
+  limit = compare.limit_for(scale, @cap)
   for side in 0..2 {
     @halves[side].start(@rank, limit * limit, u32.wrap(wanted >> (half * side)))
   }
 
-  // Finding near points early makes the limits tight.
-  var queue = near.map(t => (estimate_square(home.ball.center, space.tiles[t].ball.center), t))
-  queue.sort_by(((square, _)) => square)
-  var limits = [F32(0); lanes], reach = @set_limits(cloud, edit limits), copies = Copies {}
+  var limits = [F32(0); lanes], reach = @set_limits(scale, edit limits), copies = Copies {}
   for (square, t) in queue {
     rows = space.tiles[t]
     if cloud.root_at_least(square) > home.ball.radius + rows.ball.radius + reach { continue }
     if rows.is_one_place and not copies.admit(cloud, rows, @rank) { continue }
-    if @found.run(cloud, rows, rows.present, home, limits, reach) == 0 { continue }
+    if @found.run(cloud, scale, rows, rows.present, home, limits, reach) == 0 { continue }
 
     for side in 0..2 {
       @halves[side].take_in(cloud, home, side, @found, rows, @rank)
@@ -124,12 +126,12 @@ pub simd fn Searcher.run(
       return @run_by_measuring(space, home, wanted, queue)
     }
 
-    reach = @set_limits(cloud, edit limits)
+    reach = @set_limits(scale, edit limits)
     if reach < 0.0 { break }
   }
 
   var findings = Findings.of_radii(lows)
-  for side in 0..2 { @halves[side].report(cloud, side, @rank, edit findings) }
+  for side in 0..2 { @halves[side].report(scale, side, @rank, edit findings) }
 
   findings.close(cloud, home, @cap)
   findings
@@ -162,6 +164,20 @@ fn Searcher.run_by_measuring(
   var radii = [F64.infinity(); lanes]
   for at, radius in measured.flatten() { radii[chosen[at]] = radius }
   Findings.of_radii(radii)
+}
+
+// Returns roughly how far a search has to look, which is across the first tiles that have `rank`
+// points among them. Each tile in the queue comes with the square of its center's distance.
+fn length_to_enough(space: Space, home: Tile, queue: [(F64, Size)], rank: Size) -> F64 {
+  var length = 0.0, count: Size = 0
+  for (square, t) in queue {
+    length = max(length, square.sqrt() + space.tiles[t].ball.radius)
+    count += space.tiles[t].points.size
+    if count >= rank { break }
+  }
+
+  // A tile of whole copies has no width, but the scale needs room for its cell.
+  max(home.ball.radius, home.cell) + length
 }
 
 // The latest point that a search met a whole tile of, and how many copies of it there have been.
@@ -202,7 +218,7 @@ fn Findings.close(edit self, cloud: Cloud, home: Tile, cap: F64) {
 }
 
 // Returns the length that the largest limit is for. It's negative if no lane is still searching.
-inline fn Searcher.set_limits(self, cloud: Cloud, edit limits: compare.Row) -> F64 {
+inline fn Searcher.set_limits(self, scale: F64, edit limits: compare.Row) -> F64 {
   var lengths = [F32(0); lanes]
   for side in 0..2 {
     for k in 0..half {
@@ -213,7 +229,7 @@ inline fn Searcher.set_limits(self, cloud: Cloud, edit limits: compare.Row) -> F
 
   limits = lengths
   1.000001 * F64(max(compare.largest_of_half(lengths, 0), compare.largest_of_half(lengths, 1)))
-    / cloud.scale
+    / scale
 }
 
 // These two return a little more and a little less than a root. An F64 holds an F32's square
@@ -366,7 +382,7 @@ simd fn Tally.lower_ceilings(edit self, rank: Size) {
 const infinite_bits = u32(0x7f80_0000)
 
 // Writes this half's bounds and short lists.
-inline fn Tally.report(edit self, cloud: Cloud, side: Int, rank: Size, edit findings: Findings) {
+inline fn Tally.report(edit self, scale: F64, side: Int, rank: Size, edit findings: Findings) {
   require 0 <= side <= 1
 
   if @lowest.is_empty() { @lower_ceilings(rank) }
@@ -392,7 +408,7 @@ inline fn Tally.report(edit self, cloud: Cloud, side: Int, rank: Size, edit find
     listed |= open
   }
 
-  per_unit = 1.0 / cloud.scale
+  per_unit = 1.0 / scale
   for k in 0..half {
     lane = half * side + k
     unlisted = if (@has_copies >> k) & 1 != 0 { 0.0 } else { F64.infinity() }

@@ -76,9 +76,6 @@ pub type Reach {
   pub readonly asked: F64,
   // This has the same neighbors as the radius that was asked for.
   radius: F64,
-  limit: F32,
-  // A little less than the radius's square, in the comparison's units.
-  sure_square: F32,
 }
 
 pub fn Probe.new(space: Space, radius: F64) -> Probe {
@@ -88,17 +85,11 @@ pub fn Probe.new(space: Space, radius: F64) -> Probe {
 }
 
 fn Reach.new(space: Space, asked: F64) -> Reach {
-  cloud = space.cloud
-  radius = if space.is_whole { clear_of_ties(asked) } else { asked }
-  Reach {
-    asked,
-    radius,
-    limit: compare.limit_for(cloud, radius),
-    sure_square: square_at_most(min(radius * cloud.scale, 1e19)),
-  }
+  Reach { asked, radius: if space.is_whole { clear_of_ties(asked) } else { asked } }
 }
 
-// The 1e-44 is for squares that underflow. Every comparison's tolerance is far more than that.
+// Returns a little less than a square. The 1e-44 is for those that underflow, and every
+// comparison's tolerance is far more than that.
 inline fn square_at_most(length: F64) -> F32 {
   claim if 0.0 <= length <= 1e19 { F64(result) <= 0.9999991 * (length * length) + 1e-44 }
 
@@ -179,8 +170,11 @@ fn Probe.compare(edit self, cloud: Cloud, rows: Tile, wanted: u64, columns: Tile
     return wanted & rows.present
   }
 
-  matched = @found.run(cloud, rows, wanted, columns, [@reach.limit; lanes], @reach.radius)
-  @confirm(cloud, rows, matched, columns, u64.max_value())
+  // The balls are near each other, so no two points are more than twice this far apart.
+  scale = compare.scale_for(rows.ball.radius + columns.ball.radius + @reach.radius)
+  limits = [compare.limit_for(scale, @reach.radius); lanes]
+  matched = @found.run(cloud, scale, rows, wanted, columns, limits, @reach.radius)
+  @confirm(cloud, scale, rows, matched, columns, u64.max_value())
 }
 
 fn Probe.compare_within(edit self, cloud: Cloud, tile: Tile) -> u64 {
@@ -189,10 +183,13 @@ fn Probe.compare_within(edit self, cloud: Cloud, tile: Tile) -> u64 {
     return tile.present & ~bit(0)
   }
 
+  scale = compare.scale_for(tile.ball.radius)
+  limits = [compare.limit_for(scale, @reach.radius); lanes]
   @confirm(
     cloud,
+    scale,
     tile,
-    @found.run_within(cloud, tile, [@reach.limit; lanes], @reach.radius),
+    @found.run_within(cloud, scale, tile, limits, @reach.radius),
     tile,
     0,
   )
@@ -202,12 +199,13 @@ fn Probe.compare_within(edit self, cloud: Cloud, tile: Tile) -> u64 {
 simd fn Probe.confirm(
   edit self,
   cloud: Cloud,
+  scale: F64,
   rows: Tile,
   hopeful: u64,
   columns: Tile,
   later: u64,
 ) -> u64 {
-  sure_below = @reach.sure_square - @found.tolerance
+  sure_below = square_at_most(min(@reach.radius * scale, 1e19)) - @found.tolerance
   var matched: u64 = 0
   each_lane(hopeful, row => {
     var neighbors = @found.candidates(row) & (later | (bit(row) - 1))

@@ -72,3 +72,15 @@ fn expect_same_whole_squares(n: Int) {
     }
   }
 }
+
+test "a probe settles most pairs by estimate, in parts of a table that are of any sizes" {
+  fine = each(1e-17, 1e-100)
+  coordinates =
+    [fine, 1.0 / fine].flat_map(unit => List.filled_by(lanes, i => unit * (0.5 + F64(i) / 7.0)))
+  space = samples.space(coordinates, 1)
+  for t, tile in space.tiles {
+    var probe = Probe(space, tile.ball.radius / 9.0)
+    _ = probe.run_within(space, t)
+    expect probe.found.tolerance < 1e-4
+  }
+}

@@ -2,7 +2,7 @@
 // which points share a tile, so they affect the time and never an answer.
 
 import parallel
-import ./cloud { Cloud }
+import ./cloud { Cloud, estimate_square }
 
 const width = 32
 
@@ -25,8 +25,8 @@ pub fn of_points(coordinates: [F64], dimensions: Int) -> Drawing? {
   size = coordinates.size / dimensions
   if size == 0 { return Drawing { sketches: [], scale: 1.0 } }
 
-  sample = cloud.sample_of(size, point => coordinates.chunk(point, dimensions).list())
-  scale = cloud.scale_for(sample)
+  sample = sample_of(size, point => coordinates.chunk(point, dimensions).list())
+  scale = scale_for(sample)
   weights = weights_for(dimensions, scale)
   center = center_of(sample, weights)
   var sketches = List.filled(size, [F32(0); width])
@@ -51,16 +51,16 @@ pub fn of_points(coordinates: [F64], dimensions: Int) -> Drawing? {
 
 // Sketches some of the points afresh, with a center and a scale of their own. In each round,
 // different columns share a sum.
-pub fn of_some(all: Cloud, points: [Size], round: Size) -> Drawing {
+pub fn of_some(cloud: Cloud, points: [Size], round: Size) -> Drawing {
   claim result.sketches.size == points.size
 
-  columns = List.filled_by(all.dimensions, at => column_at(at, all.dimensions, round))
-  sample = cloud.sample_of(points.size, at => rearranged(all.point(points[at]), columns))
-  scale = cloud.scale_for(sample)
-  weights = weights_for(all.dimensions, scale)
+  columns = List.filled_by(cloud.dimensions, at => column_at(at, cloud.dimensions, round))
+  sample = sample_of(points.size, at => rearranged(cloud.point(points[at]), columns))
+  scale = scale_for(sample)
+  weights = weights_for(cloud.dimensions, scale)
   center = center_of(sample, weights)
   sketches = parallel.map(points, point => {
-    centered(fold(rearranged(all.point(point), columns), weights), center)
+    centered(fold(rearranged(cloud.point(point), columns), weights), center)
   })
 
   Drawing { sketches, scale }
@@ -79,6 +79,43 @@ fn weights_for(dimensions: Size, scale: F64) -> List<F64> {
   List.filled_by(dimensions, d => {
     if (u64(d) *% 0x9e37_79b9_7f4a_7c15).count_ones() % 2 == 0 { scale } else { -scale }
   })
+}
+
+const sample_size = 32
+const most_tries = 1024
+
+// Steps of the golden ratio spread evenly over the input, but fall in with no regular pattern.
+const stride = 0.6180339887498949
+
+// Returns a few points from all over the input. No two are copies, and a copy doesn't use up a
+// place, so rows that were all filled in with the same marker can't outvote the others.
+fn sample_of(size: Size, place: fn(Size) -> List<F64>) -> List<List<F64>> {
+  var sample = List<List<F64>>()
+  for i in 0..min(size, most_tries) {
+    sample.push_unique(place((F64(i) * stride % 1.0 * F64(size)).to_int_clamped(0, size - 1)))
+    if sample.size == sample_size { break }
+  }
+
+  sample
+}
+
+// Multiplying by this brings a typical distance to about 1, where an F32 has room to square it.
+fn scale_for(sample: [List<F64>]) -> F64 {
+  rows = List.filled_by(sample.size, at => squares_to_next_few(sample, at))
+  apart = rows.flatten().sorted()
+  if apart.is_empty() { return 1.0 }
+
+  // A marker for missing readings can put most pairs so far apart that an F32 would lose the near
+  // ones, which are the ones that matter. So the unit is at most a million times their distance.
+  nearest = rows.filter_map(row => row.min()).sorted()
+  square = min(apart[apart.size / 4], 1e12 * nearest[nearest.size / 2])
+  (1.0 / square.sqrt()).clamp(1e-150, 1e150)
+}
+
+// Leaves out any that underflows, or that isn't a number because the input hasn't been checked yet.
+fn squares_to_next_few(sample: [List<F64>], at: Size) -> List<F64> {
+  next = List.filled_by(min(sample.size - 1, 6), k => sample[(at + 1 + k) % sample.size])
+  next.map(other => estimate_square(sample[at], other)).filter(square => square > 0.0)
 }
 
 // Returns the median sums of a sample. Without taking those away, an F32 would lose the differences

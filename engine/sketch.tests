@@ -16,3 +16,11 @@ test "no two of 8,192 columns share a sum in every round" {
 
   expect Set.of(sums).size == dimensions
 }
+
+test "a sample has just one of the rows that a marker fills, wherever they are" {
+  (step, is_rare) = (each(2, 3, 32, 125), each(true, false))
+  coordinates =
+    List.filled_by(8000, row => if (row % step == 0) == is_rare { -3.4e38 } else { F64(row) })
+  sample = sample_of(coordinates.size, row => [coordinates[row]])
+  expect sample.size >= 8 and sample.count(point => point[0] < 0.0) <= 1
+}
