@@ -92,14 +92,35 @@ pub fn Comparison.run(
   limits: Row,
   reach: F64,
 ) -> u64 {
-  var hopeful = wanted & rows.present
+  var hopeful = wanted & lanes_near(cloud, rows, columns.ball, reach)
+  near = lanes_near(cloud, columns, rows.ball, reach)
+  if hopeful == 0 or near == 0 { return 0 }
+
+  var near_limits = copy limits
+  each_lane(columns.present & ~near, column => { near_limits[column] = unwanted })
+
   (a, b) = (rows.ball.radius, columns.ball.radius)
   if min(a, b) > 1.5 * reach and telling_dimensions(cloud, 2.0 * a * b, reach) is some(dimensions) {
-    hopeful = @run_over(dimensions, cloud, scale, rows, [hopeful; 2], columns, limits, reach)
+    hopeful = @run_over(dimensions, cloud, scale, rows, [hopeful; 2], columns, near_limits, reach)
   }
 
   if hopeful == 0 { return 0 }
-  @run_over(cloud.dimensions, cloud, scale, rows, [hopeful; 2], columns, limits, reach)
+  @run_over(cloud.dimensions, cloud, scale, rows, [hopeful; 2], columns, near_limits, reach)
+}
+
+// Returns the lanes of a tile that may be within reach of a ball. If the tile is too wide for
+// estimates to tell, its points are measured.
+inline fn lanes_near(cloud: Cloud, tile: Tile, ball: Ball, reach: F64) -> u64 {
+  farthest = ball.radius + reach
+  if farthest >= finest_share * tile.ball.radius { return tile.present }
+
+  var near: u64 = 0
+  for lane, point in tile.points {
+    apart = cloud.root_at_least(estimate_square(cloud.point(point), ball.center))
+    near |= u64(apart <= farthest) << lane
+  }
+
+  near
 }
 
 // Returns false only if all of a tile's points are farther than `reach` from a ball.

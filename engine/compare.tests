@@ -187,3 +187,12 @@ test "two long tiles that meet end to end have their one pair" (seed: u32) {
   cloud = diagonal([-left, 0.0, 0.0, right], dimensions)
   expect candidates_within(cloud, tile_of(cloud, 0, 2), tile_of(cloud, 2, 4), 0.0) == 1
 }
+
+test "a tile that's far too wide for its grid has no candidates but its near points" {
+  far = each(1e9, 3.4e38, F64.max_value())
+  fine = List.filled_by(64, i => F64(i) / 7.0)
+  cloud = Cloud(fine + [far, 4.0] + fine[2..].map(x => x + 20.0), 1)
+  (narrow, wide) = (tile_of(cloud, 0, 64), tile_of(cloud, 64, 128))
+  expect 1 <= candidates_within(cloud, narrow, wide, 0.1) <= 64
+  expect 1 <= candidates_within(cloud, wide, narrow, 0.1) <= 64
+}
