@@ -1,10 +1,11 @@
-// Checks large tables with a few odd readings, which once took minutes. Each is timed against a
-// table that's barely different, and that was always fast.
+// Checks the answers for large tables with a few odd readings, and holds each table's times against
+// those of one that's barely different.
 
 import dbscan { Points }
 import random
 import ../bench/scenes { Scene }
 import ./checks { check, check_as_fast }
+import ./plain_rounding
 
 const lowest_f32 = -3.4e38
 
@@ -135,7 +136,28 @@ fn check_noise() {
   check(found.groups == expected.groups and found.strays == expected.strays, name)
 }
 
+// Markers that are scattered over many columns needn't be fast, so only the answer is checked.
+fn check_far_outliers() {
+  points = clumps_with(20_000, 128, (row, column, x) => {
+    if row % 50 == 1 and column == row / 50 % 128 { lowest_f32 } else { x }
+  })
+
+  ladder = points.suggest_ladder(10)
+  check(
+    ladder.size == 20 and ladder[0] == 43.41410597687236 and ladder[19] == 6.8e38,
+    "the ends of a ladder with a cut",
+  )
+  check(
+    ladder[15..17].map(radius => plain_rounding.nearest(radius, 4)) == [1054.0, 3.593e38],
+    "the radii beside the cut",
+  )
+
+  found = points.cluster_ladder(ladder, 10, 50)
+  check(found.groups.size == 20 and found.strays.size == 1374, "the groups among far outliers")
+}
+
 fn main() {
+  check_far_outliers()
   check_regular_rows()
   check_picture()
   check_two_columns()
