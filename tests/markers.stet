@@ -161,6 +161,24 @@ fn check_noise(seed: Int, coordinates: [F64]) {
   )
 }
 
+// With fewer than `min_points` rows left, the suggestion is right on their distance from all the
+// others. The table that it's held against has just enough left.
+fn check_nearly_all_rows(seed: Int, coordinates: [F64]) {
+  var rng = random.new(seed)
+  (min_points, marker, first) = (20, any_marker(edit rng), rng.below(size - 20))
+  [odd, usual] = [rng.between(10, 19), min_points].map(left => {
+    var blank = coordinates.list()
+    mark(edit blank, List.filled_by(size, row => not (first <= row < first + left)), none, marker)
+    prepare(blank)
+  }) else panic("there are two")
+
+  check_as_fast(
+    "table {seed} with nearly all rows marked",
+    () => cluster_as_suggested(odd, min_points),
+    () => cluster_as_suggested(usual, min_points),
+  )
+}
+
 fn main() {
   for scene in [Scene.clumps, Scene.whole] {
     coordinates = scene.sample(size, dimensions, is_uneven: true).coordinates
@@ -171,6 +189,7 @@ fn main() {
       check_few_rows(seed, coordinates, complete)
       check_few_with_both(seed, coordinates, complete)
       check_noise(seed, coordinates)
+      check_nearly_all_rows(seed, coordinates)
     }
   }
 }
