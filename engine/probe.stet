@@ -206,14 +206,22 @@ simd fn Probe.confirm(
   later: u64,
 ) -> u64 {
   sure_below = square_at_most(min(@reach.radius * scale, 1e19)) - @found.tolerance
-  var matched: u64 = 0
+  var matched: u64 = 0, measured: u64 = 0, beyond: u64 = 0
   each_lane(hopeful, row => {
-    var neighbors = @found.candidates(row) & (later | (bit(row) - 1))
-    each_lane(neighbors & ~@found.columns_below(row, sure_below), column => {
+    // In a tile that's all one place, what's measured for one point holds for the rest.
+    if not rows.is_one_place { (measured, beyond) = (0, 0) }
+
+    candidates = @found.candidates(row) & (later | (bit(row) - 1))
+    each_lane(candidates & ~@found.columns_below(row, sure_below), column => {
+      if measured & bit(column) != 0 { return }
+
+      alike = if columns.is_one_place { columns.present } else { bit(column) }
       distance = cloud.distance(rows.points[row], columns.points[column])
-      if not cloud.is_within(distance, @reach.radius) { neighbors &= ~bit(column) }
+      measured |= alike
+      if not cloud.is_within(distance, @reach.radius) { beyond |= alike }
     })
 
+    neighbors = candidates & ~beyond
     @masks[row] = neighbors
     matched |= u64(neighbors != 0) << row
   })

@@ -1,3 +1,4 @@
+import masks
 import random
 import ./samples
 
@@ -82,5 +83,18 @@ test "a probe settles most pairs by estimate, in parts of a table that are of an
     var probe = Probe(space, tile.ball.radius / 9.0)
     _ = probe.run_within(space, t)
     expect probe.found.tolerance < 1e-4
+  }
+}
+
+test "copies share their answer, but the points that they're held against don't" {
+  places = List.filled_by(lanes, i => 7.5 + F64(i % 3 - 1) * 4.0 * F64.epsilon())
+  space = samples.space(List.filled(lanes, 0.5) + places, 1)
+  tiles = List.filled_by(2, t => Tile(space.cloud, List.filled_by(lanes, lane => t * lanes + lane)))
+  (a, b) = each((0, 1), (1, 0))
+  var probe = Probe(space, 7.0)
+  matched = probe.compare(space.cloud, tiles[a], u64.max_value(), tiles[b])
+  for row in 0..lanes {
+    found = if matched & bit(row) == 0 { 0 } else { probe.neighbors(row) }
+    expect found == masks.bitmask_x64(column => places[if a == 0 { column } else { row }] <= 7.5)
   }
 }
