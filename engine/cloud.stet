@@ -71,14 +71,14 @@ pub fn Cloud.compare(self, a: Distance, b: Distance) -> Int {
   difference.sign()
 }
 
-// Returns true only if every place within `radius` of `center` is farther from where the distance
-// starts than its end is.
-pub fn Cloud.falls_short(self, distance: Distance, center: [F64], radius: F64 = 0.0) -> Bool {
-  (excess, error) = @excess(distance, center)
-  if radius == 0.0 { return excess > error }
+// Returns true only if `place` is farther from where the distance starts than its end is, by more
+// than `spare`.
+pub fn Cloud.falls_short(self, distance: Distance, place: [F64], spare: F64 = 0.0) -> Bool {
+  (excess, error) = @excess(distance, place)
+  if spare == 0.0 { return excess > error }
 
-  // The center has to be a radius farther off, and (d + r)² - d² is r (2d + r).
-  excess > error + @with_margin(shrink * radius * (2.0 * @root_at_most(distance.square) + radius))
+  // (d + s)² - d² is s (2d + s).
+  excess > error + @with_margin(shrink * spare * (2.0 * @root_at_most(distance.square) + spare))
 }
 
 // Returns an estimate of how much the distance's square would grow if it ended at `place`, and the

@@ -165,6 +165,28 @@ simd fn Comparison.has_point_near(
   masks.bitmask_x64(k => squares[k] <= ceiling) & tile.present != 0
 }
 
+// Returns a bound on how much nearer to a place any of a tile's points is than its center. That's
+// often far less than its radius, since little of a tile's width lies along any one line.
+pub simd fn Comparison.lead_toward(edit self, cloud: Cloud, tile: Tile, place: [F64]) -> F64 {
+  radius = tile.ball.radius
+  scale = scale_for(radius)
+  shift = Shift(cloud, scale, tile.ball.center, place, edit @shift)
+  if not (0.0 < shift.length < F64.infinity() and fits_f32(radius * scale, tile.cell * scale)) {
+    return radius
+  }
+
+  along = tile.with_words(
+    cloud.dimensions,
+    steps => Side.of_words(cloud, scale, tile, steps, @shift, shift, 1.0),
+  ).along
+  var lead = F32(0)
+  for k in 0..lanes { lead = larger(lead, -along[k]) }
+
+  // Rounding the shift turns it by at most twice its error over its length.
+  turn = 2.0 * (shift.error * scale) / shift.length
+  min(radius, F64(lead) / scale + tile.error + (turn + float_share) * (radius + tile.error))
+}
+
 // Compares a tile with itself. A row may lack the candidates that come after it, which have it.
 pub fn Comparison.run_within(
   edit self,

@@ -196,3 +196,37 @@ test "a tile that's far too wide for its grid has no candidates but its near poi
   expect 1 <= candidates_within(cloud, narrow, wide, 0.1) <= 64
   expect 1 <= candidates_within(cloud, wide, narrow, 0.1) <= 64
 }
+
+test "no point of a tile is nearer to a place than its lead allows" (
+  seed: u32,
+  shape: samples.Shape,
+) {
+  var rng = random.new(seed)
+  dimensions = [1, 2, 7, 33][rng.below(4)]
+  unit = [1.0, 1.0, 0.1, 1e-20, 1e-160, 1e140][rng.below(6)]
+  size = rng.between(1, 64)
+  cloud =
+    Cloud(samples.floats(samples.coordinates(edit rng, shape, size, dimensions), unit), dimensions)
+  tile = tile_of(cloud, 0, size)
+  far = [unit, 1e3 * unit, 1e20 * unit, 1e38, 1e300][rng.below(5)]
+  place = tile.ball.center.map(x => x + far * rng.normal())
+  var found = Comparison(cloud)
+  lead = found.lead_toward(cloud, tile, place)
+
+  // A point is nearer by no more than its offset along the line to the place.
+  apart = samples.length(place, tile.ball.center)
+  for point in tile.points {
+    var along = 0.0
+    for d, x in tile.ball.center {
+      along += (cloud.point(point)[d] - x) * ((place[d] - x) / apart)
+    }
+
+    expect apart == 0.0 or along <= lead
+  }
+}
+
+test "a tile that lies across the line to a place has hardly any lead" {
+  cloud = Cloud([0.0, -50.5, 1.0, 0.0, -1.0, 50.5], 2)
+  var found = Comparison(cloud)
+  expect 1.0 <= found.lead_toward(cloud, tile_of(cloud, 0, 3), [each(1e6, -3.4e38), 0.0]) < 1.01
+}

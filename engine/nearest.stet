@@ -154,8 +154,9 @@ fn Searcher.run_by_measuring(
   // A few lanes go through the tiles together, so that each point is fetched just once for them.
   measured = parallel.filled_by(chosen.size.ceil_div(8), part => {
     var rankings = chosen.chunk_up_to(part, 8).map(lane => Ranking(home.points[lane], @rank, @cap))
+    var found = Comparison(space.cloud)
     for (_, t) in queue {
-      for edit ranking in rankings { ranking.offer_tile(space.cloud, space.tiles[t]) }
+      for edit ranking in rankings { ranking.offer_tile(space.cloud, edit found, space.tiles[t]) }
     }
 
     rankings.map(ranking => ranking.radius(space.cloud))

@@ -1,6 +1,7 @@
 // Finds how far one point is from its `rank`th nearest among some others, by measuring them.
 
 import ./cloud { Cloud, Distance, estimate_square }
+import ./compare { Comparison }
 import ./tile { Tile }
 
 pub type Ranking {
@@ -38,11 +39,16 @@ pub fn Ranking.offer(edit self, cloud: Cloud, point: Size) {
   }
 }
 
-// Offers all of a tile's points, unless its ball shows that none would be kept.
-pub fn Ranking.offer_tile(edit self, cloud: Cloud, tile: Tile) {
-  square = estimate_square(cloud.point(@from), tile.ball.center)
-  if cloud.root_at_least(square) > tile.ball.radius + @cap { return }
-  if @too_far is some(far) and cloud.falls_short(far, tile.ball.center, tile.ball.radius) { return }
+// Offers all of a tile's points, unless it's plain that none would be kept.
+pub fn Ranking.offer_tile(edit self, cloud: Cloud, edit found: Comparison, tile: Tile) {
+  (place, center) = (cloud.point(@from), tile.ball.center[..])
+  if cloud.root_at_least(estimate_square(place, center)) > tile.ball.radius + @cap { return }
+
+  if @too_far is some(far) {
+    if cloud.falls_short(far, center, tile.ball.radius) { return }
+    if cloud.falls_short(far, center, found.lead_toward(cloud, tile, place)) { return }
+  }
+
   for point in tile.points { @offer(cloud, point) }
 }
 
