@@ -154,11 +154,7 @@ fn check_noise(seed: Int, coordinates: [F64]) {
     prepare(noisy)
   }) else panic("there are two")
 
-  check_as_fast(
-    "table {seed} with noise",
-    () => cluster_as_suggested(odd, 10),
-    () => cluster_as_suggested(usual, 10),
-  )
+  check_as_fast("table {seed} with noise", () => call_all(odd, 10), () => call_all(usual, 10))
 }
 
 // With fewer than `min_points` rows left, the suggestion is right on their distance from all the
