@@ -168,15 +168,15 @@ simd fn Comparison.has_point_near(
 // Returns a bound on how much nearer to a place any of a tile's points is than its center. That's
 // often far less than its radius, since little of a tile's width lies along any one line.
 pub simd fn Comparison.lead_toward(edit self, cloud: Cloud, tile: Tile, place: [F64]) -> F64 {
-  radius = tile.ball.radius
+  (dimensions, radius) = (cloud.dimensions, tile.ball.radius)
   scale = scale_for(radius)
-  shift = Shift(cloud, scale, tile.ball.center, place, edit @shift)
+  shift = Shift(cloud, scale, tile.ball.center[..dimensions], place, edit @shift)
   if not (0.0 < shift.length < F64.infinity() and fits_f32(radius * scale, tile.cell * scale)) {
     return radius
   }
 
   along = tile.with_words(
-    cloud.dimensions,
+    dimensions,
     steps => Side.of_words(cloud, scale, tile, steps, @shift, shift, 1.0),
   ).along
   var lead = F32(0)
