@@ -11,6 +11,10 @@ SPEC.md and the tickets leave these open. Each has the answer that the package g
 - **Which neighbor distance is "typical"?** Each point has a core radius, the least at which it
   would be core. Leaving out those that are zero, the suggestion is the largest that's at most three
   median absolute deviations above their median. Of two middle values, the median is the higher.
+- **Is "more than 1,000 times", for a cut in a suggested ladder, exact?** Yes. There's a cut between
+  core radii of 0.3 and 300, since that F64 is a hair less than three tenths.
+- **Does "costs little" cover a marker in nearly all of the rows?** Only as far as any copies do.
+  Clustering takes time that grows with the square of the number of copies of one row.
 
 ## Rules that must always hold
 1. On whole-number coordinates, my neighbor counts and roles are exactly a plain version's.
@@ -28,6 +32,8 @@ SPEC.md and the tickets leave these open. Each has the answer that the package g
 11. A finite radius that's suggested to N digits can be written with N significant digits, and reads
     back as exactly the same number.
 12. No radius of a suggested ladder lies strictly inside a cut.
+13. A marker in one or two columns, or in whole rows, costs little wherever it falls and however few
+    rows have it.
 
 ## Other rules
 - Groups are numbered in the order of their lowest IDs, and lists of IDs are in rising order.
@@ -40,6 +46,8 @@ SPEC.md and the tickets leave these open. Each has the answer that the package g
   assumes that fewer than half of them are strays.
 - A reading can't be missing. NaN is refused, and a marker such as -3.4e38 is a real coordinate. A
   table with huge markers scattered over many columns may be slow.
+- Rounding noise in place of zeros is a real coordinate too, and costs little however small it is,
+  down to the limit below.
 - Distances beyond 1e150 or below 1e-150, and masses of fractional ties, have to be exact but needn't
   be fast. They're neither rescaled nor refused.
 - No points make an empty clustering.
@@ -84,7 +92,6 @@ SPEC.md and the tickets leave these open. Each has the answer that the package g
 - The ladder has 20 radii, from exactly the lowest that remains to exactly twice the highest, or the
   largest F64 if that overflows.
 - Wherever a core radius that remains is more than 1,000 times the one before, the stretch between
-  twice the lower and the higher is *cut* out. That goes by their exact values, so there's a cut from
-  0.3, which is a hair less than three tenths, to 300.
+  twice the lower and the higher is *cut* out.
 - With each cut's ends joined, each radius is the same multiple of the one before, but for rounding.
   One that falls right on a cut may be at either end of it. Repeats are dropped.

@@ -154,13 +154,19 @@ at each lower radius that gives a group, which took 1.5 times as long with group
 radii. Scores that tie take about a microsecond each, which only shows if there's a tie for every few
 points.
 
-Some tables get exact answers, but far more slowly, since their pairs are measured one at a time:
+**A marker for missing readings in one or two columns, or in whole rows, costs little,** wherever it
+falls and however few rows have it. So does rounding noise in place of zeros. With either, `Points`
+may take two or three times as long, since it gathers some points into tiles again. But rows that a
+marker fills are copies, and `cluster` takes about 0.6 s for 200,000 copies of one row, and 13 s for a
+million.
+
+Some tables get exact answers, but more slowly, since many of their pairs are measured one at a time:
 - **A huge marker for missing readings, scattered over many columns.** With -3.4e38 in one cell in a
-  thousand, 12,000 points in 64 dimensions take 1.3 s of processor time for `suggest_radius` and
-  58 s for `core_radii`, and not 12 and 30 ms. With -999999 they take 0.3 s each. So fill in such
-  cells first. A marker in just one column, or in whole rows, costs little.
-- **Distances beyond about 1e150, or below 1e-150,** or that span dozens of powers of ten in one
-  table. Near 1e160, 4,000 points take 12 s. Rescale them first.
+  thousand, the first table above takes twice as long for `suggest_radius`, and four times as long
+  for `core_radii`. With 12,000 points in 64 dimensions, it's 6 and 15 times. So fill in such cells
+  first.
+- **Distances beyond about 1e150, or below 1e-150,** or that grow steadily over dozens of powers of
+  ten in one table. Near 1e-160, 4,000 points take up to 30 s. Rescale them first.
 - **Thousands of fractional points that tie as a point's nearest,** without being copies. Readings
   that are rounded to tenths tie in a milder way, and take about twice as long for `suggest_radius`
   as the same table in whole numbers.
@@ -218,7 +224,8 @@ Indexes and ordinary sums that the compiler can't prove safe are checked too.
 **Only tested:**
 - The supposition. Comparisons of distances match big integers, from the smallest F64s to the
   largest. Comparisons of tiles match measuring each pair, with radii that are right on a distance,
-  on inputs that round as badly as they can, and on 1,000 tables of wildly mixed scales.
+  on inputs that round as badly as they can, and on 1,000 tables of wildly mixed scales. Distances
+  from a row with a huge marker match big integers too.
 - No offset overflows as it's rounded to 16 bits.
 - The whole package matches a plain integer version (tests/plain.stet), on generated whole-number
   points with copies, ties, outliers and squares too large for an F64. The optimized build is
@@ -244,7 +251,10 @@ Indexes and ordinary sums that the compiler can't prove safe are checked too.
 - The peak memory for 40,000 points on two cores is under 1,000 bytes a point, on six tables with
   thousands of neighbors or ties for each (test/memory.sh). One bit for each pair would take 2,500.
 - A marker for missing readings in one column, or in whole rows, leaves a table at most four times
-  as slow as a featureless cloud, when about half of the rows have it (test/blanks.sh). A huge one in
-  fewer than `min_points` rows can make `core_radii` and `suggest_ladder` far slower (REVIEWS.md).
+  as slow as a featureless cloud, when about half of the rows have it (test/blanks.sh).
+- On 144 drawn tables with markers in one or two columns or in whole rows, from one row to nearly
+  all, or with noise in place of zeros, the calls together take at most four times as long as on an
+  ordinary table beside each (test/markers.sh). On five large tables, that holds for each call that's
+  timed (test/odd.sh).
 - On five tables of 100,000 points that are mostly copies, the suggestion takes at most 3.5 times as
   long as with no copies (test/repeats.sh). It usually takes from half as long to 1.5 times.
