@@ -77,8 +77,8 @@ pub fn Cloud.falls_short(self, distance: Distance, place: [F64], spare: F64 = 0.
   (excess, error) = @excess(distance, place)
   if spare == 0.0 { return excess > error }
 
-  // (d + s)² - d² is s (2d + s).
-  excess > error + @with_margin(shrink * spare * (2.0 * @root_at_most(distance.square) + spare))
+  // (d + s)² - d² is s (2d + s). The second factor is shrunk, since s alone could underflow.
+  excess > error + @with_margin(spare * (shrink * (2.0 * @root_at_most(distance.square) + spare)))
 }
 
 // Returns an estimate of how much the distance's square would grow if it ended at `place`, and the

@@ -180,3 +180,9 @@ test "a distance falls short of a ball that's just behind its end, however far t
   expect cloud.falls_short(cloud.distance(0, 1), cloud.point(2), 1.99)
   expect not cloud.falls_short(cloud.distance(0, 1), cloud.point(2), 2.0)
 }
+
+test "a spare length counts even if it's too small to be shrunk" {
+  cloud = Cloud([-3.4e38, 1e-300, 2e-300], 1)
+  expect cloud.falls_short(cloud.distance(0, 1), cloud.point(2), 0.9e-300)
+  expect not cloud.falls_short(cloud.distance(0, 1), cloud.point(2), 1e-300)
+}
