@@ -29,10 +29,14 @@ fn main() {
 | `core_radii(min_points)` | The least radius at which each point is core, for choosing one yourself |
 | `neighbor_counts(radius)` | How many neighbors each point has |
 
-A point's *neighbors* are the points within the radius, including itself. A *core* point has at least
-`min_points`, and core points that are neighbors share a group. An *edge* point has fewer, but one of
-them is core. It joins its nearest core point's group, and the lower ID wins a tie. The rest are
+A point's *neighbors* are the points within the radius, including itself, its copies and any point
+that's exactly one radius away. A *core* point has at least `min_points`, and core points that are
+neighbors share a group. An *edge* point has fewer, but one of them is core. It joins its nearest core
+point's group, and of core points that are equally near, the one with the lowest ID wins. The rest are
 *strays*. Distances are Euclidean, so put your measurements on comparable scales first.
+
+Each coordinate and radius means exactly the F64 that you give. So (0.3, 0.4) is a hair more than 0.5
+from (0, 0), and `3.0.sqrt()`, which is a little less than √3, doesn't reach across a unit cube.
 
 A point's core radius is zero if it shares its place with enough copies to make `min_points`, as
 rounded readings, flags and blank rows often do. The suggestion leaves those points out, so it's zero
@@ -170,6 +174,8 @@ Some tables get exact answers, but more slowly, since many of their pairs are me
 - **Thousands of fractional points that tie as a point's nearest,** without being copies. Readings
   that are rounded to tenths tie in a milder way, and take about twice as long for `suggest_radius`
   as the same table in whole numbers.
+
+Clustering holds fewer than 2^32 points, in fewer than 2^32 - 1 dimensions, and panics beyond that.
 
 Memory grows with the input. Where points have very many neighbors, `cluster` also keeps up to one
 bit for each pair of tiles. At a million points that's 15 MB if the tiles are full, as they nearly
