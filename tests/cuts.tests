@@ -49,3 +49,17 @@ test "far outliers don't change the groups, however far off they are" (seed: u32
   found = points.cluster_ladder(points.suggest_ladder(2), 2, 3)
   expect found.groups == [[1, 2, 3], [4, 5, 6], [7, 8, 9, 10]]
 }
+
+test "outliers of every size leave no cut, and cost the loose group its place" {
+  points = on_a_line([
+    0, 1, 2, 5, 6, 7, 100, 110, 120, 130, 1e4, 1e6, 1e8, 1e10, 1e12, 1e14, 1e16, 1e18, 1e20, 1e22,
+    1e24, 1e26, 1e28, 1e30, 1e32, 1e34, 1e36, 1e38,
+  ])
+  ladder = points.suggest_ladder(2)
+  expect ladder.size == 20 and ladder[0] == 1.0 and ladder[19] == 1.9800000000000002e38
+  expect to_four_digits([ladder[1]]) == [103.7]
+
+  found = points.cluster_ladder(ladder, 2, 3)
+  expect found.groups == [[1, 2, 3], [4, 5, 6]] and found.radii == [1.0, 1.0]
+  expect found.strays == List.filled_by(22, at => 7 + at)
+}

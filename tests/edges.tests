@@ -1,7 +1,7 @@
 import dbscan { Label, Points, Role }
 import random
 import ../engine/samples { Shape }
-import ./cases { Case }
+import ./cases { Case, on_a_line }
 import ./plain
 
 test "groups, roles and strays match the plain version" (seed: u32, shape: Shape) {
@@ -69,8 +69,21 @@ test "a tie goes to the core point with the lower ID, and not to the group with 
   expect groups_around(0.0, 20, 10) == [[0, 4, 5, 6, 10], [1, 2, 3, 20]]
 }
 
+test "the smallest Int wins a tie with the largest" {
+  (smallest, largest) = (Int.min_value(), Int.max_value())
+  expect groups_around(0.0, largest, smallest) == [[smallest, 0, 4, 5, 6], [1, 2, 3, largest]]
+}
+
 test "min_points of 1 leaves no strays, and more than there are points leaves only strays" {
   points = Points([3, 1, 2], [0.0, 1.0, 9.0], 1)
   expect points.cluster(1.0, 1).groups == [[1, 3], [2]]
   expect points.cluster(F64.infinity(), each(4, Int.max_value())).strays == [1, 2, 3]
+}
+
+test "a group can have fewer than min_points members" {
+  found = on_a_line([-24, -23, -15, -9, -8, 0, 8, 9, 15, 23, 24]).cluster(9.0, 5)
+  expect found.groups == [[1, 2, 3, 4, 5], [6], [7, 8, 9, 10, 11]]
+  for label in found.labels {
+    expect label.role == if [3, 6, 9].has(label.id) { :core } else { :edge }
+  }
 }

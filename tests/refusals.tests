@@ -71,3 +71,26 @@ test "a ladder, min_points or min_size that has no meaning is refused, even with
   expect points.cluster_ladder([1.0], 0, 3) fails :bad_min_points
   expect points.cluster_ladder([1.0], 2, 0) fails :bad_min_size
 }
+
+fn refusal_of<T: Owned>(call: fn() -> T fails Problem) -> Text {
+  _ = call() catch problem { return "{problem}" }
+  "nothing was refused"
+}
+
+test "points with several faults are refused for the first" {
+  (ids, coordinates) = ([7, 7, 8], [0.0, 1.0, F64.nan()])
+  expect refusal_of(() => Points(ids, coordinates, 0)) == "points need at least one dimension"
+  expect refusal_of(() => Points(ids, coordinates, 2))
+    == "3 coordinates don't make 3 points of 2 dimensions"
+  expect refusal_of(() => Points(ids, coordinates, 1))
+    == "point 8 has a coordinate that's infinite or not a number"
+}
+
+test "a call over a ladder with several faults is refused for the first" {
+  points = on_a_line([0.0, 1.0])
+  expect refusal_of(() => points.cluster_ladder([], 0, 0)) == "the ladder needs at least one radius"
+  expect refusal_of(() => points.cluster_ladder([1.0, F64.nan()], 0, 0))
+    == "the ladder's radius at index 1 has to be finite and above zero"
+  expect refusal_of(() => points.cluster_ladder([1.0], 0, 0)) == "min_points has to be at least 1"
+  expect refusal_of(() => points.cluster_ladder([1.0], 1, 0)) == "min_size has to be at least 1"
+}

@@ -193,3 +193,13 @@ test "shuffling doesn't change the suggested ladder" (seed: u32, shape: Shape) {
     expect case.prepared(0.1).suggest_ladder(min_points) == before.suggest_ladder(min_points)
   }
 }
+
+test "README.md's first example gives two groups and a stray" {
+  coordinates: List<F64> = [0, 0, 0, 1, 1, 0, 9, 9, 9, 8, 8, 9, 40, -40]
+  points = Points([1, 2, 3, 4, 5, 6, 7], coordinates, 2)
+  radius = points.suggest_radius(3)
+  expect radius == 1.4142135623730951
+
+  found = points.cluster(radius, 3)
+  expect found.groups == [[1, 2, 3], [4, 5, 6]] and found.strays == [7]
+}
