@@ -9,12 +9,12 @@ pub data Ball { center: List<F64>, radius: F64 }
 // other.
 pub fn Ball.may_reach(self, cloud: Cloud, other: Ball, reach: F64) -> Bool {
   square = estimate_square(@center, other.center)
-  cloud.root_at_least(square) <= @radius + other.radius + reach
+  cloud.root_lower_bound(square) <= @radius + other.radius + reach
 }
 
 // Returns a length that no distance from a point in one ball to one in the other exceeds.
 pub fn Ball.farthest(self, cloud: Cloud, other: Ball) -> F64 {
-  cloud.root_at_most(estimate_square(@center, other.center)) + @radius + other.radius
+  cloud.root_upper_bound(estimate_square(@center, other.center)) + @radius + other.radius
 }
 
 // Returns roughly the mean of some places. If they're all the same, it's exactly that place.

@@ -39,9 +39,9 @@ pub fn Cloud.distance(self, from: Size, to: Size) -> Distance {
 
 // Given an estimated square, these two return a little more and a little less than the real length.
 // The margin also covers a few additions of lengths.
-pub fn Cloud.root_at_most(self, square: F64) -> F64 { @with_margin(square).sqrt() }
+pub fn Cloud.root_upper_bound(self, square: F64) -> F64 { @with_margin(square).sqrt() }
 
-pub fn Cloud.root_at_least(self, square: F64) -> F64 {
+pub fn Cloud.root_lower_bound(self, square: F64) -> F64 {
   max(min(square, F64.max_value()) * (1.0 - @margin()) - F64.smallest_normal(), 0.0).sqrt()
 }
 
@@ -78,7 +78,8 @@ pub fn Cloud.falls_short(self, distance: Distance, place: [F64], spare: F64 = 0.
   if spare == 0.0 { return excess > error }
 
   // (d + s)² - d² is s (2d + s). The second factor is shrunk, since s alone could underflow.
-  excess > error + @with_margin(spare * (shrink * (2.0 * @root_at_most(distance.square) + spare)))
+  excess
+    > error + @with_margin(spare * (shrink * (2.0 * @root_upper_bound(distance.square) + spare)))
 }
 
 // Returns an estimate of how much the distance's square would grow if it ended at `place`, and the

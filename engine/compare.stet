@@ -116,7 +116,7 @@ inline fn lanes_near(cloud: Cloud, tile: Tile, ball: Ball, reach: F64) -> u64 {
 
   var near: u64 = 0
   for lane, point in tile.points {
-    apart = cloud.root_at_least(estimate_square(cloud.point(point), ball.center))
+    apart = cloud.root_lower_bound(estimate_square(cloud.point(point), ball.center))
     near |= u64(apart <= farthest) << lane
   }
 
@@ -125,7 +125,7 @@ inline fn lanes_near(cloud: Cloud, tile: Tile, ball: Ball, reach: F64) -> u64 {
 
 // Returns false only if all of a tile's points are farther than `reach` from a ball.
 pub fn Comparison.may_reach(edit self, cloud: Cloud, tile: Tile, ball: Ball, reach: F64) -> Bool {
-  apart = cloud.root_at_least(estimate_square(tile.ball.center, ball.center))
+  apart = cloud.root_lower_bound(estimate_square(tile.ball.center, ball.center))
   farthest = ball.radius + reach
   if apart > tile.ball.radius + farthest { return false }
 

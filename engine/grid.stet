@@ -40,7 +40,7 @@ pub inline fn Extent.include(edit self, place: [F64], center: [F64]) {
 pub inline fn Extent.cell(self, cloud: Cloud) -> F64 {
   // Rounding adds at most half a cell to a coordinate, and at most doubles it.
   room = max(max_length - 1.0 - F64(cloud.dimensions).sqrt() / 2.0, max_length / 2.0 - 1.0)
-  max(cloud.root_at_most(@square) / room, @widest / max_coordinate)
+  max(cloud.root_upper_bound(@square) / room, @widest / max_coordinate)
 }
 
 // Adding this rounds a small F64 to a whole number, which is then the low bits of the sum.
@@ -78,7 +78,7 @@ pub inline fn round_into(edit cells: [i16], place: [F64], center: [F64], cell: F
 // Returns a length that's more than rounding moved an offset, given what `round_into` returned.
 pub inline fn error(cloud: Cloud, cell: F64, moved: F64) -> F64 {
   // The last term is far more than the floats in `round_into` can be off by.
-  cell * (cloud.root_at_most(moved) + 1e-6)
+  cell * (cloud.root_upper_bound(moved) + 1e-6)
 }
 
 // How far it moved is measured from the number that's stored. So if that ever wrapped, the error

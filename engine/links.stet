@@ -165,7 +165,7 @@ pub fn join(
 }
 
 // How many chains there are, and the color of each.
-data Chains { count: Size, tints: ProofOnly<List<Int>> }
+data ChainSet { count: Size, tints: ProofOnly<List<Int>> }
 
 // Two chains that turn out to be one.
 type Link = (Size, Size)

@@ -71,12 +71,12 @@ fn Findings.measure_within(self, cloud: Cloud, home: Tile, lane: Lane, cap: F64)
 }
 
 // Space that's reused from one search to the next. No search looks farther than `cap`.
-pub type Searcher { rank: Size, cap: F64, found: Comparison, halves: [Tally; 2] }
+pub type Searcher { rank: Size, cap: F64, found: Comparison, halves: [Shortlist; 2] }
 
 pub fn Searcher.new(cloud: Cloud, rank: Size, cap: F64) -> Searcher {
   require rank >= 1
 
-  Searcher { rank, cap, found: Comparison(cloud), halves: [Tally(), Tally()] }
+  Searcher { rank, cap, found: Comparison(cloud), halves: [Shortlist(), Shortlist()] }
 }
 
 // Short lists that are longer than this in all, as ties can make them, aren't kept for later.
@@ -113,7 +113,7 @@ pub simd fn Searcher.run(
   var limits = [F32(0); lanes], reach = @set_limits(scale, edit limits), copies = Copies {}
   for (square, t) in queue {
     rows = space.tiles[t]
-    if cloud.root_at_least(square) > home.ball.radius + rows.ball.radius + reach { continue }
+    if cloud.root_lower_bound(square) > home.ball.radius + rows.ball.radius + reach { continue }
     if rows.is_one_place and not copies.admit(cloud, rows, @rank) { continue }
     if @found.run(cloud, scale, rows, rows.present, home, limits, reach) == 0 { continue }
 
@@ -122,7 +122,7 @@ pub simd fn Searcher.run(
     }
 
     is_speck = rows.ball.radius < compare.finest_share * (square.sqrt() + home.ball.radius)
-    if is_speck and @halves.any(tally => tally.is_swamped(@rank)) {
+    if is_speck and @halves.any(shortlist => shortlist.is_swamped(@rank)) {
       return @run_by_measuring(space, home, wanted, queue)
     }
 
@@ -224,7 +224,11 @@ inline fn Searcher.set_limits(self, scale: F64, edit limits: compare.Row) -> F64
   for side in 0..2 {
     for k in 0..half {
       square = @halves[side].ceilings[k]
-      lengths[half * side + k] = if square >= 0.0 { root_at_most(square) } else { compare.unwanted }
+      lengths[half * side + k] = if square >= 0.0 {
+        root_upper_bound(square)
+      } else {
+        compare.unwanted
+      }
     }
   }
 
@@ -235,20 +239,20 @@ inline fn Searcher.set_limits(self, scale: F64, edit limits: compare.Row) -> F64
 
 // These two return a little more and a little less than a root. An F64 holds an F32's square
 // exactly. The 1e-44 is for squares that underflow, and every tolerance is far more than that.
-inline fn root_at_most(square: F32) -> F32 {
+inline fn root_upper_bound(square: F32) -> F32 {
   claim if 0.0 <= square <= F32.max_value() { F64(result) * F64(result) >= F64(square) - 1e-44 }
 
   1.000001 * square.sqrt()
 }
 
-inline fn root_at_least(square: F32) -> F32 {
+inline fn root_lower_bound(square: F32) -> F32 {
   claim if 0.0 <= square <= F32.max_value() { F64(result) * F64(result) <= F64(square) + 1e-44 }
 
   0.999999 * square.sqrt()
 }
 
 // The search so far, for half of a tile's lanes.
-type Tally {
+type Shortlist {
   // Each lane has `rank` points whose squares are at most this, unless it's still the cap's. It's
   // negative for a lane that's unwanted, or that has `rank` copies.
   ceilings: HalfRow,
@@ -274,11 +278,11 @@ inline fn Meeting.low(self, k: Int) -> F32 {
 // Up to this rank, ceilings are kept up to date by insertion. Above it, they're found in reviews.
 const largest_sorted_rank = 64
 
-fn Tally.new() -> Tally {
-  Tally { ceilings: [F32(0); half], lowest: [], met: [], next_review: 0, has_copies: 0 }
+fn Shortlist.new() -> Shortlist {
+  Shortlist { ceilings: [F32(0); half], lowest: [], met: [], next_review: 0, has_copies: 0 }
 }
 
-inline fn Tally.start(edit self, rank: Size, ceiling: F32, wanted: u32) {
+inline fn Shortlist.start(edit self, rank: Size, ceiling: F32, wanted: u32) {
   for k in 0..half {
     @ceilings[k] = if (wanted >> k) & 1 != 0 { ceiling } else { -1.0 }
   }
@@ -291,7 +295,7 @@ inline fn Tally.start(edit self, rank: Size, ceiling: F32, wanted: u32) {
 }
 
 // Takes in the rows that a comparison found for this half of the tile `home`.
-inline fn Tally.take_in(
+inline fn Shortlist.take_in(
   edit self,
   cloud: Cloud,
   home: Tile,
@@ -321,7 +325,7 @@ inline fn Tally.take_in(
 
 // Returns whether it holds far more points than its lanes would need, if their estimates were
 // sharp.
-inline fn Tally.is_swamped(self, rank: Size) -> Bool { @met.size > 2 * half * rank + 4096 }
+inline fn Shortlist.is_swamped(self, rank: Size) -> Bool { @met.size > 2 * half * rank + 4096 }
 
 inline fn insert(edit lowest: [HalfRow], highs: HalfRow) {
   var carried = highs
@@ -333,7 +337,7 @@ inline fn insert(edit lowest: [HalfRow], highs: HalfRow) {
 }
 
 // Stops the lanes that have enough copies, and forgets the points that no lane needs.
-simd fn Tally.review(edit self, cloud: Cloud, home: Tile, side: Int, rank: Size) {
+simd fn Shortlist.review(edit self, cloud: Cloud, home: Tile, side: Int, rank: Size) {
   require 0 <= side <= 1
 
   if @lowest.is_empty() { @lower_ceilings(rank) }
@@ -360,7 +364,7 @@ simd fn Tally.review(edit self, cloud: Cloud, home: Tile, side: Int, rank: Size)
 }
 
 // Finds each lane's `rank`th lowest upper bound, a bit at a time from the top.
-simd fn Tally.lower_ceilings(edit self, rank: Size) {
+simd fn Shortlist.lower_ceilings(edit self, rank: Size) {
   var bits = [u32(0); half]
   for place in reverse 0..31 {
     var trials = [F32(0); half], below = [u32(0); half]
@@ -383,7 +387,7 @@ simd fn Tally.lower_ceilings(edit self, rank: Size) {
 const infinite_bits = u32(0x7f80_0000)
 
 // Writes this half's bounds and short lists.
-inline fn Tally.report(edit self, scale: F64, side: Int, rank: Size, edit findings: Findings) {
+inline fn Shortlist.report(edit self, scale: F64, side: Int, rank: Size, edit findings: Findings) {
   require 0 <= side <= 1
 
   if @lowest.is_empty() { @lower_ceilings(rank) }
@@ -415,13 +419,13 @@ inline fn Tally.report(edit self, scale: F64, side: Int, rank: Size, edit findin
     unlisted = if (@has_copies >> k) & 1 != 0 { 0.0 } else { F64.infinity() }
     is_listed = (listed >> k) & 1 != 0
     findings.lows[lane] = if is_listed {
-      F64(root_at_least(floors[k])) * per_unit
+      F64(root_lower_bound(floors[k])) * per_unit
     } else {
       unlisted
     }
 
     findings.highs[lane] = if is_listed {
-      F64(root_at_most(ceilings[k])) * per_unit
+      F64(root_upper_bound(ceilings[k])) * per_unit
     } else {
       unlisted
     }

@@ -4,7 +4,7 @@ import ./ball { Ball }
 import ./cloud { Cloud, estimate_square }
 import ./tile { Tile }
 
-const most_tiles = 16
+const most_tiles_in_patch = 16
 
 pub data Patch { start: Size, end: Size, ball: Ball }
 
@@ -28,7 +28,7 @@ pub fn of_tiles(cloud: Cloud, tiles: [Tile]) -> List<Patch> {
     }
 
     if end == tiles.size
-        or end - start == most_tiles
+        or end - start == most_tiles_in_patch
         or not are_alike(tiles[end - 1].ball, tiles[end].ball) {
       runs.push((start, end))
       start = end

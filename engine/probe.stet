@@ -90,7 +90,7 @@ fn Reach.new(space: Space, asked: F64) -> Reach {
 
 // Returns a little less than a square. The 1e-44 is for those that underflow, and every
 // comparison's tolerance is far more than that.
-inline fn square_at_most(length: F64) -> F32 {
+inline fn square_lower_bound(length: F64) -> F32 {
   claim if 0.0 <= length <= 1e19 { F64(result) <= 0.9999991 * (length * length) + 1e-44 }
 
   F32(0.999999 * length * length)
@@ -205,7 +205,7 @@ simd fn Probe.confirm(
   columns: Tile,
   later: u64,
 ) -> u64 {
-  sure_below = square_at_most(min(@reach.radius * scale, 1e19)) - @found.tolerance
+  sure_below = square_lower_bound(min(@reach.radius * scale, 1e19)) - @found.tolerance
   var matched: u64 = 0, measured: u64 = 0, beyond: u64 = 0
   each_lane(hopeful, row => {
     // In a tile that's all one place, what's measured for one point holds for the rest.

@@ -42,7 +42,7 @@ pub fn Ranking.offer(edit self, cloud: Cloud, point: Size) {
 // Offers all of a tile's points, unless it's plain that none would be kept.
 pub fn Ranking.offer_tile(edit self, cloud: Cloud, edit found: Comparison, tile: Tile) {
   (place, center) = (cloud.point(@from), tile.ball.center[..])
-  if cloud.root_at_least(estimate_square(place, center)) > tile.ball.radius + @cap { return }
+  if cloud.root_lower_bound(estimate_square(place, center)) > tile.ball.radius + @cap { return }
 
   if @too_far is some(far) {
     if cloud.falls_short(far, center, tile.ball.radius) { return }

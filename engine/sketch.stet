@@ -26,7 +26,7 @@ pub fn of_points(coordinates: [F64], dimensions: Int) -> Drawing? {
   if size == 0 { return Drawing { sketches: [], scale: 1.0 } }
 
   sample = sample_of(size, point => coordinates.chunk(point, dimensions).list())
-  scale = scale_for(sample)
+  scale = scale_of_sample(sample)
   weights = weights_for(dimensions, scale)
   center = center_of(sample, weights)
   var sketches = List.filled(size, [F32(0); width])
@@ -56,7 +56,7 @@ pub fn of_some(cloud: Cloud, points: [Size], round: Size) -> Drawing {
 
   columns = List.filled_by(cloud.dimensions, at => column_at(at, cloud.dimensions, round))
   sample = sample_of(points.size, at => rearranged(cloud.point(points[at]), columns))
-  scale = scale_for(sample)
+  scale = scale_of_sample(sample)
   weights = weights_for(cloud.dimensions, scale)
   center = center_of(sample, weights)
   sketches = parallel.map(points, point => {
@@ -100,7 +100,7 @@ fn sample_of(size: Size, place: fn(Size) -> List<F64>) -> List<List<F64>> {
 }
 
 // Multiplying by this brings a typical distance to about 1, where an F32 has room to square it.
-fn scale_for(sample: [List<F64>]) -> F64 {
+fn scale_of_sample(sample: [List<F64>]) -> F64 {
   rows = List.filled_by(sample.size, at => squares_to_next_few(sample, at))
   apart = rows.flatten().sorted()
   if apart.is_empty() { return 1.0 }

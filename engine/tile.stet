@@ -72,7 +72,7 @@ pub simd fn Tile.new(cloud: Cloud, take points: List<Size>) -> Tile {
   Tile {
     present: masks.bitmask_x64(lane => lane < points.size),
     points,
-    ball: Ball { center, radius: cloud.root_at_most(extent.square) },
+    ball: Ball { center, radius: cloud.root_upper_bound(extent.square) },
     is_one_place: extent.widest == 0.0,
     is_whole: are_whole,
     cell,

@@ -11,7 +11,7 @@ fn dropped_links(
   pieces: [List<Piece>],
   first: Size,
   shares: Size,
-  chains: Chains,
+  chains: ChainSet,
   truth: ProofOnly<Truth>,
 ) -> List<Link> {
   spec is_sound = truth.is_of(space, radius)
@@ -114,7 +114,7 @@ fn Linker.link_tiles(
   pieces: [List<Piece>],
   a: Size,
   b: Size,
-  chains: Chains,
+  chains: ChainSet,
   truth: ProofOnly<Truth>,
 ) {
   spec is_sound = (old self).is_sound(space, pieces, chains, truth)
@@ -154,7 +154,7 @@ fn Linker.link_lanes(
   a: Size,
   rows: u64,
   b: Size,
-  chains: Chains,
+  chains: ChainSet,
   truth: ProofOnly<Truth>,
 ) {
   spec is_sound = (old self).is_sound(space, pieces, chains, truth)
@@ -193,7 +193,13 @@ fn Linker.link_lanes(
   }
 }
 
-inline fn Joins.add_reached(edit self, chain: Size, reached: u64, others: [Piece], chains: Chains) {
+inline fn Joins.add_reached(
+  edit self,
+  chain: Size,
+  reached: u64,
+  others: [Piece],
+  chains: ChainSet,
+) {
   spec is_sound =
     respects(chains.tints, old @links) and match_tint(others, reached, chains.tints, chain)
   claim only_grew(old @sets, @sets)

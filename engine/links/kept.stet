@@ -128,7 +128,7 @@ simd fn kept_links(
   record: Record,
   t: Size,
   pieces: [List<Piece>],
-  chains: Chains,
+  chains: ChainSet,
   truth: ProofOnly<Truth>,
 ) -> List<Link> {
   spec is_sound =
@@ -160,7 +160,7 @@ inline fn link_block(
   block: Block,
   t: Size,
   pieces: [List<Piece>],
-  chains: Chains,
+  chains: ChainSet,
   truth: ProofOnly<Truth>,
 ) {
   spec is_sound = truth.suits(pieces, chains)
@@ -211,7 +211,7 @@ inline fn add_links(
   chain: Size,
   reached: u64,
   others: [Piece],
-  chains: Chains,
+  chains: ChainSet,
 ) {
   spec is_sound =
     respects(chains.tints, old links) and match_tint(others, reached, chains.tints, chain)

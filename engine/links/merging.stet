@@ -3,7 +3,7 @@
 part of links
 
 // Makes each piece a chain of its own.
-fn number(edit pieces: [List<Piece>], truth: ProofOnly<Truth>) -> Chains {
+fn number(edit pieces: [List<Piece>], truth: ProofOnly<Truth>) -> ChainSet {
   spec were_right = every t, own in old pieces { truth.are_own_pieces(t, own) }
   proved require pieces.size == truth.cores.size
   proved require every t, own in pieces { divide(own, truth.cores[t]) }
@@ -32,7 +32,7 @@ fn number(edit pieces: [List<Piece>], truth: ProofOnly<Truth>) -> Chains {
     count += pieces[t].size
   }
 
-  Chains { count, tints: proof_only(tints) }
+  ChainSet { count, tints: proof_only(tints) }
 }
 
 inline fn number_from(edit own: [Piece], first: Size) {
@@ -44,12 +44,12 @@ inline fn number_from(edit own: [Piece], first: Size) {
 }
 
 // The chains after a merge, and the one that each of the earlier ones became.
-data Merger { chains: Chains, numbers: List<Size> }
+data Merger { chains: ChainSet, numbers: List<Size> }
 
 // Numbers the chains afresh. A tile is left with one piece for each of its chains.
 fn merge(
   edit pieces: [List<Piece>],
-  chains: Chains,
+  chains: ChainSet,
   links: [List<Link>],
   truth: ProofOnly<Truth>,
 ) -> Merger {
@@ -68,7 +68,7 @@ fn merge(
   merger
 }
 
-fn renumber(chains: Chains, links: [List<Link>]) -> Merger {
+fn renumber(chains: ChainSet, links: [List<Link>]) -> Merger {
   spec are_sound = every found in links { respects(chains.tints, found) }
   claim result.numbers.size == chains.count
     and every number in result.numbers { number < result.chains.count }
@@ -101,10 +101,10 @@ fn renumber(chains: Chains, links: [List<Link>]) -> Merger {
     }
   }
 
-  Merger { chains: Chains { count, tints: proof_only(tints) }, numbers }
+  Merger { chains: ChainSet { count, tints: proof_only(tints) }, numbers }
 }
 
-fn unite(chains: Chains, links: [List<Link>]) -> UnionFind {
+fn unite(chains: ChainSet, links: [List<Link>]) -> UnionFind {
   spec are_sound = every found in links { respects(chains.tints, found) }
   claim every found in links {
     every link in found {

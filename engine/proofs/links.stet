@@ -170,7 +170,7 @@ spec fn Truth.is_of(self, space: Space, radius: F64) -> Bool {
   identical(@space, space) and identical(@radius, radius) and is_exact(space, radius)
 }
 
-spec fn Truth.suits(self, pieces: [List<Piece>], chains: Chains) -> Bool {
+spec fn Truth.suits(self, pieces: [List<Piece>], chains: ChainSet) -> Bool {
   @is_colored() and fit(pieces, @cores, chains.count) and @is_tinted(pieces, chains.tints)
 }
 
@@ -178,7 +178,7 @@ spec fn Linker.is_sound(
   self,
   space: Space,
   pieces: [List<Piece>],
-  chains: Chains,
+  chains: ChainSet,
   truth: Truth,
 ) -> Bool {
   truth.is_of(space, @probe.reach.asked)
@@ -213,7 +213,7 @@ spec fn match_tint(others: [Piece], reached: u64, tints: [Int], chain: Int) -> B
 proof fn reached_match(
   truth: Truth,
   pieces: [List<Piece>],
-  chains: Chains,
+  chains: ChainSet,
   a: Int,
   at: Int,
   b: Int,
