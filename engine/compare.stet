@@ -5,32 +5,19 @@
 //
 // Before that, s·a and s·b say where each point lies along the line between the centers, and a row
 // that's too far along it from all the columns is dropped.
-//
-// An F32 here is a length times a scale, or the square of one. No one scale suits a table whose
-// parts are of very different sizes, so each comparison is given its own.
 
 import masks
 import ./ball { Ball }
 import ./bytes
 import ./cloud { Cloud, estimate_square }
-import ./dots
-import ./grid { Extent }
-import ./tile { Lane, Sums, Tile, each_lane, half, lanes }
+import ./estimates { finest_share, fits_f32, float_share, least_square, telling_dimensions }
+import ./lanewise { Row, largest_of_half, smaller }
+import ./shift { Shift, Side }
+import ./tile { Lane, Tile, each_lane, half, lanes }
 import ./words
-
-// A number for each lane.
-pub type Row = [F32; lanes]
 
 // The limit of a column that isn't wanted.
 pub const unwanted = -F32.infinity()
-
-// Estimates can't tell apart lengths that are under this share of the span of two tiles.
-pub const finest_share = 1e-3
-
-// Returns a scale for lengths of about this one, and up to 1e18 times as much. It only affects how
-// many pairs are too close to call. Beyond these bounds they all are, since their squares overflow
-// or underflow.
-pub fn scale_for(length: F64) -> F64 { (1.0 / length).clamp(1e-150, 1e150) }
 
 // Returns a limit that's a little more than a length.
 pub fn limit_for(scale: F64, length: F64) -> F32 {
@@ -123,70 +110,6 @@ inline fn lanes_near(cloud: Cloud, tile: Tile, ball: Ball, reach: F64) -> u64 {
   near
 }
 
-// Returns false only if all of a tile's points are farther than `reach` from a ball.
-pub fn Comparison.may_reach(edit self, cloud: Cloud, tile: Tile, ball: Ball, reach: F64) -> Bool {
-  apart = cloud.root_lower_bound(estimate_square(tile.ball.center, ball.center))
-  farthest = ball.radius + reach
-  if apart > tile.ball.radius + farthest { return false }
-
-  // A wide tile is mostly empty, so it's worth looking at each point.
-  if tile.ball.radius <= farthest { return true }
-
-  usual_square = apart * apart + 0.7 * tile.ball.radius * tile.ball.radius
-  if telling_dimensions(cloud, usual_square, farthest) is some(dimensions)
-      and not @has_point_near(dimensions, cloud, tile, ball.center, farthest) {
-    return false
-  }
-
-  @has_point_near(cloud.dimensions, cloud, tile, ball.center, farthest)
-}
-
-// Returns false only if the first dimensions put all of a tile's points beyond `reach` of a place.
-simd fn Comparison.has_point_near(
-  edit self,
-  dimensions: Size,
-  cloud: Cloud,
-  tile: Tile,
-  place: [F64],
-  reach: F64,
-) -> Bool {
-  scale = scale_for(tile.ball.radius)
-  shift = Shift(cloud, scale, tile.ball.center[..dimensions], place[..dimensions], edit @shift)
-  error = (tile.error + shift.error) * scale
-  span = shift.length + tile.ball.radius * scale + error
-  if not fits_f32(span, tile.cell * scale) { return true }
-
-  farthest = reach * scale + error
-  ceiling = F32(1.00001 * farthest * farthest + float_share * span * span + least_square)
-  squares = tile.with_words(
-    dimensions,
-    steps => Side.of_words(cloud, scale, tile, steps, @shift, shift, 1.0),
-  ).squares
-  masks.bitmask_x64(k => squares[k] <= ceiling) & tile.present != 0
-}
-
-// Returns a bound on how much nearer to a place any of a tile's points is than its center. That's
-// often far less than its radius, since little of a tile's width lies along any one line.
-pub simd fn Comparison.lead_toward(edit self, cloud: Cloud, tile: Tile, place: [F64]) -> F64 {
-  (dimensions, radius) = (cloud.dimensions, tile.ball.radius)
-  scale = scale_for(radius)
-  shift = Shift(cloud, scale, tile.ball.center[..dimensions], place, edit @shift)
-  if not (0.0 < shift.length < F64.infinity() and fits_f32(radius * scale, tile.cell * scale)) {
-    return radius
-  }
-
-  along = tile.with_words(
-    dimensions,
-    steps => Side.of_words(cloud, scale, tile, steps, @shift, shift, 1.0),
-  ).along
-  var lead = F32(0)
-  for k in 0..lanes { lead = larger(lead, -along[k]) }
-
-  // Rounding the shift turns it by at most twice its error over its length.
-  turn = 2.0 * (shift.error * scale) / shift.length
-  min(radius, F64(lead) / scale + tile.error + (turn + float_share) * (radius + tile.error))
-}
-
 // Compares a tile with itself. A row may lack the candidates that come after it, which have it.
 pub fn Comparison.run_within(
   edit self,
@@ -206,15 +129,6 @@ pub fn Comparison.run_within(
     limits,
     reach,
   )
-}
-
-// More dimensions can only add to a distance. So if points are usually far beyond reach, as strays
-// are, a few dimensions may show that they all are. Returns how many should, if it's worth a try.
-fn telling_dimensions(cloud: Cloud, usual_square: F64, reach: F64) -> Size? {
-  // The length of n normal numbers is seldom more than 3 below the root of n.
-  root = reach * (F64(cloud.dimensions) / usual_square).sqrt() + 3.0
-  dimensions = (root * root).to_int_clamped(1, cloud.dimensions).round_up(16)
-  if 2 * dimensions <= cloud.dimensions { dimensions } else { none }
 }
 
 // Does `run`'s work as if there were only so many dimensions. Each half of the columns has its own
@@ -257,8 +171,8 @@ simd fn Comparison.run_on_words(
     edit @shift,
   )
   rows.with_words(dimensions, row_steps => columns.with_words(dimensions, column_steps => {
-    from = Side.of_words(cloud, scale, rows, row_steps, @shift, shift, 1.0)
-    to = Side.of_words(cloud, scale, columns, column_steps, @shift, shift, -1.0)
+    from = Side.of_words(cloud, rows, row_steps, @shift, shift, 1.0)
+    to = Side.of_words(cloud, columns, column_steps, @shift, shift, -1.0)
     plan = Plan.of(scale, rows, from, columns, to, shift, limits, reach)
       else return @give_up(wanted[0] | wanted[1], columns, limits)
 
@@ -292,8 +206,8 @@ simd fn Comparison.run_on_bytes(
     edit @shift,
     edit @byte_shift,
   )
-  from = Side(scale, rows, rows.lengths, a.dots_with(@byte_shift), shift, 1.0)
-  to = Side(scale, columns, columns.lengths, b.dots_with(@byte_shift), shift, -1.0)
+  from = Side(rows, rows.lengths, a.dots_with(@byte_shift), shift, 1.0)
+  to = Side(columns, columns.lengths, b.dots_with(@byte_shift), shift, -1.0)
   @carry_out(
     try Plan.of(scale, rows, from, columns, to, shift, limits, reach),
     wanted,
@@ -326,7 +240,7 @@ inline fn Plan.of(
   limits: Row,
   reach: F64,
 ) -> Plan? {
-  error = (rows.error + columns.error + shift.error) * scale
+  error = (rows.error + columns.error) * scale + shift.error
   span = shift.length + (rows.ball.radius + columns.ball.radius) * scale + error
   if not fits_f32(span, max(rows.cell, columns.cell) * scale) { return none }
 
@@ -358,16 +272,6 @@ inline fn Plan.of(
   factor = F32(-2.0 * (rows.cell * scale) * (columns.cell * scale))
   Plan { hopeful, rows: from.squares, columns: own, factor, tolerance, ceilings }
 }
-
-// Up to here an F32 can hold every term. No term is rounded more than 32 times, each time by at
-// most 2^-24 of the span's square, or by far less than `least_square` if it underflows.
-const longest_span = 1e18
-const float_share = 2e-6
-const least_square = 1e-30
-
-// A tile of bytes has cells of 1 even if its points are all copies, so a cell can be far longer
-// than the span. Its square would then be infinite, and that times a sum of zero is a NaN.
-inline fn fits_f32(span: F64, cell: F64) -> Bool { span < longest_span and cell < longest_span }
 
 // Makes every pair a candidate.
 fn Comparison.give_up(edit self, wanted: u64, columns: Tile, limits: Row) -> u64 {
@@ -457,125 +361,4 @@ inline fn Comparison.record<height>(
 
     @hits[side][at] = hits
   }
-}
-
-pub inline fn largest_of_half(row: Row, side: Int) -> F32 {
-  require 0 <= side <= 1
-
-  var sixteen = [F32(0); 16], eight = [F32(0); 8], four = [F32(0); 4]
-  for k in 0..16 {
-    sixteen[k] = larger(row[half * side + k], row[half * side + 16 + k])
-  }
-
-  for k in 0..8 { eight[k] = larger(sixteen[k], sixteen[k + 8]) }
-  for k in 0..4 { four[k] = larger(eight[k], eight[k + 4]) }
-  larger(larger(four[0], four[2]), larger(four[1], four[3]))
-}
-
-pub inline fn smaller(a: F32, b: F32) -> F32 {
-  if a < b { a } else { b }
-}
-
-pub inline fn larger(a: F32, b: F32) -> F32 {
-  if a > b { a } else { b }
-}
-
-// One center's offset from another, rounded to a grid. The cell and the length are scaled.
-data Shift { cell: F64, length: F64, error: F64 }
-
-inline fn Shift.new(cloud: Cloud, scale: F64, to: [F64], from: [F64], edit cells: [i16]) -> Shift {
-  claim dots.is_short(dots.of_words(cells), to.size.round_up(2))
-
-  var extent = Extent {}
-  extent.include(to, from)
-  cell = extent.cell(cloud)
-  if not cell.is_finite() {
-    cells.fill(0)
-    _ = words.checked_length(cells, to.size.round_up(2))
-    return Shift { cell, length: cell, error: cell }
-  }
-
-  Shift.on_grid(cloud, scale, to, from, cell, edit cells)
-}
-
-// Returns none if a coordinate of the offset is too large for a byte.
-inline fn Shift.in_bytes(
-  cloud: Cloud,
-  scale: F64,
-  to: [F64],
-  from: [F64],
-  edit cells: [i16],
-  edit narrow: [i8],
-) -> Shift? {
-  var extent = Extent {}
-  extent.include(to, from)
-  if not (extent.widest <= bytes.widest and extent.cell(cloud) <= 1.0) { return none }
-
-  shift = Shift.on_grid(cloud, scale, to, from, 1.0, edit cells)
-  for d, x in cells[..to.size] { narrow[d] = i8(x) }
-  shift
-}
-
-inline fn Shift.on_grid(
-  cloud: Cloud,
-  scale: F64,
-  to: [F64],
-  from: [F64],
-  cell: F64,
-  edit cells: [i16],
-) -> Shift {
-  claim dots.is_short(dots.of_words(cells), to.size.round_up(2))
-
-  moved = grid.round_into(edit cells, to, from, cell)
-  if to.size % 2 == 1 { cells[to.size] = 0 }
-  square = words.checked_length(cells, to.size.round_up(2))
-  Shift {
-    cell: cell * scale,
-    length: cell * scale * F64(square).sqrt(),
-    error: grid.error(cloud, cell, moved),
-  }
-}
-
-// For each of a tile's points, its squared distance from the other center, and how far it is from
-// its own in the direction away from that one.
-data Side { squares: Row, along: Row }
-
-// `steps` are the tile's first few, or all of them, and `cells` are the shift's.
-inline fn Side.of_words(
-  cloud: Cloud,
-  scale: F64,
-  tile: Tile,
-  steps: [words.Step],
-  cells: [i16],
-  shift: Shift,
-  sign: F64,
-) -> Side {
-  lengths = if 2 * steps.size >= cloud.dimensions { tile.lengths } else { words.lengths(steps) }
-  Side(scale, tile, lengths, words.dots_with(steps, cells), shift, sign)
-}
-
-// `products` are the dot products with the shift. The sign is 1 if that points to this tile's
-// center, and -1 if it points away.
-inline fn Side.new(
-  scale: F64,
-  tile: Tile,
-  lengths: Sums,
-  products: Sums,
-  shift: Shift,
-  sign: F64,
-) -> Side {
-  cell = tile.cell * scale
-  per_length = F32(cell * cell)
-  per_dot = F32(2.0 * sign * shift.cell * cell)
-  along_per_dot =
-    F32(if shift.length > 0.0 { sign * cell * (shift.cell / shift.length) } else { 0.0 })
-  between = F32(shift.length * shift.length)
-  var side = Side { squares: [F32(0); lanes], along: [F32(0); lanes] }
-  for k in 0..lanes {
-    side.squares[k] =
-      F32(products[k]).mul_add(per_dot, F32(lengths[k]).mul_add(per_length, between))
-    side.along[k] = F32(products[k]) * along_per_dot
-  }
-
-  side
 }

@@ -7,7 +7,10 @@
 import masks
 import parallel
 import ./cloud { Cloud, estimate_square }
-import ./compare { Comparison, larger, smaller }
+import ./compare { Comparison }
+import ./estimates
+import ./lanewise { Row, larger, largest_of_half, smaller }
+import ./lookout { Lookout }
 import ./ranking { Ranking }
 import ./space { Space }
 import ./tile { Lane, Tile, bit, each_lane, half, lanes }
@@ -104,7 +107,7 @@ pub simd fn Searcher.run(
   var queue = near.map(t => (estimate_square(home.ball.center, space.tiles[t].ball.center), t))
   queue.sort_by(((square, _)) => square)
 
-  scale = compare.scale_for(length_to_enough(space, home, queue, @rank))
+  scale = estimates.scale_for(length_to_enough(space, home, queue, @rank))
   limit = compare.limit_for(scale, @cap)
   for side in 0..2 {
     @halves[side].start(@rank, limit * limit, u32.wrap(wanted >> (half * side)))
@@ -121,7 +124,7 @@ pub simd fn Searcher.run(
       @halves[side].take_in(cloud, home, side, @found, rows, @rank)
     }
 
-    is_speck = rows.ball.radius < compare.finest_share * (square.sqrt() + home.ball.radius)
+    is_speck = rows.ball.radius < estimates.finest_share * (square.sqrt() + home.ball.radius)
     if is_speck and @halves.any(shortlist => shortlist.is_swamped(@rank)) {
       return @run_by_measuring(space, home, wanted, queue)
     }
@@ -154,9 +157,11 @@ fn Searcher.run_by_measuring(
   // A few lanes go through the tiles together, so that each point is fetched just once for them.
   measured = parallel.filled_by(chosen.size.ceil_div(8), part => {
     var rankings = chosen.chunk_up_to(part, 8).map(lane => Ranking(home.points[lane], @rank, @cap))
-    var found = Comparison(space.cloud)
+    var lookout = Lookout(space.cloud)
     for (_, t) in queue {
-      for edit ranking in rankings { ranking.offer_tile(space.cloud, edit found, space.tiles[t]) }
+      for edit ranking in rankings {
+        ranking.offer_tile(space.cloud, edit lookout, space.tiles[t])
+      }
     }
 
     rankings.map(ranking => ranking.radius(space.cloud))
@@ -219,7 +224,7 @@ fn Findings.close(edit self, cloud: Cloud, home: Tile, cap: F64) {
 }
 
 // Returns the length that the largest limit is for. It's negative if no lane is still searching.
-inline fn Searcher.set_limits(self, scale: F64, edit limits: compare.Row) -> F64 {
+inline fn Searcher.set_limits(self, scale: F64, edit limits: Row) -> F64 {
   var lengths = [F32(0); lanes]
   for side in 0..2 {
     for k in 0..half {
@@ -233,8 +238,7 @@ inline fn Searcher.set_limits(self, scale: F64, edit limits: compare.Row) -> F64
   }
 
   limits = lengths
-  1.000001 * F64(max(compare.largest_of_half(lengths, 0), compare.largest_of_half(lengths, 1)))
-    / scale
+  1.000001 * F64(max(largest_of_half(lengths, 0), largest_of_half(lengths, 1))) / scale
 }
 
 // These two return a little more and a little less than a root. An F64 holds an F32's square

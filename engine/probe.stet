@@ -5,6 +5,7 @@
 
 import ./cloud { Cloud }
 import ./compare { Comparison }
+import ./estimates
 import ./space { Space }
 import ./tile { Lane, Tile, bit, each_lane, lanes }
 
@@ -171,7 +172,7 @@ fn Probe.compare(edit self, cloud: Cloud, rows: Tile, wanted: u64, columns: Tile
   }
 
   // The balls are near each other, so no two points are more than twice this far apart.
-  scale = compare.scale_for(rows.ball.radius + columns.ball.radius + @reach.radius)
+  scale = estimates.scale_for(rows.ball.radius + columns.ball.radius + @reach.radius)
   limits = [compare.limit_for(scale, @reach.radius); lanes]
   matched = @found.run(cloud, scale, rows, wanted, columns, limits, @reach.radius)
   @confirm(cloud, scale, rows, matched, columns, u64.max_value())
@@ -183,7 +184,7 @@ fn Probe.compare_within(edit self, cloud: Cloud, tile: Tile) -> u64 {
     return tile.present & ~bit(0)
   }
 
-  scale = compare.scale_for(tile.ball.radius)
+  scale = estimates.scale_for(tile.ball.radius)
   limits = [compare.limit_for(scale, @reach.radius); lanes]
   @confirm(
     cloud,

@@ -1,7 +1,7 @@
 // Finds how far one point is from its `rank`th nearest among some others, by measuring them.
 
 import ./cloud { Cloud, Distance, estimate_square }
-import ./compare { Comparison }
+import ./lookout { Lookout }
 import ./tile { Tile }
 
 pub type Ranking {
@@ -40,13 +40,13 @@ pub fn Ranking.offer(edit self, cloud: Cloud, point: Size) {
 }
 
 // Offers all of a tile's points, unless it's plain that none would be kept.
-pub fn Ranking.offer_tile(edit self, cloud: Cloud, edit found: Comparison, tile: Tile) {
+pub fn Ranking.offer_tile(edit self, cloud: Cloud, edit lookout: Lookout, tile: Tile) {
   (place, center) = (cloud.point(@from), tile.ball.center[..])
   if cloud.root_lower_bound(estimate_square(place, center)) > tile.ball.radius + @cap { return }
 
   if @too_far is some(far) {
     if cloud.falls_short(far, center, tile.ball.radius) { return }
-    if cloud.falls_short(far, center, found.lead_toward(cloud, tile, place)) { return }
+    if cloud.falls_short(far, center, lookout.lead_toward(cloud, tile, place)) { return }
   }
 
   for point in tile.points { @offer(cloud, point) }

@@ -4,6 +4,7 @@ import random
 import ./cloud { Cloud }
 import ./sketch { Drawing, Sketch }
 import ./space { Space }
+import ./tile { Tile }
 
 pub type Shape =
   // Few different values, so there are many copies and ties.
@@ -53,6 +54,15 @@ pub fn drawing(numbers: [F64], dimensions: Size) -> Drawing {
 
 pub fn space(numbers: [F64], dimensions: Size) -> Space {
   Space(Cloud(numbers, dimensions), drawing(numbers, dimensions))
+}
+
+pub fn tile_of(cloud: Cloud, start: Size, end: Size) -> Tile {
+  Tile(cloud, List.filled_by(end - start, i => start + i))
+}
+
+// On a diagonal, every coordinate rounds the same way, so the errors are as large as they can be.
+pub fn diagonal(places: [F64], dimensions: Size) -> Cloud {
+  Cloud(places.flat_map(x => List.filled(dimensions, x)), dimensions)
 }
 
 // Returns the distance between two places, with a little rounding but no overflow on the way.

@@ -1,7 +1,7 @@
 // The points in both of their forms: exact, and in tiles.
 
 import ./cloud { Cloud }
-import ./compare { Comparison }
+import ./lookout { Lookout }
 import ./patch { Patch }
 import ./rules
 import ./sketch { Drawing }
@@ -154,7 +154,7 @@ pub fn Space.tiles_near(self, home: Patch, count: Size, reach: F64) -> List<List
   claim result.size == home.end - home.start
   claim every list in result { is_rising(list) }
 
-  var near = List.filled(home.end - home.start, List<Size>()), found = Comparison(@cloud)
+  var near = List.filled(home.end - home.start, List<Size>()), lookout = Lookout(@cloud)
   var ours = List<Size>(), theirs = List<Size>()
   for p, other in @patches[..count] {
     invariant every list in near {
@@ -165,11 +165,11 @@ pub fn Space.tiles_near(self, home: Patch, count: Size, reach: F64) -> List<List
 
     // The wider patch's tiles are the likelier to be ruled out, so they go first.
     if home.ball.radius >= other.ball.radius {
-      if not @list_reaching(edit ours, edit found, home, other, reach) { continue }
-      _ = @list_reaching(edit theirs, edit found, other, home, reach)
+      if not @list_reaching(edit ours, edit lookout, home, other, reach) { continue }
+      _ = @list_reaching(edit theirs, edit lookout, other, home, reach)
     } else {
-      if not @list_reaching(edit theirs, edit found, other, home, reach) { continue }
-      _ = @list_reaching(edit ours, edit found, home, other, reach)
+      if not @list_reaching(edit theirs, edit lookout, other, home, reach) { continue }
+      _ = @list_reaching(edit ours, edit lookout, home, other, reach)
     }
 
     spec before = near
@@ -190,7 +190,7 @@ pub fn Space.tiles_near(self, home: Patch, count: Size, reach: F64) -> List<List
 fn Space.list_reaching(
   self,
   edit list: List<Size>,
-  edit found: Comparison,
+  edit lookout: Lookout,
   from: Patch,
   to: Patch,
   reach: F64,
@@ -201,7 +201,7 @@ fn Space.list_reaching(
   for t in from.start..from.end {
     invariant is_rising(list) and every listed in list { from.start <= listed < min(t, from.end) }
 
-    if found.may_reach(@cloud, @tiles[t], to.ball, reach) { list.push(t) }
+    if lookout.may_reach(@cloud, @tiles[t], to.ball, reach) { list.push(t) }
   }
 
   not list.is_empty()
