@@ -12,20 +12,10 @@ import ./bytes
 import ./cloud { Cloud, estimate_square }
 import ./estimates { finest_share, fits_f32, float_share, least_square, telling_dimensions }
 import ./lanewise { Row, largest_of_half, smaller }
+import ./limits { Limits, unwanted }
 import ./shift { Shift, Side }
 import ./tile { Lane, Tile, each_lane, half, lanes }
 import ./words
-
-// The limit of a column that isn't wanted.
-pub const unwanted = -F32.infinity()
-
-// Returns a limit that's a little more than a length.
-pub fn limit_for(scale: F64, length: F64) -> F32 {
-  spec scaled = length * scale
-  claim if 0.0 <= scaled <= 1e37 { F64(result) >= 1.0000009 * scaled + 9e-19 }
-
-  F32(length * scale * 1.000001 + 1e-18)
-}
 
 // What `run` found, in space that's reused from one call to the next.
 pub type Comparison {
@@ -67,32 +57,39 @@ pub inline fn Comparison.columns_below(self, row: Lane, square: F32) -> u64 {
   masks.bitmask_x64(column => @squares[row][column] < square)
 }
 
-// Compares the wanted rows with the columns, and returns the rows that have candidates. Each column
-// has a limit of its own, and the largest of them is for the length `reach`.
+// A tile is sparse, as one of strays is, if its radius is more than this many times the reach. A
+// narrower one is likely to be part of a clump, where a first pass over a few dimensions would drop
+// too few rows to pay for itself. It's a rough guess, which can cost time but never changes an
+// answer.
+const sparse = 1.5
+
+// Compares the wanted rows with the columns, and returns the rows that have candidates.
 pub fn Comparison.run(
   edit self,
   cloud: Cloud,
-  scale: F64,
   rows: Tile,
   wanted: u64,
   columns: Tile,
-  limits: Row,
-  reach: F64,
+  limits: Limits,
 ) -> u64 {
+  reach = limits.reach
   var hopeful = wanted & lanes_near(cloud, rows, columns.ball, reach)
   near = lanes_near(cloud, columns, rows.ball, reach)
   if hopeful == 0 or near == 0 { return 0 }
 
   var near_limits = copy limits
-  each_lane(columns.present & ~near, column => { near_limits[column] = unwanted })
+  each_lane(columns.present & ~near, column => near_limits.lower(column, unwanted))
 
+  // In many dimensions, the squared distance across two sparse tiles is usually about a² + b² or
+  // more, which is at least 2ab.
   (a, b) = (rows.ball.radius, columns.ball.radius)
-  if min(a, b) > 1.5 * reach and telling_dimensions(cloud, 2.0 * a * b, reach) is some(dimensions) {
-    hopeful = @run_over(dimensions, cloud, scale, rows, [hopeful; 2], columns, near_limits, reach)
+  if min(a, b) > sparse * reach
+      and telling_dimensions(cloud, 2.0 * a * b, reach) is some(dimensions) {
+    hopeful = @run_over(dimensions, cloud, rows, [hopeful; 2], columns, near_limits)
   }
 
   if hopeful == 0 { return 0 }
-  @run_over(cloud.dimensions, cloud, scale, rows, [hopeful; 2], columns, near_limits, reach)
+  @run_over(cloud.dimensions, cloud, rows, [hopeful; 2], columns, near_limits)
 }
 
 // Returns the lanes of a tile that may be within reach of a ball. If the tile is too wide for
@@ -111,23 +108,14 @@ inline fn lanes_near(cloud: Cloud, tile: Tile, ball: Ball, reach: F64) -> u64 {
 }
 
 // Compares a tile with itself. A row may lack the candidates that come after it, which have it.
-pub fn Comparison.run_within(
-  edit self,
-  cloud: Cloud,
-  scale: F64,
-  tile: Tile,
-  limits: Row,
-  reach: F64,
-) -> u64 {
+pub fn Comparison.run_within(edit self, cloud: Cloud, tile: Tile, limits: Limits) -> u64 {
   @run_over(
     cloud.dimensions,
     cloud,
-    scale,
     tile,
     [tile.present, (tile.present >> half) << half],
     tile,
     limits,
-    reach,
   )
 }
 
@@ -137,35 +125,31 @@ fn Comparison.run_over(
   edit self,
   dimensions: Size,
   cloud: Cloud,
-  scale: F64,
   rows: Tile,
   wanted: [u64; 2],
   columns: Tile,
-  limits: Row,
-  reach: F64,
+  limits: Limits,
 ) -> u64 {
   if dimensions == cloud.dimensions
-      and @run_on_bytes(cloud, scale, rows, wanted, columns, limits, reach) is some(matched) {
+      and @run_on_bytes(cloud, rows, wanted, columns, limits) is some(matched) {
     return matched
   }
 
-  @run_on_words(dimensions, cloud, scale, rows, wanted, columns, limits, reach)
+  @run_on_words(dimensions, cloud, rows, wanted, columns, limits)
 }
 
 simd fn Comparison.run_on_words(
   edit self,
   dimensions: Size,
   cloud: Cloud,
-  scale: F64,
   rows: Tile,
   wanted: [u64; 2],
   columns: Tile,
-  limits: Row,
-  reach: F64,
+  limits: Limits,
 ) -> u64 {
   shift = Shift(
     cloud,
-    scale,
+    limits.scale,
     rows.ball.center[..dimensions],
     columns.ball.center[..dimensions],
     edit @shift,
@@ -173,7 +157,7 @@ simd fn Comparison.run_on_words(
   rows.with_words(dimensions, row_steps => columns.with_words(dimensions, column_steps => {
     from = Side.of_words(cloud, rows, row_steps, @shift, shift, 1.0)
     to = Side.of_words(cloud, columns, column_steps, @shift, shift, -1.0)
-    plan = Plan.of(scale, rows, from, columns, to, shift, limits, reach)
+    plan = Plan.of(rows, from, columns, to, shift, limits)
       else return @give_up(wanted[0] | wanted[1], columns, limits)
 
     @carry_out(
@@ -189,18 +173,16 @@ simd fn Comparison.run_on_words(
 simd fn Comparison.run_on_bytes(
   edit self,
   cloud: Cloud,
-  scale: F64,
   rows: Tile,
   wanted: [u64; 2],
   columns: Tile,
-  limits: Row,
-  reach: F64,
+  limits: Limits,
 ) -> u64? {
   :bytes(a) = rows.offsets else return none
   :bytes(b) = columns.offsets else return none
   shift = try Shift.in_bytes(
     cloud,
-    scale,
+    limits.scale,
     rows.ball.center,
     columns.ball.center,
     edit @shift,
@@ -209,7 +191,7 @@ simd fn Comparison.run_on_bytes(
   from = Side(rows, rows.lengths, a.dots_with(@byte_shift), shift, 1.0)
   to = Side(columns, columns.lengths, b.dots_with(@byte_shift), shift, -1.0)
   @carry_out(
-    try Plan.of(scale, rows, from, columns, to, shift, limits, reach),
+    try Plan.of(rows, from, columns, to, shift, limits),
     wanted,
     (chosen, side) => bytes.block(a, chosen, b, side),
     (chosen, side) => bytes.block(a, chosen, b, side),
@@ -231,15 +213,14 @@ data Plan {
 
 // Returns none if the distances are too long for an F32.
 inline fn Plan.of(
-  scale: F64,
   rows: Tile,
   from: Side,
   columns: Tile,
   to: Side,
   shift: Shift,
-  limits: Row,
-  reach: F64,
+  limits: Limits,
 ) -> Plan? {
+  (scale, reach) = (limits.scale, limits.reach)
   error = (rows.error + columns.error) * scale + shift.error
   span = shift.length + (rows.ball.radius + columns.ball.radius) * scale + error
   if not fits_f32(span, max(rows.cell, columns.cell) * scale) { return none }
@@ -252,11 +233,16 @@ inline fn Plan.of(
   row_radius = F32(rows.ball.radius * scale) + slack
   for k in 0..lanes {
     // A column that can't reach the rows' ball is left out.
-    farthest = row_radius + limits[k]
+    farthest = row_radius + limits.columns[k]
     is_near = to.squares[k] <= 1.00001 * farthest * farthest + F32(float_error)
-    is_wanted = is_near & (limits[k] >= 0.0) & ((columns.present >> k) & 1 != 0)
-    lean[k] = if is_wanted { limits[k] - to.along[k] } else { unwanted }
-    ceilings[k] = if is_wanted { limits[k] * limits[k] + tolerance } else { unwanted }
+    is_wanted = is_near & (limits.columns[k] >= 0.0) & ((columns.present >> k) & 1 != 0)
+    lean[k] = if is_wanted { limits.columns[k] - to.along[k] } else { unwanted }
+    ceilings[k] = if is_wanted {
+      limits.columns[k] * limits.columns[k] + tolerance
+    } else {
+      unwanted
+    }
+
     own[k] = to.squares[k] - F32(shift.length * shift.length)
   }
 
@@ -274,8 +260,8 @@ inline fn Plan.of(
 }
 
 // Makes every pair a candidate.
-fn Comparison.give_up(edit self, wanted: u64, columns: Tile, limits: Row) -> u64 {
-  all = columns.present & masks.bitmask_x64(k => limits[k] >= 0.0)
+fn Comparison.give_up(edit self, wanted: u64, columns: Tile, limits: Limits) -> u64 {
+  all = columns.present & masks.bitmask_x64(k => limits.columns[k] >= 0.0)
   @squares = [[F32(0); lanes]; lanes]
   @tolerance = F32.infinity()
   @hits = [[u32(0); lanes]; 2]

@@ -1,4 +1,5 @@
 import random
+import ./limits { limit_for }
 import ./samples { tile_of }
 import ./tile { bit }
 
@@ -16,17 +17,22 @@ fn check_comparison(
   radii: [F64?],
   stretch: F64 = 1.0,
 ) -> Int {
-  scale = estimates.scale_for(stretch * rows.ball.farthest(cloud, columns.ball))
-  var limits = [unwanted; lanes], reach = 0.0
-  for column, entry in radii {
-    radius = entry else continue
-    limits[column] = limit_for(scale, radius)
-    reach = max(reach, radius)
+  reach = radii.filter_map(radius => radius).max() else 0.0
+  var limits = Limits(stretch * rows.ball.farthest(cloud, columns.ball), reach)
+  scale = limits.scale
+  for column in 0..lanes {
+    limit = if radii.get(column) is some(some(radius)) {
+      limit_for(scale, radius)
+    } else {
+      unwanted
+    }
+
+    limits.lower(column, limit)
   }
 
   // It starts full of stale answers.
   var found = Comparison { ..Comparison(cloud), hits: [[u32.max_value(); lanes]; 2] }
-  matched = found.run(cloud, scale, rows, wanted, columns, limits, reach)
+  matched = found.run(cloud, rows, wanted, columns, limits)
   expect matched & ~(wanted & rows.present) == 0
 
   var count = 0

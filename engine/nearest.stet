@@ -10,6 +10,7 @@ import ./cloud { Cloud, estimate_square }
 import ./compare { Comparison }
 import ./estimates
 import ./lanewise { Row, larger, largest_of_half, smaller }
+import ./limits { Limits, unwanted }
 import ./lookout { Lookout }
 import ./ranking { Ranking }
 import ./space { Space }
@@ -107,18 +108,22 @@ pub simd fn Searcher.run(
   var queue = near.map(t => (estimate_square(home.ball.center, space.tiles[t].ball.center), t))
   queue.sort_by(((square, _)) => square)
 
-  scale = estimates.scale_for(length_to_enough(space, home, queue, @rank))
-  limit = compare.limit_for(scale, @cap)
+  var limits = Limits(length_to_enough(space, home, queue, @rank), @cap)
+  limit = limits.columns[0]
   for side in 0..2 {
     @halves[side].start(@rank, limit * limit, u32.wrap(wanted >> (half * side)))
   }
 
-  var limits = [F32(0); lanes], reach = @set_limits(scale, edit limits), copies = Copies {}
+  @set_limits(edit limits)
+  var copies = Copies {}
   for (square, t) in queue {
     rows = space.tiles[t]
-    if cloud.root_lower_bound(square) > home.ball.radius + rows.ball.radius + reach { continue }
+    if cloud.root_lower_bound(square) > home.ball.radius + rows.ball.radius + limits.reach {
+      continue
+    }
+
     if rows.is_one_place and not copies.admit(cloud, rows, @rank) { continue }
-    if @found.run(cloud, scale, rows, rows.present, home, limits, reach) == 0 { continue }
+    if @found.run(cloud, rows, rows.present, home, limits) == 0 { continue }
 
     for side in 0..2 {
       @halves[side].take_in(cloud, home, side, @found, rows, @rank)
@@ -129,12 +134,14 @@ pub simd fn Searcher.run(
       return @run_by_measuring(space, home, wanted, queue)
     }
 
-    reach = @set_limits(scale, edit limits)
-    if reach < 0.0 { break }
+    @set_limits(edit limits)
+    if limits.reach < 0.0 { break }
   }
 
   var findings = Findings.of_radii(lows)
-  for side in 0..2 { @halves[side].report(scale, side, @rank, edit findings) }
+  for side in 0..2 {
+    @halves[side].report(limits.scale, side, @rank, edit findings)
+  }
 
   findings.close(cloud, home, @cap)
   findings
@@ -223,22 +230,17 @@ fn Findings.close(edit self, cloud: Cloud, home: Tile, cap: F64) {
   }
 }
 
-// Returns the length that the largest limit is for. It's negative if no lane is still searching.
-inline fn Searcher.set_limits(self, scale: F64, edit limits: Row) -> F64 {
+// The reach is negative if no lane is still searching.
+inline fn Searcher.set_limits(self, edit limits: Limits) {
   var lengths = [F32(0); lanes]
   for side in 0..2 {
     for k in 0..half {
       square = @halves[side].ceilings[k]
-      lengths[half * side + k] = if square >= 0.0 {
-        root_upper_bound(square)
-      } else {
-        compare.unwanted
-      }
+      lengths[half * side + k] = if square >= 0.0 { root_upper_bound(square) } else { unwanted }
     }
   }
 
-  limits = lengths
-  1.000001 * F64(max(largest_of_half(lengths, 0), largest_of_half(lengths, 1))) / scale
+  limits.set_all(lengths)
 }
 
 // These two return a little more and a little less than a root. An F64 holds an F32's square

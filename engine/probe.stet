@@ -5,7 +5,7 @@
 
 import ./cloud { Cloud }
 import ./compare { Comparison }
-import ./estimates
+import ./limits { Limits }
 import ./space { Space }
 import ./tile { Lane, Tile, bit, each_lane, lanes }
 
@@ -172,10 +172,9 @@ fn Probe.compare(edit self, cloud: Cloud, rows: Tile, wanted: u64, columns: Tile
   }
 
   // The balls are near each other, so no two points are more than twice this far apart.
-  scale = estimates.scale_for(rows.ball.radius + columns.ball.radius + @reach.radius)
-  limits = [compare.limit_for(scale, @reach.radius); lanes]
-  matched = @found.run(cloud, scale, rows, wanted, columns, limits, @reach.radius)
-  @confirm(cloud, scale, rows, matched, columns, u64.max_value())
+  limits = Limits(rows.ball.radius + columns.ball.radius + @reach.radius, @reach.radius)
+  matched = @found.run(cloud, rows, wanted, columns, limits)
+  @confirm(cloud, limits, rows, matched, columns, u64.max_value())
 }
 
 fn Probe.compare_within(edit self, cloud: Cloud, tile: Tile) -> u64 {
@@ -184,29 +183,22 @@ fn Probe.compare_within(edit self, cloud: Cloud, tile: Tile) -> u64 {
     return tile.present & ~bit(0)
   }
 
-  scale = estimates.scale_for(tile.ball.radius)
-  limits = [compare.limit_for(scale, @reach.radius); lanes]
-  @confirm(
-    cloud,
-    scale,
-    tile,
-    @found.run_within(cloud, scale, tile, limits, @reach.radius),
-    tile,
-    0,
-  )
+  limits = Limits(tile.ball.radius, @reach.radius)
+  matched = @found.run_within(cloud, tile, limits)
+  @confirm(cloud, limits, tile, matched, tile, 0)
 }
 
 // Measures the candidates that are too close to call. `later` masks each row's later columns.
 simd fn Probe.confirm(
   edit self,
   cloud: Cloud,
-  scale: F64,
+  limits: Limits,
   rows: Tile,
   hopeful: u64,
   columns: Tile,
   later: u64,
 ) -> u64 {
-  sure_below = square_lower_bound(min(@reach.radius * scale, 1e19)) - @found.tolerance
+  sure_below = square_lower_bound(min(@reach.radius * limits.scale, 1e19)) - @found.tolerance
   var matched: u64 = 0, measured: u64 = 0, beyond: u64 = 0
   each_lane(hopeful, row => {
     // In a tile that's all one place, what's measured for one point holds for the rest.
