@@ -9,70 +9,17 @@ import parallel
 import ./cloud { Cloud, estimate_square }
 import ./compare { Comparison }
 import ./estimates
+import ./findings { Findings, Listing, Request }
 import ./lanewise { Row, larger, largest_of_half, smaller }
 import ./limits { Limits, unwanted }
 import ./lookout { Lookout }
 import ./ranking { Ranking }
 import ./space { Space }
 import ./tile { Lane, Tile, bit, each_lane, half, lanes }
+import ./typical { Bounds }
 
 // A number for each lane in one half of a tile.
 type HalfRow = [F32; half]
-
-// What a search found for each lane of a tile.
-pub type Findings {
-  // The least radius that has `rank` points within it is from `lows` to `highs`. Both are infinite
-  // for an unwanted lane, and may be for one whose radius is beyond the search's cap.
-  pub readonly lows: [F64; lanes],
-  pub readonly highs: [F64; lanes],
-  // The rank of the wanted point among those on the lane's short list.
-  ranks: [Int; lanes],
-  listed: List<Listing>,
-}
-
-// A point, and the lanes whose short lists it's on.
-data Listing { point: Size, lanes: u64 }
-
-fn Findings.of_radii(radii: [F64; lanes]) -> Findings {
-  Findings { lows: radii, highs: radii, ranks: [0; lanes], listed: [] }
-}
-
-// Returns the radius for a lane of the tile that was searched for.
-pub fn Findings.measure(self, cloud: Cloud, home: Tile, lane: Lane) -> F64 {
-  if @lows[lane] == @highs[lane] {
-    @lows[lane]
-  } else {
-    @measure_within(cloud, home, lane, F64.infinity())
-  }
-}
-
-// Returns whether `measure` would return zero. Bounds can't tell that from a tiny radius, and
-// counting copies is far quicker than measuring one.
-pub fn Findings.is_zero(self, cloud: Cloud, home: Tile, lane: Lane) -> Bool {
-  if @lows[lane] > 0.0 { return false }
-  if @highs[lane] == 0.0 { return true }
-
-  copies = @listed.count(listing => {
-    listing.lanes & bit(lane) != 0 and cloud.are_copies(home.points[lane], listing.point)
-  })
-
-  copies >= @ranks[lane]
-}
-
-// Returns whether `measure` would return more than `radius`, and only calls it if it has to.
-pub fn Findings.is_beyond(self, cloud: Cloud, home: Tile, lane: Lane, radius: F64) -> Bool {
-  @lows[lane] > radius or @highs[lane] > radius and @measure(cloud, home, lane) > radius
-}
-
-// Returns infinity if the radius is beyond the cap.
-fn Findings.measure_within(self, cloud: Cloud, home: Tile, lane: Lane, cap: F64) -> F64 {
-  var ranking = Ranking(home.points[lane], @ranks[lane], cap)
-  for listing in @listed {
-    if listing.lanes & bit(lane) != 0 { ranking.offer(cloud, listing.point) }
-  }
-
-  ranking.radius(cloud)
-}
 
 // Space that's reused from one search to the next. No search looks farther than `cap`.
 pub type Searcher { rank: Size, cap: F64, found: Comparison, halves: [Shortlist; 2] }
@@ -83,9 +30,6 @@ pub fn Searcher.new(cloud: Cloud, rank: Size, cap: F64) -> Searcher {
   Searcher { rank, cap, found: Comparison(cloud), halves: [Shortlist(), Shortlist()] }
 }
 
-// Short lists that are longer than this in all, as ties can make them, aren't kept for later.
-const most_listed = 8 * lanes
-
 // Searches among the `near` tiles for the points in the `wanted` lanes of the tile `home`.
 pub simd fn Searcher.run(
   edit self,
@@ -94,14 +38,17 @@ pub simd fn Searcher.run(
   wanted: u64,
   near: [Size],
 ) -> Findings {
+  from space, home
+
   // However many points tie, a tile keeps at most eight of them for each lane.
   claim result.listed.size <= 8 * lanes
 
   cloud = space.cloud
-  var lows = [F64.infinity(); lanes]
+  request = Request { cloud, home, wanted, rank: @rank, cap: @cap }
+  var findings = Findings(request)
   if wanted == 0 or home.is_one_place and home.points.size >= @rank {
-    each_lane(wanted, lane => { lows[lane] = 0.0 })
-    return Findings.of_radii(lows)
+    each_lane(wanted, lane => findings.set_radius(lane, 0.0))
+    return findings
   }
 
   // Finding near points early makes the limits tight.
@@ -138,12 +85,11 @@ pub simd fn Searcher.run(
     if limits.reach < 0.0 { break }
   }
 
-  var findings = Findings.of_radii(lows)
   for side in 0..2 {
     @halves[side].report(limits.scale, side, @rank, edit findings)
   }
 
-  findings.close(cloud, home, @cap)
+  findings.close()
   findings
 }
 
@@ -156,6 +102,7 @@ fn Searcher.run_by_measuring(
   wanted: u64,
   queue: [(F64, Size)],
 ) -> Findings {
+  from space, home
   claim result.listed.is_empty()
 
   var chosen = List<Lane>()
@@ -174,9 +121,9 @@ fn Searcher.run_by_measuring(
     rankings.map(ranking => ranking.radius(space.cloud))
   })
 
-  var radii = [F64.infinity(); lanes]
-  for at, radius in measured.flatten() { radii[chosen[at]] = radius }
-  Findings.of_radii(radii)
+  var findings = Findings(Request { cloud: space.cloud, home, wanted, rank: @rank, cap: @cap })
+  for at, radius in measured.flatten() { findings.set_radius(chosen[at], radius) }
+  findings
 }
 
 // Returns roughly how far a search has to look, which is across the first tiles that have `rank`
@@ -202,32 +149,6 @@ fn Copies.admit(edit self, cloud: Cloud, tile: Tile, rank: Size) -> Bool {
   earlier = if cloud.are_copies(@point, tile.points[0]) { @count } else { 0 }
   (@point, @count) = (tile.points[0], earlier + tile.points.size)
   earlier < rank
-}
-
-// Measures the lanes that can't wait. One that found too few points to pull in its limit has no
-// upper bound, and long lists aren't kept.
-fn Findings.close(edit self, cloud: Cloud, home: Tile, cap: F64) {
-  claim @listed.size <= most_listed
-
-  if @listed.size > most_listed {
-    radii = parallel.filled_by(lanes, lane => {
-      if @lows[lane] == @highs[lane] {
-        @lows[lane]
-      } else {
-        @measure_within(cloud, home, lane, cap)
-      }
-    })
-
-    for lane in 0..lanes { (@lows[lane], @highs[lane]) = (radii[lane], radii[lane]) }
-    @listed = []
-  }
-
-  for lane in 0..lanes {
-    if @lows[lane] != @highs[lane] and @highs[lane] >= cap {
-      radius = @measure_within(cloud, home, lane, cap)
-      (@lows[lane], @highs[lane]) = (radius, radius)
-    }
-  }
 }
 
 // The reach is negative if no lane is still searching.
@@ -413,7 +334,7 @@ inline fn Shortlist.report(edit self, scale: F64, side: Int, rank: Size, edit fi
     for k in 0..half { nearer[k] = nearer[k] +% u32(meeting.highs[k] < floors[k]) }
     open = masks.bitmask_x32(k => (meeting.highs[k] >= floors[k]) & (meeting.low(k) <= ceilings[k]))
     if open != 0 {
-      findings.listed.push(Listing { point: meeting.point, lanes: u64(open) << (half * side) })
+      findings.list(Listing { point: meeting.point, lanes: u64(open) << (half * side) })
     }
 
     listed |= open
@@ -422,20 +343,12 @@ inline fn Shortlist.report(edit self, scale: F64, side: Int, rank: Size, edit fi
   per_unit = 1.0 / scale
   for k in 0..half {
     lane = half * side + k
-    unlisted = if (@has_copies >> k) & 1 != 0 { 0.0 } else { F64.infinity() }
-    is_listed = (listed >> k) & 1 != 0
-    findings.lows[lane] = if is_listed {
-      F64(root_lower_bound(floors[k])) * per_unit
-    } else {
-      unlisted
+    if (listed >> k) & 1 != 0 {
+      low = F64(root_lower_bound(floors[k])) * per_unit
+      high = F64(root_upper_bound(ceilings[k])) * per_unit
+      findings.set_bounds(lane, Bounds { low, high }, rank - nearer[k])
+    } else if (@has_copies >> k) & 1 != 0 {
+      findings.set_radius(lane, 0.0)
     }
-
-    findings.highs[lane] = if is_listed {
-      F64(root_upper_bound(ceilings[k])) * per_unit
-    } else {
-      unlisted
-    }
-
-    findings.ranks[lane] = rank - nearer[k]
   }
 }

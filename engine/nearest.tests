@@ -8,7 +8,7 @@ test "a search doesn't keep every copy of the nearest point" {
   var searcher = Searcher(space.cloud, rank, F64.infinity())
   findings =
     searcher.run(space, stray, stray.present, List<Size>.filled_by(space.tiles.size, t => t))
-  expect findings.measure(space.cloud, stray, 0) == 6.75
+  expect findings.measure(0) == 6.75
   expect searcher.halves[0].met.size <= rank + 2 * lanes
 }
 
@@ -20,8 +20,7 @@ test "copies count toward a core radius until they run out" {
   rank = each(1..4) * lanes + each(0, 1)
   var searcher = Searcher(space.cloud, rank, F64.infinity())
   findings = searcher.run(space, home, home.present, [0, 1, 2, 3])
-  expect findings.measure(space.cloud, home, each(0, 1))
-    == if rank <= 2 * lanes { 0.0 } else { 9.0 }
+  expect findings.measure(each(0, 1)) == if rank <= 2 * lanes { 0.0 } else { 9.0 }
 }
 
 test "copies that are a hair apart are each counted, in any order" (seed: u32) {
@@ -32,7 +31,7 @@ test "copies that are a hair apart are each counted, in any order" (seed: u32) {
   rank = rng.between(2, 41)
   var searcher = Searcher(space.cloud, rank, F64.infinity())
   findings = searcher.run(space, home, home.present, [0])
-  expect findings.measure(space.cloud, home, 0) == lengths.sorted()[rank - 2]
+  expect findings.measure(0) == lengths.sorted()[rank - 2]
 }
 
 test "measuring finds the radii that sorting does, with markers in two columns" (
@@ -64,7 +63,7 @@ test "measuring finds the radii that sorting does, with markers in two columns" 
   queue = List.filled_by(space.tiles.size, t => (0.0, Size(t)))
   findings = Searcher(space.cloud, rank, cap).run_by_measuring(space, home, 0b101, queue)
   for lane, radius in radii {
-    expect findings.measure(space.cloud, home, lane)
+    expect findings.measure(lane)
       == if lane != 1 and radius <= cap { radius } else { F64.infinity() }
   }
 }

@@ -2,7 +2,8 @@
 
 import parallel
 import ./copies
-import ./nearest { Findings, Searcher }
+import ./findings { Findings }
+import ./nearest { Searcher }
 import ./patch { Patch }
 import ./rounding
 import ./space { Space }
@@ -15,10 +16,7 @@ pub fn core_radii(space: Space, min_points: Size) -> List<F64> {
 
   findings = search(space, space.tiles.map(tile => tile.present), min_points, F64.infinity())
   by_tile = parallel.filled_by(findings.size, t => {
-    List.filled_by(
-      space.tiles[t].points.size,
-      lane => findings[t].measure(space.cloud, space.tiles[t], lane),
-    )
+    List.filled_by(space.tiles[t].points.size, lane => findings[t].measure(lane))
   })
 
   List.filled_by(space.cloud.size, point => {
@@ -71,19 +69,19 @@ fn suggest_from(space: Space, wanted: [u64], min_points: Size, cap: F64) -> Sugg
 // mask for each tile, and only lacks lanes whose radii are zero.
 fn typical_within(space: Space, wanted: [u64], min_points: Size, cap: F64) -> Suggestion {
   findings = search(space, wanted, min_points, cap)
-  remaining = remaining_points(space, wanted, findings)
+  remaining = remaining_points(space, findings)
   if remaining.is_empty() {
     return Suggestion { radius: 0.0, fence: 0.0, findings, remaining }
   }
 
   bounds = parallel.map(remaining, point => {
     (t, lane) = space.locate(point)
-    Bounds { low: findings[t].lows[lane], high: findings[t].highs[lane] }
+    findings[t].bounds_of(lane)
   })
 
   typical.Typical { radius, fence } = typical.largest(bounds, i => {
     (t, lane) = space.locate(remaining[i])
-    findings[t].measure(space.cloud, space.tiles[t], lane)
+    findings[t].measure(lane)
   })
 
   Suggestion { radius, fence, findings, remaining }
@@ -108,22 +106,14 @@ fn Suggestion.count_not_core(self, space: Space, radius: F64) -> Size {
   parallel
     .map(@remaining, point => {
       (t, lane) = space.locate(point)
-      @findings[t].is_beyond(space.cloud, space.tiles[t], lane, radius)
+      @findings[t].is_beyond(lane, radius)
     })
     .count(is_beyond => is_beyond)
 }
 
 // Returns the wanted points whose radii aren't zero, in the input's order.
-fn remaining_points(space: Space, wanted: [u64], findings: [Findings]) -> List<Size> {
-  left = parallel.filled_by(wanted.size, t => {
-    var mask = wanted[t]
-    each_lane(wanted[t], lane => {
-      if findings[t].is_zero(space.cloud, space.tiles[t], lane) { mask &= ~bit(lane) }
-    })
-
-    mask
-  })
-
+fn remaining_points(space: Space, findings: [Findings]) -> List<Size> {
+  left = parallel.map(findings, found => found.lanes_above_zero())
   List<Size>.filled_by(space.cloud.size, point => point).into_filtered(point => {
     (t, lane) = space.locate(point)
     left[t] & bit(lane) != 0
@@ -147,8 +137,8 @@ fn sample_radii(space: Space, wanted: [u64], min_points: Size) -> List<F64> {
       near = List<Size>.filled_by(home.end - home.start, at => home.start + at)
       findings = searcher.run(space, space.tiles[t], wanted[t], near)
       each_lane(wanted[t], lane => {
-        is_zero = findings.is_zero(space.cloud, space.tiles[t], lane)
-        highs.push(if is_zero { 0.0 } else { findings.highs[lane] })
+        is_zero = findings.is_zero(lane)
+        highs.push(if is_zero { 0.0 } else { findings.bounds_of(lane).high })
       })
 
       highs
