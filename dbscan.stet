@@ -9,11 +9,12 @@ import ./engine/climb
 import ./engine/cloud { Cloud }
 import ./engine/numbering { Numbering, is_rising }
 import ./engine/probe
-import ./engine/radii
 import ./engine/rungs
 import ./engine/rules { Question }
 import ./engine/sketch { Drawing }
 import ./engine/space { Space }
+import ./engine/suggestion
+import ./engine/survey
 
 part proofs/dbscan
 
@@ -459,7 +460,7 @@ pub fn Points.core_radii(self, min_points: Int) -> List<F64> fails Problem {
   claim if succeeds { result.size == @ids.size }
 
   @check_can_be_core(min_points)
-  radii.core_radii(@space, min_points)
+  survey.core_radii(@space, min_points)
 }
 
 // Suggests a radius for `cluster`: the largest of `core_radii` that's still typical, leaving out
@@ -472,7 +473,7 @@ pub fn Points.suggest_radius(self, min_points: Int) -> F64 fails Problem {
   }
 
   @check_can_be_core(min_points)
-  radii.suggest(@space, min_points).radius
+  suggestion.suggest(@space, min_points).radius
 }
 
 // Suggests a radius that's short enough to write down: `suggest_radius`'s exact value, rounded to
@@ -494,7 +495,7 @@ pub fn Points.suggest_rounded_radius(self, min_points: Int, digits: Int) -> F64
   @check_can_be_core(min_points)
   if digits < 1 { fail BadDigits {} }
 
-  radii.suggest(@space, min_points).rounded(@space, digits)
+  suggestion.suggest(@space, min_points).rounded(digits)
 }
 
 // Suggests a ladder for `cluster_ladder`: 20 rising radii, each the same multiple of the one

@@ -77,6 +77,11 @@ pub fn Findings.measure(self, lane: Lane) -> F64 {
   ranking.radius(@request.cloud)
 }
 
+// Returns the radius of each of the tile's points.
+pub fn Findings.measure_all(self) -> List<F64> {
+  List.filled_by(@request.home.points.size, lane => @measure(lane))
+}
+
 // Returns whether `measure` would return more than `radius`, and only calls it if it has to.
 pub fn Findings.is_beyond(self, lane: Lane, radius: F64) -> Bool {
   @bounds[lane].low > radius or @bounds[lane].high > radius and @measure(lane) > radius

@@ -1,14 +1,15 @@
 import random
 import ../tests/plain
 import ./samples
+import ./tile { bit }
 
-fn expect_plain(suggestion: Suggestion, space: Space, radii: [F64]) {
+fn expect_plain(suggestion: Suggestion, radii: [F64]) {
   expect suggestion.radius == plain.suggestion(radii)
 
   // A point's own radius and the one just below it are those that its bounds can't settle.
   for own in radii.filter(radius => radius <= suggestion.radius).first_items(5) {
     for radius in [own, own.nextafter(0.0), 0.9 * own] {
-      expect suggestion.count_not_core(space, radius) == radii.count(needed => needed > radius)
+      expect suggestion.count_not_core(radius) == radii.count(needed => needed > radius)
     }
   }
 }
@@ -25,16 +26,12 @@ test "the suggestion is the plain one, wherever the search is capped" (
     dimensions,
   )
   min_points = rng.between(1, 10)
-  radii = core_radii(space, min_points)
+  radii = survey.core_radii(space, min_points)
   expected = plain.suggestion(radii)
   cap = [0.0, radii[rng.below(size)], expected, expected.nextafter(0.0), 2.0 * expected][rng.below(
     5
   )]
-  expect_plain(
-    suggest_from(space, space.tiles.map(tile => tile.present), min_points, cap),
-    space,
-    radii,
-  )
+  expect_plain(suggest_from(space, space.tiles.map(tile => tile.present), min_points, cap), radii)
 
   // Any of the radii that are zero may have been found beforehand.
   var wanted = space.tiles.map(tile => tile.present)
@@ -43,5 +40,5 @@ test "the suggestion is the plain one, wherever the search is capped" (
     if radius == 0.0 and rng.chance(0.7) { wanted[t] &= ~bit(lane) }
   }
 
-  expect_plain(suggest_from(space, wanted, min_points, cap), space, radii)
+  expect_plain(suggest_from(space, wanted, min_points, cap), radii)
 }
