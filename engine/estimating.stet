@@ -1,0 +1,104 @@
+// The quick search, which compares whole tiles and only puts bounds on each radius.
+
+import ./cloud { Cloud }
+import ./compare { Comparison }
+import ./estimates { finest_share }
+import ./findings { Findings, Request }
+import ./limits { Limits }
+import ./queue { Stop }
+import ./shortlist { Shortlist }
+import ./tile { Tile, half, lanes }
+
+// Space that's reused from one search to the next.
+pub type Estimator { found: Comparison, halves: [Shortlist; 2] }
+
+pub fn Estimator.new(cloud: Cloud) -> Estimator {
+  Estimator { found: Comparison(cloud), halves: [Shortlist(), Shortlist()] }
+}
+
+// Returns none if it's swamped by points that are too far off for estimates to tell apart.
+pub simd fn Estimator.search(edit self, request: Request, stops: [Stop]) -> Findings? {
+  from request
+  claim if result is some(findings) { findings.listed.size <= 8 * lanes }
+
+  Request { cloud, home, wanted, rank, cap } = request
+  var limits = Limits(length_to_enough(request, stops), cap)
+  at_cap = limits.columns[0]
+  for side in 0..2 {
+    @halves[side].start(rank, at_cap * at_cap, u32.wrap(wanted >> (half * side)))
+  }
+
+  @tighten(edit limits)
+  var copies = Copies {}
+  for stop in stops {
+    rows = stop.tile
+    apart = cloud.root_lower_bound(stop.square)
+    if apart > home.ball.radius + rows.ball.radius + limits.reach { continue }
+    if rows.is_one_place and not copies.admit(cloud, rows, rank) { continue }
+    if @found.run(cloud, rows, rows.present, home, limits) == 0 { continue }
+
+    for side in 0..2 { @halves[side].take_in(cloud, home, side, @found, rows, rank) }
+    if is_speck(stop, home) and @is_swamped(rank) { return none }
+
+    @tighten(edit limits)
+    if limits.reach < 0.0 { break }
+  }
+
+  var findings = Findings(request)
+  for side in 0..2 {
+    @halves[side].report(limits.scale, side, rank, edit findings)
+  }
+
+  findings.close()
+  findings
+}
+
+// Returns roughly how far a search has to look, which is across the first tiles that have `rank`
+// points among them.
+fn length_to_enough(request: Request, stops: [Stop]) -> F64 {
+  var length = 0.0, count: Size = 0
+  for stop in stops {
+    length = max(length, stop.square.sqrt() + stop.tile.ball.radius)
+    count += stop.tile.points.size
+    if count >= request.rank { break }
+  }
+
+  // A tile of whole copies has no width, but the scale needs room for its cell.
+  max(request.home.ball.radius, request.home.cell) + length
+}
+
+// Pulls each lane's limit in to what its short list still needs.
+inline fn Estimator.tighten(self, edit limits: Limits) {
+  var columns = [F32(0); lanes]
+  for side in 0..2 {
+    for k in 0..half { columns[half * side + k] = @halves[side].limit(k) }
+  }
+
+  limits.set_all(columns)
+}
+
+// Returns whether a tile is so small and far off that estimates can't tell its points apart. Only
+// then does measuring help, since a long list of nearer points is made of real ties.
+inline fn is_speck(stop: Stop, home: Tile) -> Bool {
+  stop.tile.ball.radius < finest_share * (stop.square.sqrt() + home.ball.radius)
+}
+
+// With sharp estimates, a short list needs `rank` points for each lane, and grows to twice that
+// between reviews. It's allowed this many more, which is four times its size at the first review,
+// so that a few tiles of near ties don't restart a search. That only affects the time.
+const spare_points = 4096
+
+inline fn Estimator.is_swamped(self, rank: Size) -> Bool {
+  @halves.any(shortlist => shortlist.size() > 2 * half * rank + spare_points)
+}
+
+// The latest point that a search met a whole tile of, and how many copies of it there have been.
+type Copies { point: Size = 0, count: Size = 0 }
+
+// Counts a tile that's all one place, and returns false if there were `rank` points there already.
+// More can't change how far anything is from its `rank`th nearest.
+fn Copies.admit(edit self, cloud: Cloud, tile: Tile, rank: Size) -> Bool {
+  earlier = if cloud.are_copies(@point, tile.points[0]) { @count } else { 0 }
+  (@point, @count) = (tile.points[0], earlier + tile.points.size)
+  earlier < rank
+}
