@@ -29,19 +29,17 @@ pub simd fn Estimator.search(edit self, request: Request, stops: [Stop]) -> Find
   }
 
   @tighten(edit limits)
-  var copies = Copies {}
   for stop in stops {
     rows = stop.tile
     apart = cloud.root_lower_bound(stop.square)
     if apart > home.ball.radius + rows.ball.radius + limits.reach { continue }
-    if rows.is_one_place and not copies.admit(cloud, rows, rank) { continue }
     if @found.run(cloud, rows, rows.present, home, limits) == 0 { continue }
 
     for side in 0..2 { @halves[side].take_in(cloud, home, side, @found, rows, rank) }
     if is_speck(stop, home) and @is_swamped(rank) { return none }
+    if @halves.all(shortlist => shortlist.is_done()) { break }
 
     @tighten(edit limits)
-    if limits.reach < 0.0 { break }
   }
 
   var findings = Findings(request)
@@ -90,15 +88,4 @@ const spare_points = 4096
 
 inline fn Estimator.is_swamped(self, rank: Size) -> Bool {
   @halves.any(shortlist => shortlist.size() > 2 * half * rank + spare_points)
-}
-
-// The latest point that a search met a whole tile of, and how many copies of it there have been.
-type Copies { point: Size = 0, count: Size = 0 }
-
-// Counts a tile that's all one place, and returns false if there were `rank` points there already.
-// More can't change how far anything is from its `rank`th nearest.
-fn Copies.admit(edit self, cloud: Cloud, tile: Tile, rank: Size) -> Bool {
-  earlier = if cloud.are_copies(@point, tile.points[0]) { @count } else { 0 }
-  (@point, @count) = (tile.points[0], earlier + tile.points.size)
-  earlier < rank
 }

@@ -3,6 +3,10 @@
 // There are two searches. Estimating is by far the quicker, so it's always tried first. It gives up
 // if thousands of points look equally far, as all the others do from a few rows with a huge marker.
 // Measuring then starts afresh.
+//
+// Copies would swamp either search, but more than `rank` of them never matter. So a tile that's
+// `rank` copies by itself needs no search, and the queue leaves out spare tiles of copies. Those
+// that share a tile with other points are only noticed by a short list, as it meets them.
 
 import ./cloud { Cloud }
 import ./estimating { Estimator }

@@ -13,15 +13,17 @@ import ./typical { Bounds }
 type HalfRow = [F32; half]
 
 pub type Shortlist {
-  // Each lane has `rank` points whose squares are at most this, unless it's still the cap's. It's
-  // negative for a lane that's unwanted, or that has `rank` copies.
+  // The lanes that are still being searched for. The numbers below mean nothing for any other.
+  open: u32,
+  // The lanes that were closed because they have `rank` copies, so that their radii are zero.
+  zeros: u32,
+  // Each lane has `rank` points whose squares are at most this, unless it's still the cap's.
   ceilings: HalfRow,
   // Each lane's lowest upper bounds, in rising order. It's empty if the rank is large.
   lowest: List<HalfRow>,
   // The points that were within some lane's ceiling when they were met.
   met: List<Meeting>,
   next_review: Size,
-  has_copies: u32,
 }
 
 // A point's squared distance from each lane is at most `highs`, and at least `width` less.
@@ -38,20 +40,19 @@ inline fn Meeting.low(self, k: Int) -> F32 {
 // Up to this rank, ceilings are kept up to date by insertion. Above it, they're found in reviews.
 const largest_sorted_rank = 64
 
+// With insertion, a review only saves space, so it can wait for this many points.
+const first_review = 1024
+
 pub fn Shortlist.new() -> Shortlist {
-  Shortlist { ceilings: [F32(0); half], lowest: [], met: [], next_review: 0, has_copies: 0 }
+  Shortlist { open: 0, zeros: 0, ceilings: [F32(0); half], lowest: [], met: [], next_review: 0 }
 }
 
 pub inline fn Shortlist.start(edit self, rank: Size, ceiling: F32, wanted: u32) {
-  for k in 0..half {
-    @ceilings[k] = if (wanted >> k) & 1 != 0 { ceiling } else { -1.0 }
-  }
-
+  (@open, @zeros, @ceilings) = (wanted, 0, [ceiling; half])
   @lowest.clear()
   if rank <= largest_sorted_rank { @lowest.grow_by(rank, @ceilings) }
   @met.clear()
-  @next_review = if rank <= largest_sorted_rank { 1024 } else { rank }
-  @has_copies = 0
+  @next_review = if rank <= largest_sorted_rank { first_review } else { rank }
 }
 
 // Takes in the rows that a comparison found for this half of the tile `home`.
@@ -86,11 +87,13 @@ pub inline fn Shortlist.take_in(
 // Returns how many points it holds.
 pub inline fn Shortlist.size(self) -> Size { @met.size }
 
+pub inline fn Shortlist.is_done(self) -> Bool { @open == 0 }
+
 // Returns a comparison's limit for one of its lanes.
 pub inline fn Shortlist.limit(self, k: Int) -> F32 {
   require 0 <= k < half
 
-  if @ceilings[k] >= 0.0 { root_upper_bound(@ceilings[k]) } else { unwanted }
+  if (@open >> k) & 1 != 0 { root_upper_bound(@ceilings[k]) } else { unwanted }
 }
 
 inline fn insert(edit lowest: [HalfRow], highs: HalfRow) {
@@ -102,31 +105,43 @@ inline fn insert(edit lowest: [HalfRow], highs: HalfRow) {
   }
 }
 
-// Stops the lanes that have enough copies, and forgets the points that no lane needs.
+// Closes the lanes that it can, and forgets the points that no open lane needs.
 simd fn Shortlist.review(edit self, cloud: Cloud, home: Tile, side: Int, rank: Size) {
   require 0 <= side <= 1
 
   if @lowest.is_empty() { @lower_ceilings(rank) }
 
-  var touching = [u32(0); half]
+  @zeros |= @lanes_with_copies(cloud, home, side, rank)
+  @open &= ~@zeros
+
+  (open, ceilings) = (@open, @ceilings)
+  @met.retain(meeting => masks.bitmask_x32(k => meeting.low(k) <= ceilings[k]) & open != 0)
+  @next_review = max(@next_review, 2 * @met.size)
+}
+
+// Returns the open lanes that have met `rank` copies of their own point. No ceiling can shut out a
+// copy, so such a lane would otherwise keep every one that the table has.
+inline fn Shortlist.lanes_with_copies(
+  self,
+  cloud: Cloud,
+  home: Tile,
+  side: Int,
+  rank: Size,
+) -> u32 {
+  require 0 <= side <= 1
+
+  var touching = [u32(0); half], found: u32 = 0
   for meeting in @met {
     for k in 0..half { touching[k] += u32(meeting.low(k) == 0.0) }
   }
 
-  for k in 0..half {
-    if touching[k] < rank or @ceilings[k] < 0.0 { continue }
-
+  each_lane(masks.bitmask_x32(k => touching[k] >= rank) & @open, k => {
     point = home.points[half * side + k]
-    if @met.count(meeting => meeting.low(k) == 0.0 and cloud.are_copies(point, meeting.point))
-        >= rank {
-      @ceilings[k] = -1.0
-      @has_copies |= u32(1) << k
-    }
-  }
+    copies = @met.count(meeting => meeting.low(k) == 0.0 and cloud.are_copies(point, meeting.point))
+    if copies >= rank { found |= u32(1) << k }
+  })
 
-  ceilings = @ceilings
-  @met.retain(meeting => masks.bitmask_x32(k => meeting.low(k) <= ceilings[k]) != 0)
-  @next_review = max(@next_review, 2 * @met.size)
+  found
 }
 
 // Finds each lane's `rank`th lowest upper bound, a bit at a time from the top.
@@ -177,12 +192,13 @@ pub inline fn Shortlist.report(
   var nearer = [u32(0); half], listed: u32 = 0
   for meeting in @met {
     for k in 0..half { nearer[k] = nearer[k] +% u32(meeting.highs[k] < floors[k]) }
-    open = masks.bitmask_x32(k => (meeting.highs[k] >= floors[k]) & (meeting.low(k) <= ceilings[k]))
-    if open != 0 {
-      findings.list(Listing { point: meeting.point, lanes: u64(open) << (half * side) })
+    in_doubt = @open
+      & masks.bitmask_x32(k => (meeting.highs[k] >= floors[k]) & (meeting.low(k) <= ceilings[k]))
+    if in_doubt != 0 {
+      findings.list(Listing { point: meeting.point, lanes: u64(in_doubt) << (half * side) })
     }
 
-    listed |= open
+    listed |= in_doubt
   }
 
   per_unit = 1.0 / scale
@@ -196,7 +212,7 @@ pub inline fn Shortlist.report(
     findings.set_bounds(half * side + k, Bounds { low: lows[k], high: highs[k] }, rank - nearer[k])
   })
 
-  each_lane(@has_copies, k => findings.set_radius(half * side + k, 0.0))
+  each_lane(@zeros, k => findings.set_radius(half * side + k, 0.0))
 }
 
 // These two return a little more and a little less than a root. An F64 holds an F32's square
