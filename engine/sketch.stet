@@ -6,7 +6,8 @@ import ./cloud { Cloud, estimate_square }
 
 const width = 32
 
-// Each number is a sum of every 32nd coordinate, with random signs.
+// Each number is a sum of one coordinate from each run of 32 columns, with random signs. In the
+// first drawing that's every 32nd, and in a later one `column_at` chooses them.
 pub type Sketch = [F32; width]
 
 // A distance between two of the sketches is roughly the real one times `scale`.
@@ -25,10 +26,8 @@ pub fn of_points(coordinates: [F64], dimensions: Int) -> Drawing? {
   size = coordinates.size / dimensions
   if size == 0 { return Drawing { sketches: [], scale: 1.0 } }
 
-  sample = sample_of(size, point => coordinates.chunk(point, dimensions).list())
-  scale = scale_of_sample(sample)
-  weights = weights_for(dimensions, scale)
-  center = center_of(sample, weights)
+  Frame { scale, weights, center } =
+    Frame(size, dimensions, point => coordinates.chunk(point, dimensions).list())
   var sketches = List.filled(size, [F32(0); width])
   var are_finite = List.filled(size.ceil_div(points_per_pass), false)
   parallel.each_index(are_finite.size, pass => {
@@ -55,10 +54,8 @@ pub fn of_some(cloud: Cloud, points: [Size], round: Size) -> Drawing {
   claim result.sketches.size == points.size
 
   columns = List.filled_by(cloud.dimensions, at => column_at(at, cloud.dimensions, round))
-  sample = sample_of(points.size, at => rearranged(cloud.point(points[at]), columns))
-  scale = scale_of_sample(sample)
-  weights = weights_for(cloud.dimensions, scale)
-  center = center_of(sample, weights)
+  Frame { scale, weights, center } =
+    Frame(points.size, cloud.dimensions, at => rearranged(cloud.point(points[at]), columns))
   sketches = parallel.map(points, point => {
     centered(fold(rearranged(cloud.point(point), columns), weights), center)
   })
@@ -66,7 +63,13 @@ pub fn of_some(cloud: Cloud, points: [Size], round: Size) -> Drawing {
   Drawing { sketches, scale }
 }
 
-// Returns the column that takes another's place. Each run of 32 is turned by an amount of its own.
+// Returns the column that takes another's place. Each run of 32 is turned by an amount of its own,
+// so that two columns whose markers cancel in one round's sum are parted in another.
+//
+// Write a run's number as low + 32 × high. Modulo 32, its turn is round × low + round² × high. So
+// two runs are turned alike in both rounds 1 and 2 only if their highs are a multiple of 16 apart,
+// and no two of the first 16,384 columns share a sum in every round. A short last run wraps at its
+// own length, so it's left to chance.
 fn column_at(at: Size, dimensions: Size, round: Size) -> Size {
   run = at / width
   turn = round * (run + round * (run / width))
@@ -74,6 +77,19 @@ fn column_at(at: Size, dimensions: Size, round: Size) -> Size {
 }
 
 fn rearranged(point: [F64], columns: [Size]) -> List<F64> { columns.map(d => point[d]) }
+
+// How a drawing sees its points: what each coordinate is multiplied by, and the sums to take away.
+data Frame { scale: F64, weights: List<F64>, center: [F64; width] }
+
+// Fits a frame to a sample of `size` points, whose coordinates `place` returns.
+fn Frame.new(size: Size, dimensions: Size, place: fn(Size) -> List<F64>) -> Frame {
+  claim result.weights.size == dimensions
+
+  sample = sample_of(size, place)
+  scale = scale_of_sample(sample)
+  weights = weights_for(dimensions, scale)
+  Frame { scale, center: center_of(sample, weights), weights }
+}
 
 fn weights_for(dimensions: Size, scale: F64) -> List<F64> {
   List.filled_by(dimensions, d => {

@@ -4,8 +4,8 @@ test "every round has each column once" {
   expect columns.sorted() == List<Size>.filled_by(dimensions, d => d)
 }
 
-test "no two of 8,192 columns share a sum in every round" {
-  dimensions = 8192
+test "no two of 16,384 columns share a sum in every round" {
+  dimensions = 16_384
   var sums = List.filled_by(dimensions, d => d % width)
   for round in 1..=3 {
     for at in 0..dimensions {
