@@ -85,6 +85,8 @@ pub inline fn Side.of_words(
   shift: Shift,
   sign: F64,
 ) -> Side {
+  proved require words.are_short(steps), dots.is_short(dots.of_words(cells), 2 * steps.size)
+
   lengths = if 2 * steps.size >= cloud.dimensions { tile.lengths } else { words.lengths(steps) }
   Side(tile, lengths, words.dots_with(steps, cells), shift, sign)
 }
