@@ -6,7 +6,8 @@
 import dbscan { Points }
 import random
 import ../bench/scenes { Scene }
-import ./checks { check, micros_used }
+import ./checks { check }
+import ./timing { micros_for }
 
 // At this size, an evenly spaced sample meets odd rows as often as even ones.
 const size = 16 * 751
@@ -48,12 +49,12 @@ fn with_gaps(take coordinates: List<F64>, marker: F64, gap: Gap, rows: Rows) -> 
 }
 
 fn micros_for_all_calls(take coordinates: List<F64>) -> Int {
-  before = micros_used()
-  points = Points(List.filled_by(size, id => id), coordinates, dimensions)
-  radius = points.suggest_radius(min_points)
-  check(points.core_radii(min_points).has(radius), "the suggestion")
-  check(not points.cluster(radius, min_points).groups.is_empty(), "the groups")
-  micros_used() - before
+  micros_for(() => {
+    points = Points(List.filled_by(size, id => id), coordinates, dimensions)
+    radius = points.suggest_radius(min_points)
+    check(points.core_radii(min_points).has(radius), "the suggestion")
+    check(not points.cluster(radius, min_points).groups.is_empty(), "the groups")
+  })
 }
 
 fn check_scene(scene: Scene, cloud_micros: Int) {

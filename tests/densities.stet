@@ -4,9 +4,10 @@
 import dbscan { Points }
 import random
 import ../bench/scenes { Sample, Scene }
-import ./checks { check, micros_used }
+import ./checks { check }
 import ./ladder_checks { by_id, has_ordinary_cores, matches_plain }
 import ./plain { Point }
+import ./timing { best_percent }
 
 fn prepare(coordinates: [F64], dimensions: Size) -> Points {
   Points(List.filled_by(coordinates.size / dimensions, id => id), coordinates.list(), dimensions)
@@ -81,17 +82,14 @@ const most_percent = 150
 
 fn check_time(name: Str, points: Points, min_points: Int, min_size: Int) {
   ladder = points.suggest_ladder(min_points)
-  var in_turn = Int.max_value(), at_once = Int.max_value()
-  for _ in 0..3 {
-    before = micros_used()
-    for radius in ladder { _ = points.cluster(radius, min_points) }
-    between = micros_used()
-    _ = points.cluster_ladder(ladder, min_points, min_size)
-    in_turn = min(in_turn, between - before)
-    at_once = min(at_once, micros_used() - between)
-  }
+  percent = best_percent(
+    3,
+    () => { _ = points.cluster_ladder(ladder, min_points, min_size) },
+    () => {
+      for radius in ladder { _ = points.cluster(radius, min_points) }
+    },
+  )
 
-  percent = 100 * at_once / in_turn
   Console.print("{name}: {percent}% of the time for each radius in turn")
   check(percent <= most_percent, "the time for {name}")
 }

@@ -6,7 +6,8 @@ import parallel
 import random
 import ../bench/scenes { Scene }
 import ../engine/cloud { Cloud }
-import ./checks { check, check_as_fast }
+import ./checks { check }
+import ./timing { check_as_fast }
 
 // Evenly spaced samples of 16 to 1,024 rows all fall on multiples of a power of two.
 const size = 32_768

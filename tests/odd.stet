@@ -4,8 +4,9 @@
 import dbscan { Points }
 import random
 import ../bench/scenes { Scene }
-import ./checks { check, check_as_fast }
+import ./checks { check }
 import ./plain_rounding
+import ./timing { check_as_fast }
 
 const lowest_f32 = -3.4e38
 

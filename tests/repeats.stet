@@ -4,8 +4,9 @@
 import dbscan { Points }
 import random
 import ../bench/scenes { Scene }
-import ./checks { check, micros_used }
+import ./checks { check }
 import ./plain
+import ./timing { best_percent }
 
 const size = 100_000
 const dimensions = 64
@@ -29,17 +30,6 @@ fn Repeats.source(self, edit rng: random.Rng, row: Size) -> Size {
 
 fn prepare(rows: [List<F64>]) -> Points {
   Points(List.filled_by(rows.size, id => id), rows.flatten(), rows[0].size)
-}
-
-fn micros_to_suggest(points: Points) -> Int {
-  var least = Int.max_value()
-  for _ in 0..3 {
-    before = micros_used()
-    _ = points.suggest_radius(min_points)
-    least = min(least, micros_used() - before)
-  }
-
-  least
 }
 
 fn check_suggestion(name: Str, take rows: List<List<F64>>) {
@@ -78,11 +68,16 @@ fn main() {
 
   coordinates = Scene.clumps.sample(size, dimensions).coordinates
   distinct = List.filled_by(size, row => coordinates.chunk(row, dimensions).list())
-  distinct_micros = micros_to_suggest(prepare(distinct))
+  usual = prepare(distinct)
   for repeats in Repeats.all {
     var rng = random.new(1)
     rows = List.filled_by(size, row => distinct[repeats.source(edit rng, row)])
-    percent = 100 * micros_to_suggest(prepare(rows)) / distinct_micros
+    repeated = prepare(rows)
+    percent = best_percent(
+      3,
+      () => { _ = repeated.suggest_radius(min_points) },
+      () => { _ = usual.suggest_radius(min_points) },
+    )
     Console.print("{repeats.name}: {percent}% of the time with no copies")
     check(percent <= most_percent, "the time for {repeats.name}")
     check_suggestion(repeats.name, rows)

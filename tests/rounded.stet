@@ -3,19 +3,14 @@
 
 import dbscan { Points }
 import ../bench/scenes { Scene }
-import ./checks { check, micros_used }
+import ./checks { check }
 import ./plain_rounding
+import ./timing { best_percent }
 
 const min_points = 10
 
 // These tables take from 85% to 115%.
 const most_percent = 150
-
-fn micros_to<E>(work: fn() -> F64 fails E) -> Int {
-  before = micros_used()
-  _ = work()
-  micros_used() - before
-}
 
 // The table is scaled to put its suggestion near 1.49, from which the nearest digit is a long way
 // down, and near 9.01, from which it's just below.
@@ -38,14 +33,11 @@ fn check_scene(scene: Scene, size: Size, dimensions: Size) {
     cores = points.neighbor_counts(radius).count(count => count >= min_points)
     check(2 * cores > size, "the core points of {scene.name}")
 
-    var unrounded_micros = Int.max_value(), rounded_micros = Int.max_value()
-    for _ in 0..7 {
-      unrounded_micros = min(unrounded_micros, micros_to(() => points.suggest_radius(min_points)))
-      rounded_micros =
-        min(rounded_micros, micros_to(() => points.suggest_rounded_radius(min_points, 1)))
-    }
-
-    percent = 100 * rounded_micros / unrounded_micros
+    percent = best_percent(
+      7,
+      () => { _ = points.suggest_rounded_radius(min_points, 1) },
+      () => { _ = points.suggest_radius(min_points) },
+    )
     Console.print("{scene.name}: {unrounded} is {radius}, in {percent}% of the time")
     check(percent <= most_percent, "the time for {scene.name}")
   }
