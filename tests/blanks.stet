@@ -1,16 +1,14 @@
-// Checks that readings that are missing from one column, or from whole rows, don't make a table
-// slow, however they're marked and wherever their rows are. Times are the processor's, and are held
-// against that for a featureless cloud of the same size, in which every pair has to be compared. So
-// the machine's speed and load hardly matter.
+// Checks that a marker in about half of the rows doesn't make a table slow, for every marker in one
+// column or in whole rows. Each time is held against that for a featureless cloud of the same size,
+// in which every pair has to be compared.
 
-import dbscan { Points }
 import random
 import ../bench/scenes { Scene }
 import ./checks { check }
+import ./tables { Table }
 import ./timing { micros_for }
 
-// At this size, an evenly spaced sample meets odd rows as often as even ones.
-const size = 16 * 751
+const size = 12_016
 const dimensions = 64
 const min_points = 10
 
@@ -20,9 +18,10 @@ const most_percent = 400
 // The first two are amid the other readings, as a mean would be.
 const markers = [0.0, 0.1, -999_999.0, 1e20, 9.96921e36, -3.4028235e38, F64.max_value()]
 
-type Gap = one_reading | whole_row
-
-fn Gap.covers(self, d: Size) -> Bool { self is :whole_row or d == 3 }
+table Gap     | column: Size? {
+  one_reading | 3
+  whole_row   | none
+}
 
 // Which rows have the gap.
 type Rows = scattered | odd | first_half
@@ -35,22 +34,9 @@ fn Rows.includes(self, edit rng: random.Rng, row: Size) -> Bool {
   }
 }
 
-fn with_gaps(take coordinates: List<F64>, marker: F64, gap: Gap, rows: Rows) -> List<F64> {
-  var rng = random.new(1)
-  for row in 0..size {
-    if not rows.includes(edit rng, row) { continue }
-
-    for d in 0..dimensions {
-      if gap.covers(d) { coordinates[row * dimensions + d] = marker }
-    }
-  }
-
-  coordinates
-}
-
-fn micros_for_all_calls(take coordinates: List<F64>) -> Int {
+fn micros_for_all_calls(take readings: Table) -> Int {
   micros_for(() => {
-    points = Points(List.filled_by(size, id => id), coordinates, dimensions)
+    points = readings.points()
     radius = points.suggest_radius(min_points)
     check(points.core_radii(min_points).has(radius), "the suggestion")
     check(not points.cluster(radius, min_points).groups.is_empty(), "the groups")
@@ -58,11 +44,13 @@ fn micros_for_all_calls(take coordinates: List<F64>) -> Int {
 }
 
 fn check_scene(scene: Scene, cloud_micros: Int) {
-  complete = scene.sample(size, dimensions).coordinates
+  complete = Table.of_scene(scene, size, dimensions)
   for marker in markers {
     for gap in Gap.all {
       for rows in Rows.all {
-        percent = 100 * micros_for_all_calls(with_gaps(complete, marker, gap, rows)) / cloud_micros
+        var rng = random.new(1)
+        marked = complete.marked(marker, gap.column, row => rows.includes(edit rng, row))
+        percent = 100 * micros_for_all_calls(marked) / cloud_micros
         check(
           percent <= most_percent,
           "{scene.name}, {marker}, {gap.name}, {rows.name}: {percent}% of a cloud's time",
@@ -73,7 +61,7 @@ fn check_scene(scene: Scene, cloud_micros: Int) {
 }
 
 fn main() {
-  cloud_micros = micros_for_all_calls(Scene.haze.sample(size, dimensions).coordinates)
+  cloud_micros = micros_for_all_calls(Table.of_scene(:haze, size, dimensions))
   check_scene(:haze, cloud_micros)
   check_scene(:clumps, cloud_micros)
 }

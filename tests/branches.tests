@@ -31,7 +31,7 @@ fn Climb.of_runs(seed: u32) -> Climb {
   rng.shuffle(edit places)
   points = List.filled_by(places.size, i => Point { id: i * 37 % 101, place: [places[i]] })
   Climb {
-    case: Case { points, dimensions: 1, quarters: 0, min_points: rng.between(1, 7) },
+    case: Case { points, quarters: 0, min_points: rng.between(1, 7) },
     ladder: List.filled_by(rng.between(2, 9), _ => 4 * rng.between(1, 9)),
     min_size: rng.between(1, 5),
   }

@@ -4,8 +4,9 @@ import dbscan { Points }
 import random
 import ../engine/samples
 import ./plain { Point }
+import ./tables
 
-pub data Case { points: List<Point>, dimensions: Size, quarters: Int, min_points: Int }
+pub data Case { points: List<Point>, quarters: Int, min_points: Int }
 
 pub fn Case.new(seed: u32, shape: samples.Shape) -> Case {
   var rng = random.new(seed)
@@ -22,15 +23,12 @@ pub fn Case.new(seed: u32, shape: samples.Shape) -> Case {
   square = points.map(other => plain.square(center, other)).sorted()[rng.below(min(size, 10))]
   length = F64(square).sqrt().round().to_int() else panic("the samples are far smaller than an Int")
   quarters = 4 * length + max(rng.below(6) - 2, 0)
-  Case { points, dimensions, quarters, min_points: rng.between(1, 10) }
+  Case { points, quarters, min_points: rng.between(1, 10) }
 }
 
 pub fn Case.radius(self) -> F64 { F64(@quarters) / 4.0 }
 
-pub fn Case.prepared(self, unit: F64 = 1.0) -> Points {
-  coordinates = samples.floats(@points.flat_map(point => point.place), unit)
-  Points(@points.map(point => point.id), coordinates, @dimensions)
-}
+pub fn Case.prepared(self, unit: F64 = 1.0) -> Points { tables.points_of(@points, unit) }
 
 // The IDs count from 1.
 pub fn on_a_line(places: [F64]) -> Points {

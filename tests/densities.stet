@@ -3,18 +3,15 @@
 
 import dbscan { Points }
 import random
-import ../bench/scenes { Sample, Scene }
+import ../bench/scenes { Sample }
 import ./checks { check }
 import ./ladder_checks { by_id, has_ordinary_cores, matches_plain }
 import ./plain { Point }
+import ./tables { Table }
 import ./timing { best_percent }
 
-fn prepare(coordinates: [F64], dimensions: Size) -> Points {
-  Points(List.filled_by(coordinates.size / dimensions, id => id), coordinates.list(), dimensions)
-}
-
 // Four loose clumps, and then three pairs of tight ones, with one point in twenty a stray.
-fn tight_and_loose(seed: Int, size: Size, dimensions: Size) -> Sample {
+fn ten_clumps(seed: Int, size: Size, dimensions: Size) -> Sample {
   var rng = random.new(seed)
   origin = List.filled(dimensions, 0.0)
   var centers = List.filled_by(7, _ => about(edit rng, origin, 5.0))
@@ -40,8 +37,8 @@ fn about(edit rng: random.Rng, center: [F64], deviation: F64) -> List<F64> {
 }
 
 fn check_ten_clumps(seed: Int) {
-  sample = tight_and_loose(seed, 10_000, 32)
-  points = prepare(sample.coordinates, 32)
+  sample = ten_clumps(seed, 10_000, 32)
+  points = Table { coordinates: sample.coordinates, dimensions: 32 }.points()
   check(points.cluster(points.suggest_radius(10), 10).groups.size == 6, "the groups at one radius")
 
   ladder = points.suggest_ladder(10)
@@ -64,14 +61,14 @@ fn check_ten_clumps(seed: Int) {
 
 // The ladder is too long for every rung to be kept.
 fn check_against_plain(dimensions: Size, min_points: Int, min_size: Int) {
-  coordinates = tight_and_loose(1, 1200, dimensions).coordinates.map(x => (20.0 * x).round())
+  coordinates = ten_clumps(1, 1200, dimensions).coordinates.map(x => (20.0 * x).round())
   points = List.filled_by(1200, id => Point {
     id,
     place: coordinates.chunk(id, dimensions).map(x => x.to_int() else panic("too large")),
   })
 
   ladder = List.filled_by(45, rung => 4 + rung * rung / 4 + rung)
-  found = prepare(coordinates, dimensions)
+  found = Table { coordinates, dimensions }.points()
     .cluster_ladder(ladder.map(quarters => F64(quarters) / 4.0), min_points, min_size)
   check(matches_plain(found, points, ladder, min_points, min_size), "the plain version's answer")
   check(found.radii.min() != found.radii.max() and found.strays.size > 0, "the variety")
@@ -100,6 +97,7 @@ fn main() {
   check_against_plain(3, 2, 2)
   check_against_plain(6, 12, 3)
 
-  check_time("ten clumps", prepare(tight_and_loose(1, 10_000, 32).coordinates, 32), 10, 50)
-  check_time("many pairs", prepare(Scene.haze.sample(100_000, 2).coordinates, 2), 2, 1)
+  coordinates = ten_clumps(1, 10_000, 32).coordinates
+  check_time("ten clumps", Table { coordinates, dimensions: 32 }.points(), 10, 50)
+  check_time("many pairs", Table.of_scene(:haze, 100_000, 2).points(), 2, 1)
 }

@@ -5,6 +5,7 @@ import random
 import ../bench/scenes { Scene }
 import ./checks { check }
 import ./plain { Point }
+import ./tables { points_of }
 
 // The plain version counts in units, of which `per_unit` make 1. It's a power of two, so the
 // package gets the very same points.
@@ -16,11 +17,6 @@ fn whole_points(coordinates: [F64], dimensions: Size, per_unit: Int = 1) -> List
   })
 }
 
-fn prepare(points: [Point], per_unit: Int = 1) -> Points {
-  coordinates = points.flat_map(point => point.place.map(x => F64(x) / F64(per_unit)))
-  Points(points.map(point => point.id), coordinates, points[0].place.size)
-}
-
 // 3,000 points fill enough tiles to be set aside, dealt again and gathered into patches.
 fn check_against_plain(
   scene: Scene,
@@ -30,7 +26,7 @@ fn check_against_plain(
   per_unit: Int = 1,
 ) {
   points = whole_points(scene.sample(3000, dimensions).coordinates, dimensions, per_unit)
-  prepared = prepare(points, per_unit)
+  prepared = points_of(points, 1.0 / F64(per_unit))
   found = prepared.cluster(F64(radius), min_points)
   counts = found.labels.map(label => label.neighbor_count)
   quarters = 4 * radius * per_unit
@@ -64,7 +60,7 @@ fn check_spots(scene: Scene, size: Size, dimensions: Size) {
   per_unit = 1 << 20
   points =
     whole_points(scene.sample(size, dimensions, is_uneven: true).coordinates, dimensions, per_unit)
-  prepared = prepare(points, per_unit)
+  prepared = points_of(points, 1.0 / F64(per_unit))
   check_radii(points, prepared, 10, per_unit, size / 30)
 
   radius = prepared.suggest_radius(10).round()
@@ -91,7 +87,7 @@ fn check_spots(scene: Scene, size: Size, dimensions: Size) {
 fn check_full_size() {
   sample = Scene.whole.sample(100_000, 64)
   var points = whole_points(sample.coordinates, 64)
-  prepared = prepare(points)
+  prepared = points_of(points)
   radius = prepared.suggest_radius(10)
   check(radius == plain.suggestion(prepared.core_radii(10)), "the suggested radius")
   found = prepared.cluster(radius, 10)
@@ -113,13 +109,13 @@ fn check_full_size() {
 
   var rng = random.new(1)
   rng.shuffle(edit points)
-  check(prepare(points).cluster(radius, 10).groups == found.groups, "groups after a shuffle")
+  check(points_of(points).cluster(radius, 10).groups == found.groups, "groups after a shuffle")
 }
 
 // Bytes are used up to 131,068 dimensions, where their sums come nearest to wrapping.
 fn check_widest(dimensions: Size) {
   points = List.filled_by(3, id => Point { id, place: List.filled(dimensions, 127 * (id - 1)) })
-  prepared = prepare(points)
+  prepared = points_of(points)
   for radius in [45_978, 45_979, 45_980, 91_957, 91_958, 91_959] {
     check(
       prepared.neighbor_counts(F64(radius)) == plain.neighbor_counts(points, 4 * radius),

@@ -2,17 +2,17 @@
 // is timed against the same table with ordinary readings.
 
 import dbscan { Points }
-import parallel
 import random
 import ../bench/scenes { Scene }
 import ../engine/cloud { Cloud }
-import ./checks { check }
+import ./measured { check_core_radius }
+import ./tables { Table }
 import ./timing { check_as_fast }
 
 // Evenly spaced samples of 16 to 1,024 rows all fall on multiples of a power of two.
 const size = 32_768
 const dimensions = 64
-const tables = 12
+const seeds_per_scene = 12
 
 const markers = [-9999.0, -999_999.0, 1e12, 1e20, 9.96921e36, -3.4e38, -3.4e38, -F64.max_value()]
 
@@ -36,20 +36,6 @@ fn any_rows(edit rng: random.Rng) -> List<Bool> {
 
 fn any_marker(edit rng: random.Rng) -> F64 { markers[rng.below(markers.size)] }
 
-// With no column, it fills whole rows.
-fn mark(edit coordinates: [F64], rows: [Bool], column: Size?, marker: F64) {
-  for row, is_marked in rows {
-    if not is_marked { continue }
-
-    edit place = coordinates.chunk(row, dimensions)
-    if column is some(d) { place[d] = marker } else { place.fill(marker) }
-  }
-}
-
-fn prepare(coordinates: [F64]) -> Points {
-  Points(List.filled_by(size, id => id), coordinates.list(), dimensions)
-}
-
 fn cluster_as_suggested(points: Points, min_points: Size) {
   _ = points.cluster(points.suggest_radius(min_points), min_points)
 }
@@ -60,52 +46,39 @@ fn call_all(points: Points, min_points: Size) {
 }
 
 // Checks the time, and the core radius of the first row that has a marker.
-fn check_marked(name: Str, coordinates: [F64], complete: Points, rows: [Bool], min_points: Size) {
-  points = prepare(coordinates)
-  check_as_fast(name, () => call_all(points, min_points), () => call_all(complete, min_points))
+fn check_marked(name: Str, marked: Table, usual: Points, rows: [Bool], min_points: Size) {
+  points = marked.points()
+  check_as_fast(name, () => call_all(points, min_points), () => call_all(usual, min_points))
 
   row = rows.find(true) else panic("some row has a marker")
-  radius = points.core_radii(min_points)[row]
-  cloud = Cloud(coordinates.list(), dimensions)
-  check(count_within(cloud, row, radius) >= min_points, "{name}: a core radius is too short")
-  check(
-    radius == 0.0 or count_within(cloud, row, radius.nextafter(0.0)) < min_points,
-    "{name}: a core radius is too long",
-  )
+  cloud = Cloud(marked.coordinates, dimensions)
+  check_core_radius(name, cloud, row, points.core_radii(min_points)[row], min_points)
 }
 
-fn count_within(cloud: Cloud, point: Size, radius: F64) -> Size {
-  parallel
-    .filled_by(size, other => cloud.is_within(cloud.distance(point, other), radius))
-    .count(is_near => is_near)
-}
-
-fn check_whole_rows(seed: Int, take coordinates: List<F64>, complete: Points) {
+fn check_whole_rows(seed: Int, complete: Table, usual: Points) {
   var rng = random.new(seed)
   rows = any_rows(edit rng)
-  mark(edit coordinates, rows, none, any_marker(edit rng))
-  check_marked("table {seed} with whole rows marked", coordinates, complete, rows, 10)
+  marked = complete.marked(any_marker(edit rng), none, row => rows[row])
+  check_marked("table {seed} with whole rows marked", marked, usual, rows, 10)
 }
 
 // The two markers are the same in most tables.
-fn check_two_columns(seed: Int, take coordinates: List<F64>, complete: Points) {
+fn check_two_columns(seed: Int, complete: Table, usual: Points) {
   var rng = random.new(seed)
   first = rng.below(dimensions)
   second = (first + [1, 16, 32, 32, rng.between(1, dimensions - 1)][rng.below(5)]) % dimensions
   (rows, marker) = (any_rows(edit rng), any_marker(edit rng))
-  mark(edit coordinates, rows, first, marker)
-  mark(
-    edit coordinates,
-    any_rows(edit rng),
-    second,
-    if rng.chance(0.7) { marker } else { any_marker(edit rng) },
-  )
-  check_marked("table {seed} with two columns marked", coordinates, complete, rows, 10)
+  second_rows = any_rows(edit rng)
+  second_marker = if rng.chance(0.7) { marker } else { any_marker(edit rng) }
+  marked = complete
+    .marked(marker, first, row => rows[row])
+    .marked(second_marker, second, row => second_rows[row])
+  check_marked("table {seed} with two columns marked", marked, usual, rows, 10)
 }
 
 // Each marker is in fewer than `min_points` rows, so their nearest are all about as far off.
-fn check_few_rows(seed: Int, take coordinates: List<F64>, complete: Points) {
-  var rng = random.new(seed), rows = List<Bool>()
+fn check_few_rows(seed: Int, complete: Table, usual: Points) {
+  var rng = random.new(seed), rows = List<Bool>(), marked = copy complete
   (min_points, marker) = ([10, 50, 80][rng.below(3)], any_marker(edit rng))
   columns: List<Size?> = match rng.below(3) {
     0 => [none]
@@ -116,43 +89,30 @@ fn check_few_rows(seed: Int, take coordinates: List<F64>, complete: Points) {
   for column in columns {
     rows = List.filled(size, false)
     for _ in 0..[1, min_points / 2, min_points - 1][rng.below(3)] { rows[rng.below(size)] = true }
-    mark(edit coordinates, rows, column, marker)
+    marked = marked.marked(marker, column, row => rows[row])
   }
 
-  check_marked("table {seed} with a few rows marked", coordinates, complete, rows, min_points)
+  check_marked("table {seed} with a few rows marked", marked, usual, rows, min_points)
 }
 
 // The few rows with both markers are as far from those with the one as from those with the other.
-fn check_few_with_both(seed: Int, take coordinates: List<F64>, complete: Points) {
+fn check_few_with_both(seed: Int, complete: Table, usual: Points) {
   var rng = random.new(seed)
   (min_points, marker) = (50, any_marker(edit rng))
   both = List.filled_by(size, row => row % 1000 == 7)
-  for side in 0..2 {
-    mark(
-      edit coordinates,
-      List.filled_by(size, row => both[row] or row % 4 == side),
-      3 + side,
-      marker,
-    )
-  }
-
-  check_marked("table {seed} with a few rows marked twice", coordinates, complete, both, min_points)
+  marked = complete
+    .marked(marker, 3, row => both[row] or row % 4 == 0)
+    .marked(marker, 4, row => both[row] or row % 4 == 1)
+  check_marked("table {seed} with a few rows marked twice", marked, usual, both, min_points)
 }
 
 // Some rows are zero, but for noise of any size in a few columns. The table that it's held against
 // has the same draws at a size that's close to the other readings'.
-fn check_noise(seed: Int, coordinates: [F64]) {
+fn check_noise(seed: Int, complete: Table) {
   var rng = random.new(seed)
   (rows, columns) = (any_rows(edit rng), rng.between(1, 3))
   [odd, usual] = [10.0.powi(-rng.between(8, 60)), 0.1].map(noise => {
-    var noisy = coordinates.list(), draws = random.new(seed)
-    mark(edit noisy, rows, none, 0.0)
-    for row, is_noisy in rows {
-      if not is_noisy { continue }
-      for d in 0..columns { noisy[row * dimensions + d] = noise * draws.normal() }
-    }
-
-    prepare(noisy)
+    complete.with_noise(noise, columns, seed, row => rows[row]).points()
   }) else panic("there are two")
 
   check_as_fast("table {seed} with noise", () => call_all(odd, 10), () => call_all(usual, 10))
@@ -160,13 +120,11 @@ fn check_noise(seed: Int, coordinates: [F64]) {
 
 // With fewer than `min_points` rows left, the suggestion is right on their distance from all the
 // others. The table that it's held against has just enough left.
-fn check_nearly_all_rows(seed: Int, coordinates: [F64]) {
+fn check_nearly_all_rows(seed: Int, complete: Table) {
   var rng = random.new(seed)
   (min_points, marker, first) = (20, any_marker(edit rng), rng.below(size - 20))
   [odd, usual] = [rng.between(10, 19), min_points].map(left => {
-    var blank = coordinates.list()
-    mark(edit blank, List.filled_by(size, row => not (first <= row < first + left)), none, marker)
-    prepare(blank)
+    complete.marked(marker, none, row => not (first <= row < first + left)).points()
   }) else panic("there are two")
 
   check_as_fast(
@@ -178,15 +136,15 @@ fn check_nearly_all_rows(seed: Int, coordinates: [F64]) {
 
 fn main() {
   for scene in [Scene.clumps, Scene.whole] {
-    coordinates = scene.sample(size, dimensions, is_uneven: true).coordinates
-    complete = prepare(coordinates)
-    for seed in Int(scene) * tables..(Int(scene) + 1) * tables {
-      check_whole_rows(seed, coordinates, complete)
-      check_two_columns(seed, coordinates, complete)
-      check_few_rows(seed, coordinates, complete)
-      check_few_with_both(seed, coordinates, complete)
-      check_noise(seed, coordinates)
-      check_nearly_all_rows(seed, coordinates)
+    complete = Table.of_scene(scene, size, dimensions, is_uneven: true)
+    usual = complete.points()
+    for seed in Int(scene) * seeds_per_scene..(Int(scene) + 1) * seeds_per_scene {
+      check_whole_rows(seed, complete, usual)
+      check_two_columns(seed, complete, usual)
+      check_few_rows(seed, complete, usual)
+      check_few_with_both(seed, complete, usual)
+      check_noise(seed, complete)
+      check_nearly_all_rows(seed, complete)
     }
   }
 }

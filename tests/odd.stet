@@ -2,22 +2,15 @@
 // those of one that's barely different.
 
 import dbscan { Points }
-import random
-import ../bench/scenes { Scene }
 import ./checks { check }
 import ./plain_rounding
+import ./tables { Table }
 import ./timing { check_as_fast }
 
 const lowest_f32 = -3.4e38
 
-// `reading` is given a row, a column and what the winding clumps have there.
-fn clumps_with(size: Size, dimensions: Size, reading: fn(Int, Int, F64) -> F64) -> Points {
-  var coordinates = Scene.clumps.sample(size, dimensions, is_uneven: true).coordinates
-  for at in 0..coordinates.size {
-    coordinates[at] = reading(at / dimensions, at % dimensions, coordinates[at])
-  }
-
-  Points(List.filled_by(size, row => row + 1), coordinates, dimensions)
+fn clumps(size: Size, dimensions: Size) -> Table {
+  Table.of_scene(:clumps, size, dimensions, is_uneven: true)
 }
 
 data Outcome { radius: F64, groups: Size, strays: Size }
@@ -44,11 +37,9 @@ fn check_times(name: Str, odd: Points, usual: Points) {
 }
 
 fn every_thousandth_row(first: Int) -> Points {
-  clumps_with(64_000, 128, (row, _, x) => if row >= first and (row - first) % 1000 == 0 {
-    lowest_f32
-  } else {
-    x
-  })
+  clumps(64_000, 128)
+    .marked(lowest_f32, none, row => row >= first and (row - first) % 1000 == 0)
+    .points()
 }
 
 fn check_regular_rows() {
@@ -61,11 +52,9 @@ fn check_regular_rows() {
 }
 
 fn picture(border: F64) -> Points {
-  clumps_with(
-    512 * 512,
-    64,
-    (row, _, x) => if (row % 512 - 256).abs() + (row / 512 - 256).abs() > 256 { border } else { x },
-  )
+  clumps(512 * 512, 64)
+    .marked(border, none, row => (row % 512 - 256).abs() + (row / 512 - 256).abs() > 256)
+    .points()
 }
 
 fn check_picture() {
@@ -76,10 +65,11 @@ fn check_picture() {
   check(outcome_of(odd) == expected and outcome_of(usual) == expected, "a picture with a border")
 }
 
-fn two_columns(second: Int) -> Points {
-  clumps_with(200_000, 128, (row, column, x) => {
-    if column == 3 and row % 5 == 0 or column == second and row % 7 == 0 { -999_999.0 } else { x }
-  })
+fn two_columns(second: Size) -> Points {
+  clumps(200_000, 128)
+    .marked(-999_999.0, 3, row => row % 5 == 0)
+    .marked(-999_999.0, second, row => row % 7 == 0)
+    .points()
 }
 
 fn check_two_columns() {
@@ -97,9 +87,7 @@ fn check_two_columns() {
 }
 
 fn few_rows(count: Int) -> Points {
-  clumps_with(200_000, 128, (row, column, x) => {
-    if column == 0 and row % 1000 == 0 and row / 1000 < count { lowest_f32 } else { x }
-  })
+  clumps(200_000, 128).marked(lowest_f32, 0, row => row % 1000 == 0 and row / 1000 < count).points()
 }
 
 fn check_few_rows() {
@@ -123,10 +111,7 @@ fn check_few_rows() {
 }
 
 fn noisy_zeros(noise: F64) -> Points {
-  var rng = random.new(5)
-  clumps_with(200_000, 128, (row, column, x) => {
-    if row % 5 >= 3 { x } else if column < 2 { noise * rng.normal() } else { 0.0 }
-  })
+  clumps(200_000, 128).with_noise(noise, columns: 2, seed: 5, is_noisy: row => row % 5 < 3).points()
 }
 
 fn check_noise() {
@@ -139,10 +124,13 @@ fn check_noise() {
 
 // Markers that are scattered over many columns needn't be fast, so only the answer is checked.
 fn check_far_outliers() {
-  points = clumps_with(20_000, 128, (row, column, x) => {
-    if row % 50 == 1 and column == row / 50 % 128 { lowest_f32 } else { x }
-  })
+  var readings = clumps(20_000, 128)
+  for column in 0..128 {
+    readings =
+      readings.marked(lowest_f32, column, row => row % 50 == 1 and row / 50 % 128 == column)
+  }
 
+  points = readings.points()
   ladder = points.suggest_ladder(10)
   check(
     ladder.size == 20 and ladder[0] == 43.41410597687236 and ladder[19] == 6.8e38,

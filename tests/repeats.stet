@@ -1,11 +1,11 @@
 // Checks the suggestion on tables with many copies, at sizes where it works from samples. Times are
 // the processor's, and are held against that for a table of the same size with no copies.
 
-import dbscan { Points }
 import random
 import ../bench/scenes { Scene }
 import ./checks { check }
 import ./plain
+import ./tables { Table }
 import ./timing { best_percent }
 
 const size = 100_000
@@ -28,12 +28,8 @@ fn Repeats.source(self, edit rng: random.Rng, row: Size) -> Size {
   }
 }
 
-fn prepare(rows: [List<F64>]) -> Points {
-  Points(List.filled_by(rows.size, id => id), rows.flatten(), rows[0].size)
-}
-
 fn check_suggestion(name: Str, take rows: List<List<F64>>) {
-  points = prepare(rows)
+  points = Table.of_rows(rows).points()
   radius = points.suggest_radius(min_points)
   radii = points.core_radii(min_points)
   check(radii.has(0.0), "the copies in {name}")
@@ -45,7 +41,10 @@ fn check_suggestion(name: Str, take rows: List<List<F64>>) {
 
   var rng = random.new(1)
   rng.shuffle(edit rows)
-  check(prepare(rows).suggest_radius(min_points) == radius, "the suggestion for {name}, shuffled")
+  check(
+    Table.of_rows(rows).points().suggest_radius(min_points) == radius,
+    "the suggestion for {name}, shuffled",
+  )
 }
 
 // Ten clumps in six dimensions, with readings that are rounded to whole numbers.
@@ -55,7 +54,7 @@ fn check_rounded_readings() {
     List.filled_by(6, d => (F64(20 * (row % 10) * (d % 2)) + 0.5 * rng.normal()).round())
   })
 
-  points = prepare(rows)
+  points = Table.of_rows(rows).points()
   zeros = points.core_radii(min_points).count(radius => radius == 0.0)
   check(2 * zeros > rows.size, "the copies among rounded readings")
   check(points.suggest_radius(min_points) == 1.0, "the suggestion for rounded readings")
@@ -68,11 +67,11 @@ fn main() {
 
   coordinates = Scene.clumps.sample(size, dimensions).coordinates
   distinct = List.filled_by(size, row => coordinates.chunk(row, dimensions).list())
-  usual = prepare(distinct)
+  usual = Table.of_rows(distinct).points()
   for repeats in Repeats.all {
     var rng = random.new(1)
     rows = List.filled_by(size, row => distinct[repeats.source(edit rng, row)])
-    repeated = prepare(rows)
+    repeated = Table.of_rows(rows).points()
     percent = best_percent(
       3,
       () => { _ = repeated.suggest_radius(min_points) },

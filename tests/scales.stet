@@ -1,14 +1,15 @@
 // Checks what the proofs suppose, on tables whose parts are of wildly different sizes. The answers
-// have to be those of measuring every pair, which cloud.tests compares with big integers.
+// have to be those of measuring every pair.
 //
 // It takes the number of tables to try.
 
-import dbscan { Points }
 import parallel
 import random
 import ../engine/cloud { Cloud }
 import ./checks { check }
+import ./measured { check_core_radius, count_within }
 import ./plain
+import ./tables { Table }
 
 // A table has a few parts, each with a unit and a place of its own.
 fn any_coordinates(edit rng: random.Rng, dimensions: Size) -> List<F64> {
@@ -50,21 +51,13 @@ fn check_table(seed: Int) {
   dimensions = [1, 1, 2, 3, 5, 17, 40][rng.below(7)]
   coordinates = any_coordinates(edit rng, dimensions)
   cloud = Cloud(coordinates, dimensions)
-  all = List<Size>.filled_by(cloud.size, point => point)
-  points = Points(all.map(point => Int(point)), coordinates, dimensions)
+  points = Table { coordinates, dimensions }.points()
 
   min_points = min([2, 5, 30, 90][rng.below(4)], cloud.size)
   radii = points.core_radii(min_points)
   for _ in 0..12 {
     point = rng.below(cloud.size)
-    reached = count_within(cloud, point, radii[point])
-    check(reached >= min_points, "table {seed}: the core radius of {point} is too short")
-    if radii[point] > 0.0 {
-      check(
-        count_within(cloud, point, radii[point].nextafter(0.0)) < min_points,
-        "table {seed}: the core radius of {point} is too long",
-      )
-    }
+    check_core_radius("table {seed}", cloud, point, radii[point], min_points)
   }
 
   check(
@@ -84,15 +77,6 @@ fn check_table(seed: Int) {
       )
     }
   }
-}
-
-fn count_within(cloud: Cloud, point: Size, radius: F64) -> Size {
-  var count: Size = 0
-  for other in 0..cloud.size {
-    count += Int(cloud.is_within(cloud.distance(point, other), radius))
-  }
-
-  count
 }
 
 fn main() -> u8 {
