@@ -257,10 +257,10 @@ Indexes and ordinary sums that the compiler can't prove safe are checked too.
 - The peak memory for 40,000 points on two cores is under 1,000 bytes a point, on six tables with
   thousands of neighbors or ties for each (test/memory.sh). One bit for each pair would take 2,500.
 - A marker for missing readings in one column, or in whole rows, leaves a table at most four times
-  as slow as a featureless cloud, when about half of the rows have it (test/blanks.sh).
+  as slow as a featureless cloud, when about half of the rows have it (test/odd_half_marked.sh).
 - On 144 drawn tables with markers in one or two columns or in whole rows, from one row to nearly
   all, or with noise in place of zeros, the calls together take at most four times as long as on an
-  ordinary table beside each (test/markers.sh). On five large tables, that holds for each call that's
-  timed (test/odd.sh).
+  ordinary table beside each (test/odd_drawn.sh). On five large tables, that holds for each call that's
+  timed (test/odd_large.sh).
 - On five tables of 100,000 points that are mostly copies, the suggestion takes at most 3.5 times as
   long as with no copies (test/repeats.sh). It usually takes from half as long to 1.5 times.
