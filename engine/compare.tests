@@ -70,8 +70,7 @@ test "a comparison is never sure of something false" (seed: u32, shape: samples.
   dimensions = [1, 2, 7, 16, 33, 70][rng.below(6)]
   unit = [1.0, 1.0, 1.0, 0.1, 1e-20, 1e-160, 5e-324, 1e150, 1e296][rng.below(9)]
   size = rng.between(65, 128)
-  cloud =
-    Cloud(samples.floats(samples.coordinates(edit rng, shape, size, dimensions), unit), dimensions)
+  cloud = Cloud(samples.coordinates(edit rng, shape, size, dimensions, unit), dimensions)
   (full, rest) = (tile_of(cloud, 0, 64), tile_of(cloud, 64, size))
   (rows, columns) = [(full, rest), (rest, full), (full, full)][rng.below(3)]
 

@@ -13,12 +13,13 @@ fn found_in(space: Space, least: Size) -> List<Size> {
 test "just the places with enough copies are found" (seed: u32, shape: samples.Shape) {
   var rng = random.new(seed), rows = List<List<Int>>()
   (dimensions, least) = (rng.between(1, 12), rng.between(2, 8))
-  for at, row in samples.coordinates(edit rng, shape, 20, dimensions).chunks(dimensions).list() {
+  for at, row in samples.whole_numbers(edit rng, shape, 20, dimensions).chunks(dimensions).list() {
     rows.grow_by(if at == 0 { 4 * least } else { least + rng.between(-1, 1) }, row.list())
   }
 
   rng.shuffle(edit rows)
-  space = samples.space(samples.floats(rows.flatten(), [1.0, 0.1][rng.below(2)]), dimensions)
+  unit = [1.0, 0.1][rng.below(2)]
+  space = samples.space(rows.flatten().map(n => F64(n) * unit), dimensions)
   expect found_in(space, least) == List<Size>
     .filled_by(rows.size, point => point)
     .filter(point => rows.count(row => row == rows[point]) >= least)

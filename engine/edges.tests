@@ -24,8 +24,7 @@ fn outcome(space: Space, radius: F64, min_points: Int, allowance: Size) -> List<
 test "it makes no difference how many blocks the census keeps" (seed: u32, shape: samples.Shape) {
   var rng = random.new(seed)
   dimensions = rng.between(1, 4)
-  space =
-    samples.space(samples.floats(samples.coordinates(edit rng, shape, 300, dimensions)), dimensions)
+  space = samples.space(samples.coordinates(edit rng, shape, 300, dimensions), dimensions)
   center = space.cloud.point(rng.below(300))
   lengths = List.filled_by(300, i => samples.length(center, space.cloud.point(i))).sorted()
   min_points = rng.between(1, 12)

@@ -42,8 +42,7 @@ test "no point of a tile is nearer to a place than its lead allows" (
   dimensions = [1, 2, 7, 33][rng.below(4)]
   unit = [1.0, 1.0, 0.1, 1e-20, 1e-160, 1e140][rng.below(6)]
   size = rng.between(1, 64)
-  cloud =
-    Cloud(samples.floats(samples.coordinates(edit rng, shape, size, dimensions), unit), dimensions)
+  cloud = Cloud(samples.coordinates(edit rng, shape, size, dimensions, unit), dimensions)
   tile = tile_of(cloud, 0, size)
   far = [unit, 1e3 * unit, 1e20 * unit, 1e38, 1e300][rng.below(5)]
   place = tile.ball.center.map(x => x + far * rng.normal())

@@ -8,8 +8,8 @@ test "measuring finds the radii that sorting does, with markers in two columns" 
 ) {
   var rng = random.new(seed)
   (size, dimensions) = (rng.between(70, 200), rng.between(2, 4))
-  var coordinates =
-    samples.floats(samples.coordinates(edit rng, shape, size, dimensions), [1.0, 0.1][rng.below(2)])
+  unit = [1.0, 0.1][rng.below(2)]
+  var coordinates = samples.coordinates(edit rng, shape, size, dimensions, unit)
   marker = [-999_999.0, 1e20, -3.4e38, F64.max_value()][rng.below(4)]
   for column in 0..2 {
     share = [0.0, 0.03, 0.3][rng.below(3)]

@@ -3,8 +3,7 @@ import ./samples
 
 test "the order has each point once" (seed: u32, shape: samples.Shape, size: u8) {
   var rng = random.new(seed)
-  sketches =
-    samples.sketches(samples.floats(samples.coordinates(edit rng, shape, 2 * Int(size), 3)), 3)
+  sketches = samples.sketches(samples.coordinates(edit rng, shape, 2 * Int(size), 3), 3)
   tiles = of_points(sketches)
   expect tiles.flatten().sorted() == List<Size>.filled_by(sketches.size, i => i)
   expect tiles.all(points => 1 <= points.size <= lanes)

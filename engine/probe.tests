@@ -30,10 +30,7 @@ test "a probe that's used over and over finds exactly the neighbors" (
   dimensions = [1, 2, 3, 7, 33][rng.below(5)]
   unit = [1.0, 1.0, 0.1, 1e-20, 1e100][rng.below(5)]
   size = rng.between(65, 200)
-  space = samples.space(
-    samples.floats(samples.coordinates(edit rng, shape, size, dimensions), unit),
-    dimensions,
-  )
+  space = samples.space(samples.coordinates(edit rng, shape, size, dimensions, unit), dimensions)
   length = space.cloud.round_up(space.cloud.distance(rng.below(size), rng.below(size)))
   radius = if rng.chance(0.5) { length } else { length.nextafter(0.0) }
 

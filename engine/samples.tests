@@ -21,7 +21,12 @@ pub type Shape =
   | vast
 
 // Returns whole-number coordinates, a point at a time.
-pub fn coordinates(edit rng: random.Rng, shape: Shape, size: Size, dimensions: Size) -> List<Int> {
+pub fn whole_numbers(
+  edit rng: random.Rng,
+  shape: Shape,
+  size: Size,
+  dimensions: Size,
+) -> List<Int> {
   var all = List<Int>(), walker = List.filled(dimensions, 0)
   stride = if shape is :strides { [3, 4, 5, 1009][rng.below(4)] } else { 1 }
   for i in 0..size {
@@ -42,7 +47,16 @@ pub fn coordinates(edit rng: random.Rng, shape: Shape, size: Size, dimensions: S
   all
 }
 
-pub fn floats(numbers: [Int], unit: F64 = 1.0) -> List<F64> { numbers.map(n => F64(n) * unit) }
+// Returns those as floats, each times `unit`.
+pub fn coordinates(
+  edit rng: random.Rng,
+  shape: Shape,
+  size: Size,
+  dimensions: Size,
+  unit: F64 = 1.0,
+) -> List<F64> {
+  whole_numbers(edit rng, shape, size, dimensions).map(n => F64(n) * unit)
+}
 
 pub fn sketches(numbers: [F64], dimensions: Size) -> List<Sketch> {
   drawing(numbers, dimensions).sketches

@@ -8,7 +8,7 @@ test "no tile that holds a neighbor is left out of the near ones" (
   var rng = random.new(seed)
   dimensions = [1, 2, 5][rng.below(3)]
   unit = [1.0, 1.0, 0.1, 1e-160, 1e150, 1e296][rng.below(6)]
-  coordinates = samples.floats(samples.coordinates(edit rng, shape, 300, dimensions), unit)
+  coordinates = samples.coordinates(edit rng, shape, 300, dimensions, unit)
   space = samples.space(coordinates, dimensions)
   expect space.patches.flat_map(home => List.filled_by(home.end - home.start, i => home.start + i))
     == List.filled_by(space.tiles.size, t => t)

@@ -21,10 +21,7 @@ test "the suggestion is the plain one, wherever the search is capped" (
   var rng = random.new(seed)
   (size, dimensions) = (rng.between(20, 150), rng.between(1, 4))
   unit = [1.0, 0.1][rng.below(2)]
-  space = samples.space(
-    samples.floats(samples.coordinates(edit rng, shape, size, dimensions), unit),
-    dimensions,
-  )
+  space = samples.space(samples.coordinates(edit rng, shape, size, dimensions, unit), dimensions)
   min_points = rng.between(1, 10)
   radii = survey.core_radii(space, min_points)
   expected = plain.suggestion(radii)

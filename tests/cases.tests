@@ -12,7 +12,7 @@ pub fn Case.new(seed: u32, shape: samples.Shape) -> Case {
   var rng = random.new(seed)
   dimensions = [1, 2, 2, 3, 3, 8, 35][rng.below(7)]
   size = [2, 9, 63, 64, 65, 100, 128, 150][rng.below(8)]
-  coordinates = samples.coordinates(edit rng, shape, size, dimensions)
+  coordinates = samples.whole_numbers(edit rng, shape, size, dimensions)
 
   var ids = List.filled_by(size, i => 7 * i - 100)
   rng.shuffle(edit ids)
