@@ -1,7 +1,18 @@
 # dbscan
-Density clustering (DBSCAN) for points with many measurements. It finds groups of any shape, leaves
-strays unassigned, and suggests a radius, or gives each group its own. Add it with
-`stet add DIR local/dbscan`, where DIR is this folder.
+This Stet package finds the groups in a table of measurements, where each row is a point. It uses
+DBSCAN, which joins crowded points that lie within a radius of one another. So a group can have any
+shape, you needn't say how many there are, and a point that fits nowhere is left as a stray. The
+package is built for large tables with many columns. It can suggest the radius, or give each group a
+radius of its own.
+
+## Getting started
+Make a program and add the package to it, where DIR is this folder:
+
+    stet new groups tool empty
+    cd groups
+    stet add DIR local/dbscan
+
+Put this in src/main.stet, and run it with `stet run`:
 
 ```stet
 import local/dbscan
@@ -18,40 +29,51 @@ fn main() {
 }
 ```
 
-| Call | What it returns |
-|-|-|
-| `Points(ids, coordinates, dimensions)` | The points, ready for any number of the calls below |
-| `cluster(radius, min_points)` | The IDs in each group, the strays' IDs, and a label for each point with its role, group and neighbor count |
-| `suggest_radius(min_points)` | The largest of the core radii that's still typical, leaving out those that are zero. More than half of all the points are core at it |
-| `suggest_rounded_radius(min_points, digits)` | That radius, rounded to so many significant digits. More than half of all the points are still core at it |
-| `cluster_ladder(ladder, min_points, min_size)` | The same as `cluster`, but each group has its own radius from the ladder, which is in `radii` |
-| `suggest_ladder(min_points)` | Up to 20 rising radii that span nearly all of the core radii, and step over any wide jump between them |
-| `core_radii(min_points)` | The least radius at which each point is core, for choosing one yourself |
-| `neighbor_counts(radius)` | How many neighbors each point has |
+The 3 is `min_points`, which says how crowded a group has to be. For a large table, use `stet build`
+and run tmp/main, since `stet run` doesn't optimize.
 
+This folder also has a demo, which finds two spirals in 32 dimensions and draws them:
+
+    stet build demo/main.stet -o tmp/demo && tmp/demo
+
+## What the answers mean
 A point's *neighbors* are the points within the radius, including itself, its copies and any point
 that's exactly one radius away. A *core* point has at least `min_points`, and core points that are
 neighbors share a group. An *edge* point has fewer, but one of them is core. It joins its nearest core
 point's group, and of core points that are equally near, the one with the lowest ID wins. The rest are
 *strays*. Distances are Euclidean, so put your measurements on comparable scales first.
 
-Each coordinate and radius means exactly the F64 that you give. So (0.3, 0.4) is a hair more than 0.5
-from (0, 0), and `3.0.sqrt()`, which is a little less than √3, doesn't reach across a unit cube.
+Distances are compared exactly, and each coordinate and radius means exactly the F64 that you give. So
+(0.3, 0.4) is a hair more than 0.5 from (0, 0), and `3.0.sqrt()`, which is a little less than √3,
+doesn't reach across a unit cube.
 
-A point's core radius is zero if it shares its place with enough copies to make `min_points`, as
-rounded readings, flags and blank rows often do. The suggestion leaves those points out, so it's zero
-only if that leaves none, as when `min_points` is 1. It suits groups of similar density, and **assumes
-that fewer than half of the points that remain are strays.** For 0, 0, 0 and 7 with `min_points` 3,
-only the 7 remains, so the suggestion is 7 and all four are one group. If your groups are nothing but
-exact copies, cluster at a radius of zero.
+A point's *core radius* is the least radius at which it's core. That's zero if it shares its place
+with enough copies to make `min_points`, as rounded readings, flags and blank rows often do.
 
-Distances are compared exactly, for any finite F64s. A call fails with a `Problem` for sizes that
-don't fit, a repeated ID, a coordinate that isn't finite, a negative or NaN radius, or `min_points`
-below 1. The four calls that work out radii also fail if there are fewer than `min_points` points.
+| Call | What it does |
+|-|-|
+| `Points(ids, coordinates, dimensions)` | It prepares the points for any number of the calls below. |
+| `cluster(radius, min_points)` | It returns each group's IDs, the strays' IDs, and a label for each point with its role, group and neighbor count. |
+| `suggest_radius(min_points)` | It returns the largest core radius that's still typical, leaving out those that are zero. More than half of all the points are core at it. It's zero if no core radius remains, as when `min_points` is 1. |
+| `suggest_rounded_radius(min_points, digits)` | It rounds that radius to so many significant digits. |
+| `cluster_ladder(ladder, min_points, min_size)` | It clusters as `cluster` does, but gives each group its own radius from the ladder, and lists those in `radii`. |
+| `suggest_ladder(min_points)` | It returns up to 20 rising radii that span nearly all of the core radii. |
+| `core_radii(min_points)` | It returns each point's core radius, so that you can choose a radius yourself. |
+| `neighbor_counts(radius)` | It returns how many neighbors each point has. |
 
-The demo finds two spirals in 32 dimensions, and draws them:
+Groups are numbered in the order of their lowest IDs, and each list of IDs is in rising order.
+[NOTES.md](NOTES.md) has the finer rules, such as what "typical" means.
 
-    stet build demo/main.stet -o tmp/demo && tmp/demo
+A call fails with a `Problem` if its input has no meaning:
+- `Points` fails if there are no dimensions, the sizes don't fit, a coordinate isn't finite or an ID
+  is repeated.
+- Any call fails for a radius that's negative or NaN, or for `min_points` below 1.
+- The four calls that work out radii fail if there are fewer than `min_points` points.
+- `suggest_ladder` fails if every core radius is zero or infinite, as when `min_points` is 1.
+- `cluster_ladder` fails for an empty ladder, a radius that isn't finite and above zero, or `min_size`
+  below 1.
+
+If `suggest_rounded_radius` finds no `Problem`, it fails with `BadDigits` for fewer than 1 digit.
 
 ## A radius that's short enough to write down
 Say how many significant digits you want. The answer is the very number that you'd get by typing that
@@ -76,11 +98,11 @@ since at 2 both would be strays. Rounding down can change the groups too: above,
 at which point 5 is a stray.
 
 Zero and infinity stay as they are, a decimal that's too large for an F64 gives infinity, and 17
-digits or more give the unrounded suggestion. The call fails as `suggest_radius` does, and after that
-with `BadDigits` for fewer than 1 digit. The suggested ladder isn't rounded.
+digits or more give the unrounded suggestion.
 
 ## Tight and loose groups in one table
-One radius can't serve groups of different density. A *ladder* of radii can:
+One radius can't serve groups of different density. A *ladder*, which is a list of radii in any order,
+can:
 
 ```stet
 import local/dbscan
@@ -96,31 +118,58 @@ fn main() {
 }
 ```
 
-Each group with at least `min_size` core points is followed up the ladder, and scores its core points
-divided by the radius at each. Where groups merge, their union replaces them unless they score more
-in all, or it's the only group left at the top. A group that's chosen is given at the middle one of
-its radii, and its members' roles and counts are for that radius. Points in no chosen group are
-strays, however many neighbors they have, and their counts are for the smallest radius. NOTES.md has
-the exact rules.
+Each group with at least `min_size` core points is followed up the ladder. Where groups merge, the
+package keeps either them or their union, by a score that favors more core points at smaller radii.
+A member's role and neighbor count are those at its group's radius. A point in no chosen group is a
+stray, however many neighbors it has, and its count is for the smallest radius.
 
 **Choose `min_size`** somewhat below the size of the smallest group that you care about, since only
 its core points count, and well above `min_points`. Five times `min_points` is a fair start. If chance
 knots in a clump come back as groups, raise it. If small groups are lost or swallowed, lower it.
 
-**A few far outliers don't stretch the suggested ladder.** It runs from the lowest core radius to
-twice the highest, leaving out a hundredth of them at each end. Wherever one is more than 1,000 times
-the one before, the stretch between twice the lower and the higher is *cut* out, and the 20 radii are
-spaced by one multiple over what's left. So with 1e38 in place of the 500 above, 16 radii are below 20,
-and the groups are the same. **But outliers of every size, which leave no such jump, can still spread
-the ladder too thin,** and then groups are lost or merged. Leave such rows out, or give a ladder of
-your own.
+A few far outliers don't stretch the suggested ladder, because any very wide jump between the core
+radii is *cut* out of it. With 1e38 in place of the 500 above, 16 radii are below 20, and the groups
+are the same. The suggested ladder isn't rounded.
 
-**A table with just one true group may come back in pieces,** since a group that's alone at the top
-gives way to any that merged into it. Such a table is better clustered at one radius.
+## Limits
+**These tables may get groups that you didn't want.**
+- The suggested radius suits groups of similar density. It assumes that fewer than half of the points
+  whose core radii aren't zero are strays. For 0, 0, 0 and 7 with `min_points` 3, only the 7 is such a
+  point, so the suggestion is 7 and all four are one group. If your groups are nothing but exact
+  copies, cluster at a radius of zero.
+- Over a ladder, a table's one true group may come back in pieces, and can lose most of its points as
+  strays. That's because a group that's alone at the top gives way to any that merged into it. Of 5,000
+  normal points in two dimensions, 2,282 to 4,514 were strays on eight draws, with `min_points` 10 and
+  `min_size` 50. Cluster such a table at one radius.
+- Outliers of every size leave no jump to cut, so they can spread the suggested ladder too thin, and
+  then groups are lost or merged. Leave such rows out, or give a ladder of your own.
+- A reading can't be missing. NaN is refused, and a *marker* that stands for a missing reading, such as
+  -3.4e38, is taken as a real coordinate. So is rounding noise in place of a zero.
 
-`cluster_ladder` fails for an empty ladder, a radius that isn't finite and above zero, or
-`min_points` or `min_size` below 1. `suggest_ladder` also fails if every core radius is zero or
-infinite, as when `min_points` is 1.
+**These tables get exact answers, but more slowly.**
+- In a featureless cloud every pair has to be compared, so the time grows with the square of the
+  number of points.
+- The time for `cluster` also grows with the square of the number of copies of one row. It takes about
+  0.6 s for 200,000 copies, and 13 s for a million. Rows that a marker fills are copies, so that goes
+  for a marker in nearly all of the rows too.
+- A huge marker is slow if it's scattered over many columns. With -3.4e38 in one cell in a thousand,
+  the first table under [Speed](#speed) takes twice as long for `suggest_radius`, and four times as
+  long for `core_radii`. With 12,000 points in 64 dimensions, it's 6 and 15 times. So fill in such
+  cells first.
+- On a small table with a large `min_points`, a few marked rows can make the core radii several times
+  slower. For 16,000 × 64 with `min_points` 200, 199 such rows take them from 0.05 s to between 0.2
+  and 0.4 s.
+- Distances beyond about 1e150 or below 1e-150 are slow, and so are those that grow steadily over
+  dozens of powers of ten in one table. Near 1e-160, 4,000 points take up to 30 s. The package neither
+  rescales nor refuses them, so rescale them first.
+- Fractional points are slow if thousands of them tie as a point's nearest, without being copies.
+  Sparse rows that are scaled to length 1 are such a case. For 4,000 rows of 2,000 columns, with three
+  readings in each and `min_points` 20, the suggestion takes about 28 s, against 0.14 s unscaled.
+  Readings that are rounded to tenths tie in a milder way, and take about twice as long for
+  `suggest_radius` as the same table in whole numbers.
+
+**There's one limit on size.** Clustering holds fewer than 2^32 points, in fewer than 2^32 - 1
+dimensions, and panics beyond that.
 
 ## Speed
 Near points are gathered into tiles of 64, and strays into tiles of their own. A tile keeps its
@@ -144,8 +193,7 @@ keeps.
 | Two clumps, millions of radii apart | 100,000 | 64 | 21 ms | 0.11 s | 63 ms | 98 MB |
 | One featureless cloud | 100,000 | 64 | 19 ms | 2 s | 1.6 s | 117 MB |
 
-Time grows with the number of pairs that can't be ruled out. In a featureless cloud that's all of
-them, so it grows with the square of the number of points. `core_radii` takes longer than
+Time grows with the number of pairs that can't be ruled out. `core_radii` takes longer than
 `suggest_radius`, since it has to find the strays' far neighbors too. If a sample shows repeated
 rows, `suggest_radius` sets them aside first, and only searches for the points that remain.
 `suggest_rounded_radius` takes about as long as `suggest_radius`.
@@ -158,24 +206,9 @@ at each lower radius that gives a group, which took 1.5 times as long with group
 radii. Scores that tie take about a microsecond each, which only shows if there's a tie for every few
 points.
 
-**A marker for missing readings in one or two columns, or in whole rows, costs little,** wherever it
-falls and however few rows have it. So does rounding noise in place of zeros. With either, `Points`
-may take two or three times as long, since it gathers some points into tiles again. But rows that a
-marker fills are copies, and `cluster` takes about 0.6 s for 200,000 copies of one row, and 13 s for a
-million.
-
-Some tables get exact answers, but more slowly, since many of their pairs are measured one at a time:
-- **A huge marker for missing readings, scattered over many columns.** With -3.4e38 in one cell in a
-  thousand, the first table above takes twice as long for `suggest_radius`, and four times as long
-  for `core_radii`. With 12,000 points in 64 dimensions, it's 6 and 15 times. So fill in such cells
-  first.
-- **Distances beyond about 1e150, or below 1e-150,** or that grow steadily over dozens of powers of
-  ten in one table. Near 1e-160, 4,000 points take up to 30 s. Rescale them first.
-- **Thousands of fractional points that tie as a point's nearest,** without being copies. Readings
-  that are rounded to tenths tie in a milder way, and take about twice as long for `suggest_radius`
-  as the same table in whole numbers.
-
-Clustering holds fewer than 2^32 points, in fewer than 2^32 - 1 dimensions, and panics beyond that.
+A marker in one or two columns, or in whole rows, costs little. So does rounding noise in place of
+zeros, however small it is. Both have exceptions under [Limits](#limits). With either, `Points` may
+take two or three times as long, since it gathers some points into tiles again.
 
 Memory grows with the input. Where points have very many neighbors, `cluster` also keeps up to one
 bit for each pair of tiles. At a million points that's 15 MB if the tiles are full, as they nearly
@@ -227,40 +260,37 @@ counted once, and a 16-bit offset's squared length fits in 32 bits. Over a ladde
 has a core point, and no core point is in two. The proofs above rest on these.
 Indexes and ordinary sums that the compiler can't prove safe are checked too.
 
-**Only tested:**
-- The supposition. Comparisons of distances match big integers, from the smallest F64s to the
-  largest. Comparisons of tiles match measuring each pair, with radii that are right on a distance,
-  on inputs that round as badly as they can, and on 1,000 tables of wildly mixed scales. Distances
-  from a row with a huge marker match big integers too.
-- No offset overflows as it's rounded to 16 bits.
-- The whole package matches a plain integer version (tests/plain.stet), on generated whole-number
-  points with copies, ties, outliers and squares too large for an F64. The optimized build is
-  compared with it on 3,000 points, with and without fractions, and spot-checked on up to 100,000.
-- A point becomes core exactly at its core radius, and the suggestion is what the plain rule makes
-  of the radii that aren't zero. It's zero only if they all are, and more than half of all the points
-  are core at it.
-- A rounded suggestion matches a plain version (tests/plain_rounding.stet), whose rounding is compared
-  from the smallest F64s to the largest, and on and beside halves. It prints with no more digits than
-  were asked for and reads back the same, more than half of all the points are core at it, and
-  shuffling doesn't change it. On six large tables it takes at most 1.5 times as long as the unrounded
-  one (test/rounded.sh).
-- Clustering over a ladder matches a plain version (tests/plain_ladder.stet), with tied scores and
-  contested edge points. Shuffling the points or the ladder changes nothing, not even the suggested
-  ladder, whose ends and spacing are tested from the smallest F64s to the largest, with and without
-  cuts.
-- On five tables of six tight clumps and four loose ones, the suggested ladder finds all ten. On two
-  tables, a ladder takes at most 1.5 times as long as each radius in turn (test/densities.sh). A
-  ladder of 4,000 radii adds at most 1,500 bytes a point to the peak memory (test/memory.sh).
-- If several points are at fault, a refusal names the first.
-- Shuffling changes no label, group, core radius or suggestion. test/shuffles.sh tries that on the
-  optimized build, at sizes where the suggestion works from samples.
-- The peak memory for 40,000 points on two cores is under 1,000 bytes a point, on six tables with
-  thousands of neighbors or ties for each (test/memory.sh). One bit for each pair would take 2,500.
-- A marker for missing readings in one column, or in whole rows, leaves a table at most four times
-  as slow as a featureless cloud, when about half of the rows have it (test/odd_half_marked.sh).
-- On 144 drawn tables with markers in one or two columns or in whole rows, from one row to nearly
-  all, or with noise in place of zeros, the calls together take at most four times as long as on an
-  ordinary table beside each (test/odd_drawn.sh). On five large tables, that holds for each call that's
-  timed (test/odd_large.sh).
-- On five tables of 100,000 points that are mostly copies, the suggestion takes at most 3.5 times as
-  long as with no copies (test/repeats.sh). It usually takes from half as long to 1.5 times.
+**Only tested, rule by rule:**
+- **Distances are judged rightly,** as the proofs suppose. Comparisons of distances match big integers,
+  from the smallest F64s to the largest, and from rows with a huge marker. Comparisons of tiles match
+  measuring each pair, with radii that are right on a distance, on inputs that round as badly as they
+  can, and on 1,000 tables of wildly mixed scales. No offset overflows as it's rounded to 16 bits.
+- **Counts, roles and groups match a plain version,** at one radius (tests/plain.stet) and over a ladder
+  (tests/plain_ladder.stet). The generated points have copies, ties, outliers, contested edge points and
+  squares too large for an F64. The optimized build is compared on up to 3,000 points, and spot-checked
+  on up to 100,000.
+- **Shuffling the points or the ladder changes nothing,** in any label, group, core radius or
+  suggestion. That's also tried at sizes where the suggestion works from samples.
+- **A point becomes core exactly at its core radius.**
+- **The suggested radius is the one that the plain rule gives,** and so is a rounded one
+  (tests/plain_rounding.stet). More than half of all the points are core at either, and neither is zero
+  unless every core radius is. A rounded one prints with no more digits than were asked for, and reads
+  back the same.
+- **A suggested ladder has the right ends and spacing,** from the smallest F64s to the largest, with and
+  without cuts. On five tables of six tight clumps and four loose ones, it finds all ten.
+- **A refusal names the first point at fault,** if there are several.
+- **The whole distance table is never stored.** For 40,000 points with thousands of neighbors or ties
+  each, the peak memory on two cores is under 1,000 bytes a point, where one bit for each pair would
+  take 2,500. A ladder of 4,000 radii adds at most 1,500 bytes a point.
+- **Markers and noise cost little.** On 144 drawn tables, the calls together take at most four times as
+  long as on an ordinary table beside each, and on five large tables so does each call that's timed.
+  With about half of its rows marked, a table is at most four times as slow as a featureless cloud.
+- **Rounding, ladders and copies add little time.** On the tables that are timed, a rounded suggestion
+  takes at most 1.5 times as long as an unrounded one, and a ladder at most 1.5 times as long as each
+  of its radii in turn. The suggestion for a table that's mostly copies takes at most 3.5 times as long
+  as for one with none.
+
+To check the proofs and run all of the tests:
+
+    stet prove --thorough
+    stet test --thorough --scripts
