@@ -47,7 +47,7 @@ fn call_all(points: Points, min_points: Size) {
 
 // Checks the time, and the core radius of the first row that has a marker.
 fn check_marked(name: Str, marked: Table, usual: Points, rows: [Bool], min_points: Size) {
-  points = marked.points()
+  points = (copy marked).points()
   check_as_fast(name, () => call_all(points, min_points), () => call_all(usual, min_points))
 
   row = rows.find(true) else panic("some row has a marker")
@@ -137,7 +137,7 @@ fn check_nearly_all_rows(seed: Int, complete: Table) {
 fn main() {
   for scene in [Scene.clumps, Scene.whole] {
     complete = Table.of_scene(scene, size, dimensions, is_uneven: true)
-    usual = complete.points()
+    usual = (copy complete).points()
     for seed in Int(scene) * seeds_per_scene..(Int(scene) + 1) * seeds_per_scene {
       check_whole_rows(seed, complete, usual)
       check_two_columns(seed, complete, usual)

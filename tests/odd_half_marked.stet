@@ -6,7 +6,7 @@ import random
 import ../bench/scenes { Scene }
 import ./checks { check }
 import ./tables { Table }
-import ./timing { micros_for }
+import ./timing { micros_used }
 
 const size = 12_016
 const dimensions = 64
@@ -35,12 +35,12 @@ fn Rows.includes(self, edit rng: random.Rng, row: Size) -> Bool {
 }
 
 fn micros_for_all_calls(take readings: Table) -> Int {
-  micros_for(() => {
-    points = readings.points()
-    radius = points.suggest_radius(min_points)
-    check(points.core_radii(min_points).has(radius), "the suggestion")
-    check(not points.cluster(radius, min_points).groups.is_empty(), "the groups")
-  })
+  before = micros_used()
+  points = readings.points()
+  radius = points.suggest_radius(min_points)
+  check(points.core_radii(min_points).has(radius), "the suggestion")
+  check(not points.cluster(radius, min_points).groups.is_empty(), "the groups")
+  micros_used() - before
 }
 
 fn check_scene(scene: Scene, cloud_micros: Int) {

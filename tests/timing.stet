@@ -4,12 +4,12 @@
 import unix { Process }
 import ./checks { check }
 
-fn micros_used() -> Int {
+pub fn micros_used() -> Int {
   :ok(user, system, _) = Process.resource_usage() else panic("the time used can't be read")
   user + system
 }
 
-pub fn micros_for<E>(call: fn() fails E) -> Int {
+fn micros_for<E>(call: fn() fails E) -> Int {
   before = micros_used()
   call()
   micros_used() - before
