@@ -5,7 +5,7 @@ import ./compare { Comparison }
 import ./estimates { finest_share }
 import ./findings { Findings, Request }
 import ./limits { Limits }
-import ./queue { Stop }
+import ./queue { Queue, Stop }
 import ./shortlist { Shortlist }
 import ./tile { Tile, half, lanes }
 
@@ -17,22 +17,21 @@ pub fn Estimator.new(cloud: Cloud) -> Estimator {
 }
 
 // Returns none if it's swamped by points that are too far off for estimates to tell apart.
-pub simd fn Estimator.search(edit self, request: Request, stops: [Stop]) -> Findings? {
+pub simd fn Estimator.search(edit self, request: Request, queue: Queue) -> Findings? {
   from request
   claim if result is some(findings) { findings.listed.size <= 8 * lanes }
 
   Request { cloud, home, wanted, rank, cap } = request
-  var limits = Limits(length_to_enough(request, stops), cap)
+  var limits = Limits(queue.length_to_enough(), cap)
   at_cap = limits.columns[0]
   for side in 0..2 {
     @halves[side].start(rank, at_cap * at_cap, u32.wrap(wanted >> (half * side)))
   }
 
   @tighten(edit limits)
-  for stop in stops {
+  var walk = queue.walk()
+  while walk.next(limits.reach) is some(stop) {
     rows = stop.tile
-    apart = cloud.root_lower_bound(stop.square)
-    if apart > home.ball.radius + rows.ball.radius + limits.reach { continue }
     if @found.run(cloud, rows, rows.present, home, limits) == 0 { continue }
 
     for side in 0..2 { @halves[side].take_in(cloud, home, side, @found, rows, rank) }
@@ -49,20 +48,6 @@ pub simd fn Estimator.search(edit self, request: Request, stops: [Stop]) -> Find
 
   findings.close()
   findings
-}
-
-// Returns roughly how far a search has to look, which is across the first tiles that have `rank`
-// points among them.
-fn length_to_enough(request: Request, stops: [Stop]) -> F64 {
-  var length = 0.0, count: Size = 0
-  for stop in stops {
-    length = max(length, stop.square.sqrt() + stop.tile.ball.radius)
-    count += stop.tile.points.size
-    if count >= request.rank { break }
-  }
-
-  // A tile of whole copies has no width, but the scale needs room for its cell.
-  max(request.home.ball.radius, request.home.cell) + length
 }
 
 // Pulls each lane's limit in to what its short list still needs.

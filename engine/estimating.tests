@@ -12,8 +12,8 @@ test "a search doesn't keep every copy of the nearest point" {
     cap: F64.infinity(),
   }
 
-  stops = queue.nearest_first(space, request, List<Size>.filled_by(space.tiles.size, t => t))
+  queue = Queue(space, request, List<Size>.filled_by(space.tiles.size, t => t))
   var estimator = Estimator(space.cloud)
-  expect estimator.search(request, stops)?.measure(0) == 6.75
+  expect estimator.search(request, queue)?.measure(0) == 6.75
   expect estimator.halves[0].size() <= rank + 2 * lanes
 }

@@ -12,7 +12,7 @@ import ./cloud { Cloud }
 import ./estimating { Estimator }
 import ./findings { Findings, Request }
 import ./measuring
-import ./queue
+import ./queue { Queue }
 import ./space { Space }
 import ./tile { Tile, each_lane, lanes }
 
@@ -39,6 +39,6 @@ pub fn Searcher.run(edit self, space: Space, home: Tile, wanted: u64, near: [Siz
     return findings
   }
 
-  stops = queue.nearest_first(space, request, near)
-  @estimator.search(request, stops) else measuring.search(request, stops)
+  queue = Queue(space, request, near)
+  @estimator.search(request, queue) else measuring.search(request, queue.stops_within(@cap))
 }

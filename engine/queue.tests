@@ -6,7 +6,8 @@ test "the queue has just enough tiles of each place's copies, nearest first" {
   home = tile_of(space.cloud, 8 * lanes, 8 * lanes + 1)
   (rank, enough) = each((2, 1), (lanes, 1), (lanes + 1, 2))
   request = Request { cloud: space.cloud, home, wanted: home.present, rank, cap: F64.infinity() }
-  stops = nearest_first(space, request, List<Size>.filled_by(space.tiles.size, t => t))
-  expect stops.map(stop => stop.tile.ball.center[0])
+  queue = Queue(space, request, List<Size>.filled_by(space.tiles.size, t => t))
+  expect queue.stops_within(F64.infinity()).map(stop => stop.tile.ball.center[0])
     == [2.0] + List.filled(enough, 0.5) + List.filled(enough, 9.5)
+  expect queue.stops_within(1.5).size == 1 + enough
 }
